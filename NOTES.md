@@ -1,0 +1,14 @@
+# Notes
+
+## Open questions about the spec
+- **Which budget is impossible?** Bare spaces would fill the width but show nothing, so here a picture needs at least one color in each row. A budget too small for that is refused. The picture is never cropped or squashed to make it fit.
+- **Is a reset at the end of every row redundant?** Here it isn't. A terminal that scrolls paints the new line in the current background, so a color left on would smear across the screen. The reset also lets a pager show any row by itself.
+- **Does the budget count the carriage returns that a terminal driver adds?** Here it counts the bytes that the command writes. A driver may send one more for each row.
+
+## Rules that must always hold
+1. I'm never sent more bytes than my budget, counting every character, color control and newline.
+2. If my budget is impossible, I'm told so and nothing is drawn. Any other budget gets a picture.
+3. Every row is exactly as wide as I asked.
+4. My terminal's colors are reset at the end of every row, and so at the end of the picture.
+5. I never pay for a redundant color change: each one sets a color that isn't set already, and that the next character shows.
+6. A damaged picture gets a message, and never a crash or half a drawing.
