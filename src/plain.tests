@@ -1,0 +1,32 @@
+// Slow and obvious versions, for the fast code to be compared with.
+import random
+import ./color { Rgb }
+import ./grid { Dots }
+import ./row { Row, Cell }
+import ./terminal { Shown }
+
+pub fn dots_of(paint: fn(Int, Int) -> Rgb) -> Dots {
+  var dots = [[u8(0); 64]; 3]
+  for at in 0..64 {
+    for channel, value in paint(at % 8, at / 8) { dots[channel][at] = value }
+  }
+
+  dots
+}
+
+pub fn random_rgb(edit rng: random.Rng) -> Rgb {
+  [u8(rng.below(256)), u8(rng.below(256)), u8(rng.below(256))]
+}
+
+// What a terminal shows for the cell.
+pub fn shown(cell: Cell) -> Shown { terminal.display(Row.of([cell]).text)[0][0] }
+
+// Compares what's on the screen with the picture, a dot at a time.
+pub fn error(dots: Dots, on_screen: Shown) -> Int {
+  var total = 0
+  for at in 0..64 {
+    total += color.distance([dots[0][at], dots[1][at], dots[2][at]], on_screen.dot(at % 8, at / 8))
+  }
+
+  total
+}
