@@ -22,6 +22,27 @@ pub fn Cell.colors(self) -> Colors {
   }
 }
 
+// Returns what has to change before the cell is drawn, if these colors are set.
+fn Colors.change_for(self, cell: Cell) -> Colors {
+  shown = cell.colors()
+  Colors {
+    ink: if shown.ink == @ink { none } else { shown.ink },
+    paper: if shown.paper == @paper { none } else { shown.paper },
+  }
+}
+
+// Returns the colors that are set once the cell has been drawn.
+pub fn Colors.after(self, cell: Cell) -> Colors {
+  Colors { ink: cell.colors().ink else @ink, paper: cell.colors().paper else @paper }
+}
+
+// Returns the bytes that it takes to draw the cell, if these colors are set.
+pub fn Colors.bytes_for(self, cell: Cell) -> Int {
+  claim result == control(@change_for(cell)).size + cell.character().size
+
+  control_size(@change_for(cell)) + if cell is :space(_) { space_size } else { block_size }
+}
+
 const escape: u8 = 0x1B
 const row_end: [u8; 4] = [escape, '[', 'm', '\n']
 
@@ -70,13 +91,8 @@ fn changes_for(cells: [Cell]) -> List<Colors> {
       is_just_enough(changes[done], colors_after(changes[..done]), cells[done].colors())
     }
 
-    shown = cell.colors()
-    changes.push(Colors {
-      ink: if shown.ink == current.ink { none } else { shown.ink },
-      paper: if shown.paper == current.paper { none } else { shown.paper },
-    })
-
-    current = Colors { ink: shown.ink else current.ink, paper: shown.paper else current.paper }
+    changes.push(current.change_for(cell))
+    current = current.after(cell)
   }
 
   changes
@@ -126,6 +142,7 @@ pub const separator_size = 1
 // Returns the one control that makes the change, or no bytes if nothing changes.
 fn control(change: Colors) -> List<u8> {
   claim every byte in result { is_control_byte(byte) }
+  claim result.size == control_size(change)
 
   if change.ink is none and change.paper is none { return [] }
   var text: List<u8> = [escape, '[']
@@ -137,6 +154,16 @@ fn control(change: Colors) -> List<u8> {
 }
 
 spec fn is_control_byte(byte: u8) -> Bool { byte is 0x1B | '[' | '0'..='9' | ';' | 'm' }
+
+fn control_size(change: Colors) -> Size {
+  match (change.ink, change.paper) {
+    (none, none) => 0
+    (some(ink), none) => control_overhead + code_size(:ink, ink)
+    (none, some(paper)) => control_overhead + code_size(:paper, paper)
+    (some(ink), some(paper)) =>
+      control_overhead + code_size(:ink, ink) + separator_size + code_size(:paper, paper)
+  }
+}
 
 pub fn code_size(layer: Layer, color: Color) -> Size {
   match color {
