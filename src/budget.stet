@@ -1,0 +1,53 @@
+// Shares a budget out among the rows, given several drafts of each.
+import ./row { Row }
+
+// One way to draw a row, and how unlike the picture it is.
+pub data Draft { row: Row, error: Int }
+
+pub fn Draft.size(self) -> Size { @row.text.size }
+
+pub fn total_size(drafts: [Draft]) -> Int {
+  claim result == size_of(drafts)
+
+  drafts.sum(draft => draft.size())
+}
+
+pub spec fn size_of(drafts: [Draft]) -> Int { drafts.sum(draft => draft.row.text.size) }
+
+pub spec fn has_shape(drafts: [Draft], width: Int, rows: Int) -> Bool {
+  drafts.size == rows and every draft in drafts { draft.row.width == width }
+}
+
+// Another draft of the row at `at`.
+pub data Alternative { at: Size, draft: Draft }
+
+// Spends what's left of the budget on better drafts, beginning with those that remove the most
+// error for each extra byte.
+pub fn improve(edit chosen: List<Draft>, take alternatives: List<Alternative>, budget: Int) {
+  proved require size_of(chosen) <= budget
+  require every other in alternatives {
+    other.at < chosen.size and other.draft.row.width == chosen[other.at].row.width
+  }
+
+  claim size_of(chosen) <= budget
+  claim chosen.size == old chosen.size
+  claim every at in 0..chosen.size {
+    chosen[at].row.width == (old chosen)[at].row.width
+      and chosen[at].error <= (old chosen)[at].error
+  }
+
+  alternatives.sort_by(other => -gain_per_byte(chosen[other.at], other.draft))
+  var spare = budget - total_size(chosen)
+  for other in alternatives {
+    extra = other.draft.size() - chosen[other.at].size()
+    if other.draft.error < chosen[other.at].error and extra <= spare {
+      chosen[other.at] = other.draft
+      spare -= extra
+    }
+  }
+}
+
+fn gain_per_byte(current: Draft, other: Draft) -> F64 {
+  extra = other.size() - current.size()
+  if extra <= 0 { F64.infinity() } else { F64(current.error - other.error) / F64(extra) }
+}
