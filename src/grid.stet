@@ -16,6 +16,8 @@ pub fn row_count(picture: Picture, width: Width) -> RowCount {
 
 // Returns the cells of one row. Each dot is the mean of the part of the picture that it covers.
 pub fn sample_row(picture: Picture, width: Width, row: Int) -> List<Dots> {
+  claim result.size == width
+
   rows = row_count(picture, width)
   across = List.filled_by(width * side, x => Span.of(x, width * side, picture.width))
   var cells = List.filled(width, [[u8(0); dot_count]; 3])

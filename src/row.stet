@@ -77,6 +77,18 @@ pub fn Row.of(cells: [Cell]) -> Row {
   Row { width: cells.size, text }
 }
 
+// Returns a row of spaces in one color.
+pub fn Row.blank(paper: Color, width: Size) -> Row {
+  require width > 0
+  claim result.width == width
+  claim result.text.size == control_overhead + code_size(:paper, paper) + width + row_end_size
+
+  var text = control(Colors { paper })
+  text.grow_by(width, ' ')
+  text.extend(row_end)
+  Row { width, text }
+}
+
 // Returns the colors to change before each cell.
 fn changes_for(cells: [Cell]) -> List<Colors> {
   claim result.size == cells.size

@@ -54,3 +54,8 @@ test "a terminal reads back any color" (ink: Color, paper: Color) {
   expect terminal.display(Row.of([:block(:falling, ink, paper)]).text)
     == [[terminal.Shown { character: '▚', ink, paper }]]
 }
+
+test "a blank row is a row of spaces" (paper: Color, more: u8) {
+  width = Int(more) + 1
+  expect Row.blank(paper, width).text == Row.of(List.filled(width, Cell.space(paper))).text
+}

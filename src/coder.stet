@@ -1,0 +1,112 @@
+// Draws a picture as well as it can within a budget.
+//
+// Every row is searched with the same price for a byte, so that bytes go where they do most good.
+// Bisection finds the lowest price at which the rows fit, and what's left over buys some of the
+// better rows that were found at lower prices.
+import parallel
+import ./blocks { dot_count }
+import ./budget { Alternative, Draft, has_shape, size_of, total_size }
+import ./color { Palette }
+import ./grid { Width }
+import ./offers
+import ./patch { Patch }
+import ./picture { Picture }
+import ./row { Cell, Row }
+import ./search { Offer }
+
+pub data Request { width: Width, budget: Int, palette: Palette }
+
+pub data ImpossibleBudget { rows: Int, least: Int }
+
+pub fn draw(source: Picture, request: Request) -> List<Row> fails ImpossibleBudget {
+  spec rows = grid.row_count(source, request.width)
+
+  // A row can't be less than ESC[40m or ESC[48;5;16m, its spaces, ESC[m and a newline.
+  spec shortest_row = (if request.palette is :basic { 5 } else { 10 }) + request.width + 4
+  claim fails == (request.budget < rows * shortest_row)
+  claim if succeeds { result.sum(row => row.text.size) <= request.budget }
+  claim if succeeds {
+    result.size == rows and every row in result { row.width == request.width }
+  }
+
+  row_count = grid.row_count(source, request.width)
+  least = row_count * least_row_size(request)
+  if request.budget < least { fail ImpossibleBudget { rows: row_count, least } }
+
+  strips = parallel.filled_by(row_count, at => Strip.of(source, request, at))
+  best_drafts(strips, request).map(draft => draft.row)
+}
+
+fn least_row_size(request: Request) -> Int {
+  cheap_color = request.palette.nearest_cheap([0, 0, 0])
+  row.control_overhead + row.code_size(:paper, cheap_color) + request.width + row.row_end_size
+}
+
+// What's known of one row of the picture before any price is chosen.
+type Strip { patches: List<Patch>, offers: List<Offer> }
+
+fn Strip.of(source: Picture, request: Request, at: Int) -> Strip {
+  claim result.patches.size == request.width
+
+  patches = grid.sample_row(source, request.width, at).map(dots => Patch.of(dots))
+  Strip { offers: offers.offers_for(patches, request.palette), patches }
+}
+
+fn Strip.error(self, cells: [Cell]) -> Int {
+  var error = 0
+  for at, patch in @patches { error += patch.error(cells[at]) }
+  error
+}
+
+// The shortest that the row can be: spaces, in one color.
+fn Strip.plainest(self, request: Request) -> Draft {
+  proved require @patches.size == request.width
+  claim result.row.width == request.width and result.size() == least_row_size(request)
+
+  paper = request.palette.nearest_cheap(offers.mean_color(@patches))
+  Draft {
+    row: Row.blank(paper, request.width),
+    error: @error(List.filled(request.width, Cell.space(paper))),
+  }
+}
+
+fn Strip.cheapest(self, byte_price: F64) -> Draft {
+  claim result.row.width == @patches.size
+
+  cells = search.cheapest_cells(@patches, @offers, F32(byte_price))
+  Draft { row: Row.of(cells), error: @error(cells) }
+}
+
+// After this many halvings, the prices that are left differ by a few percent.
+const bisections = 10
+
+fn best_drafts(strips: [Strip], request: Request) -> List<Draft> {
+  proved require every strip in strips { strip.patches.size == request.width }
+  proved require strips.size * least_row_size(request) <= request.budget
+  claim size_of(result) <= request.budget and has_shape(result, request.width, strips.size)
+
+  var chosen = strips.map(strip => strip.plainest(request))
+  var alternatives = List<Alternative>()
+
+  // At the high price, a byte costs more than all the error that a row can have.
+  var low = 1.0, high = F64(request.width * dot_count * color.distance([0; 3], [255; 3]))
+  for round in 0..=bisections {
+    invariant size_of(chosen) <= request.budget and has_shape(chosen, request.width, strips.size)
+    invariant every other in alternatives {
+      other.at < strips.size and other.draft.row.width == request.width
+    }
+
+    price = if round == 0 { low } else { (low * high).sqrt() }
+    drafts = parallel.map(strips, strip => strip.cheapest(price))
+    if total_size(drafts) <= request.budget {
+      if round == 0 { return drafts }
+      (chosen, high) = (drafts, price)
+    } else {
+      for at, draft in drafts { alternatives.push(Alternative { at, draft }) }
+      low = price
+    }
+  }
+
+  budget.improve(edit chosen, alternatives, request.budget)
+  chosen
+}

@@ -1,0 +1,91 @@
+import random
+import ./color { Rgb }
+import ./plain
+import ./terminal { Shown }
+
+fn screen_of(rows: [Row]) -> List<List<Shown>> { terminal.display(rows.flat_map(row => row.text)) }
+
+fn size_of_rows(rows: [Row]) -> Int { rows.sum(row => row.text.size) }
+
+// A disc on a gradient.
+fn sunset() -> Picture {
+  Picture.painted(48, 24, (x, y) => {
+    is_sun = (x - 20) * (x - 20) + (y - 12) * (y - 12) < 70
+    if is_sun { [255, 220, 40] } else { [u8(40 + 8 * y), u8(2 * x), u8(200 - 6 * y)] }
+  })
+}
+
+fn error_on_screen(source: Picture, width: Width, rows: [Row]) -> Int {
+  var error = 0
+  for y, line in screen_of(rows) {
+    for x, dots in grid.sample_row(source, width, y) { error += plain.error(dots, line[x]) }
+  }
+
+  error
+}
+
+type Small = Int where 1 <= it <= 6
+type Spare = Int where 0 <= it <= 400
+
+test "any picture fits any possible budget, and keeps every rule" (
+  across: Small,
+  down: Small,
+  width: Small,
+  spare: Spare,
+  palette: Palette,
+  seed: u16,
+) {
+  set_time_limit(120s)
+  var rng = random.new(seed)
+  colors = List.filled_by(1 + rng.below(8), _ => plain.random_rgb(edit rng))
+  source = Picture.painted(2 * across, down, (_, _) => colors[rng.below(colors.size)])
+  rows = grid.row_count(source, width)
+  least = rows * (width + if palette is :basic { 9 } else { 14 })
+  expect draw(source, Request { width, budget: least - 1, palette }) fails ImpossibleBudget { .. }
+
+  drawn = draw(source, Request { width, budget: least + spare, palette })
+  expect size_of_rows(drawn) <= least + spare
+  screen = screen_of(drawn)
+  expect screen.size == rows
+  for line in screen {
+    expect line.size == width
+    for cell in line {
+      expect cell.ink != cell.paper
+      for used in [cell.ink, cell.paper].filter_map(color => color) {
+        expect palette.nearest(used.rgb()) == used
+      }
+    }
+  }
+}
+
+test "the least budget draws each row in one color" {
+  source = Picture.painted(4, 4, (_, y) => if y < 2 { [0, 0, 250] } else { [0, 250, 0] })
+  expect draw(source, Request { width: 4, budget: 36, palette: :fixed }).map(row => row.text)
+    == [copy "\u{1b}[48;5;21m    \u{1b}[m\n".bytes, copy "\u{1b}[48;5;46m    \u{1b}[m\n".bytes]
+}
+
+test "a larger budget is spent, and gives a closer picture" {
+  palette = each(Palette.fixed, Palette.full)
+  most_useful = size_of_rows(draw(sunset(), Request { width: 12, budget: 1_000_000, palette }))
+  var last_error = Int.max_value()
+  for budget in [78, 150, 250, 400] {
+    rows = draw(sunset(), Request { width: 12, budget, palette })
+    expect size_of_rows(rows) >= min(budget * 9 / 10, most_useful)
+    error = error_on_screen(sunset(), 12, rows)
+    expect error < last_error
+    last_error = error
+  }
+}
+
+test "with bytes to spare, a picture made of blocks is drawn exactly" {
+  var rng = random.new(each(0..5))
+  cells = List.filled_by(12, _ => {
+    shape = rng.choice(blocks.Block.all) else panic("no blocks")
+    (ink, paper) = (plain.random_rgb(edit rng), plain.random_rgb(edit rng))
+    plain.shown(:block(shape, :exact(ink), :exact(paper)))
+  })
+
+  source = Picture.painted(48, 32, (x, y) => cells[y / 16 * 6 + x / 8].dot(x % 8, y % 16 / 2))
+  rows = draw(source, Request { width: 6, budget: Int.max_value(), palette: :full })
+  expect error_on_screen(source, 6, rows) == 0
+}
