@@ -16,7 +16,7 @@ import ./search { Offer }
 
 pub data Request { width: Width, budget: Int, palette: Palette }
 
-pub data ImpossibleBudget { rows: Int, least: Int }
+pub data ImpossibleBudget { least: Int }
 
 pub fn draw(source: Picture, request: Request) -> List<Row> fails ImpossibleBudget {
   spec rows = grid.row_count(source, request.width)
@@ -31,7 +31,7 @@ pub fn draw(source: Picture, request: Request) -> List<Row> fails ImpossibleBudg
 
   row_count = grid.row_count(source, request.width)
   least = row_count * least_row_size(request)
-  if request.budget < least { fail ImpossibleBudget { rows: row_count, least } }
+  if request.budget < least { fail ImpossibleBudget { least } }
 
   strips = parallel.filled_by(row_count, at => Strip.of(source, request, at))
   best_drafts(strips, request).map(draft => draft.row)
