@@ -53,7 +53,7 @@ test "an impossible budget is refused, with the least that would do" with scenar
 test "a picture that can't be read is refused" with scenarios {
   with_tool(() => {
     expect run_command("map.png -b 9k") == refused(2, "\"map.png\": no such file or folder")
-    expect run_command("novel.txt -b 9k") == refused(2, "this isn't a PPM or PGM picture")
+    expect run_command("novel.txt -b 9k") == refused(2, "this isn't a PNG, PPM or PGM picture")
     expect run_command("-b 9k", input: "P6 9 9 255 abc") == refused(2, "the picture is cut short")
   })
 }

@@ -1,0 +1,217 @@
+// Reads PNG pictures of every color type and depth, interlaced or not.
+import arrays
+import crc
+import gzip
+import ./color { Rgb }
+import ./picture { Length, Picture, Unreadable }
+
+const signature: [u8; 8] = [0x89, 'P', 'N', 'G', '\r', '\n', 0x1A, '\n']
+
+pub fn is_png(file: [u8]) -> Bool { file.starts_with(signature) }
+
+table Kind   | code: u8 | channels: Int | min_depth: Int | max_depth: Int {
+  gray       | 0        | 1             | 1              | 16
+  rgb        | 2        | 3             | 8              | 16
+  indexed    | 3        | 1             | 1              | 8
+  gray_alpha | 4        | 2             | 8              | 16
+  rgb_alpha  | 6        | 4             | 8              | 16
+}
+
+type Header { width: Length, height: Length, depth: Int, kind: Kind, is_interlaced: Bool }
+
+// The chunks that matter here.
+type Chunks { header: Header, palette: [u8], transparency: [u8], compressed: List<u8> }
+
+pub fn decode(file: [u8]) -> Picture fails Unreadable {
+  require is_png(file)
+
+  chunks = read_chunks(file[signature.size..])
+  header = chunks.header
+  passes = header.passes()
+
+  // The pixels are only given memory once the file has turned out to hold them.
+  var expected: i128 = 0
+  for pass in passes { expected += i128(pass.height) * (1 + header.line_size(pass)) }
+  size = Size.of(expected) else fail :truncated
+  var lines = gzip.decompress(chunks.compressed, max_output: size, format: :zlib) catch e {
+    fail if e is :truncated { Unreadable.truncated } else { Unreadable.damaged("compressed data") }
+  }
+
+  if lines.size < size { fail :truncated }
+
+  var samples = List.filled(3 * header.width * header.height, u8(0)), at = 0
+  for pass in passes {
+    line_size = header.line_size(pass)
+    var above = List.filled(line_size, u8(0))
+    for y in pass.top..header.height by pass.step_down {
+      edit line = lines[at..at + 1 + line_size]
+      unfilter(line[0], edit line[1..], above, header.pixel_size())
+      above.copy_from(line[1..])
+      chunks.paint(above, pass, edit samples[3 * header.width * y..3 * header.width * (y + 1)])
+      at += 1 + line_size
+    }
+  }
+
+  Picture { width: header.width, height: header.height, samples }
+}
+
+fn read_chunks(bytes: [u8]) -> Chunks fails Unreadable {
+  var at = 0
+  (first_name, first) = read_chunk(bytes, edit at)
+  if first_name != "IHDR".bytes { fail :damaged("header") }
+  var chunks = Chunks { header: read_header(first), palette: [], transparency: [], compressed: [] }
+  loop {
+    (name, body) = read_chunk(bytes, edit at)
+    match name.utf8() else fail :damaged("chunk") {
+      "PLTE" => chunks.palette = body
+      "tRNS" => chunks.transparency = body
+      "IDAT" => chunks.compressed.extend(body)
+      "IEND" => return chunks
+      // A capital says that the picture can't be understood without the chunk.
+      else => if name[0] is 'A'..='Z' { fail :unsupported("an unknown kind of chunk") }
+    }
+  }
+}
+
+// Returns a chunk's name and its body.
+fn read_chunk(bytes: [u8], edit at: Int) -> ([u8], [u8]) fails Unreadable {
+  size = bytes.be32(at) else fail :truncated
+  end = at + 8 + size
+  checksum = bytes.be32(end) else fail :truncated
+  chunk = bytes[at + 4..end]
+  if crc.crc32(0, chunk) != checksum { fail :damaged("checksum") }
+  at = end + 4
+  (chunk[..4], chunk[4..])
+}
+
+fn read_header(body: [u8]) -> Header fails Unreadable {
+  if body.size != 13 { fail :damaged("header") }
+  width = Length.of(body.load_be32(0)) else fail :damaged("width")
+  height = Length.of(body.load_be32(4)) else fail :damaged("height")
+  [depth, code, 0, 0, 0 | 1] = body[8..] else fail :damaged("header")
+  kind = Kind.all.first_where(kind => kind.code == code) else fail :damaged("color type")
+  if not (depth.is_power_of_two() and kind.min_depth <= depth <= kind.max_depth) {
+    fail :damaged("depth")
+  }
+
+  Header { width, height, depth, kind, is_interlaced: body[12] == 1 }
+}
+
+// A picture is sent in passes, each of which has the pixels on a regular grid.
+type Pass { left: Int, top: Int, step_across: Int, step_down: Int, width: Int, height: Int }
+
+// The left, the top and the two steps of each pass of an interlaced picture.
+const adam7 = [
+  (0, 0, 8, 8),
+  (4, 0, 8, 8),
+  (0, 4, 4, 8),
+  (2, 0, 4, 4),
+  (0, 2, 2, 4),
+  (1, 0, 2, 2),
+  (0, 1, 1, 2),
+]
+
+fn Header.passes(self) -> List<Pass> {
+  var passes = List<Pass>()
+  for (left, top, step_across, step_down) in if @is_interlaced {
+    adam7[..]
+  } else {
+    [(0, 0, 1, 1)]
+  } {
+    if left >= @width or top >= @height { continue }
+    width = (@width - left).ceil_div(step_across)
+    height = (@height - top).ceil_div(step_down)
+    passes.push(Pass { left, top, step_across, step_down, width, height })
+  }
+
+  passes
+}
+
+fn Header.line_size(self, pass: Pass) -> Int { (pass.width * @kind.channels * @depth).ceil_div(8) }
+
+fn Header.pixel_size(self) -> Int { (@kind.channels * @depth).ceil_div(8) }
+
+// Each byte is stored as its difference from a guess, made from the pixels to its left and above.
+fn unfilter(filter: u8, edit line: [u8], above: [u8], pixel_size: Int) fails Unreadable {
+  match filter {
+    0 => {}
+    1 => add_guesses(edit line, above, pixel_size, (left, _, _) => left)
+    2 => add_guesses(edit line, above, pixel_size, (_, up, _) => up)
+    3 => add_guesses(edit line, above, pixel_size, (left, up, _) => u8((Int(left) + up) / 2))
+    4 => add_guesses(edit line, above, pixel_size, paeth)
+    else => fail :damaged("filter")
+  }
+}
+
+inline fn add_guesses(edit line: [u8], above: [u8], pixel_size: Int, guess: fn(u8, u8, u8) -> u8) {
+  require above.size == line.size, 1 <= pixel_size <= line.size
+
+  for at in 0..pixel_size { line[at] = line[at] +% guess(0, above[at], 0) }
+  for at in pixel_size..line.size {
+    line[at] = line[at] +% guess(line[at - pixel_size], above[at], above[at - pixel_size])
+  }
+}
+
+// Returns whichever is nearest to left + up - corner.
+fn paeth(left: u8, up: u8, corner: u8) -> u8 {
+  to_left = (Int(up) - corner).abs()
+  to_up = (Int(left) - corner).abs()
+  to_corner = (Int(left) + up - 2 * Int(corner)).abs()
+  other = if to_up <= to_corner { up } else { corner }
+  if to_left <= min(to_up, to_corner) { left } else { other }
+}
+
+// Writes a line of a pass to its places in a line of the picture.
+fn Chunks.paint(self, line: [u8], pass: Pass, edit samples: [u8]) fails Unreadable {
+  if @header.kind is :rgb
+      and @header.depth == 8
+      and pass.step_across == 1
+      and @transparency.is_empty() {
+    samples.copy_from(line)
+    return
+  }
+
+  for x in 0..pass.width {
+    at = 3 * (pass.left + x * pass.step_across)
+    samples[at..at + 3].copy_from(@pixel(line, x))
+  }
+}
+
+inline fn Chunks.pixel(self, line: [u8], x: Int) -> Rgb fails Unreadable {
+  (depth, channels) = (@header.depth, @header.kind.channels)
+  var bytes = [u8(0); 4]
+
+  // Without an alpha channel, the file may name one color that's clear.
+  var is_clear = @transparency.size == 2 * channels
+  for channel in 0..channels {
+    value = sample(line, x * channels + channel, depth)
+    bytes[channel] = if depth == 8 { u8(value) } else { picture.to_byte(value, (1 << depth) - 1) }
+    is_clear = is_clear and @transparency.load_be16(2 * channel) == value
+  }
+
+  match @header.kind {
+    :gray => if is_clear { white } else { [bytes[0]; 3] }
+    :rgb => if is_clear { white } else { [bytes[0], bytes[1], bytes[2]] }
+    :gray_alpha => on_white([bytes[0]; 3], bytes[1])
+    :rgb_alpha => on_white([bytes[0], bytes[1], bytes[2]], bytes[3])
+    :indexed => {
+      index = sample(line, x, depth)
+      [red, green, blue] = @palette.slice(3 * index, 3 * index + 3) else fail :damaged("palette")
+      on_white([red, green, blue], @transparency.get(index) else 255)  // The rest are opaque.
+    }
+  }
+}
+
+inline fn sample(line: [u8], at: Int, depth: Int) -> Int {
+  match depth {
+    8 => line[at]
+    16 => line.load_be16(2 * at)
+    else => (Int(line[at * depth / 8]) >> (8 - depth - at * depth % 8)) & ((1 << depth) - 1)
+  }
+}
+
+const white: Rgb = [255, 255, 255]
+
+inline fn on_white(rgb: Rgb, alpha: u8) -> Rgb {
+  arrays.map(rgb, value => u8(255 - ((255 - Int(value)) * alpha + 127) / 255))
+}

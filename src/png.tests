@@ -1,0 +1,112 @@
+fn chunk(name: Str, body: [u8]) -> List<u8> {
+  named = concat([name, body])
+  concat([u32(body.size).be_bytes(), named, crc.crc32(0, named).be_bytes()])
+}
+
+data Sample {
+  width: u32,
+  height: u32 = 1,
+  depth: u8 = 8,
+  color_type: u8 = 0,
+  interlace: u8 = 0,
+  extra_chunks: List<u8> = [],
+  lines: List<u8>,  // Each begins with its filter.
+}
+
+fn Sample.file(self) -> List<u8> {
+  header = concat([@width.be_bytes(), @height.be_bytes(), [@depth, @color_type, 0, 0, @interlace]])
+  compressed = gzip.compress(@lines, format: :zlib)
+  concat([
+    signature,
+    chunk("IHDR", header),
+    @extra_chunks,
+    chunk("IDAT", compressed[..3]),
+    chunk("IDAT", compressed[3..]),
+    chunk("IEND", []),
+  ])
+}
+
+fn Sample.samples(self) -> List<u8> { decode(@file()).samples }
+
+fn Sample.grays(self) -> List<u8> { @samples().chunks(3).map(pixel => pixel[0]) }
+
+test "every depth of gray" {
+  expect Sample { width: 3, depth: 1, lines: [0, 0b1010_0000] }.grays() == [255, 0, 255]
+  expect Sample { width: 3, depth: 2, lines: [0, 0b01_10_11_00] }.grays() == [85, 170, 255]
+  expect Sample { width: 3, depth: 4, lines: [0, 0x1F, 0x20] }.grays() == [17, 255, 34]
+  expect Sample { width: 2, depth: 16, lines: [0, 0x40, 0xFF, 1, 1] }.grays() == [65, 1]
+}
+
+test "every color type, with what's clear shown as white" {
+  expect Sample { width: 1, color_type: 2, lines: [0, 1, 2, 3] }.samples() == [1, 2, 3]
+  expect Sample { width: 2, color_type: 4, lines: [0, 9, 255, 9, 0] }.grays() == [9, 255]
+  expect Sample { width: 1, color_type: 6, lines: [0, 0, 255, 55, 51] }.samples() == [204, 255, 215]
+
+  palette = chunk("PLTE", [1, 2, 3, 4, 5, 6]) + chunk("tRNS", [0])
+  expect Sample { width: 2, color_type: 3, extra_chunks: palette, lines: [0, 1, 0] }.samples()
+    == [4, 5, 6, 255, 255, 255]
+
+  key = chunk("tRNS", [0, 1, 0, 2, 0, 3])
+  expect Sample {
+    width: 2,
+    color_type: 2,
+    extra_chunks: key,
+    lines: [0, 1, 2, 3, 1, 2, 4],
+  }.samples() == [255, 255, 255, 1, 2, 4]
+}
+
+test "every filter, worked by hand" {
+  for (filter, expected) in [
+    (0, [5, 250]),
+    (1, [5, 255]),
+    (2, [15, 14]),
+    (3, [10, 9]),
+    (4, [15, 14]),
+  ] {
+    grays = Sample { width: 2, height: 2, lines: [0, 10, 20, u8(filter), 5, 250] }.grays()
+    expect grays[2..].map(gray => Int(gray)) == expected[..]
+  }
+
+  expect paeth(10, 30, 20) == 20 and paeth(30, 21, 20) == 30 and paeth(10, 40, 20) == 40
+}
+
+test "an interlaced picture's passes go to their places" {
+  lines: List<u8> = [0, 1, 0, 3, 0, 7, 9, 0, 2, 0, 8, 0, 4, 5, 6]
+  expect Sample { width: 3, height: 3, interlace: 1, lines }.grays() == [1, 2, 3, 4, 5, 6, 7, 8, 9]
+}
+
+test "a file that's cut short or has a changed byte is refused" {
+  file = Sample { width: 2, lines: [0, 1, 2] }.file()
+  for at in signature.size..file.size {
+    expect decode(file[..at]) fails :truncated
+    var changed = copy file
+    changed[at] ^= 1
+    expect decode(changed) fails _
+  }
+}
+
+test "a file that makes no sense is refused" {
+  expect Sample { width: 0, lines: [0] }.samples() fails :damaged("width")
+  expect Sample { width: 1, depth: 3, lines: [0, 0] }.samples() fails :damaged("depth")
+  expect Sample { width: 1, lines: [5, 0] }.samples() fails :damaged("filter")
+  expect Sample { width: 1, color_type: 3, lines: [0, 0] }.samples() fails :damaged("palette")
+  expect Sample { width: 1, lines: [0, 0, 0] }.samples() fails :damaged("compressed data")
+  expect Sample {
+    width: 1,
+    extra_chunks: chunk("NEWS", []),
+    lines: [0, 0],
+  }.samples() fails :unsupported(_)
+
+  huge = each(u32(100_000), 0x7FFF_FFFF)
+  expect Sample {
+    width: huge,
+    height: huge,
+    depth: 16,
+    color_type: 6,
+    lines: [0],
+  }.samples() fails :truncated
+}
+
+test "no file with good checksums makes it panic" (sample: Sample) {
+  _ = sample.samples() catch _ { return }
+}
