@@ -25,7 +25,7 @@ pub data Alternative { at: Size, draft: Draft }
 // error for each extra byte.
 pub fn improve(edit chosen: List<Draft>, take alternatives: List<Alternative>, budget: Int) {
   proved require size_of(chosen) <= budget
-  require every other in alternatives {
+  proved require every other in alternatives {
     other.at < chosen.size and other.draft.row.width == chosen[other.at].row.width
   }
 

@@ -64,6 +64,7 @@ fn Column.start() -> Column {
 // The colors being tried, and what the inner loop needs to know of each.
 type Slots {
   colors: [Color?; slot_count] = [none; slot_count],
+  keys: [u32; slot_count] = [0; slot_count],
   squared: Errors = [0; slot_count],             // |c|², as patch.stet has it.
   doubled: [Errors; 3] = [[0; slot_count]; 3],   // 2c, with its weights.
   ink_price: Costs = [unreachable; slot_count],  // The cost of a control that sets only this.
@@ -74,27 +75,51 @@ type Slots {
 
 // Gives each color a slot, in place of those whose cheapest paths cost the most.
 fn Slots.admit(edit self, offer: Offer, before: Column, byte_price: F32) {
-  var standing = [F32(0); slot_count]
+  // The slot with the least merit is the next to go.
+  var merit = [F32(0); slot_count]
   for slot in 0..slot_count {
-    standing[slot] = lesser(before.least_by_ink[slot], before.least_by_paper[slot])
+    merit[slot] = -lesser(before.least_by_ink[slot], before.least_by_paper[slot])
   }
 
   var missing: u32 = 0
   for at, color in offer {
-    if @colors.find(color) is some(slot) { standing[slot] = -1.0 } else { missing |= u32(1) << at }
+    if @find(key_of(color)) is some(slot) {
+      merit[slot] = F32.infinity()
+    } else {
+      missing |= u32(1) << at
+    }
   }
 
   @if_new = [0.0; slot_count]
   for at, color in offer {
     if (missing >> at) & 1 == 0 { continue }
-    slot = standing.find_max_by(cost => cost) else panic("there are no slots")
-    standing[slot] = -1.0
+    slot = cheapest_slot(merit)
+    merit[slot] = F32.infinity()
     @put(slot, color, byte_price)
+  }
+}
+
+simd fn Slots.find(self, key: u32) -> Int? {
+  var found: u32 = 0
+  for slot in 0..slot_count {
+    found |= if @keys[slot] == key { u32(1) << slot } else { 0 }
+  }
+
+  if found == 0 { none } else { found.trailing_zeros() }
+}
+
+// A number for each color, which is never 0.
+fn key_of(color: Color) -> u32 {
+  match color {
+    :basic(index) => 0x100 | u32(index)
+    :fixed(index) => 0x100 | u32(index)
+    :exact([red, green, blue]) => [u8(1), red, green, blue].load_be32(0)
   }
 }
 
 fn Slots.put(edit self, slot: Int, color: Color, byte_price: F32) {
   @colors[slot] = color
+  @keys[slot] = key_of(color)
   @squared[slot] = 0
   for channel, value in color.rgb() {
     @squared[slot] += i32(channel_weights[channel] * value * value)
@@ -135,6 +160,17 @@ inline fn least(costs: Costs) -> F32 {
     lesser(lesser(lanes[0], lanes[1]), lesser(lanes[2], lanes[3])),
     lesser(lesser(lanes[4], lanes[5]), lesser(lanes[6], lanes[7])),
   )
+}
+
+// Returns the first of the slots that cost least.
+simd fn cheapest_slot(costs: Costs) -> Int {
+  lowest = least(costs)
+  var found: u32 = 0
+  for slot in 0..slot_count {
+    found |= if costs[slot] == lowest { u32(1) << slot } else { 0 }
+  }
+
+  found.trailing_zeros()
 }
 
 // Extends the cheapest paths by one cell. A color only changes for a character that shows it.
@@ -192,26 +228,16 @@ simd fn advance(before: Column, slots: Slots, patch: Patch, byte_price: F32, edi
 
 type Pair { ink: Int, paper: Int }
 
-fn cheapest_slot(cost: fn(Int) -> F32) -> Int {
-  var best = 0
-  for slot in 1..slot_count {
-    if cost(slot) < cost(best) { best = slot }
-  }
-
-  best
-}
-
 fn Column.cheapest_with_ink(self, ink: Int) -> Pair {
-  Pair { ink, paper: cheapest_slot(paper => @costs[ink][paper]) }
+  Pair { ink, paper: cheapest_slot(@costs[ink]) }
 }
 
 fn Column.cheapest_with_paper(self, paper: Int) -> Pair {
-  Pair { ink: cheapest_slot(ink => @costs[ink][paper]), paper }
+  ink = @costs.find_where(by_paper => by_paper[paper] == @least_by_paper[paper])
+  Pair { ink: ink else panic("the least cost is one of the costs"), paper }
 }
 
-fn Column.cheapest_pair(self) -> Pair {
-  @cheapest_with_ink(cheapest_slot(ink => @least_by_ink[ink]))
-}
+fn Column.cheapest_pair(self) -> Pair { @cheapest_with_ink(cheapest_slot(@least_by_ink)) }
 
 fn Column.colors_of(self, pair: Pair) -> Colors {
   Colors { ink: @colors[pair.ink], paper: @colors[pair.paper] }
