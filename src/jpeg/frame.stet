@@ -1,0 +1,159 @@
+// A JPEG picture as 8 x 8 blocks of frequencies, and the way from those to pixels.
+import math { pi }
+import ../picture { Length, Picture, Unreadable }
+
+// A block's coefficients, in the zigzag order that the file has them in.
+pub type Block = [i16; 64]
+
+// One of the picture's channels. The frame is divided into units of the same size, and each unit
+// has `across` by `down` of this component's blocks.
+pub data Component {
+  id: u8,
+  across: Int,
+  down: Int,
+  steps_id: u8,  // Which table has what its coefficients are multiplied by.
+  steps: [u16; 64] = [0; 64],
+  blocks: List<Block> = [],
+}
+
+pub data Frame {
+  width: Length,
+  height: Length,
+  unit_width: Int,
+  unit_height: Int,
+  components: List<Component>,
+}
+
+pub fn Frame.units_across(self) -> Int { @width.ceil_div(@unit_width) }
+
+pub fn Frame.units_down(self) -> Int { @height.ceil_div(@unit_height) }
+
+// How many of a component's blocks have pixels in them, across and down. The rest pad its units.
+pub fn Frame.blocks_used(self, component: Component) -> (Int, Int) {
+  (
+    (@width * component.across).ceil_div(@unit_width),
+    (@height * component.down).ceil_div(@unit_height),
+  )
+}
+
+// Reads a frame's header, and makes its blocks, all zero.
+pub fn Frame.read(header: [u8], file_size: Int) -> Frame fails Unreadable {
+  [precision, _, _, _, _, count, ..] = header else fail :damaged("frame")
+  if precision != 8 { fail :unsupported("more than 8 bits in a sample") }
+  if count == 4 { fail :unsupported("CMYK colors") }
+  if count is not 1 | 3 or header.size != 6 + 3 * count { fail :damaged("frame") }
+  height = Length.of(header.load_be16(1)) else fail :damaged("height")
+  width = Length.of(header.load_be16(3)) else fail :damaged("width")
+
+  var frame = Frame { width, height, unit_width: 8, unit_height: 8, components: [] }
+  for fields in header[6..].chunks(3) {
+    (across, down) = (Int(fields[1] >> 4), Int(fields[1] & 15))
+    if not (1 <= across <= 4 and 1 <= down <= 4) { fail :damaged("sampling") }
+    frame.components.push(Component { id: fields[0], across, down, steps_id: fields[2] })
+    frame.unit_width = max(frame.unit_width, 8 * across)
+    frame.unit_height = max(frame.unit_height, 8 * down)
+  }
+
+  // Every block takes at least a bit, so a false header can't ask for memory out of all proportion.
+  for component in frame.components {
+    (columns, rows) = frame.blocks_used(component)
+    if columns * rows > 8 * file_size { fail :truncated }
+  }
+
+  units = frame.units_across() * frame.units_down()
+  for edit component in frame.components {
+    component.blocks = List.filled(units * component.across * component.down, [i16(0); 64])
+  }
+
+  frame
+}
+
+// Three components are brightness and two color differences, unless `is_rgb`.
+pub fn Frame.picture(self, is_rgb: Bool) -> Picture {
+  line_size = 3 * @width
+  var samples = List.filled(line_size * @height, u8(0))
+  samples.parallel_chunks(line_size * @unit_height, (start, edit band) => {
+    @paint_band(start / (line_size * @unit_height), is_rgb, edit band)
+  })
+
+  Picture { width: @width, height: @height, samples }
+}
+
+// Paints one row of units. A component with fewer samples than pixels repeats them.
+fn Frame.paint_band(self, unit_row: Int, is_rgb: Bool, edit band: [u8]) {
+  for channel in 0..3 {
+    component = @components[if @components.size == 1 { 0 } else { channel }]
+    columns = @units_across() * component.across
+    count = columns * component.down
+    plane =
+      plane_of(component.blocks[unit_row * count..(unit_row + 1) * count], columns, component.steps)
+    sources = List.filled_by(@width, x => x * 8 * component.across / @unit_width)
+    for y in 0..band.size / (3 * @width) {
+      line = plane[y * 8 * component.down / @unit_height * 8 * columns..]
+      for x, source in sources { band[3 * (y * @width + x) + channel] = line[source] }
+    }
+  }
+
+  if @components.size == 3 and not is_rgb { convert_to_rgb(edit band) }
+}
+
+// These are JFIF's factors, times 2^16.
+fn convert_to_rgb(edit samples: [u8]) {
+  for at in 0..samples.size by 3 {
+    light = (Int(samples[at]) << 16) + (1 << 15)
+    (blue, red) = (Int(samples[at + 1]) - 128, Int(samples[at + 2]) - 128)
+    samples[at] = u8(((light + 91_881 * red) >> 16).clamp(0, 255))
+    samples[at + 1] = u8(((light - 22_554 * blue - 46_802 * red) >> 16).clamp(0, 255))
+    samples[at + 2] = u8(((light + 116_130 * blue) >> 16).clamp(0, 255))
+  }
+}
+
+// Where each coefficient goes, as 8 × its vertical frequency + its horizontal one.
+const zigzag: [u8; 64] = [
+  0, 1, 8, 16, 9, 2, 3, 10, 17, 24, 32, 25, 18, 11, 4, 5,
+  12, 19, 26, 33, 40, 48, 41, 34, 27, 20, 13, 6, 7, 14, 21, 28,
+  35, 42, 49, 56, 57, 50, 43, 36, 29, 22, 15, 23, 30, 37, 44, 51,
+  58, 59, 52, 45, 38, 31, 39, 46, 53, 60, 61, 54, 47, 55, 62, 63,
+]
+
+// The cosine wave of each frequency, at 8 samples.
+const waves: [[F32; 8]; 8] = make_waves()
+
+fn make_waves() -> [[F32; 8]; 8] {
+  var made = [[F32(0.125.sqrt()); 8]; 8]
+  for frequency in 1..8 {
+    for at in 0..8 {
+      made[frequency][at] = F32((F64((2 * at + 1) * frequency) * pi / 16.0).cos() / 2.0)
+    }
+  }
+
+  made
+}
+
+// Returns the samples of some rows of blocks, a line at a time, by the inverse cosine transform.
+simd fn plane_of(blocks: [Block], columns: Int, steps: [u16; 64]) -> List<u8> {
+  var plane = List.filled(64 * blocks.size, u8(0))
+  for at, block in blocks {
+    // Most coefficients are zero, so the horizontal waves are added one coefficient at a time.
+    var rows = [[F32(0); 8]; 8]
+    for index, coefficient in block {
+      if coefficient == 0 { continue }
+      amount = F32(coefficient) * F32(steps[index])
+      (vertical, wave) = (zigzag[index] / 8, waves[zigzag[index] % 8])
+      for x in 0..8 { rows[vertical][x] += amount * wave[x] }
+    }
+
+    corner = at / columns * 64 * columns + at % columns * 8
+    for y in 0..8 {
+      var levels = [F32(128.5); 8]
+      for vertical in 0..8 {
+        for x in 0..8 { levels[x] += waves[vertical][y] * rows[vertical][x] }
+      }
+
+      edit line = plane[corner + y * 8 * columns..][..8]
+      for x in 0..8 { line[x] = u8(levels[x].to_int_clamped(0, 255)) }
+    }
+  }
+
+  plane
+}
