@@ -1,5 +1,5 @@
 // These tests run the real main on a simulated machine.
-import server/scenarios { CommandResult, run_command, start_command }
+import server/scenarios { CommandResult, run_command, start_command, write_file }
 
 // Red above white, beside blue. At a width of 2, it's one row.
 const flag = "P3 2 2 255  255 0 0  0 0 255  255 255 255  0 0 255"
@@ -53,7 +53,8 @@ test "an impossible budget is refused, with the least that would do" with scenar
 test "a picture that can't be read is refused" with scenarios {
   with_tool(() => {
     expect run_command("map.png -b 9k") == refused(2, "\"map.png\": no such file or folder")
-    expect run_command("novel.txt -b 9k") == refused(2, "this isn't a PNG, PPM or PGM picture")
+    expect run_command("novel.txt -b 9k")
+      == refused(2, "this isn't a PNG, JPEG, PPM or PGM picture")
     expect run_command("-b 9k", input: "P6 9 9 255 abc") == refused(2, "the picture is cut short")
   })
 }
@@ -79,5 +80,17 @@ test "lost output is reported" with scenarios {
     process = start_command("flag.ppm -w 2 -b 1k")
     process.close_output()
     expect process.wait_for_exit(1m) == 3
+  })
+}
+
+const gradient_png: [u8] = embed "../test/pictures/gradient.png"
+const gradient_jpeg: [u8] = embed "../test/pictures/gradient.jpg"
+
+test "a format is told by its contents" with scenarios {
+  with_tool(() => {
+    write_file("gradient", each(gradient_png, gradient_jpeg))
+
+    // The mean is (97, 158, 126), and color 72 is (95, 175, 135).
+    expect run_command("gradient -w 1 -b 15") == printed("^[48;5;72m ^[m\n")
   })
 }

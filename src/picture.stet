@@ -31,7 +31,7 @@ pub type Unreadable = unknown_format | truncated | damaged(Text) | unsupported(T
 
 pub fn Unreadable.message(self) -> Text {
   match self {
-    :unknown_format => "this isn't a PNG, PPM or PGM picture"
+    :unknown_format => "this isn't a PNG, JPEG, PPM or PGM picture"
     :truncated => "the picture is cut short"
     :damaged(part) => "the picture is damaged: bad {part}"
     :unsupported(feature) => "the picture uses {feature}, which isn't supported"

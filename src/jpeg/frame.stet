@@ -14,6 +14,7 @@ pub data Component {
   steps_id: u8,  // Which table has what its coefficients are multiplied by.
   steps: [u16; 64] = [0; 64],
   blocks: List<Block> = [],
+  is_scanned: Bool = false,
 }
 
 pub data Frame {

@@ -1,0 +1,98 @@
+// Reads JPEG pictures, gray or in color.
+import ../picture { Picture, Unreadable }
+import ./frame { Frame }
+import ./huffman { Table, max_code_length }
+import ./scan { Tables }
+
+pub fn is_jpeg(file: [u8]) -> Bool { file is [0xFF, 0xD8, ..] }
+
+table Marker       | code: u8 {
+  baseline_frame   | 0xC0
+  extended_frame   | 0xC1
+  huffman_tables   | 0xC4
+  end              | 0xD9
+  scan             | 0xDA
+  step_tables      | 0xDB
+  restart_interval | 0xDD
+  adobe            | 0xEE
+}
+
+pub fn decode(file: [u8]) -> Picture fails Unreadable {
+  require is_jpeg(file)
+
+  var frame: Frame? = none, tables = Tables {}, adobe_says_rgb = false, at = 2
+  loop {
+    (marker, body) = next_segment(file, edit at)
+    match marker {
+      :baseline_frame | :extended_frame => {
+        if frame is not none { fail :damaged("frame") }
+        frame = Frame.read(body, file.size)
+      }
+      :huffman_tables => read_huffman_tables(body, edit tables)
+      :step_tables => read_step_tables(body, edit tables)
+      :restart_interval =>
+        tables.restart_interval = body.be16(0) else fail :damaged("restart interval")
+      :adobe => if body.starts_with("Adobe") { adobe_says_rgb = body.get(11) == 0 }
+      :scan => {
+        edit current = frame else fail :damaged("scan")
+        at += scan.read(body, file[at..], tables, edit current)
+      }
+      :end => break
+    }
+  }
+
+  finished = frame else fail :truncated
+  if not finished.components.all(component => component.is_scanned) { fail :truncated }
+  is_named_rgb = finished.components.map(component => component.id) == "RGB".bytes
+  finished.picture(adobe_says_rgb or is_named_rgb)
+}
+
+// Returns the next segment that matters, passing over comments and the like.
+fn next_segment(file: [u8], edit at: Int) -> (Marker, [u8]) fails Unreadable {
+  loop {
+    [first, code] = file.slice(at, at + 2) else fail :truncated
+    if first != 0xFF { fail :damaged("marker") }
+    if code == 0xFF {  // The first was padding.
+      at += 1
+      continue
+    }
+
+    if code == Marker.end.code { return (:end, []) }
+    size = file.be16(at + 2) else fail :truncated
+    if size < 2 { fail :damaged("marker") }
+    body = file.slice(at + 4, at + 2 + size) else fail :truncated
+    at += 2 + size
+    if Marker.all.first_where(known => known.code == code) is some(marker) { return (marker, body) }
+    if code is 0xC0..=0xCF {
+      fail :unsupported("progressive, lossless or arithmetic coding")
+    }
+  }
+}
+
+fn read_huffman_tables(body: [u8], edit tables: Tables) fails Unreadable {
+  var at = 0
+  while at < body.size {
+    start = at + 1 + max_code_length
+    counts = body.slice(at + 1, start) else fail :damaged("Huffman table")
+    end = start + counts.sum(count => Int(count))
+    symbols = body.slice(start, end) else fail :damaged("Huffman table")
+    tables.codes[body[at]] = Table.new(counts, symbols)
+    at = end
+  }
+}
+
+fn read_step_tables(body: [u8], edit tables: Tables) fails Unreadable {
+  var at = 0
+  while at < body.size {
+    is_wide = body[at] >> 4 != 0
+    end = at + 1 + if is_wide { 128 } else { 64 }
+    values = body.slice(at + 1, end) else fail :damaged("quantization table")
+    var steps = [u16(0); 64]
+    for index in 0..64 {
+      steps[index] = if is_wide { values.load_be16(2 * index) } else { values[index] }
+    }
+
+    tables.steps[body[at] & 15] = steps
+    at = end
+  }
+}

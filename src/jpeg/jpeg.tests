@@ -1,0 +1,81 @@
+import random
+import ./writer { Pass, segment }
+
+// Go's encoder made this from the formula that's below.
+const gradient: [u8] = embed "../../test/pictures/gradient.jpg"
+
+test "another program's file gives the picture that it was made from" {
+  decoded = decode(gradient)
+  expect decoded.width == 20 and decoded.height == 18
+  for y in 0..18 {
+    for x in 0..20 {
+      for channel, expected in [40 + 6 * x, 200 - 5 * y, 90 + 2 * x + 2 * y] {
+        // The file has one color for four pixels, whose reds are 6 apart.
+        expect (decoded.pixel(x, y)[channel] - expected).abs() <= 6
+      }
+    }
+  }
+}
+
+// Each component's sampling is a byte, as in the file.
+fn random_frame(samplings: [u8], seed: Int) -> Frame {
+  var header: List<u8> = [8, 0, 17, 0, 20, u8(samplings.size)]
+  for at, sampling in samplings { header.extend([u8(at + 1), sampling, 0]) }
+  var frame = Frame.read(header, 1000), rng = random.new(seed)
+  for edit component in frame.components {
+    component.steps = [1; 64]
+    for edit block in component.blocks {
+      block[0] = i16(rng.below(800) - 400)
+      for _ in 0..rng.below(3) * rng.below(6) { block[1 + rng.below(63)] = i16(rng.below(80) - 40) }
+    }
+  }
+
+  frame
+}
+
+table Layout   | samplings: List<u8> {
+  gray         | [0x11]
+  doubled_gray | [0x22]
+  full_color   | [0x11, 0x11, 0x11]
+  half_color   | [0x22, 0x11, 0x11]
+  uneven       | [0x31, 0x12, 0x11]
+}
+
+fn all_of(frame: Frame) -> List<Int> { List.filled_by(frame.components.size, at => at) }
+
+test "a frame reads back, in one scan or several, with restarts or without" {
+  frame = random_frame(each(Layout.all).samplings, 1)
+  together: List<Pass> = [Pass { components: all_of(frame) }]
+  apart = all_of(frame).map(at => Pass { components: [at] })
+  file = writer.file_of(frame, each(together, apart), each(0, 1, 4))
+  expect decode(file) == frame.picture(false)
+}
+
+test "an Adobe segment can say that the components are red, green and blue" {
+  frame = random_frame(Layout.full_color.samplings, 2)
+  file = writer.file_of(frame, [Pass { components: all_of(frame) }], 0)
+  adobe = segment(0xEE, concat(["Adobe", [u8(0); 7]]))
+  expect decode(concat([file[..2], adobe, file[2..]])) == frame.picture(true)
+}
+
+test "a component that's missing or is sent twice is refused" {
+  frame = random_frame(Layout.full_color.samplings, 3)
+  pass = Pass { components: [0, 1] }
+  expect decode(writer.file_of(frame, [pass], 0)) fails :truncated
+  expect decode(writer.file_of(frame, [pass, pass], 0)) fails :damaged("order of scans")
+}
+
+test "a file that's cut short anywhere is refused" {
+  for size in 2..gradient.size { expect decode(gradient[..size]) fails :truncated }
+  expect decode(concat([gradient[..gradient.size - 12], [u8(0xFF), 0xD9]])) fails :truncated
+}
+
+test "other codings are named as unsupported" {
+  expect decode(concat([gradient[..2], segment(0xC9, [])])) fails :unsupported(_)
+}
+
+test "no changed byte makes it panic" (position: u16, byte: u8) {
+  var file = copy gradient
+  file[2 + position % (file.size - 2)] = byte
+  _ = decode(file) catch _ { return }
+}
