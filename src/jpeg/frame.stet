@@ -14,7 +14,7 @@ pub data Component {
   steps_id: u8,  // Which table has what its coefficients are multiplied by.
   steps: [u16; 64] = [0; 64],
   blocks: List<Block> = [],
-  is_scanned: Bool = false,
+  lowest_bits: [Int?; 64] = [none; 64],  // How far down each coefficient has been read.
 }
 
 pub data Frame {
@@ -23,6 +23,7 @@ pub data Frame {
   unit_width: Int,
   unit_height: Int,
   components: List<Component>,
+  is_progressive: Bool = false,
 }
 
 pub fn Frame.units_across(self) -> Int { @width.ceil_div(@unit_width) }

@@ -1,4 +1,4 @@
-// Reads JPEG pictures, gray or in color.
+// Reads JPEG pictures, gray or in color, sequential or progressive.
 import ../picture { Picture, Unreadable }
 import ./frame { Frame }
 import ./huffman { Table, max_code_length }
@@ -6,15 +6,16 @@ import ./scan { Tables }
 
 pub fn is_jpeg(file: [u8]) -> Bool { file is [0xFF, 0xD8, ..] }
 
-table Marker       | code: u8 {
-  baseline_frame   | 0xC0
-  extended_frame   | 0xC1
-  huffman_tables   | 0xC4
-  end              | 0xD9
-  scan             | 0xDA
-  step_tables      | 0xDB
-  restart_interval | 0xDD
-  adobe            | 0xEE
+table Marker        | code: u8 {
+  baseline_frame    | 0xC0
+  extended_frame    | 0xC1
+  progressive_frame | 0xC2
+  huffman_tables    | 0xC4
+  end               | 0xD9
+  scan              | 0xDA
+  step_tables       | 0xDB
+  restart_interval  | 0xDD
+  adobe             | 0xEE
 }
 
 pub fn decode(file: [u8]) -> Picture fails Unreadable {
@@ -24,9 +25,12 @@ pub fn decode(file: [u8]) -> Picture fails Unreadable {
   loop {
     (marker, body) = next_segment(file, edit at)
     match marker {
-      :baseline_frame | :extended_frame => {
+      :baseline_frame | :extended_frame | :progressive_frame => {
         if frame is not none { fail :damaged("frame") }
-        frame = Frame.read(body, file.size)
+        frame = Frame {
+          ..Frame.read(body, file.size),
+          is_progressive: marker is :progressive_frame,
+        }
       }
       :huffman_tables => read_huffman_tables(body, edit tables)
       :step_tables => read_step_tables(body, edit tables)
@@ -42,7 +46,7 @@ pub fn decode(file: [u8]) -> Picture fails Unreadable {
   }
 
   finished = frame else fail :truncated
-  if not finished.components.all(component => component.is_scanned) { fail :truncated }
+  if finished.components.any(component => component.lowest_bits[0] is none) { fail :truncated }
   is_named_rgb = finished.components.map(component => component.id) == "RGB".bytes
   finished.picture(adobe_says_rgb or is_named_rgb)
 }
@@ -63,9 +67,7 @@ fn next_segment(file: [u8], edit at: Int) -> (Marker, [u8]) fails Unreadable {
     body = file.slice(at + 4, at + 2 + size) else fail :truncated
     at += 2 + size
     if Marker.all.first_where(known => known.code == code) is some(marker) { return (marker, body) }
-    if code is 0xC0..=0xCF {
-      fail :unsupported("progressive, lossless or arithmetic coding")
-    }
+    if code is 0xC0..=0xCF { fail :unsupported("lossless or arithmetic coding") }
   }
 }
 

@@ -51,6 +51,39 @@ test "a frame reads back, in one scan or several, with restarts or without" {
   expect decode(file) == frame.picture(false)
 }
 
+fn progressive_file(frame: Frame, restart_interval: u16) -> List<u8> {
+  var passes: List<Pass> = [Pass { components: all_of(frame), last: 0, lowest_bit: 1 }]
+  for at in all_of(frame) {
+    passes.extend([
+      Pass { components: [at], first: 1, last: 5, lowest_bit: 2 },
+      Pass { components: [at], first: 6, lowest_bit: 2 },
+      Pass { components: [at], first: 1, previous_bit: 2, lowest_bit: 1 },
+      Pass { components: [at], first: 1, previous_bit: 1 },
+      Pass { components: [at], last: 0, previous_bit: 1 },
+    ])
+  }
+
+  writer.file_of(frame, passes, restart_interval)
+}
+
+test "a frame reads back from progressive scans" {
+  frame = random_frame(each(Layout.all).samplings, each(4, 5))
+  expect decode(progressive_file(frame, each(0, 4))) == frame.picture(false)
+}
+
+test "a progressive scan that skips a bit or leaves the block is refused" {
+  frame = random_frame(Layout.gray.samplings, 6)
+  start = Pass { components: [0], last: 0, lowest_bit: 2 }
+  expect decode(
+    writer.file_of(frame, [start, Pass { ..start, previous_bit: 1, lowest_bit: 0 }], 0)
+  ) fails :damaged("order of scans")
+
+  var file = writer.file_of(frame, [start], 0)
+  header = file.find_bytes([0xFF, 0xDA]) else panic("no scan")
+  file[header + 7..header + 9].copy_from([1, 64])
+  expect decode(file) fails :damaged("scan")
+}
+
 test "an Adobe segment can say that the components are red, green and blue" {
   frame = random_frame(Layout.full_color.samplings, 2)
   file = writer.file_of(frame, [Pass { components: all_of(frame) }], 0)
@@ -74,8 +107,13 @@ test "other codings are named as unsupported" {
   expect decode(concat([gradient[..2], segment(0xC9, [])])) fails :unsupported(_)
 }
 
-test "no changed byte makes it panic" (position: u16, byte: u8) {
-  var file = copy gradient
+test "no changed byte makes it panic" (position: u16, byte: u8, is_progressive: Bool) {
+  var file = if is_progressive {
+    progressive_file(random_frame([0x11], 7), 2)
+  } else {
+    copy gradient
+  }
+
   file[2 + position % (file.size - 2)] = byte
   _ = decode(file) catch _ { return }
 }

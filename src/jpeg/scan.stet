@@ -1,4 +1,7 @@
 // Reads a JPEG's scans, which fill in the coefficients of a frame's blocks.
+//
+// A sequential scan has all of each coefficient. A progressive one has a band of them, and either
+// their high bits or one more bit. The first coefficient is called DC, and the other 63 are AC.
 import ../picture { Unreadable }
 import ./frame { Block, Frame }
 import ./huffman { Reader, Table }
@@ -11,9 +14,12 @@ pub data Tables {
 }
 
 // A component that's in a scan.
-type Member { component: Int, dc_codes: Table, ac_codes: Table }
+type Member { component: Int, dc_codes: Table?, ac_codes: Table? }
 
-type Scan { members: List<Member> }
+type Scan { members: List<Member>, band: Band }
+
+// A scan has the coefficients from `first` to `last`, down to `lowest_bit`.
+type Band { first: Int, last: Int, lowest_bit: Int, is_refinement: Bool }
 
 // Reads the scan whose header is given and whose data begins `rest`. Returns the data's size.
 pub fn read(header: [u8], rest: [u8], tables: Tables, edit frame: Frame) -> Int fails Unreadable {
@@ -45,21 +51,40 @@ fn read_header(header: [u8], tables: Tables, edit frame: Frame) -> Scan fails Un
   [count, ..] = header else fail :damaged("scan")
   if not (1 <= count <= 3) or header.size != 4 + 2 * count { fail :damaged("scan") }
 
+  band = read_band(header[header.size - 3..], count, frame.is_progressive)
   var members = List<Member>()
   for fields in header[1..header.size - 3].chunks(2) {
     at = frame.components.find_where(known => known.id == fields[0]) else fail :damaged("scan")
     edit component = frame.components[at]
-    if component.is_scanned { fail :damaged("order of scans") }
-    component.is_scanned = true
+
+    // No bit may be sent twice, which also limits the work that a small file can ask for.
+    expected: Int? = if band.is_refinement { band.lowest_bit + 1 } else { none }
+    for edit lowest in component.lowest_bits[band.first..band.last + 1] {
+      if lowest != expected { fail :damaged("order of scans") }
+      lowest = band.lowest_bit
+    }
+
     component.steps = tables.steps.get(component.steps_id) else fail :damaged("quantization table")
     members.push(Member {
       component: at,
-      dc_codes: tables.codes.get(fields[1] >> 4) else fail :damaged("Huffman table"),
-      ac_codes: tables.codes.get(0x10 | (fields[1] & 15)) else fail :damaged("Huffman table"),
+      dc_codes: tables.codes.get(fields[1] >> 4),
+      ac_codes: tables.codes.get(0x10 | (fields[1] & 15)),
     })
   }
 
-  Scan { members }
+  Scan { members, band }
+}
+
+fn read_band(fields: [u8], members: Int, is_progressive: Bool) -> Band fails Unreadable {
+  if not is_progressive {
+    return Band { first: 0, last: 63, lowest_bit: 0, is_refinement: false }
+  }
+
+  (first, last) = (Int(fields[0]), Int(fields[1]))
+  (previous_bit, lowest_bit) = (Int(fields[2] >> 4), Int(fields[2] & 15))
+  is_valid = if first == 0 { last == 0 } else { first <= last <= 63 and members == 1 }
+  if not is_valid or lowest_bit > 13 { fail :damaged("scan") }
+  Band { first, last, lowest_bit, is_refinement: previous_bit != 0 }
 }
 
 // Returns the bytes between a scan's restart markers, and where the marker that ends it is.
@@ -86,7 +111,11 @@ fn split_at_restarts(rest: [u8]) -> (List<List<u8>>, Int) fails Unreadable {
 }
 
 // All of this starts afresh at a restart marker.
-type Decoder { reader: Reader, last_dc: [Int; 3] = [0; 3] }
+type Decoder {
+  reader: Reader,
+  last_dc: [Int; 3] = [0; 3],
+  ended_blocks: Int = 0,  // How many blocks from this one on have no more new AC coefficients.
+}
 
 fn Decoder.read_unit(edit self, scan: Scan, x: Int, y: Int, edit frame: Frame) fails Unreadable {
   units_across = frame.units_across()
@@ -101,15 +130,23 @@ fn Decoder.read_unit(edit self, scan: Scan, x: Int, y: Int, edit frame: Frame) f
     stride = units_across * component.across
     for row in y * down..(y + 1) * down {
       for column in x * across..(x + 1) * across {
-        @read_block(member, edit component.blocks[row * stride + column])
+        @read_block(member, scan.band, edit component.blocks[row * stride + column])
       }
     }
   }
 }
 
-fn Decoder.read_block(edit self, member: Member, edit block: Block) fails Unreadable {
-  @read_dc(member, edit block)
-  @read_ac(member.ac_codes, edit block)
+fn Decoder.read_block(edit self, member: Member, band: Band, edit block: Block) fails Unreadable {
+  if band.first == 0 { @read_dc(member, band, edit block) }
+  if band.last == 0 { return }
+  codes = member.ac_codes else fail :damaged("Huffman table")
+  if band.is_refinement {
+    @refine_ac(codes, band, edit block)
+  } else {
+    @read_ac(codes, band, edit block)
+  }
+
+  if @ended_blocks > 0 { @ended_blocks -= 1 }
 }
 
 fn coefficient(value: Int) -> i16 fails Unreadable {
@@ -117,23 +154,63 @@ fn coefficient(value: Int) -> i16 fails Unreadable {
 }
 
 // The first coefficient is stored as its difference from that of the block before.
-fn Decoder.read_dc(edit self, member: Member, edit block: Block) fails Unreadable {
-  size = @reader.symbol(member.dc_codes)
+fn Decoder.read_dc(edit self, member: Member, band: Band, edit block: Block) fails Unreadable {
+  bit = 1 << band.lowest_bit
+  if band.is_refinement {
+    block[0] = coefficient(block[0] + @reader.unsigned(1) * bit)
+    return
+  }
+
+  size = @reader.symbol(member.dc_codes else fail :damaged("Huffman table"))
   if size > 15 { fail :damaged("coefficient") }
   @last_dc[member.component] += @reader.signed(size)
-  block[0] = coefficient(@last_dc[member.component])
+  block[0] = coefficient(@last_dc[member.component] * bit)
 }
 
-// Each symbol has a number of zeros to pass over, and the size in bits of the value after them.
-fn Decoder.read_ac(edit self, codes: Table, edit block: Block) fails Unreadable {
-  var at = 1
-  while at <= 63 {
-    symbol = @reader.symbol(codes)
-    (zeros, size) = (symbol >> 4, symbol & 15)
-    if size == 0 and zeros < 15 { return }  // The rest are zero.
+// Returns how many zeros to pass over, and the value after them, or none if the block has ended.
+inline fn Decoder.next_run(edit self, codes: Table) -> (Int, Int)? fails Unreadable {
+  if @ended_blocks > 0 { return none }
+  symbol = @reader.symbol(codes)
+  (zeros, size) = (symbol >> 4, symbol & 15)
+  if size == 0 and zeros < 15 {
+    @ended_blocks = (1 << zeros) + @reader.unsigned(zeros)
+    return none
+  }
+
+  (zeros, @reader.signed(size))
+}
+
+fn Decoder.read_ac(edit self, codes: Table, band: Band, edit block: Block) fails Unreadable {
+  var at = max(band.first, 1)
+  while at <= band.last {
+    (zeros, value) = @next_run(codes) else return
     at += zeros
-    if at > 63 { fail :damaged("run of zeros") }
-    block[at] = coefficient(@reader.signed(size))
+    if at > band.last { fail :damaged("run of zeros") }
+    block[at] = coefficient(value * (1 << band.lowest_bit))
+    at += 1
+  }
+}
+
+// Runs count only the coefficients that are still zero. Each other one passed gets one more bit.
+fn Decoder.refine_ac(edit self, codes: Table, band: Band, edit block: Block) fails Unreadable {
+  bit = 1 << band.lowest_bit
+  var at = band.first
+  while at <= band.last {
+    run = @next_run(codes)
+    var zeros_left = if run is some((zeros, _)) { zeros } else { block.size }
+    while at <= band.last and (block[at] != 0 or zeros_left > 0) {
+      if block[at] == 0 {
+        zeros_left -= 1
+      } else {
+        block[at] = coefficient(block[at] + Int(block[at]).sign() * @reader.unsigned(1) * bit)
+      }
+
+      at += 1
+    }
+
+    (_, value) = run else return
+    if at > band.last or value.abs() > 1 { fail :damaged("run of zeros") }
+    block[at] = coefficient(value * bit)
     at += 1
   }
 }
