@@ -1,5 +1,6 @@
 // Reads JPEG pictures, gray or in color, sequential or progressive.
 import ../picture { Picture, Unreadable }
+import ./exif
 import ./frame { Frame }
 import ./huffman { Table, max_code_length }
 import ./scan { Tables }
@@ -15,13 +16,15 @@ table Marker        | code: u8 {
   scan              | 0xDA
   step_tables       | 0xDB
   restart_interval  | 0xDD
+  exif              | 0xE1
   adobe             | 0xEE
 }
 
 pub fn decode(file: [u8]) -> Picture fails Unreadable {
   require is_jpeg(file)
 
-  var frame: Frame? = none, tables = Tables {}, adobe_says_rgb = false, at = 2
+  var frame: Frame? = none, tables = Tables {}, at = 2
+  var adobe_says_rgb = false, orientation = exif.upright
   loop {
     (marker, body) = next_segment(file, edit at)
     match marker {
@@ -36,6 +39,7 @@ pub fn decode(file: [u8]) -> Picture fails Unreadable {
       :step_tables => read_step_tables(body, edit tables)
       :restart_interval =>
         tables.restart_interval = body.be16(0) else fail :damaged("restart interval")
+      :exif => orientation = exif.orientation(body) else orientation
       :adobe => if body.starts_with("Adobe") { adobe_says_rgb = body.get(11) == 0 }
       :scan => {
         edit current = frame else fail :damaged("scan")
@@ -48,7 +52,7 @@ pub fn decode(file: [u8]) -> Picture fails Unreadable {
   finished = frame else fail :truncated
   if finished.components.any(component => component.lowest_bits[0] is none) { fail :truncated }
   is_named_rgb = finished.components.map(component => component.id) == "RGB".bytes
-  finished.picture(adobe_says_rgb or is_named_rgb)
+  exif.turn_upright(finished.picture(adobe_says_rgb or is_named_rgb), orientation)
 }
 
 // Returns the next segment that matters, passing over comments and the like.

@@ -91,6 +91,13 @@ test "an Adobe segment can say that the components are red, green and blue" {
   expect decode(concat([file[..2], adobe, file[2..]])) == frame.picture(true)
 }
 
+test "a photograph that was taken sideways is turned upright" {
+  tiff = concat(["II", [u8(42), 0, 8, 0, 0, 0, 1, 0, 0x12, 1, 3, 0, 1, 0, 0, 0, 6, 0, 0, 0]])
+  segments = segment(0xE1, concat(["Exif", [u8(0), 0], tiff])) + segment(0xE1, "other metadata")
+  turned = decode(concat([gradient[..2], segments, gradient[2..]]))
+  expect turned.width == 18 and turned.pixel(17, 0) == decode(gradient).pixel(0, 0)
+}
+
 test "a component that's missing or is sent twice is refused" {
   frame = random_frame(Layout.full_color.samplings, 3)
   pass = Pass { components: [0, 1] }

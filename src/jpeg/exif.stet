@@ -1,0 +1,49 @@
+// A camera stores its pixels as its sensor lay, and says in an Exif segment which way is up.
+import cursor
+import ../picture { Picture }
+
+pub type Orientation = Int where 1 <= it <= 8
+
+pub const upright: Orientation = 1
+
+const orientation_tag = 0x0112
+
+// The pixels don't depend on this segment, so a damaged one counts as saying nothing.
+pub fn orientation(segment: [u8]) -> Orientation? {
+  tiff = try segment.strip_prefix("Exif\u{0}\u{0}")
+  find_orientation(tiff) catch cursor.Error(_) { none }
+}
+
+fn find_orientation(tiff: [u8]) -> Orientation? {
+  order: cursor.ByteOrder = if tiff.starts_with("II") { :little } else { :big }
+  var header = cursor.new(tiff), directory = cursor.new(tiff)
+  _ = header.bytes(4)
+  _ = directory.bytes(header.u32(order))
+  for _ in 0..directory.u16(order) {
+    var entry = cursor.new(directory.bytes(12))
+    if entry.u16(order) != orientation_tag { continue }
+    _ = entry.bytes(6)  // The value's type and count.
+    return Orientation.of(entry.u16(order))
+  }
+
+  none
+}
+
+pub fn turn_upright(take stored: Picture, orientation: Orientation) -> Picture {
+  if orientation == upright { return stored }
+  is_transposed = orientation >= 5
+  (flips_across, flips_down) = (orientation is 2 | 3 | 7 | 8, orientation is 3 | 4 | 6 | 7)
+  (width, height) = if is_transposed {
+    (stored.height, stored.width)
+  } else {
+    (stored.width, stored.height)
+  }
+
+  Picture.painted(width, height, (x, y) => {
+    (across, down) = if is_transposed { (y, x) } else { (x, y) }
+    stored.pixel(
+      if flips_across { stored.width - 1 - across } else { across },
+      if flips_down { stored.height - 1 - down } else { down },
+    )
+  })
+}
