@@ -1,0 +1,67 @@
+#!/usr/bin/env python3
+# Runs pictures of real and of extreme sizes through the built program, whose vector code and
+# threads the other tests don't run, and checks every rule on the bytes that it prints.
+import os
+import random
+import re
+import struct
+import subprocess
+import zlib
+
+CODE = r"[34]8;5;\d+|[34]8;2;\d+;\d+;\d+|(?:[349]|10)[0-7]"
+RUN = re.compile(rf"\x1b\[({CODE})(?:;({CODE}))?m([ ▀-▐▔-▟]+)")
+
+
+def png(width, height):
+    """Slanting stripes of many lengths and colors."""
+    rng = random.Random(1)
+    stripes = bytearray()
+    while len(stripes) < 3 * (width + height):
+        stripes += rng.randbytes(3) * rng.randint(1, 1 + width // 40)
+    lines = b"".join(b"\0" + stripes[3 * y : 3 * (y + width)] for y in range(height))
+
+    def chunk(named):
+        return struct.pack(">I", len(named) - 4) + named + struct.pack(">I", zlib.crc32(named))
+
+    header = b"IHDR" + struct.pack(">IIBBBBB", width, height, 8, 2, 0, 0, 0)
+    chunks = [header, b"IDAT" + zlib.compress(lines, 1), b"IEND"]
+    return b"\x89PNG\r\n\x1a\n" + b"".join(map(chunk, chunks))
+
+
+def check_row(row, width):
+    assert row.endswith("\x1b[m"), "the colors aren't reset"
+    assert RUN.sub("", row) == "\x1b[m", "there's something besides colors and blocks"
+    current, columns = {}, 0
+    for first, second, characters in RUN.findall(row):
+        for code in filter(None, (first, second)):
+            is_ink = code[0] in "39"
+            assert current.get(is_ink) != code, "a color is set again"
+            assert characters[0] != (" " if is_ink else "█"), "a color is set and isn't shown"
+            current[is_ink] = code
+        columns += len(characters)
+    assert columns == width, columns
+
+
+def check(picture, width, rows, colors, spare_per_cell):
+    least = rows * (width + (9 if colors == "16" else 14))
+    budget = least + int(spare_per_cell * rows * width)
+    command = [os.environ["PROGRAM"], "-w", str(width), "-c", colors, "-b"]
+
+    refused = subprocess.run(command + [str(least - 1)], input=picture, capture_output=True)
+    assert (refused.returncode, refused.stdout) == (1, b"")
+
+    output = subprocess.check_output(command + [str(budget)], input=picture)
+    assert 0.95 * budget <= len(output) <= budget, (width, colors, len(output), budget)
+    *lines, after = output.decode().split("\n")
+    assert (len(lines), after) == (rows, "")
+    for line in lines:
+        check_row(line, width)
+
+
+photograph = png(6000, 4000)
+for colors in ["16", "256", "true"]:
+    for spare_per_cell in [0, 0.1, 2]:
+        check(photograph, 80, 27, colors, spare_per_cell)
+check(photograph, 400, 133, "true", 2)
+check(png(20000, 1), 65535, 2, "256", 0.01)
+check(png(2, 20000), 2, 10000, "true", 2)
