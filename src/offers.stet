@@ -2,7 +2,6 @@
 //
 // A color that's set here may be kept for many cells. So besides those that suit this cell, it's
 // offered those that suit the runs of cells that begin with it.
-import arrays
 import ./color { Color, Palette, Rgb, channel_weights }
 import ./patch { Area, Patch }
 import ./search { Offer }
@@ -100,9 +99,9 @@ fn Tally.minus(self, other: Tally) -> Tally {
   }
 }
 
-fn Tally.mean(self) -> Rgb {
-  arrays.map([@red, @green, @blue], sum => u8((sum + @count / 2) / @count))
-}
+fn Tally.mean(self) -> Rgb { [@mean_of(@red), @mean_of(@green), @mean_of(@blue)] }
+
+fn Tally.mean_of(self, sum: Int) -> u8 { u8((sum + @count / 2) / @count) }
 
 fn Tally.lightness(self) -> Int { weighted(@red, @green, @blue) }
 

@@ -1,5 +1,4 @@
 // Reads PNG pictures of every color type and depth, interlaced or not.
-import arrays
 import crc
 import gzip
 import ./color { Rgb }
@@ -213,5 +212,7 @@ inline fn sample(line: [u8], at: Int, depth: Int) -> Int {
 const white: Rgb = [255, 255, 255]
 
 inline fn on_white(rgb: Rgb, alpha: u8) -> Rgb {
-  arrays.map(rgb, value => u8(255 - ((255 - Int(value)) * alpha + 127) / 255))
+  var blended = rgb
+  for edit value in blended { value = u8(255 - ((255 - Int(value)) * alpha + 127) / 255) }
+  blended
 }
