@@ -12,3 +12,15 @@
 4. My terminal's colors are reset at the end of every row, and so at the end of the picture.
 5. I never pay for a redundant color change: each one sets a color that isn't set already, and that the next character shows.
 6. A damaged picture gets a message, and never a crash or half a drawing.
+
+## Other rules
+- A cell is taken to be twice as tall as it's wide. The number of rows is rounded to the nearest, and is at least 1.
+- The width can be up to 65,535, which is the most that a terminal can report. It isn't compared with your terminal's.
+- The output is UTF-8, and a block character is taken to be one column wide. Some East Asian terminal settings draw it two wide.
+- The output is the same in a file or a pipe as on a terminal, and no environment variable changes it.
+- A budget is a ceiling. Bytes that wouldn't make the picture closer aren't spent.
+- `--colors 16` assumes xterm's colors, which a theme may change. The other choices never use those 16.
+- Whatever is transparent is drawn on white.
+- A JPEG is turned upright by its Exif orientation. Color profiles and gamma are ignored.
+- CMYK, 12-bit, lossless and arithmetic-coded JPEGs are refused as unsupported.
+- At the very least budget, only the colors with the shortest codes fit, so the stripes can be the wrong hue. One more byte for each row allows any of the 16 or the 256.
