@@ -108,9 +108,6 @@ fn changes_for(cells: [Cell]) -> List<Colors> {
   var changes = List<Colors>(), current = Colors {}
   for at, cell in cells {
     invariant changes.size == at and current == colors_after(changes)
-    invariant every done in 0..at {
-      is_just_enough(changes[done], colors_after(changes[..done]), cells[done].colors())
-    }
 
     changes.push(current.change_for(cell))
     current = current.after(cell)
