@@ -18,7 +18,7 @@ pub type Table {
 
 // `counts` says how many codes have each length from 1 up. Codes are numbered in that order.
 pub fn Table.new(counts: [u8], symbols: [u8]) -> Table fails Unreadable {
-  require counts.size == max_code_length
+  require counts.size == max_code_length, symbols.size == counts.sum(count => Int(count))
 
   var table = Table {
     quick: [Entry { symbol: 0, length: 0 }; 1 << quick_bits],
