@@ -54,7 +54,7 @@ fn Strip.of(source: Picture, request: Request, at: Int) -> Strip {
 
 fn Strip.error(self, cells: [Cell]) -> Int {
   var error = 0
-  for at, patch in @patches { error += patch.error(cells[at]) }
+  for at, patch in @patches { error += search.error_of(cells[at], patch) }
   error
 }
 

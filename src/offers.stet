@@ -16,7 +16,7 @@ pub fn offers_for(patches: [Patch], palette: Palette) -> List<Offer> {
   halves = patches.map(patch => best_split(patch))
   var sums_before: List<Tally> = [Tally {}]
   for at, patch in patches {
-    sums_before.push(sums_before[at].plus(Tally.of(patch.whole)))
+    sums_before.push(sums_before[at].plus(Tally.of(patch.whole())))
   }
 
   List.filled_by(patches.size, at => {
@@ -49,14 +49,14 @@ pub fn mean_color(patches: [Patch]) -> Rgb {
   require not patches.is_empty()
 
   var total = Tally {}
-  for patch in patches { total = total.plus(Tally.of(patch.whole)) }
+  for patch in patches { total = total.plus(Tally.of(patch.whole())) }
   total.mean()
 }
 
 // Divides a patch by the mask that leaves the least error, if each side gets its own mean color.
 fn best_split(patch: Patch) -> [Tally; 2] {
-  whole = Tally.of(patch.whole)
-  inked = patch.inked.max_by(area => Tally.of(area).gain() + whole.minus(Tally.of(area)).gain())
+  whole = Tally.of(patch.whole())
+  inked = patch.inked().max_by(area => Tally.of(area).gain() + whole.minus(Tally.of(area)).gain())
   inside = Tally.of(inked else panic("there are no blocks"))
   [inside, whole.minus(inside)]
 }

@@ -1,21 +1,44 @@
 import random
+import ./color { Color }
+import ./model/patch as model
 import ./plain
 
-test "an error is what comparing each dot gives" (seed: u16, cell: Cell) {
+test "an error is what comparing each dot gives" (seed: u16, ink: Color, paper: Color) {
   var rng = random.new(seed)
   dots = plain.dots_of((_, _) => plain.random_rgb(edit rng))
-  expect Patch.of(dots).error(cell) == plain.error(dots, plain.shown(cell))
+  errors = Patch.of(dots).errors(ink.rgb(), paper.rgb())
+  expect errors.solid == plain.error(dots, plain.shown(:solid(ink)))
+  expect errors.space == plain.error(dots, plain.shown(:space(paper)))
+  expect errors.block == plain.error(dots, plain.shown(:block(errors.shape, ink, paper)))
+  expect errors.space == Patch.of(dots).flat_error(paper.rgb())
+  expect errors.shape == model.Patch.of(dots).best_block(ink.rgb(), paper.rgb())
+}
+
+test "the parts add up to what's under each block's mask" (seed: u16) {
+  var rng = random.new(seed)
+  dots = plain.dots_of((_, _) => plain.random_rgb(edit rng))
+  for at, area in model.Patch.of(dots).inked {
+    expect by_block(part_dots)[at] == area.count
+    for channel, sum in area.sums { expect by_block(Patch.of(dots).sums_in(channel))[at] == sum }
+  }
 }
 
 test "the largest error fits" {
   white = Patch.of([[255; 64]; 3])
-  expect white.error(:space(:fixed(16))) == 64 * 9 * 255 * 255
+  expect white.flat_error([0; 3]) == 64 * 9 * 255 * 255
+  expect white.errors([0; 3], [255; 3]).block == 8 * 9 * 255 * 255
+  expect white.errors([255; 3], [0; 3]).block == 8 * 9 * 255 * 255
 }
 
 test "each block is recognized from its own picture" {
   (ink, paper): (Rgb, Rgb) = ([200, 30, 0], [0, 30, 90])
   for block in Block.all {
     drawn = plain.shown(:block(block, :exact(ink), :exact(paper)))
-    expect Patch.of(plain.dots_of((x, y) => drawn.dot(x, y))).best_block(ink, paper) == block
+    patch = Patch.of(plain.dots_of((x, y) => drawn.dot(x, y)))
+    expect patch.errors(ink, paper).shape == block and not patch.is_even
   }
+}
+
+test "a patch of one color is even" (rgb: Rgb) {
+  expect Patch.of(plain.dots_of((_, _) => rgb)).is_even
 }

@@ -175,10 +175,10 @@ simd fn cheapest_slot(costs: Costs) -> Int {
 
 // Extends the cheapest paths by one cell. A color only changes for a character that shows it.
 simd fn advance(before: Column, slots: Slots, patch: Patch, byte_price: F32, edit after: Column) {
-  var flat = slots.error_changes(patch.whole)
+  var flat = slots.error_changes(patch.whole())
   for slot in 0..slot_count { flat[slot] = flat[slot] +% patch.error_in_black }
   var inked = [[i32(0); slot_count]; block_count]
-  for block in 0..block_count { inked[block] = slots.error_changes(patch.inked[block]) }
+  for block, area in patch.inked() { inked[block] = slots.error_changes(area) }
 
   // Costs are kept relative to the cheapest path, so that a long row doesn't lose precision.
   base = least(before.least_by_ink)
@@ -259,7 +259,7 @@ fn last_step(before: Column, after: Column, pair: Pair, patch: Patch, byte_price
   var best: Step? = none, least_cost = F64.infinity()
   for choice in cells_in(target, patch) {
     cell = choice else continue
-    error = F64(patch.error(cell))
+    error = F64(error_of(cell, patch))
     for from in sources {
       set = before.colors_of(from)
       if set.after(cell) != target { continue }
@@ -276,9 +276,17 @@ fn last_step(before: Column, after: Column, pair: Pair, patch: Patch, byte_price
 fn cells_in(colors: Colors, patch: Patch) -> [Cell?; 3] {
   block: Cell? = match (colors.ink, colors.paper) {
     (some(ink), some(paper)) if ink != paper =>
-      :block(patch.best_block(ink.rgb(), paper.rgb()), ink, paper)
+      :block(patch.errors(ink.rgb(), paper.rgb()).shape, ink, paper)
     else => none
   }
 
   [colors.paper.map(paper => Cell.space(paper)), colors.ink.map(ink => Cell.solid(ink)), block]
+}
+
+// A block's error is taken to be that of the best block in its colors.
+pub fn error_of(cell: Cell, patch: Patch) -> Int {
+  match cell {
+    :space(color) | :solid(color) => patch.flat_error(color.rgb())
+    :block(_, ink, paper) => patch.errors(ink.rgb(), paper.rgb()).block
+  }
 }
