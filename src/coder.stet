@@ -11,7 +11,7 @@ import ./grid { Width }
 import ./offers
 import ./patch { Patch }
 import ./picture { Picture }
-import ./row { Cell, Row }
+import ./row { Row }
 import ./search { Offer }
 
 pub data Request { width: Width, budget: Int, palette: Palette }
@@ -52,12 +52,6 @@ fn Strip.of(source: Picture, request: Request, at: Int) -> Strip {
   Strip { offers: offers.offers_for(patches, request.palette), patches }
 }
 
-fn Strip.error(self, cells: [Cell]) -> Int {
-  var error = 0
-  for at, patch in @patches { error += search.error_of(cells[at], patch) }
-  error
-}
-
 // The shortest that the row can be: spaces, in one color.
 fn Strip.plainest(self, request: Request) -> Draft {
   proved require @patches.size == request.width
@@ -66,15 +60,15 @@ fn Strip.plainest(self, request: Request) -> Draft {
   paper = request.palette.nearest_cheap(offers.mean_color(@patches))
   Draft {
     row: Row.blank(paper, request.width),
-    error: @error(List.filled(request.width, Cell.space(paper))),
+    error: @patches.sum(patch => patch.flat_error(paper.rgb())),
   }
 }
 
 fn Strip.cheapest(self, byte_price: F64) -> Draft {
   claim result.row.width == @patches.size
 
-  cells = search.cheapest_cells(@patches, @offers, F32(byte_price))
-  Draft { row: Row.of(cells), error: @error(cells) }
+  found = search.cheapest_cells(@patches, @offers, F32(byte_price))
+  Draft { row: Row.of(found.cells), error: found.error }
 }
 
 // After this many halvings, the prices that are left differ by a few percent.

@@ -5,6 +5,7 @@
 import ./color { Color, Palette, Rgb, channel_weights }
 import ./patch { Area, Patch }
 import ./search { Offer }
+import ./swatch
 
 // The lengths of the runs that are offered one color, and of those that are offered two.
 const flat_runs = [1, 2, 4, 8, 16, 32]
@@ -34,7 +35,7 @@ pub fn offers_for(patches: [Patch], palette: Palette) -> List<Offer> {
       }
     }
 
-    Offer(colors)
+    Offer(colors.map(color => swatch.of(color)))
   })
 }
 

@@ -39,10 +39,11 @@ fn dots_by_part() -> ByPart {
 }
 
 type Sum = u16 where it <= 24 * 255
+type Error = i32 where 0 <= it <= 64 * 9 * 255 * 255
 
 pub type Patch {
   pub readonly sums: [[Sum; part_count]; 3],  // By channel, and then by part.
-  pub readonly error_in_black: i32,
+  pub readonly error_in_black: Error,
   pub readonly is_even: Bool,  // Whether every part has the same mean color.
 }
 

@@ -30,3 +30,24 @@ pub fn error(dots: Dots, on_screen: Shown) -> Int {
 
   total
 }
+
+// A row of flat, two-colored and grainy cells, in colors that may be close or far apart.
+pub fn random_row(edit rng: random.Rng) -> List<Dots> {
+  spread = 1 << rng.below(9)
+  darkest = rng.below(257 - spread)
+  colors = List.filled_by(1 + rng.below(40), _ => {
+    var rgb: Rgb = [0; 3]
+    for edit value in rgb { value = u8(darkest + rng.below(spread)) }
+    rgb
+  })
+
+  List.filled_by(1 + rng.below(48), _ => {
+    (first, second) = (colors[rng.below(colors.size)], colors[rng.below(colors.size)])
+    (kind, across, down) = (rng.below(3), rng.below(9), rng.below(9))
+    dots_of((x, y) => match kind {
+      0 => first
+      1 => if (x < across) == (y < down) { first } else { second }
+      else => colors[rng.below(colors.size)]
+    })
+  })
+}

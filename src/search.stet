@@ -7,286 +7,189 @@
 // There are too many colors to try them all, so the search keeps some in numbered slots. Each cell
 // offers a few, which take the slots of those that are doing worst. As long as there's a slot for
 // every color offered, the answer is the best there is in those colors.
-import ./blocks { block_count }
-import ./color { Color, channel_weights }
-import ./patch { Area, Patch }
-import ./row { Cell, Colors, block_size, control_overhead, separator_size, space_size }
+import masks
+import cpu/simd512
+import ./color { Color }
+import ./costs { Column, Slot, Terms, lesser, slot_count }
+import ./patch { Patch }
+import ./row { Cell, block_size, control_overhead, separator_size, space_size }
+import ./swatch { Swatch }
 
-const slot_count = 32
-
-// The colors that are worth trying from one cell on. They leave slots for those in use.
+// The colors that are worth trying from one cell on, each once. They leave slots for those in use.
 pub const max_offered = 24
-pub type Offer = List<Color> where 1 <= it.size <= max_offered
+pub type Offer = List<Swatch> where 1 <= it.size <= max_offered
 
-// These have an item for each slot, and loops over them become vector instructions.
-type Costs = [F32; slot_count]
-type Errors = [i32; slot_count]
+pub data Found { cells: List<Cell>, error: Int }
 
-const unreachable = F32.infinity()
-
-// The search as it stands after a cell. An empty slot stands for a color that hasn't been set.
-type Column {
-  colors: [Color?; slot_count],
-  costs: [Costs; slot_count],  // By the ink's slot, and then the paper's.
-  least_by_ink: Costs,
-  least_by_paper: Costs,
-}
-
-pub fn cheapest_cells(patches: [Patch], offers: [Offer], byte_price: F32) -> List<Cell> {
+pub fn cheapest_cells(patches: [Patch], offers: [Offer], byte_price: F32) -> Found {
   require offers.size == patches.size, byte_price > 0.0
-  claim result.size == patches.size
+  claim result.cells.size == patches.size
 
-  var columns = List.filled(patches.size + 1, Column.start())
-  var slots = Slots {}
+  var columns = List.filled(patches.size + 1, Column {}), terms = Terms.new()
+  columns[0].start()
   for at, patch in patches {
-    slots.admit(offers[at], columns[at], byte_price)
-    advance(columns[at], slots, patch, byte_price, edit columns[at + 1])
+    admit(offers[at], columns[at], edit columns[at + 1])
+    costs.advance(columns[at], patch, byte_price, edit terms, edit columns[at + 1])
   }
 
-  var cells = List<Cell>(), pair = columns[patches.size].cheapest_pair()
-  for at in reverse 0..patches.size {
-    step = last_step(columns[at], columns[at + 1], pair, patches[at], byte_price)
-    cells.push(step.cell)
-    pair = step.from
-  }
-
-  cells.reverse()
-  cells
-}
-
-fn Column.start() -> Column {
-  var free = [unreachable; slot_count], costs = [[unreachable; slot_count]; slot_count]
-  free[0] = 0.0
-  costs[0] = free
-  Column { colors: [none; slot_count], costs, least_by_ink: free, least_by_paper: free }
-}
-
-// The colors being tried, and what the inner loop needs to know of each.
-type Slots {
-  colors: [Color?; slot_count] = [none; slot_count],
-  keys: [u32; slot_count] = [0; slot_count],
-  squared: Errors = [0; slot_count],             // |c|², as patch.stet has it.
-  doubled: [Errors; 3] = [[0; slot_count]; 3],   // 2c, with its weights.
-  ink_price: Costs = [unreachable; slot_count],  // The cost of a control that sets only this.
-  paper_price: Costs = [unreachable; slot_count],
-  if_empty: Costs = [unreachable; slot_count],  // This is added to whatever shows the color.
-  if_new: Costs = [0.0; slot_count],  // This is added to whatever needs it to be set already.
+  trace_back(columns, patches, byte_price)
 }
 
 // Gives each color a slot, in place of those whose cheapest paths cost the most.
-fn Slots.admit(edit self, offer: Offer, before: Column, byte_price: F32) {
-  // The slot with the least merit is the next to go.
-  var merit = [F32(0); slot_count]
+simd fn admit(offer: Offer, before: Column, edit after: Column) {
+  simd512.enable()
+  swatches = before.swatches
+  var missing = [swatch.unset; slot_count], count = 0, offered_slots: u32 = 0
+  for color in offer {
+    found = masks.bitmask_x32(slot => swatches[slot] == color)
+    offered_slots |= found
+    missing[count] = color
+    count += Int(found == 0)
+  }
+
+  after.used = min(before.used + count, slot_count)
+  if count == 0 {
+    after.swatches = swatches
+    return
+  }
+
+  // Costs are positive, so their bits are in the same order as they are.
+  var demerits = [u32(0); slot_count]
   for slot in 0..slot_count {
-    merit[slot] = -lesser(before.least_by_ink[slot], before.least_by_paper[slot])
+    cost = lesser(before.least_by_ink[slot], before.least_by_paper[slot])
+    demerits[slot] = if (offered_slots >> slot) & 1 == 1 { 0 } else { cost.bits() & 0x7FFF_FFFF }
   }
 
-  var missing: u32 = 0
-  for at, color in offer {
-    if @find(key_of(color)) is some(slot) {
-      merit[slot] = F32.infinity()
-    } else {
-      missing |= u32(1) << at
+  // A slot's rank is how many would go before it. Of those that tie, the first goes first.
+  var ranks = [u32(0); slot_count]
+  for other in 0..slot_count {
+    for slot in 0..slot_count {
+      ranks[slot] += if demerits[other] + u32(Int(other < slot)) > demerits[slot] { 1 } else { 0 }
     }
   }
 
-  @if_new = [0.0; slot_count]
-  for at, color in offer {
-    if (missing >> at) & 1 == 0 { continue }
-    slot = cheapest_slot(merit)
-    merit[slot] = F32.infinity()
-    @put(slot, color, byte_price)
-  }
-}
-
-simd fn Slots.find(self, key: u32) -> Int? {
-  var found: u32 = 0
   for slot in 0..slot_count {
-    found |= if @keys[slot] == key { u32(1) << slot } else { 0 }
-  }
-
-  if found == 0 { none } else { found.trailing_zeros() }
-}
-
-// A number for each color, which is never 0.
-fn key_of(color: Color) -> u32 {
-  match color {
-    :basic(index) => 0x100 | u32(index)
-    :fixed(index) => 0x100 | u32(index)
-    :exact([red, green, blue]) => [u8(1), red, green, blue].load_be32(0)
+    replacement = missing[Int(ranks[slot] % slot_count)]
+    after.swatches[slot] = if ranks[slot] < u32(count) { replacement } else { swatches[slot] }
   }
 }
 
-fn Slots.put(edit self, slot: Int, color: Color, byte_price: F32) {
-  @colors[slot] = color
-  @keys[slot] = key_of(color)
-  @squared[slot] = 0
-  for channel, value in color.rgb() {
-    @squared[slot] += i32(channel_weights[channel] * value * value)
-    @doubled[channel][slot] = i32(2 * channel_weights[channel] * value)
-  }
+type Pair { ink: Slot, paper: Slot }
 
-  @ink_price[slot] = byte_price * F32(control_overhead + row.code_size(:ink, color))
-  @paper_price[slot] = byte_price * F32(control_overhead + row.code_size(:paper, color))
-  @if_empty[slot] = 0.0
-  @if_new[slot] = unreachable
+// Each of these returns the first of the pairs that cost least.
+fn cheapest_with_ink(column: Column, ink: Slot) -> Pair {
+  var paper: Slot = 0
+  while column.cost(ink, paper) != column.least_by_ink[ink] { paper += 1 }
+  Pair { ink, paper }
 }
 
-// How much the area's error changes from black, in each slot's color. Errors fit an i32, so nothing
-// wraps here or in `advance`, and the wrapping operators only spare the vector code its guards.
-inline fn Slots.error_changes(self, area: Area) -> Errors {
-  var changes = [i32(0); slot_count]
-  for slot in 0..slot_count {
-    changes[slot] = i32(area.count) *% @squared[slot]
-      -% i32(area.sums[0]) *% @doubled[0][slot]
-      -% i32(area.sums[1]) *% @doubled[1][slot]
-      -% i32(area.sums[2]) *% @doubled[2][slot]
-  }
-
-  changes
+fn cheapest_with_paper(column: Column, paper: Slot) -> Pair {
+  var ink: Slot = 0
+  while column.cost(ink, paper) != column.least_by_paper[paper] { ink += 1 }
+  Pair { ink, paper }
 }
 
-inline fn lesser(a: F32, b: F32) -> F32 {
-  if a < b { a } else { b }
+fn cheapest_pair(column: Column) -> Pair {
+  ink = column.least_by_ink.find(column.least) else panic("the least cost is one of the costs")
+  cheapest_with_ink(column, ink)
 }
 
-inline fn least(costs: Costs) -> F32 {
-  var lanes = [unreachable; 8]
-  for start in 0..slot_count by 8 {
-    for lane in 0..8 { lanes[lane] = lesser(lanes[lane], costs[start + lane]) }
-  }
+// Works out how the cheapest path reached each pair. Doing that again for the one pair that's on
+// the winning path is much quicker than having `advance` record it for them all.
+simd fn trace_back(columns: [Column], patches: [Patch], byte_price: F32) -> Found {
+  require columns.size == patches.size + 1
+  claim result.cells.size == patches.size
 
-  lesser(
-    lesser(lesser(lanes[0], lanes[1]), lesser(lanes[2], lanes[3])),
-    lesser(lesser(lanes[4], lanes[5]), lesser(lanes[6], lanes[7])),
-  )
-}
-
-// Returns the first of the slots that cost least.
-simd fn cheapest_slot(costs: Costs) -> Int {
-  lowest = least(costs)
-  var found: u32 = 0
-  for slot in 0..slot_count {
-    found |= if costs[slot] == lowest { u32(1) << slot } else { 0 }
-  }
-
-  found.trailing_zeros()
-}
-
-// Extends the cheapest paths by one cell. A color only changes for a character that shows it.
-simd fn advance(before: Column, slots: Slots, patch: Patch, byte_price: F32, edit after: Column) {
-  var flat = slots.error_changes(patch.whole())
-  for slot in 0..slot_count { flat[slot] = flat[slot] +% patch.error_in_black }
-  var inked = [[i32(0); slot_count]; block_count]
-  for block, area in patch.inked() { inked[block] = slots.error_changes(area) }
-
-  // Costs are kept relative to the cheapest path, so that a long row doesn't lose precision.
-  base = least(before.least_by_ink)
-  space_price = byte_price * F32(space_size)
-  block_price = byte_price * F32(block_size)
-  joining_saves = byte_price * F32(control_overhead - separator_size)
-
-  after.colors = slots.colors
-  var least_by_paper = [unreachable; slot_count]
-  for ink in 0..slot_count {
-    var inking = [i32.max_value(); slot_count]
-    for block in 0..block_count {
-      for paper in 0..slot_count {
-        inking[paper] = min(inking[paper], inked[block][ink] -% inked[block][paper])
-      }
+  simd512.enable()
+  var cells = List.filled(patches.size, Cell.space(:basic(0))), error = 0
+  var pair = cheapest_pair(columns[patches.size]), ink = Known {}, paper = Known {}
+  for at in reverse 0..patches.size {
+    before = columns[at]
+    ink.become(columns[at + 1].swatches[pair.ink])
+    paper.become(columns[at + 1].swatches[pair.paper])
+    errors = patches[at].errors(swatch.rgb_of(ink.swatch), swatch.rgb_of(paper.swatch))
+    step = last_step(before, pair, ink.swatch, paper.swatch, errors, byte_price)
+    (cell, cell_error) = match step.kind {
+      :space => (Cell.space(paper.color), errors.space)
+      :solid => (Cell.solid(ink.color), errors.solid)
+      :block => (Cell.block(errors.shape, ink.color, paper.color), errors.block)
     }
 
-    with_ink = before.least_by_ink[ink] - base + slots.if_new[ink]
-    solid_cost = F32(flat[ink]) + block_price + slots.if_empty[ink]
-    var costs = [F32(0); slot_count]
-    for paper in 0..slot_count {
-      keep_both = before.costs[ink][paper] - base + slots.if_new[ink] + slots.if_new[paper]
-      with_paper = before.least_by_paper[paper] - base + slots.if_new[paper]
-      keep_ink = lesser(keep_both, with_ink + slots.paper_price[paper])
-      keep_paper = lesser(keep_both, with_paper + slots.ink_price[ink])
-      keep_neither = slots.ink_price[ink] + slots.paper_price[paper] - joining_saves
-
-      space = keep_ink + F32(flat[paper]) + space_price + slots.if_empty[paper]
-      solid = keep_paper + solid_cost
-      block = lesser(lesser(keep_ink, keep_paper), keep_neither)
-        + F32(flat[paper] +% inking[paper])
-        + block_price
-        + slots.if_empty[ink]
-        + slots.if_empty[paper]
-      costs[paper] = lesser(lesser(space, solid), if paper == ink { unreachable } else { block })
-    }
-
-    after.costs[ink] = costs
-    after.least_by_ink[ink] = least(costs)
-    for paper in 0..slot_count {
-      least_by_paper[paper] = lesser(least_by_paper[paper], costs[paper])
+    cells[at] = cell
+    error += cell_error
+    pair = match step.kept {
+      :both => pair
+      :ink => cheapest_with_ink(before, pair.ink)
+      :paper => cheapest_with_paper(before, pair.paper)
+      :neither => cheapest_pair(before)
     }
   }
 
-  after.least_by_paper = least_by_paper
+  Found { cells, error }
 }
 
-type Pair { ink: Int, paper: Int }
+// The last swatch that was unpacked, since most cells have the same colors as the next.
+type Known { swatch: Swatch = swatch.unset, color: Color = :basic(0) }
 
-fn Column.cheapest_with_ink(self, ink: Int) -> Pair {
-  Pair { ink, paper: cheapest_slot(@costs[ink]) }
+inline fn Known.become(edit self, next: Swatch) {
+  if next == @swatch { return }
+  @swatch = next
+  if next != swatch.unset { @color = swatch.color_of(next) }
 }
 
-fn Column.cheapest_with_paper(self, paper: Int) -> Pair {
-  ink = @costs.find_where(by_paper => by_paper[paper] == @least_by_paper[paper])
-  Pair { ink: ink else panic("the least cost is one of the costs"), paper }
+// A cell's kind, and which of its pair's slots the path was in before it.
+type Kind = space | solid | block
+type Kept = both | ink | paper | neither
+type Step { kind: Kind, kept: Kept, cost: F64 }
+
+inline fn Step.consider(edit self, kind: Kind, kept: Kept, cost: F64) {
+  if cost < @cost { self = Step { kind, kept, cost } }
 }
 
-fn Column.cheapest_pair(self) -> Pair { @cheapest_with_ink(cheapest_slot(@least_by_ink)) }
+inline fn last_step(
+  before: Column,
+  pair: Pair,
+  ink: Swatch,
+  paper: Swatch,
+  errors: patch.Errors,
+  byte_price: F32,
+) -> Step {
+  // A slot that has just been given its color is reached from whatever color it had.
+  (had_ink, had_paper) = (before.swatches[pair.ink] == ink, before.swatches[pair.paper] == paper)
+  was_in_use = max(pair.ink, pair.paper) < before.used
+  with_both = F64(if was_in_use { before.cost(pair.ink, pair.paper) } else { costs.unreachable })
+  with_ink = F64(before.least_by_ink[pair.ink])
+  with_paper = F64(before.least_by_paper[pair.paper])
 
-fn Column.colors_of(self, pair: Pair) -> Colors {
-  Colors { ink: @colors[pair.ink], paper: @colors[pair.paper] }
-}
-
-type Step { from: Pair, cell: Cell }
-
-// Works out how the cheapest path reached a pair. Doing that again for the one pair that's on the
-// winning path is much quicker than having `advance` record it for them all.
-fn last_step(before: Column, after: Column, pair: Pair, patch: Patch, byte_price: F32) -> Step {
-  target = after.colors_of(pair)
-  sources = [
-    pair,
-    before.cheapest_with_ink(pair.ink),
-    before.cheapest_with_paper(pair.paper),
-    before.cheapest_pair(),
-  ]
-
-  var best: Step? = none, least_cost = F64.infinity()
-  for choice in cells_in(target, patch) {
-    cell = choice else continue
-    error = F64(error_of(cell, patch))
-    for from in sources {
-      set = before.colors_of(from)
-      if set.after(cell) != target { continue }
-      cost =
-        F64(before.costs[from.ink][from.paper]) + error + F64(byte_price) * F64(set.bytes_for(cell))
-      if cost < least_cost { (best, least_cost) = (Step { from, cell }, cost) }
-    }
+  (set_ink, set_paper) = (swatch.ink_size(ink), swatch.paper_size(paper))
+  set_both = set_ink + set_paper - (control_overhead - separator_size)
+  price = F64(byte_price)
+  var best = Step { kind: :space, kept: :both, cost: F64.infinity() }
+  if paper != swatch.unset and had_ink {
+    error = F64(errors.space)
+    change = if had_paper { 0 } else { set_paper }
+    best.consider(:space, :both, with_both + error + price * F64(change + space_size))
+    best.consider(:space, :ink, with_ink + error + price * F64(set_paper + space_size))
   }
 
-  best else panic("a pair with a cost was reached from some pair")
-}
-
-// The best cell of each kind in these colors. A block in its paper's color would show no shape.
-fn cells_in(colors: Colors, patch: Patch) -> [Cell?; 3] {
-  block: Cell? = match (colors.ink, colors.paper) {
-    (some(ink), some(paper)) if ink != paper =>
-      :block(patch.errors(ink.rgb(), paper.rgb()).shape, ink, paper)
-    else => none
+  if ink != swatch.unset and had_paper {
+    error = F64(errors.solid)
+    change = if had_ink { 0 } else { set_ink }
+    best.consider(:solid, :both, with_both + error + price * F64(change + block_size))
+    best.consider(:solid, :paper, with_paper + error + price * F64(set_ink + block_size))
   }
 
-  [colors.paper.map(paper => Cell.space(paper)), colors.ink.map(ink => Cell.solid(ink)), block]
-}
-
-// A block's error is taken to be that of the best block in its colors.
-pub fn error_of(cell: Cell, patch: Patch) -> Int {
-  match cell {
-    :space(color) | :solid(color) => patch.flat_error(color.rgb())
-    :block(_, ink, paper) => patch.errors(ink.rgb(), paper.rgb()).block
+  if ink != swatch.unset and paper != swatch.unset and ink != paper {
+    error = F64(errors.block)
+    from_ink = if had_ink { set_paper } else { set_both }
+    from_paper = if had_paper { set_ink } else { set_both }
+    change = if not had_paper { from_ink } else if had_ink { 0 } else { set_ink }
+    best.consider(:block, :both, with_both + error + price * F64(change + block_size))
+    best.consider(:block, :ink, with_ink + error + price * F64(from_ink + block_size))
+    best.consider(:block, :paper, with_paper + error + price * F64(from_paper + block_size))
+    best.consider(:block, :neither, F64(before.least) + error + price * F64(set_both + block_size))
   }
+
+  if best.cost == F64.infinity() { panic("a pair with a cost was reached from some pair") }
+  best
 }

@@ -2,8 +2,11 @@ import random
 import ./blocks { Block }
 import ./color { Palette }
 import ./grid { Dots }
+import ./model/offers as model_offers
+import ./model/patch as model_patch
+import ./model/search as model
 import ./plain
-import ./row { Row }
+import ./row { Colors, Row }
 import ./terminal
 
 const black = Color.fixed(16)
@@ -15,9 +18,18 @@ fn drawn(cell: Cell) -> Dots {
   plain.dots_of((x, y) => on_screen.dot(x, y))
 }
 
+fn cells_for(row_dots: [Dots], offers: [List<Color>], byte_price: F32) -> List<Cell> {
+  packed = offers.map(colors => Offer(colors.map(color => swatch.of(color))))
+  found = cheapest_cells(row_dots.map(dots => Patch.of(dots)), packed, byte_price)
+  var error = 0
+  for at, dots in row_dots { error += plain.error(dots, plain.shown(found.cells[at])) }
+  expect found.error == error
+  found.cells
+}
+
 fn redrawn(cells: [Cell], byte_price: F32) -> List<Cell> {
-  offer: Offer = [black, white, near_white]
-  cheapest_cells(cells.map(cell => Patch.of(drawn(cell))), cells.map(_ => offer), byte_price)
+  offer: List<Color> = [black, white, near_white]
+  cells_for(cells.map(cell => drawn(cell)), cells.map(_ => offer), byte_price)
 }
 
 test "a shape is turned inside out to reuse the colors that are set" {
@@ -52,7 +64,7 @@ fn every_cell(colors: [Color]) -> List<Cell> {
 }
 
 // Tries every cell after every pair of colors, with errors from the dots and sizes from real rows.
-fn plain_least_cost(row_dots: [Dots], offers: [Offer], byte_price: Int) -> Int {
+fn plain_least_cost(row_dots: [Dots], offers: [List<Color>], byte_price: Int) -> Int {
   var paths = Map<Colors, (List<Cell>, Int)>(), colors = List<Color>()
   paths[Colors {}] = ([], 0)
   for at, dots in row_dots {
@@ -86,7 +98,7 @@ test "with a slot for every color, no row is cheaper than the one that's found" 
   var rng = random.new(each(0..24))
   colors = [Color.fixed(59), :fixed(240), :exact([100, 99, 80]), :basic(8)]
   byte_price = 1 << rng.below(15)
-  var row_dots = List<Dots>(), offers = List<Offer>()
+  var row_dots = List<Dots>(), offers = List<List<Color>>()
   for _ in 0..5 {
     var dots = drawn(rng.choice(every_cell(colors)) else panic("no cells"))
     if rng.below(2) == 0 { dots = drawn(:space(colors[rng.below(4)])) }
@@ -95,7 +107,7 @@ test "with a slot for every color, no row is cheaper than the one that's found" 
     offers.push([colors[rng.below(4)]])
   }
 
-  found = cheapest_cells(row_dots.map(dots => Patch.of(dots)), offers, F32(byte_price))
+  found = cells_for(row_dots, offers, F32(byte_price))
   expect cost_on_screen(row_dots, found, byte_price)
     == plain_least_cost(row_dots, offers, byte_price)
 }
@@ -105,9 +117,21 @@ test "a color in use keeps its slot, however many others are offered" {
   offers = List.filled_by(20, at => {
     var offer = List.filled_by(max_offered, _ => Palette.full.nearest(plain.random_rgb(edit rng)))
     if at == 0 { offer[0] = white }
-    Offer(offer)
+    offer
   })
 
-  patches = List.filled(20, Patch.of(drawn(:space(white))))
-  expect cheapest_cells(patches, offers, 1.0) == List.filled(20, Cell.space(white))
+  row_dots = List.filled(20, drawn(:space(white)))
+  expect cells_for(row_dots, offers, 1.0) == List.filled(20, Cell.space(white))
+}
+
+// Ties and rounding decide which colors lose their slots, so these rows have plenty of both.
+test "it finds the very cells that the plain search does" (seed: u16, palette: Palette) {
+  set_time_limit(120s)
+  var rng = random.new(seed)
+  row_dots = plain.random_row(edit rng)
+  patches = row_dots.map(dots => model_patch.Patch.of(dots))
+  offers = model_offers.offers_for(patches, palette)
+  byte_price = F32((F64(rng.below(3) * rng.below(100)) / 8.0).exp2())
+  expect cells_for(row_dots, offers.map(offer => offer.list()), byte_price)
+    == model.cheapest_cells(patches, offers, byte_price)
 }
