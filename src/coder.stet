@@ -7,12 +7,13 @@ import parallel
 import ./blocks { dot_count }
 import ./budget { Alternative, Draft, has_shape, size_of, total_size }
 import ./color { Palette }
+import ./crew { Crew }
 import ./grid { Width }
 import ./offers
 import ./patch { Patch }
 import ./picture { Picture }
 import ./row { Row }
-import ./search { Offer }
+import ./search { Offer, Scratch }
 
 pub data Request { width: Width, budget: Int, palette: Palette }
 
@@ -64,10 +65,10 @@ fn Strip.plainest(self, request: Request) -> Draft {
   }
 }
 
-fn Strip.cheapest(self, byte_price: F64) -> Draft {
+fn Strip.cheapest(self, byte_price: F64, edit scratch: Scratch) -> Draft {
   claim result.row.width == @patches.size
 
-  found = search.cheapest_cells(@patches, @offers, F32(byte_price))
+  found = search.cheapest_cells(@patches, @offers, F32(byte_price), edit scratch)
   Draft { row: Row.of(found.cells), error: found.error }
 }
 
@@ -80,7 +81,7 @@ fn best_drafts(strips: [Strip], request: Request) -> List<Draft> {
   claim size_of(result) <= request.budget and has_shape(result, request.width, strips.size)
 
   var chosen = strips.map(strip => strip.plainest(request))
-  var alternatives = List<Alternative>()
+  var alternatives = List<Alternative>(), crew = Crew.new(Scratch.new())
 
   // At the high price, a byte costs more than all the error that a row can have.
   var low = 1.0, high = F64(request.width * dot_count * color.distance([0; 3], [255; 3]))
@@ -91,7 +92,7 @@ fn best_drafts(strips: [Strip], request: Request) -> List<Draft> {
     }
 
     price = if round == 0 { low } else { (low * high).sqrt() }
-    drafts = parallel.map(strips, strip => strip.cheapest(price))
+    drafts = crew.map(strips.size, (at, edit scratch) => strips[at].cheapest(price, edit scratch))
     if total_size(drafts) <= request.budget {
       if round == 0 { return drafts }
       (chosen, high) = (drafts, price)

@@ -21,11 +21,23 @@ pub type Offer = List<Swatch> where 1 <= it.size <= max_offered
 
 pub data Found { cells: List<Cell>, error: Int }
 
-pub fn cheapest_cells(patches: [Patch], offers: [Offer], byte_price: F32) -> Found {
+// It's only kept so as not to be made for each row.
+pub type Scratch { columns: List<Column> }
+
+pub fn Scratch.new() -> Scratch { Scratch { columns: [] } }
+
+pub fn cheapest_cells(
+  patches: [Patch],
+  offers: [Offer],
+  byte_price: F32,
+  edit scratch: Scratch,
+) -> Found {
   require offers.size == patches.size, byte_price > 0.0
   claim result.cells.size == patches.size
 
-  var columns = List.filled(patches.size + 1, Column {}), terms = Terms.new()
+  scratch.columns.grow_to(patches.size + 1, Column {})
+  edit columns = scratch.columns[..patches.size + 1]
+  var terms = Terms.new()
   columns[0].start()
   for at, patch in patches {
     admit(offers[at], columns[at], edit columns[at + 1])

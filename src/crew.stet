@@ -1,0 +1,40 @@
+// Runs jobs on every core, and lends each a scratch space that an earlier job has finished with.
+// std's parallel loops would make a new one for each job, which costs a tenth of a row's search.
+import cores
+import parallel
+
+pub type Crew<S: Owned + Copy> { blank: S, idle: List<S> }
+
+pub fn Crew.new<S: Owned + Copy>(take blank: S) -> Crew<S> { Crew { blank, idle: [] } }
+
+type Agenda<S: Owned, U: Owned> { started: Int, idle: List<S>, results: List<U?> }
+
+// Returns what each job from 0 up to `count` returns, in order.
+pub fn Crew.map<S: Owned + Copy, U: Owned>(
+  edit self,
+  count: Size,
+  job: pure fn(Int, edit S) -> U,
+) -> List<U> {
+  var finished = parallel.work_through(
+    Agenda<S, U> { started: 0, idle: @idle.take(), results: List.filled_by(count, _ => none) },
+    at_once: cores.count(),
+    next: (edit agenda) => {
+      if agenda.started == count { return none }
+      agenda.started += 1
+      (agenda.started - 1, agenda.idle.pop() else copy @blank)
+    },
+    run: (take started) => {
+      var (number, scratch) = started
+      result = job(number, edit scratch)
+      (number, scratch, result)
+    },
+    finish: (edit agenda, take done) => {
+      (number, scratch, result) = take done
+      agenda.idle.push(scratch)
+      agenda.results[number] = result
+    },
+  )
+
+  @idle = finished.idle.take()
+  List.filled_by(count, at => finished.results[at].take() else panic("every job has run"))
+}
