@@ -8,10 +8,9 @@ import ./blocks { dot_count }
 import ./budget { Alternative, Draft, has_shape, size_of, total_size }
 import ./color { Palette }
 import ./crew { Crew }
-import ./grid { Width }
+import ./grid { Mosaic, RowCount, Width }
 import ./offers
 import ./patch { Patch }
-import ./picture { Picture }
 import ./row { Row }
 import ./search { Offer, Scratch }
 
@@ -19,22 +18,33 @@ pub data Request { width: Width, budget: Int, palette: Palette }
 
 pub data ImpossibleBudget { least: Int }
 
-pub fn draw(source: Picture, request: Request) -> List<Row> fails ImpossibleBudget {
-  spec rows = grid.row_count(source, request.width)
+// A row can't be less than ESC[40m or ESC[48;5;16m, its spaces, ESC[m and a newline.
+pub spec fn is_impossible(rows: Int, request: Request) -> Bool {
+  request.budget < rows * ((if request.palette is :basic { 5 } else { 10 }) + request.width + 4)
+}
 
-  // A row can't be less than ESC[40m or ESC[48;5;16m, its spaces, ESC[m and a newline.
-  spec shortest_row = (if request.palette is :basic { 5 } else { 10 }) + request.width + 4
-  claim fails == (request.budget < rows * shortest_row)
+pub fn check_budget(rows: RowCount, request: Request) fails ImpossibleBudget {
+  claim fails == is_impossible(rows, request)
+  claim if succeeds { rows * least_row_size(request) <= request.budget }
+
+  least = rows * least_row_size(request)
+  if request.budget < least { fail ImpossibleBudget { least } }
+}
+
+pub fn draw(source: Mosaic, request: Request) -> List<Row> fails ImpossibleBudget {
+  require source.width == request.width
+  claim fails == is_impossible(source.rows.size, request)
   claim if succeeds { result.sum(row => row.text.size) <= request.budget }
   claim if succeeds {
-    result.size == rows and every row in result { row.width == request.width }
+    result.size == source.rows.size and every row in result { row.width == request.width }
   }
 
-  row_count = grid.row_count(source, request.width)
-  least = row_count * least_row_size(request)
-  if request.budget < least { fail ImpossibleBudget { least } }
+  check_budget(source.rows.size, request)
+  row_offers = parallel.map(source.rows, patches => offers.offers_for(patches, request.palette))
+  strips = List.filled_by(source.rows.size, at => {
+    Strip { patches: source.rows[at], offers: row_offers[at] }
+  })
 
-  strips = parallel.filled_by(row_count, at => Strip.of(source, request, at))
   best_drafts(strips, request).map(draft => draft.row)
 }
 
@@ -44,14 +54,7 @@ fn least_row_size(request: Request) -> Int {
 }
 
 // What's known of one row of the picture before any price is chosen.
-type Strip { patches: List<Patch>, offers: List<Offer> }
-
-fn Strip.of(source: Picture, request: Request, at: Int) -> Strip {
-  claim result.patches.size == request.width
-
-  patches = grid.sample_row(source, request.width, at).map(dots => Patch.of(dots))
-  Strip { offers: offers.offers_for(patches, request.palette), patches }
-}
+type Strip { patches: [Patch], offers: [Offer] }
 
 // The shortest that the row can be: spaces, in one color.
 fn Strip.plainest(self, request: Request) -> Draft {

@@ -1,7 +1,14 @@
 import random
 import ./color { Rgb }
+import ./model/sampler as model
+import ./picture { Picture }
 import ./plain
+import ./sampler
 import ./terminal { Shown }
+
+fn draw_picture(source: Picture, request: Request) -> List<Row> {
+  draw(sampler.mosaic_of(source, request.width), request)
+}
 
 fn screen_of(rows: [Row]) -> List<List<Shown>> { terminal.display(rows.flat_map(row => row.text)) }
 
@@ -18,7 +25,7 @@ fn sunset() -> Picture {
 fn error_on_screen(source: Picture, width: Width, rows: [Row]) -> Int {
   var error = 0
   for y, line in screen_of(rows) {
-    for x, dots in grid.sample_row(source, width, y) { error += plain.error(dots, line[x]) }
+    for x, dots in model.sample_row(source, width, y) { error += plain.error(dots, line[x]) }
   }
 
   error
@@ -39,11 +46,15 @@ test "any picture fits any possible budget, and keeps every rule" (
   var rng = random.new(seed)
   colors = List.filled_by(1 + rng.below(8), _ => plain.random_rgb(edit rng))
   source = Picture.painted(2 * across, down, (_, _) => colors[rng.below(colors.size)])
-  rows = grid.row_count(source, width)
+  rows = grid.row_count(source.width, source.height, width)
   least = rows * (width + if palette is :basic { 9 } else { 14 })
-  expect draw(source, Request { width, budget: least - 1, palette }) fails ImpossibleBudget { .. }
+  expect draw_picture(source, Request {
+    width,
+    budget: least - 1,
+    palette,
+  }) fails ImpossibleBudget { .. }
 
-  drawn = draw(source, Request { width, budget: least + spare, palette })
+  drawn = draw_picture(source, Request { width, budget: least + spare, palette })
   expect size_of_rows(drawn) <= least + spare
   screen = screen_of(drawn)
   expect screen.size == rows
@@ -60,16 +71,18 @@ test "any picture fits any possible budget, and keeps every rule" (
 
 test "the least budget draws each row in one color" {
   source = Picture.painted(4, 4, (_, y) => if y < 2 { [0, 0, 250] } else { [0, 250, 0] })
-  expect draw(source, Request { width: 4, budget: 36, palette: :fixed }).map(row => row.text)
+  expect draw_picture(source, Request { width: 4, budget: 36, palette: :fixed })
+      .map(row => row.text)
     == [copy "\u{1b}[48;5;21m    \u{1b}[m\n".bytes, copy "\u{1b}[48;5;46m    \u{1b}[m\n".bytes]
 }
 
 test "a larger budget is spent, and gives a closer picture" {
   palette = each(Palette.fixed, Palette.full)
-  most_useful = size_of_rows(draw(sunset(), Request { width: 12, budget: 1_000_000, palette }))
+  most_useful =
+    size_of_rows(draw_picture(sunset(), Request { width: 12, budget: 1_000_000, palette }))
   var last_error = Int.max_value()
   for budget in [78, 150, 250, 400] {
-    rows = draw(sunset(), Request { width: 12, budget, palette })
+    rows = draw_picture(sunset(), Request { width: 12, budget, palette })
     expect size_of_rows(rows) >= min(budget * 9 / 10, most_useful)
     error = error_on_screen(sunset(), 12, rows)
     expect error < last_error
@@ -86,6 +99,6 @@ test "with bytes to spare, a picture made of blocks is drawn exactly" {
   })
 
   source = Picture.painted(48, 32, (x, y) => cells[y / 16 * 6 + x / 8].dot(x % 8, y % 16 / 2))
-  rows = draw(source, Request { width: 6, budget: Int.max_value(), palette: :full })
+  rows = draw_picture(source, Request { width: 6, budget: Int.max_value(), palette: :full })
   expect error_on_screen(source, 6, rows) == 0
 }

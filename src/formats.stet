@@ -1,10 +1,20 @@
 // Tells a picture's format from its first bytes.
+import ./coder { ImpossibleBudget, Request }
+import ./grid { Mosaic }
 import ./jpeg/jpeg
 import ./netpbm
 import ./picture { Picture, Unreadable }
 import ./png
+import ./sampler
 
-pub fn decode(file: [u8]) -> Picture fails Unreadable {
+// The budget is checked before the cells are given memory, since a thin picture may have billions.
+pub fn read(file: [u8], request: Request) -> Mosaic fails Unreadable | ImpossibleBudget {
+  source = decode(file)
+  coder.check_budget(grid.row_count(source.width, source.height, request.width), request)
+  sampler.mosaic_of(source, request.width)
+}
+
+fn decode(file: [u8]) -> Picture fails Unreadable {
   if png.is_png(file) { return png.decode(file) }
   if jpeg.is_jpeg(file) { return jpeg.decode(file) }
   if netpbm.is_netpbm(file) { return netpbm.decode(file) }

@@ -1,6 +1,7 @@
-// Lays a grid of character cells over a picture, and resamples the picture to each cell's dots.
-import ./blocks { dot_count, side }
-import ./picture { Length, Picture }
+// Lays a grid of character cells over a picture.
+import ./blocks { dot_count }
+import ./patch { Patch }
+import ./picture { Length, Picture, Turn }
 
 // A terminal reports its size in 16 bits, so none is wider than this.
 pub type Width = Int where 1 <= it <= 65535
@@ -9,59 +10,49 @@ pub type RowCount = Int where 1 <= it <= 1 << 46
 // One cell's dots in each channel, numbered as the bits of a mask are.
 pub type Dots = [[u8; dot_count]; 3]
 
-// Returns the rows that keep the picture's proportions, if a cell is twice as tall as it's wide.
-pub fn row_count(picture: Picture, width: Width) -> RowCount {
-  max((picture.height * width + picture.width) / (2 * picture.width), 1)
+// Returns the rows that keep a picture's proportions, if a cell is twice as tall as it's wide.
+pub fn row_count(across: Length, down: Length, width: Width) -> RowCount {
+  max((down * width + across) / (2 * across), 1)
 }
 
-// Returns the cells of one row. Each dot is the mean of the part of the picture that it covers.
-pub fn sample_row(picture: Picture, width: Width, row: Int) -> List<Dots> {
-  claim result.size == width
-
-  rows = row_count(picture, width)
-  across = List.filled_by(width * side, x => Span.of(x, width * side, picture.width))
-  var cells = List.filled(width, [[u8(0); dot_count]; 3])
-  var mixed = List.filled(3 * picture.width, F64(0))
-  for y in 0..side {
-    down = Span.of(row * side + y, rows * side, picture.height)
-    mixed.fill(0.0)
-    for at, share in down.shares { add_line(edit mixed, picture.line(down.first + at), share) }
-
-    for x, span in across {
-      var mean = [F64(0); 3]
-      for at, share in span.shares {
-        for channel in 0..3 {
-          mean[channel] += share * mixed[3 * (span.first + at) + channel]
-        }
-      }
-
-      for channel in 0..3 {
-        level = (mean[channel] + 0.5).to_int_clamped(0, 255)
-        cells[x / side][channel][y * side + x % side] = u8(level)
-      }
-    }
-  }
-
-  cells
+// The width and the rows are those of the upright picture. A *band* is a line of cells along the
+// stored picture's lines, so it's a row or, if the picture is stored on its side, a column.
+pub data Grid {
+  stored_width: Length,
+  stored_height: Length,
+  turn: Turn,
+  width: Width,
+  rows: RowCount,
 }
 
-simd fn add_line(edit mixed: [F64], line: [u8], share: F64) {
-  require mixed.size == line.size
-
-  for at in 0..line.size { mixed[at] += share * F64(line[at]) }
+pub fn Grid.new(stored_width: Length, stored_height: Length, turn: Turn, width: Width) -> Grid {
+  (across, down) = turn.swapped(stored_width, stored_height)
+  Grid { stored_width, stored_height, turn, width, rows: row_count(across, down, width) }
 }
 
-// The pixels that one dot covers along an axis, and the share of the dot that each of them fills.
-type Span { first: Int, shares: List<F64> }
+pub fn Grid.upright(picture: Picture, width: Width) -> Grid {
+  Grid.new(picture.width, picture.height, Turn {}, width)
+}
 
-fn Span.of(dot: Int, dots: Int, pixels: Length) -> Span {
-  // In these units a dot is `pixels` long and a pixel is `dots` long, so every edge is whole.
-  (start, end) = (dot * pixels, (dot + 1) * pixels)
-  first = start / dots
-  shares = List.filled_by(end.ceil_div(dots) - first, at => {
-    pixel = first + at
-    F64(min(end, (pixel + 1) * dots) - max(start, pixel * dots)) / F64(pixels)
-  })
+pub fn Grid.band_count(self) -> Size {
+  if @turn.is_transposed { @width } else { @rows }
+}
 
-  Span { first, shares }
+pub fn Grid.band_size(self) -> Size {
+  if @turn.is_transposed { @rows } else { @width }
+}
+
+// All that the coder needs of a picture: a patch for each cell.
+pub data Mosaic { width: Width, rows: List<List<Patch>> }
+  where 1 <= rows.size <= 1 << 46 and rows.all(patches => patches.size == width)
+
+// Puts the bands' cells in their upright places.
+pub fn Grid.mosaic(self, take bands: List<List<Patch>>) -> Mosaic {
+  if @turn == Turn {} { return Mosaic { width: @width, rows: bands } }
+  rows = List.filled_by(@rows, y => List.filled_by(@width, x => {
+    (cell, band) = @turn.stored_place(x, y, @band_size(), @band_count())
+    bands[band][cell]
+  }))
+
+  Mosaic { width: @width, rows }
 }

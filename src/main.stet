@@ -6,8 +6,8 @@ import system
 import ./coder { Request }
 import ./color { Palette }
 import ./formats
-import ./grid { Width }
-import ./picture { Picture }
+import ./grid { Mosaic, Width }
+import ./picture { Unreadable }
 import ./row
 
 // Draws a picture in colored block characters, within a budget of bytes.
@@ -43,7 +43,7 @@ fn Options.request(self) -> Request fails cli.Error {
 // Apart from --help, only print_picture writes to standard output.
 claim never uses Stdout except [print_picture, cli.read, cli.report]
 
-fn print_picture(source: Picture, request: Request) {
+fn print_picture(source: Mosaic, request: Request) {
   claim io.write_stdout.calls.size <= 1
   claim before io.write_stdout(text) {
     text.size <= request.budget and any coder.draw(drawn, asked) returned rows {
@@ -65,9 +65,9 @@ fn main() -> u8 {
   options = cli.read<Options>("blockpic") catch e { return cli.report(e) }
   request = options.request() catch e { return cli.report(e) }
   file = io.reader_or_stdin(options.file?.path()).read_all() catch e { return report(2, "{e}") }
-  source = formats.decode(file) catch e { return report(2, e.message()) }
-  print_picture(source, request) catch failure {
+  print_picture(formats.read(file, request), request) catch failure {
     return match failure {
+      Unreadable(e) => report(2, e.message())
       coder.ImpossibleBudget(e) => report(
         1,
         "the budget is impossible: at width {request.width}, this picture needs at least {e.least} bytes",

@@ -100,6 +100,8 @@ inline fn part_sums(dots: [u8; dot_count]) -> [Sum; part_count] {
   ]
 }
 
+pub Patch is Equal
+
 // Given an amount for each part, such as its sum or its error, returns the whole cell's.
 pub inline fn whole_of(parts: ByPart) -> i32 { parts[0] + parts[1] + parts[2] + parts[3] }
 

@@ -24,6 +24,22 @@ pub fn Picture.pixel(self, x: Int, y: Int) -> Rgb {
   [@samples[at], @samples[at + 1], @samples[at + 2]]
 }
 
+// How a picture's stored pixels lie. The flips are of the stored picture's own axes.
+pub data Turn { is_transposed: Bool = false, flips_across: Bool = false, flips_down: Bool = false }
+
+pub fn Turn.swapped<T: Plain>(self, across: T, down: T) -> (T, T) {
+  if @is_transposed { (down, across) } else { (across, down) }
+}
+
+// Returns where a place in the upright picture is stored, given the stored picture's size.
+pub fn Turn.stored_place(self, x: Int, y: Int, width: Int, height: Int) -> (Int, Int) {
+  (across, down) = @swapped(x, y)
+  (
+    if @flips_across { width - 1 - across } else { across },
+    if @flips_down { height - 1 - down } else { down },
+  )
+}
+
 // Scales a sample that runs from 0 to `full` to the nearest byte.
 pub fn to_byte(sample: Int, full: Int) -> u8 { u8((sample * 255 + full / 2) / full) }
 

@@ -1,6 +1,6 @@
 // A camera stores its pixels as its sensor lay, and says in an Exif segment which way is up.
 import cursor
-import ../picture { Picture }
+import ../picture { Picture, Turn }
 
 pub type Orientation = Int where 1 <= it <= 8
 
@@ -29,21 +29,20 @@ fn find_orientation(tiff: [u8]) -> Orientation? {
   none
 }
 
+pub fn turn_of(orientation: Orientation) -> Turn {
+  Turn {
+    is_transposed: orientation >= 5,
+    flips_across: orientation is 2 | 3 | 7 | 8,
+    flips_down: orientation is 3 | 4 | 6 | 7,
+  }
+}
+
 pub fn turn_upright(take stored: Picture, orientation: Orientation) -> Picture {
   if orientation == upright { return stored }
-  is_transposed = orientation >= 5
-  (flips_across, flips_down) = (orientation is 2 | 3 | 7 | 8, orientation is 3 | 4 | 6 | 7)
-  (width, height) = if is_transposed {
-    (stored.height, stored.width)
-  } else {
-    (stored.width, stored.height)
-  }
-
+  turn = turn_of(orientation)
+  (width, height) = turn.swapped(stored.width, stored.height)
   Picture.painted(width, height, (x, y) => {
-    (across, down) = if is_transposed { (y, x) } else { (x, y) }
-    stored.pixel(
-      if flips_across { stored.width - 1 - across } else { across },
-      if flips_down { stored.height - 1 - down } else { down },
-    )
+    (across, down) = turn.stored_place(x, y, stored.width, stored.height)
+    stored.pixel(across, down)
   })
 }
