@@ -38,7 +38,7 @@ pub fn Frame.blocks_used(self, component: Component) -> (Int, Int) {
   )
 }
 
-// Reads a frame's header, and makes its blocks, all zero.
+// Reads a frame's header. It has no blocks yet.
 pub fn Frame.read(header: [u8], file_size: Int) -> Frame fails Unreadable {
   [precision, _, _, _, _, count, ..] = header else fail :damaged("frame")
   if precision != 8 { fail :unsupported("more than 8 bits in a sample") }
@@ -62,12 +62,15 @@ pub fn Frame.read(header: [u8], file_size: Int) -> Frame fails Unreadable {
     if columns * rows > 8 * file_size { fail :truncated }
   }
 
-  units = frame.units_across() * frame.units_down()
-  for edit component in frame.components {
+  frame
+}
+
+// Gives each component its blocks, all zero.
+pub fn Frame.make_blocks(edit self) {
+  units = @units_across() * @units_down()
+  for edit component in @components {
     component.blocks = List.filled(units * component.across * component.down, [i16(0); 64])
   }
-
-  frame
 }
 
 // Three components are brightness and two color differences, unless `is_rgb`.

@@ -22,6 +22,7 @@ test "a color component with half the samples covers twice the pixels" {
   var frame = Frame.read([8, 0, 17, 0, 18, 3, 1, 0x22, 0, 2, 0x11, 0, 3, 0x11, 0], 100)
   expect frame.blocks_used(frame.components[0]) == (3, 3)
   expect frame.blocks_used(frame.components[1]) == (2, 2)
+  frame.make_blocks()
   for edit component in frame.components { component.steps = [8; 64] }
   frame.components[0].blocks[1][0] = 20
   frame.components[2].blocks[3][0] = 50

@@ -3,7 +3,7 @@ import ../picture { Picture, Unreadable }
 import ./exif
 import ./frame { Frame }
 import ./huffman { Table, max_code_length }
-import ./scan { Tables }
+import ./scan { Scan, Tables }
 
 pub fn is_jpeg(file: [u8]) -> Bool { file is [0xFF, 0xD8, ..] }
 
@@ -20,17 +20,56 @@ table Marker        | code: u8 {
   adobe             | 0xEE
 }
 
-pub fn decode(file: [u8]) -> Picture fails Unreadable {
+// A file whose headers have been read. Its scans' bytes have had their markers removed.
+pub data Jpeg {
+  file: List<u8>,
+  frame: Frame,
+  scans: List<Scan>,
+  is_rgb: Bool,
+  orientation: exif.Orientation,
+}
+
+type Headers {
+  frame: Frame? = none,
+  scans: List<Scan> = [],
+  adobe_says_rgb: Bool = false,
+  orientation: exif.Orientation = exif.upright,
+}
+
+pub fn open(take file: List<u8>) -> Jpeg fails Unreadable {
   require is_jpeg(file)
 
-  var frame: Frame? = none, tables = Tables {}, at = 2
-  var adobe_says_rgb = false, orientation = exif.upright
+  var headers = Headers {}
+  headers.read(edit file) catch problem {
+    // A fault in one of the scans so far comes earlier in the file, so that's the one to report.
+    if headers.frame is some(frame) { _ = with_blocks(frame, headers.scans, file) }
+    fail problem
+  }
+
+  Headers { frame, scans, adobe_says_rgb, orientation } = take headers
+  finished = frame else fail :truncated
+  is_named_rgb = finished.components.map(component => component.id) == "RGB".bytes
+  Jpeg { file, frame: finished, scans, is_rgb: adobe_says_rgb or is_named_rgb, orientation }
+}
+
+pub fn Jpeg.picture(self) -> Picture fails Unreadable {
+  exif.turn_upright(with_blocks(@frame, @scans, @file).picture(@is_rgb), @orientation)
+}
+
+fn with_blocks(take frame: Frame, scans: [Scan], file: [u8]) -> Frame fails Unreadable {
+  frame.make_blocks()
+  for each_scan in scans { each_scan.read(file, edit frame) }
+  frame
+}
+
+fn Headers.read(edit self, edit file: [u8]) fails Unreadable {
+  var tables = Tables {}, at = 2
   loop {
     (marker, body) = next_segment(file, edit at)
     match marker {
       :baseline_frame | :extended_frame | :progressive_frame => {
-        if frame is not none { fail :damaged("frame") }
-        frame = Frame {
+        if @frame is not none { fail :damaged("frame") }
+        @frame = Frame {
           ..Frame.read(body, file.size),
           is_progressive: marker is :progressive_frame,
         }
@@ -39,20 +78,19 @@ pub fn decode(file: [u8]) -> Picture fails Unreadable {
       :step_tables => read_step_tables(body, edit tables)
       :restart_interval =>
         tables.restart_interval = body.be16(0) else fail :damaged("restart interval")
-      :exif => orientation = exif.orientation(body) else orientation
-      :adobe => if body.starts_with("Adobe") { adobe_says_rgb = body.get(11) == 0 }
+      :exif => @orientation = exif.orientation(body) else @orientation
+      :adobe => if body.starts_with("Adobe") { @adobe_says_rgb = body.get(11) == 0 }
       :scan => {
-        edit current = frame else fail :damaged("scan")
-        at += scan.read(body, file[at..], tables, edit current)
+        edit current = @frame else fail :damaged("scan")
+        header = copy body
+        @scans.push(scan.find(header, edit file, edit at, tables, edit current))
       }
       :end => break
     }
   }
 
-  finished = frame else fail :truncated
+  finished = @frame else fail :truncated
   if finished.components.any(component => component.lowest_bits[0] is none) { fail :truncated }
-  is_named_rgb = finished.components.map(component => component.id) == "RGB".bytes
-  exif.turn_upright(finished.picture(adobe_says_rgb or is_named_rgb), orientation)
 }
 
 // Returns the next segment that matters, passing over comments and the like.

@@ -1,5 +1,8 @@
 import random
+import ../picture { Picture }
 import ./writer { Pass, segment }
+
+fn decode(file: [u8]) -> Picture { open(copy file).picture() }
 
 // Go's encoder made this from the formula that's below.
 const gradient: [u8] = embed "../../test/pictures/gradient.jpg"
@@ -22,6 +25,7 @@ fn random_frame(samplings: [u8], seed: Int) -> Frame {
   var header: List<u8> = [8, 0, 17, 0, 20, u8(samplings.size)]
   for at, sampling in samplings { header.extend([u8(at + 1), sampling, 0]) }
   var frame = Frame.read(header, 1000), rng = random.new(seed)
+  frame.make_blocks()
   for edit component in frame.components {
     component.steps = [1; 64]
     for edit block in component.blocks {
@@ -123,4 +127,13 @@ test "no changed byte makes it panic" (position: u16, byte: u8, is_progressive: 
 
   file[2 + position % (file.size - 2)] = byte
   _ = decode(file) catch _ { return }
+}
+
+test "of two faults, the one that comes first in the file is reported" {
+  frame = random_frame(Layout.gray.samplings, 8)
+  var file = writer.file_of(frame, [Pass { components: [0] }], 0)
+  header = file.find_bytes([0xFF, 0xDA]) else panic("no scan")
+  file[header + 10] = 0xF0
+  file.replace_range(file.size - 3, file.size, segment(0xC9, []))
+  expect decode(file) fails :damaged("Huffman code")
 }

@@ -14,40 +14,54 @@ pub data Tables {
 }
 
 // A component that's in a scan.
-type Member { component: Int, dc_codes: Table?, ac_codes: Table? }
-
-type Scan { members: List<Member>, band: Band }
+pub data Member { component: Int, dc_codes: Table?, ac_codes: Table? }
 
 // A scan has the coefficients from `first` to `last`, down to `lowest_bit`.
-type Band { first: Int, last: Int, lowest_bit: Int, is_refinement: Bool }
+pub data Band { first: Int, last: Int, lowest_bit: Int, is_refinement: Bool }
 
-// Reads the scan whose header is given and whose data begins `rest`. Returns the data's size.
-pub fn read(header: [u8], rest: [u8], tables: Tables, edit frame: Frame) -> Int fails Unreadable {
-  scan = read_header(header, tables, edit frame)
-  (intervals, size) = split_at_restarts(rest)
+pub data Scan {
+  members: List<Member>,
+  band: Band,
+  across: Int,  // How many units it has each way.
+  down: Int,
+  per_interval: Int,
+  // Where in the file each interval's bytes begin, and then where the last's end.
+  bounds: List<Size>,
+}
+
+// Finds the scan whose header is given and whose data is at `at`, and moves past it.
+pub fn find(header: [u8], edit file: [u8], edit at: Int, tables: Tables, edit frame: Frame) -> Scan
+    fails Unreadable {
+  (members, band) = read_header(header, tables, edit frame)
+  bounds = remove_markers(edit file, edit at)
 
   // A scan of one component takes its blocks one by one, without those that pad its units.
-  (across, down) = if scan.members is [only] {
+  (across, down) = if members is [only] {
     frame.blocks_used(frame.components[only.component])
   } else {
     (frame.units_across(), frame.units_down())
   }
 
-  units = across * down
-  per_interval = if tables.restart_interval == 0 { units } else { tables.restart_interval }
-  for first in 0..units by per_interval {
-    bytes = intervals.get(first / per_interval) else fail :truncated
-    var decoder = Decoder { reader: Reader.new(bytes) }
-    for unit in first..min(first + per_interval, units) {
-      decoder.read_unit(scan, unit % across, unit / across, edit frame)
+  per_interval = if tables.restart_interval == 0 { across * down } else { tables.restart_interval }
+  Scan { members, band, across, down, per_interval, bounds }
+}
+
+// Fills in the coefficients that the scan has.
+pub fn Scan.read(self, file: [u8], edit frame: Frame) fails Unreadable {
+  units = @across * @down
+  for first in 0..units by @per_interval {
+    interval = first / @per_interval
+    end = @bounds.get(interval + 1) else fail :truncated
+    var decoder = Decoder { reader: Reader.new(file[@bounds[interval]..end]) }
+    for unit in first..min(first + @per_interval, units) {
+      decoder.read_unit(self, unit % @across, unit / @across, edit frame)
       if decoder.reader.has_overrun() { fail :truncated }
     }
   }
-
-  size
 }
 
-fn read_header(header: [u8], tables: Tables, edit frame: Frame) -> Scan fails Unreadable {
+fn read_header(header: [u8], tables: Tables, edit frame: Frame) -> (List<Member>, Band)
+    fails Unreadable {
   [count, ..] = header else fail :damaged("scan")
   if not (1 <= count <= 3) or header.size != 4 + 2 * count { fail :damaged("scan") }
 
@@ -72,7 +86,7 @@ fn read_header(header: [u8], tables: Tables, edit frame: Frame) -> Scan fails Un
     })
   }
 
-  Scan { members, band }
+  (members, band)
 }
 
 fn read_band(fields: [u8], members: Int, is_progressive: Bool) -> Band fails Unreadable {
@@ -87,24 +101,28 @@ fn read_band(fields: [u8], members: Int, is_progressive: Bool) -> Band fails Unr
   Band { first, last, lowest_bit, is_refinement: previous_bit != 0 }
 }
 
-// Returns the bytes between a scan's restart markers, and where the marker that ends it is.
-fn split_at_restarts(rest: [u8]) -> (List<List<u8>>, Int) fails Unreadable {
-  var intervals = List<List<u8>>(), current = List<u8>(), at = 0
+// Closes up a scan's bytes in place, as far as the marker that ends it, and returns its bounds.
+fn remove_markers(edit file: [u8], edit at: Int) -> List<Size> fails Unreadable {
+  var end = at, bounds: List<Size> = [at]
   loop {
-    marker_at = at + rest[at..].find_or_end(0xFF)
-    marker = rest.get(marker_at + 1) else fail :truncated
-    current.extend(rest[at..marker_at])
-    at = marker_at + 2
+    size = file[at..].find_or_end(0xFF)
+    marker = file.get(at + size + 1) else fail :truncated
+    file.copy_items(at, end, size)
+    (at, end) = (at + size, end + size)
     match marker {
-      0 => current.push(0xFF)  // This is how a byte of data is told from a marker.
-      0xFF => at -= 1          // The first was padding.
+      0 => {  // This is how a byte of data is told from a marker.
+        file[end] = 0xFF
+        (at, end) = (at + 2, end + 1)
+      }
+      0xFF => at += 1  // The first was padding.
       0xD0..=0xD7 => {
-        if marker - 0xD0 != intervals.size % 8 { fail :damaged("restart marker") }
-        intervals.push(replace(edit current, []))
+        if marker - 0xD0 != (bounds.size - 1) % 8 { fail :damaged("restart marker") }
+        bounds.push(end)
+        at += 2
       }
       else => {
-        intervals.push(current)
-        return (intervals, marker_at)
+        bounds.push(end)
+        return bounds
       }
     }
   }
