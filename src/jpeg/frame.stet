@@ -114,7 +114,7 @@ fn convert_to_rgb(edit samples: [u8]) {
 }
 
 // Where each coefficient goes, as 8 × its vertical frequency + its horizontal one.
-const zigzag: [u8; 64] = [
+pub const zigzag: [u8; 64] = [
   0, 1, 8, 16, 9, 2, 3, 10, 17, 24, 32, 25, 18, 11, 4, 5,
   12, 19, 26, 33, 40, 48, 41, 34, 27, 20, 13, 6, 7, 14, 21, 28,
   35, 42, 49, 56, 57, 50, 43, 36, 29, 22, 15, 23, 30, 37, 44, 51,
@@ -122,7 +122,7 @@ const zigzag: [u8; 64] = [
 ]
 
 // The cosine wave of each frequency, at 8 samples.
-const waves: [[F32; 8]; 8] = make_waves()
+pub const waves: [[F32; 8]; 8] = make_waves()
 
 fn make_waves() -> [[F32; 8]; 8] {
   var made = [[F32(0.125.sqrt()); 8]; 8]

@@ -1,0 +1,249 @@
+// Turns a JPEG's coefficients into patches, a row of units at a time, with the very pixels that
+// `Frame.picture` would give.
+//
+// A *group* is 16 units side by side, with one in each lane, so no step moves anything between
+// lanes. The lines are left in that order, and the sampler is told where each pixel is.
+import cpu/simd512
+import ../grid { Grid }
+import ../patch { Patch }
+import ../sampler { Layout, Lines, Sampler }
+import ./frame { Frame, waves, zigzag }
+
+pub const lanes = 16
+
+// The same block of each unit in a group: by coefficient in zigzag order, and then by lane.
+pub type Batch = [[i16; lanes]; 64]
+
+type Sampling = Int where 1 <= it <= 4
+
+// A unit has `across` by `down` blocks of brightness, and then one of each color difference.
+pub type Painter {
+  pub readonly across: Sampling,
+  pub readonly down: Sampling,
+  pub readonly units_across: Size,
+  pub readonly groups: Size,
+  pub readonly sampler: Sampler,
+  steps: List<[F32; 64]>,  // By component.
+}
+
+// Returns none for the rare frames whose units are laid out in another way.
+pub fn Painter.new(frame: Frame, grid: Grid) -> Painter? {
+  if frame.components[1..].any(color => color.across != 1 or color.down != 1) { return none }
+  light = frame.components[0]
+  (across, down) = if frame.components.size == 1 { (1, 1) } else { (light.across, light.down) }
+  units_across = frame.width.ceil_div(8 * across)
+  channel_step = across * batch_line
+  layout = Layout { channel_step, group_step: 3 * channel_step, lanes, run: 8 * across }
+  Painter {
+    across,
+    down,
+    units_across,
+    groups: units_across.ceil_div(lanes),
+    sampler: Sampler.new(grid, layout),
+    steps: frame.components.map(component => {
+      var steps = [F32(0); 64]
+      for at, step in component.steps { steps[at] = F32(step) }
+      steps
+    }),
+  }
+}
+
+pub fn Painter.blocks_in_a_unit(self) -> Size { @across * @down + @steps.size - 1 }
+
+pub fn Painter.component_of(self, block: Int) -> Size { max(block + 1 - @across * @down, 0) }
+
+// Returns the first row of units that some bands cover, and the one after their last.
+pub fn Painter.rows_of(self, first_band: Int, end_band: Int) -> (Int, Int) {
+  (first, end) = @sampler.lines_of(first_band, end_band)
+  (first / (8 * @down), end.ceil_div(8 * @down))
+}
+
+fn Painter.line_size(self) -> Size { @groups * 3 * @across * batch_line }
+
+// The samples in one line of a batch: by x, and then by lane.
+const batch_line = 8 * lanes
+
+type Level = i16 where 0 <= it <= 255
+type Levels = [[Level; batch_line]; 8]
+type Tint = i16 where -255 <= it <= 255
+
+// The lines that have been painted lately, and other space that's kept so as not to be made again.
+pub type Canvas {
+  lines: List<u8>,
+  levels: List<Levels>,  // By block.
+  // What color adds to a line, by block across and by channel.
+  tints: [[[Tint; batch_line]; 3]; 4],
+  sampling: sampler.Scratch,
+}
+
+pub fn Canvas.new() -> Canvas {
+  Canvas {
+    lines: [],
+    levels: [],
+    tints: [[[0; batch_line]; 3]; 4],
+    sampling: sampler.Scratch.new(),
+  }
+}
+
+// Returns some bands' patches. `paint_row` is asked in order for each row of units that they cover.
+pub fn Painter.bands<E>(
+  self,
+  first_band: Int,
+  end_band: Int,
+  edit canvas: Canvas,
+  paint_row: fn(Int, edit Canvas) fails E,
+) -> List<List<Patch>> fails E {
+  unit_height = 8 * @down
+  kept_lines = (@sampler.most_lines_in_a_band() + unit_height - 1).round_up(unit_height)
+  canvas.lines.grow_to(kept_lines * @line_size(), 0)
+  canvas.levels.grow_to(@blocks_in_a_unit(), [[0; batch_line]; 8])
+  var bands = List<List<Patch>>(), row = @rows_of(first_band, end_band).0
+  for band in first_band..end_band {
+    while row < @rows_of(band, band + 1).1 {
+      paint_row(row, edit canvas)
+      row += 1
+    }
+
+    lines = Lines { bytes: canvas.lines, line_size: @line_size() }
+    bands.push(@sampler.band(band, lines, edit canvas.sampling))
+  }
+
+  bands
+}
+
+// Paints a group of a row of units, given a batch for each block of a unit.
+pub simd fn Painter.paint(self, batches: [Batch], row: Int, group: Int, edit canvas: Canvas) {
+  simd512.enable()
+  for block, batch in batches {
+    transform(batch, @steps[@component_of(block)], edit canvas.levels[block])
+  }
+
+  (line_size, light_blocks) = (@line_size(), @across * @down)
+  corner = row * 8 * @down * line_size % canvas.lines.size + group * 3 * @across * batch_line
+  for color_y in 0..8 {
+    if canvas.levels[light_blocks..] is [blues, reds] {
+      spread_tints(blues[color_y], reds[color_y], @across, edit canvas.tints)
+    }
+
+    for y in color_y * @down..(color_y + 1) * @down {
+      for x in 0..@across {
+        light = canvas.levels[y / 8 * @across + x][y % 8]
+        for channel in 0..3 {
+          start = corner + y * line_size + (channel * @across + x) * batch_line
+          edit samples = canvas.lines[start..][..batch_line]
+          for half in 0..2 {
+            var sums = [u8(0); batch_line / 2]
+            for k in 0..batch_line / 2 {
+              at = half * batch_line / 2 + k
+              sums[k] = u8((light[at] + canvas.tints[x][channel][at]).clamp(0, 255))
+            }
+
+            for k in 0..batch_line / 2 { samples[half * batch_line / 2 + k] = sums[k] }
+          }
+        }
+      }
+    }
+  }
+}
+
+// Works out what a line's color differences add to each channel, and repeats it for each pixel that
+// shares it. These are JFIF's factors, times 2^16.
+inline fn spread_tints(
+  blues: [Level; batch_line],
+  reds: [Level; batch_line],
+  across: Sampling,
+  edit tints: [[[Tint; batch_line]; 3]; 4],
+) {
+  for color_x in 0..8 {
+    var added = [[Tint(0); lanes]; 3]
+    for lane in 0..lanes {
+      blue = i32(blues[color_x * lanes + lane]) - 128
+      red = i32(reds[color_x * lanes + lane]) - 128
+      added[0][lane] = Tint(((1 << 15) + 91_881 * red) >> 16)
+      added[1][lane] = Tint(((1 << 15) - 22_554 * blue - 46_802 * red) >> 16)
+      added[2][lane] = Tint(((1 << 15) + 116_130 * blue) >> 16)
+    }
+
+    for x in color_x * across..(color_x + 1) * across {
+      for channel in 0..3 {
+        for lane in 0..lanes {
+          tints[x / 8][channel][x % 8 * lanes + lane] = added[channel][lane]
+        }
+      }
+    }
+  }
+}
+
+// The place in the zigzag of each coefficient, by its vertical and horizontal frequencies.
+const zigzag_places = make_zigzag_places()
+
+type Place = Int where 0 <= it < 64
+
+fn make_zigzag_places() -> [[Place; 8]; 8] {
+  var made = [[Place(0); 8]; 8]
+  for place, frequencies in zigzag { made[frequencies / 8][frequencies % 8] = place }
+  made
+}
+
+type Lanes = [F32; lanes]
+
+// The inverse cosine transform. It rounds as `frame.plane_of` does, so it adds in the same order.
+simd fn transform(batch: Batch, steps: [F32; 64], edit levels: Levels) {
+  simd512.enable()
+  var bottom: i16 = 0
+  for vertical in 4..8 {
+    for horizontal in 0..8 {
+      for lane in 0..lanes { bottom |= batch[zigzag_places[vertical][horizontal]][lane] }
+    }
+  }
+
+  if bottom == 0 {
+    transform_rows<4>(batch, steps, edit levels)
+  } else {
+    transform_rows<8>(batch, steps, edit levels)
+  }
+}
+
+// Only the first n vertical frequencies are used.
+inline fn transform_rows<n>(batch: Batch, steps: [F32; 64], edit levels: Levels) {
+  var rows = [[[F32(0); lanes]; 8]; n]
+  for vertical in 0..n {
+    var sums = [[F32(0); lanes]; 8]
+    for horizontal in 0..8 {
+      place = zigzag_places[vertical][horizontal]
+      var amounts = [F32(0); lanes]
+      for lane in 0..lanes { amounts[lane] = F32(i32(batch[place][lane])) * steps[place] }
+      add_wave(edit sums, horizontal, amounts, none)
+    }
+
+    rows[vertical] = sums
+  }
+
+  for x in 0..8 {
+    var sums = [[F32(0); lanes]; 8]
+    for vertical in 0..n { add_wave(edit sums, vertical, rows[vertical][x], 128.5) }
+    for y in 0..8 {
+      for lane in 0..lanes {
+        levels[y][x * lanes + lane] = Level(sums[y][lane].to_int_clamped(0, 255))
+      }
+    }
+  }
+}
+
+// Taking a product's sign out of it doesn't change it, and lets a wave's 8 samples share 1, 2 or 4
+// products. The flat wave comes first, and begins the sums.
+inline fn add_wave(edit sums: [Lanes; 8], frequency: Int, amounts: Lanes, start: F32?) {
+  for at in 0..8 {
+    wave = waves[frequency][at]
+    for lane in 0..lanes {
+      product = amounts[lane] * wave.abs()
+      sums[at][lane] = if frequency == 0 {
+        if start is some(level) { level + product } else { product }
+      } else if wave < 0.0 {
+        sums[at][lane] - product
+      } else {
+        sums[at][lane] + product
+      }
+    }
+  }
+}
