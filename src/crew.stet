@@ -38,3 +38,24 @@ pub fn Crew.map<S: Owned + Copy, U: Owned>(
   @idle = finished.idle.take()
   List.filled_by(count, at => finished.results[at].take() else panic("every job has run"))
 }
+
+// Shares the numbers below `count` among some jobs, each of which is given its first and the one
+// after its last. Returns all of their items in order, or none if any job does.
+pub fn Crew.map_ranges<S: Owned + Copy, U: Owned>(
+  edit self,
+  count: Size,
+  most_jobs: Int,
+  job: pure fn(Int, Int, edit S) -> List<U>?,
+) -> List<U>? {
+  jobs = min(most_jobs, count)
+  results =
+    @map(jobs, (at, edit scratch) => job(at * count / jobs, (at + 1) * count / jobs, edit scratch))
+  var items = List<U>()
+  for result in take results { items.append(try result) }
+  items
+}
+
+// Enough jobs that a core which is held up doesn't keep the others waiting long.
+pub fn job_count() -> Int {
+  if cores.count() == 1 { 1 } else { 4 * cores.count() }
+}

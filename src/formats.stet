@@ -1,22 +1,36 @@
-// Tells a picture's format from its first bytes.
+// Tells a picture's format from its first bytes, and reads it as a patch for each cell.
 import ./coder { ImpossibleBudget, Request }
-import ./grid { Mosaic }
+import ./crew
+import ./grid { Grid, Mosaic }
 import ./jpeg/jpeg
 import ./netpbm
 import ./picture { Picture, Unreadable }
 import ./png
 import ./sampler
 
-// The budget is checked before the cells are given memory, since a thin picture may have billions.
 pub fn read(take file: List<u8>, request: Request) -> Mosaic fails Unreadable | ImpossibleBudget {
-  source = decode(file)
-  coder.check_budget(grid.row_count(source.width, source.height, request.width), request)
-  sampler.mosaic_of(source, request.width)
+  if png.is_png(file) { return plain_mosaic(png.decode(file), request) }
+  if netpbm.is_netpbm(file) { return plain_mosaic(netpbm.decode(file), request) }
+  if not jpeg.is_jpeg(file) { fail Unreadable.unknown_format }
+
+  opened = jpeg.open(file)
+  grid = opened.grid(request.width)
+  if can_afford(grid, request) and opened.quick_mosaic(grid, crew.job_count()) is some(mosaic) {
+    return mosaic
+  }
+
+  plain_mosaic(opened.picture(), request)
 }
 
-fn decode(take file: List<u8>) -> Picture fails Unreadable {
-  if png.is_png(file) { return png.decode(file) }
-  if jpeg.is_jpeg(file) { return jpeg.open(file).picture() }
-  if netpbm.is_netpbm(file) { return netpbm.decode(file) }
-  fail :unknown_format
+// The budget is checked before the cells are given memory, since a thin picture may have billions.
+fn can_afford(grid: Grid, request: Request) -> Bool {
+  coder.check_budget(grid.rows, request) catch _ { return false }
+  true
+}
+
+// A quick reader leaves anything wrong to the plain one, so that a damaged picture is reported
+// before an impossible budget is.
+fn plain_mosaic(source: Picture, request: Request) -> Mosaic fails ImpossibleBudget {
+  coder.check_budget(Grid.upright(source, request.width).rows, request)
+  sampler.mosaic_of(source, request.width)
 }

@@ -1,9 +1,12 @@
 // Reads JPEG pictures, gray or in color, sequential or progressive.
+import ../grid { Grid, Mosaic, Width }
 import ../picture { Picture, Unreadable }
 import ./exif
 import ./frame { Frame }
 import ./huffman { Table, max_code_length }
+import ./painter { Painter }
 import ./scan { Scan, Tables }
+import ./sequential
 
 pub fn is_jpeg(file: [u8]) -> Bool { file is [0xFF, 0xD8, ..] }
 
@@ -50,6 +53,18 @@ pub fn open(take file: List<u8>) -> Jpeg fails Unreadable {
   finished = frame else fail :truncated
   is_named_rgb = finished.components.map(component => component.id) == "RGB".bytes
   Jpeg { file, frame: finished, scans, is_rgb: adobe_says_rgb or is_named_rgb, orientation }
+}
+
+pub fn Jpeg.grid(self, width: Width) -> Grid {
+  Grid.new(@frame.width, @frame.height, exif.turn_of(@orientation), width)
+}
+
+// Returns the patches that `picture` would give, or none if the file is damaged or unusual.
+pub fn Jpeg.quick_mosaic(self, grid: Grid, jobs: Int) -> Mosaic? {
+  if @is_rgb or @frame.is_progressive { return none }
+  painter = try Painter.new(@frame, grid)
+  [only] = @scans else return none
+  grid.mosaic(try sequential.bands(@file, only, painter, jobs))
 }
 
 pub fn Jpeg.picture(self) -> Picture fails Unreadable {

@@ -1,5 +1,6 @@
 import random
 import ../picture { Picture }
+import ../sampler
 import ./writer { Pass, segment }
 
 fn decode(file: [u8]) -> Picture { open(copy file).picture() }
@@ -21,8 +22,8 @@ test "another program's file gives the picture that it was made from" {
 }
 
 // Each component's sampling is a byte, as in the file.
-fn random_frame(samplings: [u8], seed: Int) -> Frame {
-  var header: List<u8> = [8, 0, 17, 0, 20, u8(samplings.size)]
+fn random_frame(samplings: [u8], seed: Int, width: u8 = 20, height: u8 = 17) -> Frame {
+  var header: List<u8> = [8, 0, height, 0, width, u8(samplings.size)]
   for at, sampling in samplings { header.extend([u8(at + 1), sampling, 0]) }
   var frame = Frame.read(header, 1000), rng = random.new(seed)
   frame.make_blocks()
@@ -118,7 +119,11 @@ test "other codings are named as unsupported" {
   expect decode(concat([gradient[..2], segment(0xC9, [])])) fails :unsupported(_)
 }
 
-test "no changed byte makes it panic" (position: u16, byte: u8, is_progressive: Bool) {
+test "no changed byte makes it panic, or makes the readers disagree" (
+  position: u16,
+  byte: u8,
+  is_progressive: Bool,
+) {
   var file = if is_progressive {
     progressive_file(random_frame([0x11], 7), 2)
   } else {
@@ -126,7 +131,14 @@ test "no changed byte makes it panic" (position: u16, byte: u8, is_progressive: 
   }
 
   file[2 + position % (file.size - 2)] = byte
-  _ = decode(file) catch _ { return }
+  opened = open(file) catch _ { return }
+  quick = opened.quick_mosaic(opened.grid(1), 2)
+  expected = opened.picture() catch _ {
+    expect quick is none
+    return
+  }
+
+  expect quick is none or quick == sampler.mosaic_of(expected, 1)
 }
 
 test "of two faults, the one that comes first in the file is reported" {
@@ -136,4 +148,39 @@ test "of two faults, the one that comes first in the file is reported" {
   file[header + 10] = 0xF0
   file.replace_range(file.size - 3, file.size, segment(0xC9, []))
   expect decode(file) fails :damaged("Huffman code")
+}
+
+// Fails if the quick reader gives up, too.
+fn expect_same_patches(take opened: Jpeg, edit rng: random.Rng) {
+  opened.orientation = 1 + rng.below(8)
+  width = 1 + rng.below(5)
+  expect opened.quick_mosaic(opened.grid(width), 1 + rng.below(5))
+    == sampler.mosaic_of(opened.picture(), width)
+}
+
+fn usual_frame(edit rng: random.Rng) -> Frame {
+  light = u8(0x11 + 16 * rng.below(3) + rng.below(3))
+  samplings: List<u8> = if rng.below(4) == 0 { [light] } else { [light, 0x11, 0x11] }
+  width = u8(8 + rng.below(1 << rng.below(9)) % 248)
+  random_frame(samplings, rng.below(1000), width, u8(8 + rng.below(40)))
+}
+
+test "the quick reader gives the plain one's patches for a sequential file" (seed: u16) {
+  set_time_limit(120s)
+  var rng = random.new(seed)
+  frame = usual_frame(edit rng)
+  restart_interval = u16(rng.below(2) * rng.below(30))
+  file = writer.file_of(frame, [Pass { components: all_of(frame) }], restart_interval)
+  expect_same_patches(open(file), edit rng)
+  expect_same_patches(open(copy gradient), edit rng)
+}
+
+test "marks are right whether or not the pieces' guesses are" {
+  frame = random_frame(Layout.half_color.samplings, 9, 64, 128)
+  file = writer.file_of(frame, [Pass { components: all_of(frame) }], 0)
+  opened = open(each(file, copy gradient))
+  grid = opened.grid(4)
+  painter = Painter.new(opened.frame, grid) else panic("an unusual frame")
+  bands = sequential.bands(opened.file, opened.scans[0], painter, 4, each(1, 16, 500))
+  expect grid.mosaic(bands else panic("it gave up")) == sampler.mosaic_of(opened.picture(), 4)
 }

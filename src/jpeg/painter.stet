@@ -111,11 +111,13 @@ pub fn Painter.bands<E>(
   bands
 }
 
-// Paints a group of a row of units, given a batch for each block of a unit.
-pub simd fn Painter.paint(self, batches: [Batch], row: Int, group: Int, edit canvas: Canvas) {
+// Paints a group of a row of units, given a batch for each block of a unit. Leaves the batches
+// zero.
+pub simd fn Painter.paint(self, edit batches: [Batch], row: Int, group: Int, edit canvas: Canvas) {
   simd512.enable()
-  for block, batch in batches {
+  for block, edit batch in batches {
     transform(batch, @steps[@component_of(block)], edit canvas.levels[block])
+    batch = [[0; lanes]; 64]
   }
 
   (line_size, light_blocks) = (@line_size(), @across * @down)

@@ -20,7 +20,8 @@ test "a row of groups has the pixels that the plain painting has" (seed: u16) {
   _ = painter.bands(0, 1, edit canvas, (row, edit painted) => {
     if row > 0 { return }
     for group in 0..painter.groups {
-      painter.paint(batches_of(frame, painter, group), 0, group, edit painted)
+      var batches = batches_of(frame, painter, group)
+      painter.paint(edit batches, 0, group, edit painted)
     }
   })
 

@@ -167,7 +167,7 @@ fn Decoder.read_block(edit self, member: Member, band: Band, edit block: Block) 
   if @ended_blocks > 0 { @ended_blocks -= 1 }
 }
 
-fn coefficient(value: Int) -> i16 fails Unreadable {
+pub inline fn coefficient(value: Int) -> i16 fails Unreadable {
   i16.of(value) else fail :damaged("coefficient")
 }
 
@@ -179,9 +179,8 @@ fn Decoder.read_dc(edit self, member: Member, band: Band, edit block: Block) fai
     return
   }
 
-  size = @reader.symbol(member.dc_codes else fail :damaged("Huffman table"))
-  if size > 15 { fail :damaged("coefficient") }
-  @last_dc[member.component] += @reader.signed(size)
+  codes = member.dc_codes else fail :damaged("Huffman table")
+  @last_dc[member.component] += @reader.difference(codes)
   block[0] = coefficient(@last_dc[member.component] * bit)
 }
 

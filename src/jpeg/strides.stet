@@ -1,0 +1,65 @@
+// Tables that take several of a sequential scan's AC symbols in one lookup.
+import ./huffman { Table }
+
+pub const stride_bits = 11
+
+// The most bits that a stride takes. Four fit in what a Reader peeks at, with the next lookup's.
+pub const max_stride_length = 15
+pub const strides_per_peek = 4
+
+type Skip = u8 where it <= 64
+type StrideLength = u8 where it <= max_stride_length
+
+// What some symbols do. The skips count from the last coefficient that was read before them. If
+// there's only one value it's given twice, and if there's none it's a zero.
+pub data Stride {
+  length: StrideLength = 0,
+  first_skip: Skip = 1,
+  last_skip: Skip = too_far,
+  ends_block: Bool = false,
+  first: i16 = 0,
+  last: i16 = 0,
+}
+
+// No block has room for this, so it sends the reader to its code for one symbol at a time.
+const too_far = 64
+
+// By the next bits.
+pub type Strides = List<Stride> where it.size == 1 << stride_bits
+
+// Each stride has up to two values, all of whose bits are in the lookup.
+pub fn for_reading(codes: Table) -> Strides {
+  List.filled_by(1 << stride_bits, bits => stride_of(codes, bits, 2, stride_bits))
+}
+
+// These strides' values mean nothing, so there can be more of them, and the last may overhang.
+pub fn for_skipping(codes: Table) -> Strides {
+  List.filled_by(1 << stride_bits, bits => stride_of(codes, bits, stride_bits, max_stride_length))
+}
+
+fn stride_of(codes: Table, bits: Int, max_values: Int, max_length: Int) -> Stride {
+  var stride = Stride {}, values = 0, length = 0, skip = 0
+  while length < stride_bits {
+    rest = (u64(bits) << (64 - stride_bits)) <<% length
+    (symbol, code_length) = codes.lookup(rest) else break
+    (zeros, size) = (Int(symbol >> 4), Int(symbol & 15))
+    if length + code_length > stride_bits or length + code_length + size > max_length { break }
+    if symbol == 0 {
+      last_skip = Skip(max(skip, 1))
+      return Stride {
+        ..stride,
+        length: StrideLength(length + code_length),
+        last_skip,
+        ends_block: true,
+      }
+    }
+
+    if (size == 0 and zeros < 15) or values == max_values or skip + zeros + 1 >= too_far { break }
+    value = i16(huffman.signed_at(rest <<% code_length, size))
+    (values, length, skip) = (values + 1, length + code_length + size, skip + zeros + 1)
+    stride = Stride { ..stride, length: StrideLength(length), last_skip: Skip(skip), last: value }
+    if values == 1 { (stride.first_skip, stride.first) = (Skip(skip), value) }
+  }
+
+  stride
+}
