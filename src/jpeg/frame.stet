@@ -4,6 +4,7 @@ import ../picture { Length, Picture, Unreadable }
 
 // A block's coefficients, in the zigzag order that the file has them in.
 pub type Block = [i16; 64]
+pub type Place = Int where 0 <= it < 64
 
 // One of the picture's channels. The frame is divided into units of the same size, and each unit
 // has `across` by `down` of this component's blocks.

@@ -5,6 +5,7 @@ import ./exif
 import ./frame { Frame }
 import ./huffman { Table, max_code_length }
 import ./painter { Painter }
+import ./progressive
 import ./scan { Scan, Tables }
 import ./sequential
 
@@ -61,8 +62,12 @@ pub fn Jpeg.grid(self, width: Width) -> Grid {
 
 // Returns the patches that `picture` would give, or none if the file is damaged or unusual.
 pub fn Jpeg.quick_mosaic(self, grid: Grid, jobs: Int) -> Mosaic? {
-  if @is_rgb or @frame.is_progressive { return none }
+  if @is_rgb { return none }
   painter = try Painter.new(@frame, grid)
+  if @frame.is_progressive {
+    return grid.mosaic(try progressive.bands(@file, @scans, painter))
+  }
+
   [only] = @scans else return none
   grid.mosaic(try sequential.bands(@file, only, painter, jobs))
 }

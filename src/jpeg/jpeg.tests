@@ -184,3 +184,14 @@ test "marks are right whether or not the pieces' guesses are" {
   bands = sequential.bands(opened.file, opened.scans[0], painter, 4, each(1, 16, 500))
   expect grid.mosaic(bands else panic("it gave up")) == sampler.mosaic_of(opened.picture(), 4)
 }
+
+test "the quick reader gives the plain one's patches for a progressive file" (seed: u16) {
+  set_time_limit(120s)
+  var rng = random.new(seed)
+  var frame = usual_frame(edit rng)
+
+  // Full blocks have long runs of refining bits.
+  for edit value in frame.components[0].blocks[0] { value = i16(4 * rng.below(9) + 7) }
+  frame.components[0].blocks[0][1 + rng.below(63)] = 1
+  expect_same_patches(open(progressive_file(frame, u16(rng.below(2) * rng.below(30)))), edit rng)
+}

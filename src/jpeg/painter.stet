@@ -7,14 +7,14 @@ import cpu/simd512
 import ../grid { Grid }
 import ../patch { Patch }
 import ../sampler { Layout, Lines, Sampler }
-import ./frame { Frame, waves, zigzag }
+import ./frame { Frame, Place, waves, zigzag }
 
 pub const lanes = 16
 
 // The same block of each unit in a group: by coefficient in zigzag order, and then by lane.
 pub type Batch = [[i16; lanes]; 64]
 
-type Sampling = Int where 1 <= it <= 4
+pub type Sampling = Int where 1 <= it <= 4
 
 // A unit has `across` by `down` blocks of brightness, and then one of each color difference.
 pub type Painter {
@@ -52,6 +52,11 @@ pub fn Painter.blocks_in_a_unit(self) -> Size { @across * @down + @steps.size - 
 
 pub fn Painter.component_of(self, block: Int) -> Size { max(block + 1 - @across * @down, 0) }
 
+// Returns the first of a component's blocks in a unit, and how many it has across and down.
+pub inline fn Painter.blocks_of(self, component: Int) -> (Int, Sampling, Sampling) {
+  if component == 0 { (0, @across, @down) } else { (@across * @down + component - 1, 1, 1) }
+}
+
 // Returns the first row of units that some bands cover, and the one after their last.
 pub fn Painter.rows_of(self, first_band: Int, end_band: Int) -> (Int, Int) {
   (first, end) = @sampler.lines_of(first_band, end_band)
@@ -76,39 +81,31 @@ pub type Canvas {
   sampling: sampler.Scratch,
 }
 
-pub fn Canvas.new() -> Canvas {
+pub fn Canvas.new(painter: Painter) -> Canvas {
+  unit_height = 8 * painter.down
+  kept_lines = (painter.sampler.most_lines_in_a_band() + unit_height - 1).round_up(unit_height)
   Canvas {
-    lines: [],
-    levels: [],
+    lines: List.filled(kept_lines * painter.line_size(), 0),
+    levels: List.filled(painter.blocks_in_a_unit(), [[0; batch_line]; 8]),
     tints: [[[0; batch_line]; 3]; 4],
     sampling: sampler.Scratch.new(),
   }
 }
 
-// Returns some bands' patches. `paint_row` is asked in order for each row of units that they cover.
-pub fn Painter.bands<E>(
+// Once a row of units has been painted, adds the patches of those of the bands that end in it.
+pub fn Painter.sample_bands(
   self,
-  first_band: Int,
+  row: Int,
+  next_band: Int,
   end_band: Int,
   edit canvas: Canvas,
-  paint_row: fn(Int, edit Canvas) fails E,
-) -> List<List<Patch>> fails E {
-  unit_height = 8 * @down
-  kept_lines = (@sampler.most_lines_in_a_band() + unit_height - 1).round_up(unit_height)
-  canvas.lines.grow_to(kept_lines * @line_size(), 0)
-  canvas.levels.grow_to(@blocks_in_a_unit(), [[0; batch_line]; 8])
-  var bands = List<List<Patch>>(), row = @rows_of(first_band, end_band).0
-  for band in first_band..end_band {
-    while row < @rows_of(band, band + 1).1 {
-      paint_row(row, edit canvas)
-      row += 1
-    }
-
+  edit made: List<List<Patch>>,
+) {
+  for band in next_band..end_band {
+    if @rows_of(band, band + 1).1 > row + 1 { return }
     lines = Lines { bytes: canvas.lines, line_size: @line_size() }
-    bands.push(@sampler.band(band, lines, edit canvas.sampling))
+    made.push(@sampler.band(band, lines, edit canvas.sampling))
   }
-
-  bands
 }
 
 // Paints a group of a row of units, given a batch for each block of a unit. Leaves the batches
@@ -178,8 +175,6 @@ inline fn spread_tints(
 
 // The place in the zigzag of each coefficient, by its vertical and horizontal frequencies.
 const zigzag_places = make_zigzag_places()
-
-type Place = Int where 0 <= it < 64
 
 fn make_zigzag_places() -> [[Place; 8]; 8] {
   var made = [[Place(0); 8]; 8]

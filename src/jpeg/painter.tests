@@ -16,14 +16,11 @@ test "a row of groups has the pixels that the plain painting has" (seed: u16) {
   }
 
   painter = Painter.new(frame, Grid.new(width, 8, Turn {}, 1)) else panic("an unusual frame")
-  var canvas = Canvas.new()
-  _ = painter.bands(0, 1, edit canvas, (row, edit painted) => {
-    if row > 0 { return }
-    for group in 0..painter.groups {
-      var batches = batches_of(frame, painter, group)
-      painter.paint(edit batches, 0, group, edit painted)
-    }
-  })
+  var canvas = Canvas.new(painter)
+  for group in 0..painter.groups {
+    var batches = batches_of(frame, painter, group)
+    painter.paint(edit batches, 0, group, edit canvas)
+  }
 
   expected = frame.picture(false)
   run = 8 * painter.across

@@ -3,7 +3,7 @@
 // A sequential scan has all of each coefficient. A progressive one has a band of them, and either
 // their high bits or one more bit. The first coefficient is called DC, and the other 63 are AC.
 import ../picture { Unreadable }
-import ./frame { Block, Frame }
+import ./frame { Block, Frame, Place }
 import ./huffman { Reader, Table }
 
 // What the file has defined so far for its scans to use.
@@ -17,7 +17,10 @@ pub data Tables {
 pub data Member { component: Int, dc_codes: Table?, ac_codes: Table? }
 
 // A scan has the coefficients from `first` to `last`, down to `lowest_bit`.
-pub data Band { first: Int, last: Int, lowest_bit: Int, is_refinement: Bool }
+pub data Band { first: Place, last: Place, lowest_bit: Bit, is_refinement: Bool }
+pub type Bit = Int where 0 <= it <= 13
+
+pub const whole_band = Band { first: 0, last: 63, lowest_bit: 0, is_refinement: false }
 
 pub data Scan {
   members: List<Member>,
@@ -90,10 +93,7 @@ fn read_header(header: [u8], tables: Tables, edit frame: Frame) -> (List<Member>
 }
 
 fn read_band(fields: [u8], members: Int, is_progressive: Bool) -> Band fails Unreadable {
-  if not is_progressive {
-    return Band { first: 0, last: 63, lowest_bit: 0, is_refinement: false }
-  }
-
+  if not is_progressive { return whole_band }
   (first, last) = (Int(fields[0]), Int(fields[1]))
   (previous_bit, lowest_bit) = (Int(fields[2] >> 4), Int(fields[2] & 15))
   is_valid = if first == 0 { last == 0 } else { first <= last <= 63 and members == 1 }

@@ -6,7 +6,6 @@
 // skimmed again from there.
 //
 // A failure here only means that the file is left to the plain reader, which says what's wrong.
-import hint
 import parallel
 import ../crew { Crew }
 import ../patch { Patch }
@@ -14,7 +13,7 @@ import ../picture { Unreadable }
 import ./huffman { Reader, Table }
 import ./painter { Batch, Canvas, Painter, lanes }
 import ./scan { Scan }
-import ./strides { Strides, stride_bits, strides_per_peek }
+import ./strides { Strides }
 
 // The position is in bits from the start of the file. Each DC is the last that its component had.
 type Mark { unit: Size = 0, position: Size, dcs: [Int; 3] = [0; 3] }
@@ -41,7 +40,7 @@ fn Stream.new(file: [u8], scan: Scan, painter: Painter) -> Stream fails Unreadab
     if ac_codes.last()?.codes != codes {
       ac_codes.push(AcCodes {
         codes,
-        reading: strides.for_reading(codes),
+        reading: strides.for_reading(codes, 0),
         skipping: strides.for_skipping(codes),
       })
     }
@@ -52,31 +51,11 @@ fn Stream.new(file: [u8], scan: Scan, painter: Painter) -> Stream fails Unreadab
   Stream { file, scan, places, ac_codes }
 }
 
-// Calls `put` with the zigzag places and values of a block's AC coefficients, and perhaps of zeros.
+// Only a progressive scan should end several blocks at once.
 inline fn read_ac(edit reader: Reader, codes: Table, table: Strides, put: fn(Int, i16))
     fails Unreadable {
-  var at = 0
-  while at < 63 {
-    var bits = reader.next_bits()
-    for _ in 0..strides_per_peek {
-      stride = table[Int(bits >> (64 - stride_bits))]
-      if at + stride.last_skip >= 63 {
-        hint.cold_path()
-        symbol = reader.symbol(codes)
-        if symbol == 0 { return }
-        at += (symbol >> 4) + 1
-        if at > 63 or (symbol & 15 == 0 and symbol != 0xF0) { fail :damaged("run of zeros") }
-        put(at, i16(reader.signed(symbol & 15)))
-        break
-      }
-
-      put(at + stride.first_skip, stride.first)
-      at += stride.last_skip
-      put(at, stride.last)
-      reader.skip(stride.length)
-      if stride.ends_block { return }
-      bits = bits <<% stride.length
-    }
+  if strides.read_ac(edit reader, codes, table, scan.whole_band, put) > 0 {
+    fail :unsupported("runs of blocks")
   }
 }
 
@@ -184,8 +163,10 @@ pub fn bands(
     stream.marks(piece_size)
   }
 
-  var crew = Crew.new(Canvas.new())
-  crew.map_ranges(band_count, jobs, (first_band, end_band, edit canvas) => {
+  var crew = Crew<Canvas?>.new(none)
+  crew.map_ranges(band_count, jobs, (first_band, end_band, edit kept) => {
+    if kept is none { kept = Canvas.new(painter) }
+    edit canvas = try kept
     stream.bands(marks, painter, first_band, end_band, edit canvas) catch _ { none }
   })
 }
@@ -198,12 +179,17 @@ fn Stream.bands(
   end_band: Int,
   edit canvas: Canvas,
 ) -> List<List<Patch>>? fails Unreadable {
-  var mark = @seek(painter.rows_of(first_band, end_band).0 * painter.units_across, marks)
+  (first_row, end_row) = painter.rows_of(first_band, end_band)
+  var mark = @seek(first_row * painter.units_across, marks), made = List<List<Patch>>()
   var batches = List.filled(@places.size, [[i16(0); lanes]; 64])
-  painter.bands(first_band, end_band, edit canvas, (row, edit painted) => {
+  for row in first_row..end_row {
     for group in 0..painter.groups {
       @read_units(edit mark, min(painter.units_across - group * lanes, lanes), edit batches)
-      painter.paint(edit batches, row, group, edit painted)
+      painter.paint(edit batches, row, group, edit canvas)
     }
-  })
+
+    painter.sample_bands(row, first_band + made.size, end_band, edit canvas, edit made)
+  }
+
+  made
 }

@@ -1,11 +1,14 @@
-// Tables that take several of a sequential scan's AC symbols in one lookup.
-import ./huffman { Table }
+// Tables that take several of a scan's AC symbols in one lookup.
+import hint
+import ../picture { Unreadable }
+import ./huffman { Reader, Table }
+import ./scan { Band, Bit }
 
-pub const stride_bits = 11
+const stride_bits = 11
 
 // The most bits that a stride takes. Four fit in what a Reader peeks at, with the next lookup's.
-pub const max_stride_length = 15
-pub const strides_per_peek = 4
+const max_stride_length = 15
+const strides_per_peek = 4
 
 type Skip = u8 where it <= 64
 type StrideLength = u8 where it <= max_stride_length
@@ -28,16 +31,19 @@ const too_far = 64
 pub type Strides = List<Stride> where it.size == 1 << stride_bits
 
 // Each stride has up to two values, all of whose bits are in the lookup.
-pub fn for_reading(codes: Table) -> Strides {
-  List.filled_by(1 << stride_bits, bits => stride_of(codes, bits, 2, stride_bits))
+pub fn for_reading(codes: Table, lowest_bit: Bit) -> Strides {
+  List.filled_by(1 << stride_bits, bits => stride_of(codes, bits, 2, stride_bits, lowest_bit))
 }
 
 // These strides' values mean nothing, so there can be more of them, and the last may overhang.
 pub fn for_skipping(codes: Table) -> Strides {
-  List.filled_by(1 << stride_bits, bits => stride_of(codes, bits, stride_bits, max_stride_length))
+  List.filled_by(
+    1 << stride_bits,
+    bits => stride_of(codes, bits, stride_bits, max_stride_length, 0),
+  )
 }
 
-fn stride_of(codes: Table, bits: Int, max_values: Int, max_length: Int) -> Stride {
+fn stride_of(codes: Table, bits: Int, max_values: Int, max_length: Int, lowest_bit: Bit) -> Stride {
   var stride = Stride {}, values = 0, length = 0, skip = 0
   while length < stride_bits {
     rest = (u64(bits) << (64 - stride_bits)) <<% length
@@ -55,11 +61,54 @@ fn stride_of(codes: Table, bits: Int, max_values: Int, max_length: Int) -> Strid
     }
 
     if (size == 0 and zeros < 15) or values == max_values or skip + zeros + 1 >= too_far { break }
-    value = i16(huffman.signed_at(rest <<% code_length, size))
+    value = scaled(huffman.signed_at(rest <<% code_length, size), lowest_bit) else break
     (values, length, skip) = (values + 1, length + code_length + size, skip + zeros + 1)
     stride = Stride { ..stride, length: StrideLength(length), last_skip: Skip(skip), last: value }
     if values == 1 { (stride.first_skip, stride.first) = (Skip(skip), value) }
   }
 
   stride
+}
+
+// The least i16 is left out, so that no later bit can make a coefficient overflow.
+inline fn scaled(value: Int, lowest_bit: Bit) -> i16? {
+  coefficient = value * (1 << lowest_bit)
+  if coefficient.abs() <= i16.max_value() { i16(coefficient) } else { none }
+}
+
+// Calls `put` with the places and values of a block's AC coefficients in the band, and perhaps of
+// some zeros. Returns how many of the blocks after it have none.
+pub inline fn read_ac(
+  edit reader: Reader,
+  codes: Table,
+  table: Strides,
+  band: Band,
+  put: fn(Int, i16),
+) -> Size fails Unreadable {
+  var at = max(band.first - 1, 0)
+  while at < band.last {
+    var bits = reader.next_bits()
+    for _ in 0..strides_per_peek {
+      stride = table[Int(bits >> (64 - stride_bits))]
+      if at + stride.last_skip >= band.last {
+        hint.cold_path()
+        symbol = reader.symbol(codes)
+        (zeros, size) = (symbol >> 4, symbol & 15)
+        if size == 0 and zeros < 15 { return (1 << zeros) - 1 + reader.unsigned(zeros) }
+        at += zeros + 1
+        if at > band.last { fail :damaged("run of zeros") }
+        put(at, scaled(reader.signed(size), band.lowest_bit) else fail :damaged("coefficient"))
+        break
+      }
+
+      put(at + stride.first_skip, stride.first)
+      at += stride.last_skip
+      put(at, stride.last)
+      reader.skip(stride.length)
+      if stride.ends_block { return 0 }
+      bits = bits <<% stride.length
+    }
+  }
+
+  0
 }

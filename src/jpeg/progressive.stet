@@ -1,0 +1,329 @@
+// Turns a progressive JPEG into patches without holding the picture. All of its scans are read side
+// by side: each row of units is passed from one scan to the next, and is then painted.
+//
+// A failure here only means that the file is left to the plain reader, which says what's wrong.
+import hint
+import cpu/simd
+import ../patch { Patch }
+import ../picture { Unreadable }
+import ../relay
+import ./huffman { Reader, Table, unsigned_at }
+import ./painter { Batch, Canvas, Painter, lanes }
+import ./scan { Band, Member, Scan, coefficient }
+import ./strides { Strides }
+
+// For each block of a batch, a bit for each coefficient. The first coefficient has the top bit.
+type Masks = [u64; lanes]
+
+// A row of units, with a batch for each block of a unit in each group.
+type UnitRow { batches: List<Batch> = [], nonzero: List<Masks> = [] }
+
+// How far a scan has been read.
+type Progress {
+  scan: Size,
+  position: Size = 0,
+  intervals: Size = 0,   // How many have been begun.
+  units_left: Size = 0,  // In this interval.
+  dcs: [Int; 3] = [0; 3],
+  ended_blocks: Size = 0,  // How many blocks from this one on have no more new AC coefficients.
+  table: Strides? = none,
+  corrections: List<Masks> = [],  // The coefficients in this row that are to grow by a bit.
+}
+
+type Stage = reading(Progress) | painting(Box<Canvas>, List<List<Patch>>)
+
+// Enough to keep the cores busy when some scans are much slower than others.
+const most_rows = 8
+
+// Returns every band's patches.
+pub fn bands(file: [u8], scans: [Scan], painter: Painter) -> List<List<Patch>>? {
+  var stages = List.filled_by(scans.size, scan => Stage.reading(Progress { scan }))
+  stages.push(:painting(Box.of(Canvas.new(painter)), []))
+  rows = painter.rows_of(0, painter.sampler.grid.band_count()).1
+  last = try relay.run(stages, rows, UnitRow {}, most_rows, (row, edit stage, edit units) => {
+    match edit stage {
+      :reading(progress) => progress.read_row(
+        file,
+        scans[progress.scan],
+        painter,
+        row,
+        edit units,
+      ) catch _ {
+        return false
+      }
+      :painting(canvas, made) => paint_row(painter, row, edit units, edit canvas, edit made)
+    }
+
+    true
+  })
+
+  match take last {
+    :painting(_, made) => made
+    :reading(_) => panic("the last stage paints")
+  }
+}
+
+fn paint_row(
+  painter: Painter,
+  row: Int,
+  edit units: UnitRow,
+  edit canvas: Canvas,
+  edit made: List<List<Patch>>,
+) {
+  for group in 0..painter.groups {
+    painter.paint(
+      edit units.batches.chunk(group, painter.blocks_in_a_unit()),
+      row,
+      group,
+      edit canvas,
+    )
+  }
+
+  units.nonzero.fill([0; lanes])
+  painter.sample_bands(row, made.size, painter.sampler.grid.band_count(), edit canvas, edit made)
+}
+
+fn Progress.read_row(
+  edit self,
+  file: [u8],
+  scan: Scan,
+  painter: Painter,
+  row: Int,
+  edit units: UnitRow,
+) fails Unreadable {
+  count = painter.groups * painter.blocks_in_a_unit()
+  units.batches.grow_to(count, [[0; lanes]; 64])
+  units.nonzero.grow_to(count, [0; lanes])
+  if scan.band.first == 0 {
+    @read_dcs(file, scan, painter, row, edit units)
+  } else {
+    codes = scan.members[0].ac_codes else fail :damaged("Huffman table")
+    if scan.band.is_refinement {
+      @refine_acs(file, scan, codes, painter, row, edit units)
+    } else {
+      @read_acs(file, scan, codes, painter, row, edit units)
+    }
+  }
+
+  @check_position(scan)
+}
+
+fn Progress.check_position(self, scan: Scan) fails Unreadable {
+  if @position > 8 * scan.bounds[@intervals] { fail :truncated }
+}
+
+inline fn Progress.begin_unit(edit self, scan: Scan) fails Unreadable {
+  if @units_left == 0 { @restart(scan) }
+  @units_left -= 1
+}
+
+fn Progress.restart(edit self, scan: Scan) fails Unreadable {
+  hint.no_inline()
+  @check_position(scan)
+  if @intervals + 1 == scan.bounds.size { fail :truncated }
+  (@position, @units_left) = (8 * scan.bounds[@intervals], scan.per_interval)
+  (@intervals, @dcs, @ended_blocks) = (@intervals + 1, [0; 3], 0)
+}
+
+// Calls `visit` with the batch and the lane of each block in the row, for a scan of one component.
+inline fn each_block(scan: Scan, painter: Painter, row: Int, visit: fn(Int, Int) fails Unreadable)
+    fails Unreadable {
+  (first, across, down) = painter.blocks_of(scan.members[0].component)
+  blocks = painter.blocks_in_a_unit()
+  for y in 0..min(down, scan.down - row * down) {
+    var unit: Size = 0, x = 0
+    for _ in 0..scan.across {
+      visit(unit / lanes * blocks + first + y * across + x, unit % lanes)
+      x += 1
+      if x == across { (unit, x) = (unit + 1, 0) }
+    }
+  }
+}
+
+simd fn Progress.read_dcs(
+  edit self,
+  file: [u8],
+  scan: Scan,
+  painter: Painter,
+  row: Int,
+  edit units: UnitRow,
+) fails Unreadable {
+  if scan.members is [only] {
+    return each_block(scan, painter, row, (batch, lane) => {
+      @begin_unit(scan)
+      @read_dc(file, only, scan.band, edit units.batches[batch][0][lane])
+    })
+  }
+
+  for unit in 0..scan.across {
+    @begin_unit(scan)
+    edit batches = units.batches.chunk(unit / lanes, painter.blocks_in_a_unit())
+    for member in scan.members {
+      (first, across, down) = painter.blocks_of(member.component)
+      for edit batch in batches[first..first + across * down] {
+        @read_dc(file, member, scan.band, edit batch[0][unit % lanes])
+      }
+    }
+  }
+}
+
+inline fn Progress.read_dc(edit self, file: [u8], member: Member, band: Band, edit dc: i16)
+    fails Unreadable {
+  var reader = Reader.new(file, @position)
+  if band.is_refinement {
+    dc = coefficient(dc + (reader.unsigned(1) << band.lowest_bit))
+  } else {
+    @dcs[member.component] += reader.difference(member.dc_codes else fail :damaged("Huffman table"))
+    dc = coefficient(@dcs[member.component] * (1 << band.lowest_bit))
+  }
+
+  @position = reader.position
+}
+
+simd fn Progress.read_acs(
+  edit self,
+  file: [u8],
+  scan: Scan,
+  codes: Table,
+  painter: Painter,
+  row: Int,
+  edit units: UnitRow,
+) fails Unreadable {
+  band = scan.band
+  table = @table.take() else strides.for_reading(codes, band.lowest_bit)
+  each_block(scan, painter, row, (batch, lane) => {
+    @begin_unit(scan)
+    if @ended_blocks > 0 {
+      @ended_blocks -= 1
+      return
+    }
+
+    edit coefficients = units.batches[batch]
+    var reader = Reader.new(file, @position), nonzero: u64 = 0
+    @ended_blocks = strides.read_ac(edit reader, codes, table, band, (place, value) => {
+      coefficients[place][lane] = value
+      nonzero |= (u64(Int(value != 0)) << 63) >> place
+    })
+
+    units.nonzero[batch][lane] |= nonzero
+    @position = reader.position
+  })
+
+  @table = table
+}
+
+simd fn Progress.refine_acs(
+  edit self,
+  file: [u8],
+  scan: Scan,
+  codes: Table,
+  painter: Painter,
+  row: Int,
+  edit units: UnitRow,
+) fails Unreadable {
+  band = scan.band
+  @corrections.grow_to(units.batches.size, [0; lanes])
+  each_block(scan, painter, row, (batch, lane) => {
+    @begin_unit(scan)
+    @corrections[batch][lane] = @refine_block(
+      file,
+      codes,
+      band,
+      lane,
+      edit units.batches[batch],
+      edit units.nonzero[batch][lane],
+    )
+  })
+
+  bit = i16(1 << band.lowest_bit)
+  for at, edit masks in @corrections {
+    var places: u64 = 0
+    for mask in masks { places |= mask }
+    while places != 0 {
+      lowest = places.trailing_zeros()
+      edit values = units.batches[at][63 - lowest]
+      var changes = [i16(0); lanes]
+      for lane in 0..lanes {
+        changes[lane] = if masks[lane] & (u64(1) << lowest) == 0 { 0 } else { bit }
+      }
+
+      for lane in 0..lanes {
+        values[lane] += if values[lane] < 0 { -changes[lane] } else { changes[lane] }
+      }
+
+      places &= places - 1
+    }
+
+    masks = [0; lanes]
+  }
+}
+
+// Runs count only the coefficients that are still zero, and each other one passed gets one more
+// bit. Those bits are collected, and are returned in their coefficients' places.
+inline fn Progress.refine_block(
+  edit self,
+  file: [u8],
+  codes: Table,
+  band: Band,
+  lane: Int,
+  edit batch: Batch,
+  edit nonzero: u64,
+) -> u64 fails Unreadable {
+  in_band = (u64.max_value() >> band.first) & (u64.max_value() <<% (63 - band.last))
+  (known, zeros) = (nonzero & in_band, ~nonzero & in_band)
+  var zeros_left = zeros.count_ones(), known_left = known.count_ones(), collected: u64 = 0
+  var reader = Reader.new(file, @position)
+  if @ended_blocks == 0 {
+    // The next lookup uses what's left of the last bits, so that it needn't wait for a load.
+    var head = reader.next_bits()
+    loop {
+      bits = reader.next_bits()
+      (symbol, code_length) = codes.lookup(head) else fail :damaged("Huffman code")
+      (run, size) = (Int(symbol >> 4), Int(symbol & 15))
+      if size != 1 and symbol != 0xF0 {
+        if size > 1 { fail :damaged("run of zeros") }
+        @ended_blocks = (1 << run) + unsigned_at(bits <<% code_length, run)
+        reader.skip(code_length + run)
+        break
+      }
+
+      zeros_left -= run + 1
+      if zeros_left < 0 { fail :damaged("run of zeros") }
+      target = simd.deposit_bits(u64(1) << zeros_left, zeros)
+      place = 63 - target.trailing_zeros()
+      sign = 2 * Int((bits <<% code_length) >> 63) - 1
+      batch[place][lane] = i16(sign * (size << band.lowest_bit))
+      nonzero |= target * u64(size)
+
+      passed = known_left - (band.last - place - zeros_left)
+      known_left -= passed
+      length = code_length + size
+      if passed <= most_passed {
+        collected = (collected <<% passed) | ((bits <<% length) >> 1 >> (63 - passed))
+        reader.skip(length + passed)
+        head = bits <<% (length + passed)
+      } else {
+        hint.cold_path()
+        reader.skip(length)
+        collect(edit reader, passed, edit collected)
+        head = reader.next_bits()
+      }
+
+      if place == band.last { break }
+    }
+  }
+
+  if @ended_blocks > 0 { @ended_blocks -= 1 }
+  collect(edit reader, known_left, edit collected)
+  @position = reader.position
+  simd.deposit_bits(collected, known)
+}
+
+// After a code, a sign and this many bits, a whole code is left of the 57 bits.
+const most_passed = 57 - 2 * huffman.max_code_length - 1
+
+inline fn collect(edit reader: Reader, count: Int, edit collected: u64) {
+  if count > 32 { collected = (collected <<% 32) | u64(reader.unsigned(32)) }
+  rest = if count > 32 { count - 32 } else { count }
+  collected = (collected <<% rest) | u64(reader.unsigned(rest))
+}

@@ -1,0 +1,16 @@
+data Stage { name: Text, seen: List<Text> = [] }
+
+fn relayed(failing_part: Int) -> Stage? {
+  stages = ["a", "b", "c"].map(name => Stage { name })
+  run(stages, 3, Text(""), 2, (number, edit stage, edit part) => {
+    part = if stage.name == "a" { "{number}a" } else { part + stage.name }
+    stage.seen.push(part)
+    number != failing_part
+  })
+}
+
+test "every part goes through every stage, in order" {
+  expect relayed(-1)?.seen == ["0abc", "1abc", "2abc"]
+}
+
+test "a step can stop it" { expect relayed(each(0..3)) is none }
