@@ -5,7 +5,7 @@ import ./grid { Grid, Mosaic }
 import ./jpeg/jpeg
 import ./netpbm
 import ./picture { Picture, Unreadable }
-import ./png
+import ./png/png
 import ./sampler
 
 pub fn read(take file: List<u8>, request: Request) -> Mosaic fails Unreadable | ImpossibleBudget {

@@ -1,8 +1,8 @@
 // Reads PNG pictures of every color type and depth, interlaced or not.
 import crc
 import gzip
-import ./color { Rgb }
-import ./picture { Length, Picture, Unreadable }
+import ../color { Rgb }
+import ../picture { Length, Picture, Unreadable }
 
 const signature: [u8; 8] = [0x89, 'P', 'N', 'G', '\r', '\n', 0x1A, '\n']
 
