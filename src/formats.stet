@@ -9,17 +9,24 @@ import ./png/png
 import ./sampler
 
 pub fn read(take file: List<u8>, request: Request) -> Mosaic fails Unreadable | ImpossibleBudget {
-  if png.is_png(file) { return plain_mosaic(png.decode(file), request) }
+  if png.is_png(file) { return read_png(file, request) }
+  if jpeg.is_jpeg(file) { return read_jpeg(file, request) }
   if netpbm.is_netpbm(file) { return plain_mosaic(netpbm.decode(file), request) }
-  if not jpeg.is_jpeg(file) { fail Unreadable.unknown_format }
+  fail Unreadable.unknown_format
+}
 
+fn read_png(file: [u8], request: Request) -> Mosaic fails Unreadable | ImpossibleBudget {
+  opened = png.open(file)
+  grid = opened.grid(request.width)
+  quick = if can_afford(grid, request) { opened.quick_mosaic(grid) } else { none }
+  quick else plain_mosaic(opened.picture(), request)
+}
+
+fn read_jpeg(take file: List<u8>, request: Request) -> Mosaic fails Unreadable | ImpossibleBudget {
   opened = jpeg.open(file)
   grid = opened.grid(request.width)
-  if can_afford(grid, request) and opened.quick_mosaic(grid, crew.job_count()) is some(mosaic) {
-    return mosaic
-  }
-
-  plain_mosaic(opened.picture(), request)
+  quick = if can_afford(grid, request) { opened.quick_mosaic(grid, crew.job_count()) } else { none }
+  quick else plain_mosaic(opened.picture(), request)
 }
 
 // The budget is checked before the cells are given memory, since a thin picture may have billions.

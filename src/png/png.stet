@@ -1,8 +1,18 @@
 // Reads PNG pictures of every color type and depth, interlaced or not.
+part streaming
+
 import crc
 import gzip
+import masks
+import cpu/simd512
 import ../color { Rgb }
-import ../picture { Length, Picture, Unreadable }
+import ../grid { Grid, Mosaic, Width }
+import ../patch { Patch }
+import ../picture { Length, Picture, Turn, Unreadable }
+import ../relay
+import ../sampler { Layout, Lines, Sampler }
+import ./filters
+import ./inflate { Inflater }
 
 const signature: [u8; 8] = [0x89, 'P', 'N', 'G', '\r', '\n', 0x1A, '\n']
 
@@ -19,20 +29,30 @@ table Kind   | code: u8 | channels: Int | min_depth: Int | max_depth: Int {
 type Header { width: Length, height: Length, depth: Int, kind: Kind, is_interlaced: Bool }
 
 // The chunks that matter here.
-type Chunks { header: Header, palette: [u8], transparency: [u8], compressed: List<u8> }
+pub type Png { header: Header, palette: [u8], transparency: [u8], compressed: List<u8> }
 
-pub fn decode(file: [u8]) -> Picture fails Unreadable {
+pub fn open(file: [u8]) -> Png fails Unreadable {
   require is_png(file)
 
-  chunks = read_chunks(file[signature.size..])
-  header = chunks.header
+  read_chunks(file[signature.size..])
+}
+
+pub fn Png.grid(self, width: Width) -> Grid {
+  Grid.new(@header.width, @header.height, Turn {}, width)
+}
+
+pub fn Png.picture(self) -> Picture fails Unreadable {
+  header = @header
   passes = header.passes()
 
   // The pixels are only given memory once the file has turned out to hold them.
   var expected: i128 = 0
-  for pass in passes { expected += i128(pass.height) * (1 + header.line_size(pass)) }
+  for pass in passes {
+    expected += i128(pass.height) * (1 + header.line_size(pass.width))
+  }
+
   size = Size.of(expected) else fail :truncated
-  var lines = gzip.decompress(chunks.compressed, max_output: size, format: :zlib) catch e {
+  var lines = gzip.decompress(@compressed, max_output: size, format: :zlib) catch e {
     fail if e is :truncated { Unreadable.truncated } else { Unreadable.damaged("compressed data") }
   }
 
@@ -40,13 +60,13 @@ pub fn decode(file: [u8]) -> Picture fails Unreadable {
 
   var samples = List.filled(3 * header.width * header.height, u8(0)), at = 0
   for pass in passes {
-    line_size = header.line_size(pass)
+    line_size = header.line_size(pass.width)
     var above = List.filled(line_size, u8(0))
     for y in pass.top..header.height by pass.step_down {
       edit line = lines[at..at + 1 + line_size]
       unfilter(line[0], edit line[1..], above, header.pixel_size())
       above.copy_from(line[1..])
-      chunks.paint(above, pass, edit samples[3 * header.width * y..3 * header.width * (y + 1)])
+      @paint(above, pass, edit samples[3 * header.width * y..3 * header.width * (y + 1)])
       at += 1 + line_size
     }
   }
@@ -54,11 +74,11 @@ pub fn decode(file: [u8]) -> Picture fails Unreadable {
   Picture { width: header.width, height: header.height, samples }
 }
 
-fn read_chunks(bytes: [u8]) -> Chunks fails Unreadable {
+fn read_chunks(bytes: [u8]) -> Png fails Unreadable {
   var at = 0
   (first_name, first) = read_chunk(bytes, edit at)
   if first_name != "IHDR".bytes { fail :damaged("header") }
-  var chunks = Chunks { header: read_header(first), palette: [], transparency: [], compressed: [] }
+  var chunks = Png { header: read_header(first), palette: [], transparency: [], compressed: [] }
   loop {
     (name, body) = read_chunk(bytes, edit at)
     match name.utf8() else fail :damaged("chunk") {
@@ -126,7 +146,7 @@ fn Header.passes(self) -> List<Pass> {
   passes
 }
 
-fn Header.line_size(self, pass: Pass) -> Int { (pass.width * @kind.channels * @depth).ceil_div(8) }
+fn Header.line_size(self, width: Int) -> Int { (width * @kind.channels * @depth).ceil_div(8) }
 
 fn Header.pixel_size(self) -> Int { (@kind.channels * @depth).ceil_div(8) }
 
@@ -161,7 +181,7 @@ fn paeth(left: u8, up: u8, corner: u8) -> u8 {
 }
 
 // Writes a line of a pass to its places in a line of the picture.
-fn Chunks.paint(self, line: [u8], pass: Pass, edit samples: [u8]) fails Unreadable {
+fn Png.paint(self, line: [u8], pass: Pass, edit samples: [u8]) fails Unreadable {
   if @header.kind is :rgb
       and @header.depth == 8
       and pass.step_across == 1
@@ -176,7 +196,7 @@ fn Chunks.paint(self, line: [u8], pass: Pass, edit samples: [u8]) fails Unreadab
   }
 }
 
-inline fn Chunks.pixel(self, line: [u8], x: Int) -> Rgb fails Unreadable {
+inline fn Png.pixel(self, line: [u8], x: Int) -> Rgb fails Unreadable {
   (depth, channels) = (@header.depth, @header.kind.channels)
   var bytes = [u8(0); 4]
 

@@ -1,3 +1,7 @@
+import random
+
+fn decode(file: [u8]) -> Picture { open(file).picture() }
+
 fn chunk(name: Str, body: [u8]) -> List<u8> {
   named = concat([name, body])
   concat([u32(body.size).be_bytes(), named, crc.crc32(0, named).be_bytes()])
@@ -109,4 +113,75 @@ test "a file that makes no sense is refused" {
 
 test "no file with good checksums makes it panic" (sample: Sample) {
   _ = sample.samples() catch _ { return }
+}
+
+fn expect_agreement(opened: Png, width: Width, part_size: Int) {
+  quick = opened.quick_mosaic(opened.grid(width), part_size)
+  expected = opened.picture() catch _ {
+    expect quick is none
+    return
+  }
+
+  expect quick
+    == if opened.header.is_interlaced { none } else { sampler.mosaic_of(expected, width) }
+}
+
+// Filters a picture of runs, many of which are like the line above, as a map's are.
+fn random_lines(header: Header, largest: Int, edit rng: random.Rng) -> List<u8> {
+  (size, step) = (header.line_size(header.width), header.pixel_size())
+  var lines = List<u8>(), above = List.filled(size, u8(0))
+  for _ in 0..header.height {
+    var line = List<u8>()
+    while line.size < size {
+      (kind, pixel) = (rng.below(3), List.filled_by(step, _ => u8(min(rng.below(400), largest))))
+      for _ in 0..min(1 + rng.below(1 << rng.below(7)), (size - line.size) / step) {
+        line.extend(if kind == 0 { above[line.size..][..step] } else { pixel })
+      }
+    }
+
+    filter = rng.below(5)
+    lines.push(u8(filter))
+    for at, byte in line {
+      (left, up, corner) = (line.get(at - step) else 0, above[at], above.get(at - step) else 0)
+      lines.push(byte -% [0, left, up, u8((Int(left) + up) / 2), paeth(left, up, corner)][filter])
+    }
+
+    above = line
+  }
+
+  lines
+}
+
+test "the quick reader gives the plain one's patches, or neither reads the file" (seed: u16) {
+  set_time_limit(120s)
+  var rng = random.new(seed)
+  kind = Kind.all[rng.below(5)]
+  depth = (1 << rng.below(6)).clamp(
+    kind.min_depth,
+    kind.max_depth - 8 * rng.below(2) * Int(kind.max_depth == 16),
+  )
+  (width, height) = (4 + rng.below(1 << rng.below(9)), 1 + rng.below(12))
+  largest = if rng.below(2) == 0 { 255 } else { rng.below(256) }
+  palette = List.filled_by(3 * (largest + rng.below(8).sign()), _ => u8(rng.below(256)))
+  clear = List.filled_by(2 * rng.below(2) * kind.channels, at => u8(at % 2 * largest))
+  file = Sample {
+    width: u32(width),
+    height: u32(height),
+    depth: u8(depth),
+    color_type: kind.code,
+    extra_chunks: chunk("PLTE", palette) + chunk("tRNS", clear),
+    lines: random_lines(
+      Header { width, height, depth, kind, is_interlaced: false },
+      largest,
+      edit rng,
+    ),
+  }.file()
+
+  expect_agreement(open(file), 1 + rng.below(width.ceil_div(8)), 1 << rng.below(12))
+}
+
+test "the quick reader leaves a bad filter, and too few or too many bytes, to the plain one" {
+  lines: List<u8> = each([u8(5), 0][..], [u8(0)][..], [u8(0), 0, 0][..])
+  file = Sample { width: 1, lines }.file()
+  expect open(file).quick_mosaic(open(file).grid(1)) is none
 }

@@ -1,0 +1,243 @@
+// Turns a PNG into patches without holding the picture. A few lines at a time are decompressed,
+// unfiltered and sampled, and each of those stages can have a core to itself.
+part of png
+
+// Some lines on their way. Those that are unfiltered each have a margin, and follow the one above.
+type Part { stored: List<u8> = [], lines: List<u8> = [] }
+
+type Stage = inflating(Box<Inflater>) | unfiltering(last_line: List<u8>) | sampling(Window)
+
+// The last few lines, in the sampler's layout, and the patches that have been made so far.
+type Window { lines: List<u8>, scratch: sampler.Scratch, bands: List<List<Patch>> }
+
+// How a line's pixels become what the sampler reads.
+type Conversion =
+  | as_they_are
+  | blended            // They stay 4 bytes each.
+  | looked_up(Lookup)  // They become a plane for each channel.
+  | painted
+
+// The colors of the values up to `count`, by channel, in pages that a vector can shuffle. If there
+// are several values in a byte, `unpacked` has them as bytes.
+type Lookup { pages: [[[u8; page_size]; 4]; 3], count: Int, unpacked: List<u64> }
+
+const page_size = 64
+
+// Buffers for a line are made before the file has turned out to hold one, so it mustn't be huge.
+const max_quick_width = 1 << 16
+
+// Returns the patches that `picture` would give, or none if the file is damaged or unusual.
+pub fn Png.quick_mosaic(self, grid: Grid, part_size: Int = 192 * 1024) -> Mosaic? {
+  if @header.is_interlaced or @header.width > max_quick_width { return none }
+  line_size = @header.line_size(@header.width)
+  conversion = @conversion()
+  (layout, converted_size) = @layout(conversion)
+  sampler = Sampler.new(grid, layout)
+  stages: List<Stage> = [
+    :inflating(Box.of(Inflater.new(@compressed) catch _ { return none })),
+    :unfiltering(List.filled(line_size + filters.margin, 0)),
+    :sampling(Window { lines: [], scratch: sampler.Scratch.new(), bands: [] }),
+  ]
+
+  per_part = part_size.ceil_div(line_size + filters.margin)
+  last = try relay.run(
+    stages,
+    @header.height.ceil_div(per_part),
+    Part {},
+    4,
+    (number, edit stage, edit part) => {
+      (first, end) = (number * per_part, min((number + 1) * per_part, @header.height))
+      match edit stage {
+        :inflating(inflater) => {
+          size = (end - first) * (1 + line_size)
+          inflater.next(@compressed, size, end == @header.height, edit part.stored) catch _ {
+            return false
+          }
+
+          true
+        }
+        :unfiltering(last_line) => part.unfilter(end - first, @header, edit last_line)
+        :sampling(window) => {
+          for y in first..end {
+            line = part.lines.chunk(1 + y - first, line_size + filters.margin)[..line_size]
+            @convert(conversion, line, edit window.line(y, converted_size, sampler)) catch _ {
+              return false
+            }
+
+            window.sample_bands(y, converted_size, sampler)
+          }
+
+          true
+        }
+      }
+    },
+  )
+
+  match take last {
+    :sampling(window) => grid.mosaic(window.bands)
+    :inflating(_) | :unfiltering(_) => panic("the last stage samples")
+  }
+}
+
+fn Part.unfilter(edit self, count: Int, header: Header, edit last_line: [u8]) -> Bool {
+  (size, step) = (last_line.size - filters.margin, last_line.size)
+  @lines.grow_to((count + 1) * step, 0)
+  @lines[..step].copy_from(last_line)
+  for y in 0..count {
+    stored = @stored[inflate.history + y * (1 + size)..][..1 + step]
+    edit pair = @lines[y * step..(y + 2) * step]
+    if not filters.undo(
+      stored[0],
+      size,
+      header.pixel_size(),
+      stored[1..],
+      pair[..step],
+      edit pair[step..],
+    ) {
+      return false
+    }
+  }
+
+  last_line.copy_from(@lines.chunk(count, step))
+  true
+}
+
+// The window only grows as lines arrive, so that a false header can't ask for much memory.
+fn Window.line(edit self, y: Int, size: Size, sampler: Sampler) -> edit [u8] {
+  kept = sampler.most_lines_in_a_band()
+  if y < kept { @lines.grow_by(size, 0) }
+  @lines.chunk(y % kept, size)
+}
+
+// Makes the patches of the bands that end in this line.
+fn Window.sample_bands(edit self, y: Int, line_size: Size, sampler: Sampler) {
+  for band in @bands.size..sampler.grid.band_count() {
+    if sampler.lines_of(band, band + 1).1 > y + 1 { return }
+    @bands.push(sampler.band(band, Lines { bytes: @lines, line_size }, edit @scratch))
+  }
+}
+
+fn Png.conversion(self) -> Conversion {
+  match (@header.kind, @header.depth) {
+    (:gray | :rgb, 8) if @transparency.is_empty() => :as_they_are
+    (:rgb_alpha, 8) => :blended
+    (:gray | :indexed, 1..=8) => :looked_up(@lookup())
+    else => :painted
+  }
+}
+
+// Returns the converted lines' layout and size.
+fn Png.layout(self, conversion: Conversion) -> (Layout, Size) {
+  plane_size = @header.width.round_up(page_size)
+  match conversion {
+    :as_they_are | :blended =>
+      (Layout.interleaved(@header.pixel_size()), @header.line_size(@header.width))
+    :looked_up(_) => (Layout { channel_step: plane_size, group_step: 1 }, 3 * plane_size)
+    :painted => (Layout.interleaved(3), 3 * @header.width)
+  }
+}
+
+fn Png.convert(self, conversion: Conversion, line: [u8], edit converted: [u8]) fails Unreadable {
+  match conversion {
+    :as_they_are => converted.copy_from(line)
+    :blended => blend(line, edit converted)
+    :looked_up(lookup) => lookup.convert(line, @header.width, @header.depth, edit converted)
+    :painted => @paint(line, @header.passes()[0], edit converted)
+  }
+}
+
+fn Png.lookup(self) -> Lookup {
+  depth = @header.depth
+  var pages = [[[u8(0); page_size]; 4]; 3], count = 0
+  while count < 1 << depth {
+    rgb = @pixel([u8(count << (8 - depth))], 0) catch _ { break }
+    for channel, value in rgb { pages[channel][count / page_size][count % page_size] = value }
+    count += 1
+  }
+
+  unpacked = List.filled_by(if depth < 8 { 256 } else { 0 }, byte => {
+    var values: u64 = 0
+    for at in 0..8 / depth { values |= u64(sample([u8(byte)], at, depth)) << (8 * at) }
+    values
+  })
+
+  Lookup { pages, count, unpacked }
+}
+
+simd fn Lookup.convert(self, line: [u8], width: Size, depth: Int, edit planes: [u8])
+    fails Unreadable {
+  simd512.enable()
+
+  // The values wait in the last plane, and those that pad it are 0.
+  plane_size = planes.size / 3
+  edit waiting = planes[2 * plane_size..]
+  if depth == 8 {
+    waiting[..width].copy_from(line)
+  } else {
+    per_byte = 8 / depth
+    for at, byte in line {
+      values = @unpacked[byte]
+      if at * per_byte + 8 <= waiting.size {
+        waiting.store_le64(at * per_byte, values)
+      } else {
+        waiting[at * per_byte..][..per_byte].copy_from(values.le_bytes()[..per_byte])
+      }
+    }
+  }
+
+  waiting[width..].fill(0)
+  var highest = [u8(0); page_size]
+  for start in 0..plane_size by page_size {
+    source = planes[2 * plane_size + start..][..page_size]
+    var values = [u8(0); page_size], colors = [[u8(0); page_size]; 3]
+    for k in 0..page_size { values[k] = source[k] }
+    for k in 0..page_size { highest[k] = max(highest[k], values[k]) }
+    for page in 0..@count.ceil_div(page_size) {
+      for channel in 0..3 {
+        known = @pages[channel][page]
+        for k in 0..page_size {
+          found = known[values[k] % page_size]
+          colors[channel][k] = if values[k] >= u8(page * page_size) {
+            found
+          } else {
+            colors[channel][k]
+          }
+        }
+      }
+    }
+
+    for channel in 0..3 {
+      edit target = planes[channel * plane_size + start..][..page_size]
+      for k in 0..page_size { target[k] = colors[channel][k] }
+    }
+  }
+
+  if highest.any(value => value >= @count) { fail :damaged("palette") }
+}
+
+// Puts pixels of 4 bytes on white. What's left in place of their alpha means nothing.
+simd fn blend(line: [u8], edit blended: [u8]) {
+  require blended.size == line.size
+
+  simd512.enable()
+  whole = line.size.round_down(64)
+  for start in 0..whole by 64 {
+    source = line[start..][..64]
+    var bytes = [u8(0); 64]
+    for k in 0..64 { bytes[k] = source[k] }
+    if masks.bitmask_x64(k => bytes[k] != 255) & 0x8888_8888_8888_8888 != 0 {
+      var alphas = [u8(0); 64]
+      for k in 0..64 { alphas[k] = bytes[k | 3] }
+      for k in 0..64 { bytes[k] = over_white(bytes[k], alphas[k]) }
+    }
+
+    edit target = blended[start..][..64]
+    for k in 0..64 { target[k] = bytes[k] }
+  }
+
+  for at in whole..line.size { blended[at] = over_white(line[at], line[at | 3]) }
+}
+
+inline fn over_white(value: u8, alpha: u8) -> u8 {
+  255 - u8((u16(255 - value) * u16(alpha) + 127) / 255)
+}
