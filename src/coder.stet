@@ -12,7 +12,7 @@ import ./grid { Mosaic, RowCount, Width }
 import ./offers
 import ./patch { Patch }
 import ./row { Row }
-import ./search { Offer, Scratch }
+import ./search { Offers, Scratch }
 
 pub data Request { width: Width, budget: Int, palette: Palette }
 
@@ -54,7 +54,7 @@ fn least_row_size(request: Request) -> Int {
 }
 
 // What's known of one row of the picture before any price is chosen.
-type Strip { patches: [Patch], offers: [Offer] }
+type Strip { patches: [Patch], offers: read Offers }
 
 // The shortest that the row can be: spaces, in one color.
 fn Strip.plainest(self, request: Request) -> Draft {
@@ -64,7 +64,7 @@ fn Strip.plainest(self, request: Request) -> Draft {
   paper = request.palette.nearest_cheap(offers.mean_color(@patches))
   Draft {
     row: Row.blank(paper, request.width),
-    error: @patches.sum(patch => patch.flat_error(paper.rgb())),
+    error: @patches.sum(patch => Int(patch.flat_error(paper.rgb()))),
   }
 }
 

@@ -10,7 +10,7 @@
 // has.
 import cpu/simd512
 import ./color { channel_weights }
-import ./patch { Part, Patch, part_count, part_dots }
+import ./patch { Part, Patch, Sum, part_count, part_dots }
 import ./row { block_size, control_overhead, separator_size, space_size }
 import ./swatch { Swatch, blue_of, green_of, red_of }
 
@@ -78,8 +78,8 @@ fn make_places() -> [[u16; slot_count]; slot_count] {
   made
 }
 
-type PartError = i32 where -(1 << 25) <= it <= 1 << 25
-type CellError = i32 where -(1 << 28) <= it <= 1 << 28
+type PartError = i32 where -(1 << 26) <= it <= 1 << 25
+type CellError = i32 where -(1 << 29) <= it <= 1 << 28
 
 // Each ring is in these twice over, so that any turn of it is 16 items in a row.
 const spread = 4 * ring_size
@@ -146,17 +146,15 @@ inline fn Terms.fill(
     base[lane] = if is_kept { before.least } else { -unreachable }
   }
 
+  colors = Colors.of(swatches)
   if patch.is_even {
-    var eighth = [PartError(0); ring_size]
-    for lane in 0..ring_size {
-      eighth[lane] = part_error(patch, Int(Part.upper_1), swatches[lane])
-    }
-
+    eighth = colors.part_errors(patch, Int(Part.upper_1))
     put_twice(edit @parts[Int(Part.upper_1)], ring, lane => eighth[lane])
     put_twice(edit @flat, ring, lane => patch.error_in_black + 8 * eighth[lane])
   } else {
     for part in 0..part_count {
-      put_twice(edit @parts[part], ring, lane => part_error(patch, part, swatches[lane]))
+      errors = colors.part_errors(patch, part)
+      put_twice(edit @parts[part], ring, lane => errors[lane])
     }
 
     put_twice(edit @flat, ring, lane => {
@@ -182,15 +180,68 @@ inline fn Terms.fill(
   put_twice(edit @base, ring, lane => base[lane])
 }
 
-inline fn part_error(patch: Patch, part: Int, color: Swatch) -> PartError {
-  (red, green, blue) = (red_of(color), green_of(color), blue_of(color))
-  weighted_red = i32(channel_weights[0]) * red
-  weighted_green = i32(channel_weights[1]) * green
-  weighted_blue = i32(channel_weights[2]) * blue
-  part_dots[part] * (weighted_red * red + weighted_green * green + weighted_blue * blue)
-    - 2 * weighted_red * i32(patch.sums[0][part])
-    - 2 * weighted_green * i32(patch.sums[1][part])
-    - 2 * weighted_blue * i32(patch.sums[2][part])
+type Factor = i16 where 0 <= it <= 8 * 255
+type Squared = i32 where 0 <= it <= 9 * 255 * 255
+
+// A ring's colors c, as patch.stet has them: |c|², and 2c with its weights. The factors are in
+// pairs, to go with a pair of a patch's sums. Of two parts' blues, only one is wanted at a time.
+type Colors {
+  squared: [Squared; ring_size],
+  reds_and_greens: [Factor; 2 * ring_size],
+  blues: [[Factor; 2 * ring_size]; 2],
+}
+
+inline fn Colors.of(swatches: [Swatch; ring_size]) -> Colors {
+  var squared = [Squared(0); ring_size], factors = [[Factor(0); ring_size]; 3]
+  for lane in 0..ring_size {
+    rgb = [red_of(swatches[lane]), green_of(swatches[lane]), blue_of(swatches[lane])]
+    squared[lane] = patch.weighted_dot(rgb, rgb)
+    for channel in 0..3 {
+      factors[channel][lane] = Factor(2 * i32(channel_weights[channel]) * rgb[channel])
+    }
+  }
+
+  zeros = [Factor(0); ring_size]
+  Colors {
+    squared,
+    reds_and_greens: paired(factors[0], factors[1]),
+    blues: [paired(factors[2], zeros), paired(zeros, factors[2])],
+  }
+}
+
+inline fn paired(a: [Factor; ring_size], b: [Factor; ring_size]) -> [Factor; 2 * ring_size] {
+  var pairs = [Factor(0); 2 * ring_size]
+  for at in 0..2 * ring_size {
+    pairs[at] = if at % 2 == 0 { a[at / 2] } else { b[at / 2] }
+  }
+
+  pairs
+}
+
+inline fn Colors.part_errors(self, patch: Patch, part: Int) -> [PartError; ring_size] {
+  var reds_and_greens = [Sum(0); 2 * ring_size], blues = [Sum(0); 2 * ring_size]
+  for at in 0..2 * ring_size {
+    reds_and_greens[at] = patch.reds_and_greens[2 * part + at % 2]
+  }
+
+  for at in 0..2 * ring_size { blues[at] = patch.blues[part / 2 * 2 + at % 2] }
+  var errors = [PartError(0); ring_size]
+  for lane in 0..ring_size {
+    errors[lane] = part_dots[part] * @squared[lane]
+      - pair_product(@reds_and_greens, reds_and_greens, lane)
+      - pair_product(@blues[part % 2], blues, lane)
+  }
+
+  errors
+}
+
+inline fn pair_product(
+  factors: [Factor; 2 * ring_size],
+  sums: [Sum; 2 * ring_size],
+  lane: Int,
+) -> i32 {
+  i32(factors[2 * lane]) * i32(sums[2 * lane])
+    + i32(factors[2 * lane + 1]) * i32(sums[2 * lane + 1])
 }
 
 pub inline fn lesser(a: F32, b: F32) -> F32 {

@@ -2,115 +2,255 @@
 //
 // A color that's set here may be kept for many cells. So besides those that suit this cell, it's
 // offered those that suit the runs of cells that begin with it.
-import ./color { Color, Palette, Rgb, channel_weights }
-import ./patch { Area, Patch }
-import ./search { Offer }
-import ./swatch
+//
+// It works on 16 cells at a time, with one in each lane.
+import masks
+import cpu/simd512
+import ./blocks { dot_count }
+import ./color { Palette, Rgb, channel_weights }
+import ./patch { Amount, Patch, block_lanes, part_count, part_dots, under_block }
+import ./search { Offers, max_offered }
+import ./swatch { Swatch }
 
 // The lengths of the runs that are offered one color, and of those that are offered two.
 const flat_runs = [1, 2, 4, 8, 16, 32]
 const split_runs = [2, 4, 12]
 
-pub fn offers_for(patches: [Patch], palette: Palette) -> List<Offer> {
-  claim result.size == patches.size
+const lanes = 16
 
-  halves = patches.map(patch => best_split(patch))
-  var sums_before: List<Tally> = [Tally {}]
+// The lists by cell go on past the row's end, with nothing more in them, for as far as a run can.
+const padding = lanes + 32
+
+// The red, green and blue sums of some dots, and then their number, for each lane.
+type Tallies = [[i32; lanes]; 4]
+const counts = 3
+
+type Total = i32 where 0 <= it <= 65535 * dot_count * 255
+type SideAmount = i16 where 0 <= it <= dot_count * 255
+
+// Each list has one of a tally's numbers. A cell's sides are what its best split divides it into.
+type Survey { before: [List<Total>; 4], sides: [[List<SideAmount>; 4]; 2] }
+
+fn Survey.of(patches: [Patch]) -> Survey {
+  size = patches.size + padding
+  var before = [List.filled(size, Total(0)); 4], sides = [[List.filled(size, SideAmount(0)); 4]; 2]
   for at, patch in patches {
-    sums_before.push(sums_before[at].plus(Tally.of(patch.whole())))
+    inside = best_split(patch)
+    for item, whole in [patch.whole[0], patch.whole[1], patch.whole[2], dot_count] {
+      before[item][at + 1] = before[item][at] + whole
+      (sides[0][item][at], sides[1][item][at]) =
+        (SideAmount(inside[item]), SideAmount(whole - inside[item]))
+    }
   }
 
-  List.filled_by(patches.size, at => {
-    var colors = List<Color>()
-    add_colors(edit colors, sums_before[patches.size].minus(sums_before[at]), palette, true)
-    for length in flat_runs {
-      run = sums_before[min(at + length, patches.size)].minus(sums_before[at])
-      add_colors(edit colors, run, palette, length is 1 | 4 | 16)
-    }
-
-    for side in halves[at] { add_colors(edit colors, side, palette, true) }
-    for length in split_runs {
-      for tone in dark_and_light(halves[at..].first_items(length)) {
-        if tone.count > 0 { add_colors(edit colors, tone, palette, length == 4) }
-      }
-    }
-
-    Offer(colors.map(color => swatch.of(color)))
-  })
+  for edit sums in before { sums[patches.size + 1..].fill(sums[patches.size]) }
+  Survey { before, sides }
 }
 
-// A fixed color's code is about half as long as an exact one's, so it may be the better buy.
-fn add_colors(edit colors: List<Color>, dots: Tally, palette: Palette, also_fixed: Bool) {
-  colors.push_unique(palette.nearest(dots.mean()))
-  if also_fixed and palette is :full { colors.push_unique(Palette.fixed.nearest(dots.mean())) }
+pub simd fn offers_for(patches: [Patch], palette: Palette) -> Offers {
+  simd512.enable()
+  survey = Survey.of(patches)
+  var offers = Offers.new(), candidates = Candidates { palette }
+  for first in 0..patches.size by lanes {
+    candidates.count = 0
+    candidates.add(survey.run(first, patches.size, true), true)
+    for length in flat_runs {
+      candidates.add(survey.run(first, first + length, false), length is 1 | 4 | 16)
+    }
+
+    for side in 0..2 { candidates.add(survey.side(side, first), true) }
+    for length in split_runs {
+      for tone in survey.dark_and_light(first, length) { candidates.add(tone, length == 4) }
+    }
+
+    for lane in 0..min(patches.size - first, lanes) {
+      var offer = [swatch.unset; max_offered + 1], size = 0
+      for colors in candidates.colors[..candidates.count] {
+        offer[size] = colors[lane]
+        size += Int(colors[lane] != swatch.unset)
+      }
+
+      offers.push(offer[..size])
+    }
+  }
+
+  offers.shrink()
+  offers
+}
+
+// Each lane's colors, in the order that they're offered. One that's there already is left unset.
+type Candidates {
+  palette: Palette,
+  count: Int = 0,
+  colors: [[Swatch; lanes]; max_offered] = [[swatch.unset; lanes]; max_offered],
+}
+
+// Adds the color that's nearest each lane's mean, if it has any dots. A fixed color's code is about
+// half as long as an exact one's, so it may be the better buy.
+simd fn Candidates.add(edit self, dots: Tallies, also_fixed: Bool) {
+  simd512.enable()
+  var means = [[u8(0); lanes]; 3]
+  for channel in 0..3 {
+    for lane in 0..lanes {
+      // The quotient of numbers this small is never rounded up to a whole one.
+      count = max(dots[counts][lane], 1)
+      mean = (F64(dots[channel][lane]) + F64(count >> 1)) / F64(count)
+      means[channel][lane] = u8(mean.to_int_clamped(0, 255))
+    }
+  }
+
+  var numbered = [swatch.unset; lanes], exact = [swatch.unset; lanes]
+  if @palette is :basic {
+    numbered = swatch.nearest_basic(means)
+  } else {
+    for lane in 0..lanes {
+      rgb: Rgb = [means[0][lane], means[1][lane], means[2][lane]]
+      numbered[lane] = swatch.nearest_fixed(rgb)
+      exact[lane] = swatch.nearest_full(rgb, numbered[lane])
+    }
+  }
+
+  if @palette is :full { @add_new(exact, dots[counts]) }
+  if @palette is not :full or also_fixed { @add_new(numbered, dots[counts]) }
+}
+
+inline fn Candidates.add_new(edit self, colors: [Swatch; lanes], dot_counts: [i32; lanes]) {
+  var new = [swatch.unset; lanes]
+  for lane in 0..lanes {
+    new[lane] = if dot_counts[lane] > 0 { colors[lane] } else { swatch.unset }
+  }
+
+  for earlier in @colors[..@count] {
+    for lane in 0..lanes {
+      new[lane] = if earlier[lane] == colors[lane] { swatch.unset } else { new[lane] }
+    }
+  }
+
+  @colors[@count] = new
+  @count += 1
 }
 
 // Returns the mean color of all the patches.
 pub fn mean_color(patches: [Patch]) -> Rgb {
   require not patches.is_empty()
 
-  var total = Tally {}
-  for patch in patches { total = total.plus(Tally.of(patch.whole())) }
-  total.mean()
+  count = dot_count * patches.size
+  var mean: Rgb = [0; 3]
+  for channel in 0..3 {
+    mean[channel] = u8((patches.sum(patch => Int(patch.whole[channel])) + count / 2) / count)
+  }
+
+  mean
 }
 
-// Divides a patch by the mask that leaves the least error, if each side gets its own mean color.
-fn best_split(patch: Patch) -> [Tally; 2] {
-  whole = Tally.of(patch.whole())
-  inked = patch.inked().max_by(area => Tally.of(area).gain() + whole.minus(Tally.of(area)).gain())
-  inside = Tally.of(inked else panic("there are no blocks"))
-  [inside, whole.minus(inside)]
-}
-
-// Sorts the sides of a run's cells into those that are darker than its mean, and the rest.
-fn dark_and_light(run: [[Tally; 2]]) -> [Tally; 2] {
-  var whole = Tally {}, dark = Tally {}
-  for sides in run { whole = whole.plus(sides[0]).plus(sides[1]) }
-  for sides in run {
-    for side in sides {
-      if side.lightness() * whole.count < whole.lightness() * side.count { dark = dark.plus(side) }
+// The runs from each lane's cell up to `end`, which moves along with the lanes unless it's fixed.
+inline fn Survey.run(self, first: Int, end: Int, is_fixed: Bool) -> Tallies {
+  var tallies = [[i32(0); lanes]; 4]
+  for item in 0..4 {
+    (starts, ends) = (@before[item][first..][..lanes], @before[item][end..][..lanes])
+    for lane in 0..lanes {
+      tallies[item][lane] = (if is_fixed { ends[0] } else { ends[lane] }) - starts[lane]
     }
   }
 
-  [dark, whole.minus(dark)]
+  tallies
 }
 
-// An Area that may span many cells.
-type Tally { count: Int = 0, red: Int = 0, green: Int = 0, blue: Int = 0 }
-
-fn Tally.of(area: Area) -> Tally {
-  Tally { count: area.count, red: area.sums[0], green: area.sums[1], blue: area.sums[2] }
-}
-
-fn Tally.plus(self, other: Tally) -> Tally {
-  Tally {
-    count: @count + other.count,
-    red: @red + other.red,
-    green: @green + other.green,
-    blue: @blue + other.blue,
+inline fn Survey.side(self, side: Int, first: Int) -> Tallies {
+  var tallies = [[i32(0); lanes]; 4]
+  for item in 0..4 {
+    amounts = @sides[side][item][first..][..lanes]
+    for lane in 0..lanes { tallies[item][lane] = i32(amounts[lane]) }
   }
+
+  tallies
 }
 
-fn Tally.minus(self, other: Tally) -> Tally {
-  Tally {
-    count: @count - other.count,
-    red: @red - other.red,
-    green: @green - other.green,
-    blue: @blue - other.blue,
+// Sorts the sides of each run's cells into those that are darker than its mean, and the rest.
+simd fn Survey.dark_and_light(self, first: Int, length: Int) -> [Tallies; 2] {
+  simd512.enable()
+  whole = @run(first, first + length, false)
+  var dark = [[i32(0); lanes]; 4], light = [[i32(0); lanes]; 4]
+  for at in first..first + length {
+    for which in 0..2 {
+      side = @side(which, at)
+      for lane in 0..lanes {
+        // These products are below 2^27, so they're exact.
+        is_dark = lightness(side, lane) * F64(whole[counts][lane])
+          < lightness(whole, lane) * F64(side[counts][lane])
+        for item in 0..4 {
+          dark[item][lane] += if is_dark { side[item][lane] } else { 0 }
+        }
+      }
+    }
   }
+
+  for item in 0..4 {
+    for lane in 0..lanes { light[item][lane] = whole[item][lane] - dark[item][lane] }
+  }
+
+  [dark, light]
 }
 
-fn Tally.mean(self) -> Rgb { [@mean_of(@red), @mean_of(@green), @mean_of(@blue)] }
-
-fn Tally.mean_of(self, sum: Int) -> u8 { u8((sum + @count / 2) / @count) }
-
-fn Tally.lightness(self) -> Int { weighted(@red, @green, @blue) }
-
-// How much less error the dots have in their mean color than in black.
-fn Tally.gain(self) -> F64 {
-  F64(weighted(@red * @red, @green * @green, @blue * @blue)) / F64(@count)
+inline fn lightness(dots: Tallies, lane: Int) -> F64 {
+  weighted([F64(dots[0][lane]), F64(dots[1][lane]), F64(dots[2][lane])])
 }
 
-fn weighted(red: Int, green: Int, blue: Int) -> Int {
-  channel_weights[0] * red + channel_weights[1] * green + channel_weights[2] * blue
+// Divides a patch by the mask that leaves the least error, if each side gets its own mean color.
+// Returns the tally of what's under that mask.
+simd fn best_split(patch: Patch) -> [i32; 4] {
+  simd512.enable()
+  var inked = [[i32(0); block_lanes]; 4]
+  for item in 0..4 {
+    var parts = [Amount(0); part_count]
+    for part in 0..part_count {
+      parts[part] = if item == counts { part_dots[part] } else { i32(patch.sum(item, part)) }
+    }
+
+    whole: Amount = if item == counts { dot_count } else { i32(patch.whole[item]) }
+    for lane in 0..block_lanes { inked[item][lane] = under_block(lane, parts, whole) }
+  }
+
+  // How much less error the two sides have in their mean colors than in black.
+  var gains = [F64(0); block_lanes]
+  for lane in 0..block_lanes {
+    inside = [F64(inked[0][lane]), F64(inked[1][lane]), F64(inked[2][lane])]
+    outside = [
+      F64(patch.whole[0]) - inside[0],
+      F64(patch.whole[1]) - inside[1],
+      F64(patch.whole[2]) - inside[2],
+    ]
+    count = F64(inked[counts][lane])
+    gains[lane] = squared(inside) / count + squared(outside) / (F64(dot_count) - count)
+  }
+
+  var best = [F64(0); 8]
+  for start in 0..block_lanes by 8 {
+    for k in 0..8 {
+      best[k] = if gains[start + k] > best[k] { gains[start + k] } else { best[k] }
+    }
+  }
+
+  best = greater_of_each_two(greater_of_each_two(greater_of_each_two(best, 4), 2), 1)
+  block = masks.bitmask_x32(lane => gains[lane] == best[lane % 8]).trailing_zeros()
+  [inked[0][block], inked[1][block], inked[2][block], inked[counts][block]]
+}
+
+inline fn greater_of_each_two(gains: [F64; 8], apart: Int) -> [F64; 8] {
+  var greater = [F64(0); 8]
+  for k in 0..8 {
+    greater[k] = if gains[k ^ apart] > gains[k] { gains[k ^ apart] } else { gains[k] }
+  }
+
+  greater
+}
+
+inline fn squared(sums: [F64; 3]) -> F64 {
+  weighted([sums[0] * sums[0], sums[1] * sums[1], sums[2] * sums[2]])
+}
+
+inline fn weighted(sums: [F64; 3]) -> F64 {
+  F64(channel_weights[0]) * sums[0]
+    + F64(channel_weights[1]) * sums[1]
+    + F64(channel_weights[2]) * sums[2]
 }

@@ -17,9 +17,15 @@ test "an error is what comparing each dot gives" (seed: u16, ink: Color, paper: 
 test "the parts add up to what's under each block's mask" (seed: u16) {
   var rng = random.new(seed)
   dots = plain.dots_of((_, _) => plain.random_rgb(edit rng))
+  patch = Patch.of(dots)
   for at, area in model.Patch.of(dots).inked {
-    expect by_block(part_dots)[at] == area.count
-    for channel, sum in area.sums { expect by_block(Patch.of(dots).sums_in(channel))[at] == sum }
+    var parts = [Amount(0); part_count]
+    for part, count in part_dots { parts[part] = count }
+    expect under_block(at, parts, dot_count) == area.count
+    for channel, sum in area.sums {
+      for part in 0..part_count { parts[part] = patch.sum(channel, part) }
+      expect under_block(at, parts, patch.whole[channel]) == sum
+    }
   }
 }
 

@@ -17,7 +17,22 @@ import ./swatch { Swatch }
 
 // The colors that are worth trying from one cell on, each once. They leave slots for those in use.
 pub const max_offered = 24
-pub type Offer = List<Swatch> where 1 <= it.size <= max_offered
+
+// An offer for each cell of a row.
+pub type Offers { swatches: List<Swatch>, bounds: List<u32> }
+
+pub fn Offers.new() -> Offers { Offers { swatches: [], bounds: [0] } }
+
+pub fn Offers.push(edit self, offer: [Swatch]) {
+  require 1 <= offer.size <= max_offered
+
+  @swatches.extend(offer)
+  @bounds.push(u32(@swatches.size))
+}
+
+pub fn Offers.shrink(edit self) { @swatches.shrink_to_fit() }
+
+pub fn Offers.at(self, cell: Int) -> [Swatch] { @swatches[@bounds[cell]..@bounds[cell + 1]] }
 
 pub data Found { cells: List<Cell>, error: Int }
 
@@ -28,11 +43,11 @@ pub fn Scratch.new() -> Scratch { Scratch { columns: [] } }
 
 pub fn cheapest_cells(
   patches: [Patch],
-  offers: [Offer],
+  offers: Offers,
   byte_price: F32,
   edit scratch: Scratch,
 ) -> Found {
-  require offers.size == patches.size, byte_price > 0.0
+  require byte_price > 0.0
   claim result.cells.size == patches.size
 
   scratch.columns.grow_to(patches.size + 1, Column {})
@@ -40,7 +55,7 @@ pub fn cheapest_cells(
   var terms = Terms.new()
   columns[0].start()
   for at, patch in patches {
-    admit(offers[at], columns[at], edit columns[at + 1])
+    admit(offers.at(at), columns[at], edit columns[at + 1])
     costs.advance(columns[at], patch, byte_price, edit terms, edit columns[at + 1])
   }
 
@@ -48,7 +63,7 @@ pub fn cheapest_cells(
 }
 
 // Gives each color a slot, in place of those whose cheapest paths cost the most.
-simd fn admit(offer: Offer, before: Column, edit after: Column) {
+simd fn admit(offer: [Swatch], before: Column, edit after: Column) {
   simd512.enable()
   swatches = before.swatches
   var missing = [swatch.unset; slot_count], count = 0, offered_slots: u32 = 0

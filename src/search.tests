@@ -18,14 +18,19 @@ fn drawn(cell: Cell) -> Dots {
   plain.dots_of((x, y) => on_screen.dot(x, y))
 }
 
+fn packed(offers: [List<Color>]) -> Offers {
+  var made = Offers.new()
+  for colors in offers { made.push(colors.map(color => swatch.of(color))) }
+  made
+}
+
 fn cells_for(row_dots: [Dots], offers: [List<Color>], byte_price: F32) -> List<Cell> {
-  packed = offers.map(colors => Offer(colors.map(color => swatch.of(color))))
   patches = row_dots.map(dots => Patch.of(dots))
 
   // What another row has left in the scratch space mustn't matter.
   var scratch = Scratch.new()
-  _ = cheapest_cells(patches, packed.reversed(), 1.0, edit scratch)
-  found = cheapest_cells(patches, packed, byte_price, edit scratch)
+  _ = cheapest_cells(patches, packed(offers.reversed()), 1.0, edit scratch)
+  found = cheapest_cells(patches, packed(offers), byte_price, edit scratch)
   var error = 0
   for at, dots in row_dots { error += plain.error(dots, plain.shown(found.cells[at])) }
   expect found.error == error

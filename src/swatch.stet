@@ -1,5 +1,6 @@
 // A color packed in one number, with the sizes of its codes, so that vector code can work on it.
 import ./color { Color, Palette, Rgb }
+import ./patch { weighted_dot }
 import ./row
 
 // From the low bits up: 8 each of blue, green and red, 5 for the size of the ink's code, and 1
@@ -43,4 +44,64 @@ pub fn color_of(swatch: Swatch) -> Color {
     7 | 8 => Palette.fixed.nearest(rgb_of(swatch))
     else => :exact(rgb_of(swatch))
   }
+}
+
+// The rest are `Palette.nearest`, written so that a loop over them becomes vector code.
+
+inline fn distance(a: [i32; 3], b: [i32; 3]) -> i32 {
+  step = [a[0] - b[0], a[1] - b[1], a[2] - b[2]]
+  weighted_dot(step, step)
+}
+
+inline fn cube_step(value: u8) -> i32 {
+  if value < 48 { 0 } else if value < 115 { 1 } else { i32((u32(value) - 35) / 40) }
+}
+
+inline fn cube_level(step: i32) -> i32 {
+  if step == 0 { 0 } else { 55 + 40 * step }
+}
+
+pub inline fn nearest_fixed(rgb: Rgb) -> Swatch {
+  wanted = [i32(rgb[0]), i32(rgb[1]), i32(rgb[2])]
+  steps = [cube_step(rgb[0]), cube_step(rgb[1]), cube_step(rgb[2])]
+  cube = [cube_level(steps[0]), cube_level(steps[1]), cube_level(steps[2])]
+  gray = 8 + 10 * i32(min((max(u32(weighted_dot(wanted, [1; 3])), 27) - 27) / 90, 23))
+  has_two_digits = 16 + 36 * steps[0] + 6 * steps[1] + steps[2] < 100
+  if distance([gray; 3], wanted) < distance(cube, wanted) {
+    packed(u32(gray), u32(gray), u32(gray), 8)
+  } else {
+    packed(u32(cube[0]), u32(cube[1]), u32(cube[2]), if has_two_digits { 7 } else { 8 })
+  }
+}
+
+inline fn digit_count(value: u8) -> u32 {
+  if value >= 100 { 3 } else if value >= 10 { 2 } else { 1 }
+}
+
+// `fixed` is the nearest fixed color.
+pub inline fn nearest_full(rgb: Rgb, fixed: Swatch) -> Swatch {
+  exact = packed(
+    rgb[0],
+    rgb[1],
+    rgb[2],
+    7 + digit_count(rgb[0]) + digit_count(rgb[1]) + digit_count(rgb[2]),
+  )
+  if (exact ^ fixed) & 0xFF_FFFF == 0 { fixed } else { exact }
+}
+
+const basic_swatches = List.filled_by(16, index => of(color.numbered(u8(index))))
+
+// Returns the nearest for each lane, given the lanes of each channel.
+pub inline fn nearest_basic<n>(channels: [[u8; n]; 3]) -> [Swatch; n] {
+  var best = [unset; n], least = [i32.max_value(); n]
+  for basic in basic_swatches {
+    for lane in 0..n {
+      wanted = [i32(channels[0][lane]), i32(channels[1][lane]), i32(channels[2][lane])]
+      error = distance([red_of(basic), green_of(basic), blue_of(basic)], wanted)
+      best[lane] = if error < least[lane] { basic } else { best[lane] }
+      least[lane] = min(least[lane], error)
+    }
+  }
+
+  best
 }
