@@ -350,22 +350,62 @@ inline fn turned(line: Line, turn: Int) -> Line {
   moved
 }
 
-// Returns the least of each line.
-inline fn least_of_two(a: Line, b: Line) -> (F32, F32) {
-  var even = [F32(0); ring_size], odd = [F32(0); ring_size]
+// Halves two lines into one. Each pair of lanes that are `apart` gives its least to one of them:
+// a's pair to the lower, and b's to the higher.
+inline fn folded(a: Line, b: Line, apart: Int) -> Line {
+  var near = [F32(0); ring_size], far = [F32(0); ring_size]
   for lane in 0..ring_size {
-    even[lane] = if lane % 2 == 0 { a[lane] } else { b[lane] }
+    near[lane] = if lane & apart == 0 { a[lane] } else { b[lane] }
   }
 
   for lane in 0..ring_size {
-    odd[lane] = if lane % 2 == 0 { a[lane ^ 1] } else { b[lane ^ 1] }
+    far[lane] = if lane & apart == 0 { a[lane ^ apart] } else { b[lane ^ apart] }
   }
 
-  eighths = lesser_each(even, odd)
-  quarters = lesser_each(eighths, turned(eighths, 8))
-  halves = lesser_each(quarters, turned(quarters, 4))
-  least = lesser_each(halves, turned(halves, 2))
-  (least[0], least[1])
+  lesser_each(near, far)
+}
+
+// Folds every second line of 8, so that a lane's number modulo 4 says which line it's from.
+inline fn folded_four(lines: [Line], first: Int) -> Line {
+  folded(
+    folded(lines[first], lines[first + 2], 1),
+    folded(lines[first + 4], lines[first + 6], 1),
+    2,
+  )
+}
+
+// Returns the least costs by ink and by paper for the first `count` slots of the second ring, when
+// they're paired with the first ring.
+inline fn Column.least_across(self, count: SlotCount) -> (Line, Line) {
+  var by_ink = [unreachable; ring_size], by_paper = [unreachable; ring_size]
+  for first in 0..ring_size by 4 {
+    if first >= count { break }
+    line = 2 * ring_lines + 2 * first
+    halves = folded(folded_four(@lines, line + 1), folded_four(@lines, line), 4)
+    least = lesser_each(halves, turned(halves, 8))
+    for lane in 0..ring_size {
+      by_ink[lane] = if lane / 4 == first / 4 { least[lane % 4] } else { by_ink[lane] }
+    }
+
+    for lane in 0..ring_size {
+      by_paper[lane] = if lane / 4 == first / 4 { least[4 + lane % 4] } else { by_paper[lane] }
+    }
+  }
+
+  for lane in 0..ring_size {
+    is_used = i32(lane) < i32(count)
+    by_ink[lane] = if is_used { by_ink[lane] } else { unreachable }
+    by_paper[lane] = if is_used { by_paper[lane] } else { unreachable }
+  }
+
+  (by_ink, by_paper)
+}
+
+inline fn least_of(line: Line) -> F32 {
+  eighths = lesser_each(line, turned(line, 8))
+  quarters = lesser_each(eighths, turned(eighths, 4))
+  halves = lesser_each(quarters, turned(quarters, 2))
+  lesser(halves[0], halves[1])
 }
 
 // Extends the pairs within a ring, and returns its least costs by ink and by paper.
@@ -413,17 +453,16 @@ inline fn Terms.advance_all(
   var (by_ink, by_paper) = @advance_ring(0, before, prices, is_even, edit after)
   var later_by_ink = [unreachable; ring_size], later_by_paper = [unreachable; ring_size]
   if after.used > ring_size {
-    var across_by_ink = [unreachable; ring_size], across_by_paper = [unreachable; ring_size]
     for other in 0..after.used - ring_size {
       line = 2 * ring_lines + 2 * other
       (forward, backward) =
         @extended_lines(before, line, prices, is_even, lane => (lane, 2 * ring_size + other))
       (after.lines[line], after.lines[line + 1]) = (forward, backward)
       (by_ink, by_paper) = (lesser_each(by_ink, forward), lesser_each(by_paper, backward))
-      (across_by_ink[other], across_by_paper[other]) = least_of_two(backward, forward)
     }
 
     (later_by_ink, later_by_paper) = @advance_ring(1, before, prices, is_even, edit after)
+    (across_by_ink, across_by_paper) = after.least_across(after.used - ring_size)
     later_by_ink = lesser_each(later_by_ink, across_by_ink)
     later_by_paper = lesser_each(later_by_paper, across_by_paper)
   }
@@ -435,8 +474,7 @@ inline fn Terms.advance_all(
     after.least_by_paper[ring_size + lane] = later_by_paper[lane]
   }
 
-  (least, later_least) = least_of_two(by_ink, later_by_ink)
-  after.least = lesser(least, later_least)
+  after.least = least_of(lesser_each(by_ink, later_by_ink))
 }
 
 // Works out the costs after one more cell, in the colors that `after` has been given.

@@ -4,6 +4,7 @@
 // color c, that's |dots|² + n|c|² - 2c·s. So once the dots under each block's mask are added up,
 // any block can be tried in any colors without looking at the dots again. The largest error is
 // 64 × 9 × 255², so all of these fit an i32 easily.
+import hint
 import masks
 import cpu/simd512
 import ./blocks { Block, block_count, dot_count, side }
@@ -200,7 +201,9 @@ pub inline fn Patch.flat_error(self, rgb: Rgb) -> i32 {
 // The errors of a cell that's all ink, of one that's all paper, and of the best block in both.
 pub data Errors { solid: Int, space: Int, block: Int, shape: Block }
 
-pub inline fn Patch.errors(self, ink_rgb: Rgb, paper_rgb: Rgb) -> Errors {
+pub simd fn Patch.errors(self, ink_rgb: Rgb, paper_rgb: Rgb) -> Errors {
+  hint.no_inline()
+  simd512.enable()
   (solid, space) = (@flat_error(ink_rgb), @flat_error(paper_rgb))
   (ink, paper) = (widened(ink_rgb), widened(paper_rgb))
   squares = weighted_dot(ink, ink) - weighted_dot(paper, paper)

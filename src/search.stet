@@ -81,17 +81,24 @@ simd fn admit(offer: [Swatch], before: Column, edit after: Column) {
   }
 
   // Costs are positive, so their bits are in the same order as they are.
-  var demerits = [u32(0); slot_count]
+  var demerits = [i32(0); slot_count], one_less = [i32(0); slot_count]
   for slot in 0..slot_count {
     cost = lesser(before.least_by_ink[slot], before.least_by_paper[slot])
-    demerits[slot] = if (offered_slots >> slot) & 1 == 1 { 0 } else { cost.bits() & 0x7FFF_FFFF }
+    demerits[slot] = if (offered_slots >> slot) & 1 == 1 {
+      0
+    } else {
+      i32(cost.bits() & 0x7FFF_FFFF)
+    }
+
+    one_less[slot] = demerits[slot] - 1
   }
 
   // A slot's rank is how many would go before it. Of those that tie, the first goes first.
   var ranks = [u32(0); slot_count]
   for other in 0..slot_count {
     for slot in 0..slot_count {
-      ranks[slot] += if demerits[other] + u32(Int(other < slot)) > demerits[slot] { 1 } else { 0 }
+      to_beat = if other < slot { one_less[slot] } else { demerits[slot] }
+      if demerits[other] > to_beat { ranks[slot] += 1 }
     }
   }
 
