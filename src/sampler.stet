@@ -157,6 +157,7 @@ simd fn mix_down(lines: Lines, taps: [Tap], y: Int, edit mixed: [F32]) {
     for tap in taps {
       (samples, share) =
         (lines.bytes[tap.start + at..][..tiles_at_once * tile_width], F32(tap.share))
+      for ahead in [384, 448] { lines.bytes.prefetch(tap.start + at + ahead) }
       for tile in 0..tiles_at_once {
         for k in 0..tile_width {
           sums[tile][k] = F32(i32(samples[tile * tile_width + k])).mul_add(share, sums[tile][k])

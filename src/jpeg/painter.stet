@@ -3,6 +3,8 @@
 //
 // A *group* is 16 units side by side, with one in each lane, so no step moves anything between
 // lanes. The lines are left in that order, and the sampler is told where each pixel is.
+import hint
+import masks
 import cpu/simd512
 import ../grid { Grid }
 import ../patch { Patch }
@@ -72,12 +74,15 @@ type Level = i16 where 0 <= it <= 255
 type Levels = [[Level; batch_line]; 8]
 type Tint = i16 where -255 <= it <= 255
 
+// What color adds to a line of a group: by channel, by x in a unit, and by lane.
+type Tints = [[[Tint; lanes]; 32]; 3]
+
 // The lines that have been painted lately, and other space that's kept so as not to be made again.
 pub type Canvas {
   lines: List<u8>,
   levels: List<Levels>,  // By block.
-  // What color adds to a line, by block across and by channel.
-  tints: [[[Tint; batch_line]; 3]; 4],
+
+  tints: Tints,
   sampling: sampler.Scratch,
 }
 
@@ -87,7 +92,7 @@ pub fn Canvas.new(painter: Painter) -> Canvas {
   Canvas {
     lines: List.filled(kept_lines * painter.line_size(), 0),
     levels: List.filled(painter.blocks_in_a_unit(), [[0; batch_line]; 8]),
-    tints: [[[0; batch_line]; 3]; 4],
+    tints: [[[0; lanes]; 32]; 3],
     sampling: sampler.Scratch.new(),
   }
 }
@@ -114,7 +119,7 @@ pub simd fn Painter.paint(self, edit batches: [Batch], row: Int, group: Int, edi
   simd512.enable()
   for block, edit batch in batches {
     transform(batch, @steps[@component_of(block)], edit canvas.levels[block])
-    batch = [[0; lanes]; 64]
+    batch.fill([0; lanes])
   }
 
   (line_size, light_blocks) = (@line_size(), @across * @down)
@@ -129,15 +134,18 @@ pub simd fn Painter.paint(self, edit batches: [Batch], row: Int, group: Int, edi
         light = canvas.levels[y / 8 * @across + x][y % 8]
         for channel in 0..3 {
           start = corner + y * line_size + (channel * @across + x) * batch_line
-          edit samples = canvas.lines[start..][..batch_line]
           for half in 0..2 {
+            canvas.lines.prefetch(start + 3 * @across * batch_line + half * batch_line / 2)
             var sums = [u8(0); batch_line / 2]
             for k in 0..batch_line / 2 {
               at = half * batch_line / 2 + k
-              sums[k] = u8((light[at] + canvas.tints[x][channel][at]).clamp(0, 255))
+              sums[k] = u8(
+                (light[at] + canvas.tints[channel][8 * x + at / lanes][at % lanes]).clamp(0, 255)
+              )
             }
 
-            for k in 0..batch_line / 2 { samples[half * batch_line / 2 + k] = sums[k] }
+            edit samples = canvas.lines[start + half * batch_line / 2..][..batch_line / 2]
+            for k in 0..batch_line / 2 { samples[k] = sums[k] }
           }
         }
       }
@@ -151,7 +159,7 @@ inline fn spread_tints(
   blues: [Level; batch_line],
   reds: [Level; batch_line],
   across: Sampling,
-  edit tints: [[[Tint; batch_line]; 3]; 4],
+  edit tints: Tints,
 ) {
   for color_x in 0..8 {
     var added = [[Tint(0); lanes]; 3]
@@ -164,11 +172,7 @@ inline fn spread_tints(
     }
 
     for x in color_x * across..(color_x + 1) * across {
-      for channel in 0..3 {
-        for lane in 0..lanes {
-          tints[x / 8][channel][x % 8 * lanes + lane] = added[channel][lane]
-        }
-      }
+      for channel in 0..3 { tints[channel][x] = added[channel] }
     }
   }
 }
@@ -186,15 +190,18 @@ type Lanes = [F32; lanes]
 
 // The inverse cosine transform. It rounds as `frame.plane_of` does, so it adds in the same order.
 simd fn transform(batch: Batch, steps: [F32; 64], edit levels: Levels) {
+  hint.no_inline()
   simd512.enable()
-  var bottom: i16 = 0
+  var bottom = [i16(0); lanes]
   for vertical in 4..8 {
     for horizontal in 0..8 {
-      for lane in 0..lanes { bottom |= batch[zigzag_places[vertical][horizontal]][lane] }
+      for lane in 0..lanes {
+        bottom[lane] |= batch[zigzag_places[vertical][horizontal]][lane]
+      }
     }
   }
 
-  if bottom == 0 {
+  if masks.bitmask_x16(lane => bottom[lane] != 0) == 0 {
     transform_rows<4>(batch, steps, edit levels)
   } else {
     transform_rows<8>(batch, steps, edit levels)
