@@ -8,6 +8,7 @@
 //
 // Rounding decides ties between paths, so floats are added in the order that model/search.tests
 // has.
+import masks
 import cpu/simd512
 import ./color { channel_weights }
 import ./patch { Part, Patch, Sum, part_count, part_dots }
@@ -292,26 +293,33 @@ inline fn widen(edit low: i32, edit high: i32, a: i32, b: i32) {
   (low, high) = (min(min(low, a), b), max(max(high, a), b))
 }
 
-type Prices { space: F32, joining_saves: F32 }
+// The Bools are fixed in each copy of the loops, which leaves out the work that they make needless.
+type Step {
+  space_price: F32,
+  joining_saves: F32,
+  is_even: Bool,
+  is_symmetric: Bool,  // Whether every color costs the same to set as ink and as paper.
+}
+
+inline fn Terms.price_of_both(self, ink: Int, paper: Int, step: Step) -> F32 {
+  @ink_price[ink] + @paper_price[paper] - step.joining_saves
+}
 
 // Extends the cheapest path to a pair by one cell. A color only changes for a character that shows
-// it. `keep_both` is the pair's cost so far.
+// it. `keep_both` is the pair's cost so far, and `block_after` adds a block to a cost.
 inline fn Terms.extended(
   self,
   ink: Int,
   paper: Int,
   keep_both: F32,
-  block_error: F32,
-  block_price: F32,
-  prices: Prices,
+  step: Step,
+  block_after: fn(F32) -> F32,
 ) -> F32 {
   keep_ink = lesser(keep_both, @with_ink[ink] + @paper_price[paper])
   keep_paper = lesser(keep_both, @with_paper[paper] + @ink_price[ink])
-  keep_neither = @ink_price[ink] + @paper_price[paper] - prices.joining_saves
-  space = keep_ink + @space_error[paper] + prices.space
+  space = keep_ink + @space_error[paper] + step.space_price
   solid = keep_paper + @solid_cost[ink]
-  block = lesser(lesser(keep_ink, keep_paper), keep_neither) + block_error + block_price
-  lesser(lesser(space, solid), block)
+  lesser(lesser(space, solid), block_after(lesser(keep_ink, keep_paper)))
 }
 
 // Extends 16 pairs, whose costs are on a line, and their reverses, which are on the next.
@@ -319,20 +327,32 @@ inline fn Terms.extended_lines(
   self,
   before: Column,
   line: Int,
-  prices: Prices,
-  is_even: Bool,
+  step: Step,
+  is_first_ring: Bool,
   pair_in: fn(Int) -> (Int, Int),
 ) -> (Line, Line) {
   var forward = [F32(0); ring_size], backward = [F32(0); ring_size]
   for lane in 0..ring_size {
     (a, b) = pair_in(lane)
-    (forward_error, backward_error) = @block_errors(a, b, is_even)
+    (forward_error, backward_error) = @block_errors(a, b, step.is_even)
     base = lesser(@base[a], @base[b])
-    block_price = greater(@block_price[a], @block_price[b])
-    forward[lane] =
-      @extended(a, b, before.lines[line][lane] - base, F32(forward_error), block_price, prices)
-    backward[lane] =
-      @extended(b, a, before.lines[line + 1][lane] - base, F32(backward_error), block_price, prices)
+    set_forward = @price_of_both(a, b, step)
+    set_backward = if step.is_symmetric { set_forward } else { @price_of_both(b, a, step) }
+
+    // Slot 0 is the only one that has paths but no color, and it's only `b` within the first ring.
+    block_price = if is_first_ring {
+      greater(@block_price[a], @block_price[b])
+    } else {
+      @block_price[a]
+    }
+
+    forward[lane] = @extended(a, b, before.lines[line][lane] - base, step, kept => {
+      lesser(kept, set_forward) + F32(forward_error) + block_price
+    })
+
+    backward[lane] = @extended(b, a, before.lines[line + 1][lane] - base, step, kept => {
+      lesser(kept, set_backward) + F32(backward_error) + block_price
+    })
   }
 
   (forward, backward)
@@ -413,8 +433,7 @@ inline fn Terms.advance_ring(
   self,
   ring: Ring,
   before: Column,
-  prices: Prices,
-  is_even: Bool,
+  step: Step,
   edit after: Column,
 ) -> (Line, Line) {
   (first, first_line) = (2 * ring * ring_size, ring * ring_lines)
@@ -424,7 +443,7 @@ inline fn Terms.advance_ring(
   for lane in 0..ring_size {
     at = first + lane
     keep_both = before.lines[first_line][lane] - @base[at]
-    same[lane] = @extended(at, at, keep_both, unreachable, unreachable, prices)
+    same[lane] = @extended(at, at, keep_both, step, _ => unreachable)
   }
 
   after.lines[first_line] = same
@@ -433,7 +452,7 @@ inline fn Terms.advance_ring(
   for turn in reverse 1..=min(after.used - 1 - ring * ring_size, max_turn) {
     line = first_line + 2 * turn - 1
     (forward, backward) =
-      @extended_lines(before, line, prices, is_even, lane => (first + lane, first + turn + lane))
+      @extended_lines(before, line, step, ring == 0, lane => (first + lane, first + turn + lane))
     (after.lines[line], after.lines[line + 1]) = (forward, backward)
     (by_ink, by_paper) = (lesser_each(by_ink, forward), lesser_each(by_paper, backward))
     turned_by_ink = turned(lesser_each(turned_by_ink, backward), ring_size - 1)
@@ -443,25 +462,19 @@ inline fn Terms.advance_ring(
   (lesser_each(by_ink, turned_by_ink), lesser_each(by_paper, turned_by_paper))
 }
 
-inline fn Terms.advance_all(
-  self,
-  before: Column,
-  prices: Prices,
-  is_even: Bool,
-  edit after: Column,
-) {
-  var (by_ink, by_paper) = @advance_ring(0, before, prices, is_even, edit after)
+inline fn Terms.advance_all(self, before: Column, step: Step, edit after: Column) {
+  var (by_ink, by_paper) = @advance_ring(0, before, step, edit after)
   var later_by_ink = [unreachable; ring_size], later_by_paper = [unreachable; ring_size]
   if after.used > ring_size {
     for other in 0..after.used - ring_size {
       line = 2 * ring_lines + 2 * other
       (forward, backward) =
-        @extended_lines(before, line, prices, is_even, lane => (lane, 2 * ring_size + other))
+        @extended_lines(before, line, step, false, lane => (lane, 2 * ring_size + other))
       (after.lines[line], after.lines[line + 1]) = (forward, backward)
       (by_ink, by_paper) = (lesser_each(by_ink, forward), lesser_each(by_paper, backward))
     }
 
-    (later_by_ink, later_by_paper) = @advance_ring(1, before, prices, is_even, edit after)
+    (later_by_ink, later_by_paper) = @advance_ring(1, before, step, edit after)
     (across_by_ink, across_by_paper) = after.least_across(after.used - ring_size)
     later_by_ink = lesser_each(later_by_ink, across_by_ink)
     later_by_paper = lesser_each(later_by_paper, across_by_paper)
@@ -488,14 +501,19 @@ pub simd fn advance(
   simd512.enable()
   terms.fill(0, before, after, patch, byte_price)
   if after.used > ring_size { terms.fill(1, before, after, patch, byte_price) }
-  prices = Prices {
-    space: byte_price * F32(space_size),
-    joining_saves: byte_price * F32(control_overhead - separator_size),
-  }
+  space_price = byte_price * F32(space_size)
+  joining_saves = byte_price * F32(control_overhead - separator_size)
+  lopsided = masks.bitmask_x32(slot => swatch.is_longer_as_paper(after.swatches[slot]))
+  with_fixed(patch.is_even, is_even => with_fixed(lopsided == 0, is_symmetric => {
+    terms.advance_all(
+      before,
+      Step { space_price, joining_saves, is_even, is_symmetric },
+      edit after,
+    )
+  }))
+}
 
-  if patch.is_even {
-    terms.advance_all(before, prices, true, edit after)
-  } else {
-    terms.advance_all(before, prices, false, edit after)
-  }
+// Has the compiler make a copy of the work for each value.
+inline fn with_fixed(value: Bool, work: fn(Bool)) {
+  if value { work(true) } else { work(false) }
 }

@@ -36,6 +36,8 @@ pub inline fn ink_size(swatch: Swatch) -> i32 { row.control_overhead + i32((swat
 
 pub inline fn paper_size(swatch: Swatch) -> i32 { ink_size(swatch) + i32((swatch >> 29) & 1) }
 
+pub inline fn is_longer_as_paper(swatch: Swatch) -> Bool { swatch & (1 << 29) != 0 }
+
 pub fn color_of(swatch: Swatch) -> Color {
   require swatch != unset
 
