@@ -40,16 +40,19 @@ pub fn Crew.map<S: Owned + Copy, U: Owned>(
 }
 
 // Shares the numbers below `count` among some jobs, each of which is given its first and the one
-// after its last. Returns all of their items in order, or none if any job does.
+// after its last. Returns all of their items in order, or none if any job does. The jobs get
+// shorter as they go, so that the cores finish together.
 pub fn Crew.map_ranges<S: Owned + Copy, U: Owned>(
   edit self,
   count: Size,
   most_jobs: Int,
   job: pure fn(Int, Int, edit S) -> List<U>?,
 ) -> List<U>? {
-  jobs = min(most_jobs, count)
+  var bounds =
+    List.filled_by(most_jobs + 1, at => count - count * (most_jobs - at).pow(2) / most_jobs.pow(2))
+  bounds.dedup()
   results =
-    @map(jobs, (at, edit scratch) => job(at * count / jobs, (at + 1) * count / jobs, edit scratch))
+    @map(bounds.size - 1, (at, edit scratch) => job(bounds[at], bounds[at + 1], edit scratch))
   var items = List<U>()
   for result in take results { items.append(try result) }
   items
@@ -57,5 +60,5 @@ pub fn Crew.map_ranges<S: Owned + Copy, U: Owned>(
 
 // Enough jobs that a core which is held up doesn't keep the others waiting long.
 pub fn job_count() -> Int {
-  if cores.count() == 1 { 1 } else { 4 * cores.count() }
+  if cores.count() == 1 { 1 } else { 3 * cores.count() }
 }

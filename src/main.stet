@@ -57,6 +57,11 @@ fn print_picture(source: Mosaic, request: Request) {
   io.write_stdout(row.joined(rows))
 }
 
+// `io.read` is quicker than a Reader, since it makes room for the file just once.
+fn read_whole(path: Path?) -> List<u8> {
+  if path is some(named) { io.read(named) } else { io.stdin().read_all() }
+}
+
 fn report(exit_code: u8, message: Str) -> u8 {
   io.report(exit_code, "blockpic: {system.unquoted_line(message)}")
 }
@@ -64,7 +69,7 @@ fn report(exit_code: u8, message: Str) -> u8 {
 fn main() -> u8 {
   options = cli.read<Options>("blockpic") catch e { return cli.report(e) }
   request = options.request() catch e { return cli.report(e) }
-  file = io.reader_or_stdin(options.file?.path()).read_all() catch e { return report(2, "{e}") }
+  file = read_whole(options.file?.path()) catch e { return report(2, "{e}") }
   print_picture(formats.read(file, request), request) catch failure {
     return match failure {
       Unreadable(e) => report(2, e.message())

@@ -66,6 +66,7 @@ pub fn Row.of(cells: [Cell]) -> Row {
 
   changes = changes_for(cells)
   var text = List<u8>()
+  text.reserve((block_size + longest_control) * cells.size + row_end_size)
   for at, cell in cells {
     invariant column_count(text) == at and text.count(byte => byte == '\n') == 0
 
@@ -74,6 +75,7 @@ pub fn Row.of(cells: [Cell]) -> Row {
   }
 
   text.extend(row_end)
+  text.shrink_to_fit()
   Row { width: cells.size, text }
 }
 
@@ -156,6 +158,7 @@ pub table Layer | dim: u8 | bright: u8 | extended: u8 {
 // A control is ESC, `[`, one or two codes with `;` between them, and `m`.
 pub const control_overhead = 3
 pub const separator_size = 1
+const longest_control = control_overhead + 2 * "38;2;255;255;255".size + separator_size
 
 // Returns the one control that makes the change, or no bytes if nothing changes.
 fn control(change: Colors) -> List<u8> {
@@ -163,7 +166,9 @@ fn control(change: Colors) -> List<u8> {
   claim result.size == control_size(change)
 
   if change.ink is none and change.paper is none { return [] }
-  var text: List<u8> = [escape, '[']
+  var text = List<u8>()
+  text.reserve(longest_control)
+  text.extend([escape, '['])
   if change.ink is some(ink) { put_code(edit text, :ink, ink) }
   if change.ink is not none and change.paper is not none { text.push(';') }
   if change.paper is some(paper) { put_code(edit text, :paper, paper) }
