@@ -26,12 +26,12 @@ type Entry {
   kind: Kind = :invalid,
   length: CodeLength = 0,
   extra_bits: CodeLength = 0,
-  base: u16 = 0,
+  base: u32 = 0,
 }
 
 fn literal_or_length(symbol: Int) -> Entry {
   match symbol {
-    0..=255 => Entry { kind: :literal, base: u16(symbol) }
+    0..=255 => Entry { kind: :literal, base: u32(symbol) }
     256 => Entry { kind: :end_of_block }
     257..=284 => range(symbol - 257, 4, 3)
     285 => Entry { kind: :range, base: max_match }
@@ -47,7 +47,7 @@ fn distance(symbol: Int) -> Entry {
 fn range(number: Int, group: Int, least: Int) -> Entry {
   extra_bits = max(number / group - 1, 0)
   base = if number < group { number } else { (group + number % group) << extra_bits }
-  Entry { kind: :range, extra_bits: CodeLength(extra_bits), base: u16(least + base) }
+  Entry { kind: :range, extra_bits: CodeLength(extra_bits), base: u32(least + base) }
 }
 
 type Codes {
@@ -197,7 +197,7 @@ fn Inflater.read_lengths(edit self, stream: [u8]) -> (List<u8>, Int) fails Doubt
     own_lengths[symbol] = u8(@read_bits(stream, 3))
   }
 
-  codes = Codes.of(own_lengths, symbol => Entry { kind: :literal, base: u16(symbol) })
+  codes = Codes.of(own_lengths, symbol => Entry { kind: :literal, base: u32(symbol) })
   if literal_count > 286 or distance_count > 30 or codes.entries.size < 2 { fail Doubt {} }
 
   var lengths = List<u8>()
@@ -228,14 +228,16 @@ simd fn Inflater.read_coded(
 ) -> Size fails Doubt {
   var at = start, position = @position
   earliest = max(history - @total, 0)
+
+  // The next lookup uses what's left of the last bits, so that it needn't wait for a load.
+  var entry = @literals.lookup(low_bits.peek_at(stream, position))
   while at < goal {
-    var bits = low_bits.peek_at(stream, position), entry = @literals.lookup(bits)
+    var bits = low_bits.peek_at(stream, position)
     if entry.kind is :literal {
       // Three codes fit in the 57 bits that were peeked at.
-      for count in 1..=3 {
+      for _ in 0..2 {
         buffer[at] = u8(entry.base)
         (at, position, bits) = (at + 1, position + entry.length, bits >> entry.length)
-        if count == 3 { break }
         entry = @literals.lookup(bits)
         if entry.kind is not :literal { break }
       }
@@ -253,7 +255,11 @@ simd fn Inflater.read_coded(
     (size, size_bits) = (entry.number(bits), Int(entry.length) + entry.extra_bits)
     back = @distances.lookup(bits >> size_bits)
     reach = back.number(bits >> size_bits)
-    position += size_bits + back.length + back.extra_bits
+    used = size_bits + back.length + back.extra_bits
+    position += used
+    entry = @literals.lookup(
+      if used + max_code_length <= 57 { bits >> used } else { low_bits.peek_at(stream, position) }
+    )
     if back.kind is :invalid or reach > min(at - earliest, @window) { fail Doubt {} }
     copy_match(edit buffer, at, size, reach)
     at += size
@@ -265,7 +271,9 @@ simd fn Inflater.read_coded(
 
 inline fn copy_match(edit buffer: [u8], start: Int, size: Int, reach: Int) {
   var at = start
-  if reach < vectors.width {
+  if size <= min(reach, 16) {
+    buffer.copy16(start - reach, start)
+  } else if reach < vectors.width {
     pattern = vectors.repeated(vectors.load(buffer, start - reach), reach)
     while at < start + size {
       vectors.store(edit buffer, at, pattern)
