@@ -1,4 +1,5 @@
 // Tells a picture's format from its first bytes, and reads it as a patch for each cell.
+import cores
 import ./coder { ImpossibleBudget, Request }
 import ./crew
 import ./grid { Grid, Mosaic }
@@ -18,7 +19,12 @@ pub fn read(take file: List<u8>, request: Request) -> Mosaic fails Unreadable | 
 fn read_png(file: [u8], request: Request) -> Mosaic fails Unreadable | ImpossibleBudget {
   opened = png.open(file)
   grid = opened.grid(request.width)
-  quick = if can_afford(grid, request) { opened.quick_mosaic(grid) } else { none }
+  quick = if can_afford(grid, request) {
+    opened.quick_mosaic(grid, min(cores.count().ceil_div(2), 3))
+  } else {
+    none
+  }
+
   quick else plain_mosaic(opened.picture(), request)
 }
 

@@ -23,14 +23,14 @@ type Job<S: Owned, P: Owned> {
 
 // Each stage is given parts 0 up to `count` in order, after the stage before it has had them. The
 // first stage gets a copy of `blank`, or a part that has been through them all, and no more than
-// `most_parts` are made. Returns the last stage, or none if a step returned false.
+// `most_parts` are made. Returns the stages, or none if a step returned false.
 pub fn run<S: Owned, P: Owned + Copy>(
   take stages: List<S>,
   count: Size,
   blank: P,
   most_parts: Int,
   step: pure fn(Size, edit S, edit P) -> Bool,
-) -> S? {
+) -> List<S>? {
   require stages.size > 0, most_parts > 0
 
   var start = Agenda<S, P> {
@@ -62,7 +62,11 @@ pub fn run<S: Owned, P: Owned + Copy>(
     finish: (edit agenda, take job) => agenda.finish(job),
   )
 
-  if finished.has_failed { none } else { try finished.stages.pop() }
+  if finished.has_failed { return none }
+  List.filled_by(
+    finished.stages.size,
+    at => finished.stages[at].take() else panic("no job is left"),
+  )
 }
 
 // The oldest part goes first, since it's the likeliest to be in a cache.

@@ -1,6 +1,6 @@
 data Stage { name: Text, seen: List<Text> = [] }
 
-fn relayed(failing_part: Int) -> Stage? {
+fn relayed(failing_part: Int) -> List<Stage>? {
   stages = ["a", "b", "c"].map(name => Stage { name })
   run(stages, 3, Text(""), 2, (number, edit stage, edit part) => {
     part = if stage.name == "a" { "{number}a" } else { part + stage.name }
@@ -10,7 +10,8 @@ fn relayed(failing_part: Int) -> Stage? {
 }
 
 test "every part goes through every stage, in order" {
-  expect relayed(-1)?.seen == ["0abc", "1abc", "2abc"]
+  stages = relayed(-1) else panic("it stopped")
+  expect stages[2].seen == ["0abc", "1abc", "2abc"]
 }
 
 test "a step can stop it" { expect relayed(each(0..3)) is none }

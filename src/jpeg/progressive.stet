@@ -4,6 +4,7 @@
 // A failure here only means that the file is left to the plain reader, which says what's wrong.
 import hint
 import cpu/simd
+import cpu/simd512
 import ../patch { Patch }
 import ../picture { Unreadable }
 import ../relay
@@ -40,27 +41,31 @@ pub fn bands(file: [u8], scans: [Scan], painter: Painter) -> List<List<Patch>>? 
   var stages = List.filled_by(scans.size, scan => Stage.reading(Progress { scan }))
   stages.push(:painting(Box.of(Canvas.new(painter)), []))
   rows = painter.rows_of(0, painter.sampler.grid.band_count()).1
-  last = try relay.run(stages, rows, UnitRow {}, most_rows, (row, edit stage, edit units) => {
-    match edit stage {
-      :reading(progress) => progress.read_row(
-        file,
-        scans[progress.scan],
-        painter,
-        row,
-        edit units,
-      ) catch _ {
-        return false
+  var finished = try relay.run(
+    stages,
+    rows,
+    UnitRow {},
+    most_rows,
+    (row, edit stage, edit units) => {
+      match edit stage {
+        :reading(progress) => progress.read_row(
+          file,
+          scans[progress.scan],
+          painter,
+          row,
+          edit units,
+        ) catch _ {
+          return false
+        }
+        :painting(canvas, made) => paint_row(painter, row, edit units, edit canvas, edit made)
       }
-      :painting(canvas, made) => paint_row(painter, row, edit units, edit canvas, edit made)
-    }
 
-    true
-  })
+      true
+    },
+  )
 
-  match take last {
-    :painting(_, made) => made
-    :reading(_) => panic("the last stage paints")
-  }
+  some(:painting(_, made)) = finished.pop() else panic("the last stage paints")
+  made
 }
 
 fn paint_row(
@@ -221,6 +226,7 @@ simd fn Progress.refine_acs(
   row: Int,
   edit units: UnitRow,
 ) fails Unreadable {
+  simd512.enable()
   band = scan.band
   @corrections.grow_to(units.batches.size, [0; lanes])
   each_block(scan, painter, row, (batch, lane) => {

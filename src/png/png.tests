@@ -115,8 +115,8 @@ test "no file with good checksums makes it panic" (sample: Sample) {
   _ = sample.samples() catch _ { return }
 }
 
-fn expect_agreement(opened: Png, width: Width, part_size: Int) {
-  quick = opened.quick_mosaic(opened.grid(width), part_size)
+fn expect_agreement(opened: Png, width: Width, windows: Int, part_size: Int) {
+  quick = opened.quick_mosaic(opened.grid(width), windows, part_size)
   expected = opened.picture() catch _ {
     expect quick is none
     return
@@ -177,11 +177,11 @@ test "the quick reader gives the plain one's patches, or neither reads the file"
     ),
   }.file()
 
-  expect_agreement(open(file), 1 + rng.below(width.ceil_div(8)), 1 << rng.below(12))
+  expect_agreement(open(file), 1 + rng.below(min(width, 12)), 1 + rng.below(3), 1 << rng.below(12))
 }
 
 test "the quick reader leaves a bad filter, and too few or too many bytes, to the plain one" {
   lines: List<u8> = each([u8(5), 0][..], [u8(0)][..], [u8(0), 0, 0][..])
   file = Sample { width: 1, lines }.file()
-  expect open(file).quick_mosaic(open(file).grid(1)) is none
+  expect open(file).quick_mosaic(open(file).grid(1), 1) is none
 }

@@ -8,7 +8,12 @@ type Part { stored: List<u8> = [], lines: List<u8> = [] }
 type Stage = inflating(Box<Inflater>) | unfiltering(last_line: List<u8>) | sampling(Window)
 
 // The last few lines, in the sampler's layout, and the patches that have been made so far.
-type Window { lines: List<u8>, scratch: sampler.Scratch, bands: List<List<Patch>> }
+type Window {
+  next_band: Int,
+  lines: List<u8> = [],
+  scratch: sampler.Scratch = sampler.Scratch.new(),
+  bands: List<(Int, List<Patch>)> = [],
+}
 
 // How a line's pixels become what the sampler reads.
 type Conversion =
@@ -27,93 +32,97 @@ const page_size = 64
 const max_quick_width = 1 << 16
 
 // Returns the patches that `picture` would give, or none if the file is damaged or unusual.
-pub fn Png.quick_mosaic(self, grid: Grid, part_size: Int = 192 * 1024) -> Mosaic? {
+// Sampling is about half of the work, so the bands can be dealt out to several windows.
+pub fn Png.quick_mosaic(self, grid: Grid, windows: Int, part_size: Int = 192 * 1024) -> Mosaic? {
   if @header.is_interlaced or @header.width > max_quick_width { return none }
   line_size = @header.line_size(@header.width)
   conversion = @conversion()
   (layout, converted_size) = @layout(conversion)
-  sampler = Sampler.new(grid, layout)
-  stages: List<Stage> = [
+  plan = Plan { conversion, converted_size, sampler: Sampler.new(grid, layout), windows }
+  var stages: List<Stage> = [
     :inflating(Box.of(Inflater.new(@compressed) catch _ { return none })),
     :unfiltering(List.filled(line_size + filters.margin, 0)),
-    :sampling(Window { lines: [], scratch: sampler.Scratch.new(), bands: [] }),
   ]
 
+  for next_band in 0..windows { stages.push(:sampling(Window { next_band })) }
   per_part = part_size.ceil_div(line_size + filters.margin)
-  last = try relay.run(
+  count = @header.height.ceil_div(per_part)
+  finished = try relay.run(
     stages,
-    @header.height.ceil_div(per_part),
+    count,
     Part {},
-    4,
+    2 + 2 * windows,
     (number, edit stage, edit part) => {
       (first, end) = (number * per_part, min((number + 1) * per_part, @header.height))
-      match edit stage {
-        :inflating(inflater) => {
-          size = (end - first) * (1 + line_size)
-          inflater.next(@compressed, size, end == @header.height, edit part.stored) catch _ {
-            return false
-          }
-
-          true
-        }
-        :unfiltering(last_line) => part.unfilter(end - first, @header, edit last_line)
-        :sampling(window) => {
-          for y in first..end {
-            line = part.lines.chunk(1 + y - first, line_size + filters.margin)[..line_size]
-            @convert(conversion, line, edit window.line(y, converted_size, sampler)) catch _ {
-              return false
-            }
-
-            window.sample_bands(y, converted_size, sampler)
-          }
-
-          true
-        }
-      }
+      @advance(plan, first, end, edit stage, edit part) catch _ { return false }
+      true
     },
   )
 
-  match take last {
-    :sampling(window) => grid.mosaic(window.bands)
-    :inflating(_) | :unfiltering(_) => panic("the last stage samples")
+  var bands = List.filled(grid.rows, List<Patch>())
+  for stage in take finished {
+    :sampling(window) = take stage else continue
+    for (band, patches) in take window.bands { bands[band] = patches }
+  }
+
+  grid.mosaic(bands)
+}
+
+type Plan { conversion: Conversion, converted_size: Size, sampler: Sampler, windows: Int }
+
+// Takes the lines from `first` up to `end` through one stage.
+fn Png.advance(self, plan: Plan, first: Int, end: Int, edit stage: Stage, edit part: Part) {
+  line_size = @header.line_size(@header.width)
+  match edit stage {
+    :inflating(inflater) => inflater.next(
+      @compressed,
+      (end - first) * (1 + line_size),
+      end == @header.height,
+      edit part.stored,
+    )
+    :unfiltering(last_line) => part.unfilter(end - first, @header.pixel_size(), edit last_line)
+    :sampling(window) => for y in first..end {
+      if not window.needs(y, plan.sampler) { continue }
+      line = part.lines.chunk(1 + y - first, line_size + filters.margin)[..line_size]
+      @convert(plan.conversion, line, edit window.line(y, plan))
+      window.sample_bands(y, plan)
+    }
   }
 }
 
-fn Part.unfilter(edit self, count: Int, header: Header, edit last_line: [u8]) -> Bool {
+fn Part.unfilter(edit self, count: Int, pixel_size: Int, edit last_line: [u8]) fails Unreadable {
   (size, step) = (last_line.size - filters.margin, last_line.size)
   @lines.grow_to((count + 1) * step, 0)
   @lines[..step].copy_from(last_line)
   for y in 0..count {
     stored = @stored[inflate.history + y * (1 + size)..][..1 + step]
     edit pair = @lines[y * step..(y + 2) * step]
-    if not filters.undo(
-      stored[0],
-      size,
-      header.pixel_size(),
-      stored[1..],
-      pair[..step],
-      edit pair[step..],
-    ) {
-      return false
-    }
+    is_known =
+      filters.undo(stored[0], size, pixel_size, stored[1..], pair[..step], edit pair[step..])
+    if not is_known { fail :damaged("filter") }
   }
 
   last_line.copy_from(@lines.chunk(count, step))
-  true
+}
+
+fn Window.needs(self, y: Int, sampler: Sampler) -> Bool {
+  @next_band < sampler.grid.rows and sampler.lines_of(@next_band, @next_band + 1).0 <= y
 }
 
 // The window only grows as lines arrive, so that a false header can't ask for much memory.
-fn Window.line(edit self, y: Int, size: Size, sampler: Sampler) -> edit [u8] {
-  kept = sampler.most_lines_in_a_band()
-  if y < kept { @lines.grow_by(size, 0) }
-  @lines.chunk(y % kept, size)
+fn Window.line(edit self, y: Int, plan: Plan) -> edit [u8] {
+  kept = plan.sampler.most_lines_in_a_band()
+  @lines.grow_to(min(y + 1, kept) * plan.converted_size, 0)
+  @lines.chunk(y % kept, plan.converted_size)
 }
 
-// Makes the patches of the bands that end in this line.
-fn Window.sample_bands(edit self, y: Int, line_size: Size, sampler: Sampler) {
-  for band in @bands.size..sampler.grid.band_count() {
-    if sampler.lines_of(band, band + 1).1 > y + 1 { return }
-    @bands.push(sampler.band(band, Lines { bytes: @lines, line_size }, edit @scratch))
+// Makes the patches of the window's bands that end in this line.
+fn Window.sample_bands(edit self, y: Int, plan: Plan) {
+  lines = Lines { bytes: @lines, line_size: plan.converted_size }
+  for band in @next_band..plan.sampler.grid.rows by plan.windows {
+    if plan.sampler.lines_of(band, band + 1).1 > y + 1 { return }
+    @bands.push((band, plan.sampler.band(band, lines, edit @scratch)))
+    @next_band = band + plan.windows
   }
 }
 
