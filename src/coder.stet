@@ -96,6 +96,9 @@ fn best_drafts(strips: [Strip], request: Request) -> List<Draft> {
 
     price = if round == 0 { low } else { (low * high).sqrt() }
     drafts = crew.map(strips.size, (at, edit scratch) => strips[at].cheapest(price, edit scratch))
+
+    // Each was proved to be as wide as its strip, but the prover can't follow it between the cores.
+    if not drafts.all(draft => draft.row.width == request.width) { panic("a row changed width") }
     if total_size(drafts) <= request.budget {
       if round == 0 { return drafts }
       (chosen, high) = (drafts, price)

@@ -15,6 +15,8 @@ pub fn Crew.map<S: Owned + Copy, U: Owned>(
   count: Size,
   job: pure fn(Int, edit S) -> U,
 ) -> List<U> {
+  claim result.size == count
+
   var finished = parallel.work_through(
     Agenda<S, U> { started: 0, idle: @idle.take(), results: List.filled_by(count, _ => none) },
     at_once: cores.count(),
