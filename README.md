@@ -25,15 +25,15 @@ Each cell is resampled to 8 × 8 dots, and each block character is a 64-bit mask
 PNG and JPEG each have two readers (`formats`). The quick one resamples lines as it decodes them, on several cores (`crew`, `relay`), and so needn't hold the whole picture. The plain one does hold it, and words every complaint about the picture's data. It takes over for a damaged file, an impossible budget, or a rare form: an interlaced PNG, one over 65,536 pixels wide, or a JPEG in RGB, with unusual sampling, or in several sequential scans.
 
 ## Speed
-On four cores with AVX-512, a 24-megapixel photograph at 80 columns takes about 40 ms, and a tiny picture 1 ms. Memory is mostly the file and the cells.
+On four cores with AVX-512, a 24-megapixel photograph at 80 columns takes 35 to 70 ms, and a tiny picture 1 ms. Memory is mostly the file and the cells.
 
 `bench/make_load.c` writes a folder of 60 made-up photographs, maps and scans, with options for 80 to 240 columns. `bench/time_load.py` times builds on it, and checks that they print the same.
 
 | Pictures | Time for all | Most memory |
 |-|-|-|
-| 23 sequential JPEGs | 1.1 s | 22 MB |
-| 7 progressive JPEGs | 0.4 s | 21 MB |
-| 30 PNGs | 0.9 s | 17 MB or less |
+| 23 sequential JPEGs | 1.0 s | 23 MB |
+| 7 progressive JPEGs | 0.4 s | 22 MB |
+| 30 PNGs | 0.8 s | 17 MB or less |
 
 About half of that time is the search. Without AVX-512, it all takes a fifth longer.
 

@@ -4,7 +4,6 @@
 // color c, that's |dots|² + n|c|² - 2c·s. So once the dots under each block's mask are added up,
 // any block can be tried in any colors without looking at the dots again. The largest error is
 // 64 × 9 × 255², so all of these fit an i32 easily.
-import hint
 import masks
 import cpu/simd512
 import ./blocks { Block, block_count, dot_count, side }
@@ -202,7 +201,6 @@ pub inline fn Patch.flat_error(self, rgb: Rgb) -> i32 {
 pub data Errors { solid: Int, space: Int, block: Int, shape: Block }
 
 pub simd fn Patch.errors(self, ink_rgb: Rgb, paper_rgb: Rgb) -> Errors {
-  hint.no_inline()
   simd512.enable()
   (solid, space) = (@flat_error(ink_rgb), @flat_error(paper_rgb))
   (ink, paper) = (widened(ink_rgb), widened(paper_rgb))

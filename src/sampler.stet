@@ -5,7 +5,6 @@
 // The band's 8 mixed lines then become 8 lanes, and are mixed across. All that is in F32s. The few
 // dots that are too near a half for those to decide are done again, as model/sampler.tests does
 // them.
-import hint
 import masks
 import cpu/simd512
 import ./blocks { dot_count, side }
@@ -265,7 +264,6 @@ simd fn Sampler.mix_across(
 // A mean that's exactly on a half is decided by rounding, so this adds in the upright picture's
 // order: down each column, and then across.
 fn Sampler.exact_level(self, dot: Int, taps: [Tap], channel: Int, lines: Lines) -> u8 {
-  hint.no_inline()
   (turn, count) = (@grid.turn, @across.taps)
   (places, shares) =
     (@places[@across.firsts[dot]..][..count], @across.shares[dot * count..][..count])

@@ -1,5 +1,4 @@
 // Reads the Huffman codes and the plain bits that a JPEG's scans are made of.
-import hint
 import cursor/bits
 import ../picture { Unreadable }
 
@@ -63,7 +62,6 @@ pub inline fn Table.lookup(self, next_bits: u64) -> (u8, CodeLength)? {
 }
 
 fn Table.long_lookup(self, next_bits: u64) -> (u8, CodeLength)? {
-  hint.no_inline()
   for length in quick_bits + 1..=max_code_length {
     code = Int(next_bits >> (64 - length))
     if code < @ends[length] { return (@symbols[code + @offsets[length]], u8(length)) }

@@ -3,7 +3,6 @@
 //
 // A *group* is 16 units side by side, with one in each lane, so no step moves anything between
 // lanes. The lines are left in that order, and the sampler is told where each pixel is.
-import hint
 import masks
 import cpu/simd512
 import ../grid { Grid }
@@ -190,7 +189,6 @@ type Lanes = [F32; lanes]
 
 // The inverse cosine transform. It rounds as `frame.plane_of` does, so it adds in the same order.
 simd fn transform(batch: Batch, steps: [F32; 64], edit levels: Levels) {
-  hint.no_inline()
   simd512.enable()
   var bottom = [i16(0); lanes]
   for vertical in 4..8 {

@@ -2,7 +2,6 @@
 // by side: each row of units is passed from one scan to the next, and is then painted.
 //
 // A failure here only means that the file is left to the plain reader, which says what's wrong.
-import hint
 import cpu/simd
 import cpu/simd512
 import ../patch { Patch }
@@ -123,7 +122,6 @@ inline fn Progress.begin_unit(edit self, scan: Scan) fails Unreadable {
 }
 
 fn Progress.restart(edit self, scan: Scan) fails Unreadable {
-  hint.no_inline()
   @check_position(scan)
   if @intervals + 1 == scan.bounds.size { fail :truncated }
   (@position, @units_left) = (8 * scan.bounds[@intervals], scan.per_interval)
@@ -309,7 +307,6 @@ inline fn Progress.refine_block(
         reader.skip(length + passed)
         head = bits <<% (length + passed)
       } else {
-        hint.cold_path()
         reader.skip(length)
         collect(edit reader, passed, edit collected)
         head = reader.next_bits()

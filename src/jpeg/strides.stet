@@ -1,5 +1,4 @@
 // Tables that take several of a scan's AC symbols in one lookup.
-import hint
 import ../picture { Unreadable }
 import ./huffman { Reader, Table }
 import ./scan { Band, Bit }
@@ -91,7 +90,6 @@ pub inline fn read_ac(
     for _ in 0..strides_per_peek {
       stride = table[Int(bits >> (64 - stride_bits))]
       if at + stride.last_skip >= band.last {
-        hint.cold_path()
         symbol = reader.symbol(codes)
         (zeros, size) = (symbol >> 4, symbol & 15)
         if size == 0 and zeros < 15 { return (1 << zeros) - 1 + reader.unsigned(zeros) }

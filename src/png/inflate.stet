@@ -2,7 +2,6 @@
 //
 // It only says whether a stream is faultless, and leaves the rest to gzip, which says what's wrong.
 import gzip
-import hint
 import cursor/low_bits
 import ./vectors
 
@@ -85,7 +84,6 @@ inline fn Codes.lookup(self, bits: u64) -> Entry {
 }
 
 fn Codes.long_lookup(self, bits: u64) -> Entry {
-  hint.no_inline()
   var rank = 0, first = 0
   for length in 1..=max_code_length {
     rank = 2 * rank + Int((bits >> (length - 1)) & 1)
