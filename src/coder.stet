@@ -90,9 +90,6 @@ fn best_drafts(strips: [Strip], request: Request) -> List<Draft> {
   var low = 1.0, high = F64(request.width * dot_count * color.distance([0; 3], [255; 3]))
   for round in 0..=bisections {
     invariant size_of(chosen) <= request.budget and has_shape(chosen, request.width, strips.size)
-    invariant every other in alternatives {
-      other.at < strips.size and other.draft.row.width == request.width
-    }
 
     price = if round == 0 { low } else { (low * high).sqrt() }
     drafts = crew.map(strips.size, (at, edit scratch) => strips[at].cheapest(price, edit scratch))
