@@ -3,13 +3,11 @@
 # threads the other tests don't run, and checks every rule on the bytes that it prints.
 import os
 import random
-import re
-import struct
 import subprocess
 import zlib
 
-CODE = r"[34]8;5;\d+|[34]8;2;\d+;\d+;\d+|(?:[349]|10)[0-7]"
-RUN = re.compile(rf"\x1b\[({CODE})(?:;({CODE}))?m([ ▀-▐▔-▟]+)")
+import formats
+from rules import check_row
 
 
 def png(width, height):
@@ -19,27 +17,7 @@ def png(width, height):
     while len(stripes) < 3 * (width + height):
         stripes += rng.randbytes(3) * rng.randint(1, 1 + width // 40)
     lines = b"".join(b"\0" + stripes[3 * y : 3 * (y + width)] for y in range(height))
-
-    def chunk(named):
-        return struct.pack(">I", len(named) - 4) + named + struct.pack(">I", zlib.crc32(named))
-
-    header = b"IHDR" + struct.pack(">IIBBBBB", width, height, 8, 2, 0, 0, 0)
-    chunks = [header, b"IDAT" + zlib.compress(lines, 1), b"IEND"]
-    return b"\x89PNG\r\n\x1a\n" + b"".join(map(chunk, chunks))
-
-
-def check_row(row, width):
-    assert row.endswith("\x1b[m"), "the colors aren't reset"
-    assert RUN.sub("", row) == "\x1b[m", "there's something besides colors and blocks"
-    current, columns = {}, 0
-    for first, second, characters in RUN.findall(row):
-        for code in filter(None, (first, second)):
-            is_ink = code[0] in "39"
-            assert current.get(is_ink) != code, "a color is set again"
-            assert characters[0] != (" " if is_ink else "█"), "a color is set and isn't shown"
-            current[is_ink] = code
-        columns += len(characters)
-    assert columns == width, columns
+    return formats.png(width, height, 8, 2, zlib.compress(lines, 1))
 
 
 def check(picture, width, rows, colors, spare_per_cell):
