@@ -2,8 +2,11 @@
 // every row that's printed keeps its claims.
 //
 // "Ink" is the foreground color, and "paper" is the background.
+part proofs/row
+
 import ./blocks { Block }
 import ./color { Color }
+import ./screen { Awaited, Screen, Setting, Shade }
 
 pub type Cell =
   | space(paper: Color)
@@ -58,6 +61,9 @@ pub type Row { pub readonly width: Size, pub readonly text: List<u8> }
   claim @text.count(byte => byte == '\n') == 1
   claim @text.ends_with([0x1B, '[', 'm', '\n'])
 
+  // A terminal that reads the bytes agrees, and finds no redundant color change in them.
+  claim screen.is_faultless(@text, @width)
+
 // In UTF-8, every block character begins with 0xE2.
 pub spec fn column_count(text: [u8]) -> Int { text.count(byte => byte == ' ' or byte == 0xE2) }
 
@@ -69,11 +75,14 @@ pub fn Row.of(cells: [Cell]) -> Row {
   text.reserve((block_size + longest_control) * cells.size + row_end_size)
   for at, cell in cells {
     invariant column_count(text) == at and text.count(byte => byte == '\n') == 0
+    invariant screen.blank().after(text) == screen_with(colors_after(changes[..at]), Colors {}, at)
 
+    proof reads_cell(text, colors_after(changes[..at]), changes[at], at, cell, cell.character())
     text.extend(control(changes[at]))
     text.extend(cell.character())
   }
 
+  proof reads_end(text, colors_after(changes), cells.size)
   text.extend(row_end)
   text.shrink_to_fit()
   Row { width: cells.size, text }
@@ -87,6 +96,9 @@ pub fn Row.blank(paper: Color, width: Size) -> Row {
 
   var text = control(Colors { paper })
   text.grow_by(width, ' ')
+  prove text == control_of(Colors { paper }) + repeated_byte(' ', width)
+  proof reads_spaces(paper, width)
+  proof reads_end(text, Colors { paper }, width)
   text.extend(row_end)
   Row { width, text }
 }
@@ -141,6 +153,7 @@ spec fn is_needed(change: Color?, before: Color?, shown: Color?) -> Bool {
 
 fn Cell.character(self) -> [u8] {
   claim column_count(result) == 1 and result.count(byte => byte == '\n') == 0
+  claim is_character_of(result, self)
 
   match self {
     :space(_) => " ".bytes
@@ -164,6 +177,7 @@ const longest_control = control_overhead + 2 * "38;2;255;255;255".size + separat
 fn control(change: Colors) -> List<u8> {
   claim every byte in result { is_control_byte(byte) }
   claim result.size == control_size(change)
+  claim result == control_of(change)
 
   if change.ink is none and change.paper is none { return [] }
   var text = List<u8>()
@@ -199,6 +213,7 @@ pub fn code_size(layer: Layer, color: Color) -> Size {
 
 fn put_code(edit text: List<u8>, layer: Layer, color: Color) {
   claim text.size == old text.size + code_size(layer, color)
+  claim text == old text + code_of(layer, color)
   claim if every byte in old text { is_control_byte(byte) } {
     every byte in text { is_control_byte(byte) }
   }
@@ -228,6 +243,7 @@ fn digit_count(number: u8) -> Size {
 
 fn put_number(edit text: List<u8>, number: u8) {
   claim text.size == old text.size + digit_count(number)
+  claim text == old text + digits_of(number)
   claim if every byte in old text { is_control_byte(byte) } {
     every byte in text { is_control_byte(byte) }
   }
