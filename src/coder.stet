@@ -55,6 +55,7 @@ fn least_row_size(request: Request) -> Int {
 
 // What's known of one row of the picture before any price is chosen.
 type Strip { patches: [Patch], offers: read Offers }
+  claim @offers.size() == @patches.size
 
 // The shortest that the row can be: spaces, in one color.
 fn Strip.plainest(self, request: Request) -> Draft {

@@ -32,9 +32,16 @@ type SideAmount = i16 where 0 <= it <= dot_count * 255
 type Survey { before: [List<Total>; 4], sides: [[List<SideAmount>; 4]; 2] }
 
 fn Survey.of(patches: [Patch]) -> Survey {
+  claim every at in 0..patches.size {
+    result.before[counts][at] < result.before[counts][patches.size]
+  }
+
   size = patches.size + padding
   var before = [List.filled(size, Total(0)); 4], sides = [[List.filled(size, SideAmount(0)); 4]; 2]
   for at, patch in patches {
+    invariant every sums in before { sums.size == size }
+    invariant every done in 0..=at { before[counts][done] == done * dot_count }
+
     inside = best_split(patch)
     for item, whole in [patch.whole[0], patch.whole[1], patch.whole[2], dot_count] {
       before[item][at + 1] = before[item][at] + whole
@@ -48,24 +55,46 @@ fn Survey.of(patches: [Patch]) -> Survey {
 }
 
 pub simd fn offers_for(patches: [Patch], palette: Palette) -> Offers {
+  claim result.size() == patches.size
+
   simd512.enable()
   survey = Survey.of(patches)
   var offers = Offers.new(), candidates = Candidates { palette }
   for first in 0..patches.size by lanes {
+    invariant offers.size() == min(first, patches.size)
+
     candidates.count = 0
     candidates.add(survey.run(first, patches.size, true), true)
+    spec filled = min(patches.size - first, lanes)
     for length in flat_runs {
+      invariant candidates.fills(filled)
+
       candidates.add(survey.run(first, first + length, false), length is 1 | 4 | 16)
     }
 
-    for side in 0..2 { candidates.add(survey.side(side, first), true) }
+    for side in 0..2 {
+      invariant candidates.fills(filled)
+
+      candidates.add(survey.side(side, first), true)
+    }
+
     for length in split_runs {
-      for tone in survey.dark_and_light(first, length) { candidates.add(tone, length == 4) }
+      invariant candidates.fills(filled)
+
+      for tone in survey.dark_and_light(first, length) {
+        invariant candidates.fills(filled)
+
+        candidates.add(tone, length == 4)
+      }
     }
 
     for lane in 0..min(patches.size - first, lanes) {
+      invariant offers.size() == first + lane
+
       var offer = [swatch.unset; max_offered + 1], size = 0
-      for colors in candidates.colors[..candidates.count] {
+      for at, colors in candidates.colors[..candidates.count] {
+        invariant min(at, 1) <= size <= at
+
         offer[size] = colors[lane]
         size += Int(colors[lane] != swatch.unset)
       }
@@ -85,9 +114,24 @@ type Candidates {
   colors: [[Swatch; lanes]; max_offered] = [[swatch.unset; lanes]; max_offered],
 }
 
+// Whether the first few lanes each have a color to offer.
+spec fn Candidates.fills(self, lane_count: Int) -> Bool {
+  @count > 0 and every lane in 0..lanes {
+    if lane < lane_count { @colors[0][lane] != swatch.unset }
+  }
+}
+
 // Adds the color that's nearest each lane's mean, if it has any dots. A fixed color's code is about
 // half as long as an exact one's, so it may be the better buy.
 simd fn Candidates.add(edit self, dots: Tallies, also_fixed: Bool) {
+  claim @count > old @count
+  claim if old @count > 0 { @colors[0] == old @colors[0] }
+  claim if old @count == 0 {
+    every lane in 0..lanes {
+      if dots[counts][lane] > 0 { @colors[0][lane] != swatch.unset }
+    }
+  }
+
   simd512.enable()
   var means = [[u8(0); lanes]; 3]
   for channel in 0..3 {

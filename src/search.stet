@@ -20,11 +20,20 @@ pub const max_offered = 24
 
 // An offer for each cell of a row.
 pub type Offers { swatches: List<Swatch>, bounds: List<u32> }
+  claim @bounds.size > 0 and @bounds[@bounds.size - 1] == @swatches.size
+  claim every at in 1..@bounds.size { 1 <= Int(@bounds[at]) - @bounds[at - 1] <= max_offered }
 
-pub fn Offers.new() -> Offers { Offers { swatches: [], bounds: [0] } }
+pub fn Offers.new() -> Offers {
+  claim result.size() == 0
+
+  Offers { swatches: [], bounds: [0] }
+}
+
+pub spec fn Offers.size(self) -> Int { @bounds.size - 1 }
 
 pub fn Offers.push(edit self, offer: [Swatch]) {
-  require 1 <= offer.size <= max_offered
+  proved require 1 <= offer.size <= max_offered
+  claim @size() == (old self).size() + 1
 
   @swatches.extend(offer)
   @bounds.push(u32(@swatches.size))
@@ -32,7 +41,12 @@ pub fn Offers.push(edit self, offer: [Swatch]) {
 
 pub fn Offers.shrink(edit self) { @swatches.shrink_to_fit() }
 
-pub fn Offers.at(self, cell: Int) -> [Swatch] { @swatches[@bounds[cell]..@bounds[cell + 1]] }
+pub fn Offers.at(self, cell: Int) -> [Swatch] {
+  proved require 0 <= cell < @size()
+  claim 1 <= result.size <= max_offered
+
+  @swatches[@bounds[cell]..@bounds[cell + 1]]
+}
 
 pub data Found { cells: List<Cell>, error: Int }
 
@@ -48,6 +62,7 @@ pub fn cheapest_cells(
   edit scratch: Scratch,
 ) -> Found {
   require byte_price > 0.0
+  proved require offers.size() == patches.size
   claim result.cells.size == patches.size
 
   scratch.columns.grow_to(patches.size + 1, Column {})

@@ -64,6 +64,8 @@ inline fn cube_level(step: i32) -> i32 {
 }
 
 pub inline fn nearest_fixed(rgb: Rgb) -> Swatch {
+  claim result != unset
+
   wanted = [i32(rgb[0]), i32(rgb[1]), i32(rgb[2])]
   steps = [cube_step(rgb[0]), cube_step(rgb[1]), cube_step(rgb[2])]
   cube = [cube_level(steps[0]), cube_level(steps[1]), cube_level(steps[2])]
@@ -82,6 +84,8 @@ inline fn digit_count(value: u8) -> u32 {
 
 // `fixed` is the nearest fixed color.
 pub inline fn nearest_full(rgb: Rgb, fixed: Swatch) -> Swatch {
+  claim if fixed != unset { result != unset }
+
   exact = packed(
     rgb[0],
     rgb[1],
@@ -95,6 +99,8 @@ const basic_swatches = List.filled_by(16, index => of(color.numbered(u8(index)))
 
 // Returns the nearest for each lane, given the lanes of each channel.
 pub inline fn nearest_basic<n>(channels: [[u8; n]; 3]) -> [Swatch; n] {
+  claim every swatch in result { swatch != unset }
+
   var best = [unset; n], least = [i32.max_value(); n]
   for basic in basic_swatches {
     for lane in 0..n {
