@@ -3,11 +3,12 @@
 // Every row is searched with the same price for a byte, so that bytes go where they do most good.
 // Bisection finds the lowest price at which the rows fit, and what's left over buys some of the
 // better rows that were found at lower prices.
+import cores
 import parallel
 import ./blocks { dot_count }
 import ./budget { Alternative, Draft, has_shape, size_of, total_size }
 import ./color { Palette }
-import ./crew { Crew }
+import ./crew
 import ./grid { Mosaic, RowCount, Width }
 import ./offers
 import ./patch { Patch }
@@ -69,11 +70,40 @@ fn Strip.plainest(self, request: Request) -> Draft {
   }
 }
 
-fn Strip.cheapest(self, byte_price: F64, edit scratch: Scratch) -> Draft {
-  claim result.row.width == @patches.size
+fn cheapest_drafts(strips: [Strip], byte_price: F64) -> List<Draft> {
+  claim result.size == strips.size
+  claim every at in 0..strips.size { result[at].row.width == strips[at].patches.size }
 
-  found = search.cheapest_cells(@patches, @offers, F32(byte_price), edit scratch)
-  Draft { row: Row.of(found.cells), error: found.error }
+  var drafts = List<Draft>(), scratch = Scratch.new()
+  for strip in strips {
+    found = search.cheapest_cells(strip.patches, strip.offers, F32(byte_price), edit scratch)
+    drafts.push(Draft { row: Row.of(found.cells), error: found.error })
+  }
+
+  drafts
+}
+
+// A job has several rows, since its scratch space costs a tenth of a row's search. A Crew would
+// save that, but the prover can't follow a row through one.
+fn cheapest_on_every_core(strips: [Strip], byte_price: F64, width: Width) -> List<Draft> {
+  proved require every strip in strips { strip.patches.size == width }
+  claim has_shape(result, width, strips.size)
+
+  jobs = if cores.count() == 1 { 1 } else { 4 * cores.count() }
+  bounds = List.filled_by(jobs + 1, job => crew.job_start(job, jobs, strips.size))
+  shares = parallel.filled_by(jobs, job => {
+    cheapest_drafts(strips[bounds[job]..bounds[job + 1]], byte_price)
+  })
+
+  prove every job in 0..jobs { has_shape(shares[job], width, bounds[job + 1] - bounds[job]) }
+  var drafts = List<Draft>()
+  for job, share in take shares {
+    invariant has_shape(drafts, width, bounds[job])
+
+    drafts.append(share)
+  }
+
+  drafts
 }
 
 // After this many halvings, the prices that are left differ by a few percent.
@@ -85,7 +115,7 @@ fn best_drafts(strips: [Strip], request: Request) -> List<Draft> {
   claim size_of(result) <= request.budget and has_shape(result, request.width, strips.size)
 
   var chosen = strips.map(strip => strip.plainest(request))
-  var alternatives = List<Alternative>(), crew = Crew.new(Scratch.new())
+  var alternatives = List<Alternative>()
 
   // At the high price, a byte costs more than all the error that a row can have.
   var low = 1.0, high = F64(request.width * dot_count * color.distance([0; 3], [255; 3]))
@@ -93,10 +123,7 @@ fn best_drafts(strips: [Strip], request: Request) -> List<Draft> {
     invariant size_of(chosen) <= request.budget and has_shape(chosen, request.width, strips.size)
 
     price = if round == 0 { low } else { (low * high).sqrt() }
-    drafts = crew.map(strips.size, (at, edit scratch) => strips[at].cheapest(price, edit scratch))
-
-    // Each was proved to be as wide as its strip, but the prover can't follow it between the cores.
-    if not drafts.all(draft => draft.row.width == request.width) { panic("a row changed width") }
+    drafts = cheapest_on_every_core(strips, price, request.width)
     if total_size(drafts) <= request.budget {
       if round == 0 { return drafts }
       (chosen, high) = (drafts, price)

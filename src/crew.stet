@@ -42,22 +42,30 @@ pub fn Crew.map<S: Owned + Copy, U: Owned>(
 }
 
 // Shares the numbers below `count` among some jobs, each of which is given its first and the one
-// after its last. Returns all of their items in order, or none if any job does. The jobs get
-// shorter as they go, so that the cores finish together.
+// after its last. Returns all of their items in order, or none if any job does.
 pub fn Crew.map_ranges<S: Owned + Copy, U: Owned>(
   edit self,
   count: Size,
   most_jobs: Int,
   job: pure fn(Int, Int, edit S) -> List<U>?,
 ) -> List<U>? {
-  var bounds =
-    List.filled_by(most_jobs + 1, at => count - count * (most_jobs - at).pow(2) / most_jobs.pow(2))
+  var bounds = List.filled_by(most_jobs + 1, at => job_start(at, most_jobs, count))
   bounds.dedup()
   results =
     @map(bounds.size - 1, (at, edit scratch) => job(bounds[at], bounds[at + 1], edit scratch))
   var items = List<U>()
   for result in take results { items.append(try result) }
   items
+}
+
+// Returns where a job's share of the numbers below `count` begins. The jobs get shorter as they go,
+// so that the cores finish together.
+pub fn job_start(job: Int, jobs: Int, count: Size) -> Int {
+  require jobs > 0
+  claim if job == 0 { result == 0 }
+  claim if job == jobs { result == count }
+
+  count - count * ((jobs - job) * (jobs - job)) / (jobs * jobs)
 }
 
 // Enough jobs that a core which is held up doesn't keep the others waiting long.
