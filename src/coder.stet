@@ -33,7 +33,7 @@ pub fn check_budget(rows: RowCount, request: Request) fails ImpossibleBudget {
 }
 
 pub fn draw(source: Mosaic, request: Request) -> List<Row> fails ImpossibleBudget {
-  require source.width == request.width
+  proved require source.width == request.width
   claim fails == is_impossible(source.rows.size, request)
   claim if succeeds { result.sum(row => row.text.size) <= request.budget }
   claim if succeeds {

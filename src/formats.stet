@@ -1,49 +1,66 @@
 // Tells a picture's format from its first bytes, and reads it as a patch for each cell.
 import cores
-import ./coder { ImpossibleBudget, Request }
+import ./coder { ImpossibleBudget, Request, is_impossible }
 import ./crew
-import ./grid { Grid, Mosaic }
-import ./jpeg/jpeg
+import ./grid { Grid, Mosaic, Width }
+import ./jpeg/jpeg { Jpeg }
 import ./netpbm
 import ./picture { Picture, Unreadable }
-import ./png/png
+import ./png/png { Png }
 import ./sampler
 
-pub fn read(take file: List<u8>, request: Request) -> Mosaic fails Unreadable | ImpossibleBudget {
-  if png.is_png(file) { return read_png(file, request) }
-  if jpeg.is_jpeg(file) { return read_jpeg(file, request) }
-  if netpbm.is_netpbm(file) { return plain_mosaic(netpbm.decode(file), request) }
+// A picture whose size is known, though its pixels may turn out to be damaged.
+pub type Source = png(Png) | jpeg(Jpeg) | decoded(Picture)
+
+pub fn open(take file: List<u8>) -> Source fails Unreadable {
+  if png.is_png(file) { return :png(png.open(file)) }
+  if jpeg.is_jpeg(file) { return :jpeg(jpeg.open(file)) }
+  if netpbm.is_netpbm(file) { return :decoded(netpbm.decode(file)) }
   fail Unreadable.unknown_format
 }
 
-fn read_png(file: [u8], request: Request) -> Mosaic fails Unreadable | ImpossibleBudget {
-  opened = png.open(file)
-  grid = opened.grid(request.width)
-  quick = if can_afford(grid, request) {
-    opened.quick_mosaic(grid, min(cores.count().ceil_div(2), 3))
-  } else {
-    none
+pub fn Source.grid(self, width: Width) -> Grid {
+  claim result.width == width
+
+  match self {
+    :png(opened) => opened.grid(width)
+    :jpeg(opened) => opened.grid(width)
+    :decoded(picture) => Grid.upright(picture, width)
   }
-
-  quick else plain_mosaic(opened.picture(), request)
-}
-
-fn read_jpeg(take file: List<u8>, request: Request) -> Mosaic fails Unreadable | ImpossibleBudget {
-  opened = jpeg.open(file)
-  grid = opened.grid(request.width)
-  quick = if can_afford(grid, request) { opened.quick_mosaic(grid, crew.job_count()) } else { none }
-  quick else plain_mosaic(opened.picture(), request)
 }
 
 // The budget is checked before the cells are given memory, since a thin picture may have billions.
+// A quick reader leaves anything wrong to the plain one, so that a damaged picture is reported
+// before an impossible budget is.
+pub fn Source.mosaic(take self, request: Request) -> Mosaic fails Unreadable | ImpossibleBudget {
+  spec rows = (old self).grid(request.width).rows
+  claim if succeeds { result.width == request.width and result.rows.size == rows }
+  claim if not fails Unreadable(_) { fails == is_impossible(rows, request) }
+
+  grid = @grid(request.width)
+  if can_afford(grid, request) and @quick_mosaic(grid) is some(mosaic) { return mosaic }
+  picture = @picture()
+  coder.check_budget(grid.rows, request)
+  sampler.mosaic_of(picture, request.width)
+}
+
 fn can_afford(grid: Grid, request: Request) -> Bool {
   coder.check_budget(grid.rows, request) catch _ { return false }
   true
 }
 
-// A quick reader leaves anything wrong to the plain one, so that a damaged picture is reported
-// before an impossible budget is.
-fn plain_mosaic(source: Picture, request: Request) -> Mosaic fails ImpossibleBudget {
-  coder.check_budget(Grid.upright(source, request.width).rows, request)
-  sampler.mosaic_of(source, request.width)
+fn Source.quick_mosaic(self, grid: Grid) -> Mosaic? {
+  match self {
+    :png(opened) => opened.quick_mosaic(grid, min(cores.count().ceil_div(2), 3))
+    :jpeg(opened) => opened.quick_mosaic(grid, crew.job_count())
+    :decoded(_) => none
+  }
+}
+
+fn Source.picture(take self) -> Picture fails Unreadable {
+  match take self {
+    :png(opened) => opened.picture()
+    :jpeg(opened) => opened.picture()
+    :decoded(picture) => picture
+  }
 }

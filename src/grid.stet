@@ -12,18 +12,23 @@ pub type Dots = [[u8; dot_count]; 3]
 
 // Returns the rows that keep a picture's proportions, if a cell is twice as tall as it's wide.
 pub fn row_count(across: Length, down: Length, width: Width) -> RowCount {
+  // Unless it's a single row, the drawing's height is within half a row of the picture's.
+  claim result == 1 or 2 * across * result - across <= down * width
+  claim down * width < 2 * across * result + across
+
   max((down * width + across) / (2 * across), 1)
 }
 
 // The width and the rows are those of the upright picture. A *band* is a line of cells along the
 // stored picture's lines, so it's a row or, if the picture is stored on its side, a column.
-pub data Grid {
-  stored_width: Length,
-  stored_height: Length,
-  turn: Turn,
-  width: Width,
-  rows: RowCount,
+pub type Grid {
+  pub readonly stored_width: Length,
+  pub readonly stored_height: Length,
+  pub readonly turn: Turn,
+  pub readonly width: Width,
+  pub readonly rows: RowCount,
 }
+  claim @rows == row_count(@size().0, @size().1, @width)
 
 pub fn Grid.new(stored_width: Length, stored_height: Length, turn: Turn, width: Width) -> Grid {
   (across, down) = turn.swapped(stored_width, stored_height)
@@ -34,6 +39,9 @@ pub fn Grid.upright(picture: Picture, width: Width) -> Grid {
   Grid.new(picture.width, picture.height, Turn {}, width)
 }
 
+// The upright picture's pixels, across and down.
+pub fn Grid.size(self) -> (Length, Length) { @turn.swapped(@stored_width, @stored_height) }
+
 pub fn Grid.band_count(self) -> Size {
   if @turn.is_transposed { @width } else { @rows }
 }
@@ -42,17 +50,41 @@ pub fn Grid.band_size(self) -> Size {
   if @turn.is_transposed { @rows } else { @width }
 }
 
-// All that the coder needs of a picture: a patch for each cell.
-pub data Mosaic { width: Width, rows: List<List<Patch>> }
-  where 1 <= rows.size <= 1 << 46 and rows.all(patches => patches.size == width)
+// All that the coder needs of a picture: a patch for each cell. Its size is in pixels, upright.
+pub type Mosaic {
+  pub readonly size: (Length, Length),
+  pub readonly width: Width,
+  pub readonly rows: List<List<Patch>>,
+}
+  claim @rows.size == row_count(@size.0, @size.1, @width)
+  claim every patches in @rows { patches.size == @width }
+
+pub Mosaic is Equal
+
+// Whether there's a patch for each cell, and no more.
+pub fn Grid.fits(self, bands: [List<Patch>]) -> Bool {
+  bands.size == @band_count() and bands.all(band => band.size == @band_size())
+}
 
 // Puts the bands' cells in their upright places.
 pub fn Grid.mosaic(self, take bands: List<List<Patch>>) -> Mosaic {
-  if @turn == Turn {} { return Mosaic { width: @width, rows: bands } }
+  proved require @fits(bands)
+  claim result.size == @size() and result.width == @width
+
+  if @turn == Turn {} { return Mosaic { size: @size(), width: @width, rows: bands } }
   rows = List.filled_by(@rows, y => List.filled_by(@width, x => {
     (cell, band) = @turn.stored_place(x, y, @band_size(), @band_count())
     bands[band][cell]
   }))
 
-  Mosaic { width: @width, rows }
+  Mosaic { size: @size(), width: @width, rows }
+}
+
+// The prover can't follow a quick reader's bands through a Crew or a relay. So they're counted, and
+// if one was lost, the picture is left to the plain reader, which is proved to lose none.
+pub fn Grid.checked_mosaic(self, take bands: List<List<Patch>>) -> Mosaic? {
+  claim (result is not none) == @fits(bands)
+  claim if result is some(mosaic) { mosaic.size == @size() and mosaic.width == @width }
+
+  if @fits(bands) { @mosaic(bands) } else { none }
 }

@@ -44,6 +44,7 @@ fn Options.request(self) -> Request fails cli.Error {
 claim never uses Stdout except [print_picture, cli.read, cli.report]
 
 fn print_picture(source: Mosaic, request: Request) {
+  proved require source.width == request.width
   claim io.write_stdout.calls.size <= 1
   claim before io.write_stdout(text) {
     text.size <= request.budget and any coder.draw(drawn, asked) returned rows {
@@ -70,7 +71,7 @@ fn main() -> u8 {
   options = cli.read<Options>("blockpic") catch e { return cli.report(e) }
   request = options.request() catch e { return cli.report(e) }
   file = read_whole(options.file?.path()) catch e { return report(2, "{e}") }
-  print_picture(formats.read(file, request), request) catch failure {
+  print_picture(formats.open(file).mosaic(request), request) catch failure {
     return match failure {
       Unreadable(e) => report(2, e.message())
       coder.ImpossibleBudget(e) => report(

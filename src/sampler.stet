@@ -6,9 +6,9 @@
 // dots that are too near a half for those to decide are done again, as model/sampler.tests does
 // them.
 import masks
+import parallel
 import cpu/simd512
 import ./blocks { dot_count, side }
-import ./crew { Crew }
 import ./grid { Dots, Grid, Mosaic, Width }
 import ./patch { Patch }
 import ./picture { Length, Picture }
@@ -77,6 +77,8 @@ pub type Sampler {
 }
 
 pub fn Sampler.new(grid: Grid, layout: Layout) -> Sampler {
+  claim result.grid == grid
+
   across = Axis.new(side * grid.band_size(), grid.stored_width)
   var order = [u8(0); dot_count]
   for at in 0..dot_count {
@@ -123,8 +125,10 @@ pub fn Scratch.new() -> Scratch { Scratch { mixed: [], taps: [[]; side], cells: 
 
 // Returns a band's patches in the stored order, but with each of them upright.
 pub fn Sampler.band(self, band: Int, lines: Lines, edit scratch: Scratch) -> List<Patch> {
+  claim result.size == @grid.band_size()
+
   @sample(band, lines, edit scratch)
-  scratch.cells.map(dots => Patch.of(dots))
+  scratch.cells[..@grid.band_size()].map(dots => Patch.of(dots))
 }
 
 fn Sampler.sample(self, band: Int, lines: Lines, edit scratch: Scratch) {
@@ -286,10 +290,12 @@ fn Sampler.exact_level(self, dot: Int, taps: [Tap], channel: Int, lines: Lines) 
 }
 
 pub fn mosaic_of(picture: Picture, width: Width) -> Mosaic {
+  claim result.size == (picture.width, picture.height) and result.width == width
+
   grid = Grid.upright(picture, width)
   sampler = Sampler.new(grid, Layout.interleaved(3))
-  var crew = Crew.new(Scratch.new())
-  grid.mosaic(crew.map(grid.rows, (row, edit scratch) => {
+  grid.mosaic(parallel.filled_by(grid.rows, row => {
+    var scratch = Scratch.new()
     sampler.band(row, Lines.of(picture), edit scratch)
   }))
 }

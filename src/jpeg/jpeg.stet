@@ -62,17 +62,23 @@ pub fn Jpeg.grid(self, width: Width) -> Grid {
 
 // Returns the patches that `picture` would give, or none if the file is damaged or unusual.
 pub fn Jpeg.quick_mosaic(self, grid: Grid, jobs: Int) -> Mosaic? {
+  claim if result is some(mosaic) { mosaic.size == grid.size() and mosaic.width == grid.width }
+
   if @is_rgb { return none }
   painter = try Painter.new(@frame, grid)
   if @frame.is_progressive {
-    return grid.mosaic(try progressive.bands(@file, @scans, painter))
+    return grid.checked_mosaic(try progressive.bands(@file, @scans, painter))
   }
 
   [only] = @scans else return none
-  grid.mosaic(try sequential.bands(@file, only, painter, jobs))
+  grid.checked_mosaic(try sequential.bands(@file, only, painter, jobs))
 }
 
 pub fn Jpeg.picture(self) -> Picture fails Unreadable {
+  claim if succeeds {
+    (result.width, result.height) == exif.turn_of(@orientation).swapped(@frame.width, @frame.height)
+  }
+
   exif.turn_upright(with_blocks(@frame, @scans, @file).picture(@is_rgb), @orientation)
 }
 

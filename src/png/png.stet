@@ -29,7 +29,7 @@ table Kind   | code: u8 | channels: Int | min_depth: Int | max_depth: Int {
 type Header { width: Length, height: Length, depth: Int, kind: Kind, is_interlaced: Bool }
 
 // The chunks that matter here.
-pub type Png { header: Header, palette: [u8], transparency: [u8], compressed: List<u8> }
+pub type Png { header: Header, palette: List<u8>, transparency: List<u8>, compressed: List<u8> }
 
 pub fn open(file: [u8]) -> Png fails Unreadable {
   require is_png(file)
@@ -42,6 +42,10 @@ pub fn Png.grid(self, width: Width) -> Grid {
 }
 
 pub fn Png.picture(self) -> Picture fails Unreadable {
+  claim if succeeds {
+    result.width == @header.width and result.height == @header.height
+  }
+
   header = @header
   passes = header.passes()
 

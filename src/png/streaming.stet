@@ -34,6 +34,8 @@ const max_quick_width = 1 << 16
 // Returns the patches that `picture` would give, or none if the file is damaged or unusual.
 // Sampling is about half of the work, so the bands can be dealt out to several windows.
 pub fn Png.quick_mosaic(self, grid: Grid, windows: Int, part_size: Int = 192 * 1024) -> Mosaic? {
+  claim if result is some(mosaic) { mosaic.size == grid.size() and mosaic.width == grid.width }
+
   if @header.is_interlaced or @header.width > max_quick_width { return none }
   line_size = @header.line_size(@header.width)
   conversion = @conversion()
@@ -65,7 +67,7 @@ pub fn Png.quick_mosaic(self, grid: Grid, windows: Int, part_size: Int = 192 * 1
     for (band, patches) in take window.bands { bands[band] = patches }
   }
 
-  grid.mosaic(bands)
+  grid.checked_mosaic(bands)
 }
 
 type Plan { conversion: Conversion, converted_size: Size, sampler: Sampler, windows: Int }
