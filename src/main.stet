@@ -3,10 +3,10 @@ import cli
 import io
 import settings
 import system
-import ./coder { Request }
+import ./coder { ImpossibleBudget, Request, is_impossible }
 import ./color { Palette }
-import ./formats
-import ./grid { Mosaic, Width }
+import ./formats { Source }
+import ./grid { Width }
 import ./picture { Unreadable }
 import ./row
 
@@ -43,18 +43,29 @@ fn Options.request(self) -> Request fails cli.Error {
 // Apart from --help, only print_picture writes to standard output.
 claim never uses Stdout except [print_picture, cli.read, cli.report]
 
-fn print_picture(source: Mosaic, request: Request) {
-  proved require source.width == request.width
+fn print_picture(take source: Source, request: Request) {
+  spec row_count = (old source).grid(request.width).rows
   claim io.write_stdout.calls.size <= 1
   claim before io.write_stdout(text) {
     text.size <= request.budget and any coder.draw(drawn, asked) returned rows {
-      drawn == source and asked == request and text == rows.flat_map(each_row => each_row.text)
+      asked == request
+        and Source.mosaic(old source, request) returned drawn
+        and text == rows.flat_map(each_row => each_row.text)
+        and rows.size == row_count
+        and every each_row in rows { each_row.width == request.width }
     }
   }
 
   claim if succeeds { io.write_stdout returned _ }
+  claim if fails Unreadable(_) {
+    io.write_stdout never called
+  } else if is_impossible(row_count, request) {
+    fails ImpossibleBudget(_) and io.write_stdout never called
+  } else {
+    io.write_stdout called and not fails ImpossibleBudget(_)
+  }
 
-  rows = coder.draw(source, request)
+  rows = coder.draw(source.mosaic(request), request)
   io.write_stdout(row.joined(rows))
 }
 
@@ -68,13 +79,20 @@ fn report(exit_code: u8, message: Str) -> u8 {
 }
 
 fn main() -> u8 {
+  claim print_picture.calls.size <= 1
+  claim (result == 1) == (print_picture failed ImpossibleBudget(_))
+  claim if result is 1 | 2 { io.write_stdout never called }
+
+  // Once a picture has been opened, success means that all of it was printed.
+  claim if result == 0 { not formats.open called or print_picture returned _ }
+
   options = cli.read<Options>("blockpic") catch e { return cli.report(e) }
   request = options.request() catch e { return cli.report(e) }
   file = read_whole(options.file?.path()) catch e { return report(2, "{e}") }
-  print_picture(formats.open(file).mosaic(request), request) catch failure {
+  print_picture(formats.open(file), request) catch failure {
     return match failure {
       Unreadable(e) => report(2, e.message())
-      coder.ImpossibleBudget(e) => report(
+      ImpossibleBudget(e) => report(
         1,
         "the budget is impossible: at width {request.width}, this picture needs at least {e.least} bytes",
       )
