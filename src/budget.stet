@@ -51,3 +51,25 @@ fn gain_per_byte(current: Draft, other: Draft) -> F64 {
   extra = other.size() - current.size()
   if extra <= 0 { F64.infinity() } else { F64(current.error - other.error) / F64(extra) }
 }
+
+// Whether a draft spends bytes that don't make it any closer than another.
+pub spec fn is_wasteful(draft: Draft, other: Draft) -> Bool {
+  draft.row.text.size > other.row.text.size and draft.error >= other.error
+}
+
+// Swaps each row for any draft of it that's as close in fewer bytes. Each of `tried` has every row.
+pub fn trim(edit chosen: List<Draft>, tried: [List<Draft>], width: Int) {
+  proved require has_shape(chosen, width, chosen.size)
+  proved require every drafts in tried { has_shape(drafts, width, chosen.size) }
+  claim has_shape(chosen, width, old chosen.size) and size_of(chosen) <= size_of(old chosen)
+  claim every at in 0..chosen.size { chosen[at].error <= (old chosen)[at].error }
+  claim every drafts in tried {
+    every at in 0..chosen.size { not is_wasteful(chosen[at], drafts[at]) }
+  }
+
+  for drafts in tried {
+    for at, other in drafts {
+      if other.size() < chosen[at].size() and other.error <= chosen[at].error { chosen[at] = other }
+    }
+  }
+}

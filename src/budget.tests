@@ -32,3 +32,9 @@ test "spare bytes go where they remove the most error" {
 test "a worse draft isn't bought, however much is spare" {
   expect errors_within(1000) == [900, 100]
 }
+
+test "a row is swapped for one that's as close and shorter, but not for one that's less close" {
+  var chosen: List<Draft> = [draft(3, 500), draft(3, 500)]
+  trim(edit chosen, [[draft(2, 500), draft(4, 500)], [draft(1, 501), draft(1, 501)]], 8)
+  expect chosen == [draft(2, 500), draft(3, 500)]
+}

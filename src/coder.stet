@@ -6,7 +6,7 @@
 import cores
 import parallel
 import ./blocks { dot_count }
-import ./budget { Alternative, Draft, has_shape, size_of, total_size }
+import ./budget { Alternative, Draft, has_shape, is_wasteful, size_of, total_size }
 import ./color { Palette }
 import ./crew
 import ./grid { Mosaic, RowCount, Width }
@@ -114,19 +114,30 @@ fn best_drafts(strips: [Strip], request: Request) -> List<Draft> {
   proved require strips.size * least_row_size(request) <= request.budget
   claim size_of(result) <= request.budget and has_shape(result, request.width, strips.size)
 
+  // No row spends bytes that leave it no closer than its plainest draft, or any that was found.
+  claim every at in 0..strips.size { not is_wasteful(result[at], strips[at].plainest(request)) }
+  claim every cheapest_on_every_core returned drafts {
+    every at in 0..strips.size { not is_wasteful(result[at], drafts[at]) }
+  }
+
   var chosen = strips.map(strip => strip.plainest(request))
-  var alternatives = List<Alternative>()
+  var alternatives = List<Alternative>(), tried: List<List<Draft>> = [chosen]
+  spec plainest = chosen
 
   // At the high price, a byte costs more than all the error that a row can have.
   var low = 1.0, high = F64(request.width * dot_count * color.distance([0; 3], [255; 3]))
   for round in 0..=bisections {
     invariant size_of(chosen) <= request.budget and has_shape(chosen, request.width, strips.size)
+    invariant tried.has(plainest)
+      and every drafts in tried { has_shape(drafts, request.width, strips.size) }
+    invariant every cheapest_on_every_core returned drafts { tried.has(drafts) }
 
     price = if round == 0 { low } else { (low * high).sqrt() }
     drafts = cheapest_on_every_core(strips, price, request.width)
+    tried.push(drafts)
     if total_size(drafts) <= request.budget {
-      if round == 0 { return drafts }
       (chosen, high) = (drafts, price)
+      if round == 0 { break }
     } else {
       for at, draft in drafts { alternatives.push(Alternative { at, draft }) }
       low = price
@@ -134,5 +145,6 @@ fn best_drafts(strips: [Strip], request: Request) -> List<Draft> {
   }
 
   budget.improve(edit chosen, alternatives, request.budget)
+  budget.trim(edit chosen, tried, request.width)
   chosen
 }

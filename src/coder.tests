@@ -102,3 +102,62 @@ test "with bytes to spare, a picture made of blocks is drawn exactly" {
   rows = draw_picture(source, Request { width: 6, budget: Int.max_value(), palette: :full })
   expect error_on_screen(source, 6, rows) == 0
 }
+
+// 115 is as near to 95 as to 135, and the code with 95 is a byte shorter.
+test "a color that's no closer isn't given a longer code" {
+  source = Picture.painted(2, 2, (_, _) => [115, 175, 0])
+  rows = draw_picture(source, Request { width: 2, budget: 1000, palette: :fixed })
+  expect rows.map(row => row.text) == [copy "\u{1b}[48;5;70m  \u{1b}[m\n".bytes]
+}
+
+fn error_of_cells(row_dots: [grid.Dots], cells: [row.Cell]) -> Int {
+  var error = 0
+  for at, cell in cells { error += plain.error(row_dots[at], plain.shown(cell)) }
+  error
+}
+
+fn cell_of(on_screen: Shown) -> row.Cell {
+  match (on_screen.ink, on_screen.paper) {
+    (some(ink), some(paper)) => {
+      shape = blocks.Block.all.first_where(block => block.text == "{on_screen.character}")
+      :block(shape else panic("not a block"), ink, paper)
+    }
+    (some(ink), none) => :solid(ink)
+    (none, paper) => :space(paper else panic("no color is shown"))
+  }
+}
+
+test "no row would be as close in fewer bytes, with a cell made a space or like the one before" (
+  across: Small,
+  width: Small,
+  spare: Spare,
+  palette: Palette,
+  seed: u16,
+) {
+  set_time_limit(120s)
+  var rng = random.new(seed)
+  (spread, darkest) = (1 << rng.below(8), rng.below(128))
+  source = Picture.painted(2 * across, 2, (_, _) => {
+    [u8(darkest + rng.below(spread)), u8(darkest + rng.below(spread)), u8(darkest)]
+  })
+
+  budget = grid.row_count(source.width, source.height, width) * (width + 14) + spare
+  rows = draw_picture(source, Request { width, budget, palette })
+  for y, line in screen_of(rows) {
+    (row_dots, cells) = (model.sample_row(source, width, y), line.map(shown => cell_of(shown)))
+    error = error_of_cells(row_dots, cells)
+    var set = row.Colors {}
+    for at, cell in cells {
+      var simpler = copy cells[max(at - 1, 0)..at]
+      if set.paper is some(paper) { simpler.push(:space(paper)) }
+      for other in simpler {
+        var changed = copy cells
+        changed[at] = other
+        is_shorter = Row.of(changed).text.size < rows[y].text.size
+        expect not is_shorter or error_of_cells(row_dots, changed) > error
+      }
+
+      set = set.after(cell)
+    }
+  }
+}

@@ -1,6 +1,7 @@
 #!/usr/bin/env python3
 # Checks that the built program, with its vector code and threads, prints the very bytes that the
-# plain program did before it was tuned. The pictures are big enough to be shared among the cores.
+# plain program from before the tuning does, once it's given the same mends to what's drawn. The
+# pictures are big enough to be shared among the cores.
 import hashlib
 import os
 import random
@@ -26,12 +27,12 @@ def png(width, height, color_type, channels):
 
 for name, picture, options, expected in [
     ("gray PNG", png(1501, 1000, 0, 1), "-w 31 -b 1500 -c 16", "59f4329a4c8aa34c"),
-    ("color PNG", png(1501, 1000, 2, 3), "-w 200 -b 60k -c true", "f50ab2bc34127d87"),
+    ("color PNG", png(1501, 1000, 2, 3), "-w 200 -b 60k -c true", "0d98a26897bc8fb0"),
     ("transparent PNG", png(1501, 1000, 6, 4), "-w 80 -b 8k", "947a4cc84d2f7672"),
     ("sequential JPEG", jpeg(101, 60, (2, 2), SEQUENTIAL), "-w 80 -b 8k", "58072a8acd8bb808"),
     ("restarts", jpeg(101, 60, (2, 2), SEQUENTIAL, 37), "-w 80 -b 8k", "58072a8acd8bb808"),
     ("progressive JPEG", jpeg(101, 60, (2, 2), PROGRESSIVE), "-w 80 -b 8k", "58072a8acd8bb808"),
-    ("full color", jpeg(131, 90, (1, 1), SEQUENTIAL), "-w 60 -b 9k -c true", "36df7bc94938cf49"),
+    ("full color", jpeg(131, 90, (1, 1), SEQUENTIAL), "-w 60 -b 9k -c true", "09b1d154efdea4f4"),
 ]:
     command = [os.environ["PROGRAM"]] + options.split()
     for cores in [{}, {"STET_CORES": "1"}]:
