@@ -108,6 +108,10 @@ test "a color that's no closer isn't given a longer code" {
   source = Picture.painted(2, 2, (_, _) => [115, 175, 0])
   rows = draw_picture(source, Request { width: 2, budget: 1000, palette: :fixed })
   expect rows.map(row => row.text) == [copy "\u{1b}[48;5;70m  \u{1b}[m\n".bytes]
+
+  beside_blue = Picture.painted(2, 2, (x, _) => if x == 0 { [115, 175, 0] } else { [0, 0, 255] })
+  expect draw_picture(beside_blue, Request { width: 2, budget: 1000, palette: :fixed })[0].text
+    == "\u{1b}[48;5;70m \u{1b}[48;5;21m \u{1b}[m\n".bytes
 }
 
 fn error_of_cells(row_dots: [grid.Dots], cells: [row.Cell]) -> Int {

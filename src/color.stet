@@ -109,11 +109,12 @@ fn nearest_index(rgb: Rgb, first: u8, end: u8) -> u8 {
 }
 
 // The distance is a sum over the channels, so the cube's nearest color is found a channel at a
-// time, and the nearest gray is the one next to the weighted mean.
+// time, and the nearest gray is the one next to the weighted mean. A tie goes to the lower level,
+// whose code may be shorter.
 fn nearest_fixed(rgb: Rgb) -> Color {
   var cube_index = 0, weighted = 0
   for channel, value in rgb {
-    level = if value < 48 { 0 } else if value < 115 { 1 } else { (Int(value) - 35) / 40 }
+    level = if value < 48 { 0 } else if value <= 115 { 1 } else { (Int(value) - 36) / 40 }
     cube_index = cube_index * 6 + level
     weighted += channel_weights[channel] * value
   }

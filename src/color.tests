@@ -21,6 +21,14 @@ test "the nearest fixed color is found at every level of gray and of red" {
   }
 }
 
+test "of the fixed colors that are equally near, the one that's found has the shortest code" {
+  levels: [u8; 6] = [0, 95, 115, 155, 195, 235]
+  rgb: Rgb = [levels[each(0..6)], levels[each(0..6)], levels[each(0..6)]]
+  found = Palette.fixed.nearest(rgb)
+  short = Palette.fixed.nearest_cheap(rgb)
+  expect distance(found.rgb(), rgb) < distance(short.rgb(), rgb) or (found is :fixed(0..=99))
+}
+
 test "a numbered color is its own nearest, even where exact colors are allowed" {
   wider = each(Palette.fixed, Palette.full)
   for index in 0..256 {

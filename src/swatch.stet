@@ -56,7 +56,7 @@ inline fn distance(a: [i32; 3], b: [i32; 3]) -> i32 {
 }
 
 inline fn cube_step(value: u8) -> i32 {
-  if value < 48 { 0 } else if value < 115 { 1 } else { i32((u32(value) - 35) / 40) }
+  if value < 48 { 0 } else if value <= 115 { 1 } else { i32((u32(value) - 36) / 40) }
 }
 
 inline fn cube_level(step: i32) -> i32 {

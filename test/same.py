@@ -27,12 +27,12 @@ def png(width, height, color_type, channels):
 
 for name, picture, options, expected in [
     ("gray PNG", png(1501, 1000, 0, 1), "-w 31 -b 1500 -c 16", "59f4329a4c8aa34c"),
-    ("color PNG", png(1501, 1000, 2, 3), "-w 200 -b 60k -c true", "0d98a26897bc8fb0"),
-    ("transparent PNG", png(1501, 1000, 6, 4), "-w 80 -b 8k", "947a4cc84d2f7672"),
-    ("sequential JPEG", jpeg(101, 60, (2, 2), SEQUENTIAL), "-w 80 -b 8k", "58072a8acd8bb808"),
-    ("restarts", jpeg(101, 60, (2, 2), SEQUENTIAL, 37), "-w 80 -b 8k", "58072a8acd8bb808"),
-    ("progressive JPEG", jpeg(101, 60, (2, 2), PROGRESSIVE), "-w 80 -b 8k", "58072a8acd8bb808"),
-    ("full color", jpeg(131, 90, (1, 1), SEQUENTIAL), "-w 60 -b 9k -c true", "09b1d154efdea4f4"),
+    ("color PNG", png(1501, 1000, 2, 3), "-w 200 -b 60k -c true", "48fd6f5f19ba2b5f"),
+    ("transparent PNG", png(1501, 1000, 6, 4), "-w 80 -b 8k", "b5dece1dd9913923"),
+    ("sequential JPEG", jpeg(101, 60, (2, 2), SEQUENTIAL), "-w 80 -b 8k", "938e4f0ebde5ab14"),
+    ("restarts", jpeg(101, 60, (2, 2), SEQUENTIAL, 37), "-w 80 -b 8k", "938e4f0ebde5ab14"),
+    ("progressive JPEG", jpeg(101, 60, (2, 2), PROGRESSIVE), "-w 80 -b 8k", "938e4f0ebde5ab14"),
+    ("full color", jpeg(131, 90, (1, 1), SEQUENTIAL), "-w 60 -b 9k -c true", "b3f817958c932ca5"),
 ]:
     command = [os.environ["PROGRAM"]] + options.split()
     for cores in [{}, {"STET_CORES": "1"}]:
