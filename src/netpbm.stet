@@ -1,5 +1,7 @@
 // Reads PGM and PPM pictures, in their text (P2, P3) and binary (P5, P6) forms.
-import ./picture { Length, Picture, Unreadable }
+must only panic explicitly
+
+import ./picture { Full, Length, Picture, Unreadable }
 
 const digits = ascii_set("0123456789")
 const line_ends = ascii_set("\r\n")
@@ -13,8 +15,7 @@ pub fn decode(file: [u8]) -> Picture fails Unreadable {
   var at = 2
   width = Length.of(read_number(file, edit at)) else fail :damaged("width")
   height = Length.of(read_number(file, edit at)) else fail :damaged("height")
-  full = read_number(file, edit at)
-  if full < 1 or full > 65535 { fail :damaged("maximum sample") }
+  full = Full.of(read_number(file, edit at)) else fail :damaged("maximum sample")
 
   // Every sample takes at least a byte, so a false header can't ask for much memory.
   if width * height > (file.size - at) / channels { fail :truncated }
@@ -31,7 +32,9 @@ pub fn decode(file: [u8]) -> Picture fails Unreadable {
   Picture.painted(width, height, (x, y) => [samples[y * width + x]; 3])
 }
 
-fn binary_samples(raster: [u8], count: Int, full: Int) -> List<u8> fails Unreadable {
+fn binary_samples(raster: [u8], count: Size, full: Full) -> List<u8> fails Unreadable {
+  claim if succeeds { result.size == count }
+
   sample_size = if full > 255 { 2 } else { 1 }
   bytes = raster.slice(0, count * sample_size) else fail :truncated
   if full == 255 { return copy bytes }
@@ -39,13 +42,19 @@ fn binary_samples(raster: [u8], count: Int, full: Int) -> List<u8> fails Unreada
   List.filled_by(count, at => scaled(bytes.load_be16(2 * at), full))
 }
 
-fn scaled(sample: Int, full: Int) -> u8 fails Unreadable {
+fn scaled(sample: Int, full: Full) -> u8 fails Unreadable {
+  require sample >= 0
+
   if sample > full { fail :damaged("sample") }
   picture.to_byte(sample, full)
 }
 
 // Reads the next number, after any spaces and comments.
 fn read_number(file: [u8], edit at: Int) -> Int fails Unreadable {
+  claim if succeeds { 0 <= at }
+
+  claim if succeeds { result >= 0 }
+
   loop {
     byte = file.get(at) else fail :truncated
     if byte == '#' {

@@ -1,4 +1,6 @@
 // A decoded picture, whatever format it came in.
+must only panic explicitly
+
 import ./color { Rgb }
 
 // This is PNG's limit, which is the largest of any format that's read.
@@ -8,7 +10,11 @@ pub type Length = Int where 1 <= it < 1 << 31
 pub data Picture { width: Length, height: Length, samples: List<u8> }
   where samples.size % 3 == 0 and samples.size / 3 == width * height
 
-pub fn Picture.painted(width: Length, height: Length, paint: fn(Int, Int) -> Rgb) -> Picture {
+pub inline fn Picture.painted(
+  width: Length,
+  height: Length,
+  paint: fn(Int, Int) -> Rgb,
+) -> Picture {
   var samples = List<u8>()
   for y in 0..height {
     for x in 0..width { samples.extend(paint(x, y)) }
@@ -17,9 +23,15 @@ pub fn Picture.painted(width: Length, height: Length, paint: fn(Int, Int) -> Rgb
   Picture { width, height, samples }
 }
 
-pub fn Picture.line(self, y: Int) -> [u8] { @samples[3 * @width * y..3 * @width * (y + 1)] }
+pub fn Picture.line(self, y: Int) -> [u8] {
+  require 0 <= y < @height
+
+  @samples[3 * @width * y..3 * @width * (y + 1)]
+}
 
 pub fn Picture.pixel(self, x: Int, y: Int) -> Rgb {
+  require 0 <= x < @width, 0 <= y < @height
+
   at = 3 * (y * @width + x)
   [@samples[at], @samples[at + 1], @samples[at + 2]]
 }
@@ -32,7 +44,7 @@ pub fn Turn.swapped<T: Plain>(self, across: T, down: T) -> (T, T) {
 }
 
 // Returns where a place in the upright picture is stored, given the stored picture's size.
-pub fn Turn.stored_place(self, x: Int, y: Int, width: Int, height: Int) -> (Int, Int) {
+pub fn Turn.stored_place(self, x: Size, y: Size, width: Size, height: Size) -> (Int, Int) {
   (across, down) = @swapped(x, y)
   (
     if @flips_across { width - 1 - across } else { across },
@@ -40,8 +52,15 @@ pub fn Turn.stored_place(self, x: Int, y: Int, width: Int, height: Int) -> (Int,
   )
 }
 
+// The largest value that a sample may have.
+pub type Full = Int where 1 <= it <= 65535
+
 // Scales a sample that runs from 0 to `full` to the nearest byte.
-pub fn to_byte(sample: Int, full: Int) -> u8 { u8((sample * 255 + full / 2) / full) }
+pub fn to_byte(sample: Int, full: Full) -> u8 {
+  require 0 <= sample <= full
+
+  u8((sample * 255 + full / 2) / full)
+}
 
 pub type Unreadable = unknown_format | truncated | damaged(Text) | unsupported(Text)
 

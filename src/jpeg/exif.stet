@@ -1,4 +1,6 @@
 // A camera stores its pixels as its sensor lay, and says in an Exif segment which way is up.
+must only panic explicitly
+
 import cursor
 import ../picture { Picture, Turn }
 

@@ -7,7 +7,7 @@ test "each coefficient gives the standard's wave" {
   for index, (u, v) in order {
     var block = [i16(0); 64]
     block[index] = -100
-    for at, level in plane_of([block], 1, [3; 64]) {
+    for at, level in plane_of([block], 1, 1, [3; 64]) {
       expect (F64(level) - (128.0 - 300.0 * wave(u, at % 8) * wave(v, at / 8))).abs() <= 0.501
     }
   }

@@ -1,4 +1,6 @@
 // Reads the Huffman codes and the plain bits that a JPEG's scans are made of.
+must only panic explicitly
+
 import cursor/bits
 import ../picture { Unreadable }
 
@@ -19,6 +21,17 @@ pub type Table {
   offsets: [Int; max_code_length + 1],  // By length, what turns a code into its symbol's index.
   symbols: List<u8>,
 }
+  claim every start in 0..1 << quick_bits { @quick[start].length > 0 or start >= @ends[quick_bits] }
+  claim every length in 1..=max_code_length { has_symbols(@ends, @offsets, length, @symbols.size) }
+
+// Whether there's a symbol for every code of this length, from the first that no shorter one
+// begins.
+spec fn has_symbols(ends: [Int], offsets: [Int], length: Int, count: Int) -> Bool {
+  ends.size > length > 0
+    and offsets.size > length
+    and 0 <= ends[length - 1] <= 1 << max_code_length
+    and 0 <= 2 * ends[length - 1] + offsets[length] <= ends[length] + offsets[length] <= count
+}
 
 pub Table is Equal
 
@@ -26,33 +39,46 @@ pub Table is Equal
 pub fn Table.new(counts: [u8], symbols: [u8]) -> Table fails Unreadable {
   require counts.size == max_code_length, symbols.size == counts.sum(count => Int(count))
 
-  var table = Table {
-    quick: [Entry { symbol: 0, length: 0 }; 1 << quick_bits],
-    ends: [0; max_code_length + 1],
-    offsets: [0; max_code_length + 1],
-    symbols: copy symbols,
-  }
-
-  var code = 0, index = 0
-  for length in 1..=max_code_length {
-    count = Int(counts[length - 1])
-    if code + count > 1 << length { fail :damaged("Huffman table") }
-    table.offsets[length] = index - code
-    for symbol in symbols[index..index + count] {
-      if length <= quick_bits {
-        spare = quick_bits - length
-        table.quick[code << spare..(code + 1) << spare].fill(Entry { symbol, length: u8(length) })
-      }
-
-      code += 1
+  var quick = [Entry { symbol: 0, length: 0 }; 1 << quick_bits]
+  var ends = [0; max_code_length + 1], offsets = [0; max_code_length + 1], index = 0
+  for length in 1..max_code_length + 1 {
+    invariant index == counts[..length - 1].sum(count => Int(count))
+    invariant 0 <= ends[length - 1] <= 1 << (length - 1)
+    invariant every done in 1..length { has_symbols(ends, offsets, done, symbols.size) }
+    invariant every start in 0..1 << quick_bits {
+      quick[start].length > 0
+        or start >= ends[min(length - 1, quick_bits)] << max(quick_bits + 1 - length, 0)
     }
 
-    table.ends[length] = code
+    (first, count) = (2 * ends[length - 1], Int(counts[length - 1]))
+    if first + count > 1 << length { fail :damaged("Huffman table") }
+    prove index + count + counts[length..].sum(later => Int(later)) == symbols.size
+    if length <= quick_bits {
+      fill_quick(edit quick, first, length, symbols[index..index + count])
+    }
+
+    (ends[length], offsets[length]) = (first + count, index - first)
     index += count
-    code *= 2
   }
 
-  table
+  Table { quick, ends, offsets, symbols: copy symbols }
+}
+
+// Enters the symbols whose codes have this length, and are numbered from `first`.
+fn fill_quick(edit quick: [Entry; 1 << quick_bits], first: Size, length: Int, symbols: [u8]) {
+  require 1 <= length <= quick_bits, first + symbols.size <= 1 << length
+  claim every start in 0..1 << quick_bits {
+    quick[start].length > 0
+      or ((old quick)[start].length == 0
+        and not (first << (quick_bits - length)
+          <= start
+          < (first + symbols.size) << (quick_bits - length)))
+  }
+
+  spare = quick_bits - length
+  for start in first << spare..(first + symbols.size) << spare {
+    quick[start] = Entry { symbol: symbols[(start >> spare) - first], length: u8(length) }
+  }
 }
 
 // Returns the symbol whose code is at the top of the bits, and the code's length.
@@ -62,7 +88,11 @@ pub inline fn Table.lookup(self, next_bits: u64) -> (u8, CodeLength)? {
 }
 
 fn Table.long_lookup(self, next_bits: u64) -> (u8, CodeLength)? {
+  proved require next_bits >> (64 - quick_bits) >= @ends[quick_bits]
+
   for length in quick_bits + 1..=max_code_length {
+    invariant next_bits >> (65 - length) >= @ends[length - 1]
+
     code = Int(next_bits >> (64 - length))
     if code < @ends[length] { return (@symbols[code + @offsets[length]], u8(length)) }
   }
@@ -71,6 +101,8 @@ fn Table.long_lookup(self, next_bits: u64) -> (u8, CodeLength)? {
 }
 
 pub inline fn unsigned_at(next_bits: u64, count: Int) -> Int {
+  require 0 <= count <= 32
+
   Int(next_bits >> 32) >> (32 - count)
 }
 
@@ -89,9 +121,13 @@ pub fn Reader.has_overrun(self) -> Bool { @position > 8 * @bytes.size }
 // Returns at least the next 57 bits, from the top down.
 pub inline fn Reader.next_bits(self) -> u64 { bits.peek_at(@bytes, @position) }
 
-pub inline fn Reader.skip(edit self, count: Int) { @position += count }
+pub inline fn Reader.skip(edit self, count: Size) {
+  @position = Size.of(@position + count) else panic("no reader gets through 2^56 bits")
+}
 
 pub inline fn Reader.unsigned(edit self, count: Int) -> Int {
+  require 0 <= count <= 32
+
   value = unsigned_at(@next_bits(), count)
   @skip(count)
   value

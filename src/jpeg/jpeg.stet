@@ -1,4 +1,6 @@
 // Reads JPEG pictures, gray or in color, sequential or progressive.
+must only panic explicitly
+
 import ../grid { Grid, Mosaic, Width }
 import ../picture { Picture, Unreadable }
 import ./exif
@@ -25,12 +27,17 @@ table Marker        | code: u8 {
 }
 
 // A file whose headers have been read. Its scans' bytes have had their markers removed.
-pub data Jpeg {
+pub type Jpeg {
   file: List<u8>,
   frame: Frame,
   scans: List<Scan>,
   is_rgb: Bool,
   orientation: exif.Orientation,
+}
+  claim are_sound(@frame, @scans, @file.size)
+
+spec fn are_sound(frame: Frame, scans: [Scan], file_size: Int) -> Bool {
+  frame.is_sound() and every each_scan in scans { each_scan.suits(frame, file_size) }
 }
 
 type Headers {
@@ -38,6 +45,10 @@ type Headers {
   scans: List<Scan> = [],
   adobe_says_rgb: Bool = false,
   orientation: exif.Orientation = exif.upright,
+}
+
+spec fn Headers.are_sound(self, file_size: Int) -> Bool {
+  if @frame is some(frame) { are_sound(frame, @scans, file_size) } else { @scans.is_empty() }
 }
 
 pub fn open(take file: List<u8>) -> Jpeg fails Unreadable {
@@ -83,14 +94,27 @@ pub fn Jpeg.picture(self) -> Picture fails Unreadable {
 }
 
 fn with_blocks(take frame: Frame, scans: [Scan], file: [u8]) -> Frame fails Unreadable {
+  proved require are_sound(frame, scans, file.size)
+  claim if succeeds { result.is_shaped_like(old frame) and result.has_blocks() }
+
   frame.make_blocks()
-  for each_scan in scans { each_scan.read(file, edit frame) }
+  for each_scan in scans {
+    invariant frame.is_shaped_like(old frame) and frame.has_blocks()
+
+    each_scan.read(file, edit frame)
+  }
+
   frame
 }
 
 fn Headers.read(edit self, edit file: [u8]) fails Unreadable {
-  var tables = Tables {}, at = 2
+  proved require @are_sound(file.size)
+  claim @are_sound(file.size)
+
+  var tables = Tables {}, at: Size = 2
   loop {
+    invariant @are_sound(file.size)
+
     (marker, body) = next_segment(file, edit at)
     match marker {
       :baseline_frame | :extended_frame | :progressive_frame => {
@@ -120,7 +144,9 @@ fn Headers.read(edit self, edit file: [u8]) fails Unreadable {
 }
 
 // Returns the next segment that matters, passing over comments and the like.
-fn next_segment(file: [u8], edit at: Int) -> (Marker, [u8]) fails Unreadable {
+fn next_segment(file: [u8], edit at: Size) -> (Marker, [u8]) fails Unreadable {
+  claim if succeeds { at <= file.size }
+
   loop {
     [first, code] = file.slice(at, at + 2) else fail :truncated
     if first != 0xFF { fail :damaged("marker") }

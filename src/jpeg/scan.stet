@@ -2,19 +2,23 @@
 //
 // A sequential scan has all of each coefficient. A progressive one has a band of them, and either
 // their high bits or one more bit. The first coefficient is called DC, and the other 63 are AC.
+must only panic explicitly
+
 import ../picture { Unreadable }
-import ./frame { Block, Frame, Place }
+import ./frame { Block, Count, Frame, Place }
 import ./huffman { Reader, Table }
 
 // What the file has defined so far for its scans to use.
 pub data Tables {
   steps: Map<u8, [u16; 64]> = Map(),
   codes: Map<u8, Table> = Map(),  // The ids of those for AC coefficients begin at 0x10.
-  restart_interval: Int = 0,  // How many units come between restart markers, or 0 for no markers.
+  restart_interval: u16 = 0,  // How many units come between restart markers, or 0 for no markers.
 }
 
+pub type Channel = Int where 0 <= it < 3
+
 // A component that's in a scan.
-pub data Member { component: Int, dc_codes: Table?, ac_codes: Table? }
+pub data Member { component: Channel, dc_codes: Table?, ac_codes: Table? }
 
 // A scan has the coefficients from `first` to `last`, down to `lowest_bit`.
 pub data Band { first: Place, last: Place, lowest_bit: Bit, is_refinement: Bool }
@@ -22,19 +26,43 @@ pub type Bit = Int where 0 <= it <= 13
 
 pub const whole_band = Band { first: 0, last: 63, lowest_bit: 0, is_refinement: false }
 
+pub type UnitCount = Int where 1 <= it <= 8192 * 8192
+
 pub data Scan {
   members: List<Member>,
   band: Band,
-  across: Int,  // How many units it has each way.
-  down: Int,
-  per_interval: Int,
+  across: Count,  // How many units it has each way.
+  down: Count,
+  per_interval: UnitCount,
   // Where in the file each interval's bytes begin, and then where the last's end.
   bounds: List<Size>,
 }
 
+// Whether its bytes are in the file, and its blocks are in the frame.
+pub spec fn Scan.suits(self, frame: Frame, file_size: Int) -> Bool {
+  are_bounds(@bounds, file_size)
+    and @members.size > 0
+    and every member in @members { @covers(frame, member) }
+}
+
+spec fn are_bounds(bounds: [Size], end: Int) -> Bool {
+  bounds.size >= 2 and every at in 1..bounds.size { bounds[at - 1] <= bounds[at] <= end }
+}
+
+spec fn Scan.covers(self, frame: Frame, member: Member) -> Bool {
+  if member.component >= frame.components.size { return false }
+  component = frame.components[member.component]
+  (across, down) = if @members.size == 1 { (component.across, component.down) } else { (1, 1) }
+  @across <= frame.units_across() * across and @down <= frame.units_down() * down
+}
+
 // Finds the scan whose header is given and whose data is at `at`, and moves past it.
-pub fn find(header: [u8], edit file: [u8], edit at: Int, tables: Tables, edit frame: Frame) -> Scan
+pub fn find(header: [u8], edit file: [u8], edit at: Size, tables: Tables, edit frame: Frame) -> Scan
     fails Unreadable {
+  proved require frame.is_sound() and at <= file.size
+  claim frame.is_shaped_like(old frame)
+  claim if succeeds { result.suits(frame, file.size) }
+
   (members, band) = read_header(header, tables, edit frame)
   bounds = remove_markers(edit file, edit at)
 
@@ -45,18 +73,30 @@ pub fn find(header: [u8], edit file: [u8], edit at: Int, tables: Tables, edit fr
     (frame.units_across(), frame.units_down())
   }
 
-  per_interval = if tables.restart_interval == 0 { across * down } else { tables.restart_interval }
+  per_interval = if tables.restart_interval == 0 {
+    across * down
+  } else {
+    Int(tables.restart_interval)
+  }
+
   Scan { members, band, across, down, per_interval, bounds }
 }
 
 // Fills in the coefficients that the scan has.
 pub fn Scan.read(self, file: [u8], edit frame: Frame) fails Unreadable {
+  proved require @suits(frame, file.size) and frame.has_blocks()
+  claim frame.is_shaped_like(old frame) and frame.has_blocks()
+
   units = @across * @down
   for first in 0..units by @per_interval {
+    invariant frame.is_shaped_like(old frame) and frame.has_blocks()
+
     interval = first / @per_interval
     end = @bounds.get(interval + 1) else fail :truncated
     var decoder = Decoder { reader: Reader.new(file[@bounds[interval]..end]) }
     for unit in first..min(first + @per_interval, units) {
+      invariant frame.is_shaped_like(old frame) and frame.has_blocks()
+
       decoder.read_unit(self, unit % @across, unit / @across, edit frame)
       if decoder.reader.has_overrun() { fail :truncated }
     }
@@ -65,12 +105,21 @@ pub fn Scan.read(self, file: [u8], edit frame: Frame) fails Unreadable {
 
 fn read_header(header: [u8], tables: Tables, edit frame: Frame) -> (List<Member>, Band)
     fails Unreadable {
+  proved require frame.components.size <= 3
+  claim frame.is_shaped_like(old frame)
+  claim if succeeds {
+    result.0.size > 0 and every member in result.0 { member.component < frame.components.size }
+  }
+
   [count, ..] = header else fail :damaged("scan")
   if not (1 <= count <= 3) or header.size != 4 + 2 * count { fail :damaged("scan") }
 
   band = read_band(header[header.size - 3..], count, frame.is_progressive)
   var members = List<Member>()
-  for fields in header[1..header.size - 3].chunks(2) {
+  for number in 0..Int(count) {
+    invariant frame.is_shaped_like(old frame) and members.size == number
+
+    fields = header[1 + 2 * number..][..2]
     at = frame.components.find_where(known => known.id == fields[0]) else fail :damaged("scan")
     edit component = frame.components[at]
 
@@ -93,6 +142,8 @@ fn read_header(header: [u8], tables: Tables, edit frame: Frame) -> (List<Member>
 }
 
 fn read_band(fields: [u8], members: Int, is_progressive: Bool) -> Band fails Unreadable {
+  require fields.size == 3
+
   if not is_progressive { return whole_band }
   (first, last) = (Int(fields[0]), Int(fields[1]))
   (previous_bit, lowest_bit) = (Int(fields[2] >> 4), Int(fields[2] & 15))
@@ -102,9 +153,15 @@ fn read_band(fields: [u8], members: Int, is_progressive: Bool) -> Band fails Unr
 }
 
 // Closes up a scan's bytes in place, as far as the marker that ends it, and returns its bounds.
-fn remove_markers(edit file: [u8], edit at: Int) -> List<Size> fails Unreadable {
+fn remove_markers(edit file: [u8], edit at: Size) -> List<Size> fails Unreadable {
+  require at <= file.size
+  claim if succeeds { are_bounds(result, file.size) }
+
   var end = at, bounds: List<Size> = [at]
   loop {
+    invariant bounds.size > 0 and bounds[bounds.size - 1] <= end <= at <= file.size
+    invariant every later in 1..bounds.size { bounds[later - 1] <= bounds[later] <= end }
+
     size = file[at..].find_or_end(0xFF)
     marker = file.get(at + size + 1) else fail :truncated
     file.copy_items(at, end, size)
@@ -131,13 +188,20 @@ fn remove_markers(edit file: [u8], edit at: Int) -> List<Size> fails Unreadable 
 // All of this starts afresh at a restart marker.
 type Decoder {
   reader: Reader,
-  last_dc: [Int; 3] = [0; 3],
+  last_dc: [i16; 3] = [0; 3],
   ended_blocks: Int = 0,  // How many blocks from this one on have no more new AC coefficients.
 }
 
-fn Decoder.read_unit(edit self, scan: Scan, x: Int, y: Int, edit frame: Frame) fails Unreadable {
+fn Decoder.read_unit(edit self, scan: Scan, x: Size, y: Size, edit frame: Frame) fails Unreadable {
+  require x < scan.across, y < scan.down
+  proved require frame.has_blocks() and every member in scan.members { scan.covers(frame, member) }
+  claim frame.is_shaped_like(old frame) and frame.has_blocks()
+
   units_across = frame.units_across()
+  spec units_down = frame.units_down()
   for member in scan.members {
+    invariant frame.is_shaped_like(old frame) and frame.has_blocks()
+
     edit component = frame.components[member.component]
     (across, down) = if scan.members.size == 1 {
       (1, 1)
@@ -146,8 +210,11 @@ fn Decoder.read_unit(edit self, scan: Scan, x: Int, y: Int, edit frame: Frame) f
     }
 
     stride = units_across * component.across
+    spec rows = units_down * component.down
+    prove (x + 1) * across <= stride and (y + 1) * down <= rows
     for row in y * down..(y + 1) * down {
       for column in x * across..(x + 1) * across {
+        prove row * stride + column < stride * rows
         @read_block(member, scan.band, edit component.blocks[row * stride + column])
       }
     }
@@ -180,8 +247,9 @@ fn Decoder.read_dc(edit self, member: Member, band: Band, edit block: Block) fai
   }
 
   codes = member.dc_codes else fail :damaged("Huffman table")
-  @last_dc[member.component] += @reader.difference(codes)
-  block[0] = coefficient(@last_dc[member.component] * bit)
+  edit last = @last_dc[member.component]
+  last = coefficient(last + @reader.difference(codes))
+  block[0] = coefficient(last * bit)
 }
 
 // Returns how many zeros to pass over, and the value after them, or none if the block has ended.
