@@ -2,6 +2,8 @@
 //
 // Most guesses depend on the pixel to the left, so they're made a pixel at a time. But in a map,
 // long runs of differences are zero and the guess stays put, so those go a vector at a time.
+must only panic explicitly
+
 import ./vectors { Vector, common_size, load, repeated, round_down, store }
 
 pub type PixelSize = Int where 1 <= it <= 8

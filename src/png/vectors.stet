@@ -1,4 +1,6 @@
 // Moves bytes a vector at a time. The callers' buffers have room for a vector past their ends.
+must only panic explicitly
+
 import masks
 
 pub const width = 32
