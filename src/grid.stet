@@ -1,4 +1,6 @@
 // Lays a grid of character cells over a picture.
+must only panic explicitly
+
 import ./blocks { dot_count }
 import ./patch { Patch }
 import ./picture { Length, Picture, Turn }
@@ -42,11 +44,11 @@ pub fn Grid.upright(picture: Picture, width: Width) -> Grid {
 // The upright picture's pixels, across and down.
 pub fn Grid.size(self) -> (Length, Length) { @turn.swapped(@stored_width, @stored_height) }
 
-pub fn Grid.band_count(self) -> Size {
+pub fn Grid.band_count(self) -> RowCount {
   if @turn.is_transposed { @width } else { @rows }
 }
 
-pub fn Grid.band_size(self) -> Size {
+pub fn Grid.band_size(self) -> RowCount {
   if @turn.is_transposed { @rows } else { @width }
 }
 

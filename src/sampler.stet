@@ -5,6 +5,8 @@
 // The band's 8 mixed lines then become 8 lanes, and are mixed across. All that is in F32s. The few
 // dots that are too near a half for those to decide are done again, as model/sampler.tests does
 // them.
+must only panic explicitly
+
 import masks
 import parallel
 import cpu/simd512
@@ -15,51 +17,83 @@ import ./picture { Length, Picture }
 
 // Where a pixel's samples are in a line. Pixels come in groups, and in a group they're dealt out to
 // lanes in runs. Each channel's samples are `channel_step` after the last one's.
-pub data Layout { channel_step: Size, group_step: Size, lanes: Length = 1, run: Length = 1 }
+pub data Layout { channel_step: Step, group_step: Step, lanes: Few = 1, run: Few = 1 }
+type Step = Int where 0 <= it <= 1 << 20
+type Few = Int where 1 <= it <= 32
 
 // A pixel's samples are together. If there's only one, it stands for every channel.
-pub fn Layout.interleaved(pixel_size: Size) -> Layout {
+pub fn Layout.interleaved(pixel_size: Few) -> Layout {
   Layout { channel_step: min(pixel_size - 1, 1), group_step: pixel_size }
 }
 
-fn Layout.place(self, x: Int) -> Size {
+// The bytes that a line of this many pixels needs.
+pub fn Layout.line_size(self, width: Length) -> Int {
+  (width - 1) / (@lanes * @run) * @group_step + @lanes * @run + 2 * @channel_step
+}
+
+fn Layout.place(self, x: Int, width: Length) -> Size {
+  require 0 <= x < width
+  claim result + 2 * @channel_step < @line_size(width)
+
+  prove x / (@lanes * @run) <= (width - 1) / (@lanes * @run)
+  prove x % @run * @lanes + x / @run % @lanes < @lanes * @run
   x / (@lanes * @run) * @group_step + x % @run * @lanes + x / @run % @lanes
 }
 
-// Some of a picture's lines, from `first` on. When they reach the end of the bytes, they go round.
-pub data Lines { bytes: [u8], line_size: Size, first: Size = 0 }
+// Some of a picture's lines. When they reach the end of the bytes, they go round.
+pub data Lines { bytes: [u8], line_size: LineSize } where line_size <= bytes.size
+pub type LineSize = Int where 1 <= it <= 1 << 40
 
 fn Lines.of(picture: Picture) -> Lines {
   Lines { bytes: picture.samples, line_size: 3 * picture.width }
 }
 
-fn Lines.start_of(self, y: Int) -> Size { (y - @first) % (@bytes.size / @line_size) * @line_size }
+fn Lines.start_of(self, y: Size) -> Size {
+  claim result + @line_size <= @bytes.size
+
+  y % (@bytes.size / @line_size) * @line_size
+}
 
 // The pixels that each dot covers along an axis, and the share of the dot that each of them fills.
 // Every dot is given the same number of *taps*, and those that it doesn't cover have no share.
-type Axis { taps: Size, firsts: List<u32>, shares: List<F64> }
+type Axis { taps: Length, firsts: List<u32>, shares: List<F64> }
+  claim @shares.size == @firsts.size * @taps
+
+type DotCount = Int where 1 <= it <= side << 46
 
 // In these units a dot is `pixels` long and a pixel is `dots` long, so every edge is whole.
-fn span_of(dot: Int, dots: Int, pixels: Length) -> (Int, Int) {
-  (dot * pixels / dots, ((dot + 1) * pixels).ceil_div(dots))
+fn span_of(dot: Size, dots: DotCount, pixels: Length) -> (Size, Size) {
+  require dot < dots
+  claim result.0 < result.1 <= pixels
+
+  start = i128(dot) * pixels
+  (Int(start / dots), Int((start + pixels + dots - 1) / dots))
 }
 
-fn share_of(pixel: Int, dot: Int, dots: Int, pixels: Length) -> F64 {
-  covered = min((dot + 1) * pixels, (pixel + 1) * dots) - max(dot * pixels, pixel * dots)
-  F64(max(covered, 0)) / F64(pixels)
+fn share_of(pixel: Size, dot: Size, dots: DotCount, pixels: Length) -> F64 {
+  (dot_start, pixel_start) = (i128(dot) * pixels, i128(pixel) * dots)
+  covered = min(dot_start + pixels, pixel_start + dots) - max(dot_start, pixel_start)
+  F64(Int(max(covered, 0))) / F64(pixels)
 }
 
 // The most pixels that a dot can cover. Its edges are on multiples of the common divisor.
-fn most_covered(dots: Int, pixels: Length) -> Size {
+fn most_covered(dots: DotCount, pixels: Length) -> Length {
+  claim result <= pixels
+
   (pixels + dots - dots.gcd(pixels)).ceil_div(dots)
 }
 
-fn Axis.new(dots: Size, pixels: Length) -> Axis {
+fn Axis.new(dots: DotCount, pixels: Length) -> Axis {
+  claim result.firsts.size == dots
+    and every first in result.firsts { first + result.taps <= pixels }
+
   taps = most_covered(dots, pixels)
-  firsts = List.filled_by(dots, dot => u32(min(dot * pixels / dots, pixels - taps)))
+  firsts = List.filled_by(dots, dot => u32(min(span_of(dot, dots, pixels).0, pixels - taps)))
   var shares = List<F64>()
   shares.reserve_exact(dots * taps)
   for dot, first in firsts {
+    invariant shares.size == dot * taps
+
     for tap in 0..taps { shares.push(share_of(first + tap, dot, dots, pixels)) }
   }
 
@@ -71,13 +105,20 @@ pub type Sampler {
   across: Axis,
   rough_shares: List<F32>,
   places: List<Size>,
-  channel_step: Size,
+  pub readonly layout: Layout,
   doubt: F32,              // How far a mean in F32s can be from the true one.
   order: [u8; dot_count],  // For each upright dot, 8 × its stored x + its stored y.
 }
+  claim @across.firsts.size == side * @grid.band_size()
+    and @rough_shares.size == @across.shares.size
+  claim every first in @across.firsts { first + @across.taps <= @places.size }
+  claim every place in @places { place + 2 * @layout.channel_step < @line_size() }
+
+// The bytes that each of the lines that it's given has to have.
+pub fn Sampler.line_size(self) -> Int { @layout.line_size(@grid.stored_width) }
 
 pub fn Sampler.new(grid: Grid, layout: Layout) -> Sampler {
-  claim result.grid == grid
+  claim result.grid == grid and result.layout == layout
 
   across = Axis.new(side * grid.band_size(), grid.stored_width)
   var order = [u8(0); dot_count]
@@ -93,25 +134,32 @@ pub fn Sampler.new(grid: Grid, layout: Layout) -> Sampler {
     grid,
     rough_shares: across.shares.map(share => F32(share)),
     across,
-    places: List.filled_by(grid.stored_width, x => layout.place(x)),
-    channel_step: layout.channel_step,
+    places: List.filled_by(grid.stored_width, x => layout.place(x, grid.stored_width)),
+    layout,
     doubt: F32(roundings) / 65536.0,
     order,
   }
 }
 
 // Returns the first line that some bands cover, and the one after their last.
-pub fn Sampler.lines_of(self, first_band: Int, end_band: Int) -> (Int, Int) {
+pub fn Sampler.lines_of(self, first_band: Size, end_band: Size) -> (Size, Size) {
+  require first_band < end_band <= @grid.band_count()
+  claim result.0 < @grid.stored_height and result.1 <= @grid.stored_height
+
   (bands, height) = (@grid.band_count(), @grid.stored_height)
   (span_of(first_band, bands, height).0, span_of(end_band - 1, bands, height).1)
 }
 
-pub fn Sampler.most_lines_in_a_band(self) -> Size {
+pub fn Sampler.most_lines_in_a_band(self) -> Length {
   most_covered(@grid.band_count(), @grid.stored_height)
 }
 
 // A line that a line of dots covers, by where it starts.
 data Tap { start: Size, share: F64 }
+
+spec fn Lines.has(self, taps: [Tap]) -> Bool {
+  every tap in taps { tap.start + @line_size <= @bytes.size }
+}
 
 const tile_width = 16
 const tile_size = side * tile_width
@@ -124,34 +172,45 @@ pub type Scratch { mixed: List<F32>, taps: [List<Tap>; side], cells: List<Dots> 
 pub fn Scratch.new() -> Scratch { Scratch { mixed: [], taps: [[]; side], cells: [] } }
 
 // Returns a band's patches in the stored order, but with each of them upright.
-pub fn Sampler.band(self, band: Int, lines: Lines, edit scratch: Scratch) -> List<Patch> {
+pub fn Sampler.band(self, band: Size, lines: Lines, edit scratch: Scratch) -> List<Patch> {
+  require band < @grid.band_count(), @line_size() <= lines.line_size
   claim result.size == @grid.band_size()
 
   @sample(band, lines, edit scratch)
   scratch.cells[..@grid.band_size()].map(dots => Patch.of(dots))
 }
 
-fn Sampler.sample(self, band: Int, lines: Lines, edit scratch: Scratch) {
+fn Sampler.sample(self, band: Size, lines: Lines, edit scratch: Scratch) {
+  require band < @grid.band_count(), @line_size() <= lines.line_size
+  claim scratch.cells.size >= @grid.band_size()
+
   (dots, height) = (side * @grid.band_count(), @grid.stored_height)
-  scratch.mixed.grow_to(lines.line_size.ceil_div(tile_width) * tile_size, 0.0)
+  mixed_size = lines.line_size.ceil_div(tile_width) * tile_size
+  scratch.mixed.grow_to(mixed_size, 0.0)
+  edit mixed = scratch.mixed[..mixed_size]
   scratch.cells.grow_to(@grid.band_size(), [[0; dot_count]; 3])
   for y, edit taps in scratch.taps {
+    invariant every done in 0..y { lines.has(scratch.taps[done]) }
+
     dot = side * band + y
     (first, end) = span_of(dot, dots, height)
     taps.clear()
     for line in first..end {
+      invariant lines.has(taps)
+
       taps.push(Tap { start: lines.start_of(line), share: share_of(line, dot, dots, height) })
     }
 
-    mix_down(lines, taps, y, edit scratch.mixed)
+    mix_down(lines, taps, y, edit mixed)
   }
 
-  transpose_tiles(edit scratch.mixed)
-  @mix_across(scratch.mixed, lines, scratch.taps, edit scratch.cells)
+  transpose_tiles(edit mixed)
+  @mix_across(mixed, lines, scratch.taps, edit scratch.cells[..@grid.band_size()])
 }
 
 simd fn mix_down(lines: Lines, taps: [Tap], y: Int, edit mixed: [F32]) {
-  require 0 <= y < side
+  require 0 <= y < side, mixed.size == lines.line_size.ceil_div(tile_width) * tile_size
+  proved require lines.has(taps)
 
   simd512.enable()
   var at = 0
@@ -188,6 +247,8 @@ simd fn mix_down(lines: Lines, taps: [Tap], y: Int, edit mixed: [F32]) {
 
 // Afterward, each byte of the line has its 8 lines of dots together.
 simd fn transpose_tiles(edit mixed: [F32]) {
+  require mixed.size % tile_size == 0
+
   simd512.enable()
   for start in 0..mixed.size by tile_size {
     edit tile = mixed[start..][..tile_size]
@@ -223,12 +284,17 @@ simd fn Sampler.mix_across(
   taps: [List<Tap>; side],
   edit cells: [Dots],
 ) {
+  require cells.size == @grid.band_size(), mixed.size >= side * lines.line_size
+  proved require @line_size() <= lines.line_size
+    and every line_taps in taps { lines.has(line_taps) }
+
   simd512.enable()
-  (count, channel_step) = (@across.taps, side * @channel_step)
+  (count, channel_step) = (@across.taps, side * @layout.channel_step)
   var means = [[F32(0); dot_count]; 3], levels = [[u8(0); dot_count]; 3]
   for cell, edit dots in cells {
     for x in 0..side {
       dot = side * cell + x
+      prove dot * count + count <= @rough_shares.size
       places = @places[@across.firsts[dot]..][..count]
       var sums = [[F32(0); side]; 3]
       for tap, share in @rough_shares[dot * count..][..count] {
@@ -267,11 +333,15 @@ simd fn Sampler.mix_across(
 
 // A mean that's exactly on a half is decided by rounding, so this adds in the upright picture's
 // order: down each column, and then across.
-fn Sampler.exact_level(self, dot: Int, taps: [Tap], channel: Int, lines: Lines) -> u8 {
+fn Sampler.exact_level(self, dot: Size, taps: [Tap], channel: Int, lines: Lines) -> u8 {
+  require dot < @across.firsts.size, 0 <= channel < 3
+  proved require @line_size() <= lines.line_size and lines.has(taps)
+
+  prove dot * @across.taps + @across.taps <= @across.shares.size
   (turn, count) = (@grid.turn, @across.taps)
   (places, shares) =
     (@places[@across.firsts[dot]..][..count], @across.shares[dot * count..][..count])
-  samples = lines.bytes[channel * @channel_step..]
+  samples = lines.bytes[channel * @layout.channel_step..]
   (columns, rows) = turn.swapped(count, taps.size)
   var mean = 0.0
   for x in 0..columns {
