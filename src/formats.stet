@@ -50,6 +50,9 @@ fn can_afford(grid: Grid, request: Request) -> Bool {
 }
 
 fn Source.quick_mosaic(self, grid: Grid) -> Mosaic? {
+  proved require grid == @grid(grid.width)
+  claim if result is some(mosaic) { mosaic.size == grid.size() and mosaic.width == grid.width }
+
   match self {
     :png(opened) => opened.quick_mosaic(grid, min(cores.count().ceil_div(2), 3))
     :jpeg(opened) => opened.quick_mosaic(grid, crew.job_count())

@@ -1,4 +1,6 @@
 // Reads PNG pictures of every color type and depth, interlaced or not.
+must only panic explicitly
+
 part streaming
 
 import crc
@@ -10,23 +12,27 @@ import ../grid { Grid, Mosaic, Width }
 import ../patch { Patch }
 import ../picture { Length, Picture, Turn, Unreadable }
 import ../relay
-import ../sampler { Layout, Lines, Sampler }
-import ./filters
+import ../sampler { Layout, LineSize, Lines, Sampler }
+import ./filters { PixelSize }
 import ./inflate { Inflater }
 
 const signature: [u8; 8] = [0x89, 'P', 'N', 'G', '\r', '\n', 0x1A, '\n']
 
 pub fn is_png(file: [u8]) -> Bool { file.starts_with(signature) }
 
-table Kind   | code: u8 | channels: Int | min_depth: Int | max_depth: Int {
-  gray       | 0        | 1             | 1              | 16
-  rgb        | 2        | 3             | 8              | 16
-  indexed    | 3        | 1             | 1              | 8
-  gray_alpha | 4        | 2             | 8              | 16
-  rgb_alpha  | 6        | 4             | 8              | 16
+type Channels = Int where 1 <= it <= 4
+type Depth = Int where it is 1 | 2 | 4 | 8 | 16
+
+table Kind   | code: u8 | channels: Channels | min_depth: Int | max_depth: Int {
+  gray       | 0        | 1                  | 1              | 16
+  rgb        | 2        | 3                  | 8              | 16
+  indexed    | 3        | 1                  | 1              | 8
+  gray_alpha | 4        | 2                  | 8              | 16
+  rgb_alpha  | 6        | 4                  | 8              | 16
 }
 
-type Header { width: Length, height: Length, depth: Int, kind: Kind, is_interlaced: Bool }
+type Header { width: Length, height: Length, depth: Depth, kind: Kind, is_interlaced: Bool }
+  where kind.min_depth <= depth <= kind.max_depth
 
 // The chunks that matter here.
 pub type Png { header: Header, palette: List<u8>, transparency: List<u8>, compressed: List<u8> }
@@ -51,7 +57,9 @@ pub fn Png.picture(self) -> Picture fails Unreadable {
 
   // The pixels are only given memory once the file has turned out to hold them.
   var expected: i128 = 0
-  for pass in passes {
+  for done, pass in passes {
+    invariant expected == header.size_of(passes[..done]) and 0 <= expected <= done << 66
+
     expected += i128(pass.height) * (1 + header.line_size(pass.width))
   }
 
@@ -62,15 +70,23 @@ pub fn Png.picture(self) -> Picture fails Unreadable {
 
   if lines.size < size { fail :truncated }
 
+  // Every pixel takes at least a bit.
+  if header.width * header.height > 8 * size { fail :truncated }
   var samples = List.filled(3 * header.width * header.height, u8(0)), at = 0
-  for pass in passes {
+  for done, pass in passes {
+    invariant at == header.size_of(passes[..done])
+
     line_size = header.line_size(pass.width)
+    spec start = at
+    prove start + pass.height * (1 + line_size) + header.size_of(passes[done + 1..]) == size
     var above = List.filled(line_size, u8(0))
-    for y in pass.top..header.height by pass.step_down {
+    for number in 0..pass.height {
+      invariant at == start + number * (1 + line_size)
+
       edit line = lines[at..at + 1 + line_size]
       unfilter(line[0], edit line[1..], above, header.pixel_size())
       above.copy_from(line[1..])
-      @paint(above, pass, edit samples[3 * header.width * y..3 * header.width * (y + 1)])
+      @paint(above, pass, edit samples.chunk(pass.top + number * pass.step_down, 3 * header.width))
       at += 1 + line_size
     }
   }
@@ -113,7 +129,7 @@ fn read_header(body: [u8]) -> Header fails Unreadable {
   height = Length.of(body.load_be32(4)) else fail :damaged("height")
   [depth, code, 0, 0, 0 | 1] = body[8..] else fail :damaged("header")
   kind = Kind.all.first_where(kind => kind.code == code) else fail :damaged("color type")
-  if not (depth.is_power_of_two() and kind.min_depth <= depth <= kind.max_depth) {
+  if not (depth is 1 | 2 | 4 | 8 | 16 and kind.min_depth <= depth <= kind.max_depth) {
     fail :damaged("depth")
   }
 
@@ -121,10 +137,33 @@ fn read_header(body: [u8]) -> Header fails Unreadable {
 }
 
 // A picture is sent in passes, each of which has the pixels on a regular grid.
-type Pass { left: Int, top: Int, step_across: Int, step_down: Int, width: Int, height: Int }
+type Pass {
+  left: Offset,
+  top: Offset,
+  step_across: Step,
+  step_down: Step,
+  width: Length,
+  height: Length,
+}
+
+type Offset = Int where 0 <= it < 8
+type Step = Int where 1 <= it <= 8
+
+// Whether a pass's last pixel is in the picture.
+spec fn Header.has(self, pass: Pass) -> Bool {
+  pass.left + (pass.width - 1) * pass.step_across < @width
+    and pass.top + (pass.height - 1) * pass.step_down < @height
+}
+
+// The bytes that some passes take, with a filter before each line.
+spec fn Header.size_of(self, passes: [Pass]) -> Int {
+  claim result >= 0
+
+  passes.sum(pass => pass.height * (1 + @line_size(pass.width)))
+}
 
 // The left, the top and the two steps of each pass of an interlaced picture.
-const adam7 = [
+const adam7: [(Offset, Offset, Step, Step); 7] = [
   (0, 0, 8, 8),
   (4, 0, 8, 8),
   (0, 4, 4, 8),
@@ -134,13 +173,16 @@ const adam7 = [
   (0, 1, 1, 2),
 ]
 
+fn Header.whole_pass(self) -> Pass {
+  Pass { left: 0, top: 0, step_across: 1, step_down: 1, width: @width, height: @height }
+}
+
 fn Header.passes(self) -> List<Pass> {
+  claim result.size <= 7 and every pass in result { @has(pass) }
+
+  if not @is_interlaced { return [@whole_pass()] }
   var passes = List<Pass>()
-  for (left, top, step_across, step_down) in if @is_interlaced {
-    adam7[..]
-  } else {
-    [(0, 0, 1, 1)]
-  } {
+  for (left, top, step_across, step_down) in adam7 {
     if left >= @width or top >= @height { continue }
     width = (@width - left).ceil_div(step_across)
     height = (@height - top).ceil_div(step_down)
@@ -150,12 +192,16 @@ fn Header.passes(self) -> List<Pass> {
   passes
 }
 
-fn Header.line_size(self, width: Int) -> Int { (width * @kind.channels * @depth).ceil_div(8) }
+fn Header.line_size(self, width: Length) -> LineSize {
+  (width * @kind.channels * @depth).ceil_div(8)
+}
 
-fn Header.pixel_size(self) -> Int { (@kind.channels * @depth).ceil_div(8) }
+fn Header.pixel_size(self) -> PixelSize { (@kind.channels * @depth).ceil_div(8) }
 
 // Each byte is stored as its difference from a guess, made from the pixels to its left and above.
-fn unfilter(filter: u8, edit line: [u8], above: [u8], pixel_size: Int) fails Unreadable {
+fn unfilter(filter: u8, edit line: [u8], above: [u8], pixel_size: PixelSize) fails Unreadable {
+  require above.size == line.size, pixel_size <= line.size
+
   match filter {
     0 => {}
     1 => add_guesses(edit line, above, pixel_size, (left, _, _) => left)
@@ -186,9 +232,12 @@ fn paeth(left: u8, up: u8, corner: u8) -> u8 {
 
 // Writes a line of a pass to its places in a line of the picture.
 fn Png.paint(self, line: [u8], pass: Pass, edit samples: [u8]) fails Unreadable {
+  require line.size == @header.line_size(pass.width), samples.size == 3 * @header.width
+  proved require @header.has(pass)
+
   if @header.kind is :rgb
       and @header.depth == 8
-      and pass.step_across == 1
+      and pass.width == @header.width
       and @transparency.is_empty() {
     samples.copy_from(line)
     return

@@ -9,10 +9,10 @@ type Stage = inflating(Box<Inflater>) | unfiltering(last_line: List<u8>) | sampl
 
 // The last few lines, in the sampler's layout, and the patches that have been made so far.
 type Window {
-  next_band: Int,
+  next_band: Size,
   lines: List<u8> = [],
   scratch: sampler.Scratch = sampler.Scratch.new(),
-  bands: List<(Int, List<Patch>)> = [],
+  bands: List<(Size, List<Patch>)> = [],
 }
 
 // How a line's pixels become what the sampler reads.
@@ -24,30 +24,48 @@ type Conversion =
 
 // The colors of the values up to `count`, by channel, in pages that a vector can shuffle. If there
 // are several values in a byte, `unpacked` has them as bytes.
-type Lookup { pages: [[[u8; page_size]; 4]; 3], count: Int, unpacked: List<u64> }
+type Lookup { pages: [[[u8; page_size]; 4]; 3], count: Size, unpacked: List<u64> }
+  where count <= 4 * page_size
 
 const page_size = 64
 
 // Buffers for a line are made before the file has turned out to hold one, so it mustn't be huge.
 const max_quick_width = 1 << 16
 
+pub type Windows = Int where 1 <= it <= 3
+pub type PartSize = Int where 1 <= it <= 1 << 20
+
 // Returns the patches that `picture` would give, or none if the file is damaged or unusual.
 // Sampling is about half of the work, so the bands can be dealt out to several windows.
-pub fn Png.quick_mosaic(self, grid: Grid, windows: Int, part_size: Int = 192 * 1024) -> Mosaic? {
+pub fn Png.quick_mosaic(
+  self,
+  grid: Grid,
+  windows: Windows,
+  part_size: PartSize = 192 * 1024,
+) -> Mosaic? {
+  proved require grid == @grid(grid.width)
   claim if result is some(mosaic) { mosaic.size == grid.size() and mosaic.width == grid.width }
 
   if @header.is_interlaced or @header.width > max_quick_width { return none }
   line_size = @header.line_size(@header.width)
   conversion = @conversion()
   (layout, converted_size) = @layout(conversion)
-  plan = Plan { conversion, converted_size, sampler: Sampler.new(grid, layout), windows }
+  per_part = part_size.ceil_div(line_size + filters.margin)
+  plan = Plan {
+    png: self,
+    conversion,
+    converted_size,
+    sampler: Sampler.new(grid, layout),
+    windows,
+    per_part,
+  }
+
   var stages: List<Stage> = [
     :inflating(Box.of(Inflater.new(@compressed) catch _ { return none })),
     :unfiltering(List.filled(line_size + filters.margin, 0)),
   ]
 
   for next_band in 0..windows { stages.push(:sampling(Window { next_band })) }
-  per_part = part_size.ceil_div(line_size + filters.margin)
   count = @header.height.ceil_div(per_part)
   finished = try relay.run(
     stages,
@@ -55,8 +73,7 @@ pub fn Png.quick_mosaic(self, grid: Grid, windows: Int, part_size: Int = 192 * 1
     Part {},
     2 + 2 * windows,
     (number, edit stage, edit part) => {
-      (first, end) = (number * per_part, min((number + 1) * per_part, @header.height))
-      @advance(plan, first, end, edit stage, edit part) catch _ { return false }
+      plan.advance(number, edit stage, edit part) catch _ { return false }
       true
     },
   )
@@ -64,36 +81,84 @@ pub fn Png.quick_mosaic(self, grid: Grid, windows: Int, part_size: Int = 192 * 1
   var bands = List.filled(grid.rows, List<Patch>())
   for stage in take finished {
     :sampling(window) = take stage else continue
-    for (band, patches) in take window.bands { bands[band] = patches }
+    for (band, patches) in take window.bands {
+      if band >= bands.size { panic("the relay leaves a window as its last step did") }
+      bands[band] = patches
+    }
   }
 
   grid.checked_mosaic(bands)
 }
 
-type Plan { conversion: Conversion, converted_size: Size, sampler: Sampler, windows: Int }
+type Plan {
+  png: read Png,
+  conversion: Conversion,
+  converted_size: LineSize,
+  sampler: Sampler,
+  windows: Windows,
+  per_part: PartSize,  // In lines.
+}
+  claim @png.header.width <= max_quick_width and @png.header.suits(@conversion, @converted_size)
+  claim @sampler.line_size() <= @converted_size
 
-// Takes the lines from `first` up to `end` through one stage.
-fn Png.advance(self, plan: Plan, first: Int, end: Int, edit stage: Stage, edit part: Part) {
-  line_size = @header.line_size(@header.width)
+// Whether the conversion can make lines of this size from the picture's.
+spec fn Header.suits(self, conversion: Conversion, size: Int) -> Bool {
+  match conversion {
+    :as_they_are => size == @line_size(@width)
+    :blended => size == @line_size(@width) and size % 4 == 0
+    :looked_up(lookup) =>
+      size == 3 * @width.round_up(page_size) and @kind.channels == 1 and lookup.suits(@depth)
+    :painted => size == 3 * @width
+  }
+}
+
+spec fn Lookup.suits(self, depth: Int) -> Bool {
+  depth == 8 or (depth < 8 and @unpacked.size == 256)
+}
+
+// Takes a part's lines through one stage. The prover can't follow a part through the relay.
+fn Plan.advance(self, number: Size, edit stage: Stage, edit part: Part) {
+  header = @png.header
+  if number >= header.height.ceil_div(@per_part) { panic("the relay numbers the parts") }
+  (first, line_size) = (number * @per_part, header.line_size(header.width))
+  (count, step) = (min(@per_part, header.height - first), line_size + filters.margin)
   match edit stage {
     :inflating(inflater) => inflater.next(
-      @compressed,
-      (end - first) * (1 + line_size),
-      end == @header.height,
+      @png.compressed,
+      count * (1 + line_size),
+      first + count == header.height,
       edit part.stored,
     )
-    :unfiltering(last_line) => part.unfilter(end - first, @header.pixel_size(), edit last_line)
-    :sampling(window) => for y in first..end {
-      if not window.needs(y, plan.sampler) { continue }
-      line = part.lines.chunk(1 + y - first, line_size + filters.margin)[..line_size]
-      @convert(plan.conversion, line, edit window.line(y, plan))
-      window.sample_bands(y, plan)
+    :unfiltering(last_line) => {
+      if last_line.size != step { panic("the relay leaves a stage as its last step did") }
+      if part.stored.size < inflate.history + count * (1 + line_size) + filters.margin {
+        panic("the relay has a part inflated first")
+      }
+
+      part.unfilter(count, line_size, header.pixel_size(), edit last_line)
+    }
+    :sampling(window) => {
+      if part.lines.size < (count + 1) * step { panic("the relay has a part unfiltered first") }
+      for y in first..first + count {
+        if not window.needs(y, @sampler) { continue }
+        window.add_line(y, part.lines.chunk(1 + y - first, step)[..line_size], self)
+        window.sample_bands(y, self)
+      }
     }
   }
 }
 
-fn Part.unfilter(edit self, count: Int, pixel_size: Int, edit last_line: [u8]) fails Unreadable {
-  (size, step) = (last_line.size - filters.margin, last_line.size)
+fn Part.unfilter(
+  edit self,
+  count: PartSize,
+  size: LineSize,
+  pixel_size: PixelSize,
+  edit last_line: [u8],
+) fails Unreadable {
+  require last_line.size == size + filters.margin
+  require @stored.size >= inflate.history + count * (1 + size) + filters.margin
+
+  step = last_line.size
   @lines.grow_to((count + 1) * step, 0)
   @lines[..step].copy_from(last_line)
   for y in 0..count {
@@ -108,20 +173,25 @@ fn Part.unfilter(edit self, count: Int, pixel_size: Int, edit last_line: [u8]) f
 }
 
 fn Window.needs(self, y: Int, sampler: Sampler) -> Bool {
-  @next_band < sampler.grid.rows and sampler.lines_of(@next_band, @next_band + 1).0 <= y
+  @next_band < sampler.grid.band_count() and sampler.lines_of(@next_band, @next_band + 1).0 <= y
 }
 
 // The window only grows as lines arrive, so that a false header can't ask for much memory.
-fn Window.line(edit self, y: Int, plan: Plan) -> edit [u8] {
+fn Window.add_line(edit self, y: Size, line: [u8], plan: Plan) fails Unreadable {
+  require line.size == plan.png.header.line_size(plan.png.header.width)
+  claim @lines.size >= plan.converted_size
+
   kept = plan.sampler.most_lines_in_a_band()
   @lines.grow_to(min(y + 1, kept) * plan.converted_size, 0)
-  @lines.chunk(y % kept, plan.converted_size)
+  plan.png.convert(plan.conversion, line, edit @lines.chunk(y % kept, plan.converted_size))
 }
 
 // Makes the patches of the window's bands that end in this line.
-fn Window.sample_bands(edit self, y: Int, plan: Plan) {
+fn Window.sample_bands(edit self, y: Size, plan: Plan) {
+  require @lines.size >= plan.converted_size
+
   lines = Lines { bytes: @lines, line_size: plan.converted_size }
-  for band in @next_band..plan.sampler.grid.rows by plan.windows {
+  for band in @next_band..plan.sampler.grid.band_count() by plan.windows {
     if plan.sampler.lines_of(band, band + 1).1 > y + 1 { return }
     @bands.push((band, plan.sampler.band(band, lines, edit @scratch)))
     @next_band = band + plan.windows
@@ -138,7 +208,9 @@ fn Png.conversion(self) -> Conversion {
 }
 
 // Returns the converted lines' layout and size.
-fn Png.layout(self, conversion: Conversion) -> (Layout, Size) {
+fn Png.layout(self, conversion: Conversion) -> (Layout, LineSize) {
+  require @header.width <= max_quick_width
+
   plane_size = @header.width.round_up(page_size)
   match conversion {
     :as_they_are | :blended =>
@@ -149,15 +221,21 @@ fn Png.layout(self, conversion: Conversion) -> (Layout, Size) {
 }
 
 fn Png.convert(self, conversion: Conversion, line: [u8], edit converted: [u8]) fails Unreadable {
+  require line.size == @header.line_size(@header.width)
+  proved require @header.suits(conversion, converted.size)
+
   match conversion {
     :as_they_are => converted.copy_from(line)
     :blended => blend(line, edit converted)
     :looked_up(lookup) => lookup.convert(line, @header.width, @header.depth, edit converted)
-    :painted => @paint(line, @header.passes()[0], edit converted)
+    :painted => @paint(line, @header.whole_pass(), edit converted)
   }
 }
 
 fn Png.lookup(self) -> Lookup {
+  require @header.depth <= 8, @header.kind.channels == 1
+  claim result.suits(@header.depth)
+
   depth = @header.depth
   var pages = [[[u8(0); page_size]; 4]; 3], count = 0
   while count < 1 << depth {
@@ -175,8 +253,11 @@ fn Png.lookup(self) -> Lookup {
   Lookup { pages, count, unpacked }
 }
 
-simd fn Lookup.convert(self, line: [u8], width: Size, depth: Int, edit planes: [u8])
+simd fn Lookup.convert(self, line: [u8], width: Length, depth: Depth, edit planes: [u8])
     fails Unreadable {
+  require line.size == (width * depth).ceil_div(8), planes.size == 3 * width.round_up(page_size)
+  proved require @suits(depth)
+
   simd512.enable()
 
   // The values wait in the last plane, and those that pad it are 0.
@@ -228,7 +309,7 @@ simd fn Lookup.convert(self, line: [u8], width: Size, depth: Int, edit planes: [
 
 // Puts pixels of 4 bytes on white. What's left in place of their alpha means nothing.
 simd fn blend(line: [u8], edit blended: [u8]) {
-  require blended.size == line.size
+  require blended.size == line.size, line.size % 4 == 0
 
   simd512.enable()
   whole = line.size.round_down(64)
