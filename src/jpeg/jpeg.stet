@@ -73,6 +73,7 @@ pub fn Jpeg.grid(self, width: Width) -> Grid {
 
 // Returns the patches that `picture` would give, or none if the file is damaged or unusual.
 pub fn Jpeg.quick_mosaic(self, grid: Grid, jobs: Int) -> Mosaic? {
+  proved require grid == @grid(grid.width)
   claim if result is some(mosaic) { mosaic.size == grid.size() and mosaic.width == grid.width }
 
   if @is_rgb { return none }

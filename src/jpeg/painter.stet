@@ -3,38 +3,47 @@
 //
 // A *group* is 16 units side by side, with one in each lane, so no step moves anything between
 // lanes. The lines are left in that order, and the sampler is told where each pixel is.
+must only panic explicitly
+
 import masks
 import cpu/simd512
 import ../grid { Grid }
 import ../patch { Patch }
-import ../sampler { Layout, Lines, Sampler }
-import ./frame { Frame, Place, waves, zigzag }
+import ../sampler { Layout, LineSize, Lines, Sampler }
+import ./frame { Count, Frame, Place, Sampling, waves, zigzag }
 
 pub const lanes = 16
 
 // The same block of each unit in a group: by coefficient in zigzag order, and then by lane.
 pub type Batch = [[i16; lanes]; 64]
 
-pub type Sampling = Int where 1 <= it <= 4
-
 // A unit has `across` by `down` blocks of brightness, and then one of each color difference.
 pub type Painter {
   pub readonly across: Sampling,
   pub readonly down: Sampling,
-  pub readonly units_across: Size,
-  pub readonly groups: Size,
+  pub readonly units_across: Count,
+  pub readonly groups: Count,
   pub readonly sampler: Sampler,
   steps: List<[F32; 64]>,  // By component.
 }
+  claim @steps.size is 1 | 3 and @groups == @units_across.ceil_div(lanes)
+  claim @sampler.line_size() <= @line_size() and @sampler.grid.stored_height <= 65535
 
 // Returns none for the rare frames whose units are laid out in another way.
 pub fn Painter.new(frame: Frame, grid: Grid) -> Painter? {
+  proved require frame.is_sound()
+  proved require grid.stored_width == frame.width and grid.stored_height == frame.height
+
   if frame.components[1..].any(color => color.across != 1 or color.down != 1) { return none }
   light = frame.components[0]
   (across, down) = if frame.components.size == 1 { (1, 1) } else { (light.across, light.down) }
   units_across = frame.width.ceil_div(8 * across)
   channel_step = across * batch_line
   layout = Layout { channel_step, group_step: 3 * channel_step, lanes, run: 8 * across }
+  prove layout.line_size(frame.width) <= units_across.ceil_div(lanes) * 3 * channel_step by {
+    cases across
+  }
+
   Painter {
     across,
     down,
@@ -49,22 +58,30 @@ pub fn Painter.new(frame: Frame, grid: Grid) -> Painter? {
   }
 }
 
+pub fn Painter.component_count(self) -> Size { @steps.size }
+
 pub fn Painter.blocks_in_a_unit(self) -> Size { @across * @down + @steps.size - 1 }
 
-pub fn Painter.component_of(self, block: Int) -> Size { max(block + 1 - @across * @down, 0) }
+pub fn Painter.component_of(self, block: Size) -> Size { max(block + 1 - @across * @down, 0) }
 
 // Returns the first of a component's blocks in a unit, and how many it has across and down.
-pub inline fn Painter.blocks_of(self, component: Int) -> (Int, Sampling, Sampling) {
+pub inline fn Painter.blocks_of(self, component: Size) -> (Int, Sampling, Sampling) {
   if component == 0 { (0, @across, @down) } else { (@across * @down + component - 1, 1, 1) }
 }
 
 // Returns the first row of units that some bands cover, and the one after their last.
-pub fn Painter.rows_of(self, first_band: Int, end_band: Int) -> (Int, Int) {
+pub fn Painter.rows_of(self, first_band: Size, end_band: Size) -> (Size, Size) {
+  require first_band < end_band <= @sampler.grid.band_count()
+  claim result.0 < 8192 and result.1 <= 8192
+
   (first, end) = @sampler.lines_of(first_band, end_band)
   (first / (8 * @down), end.ceil_div(8 * @down))
 }
 
-fn Painter.line_size(self) -> Size { @groups * 3 * @across * batch_line }
+fn Painter.line_size(self) -> LineSize { @groups * (3 * @across * batch_line) }
+
+// The samples in a row of units.
+fn Painter.row_size(self) -> Size { 8 * @down * @line_size() }
 
 // The samples in one line of a batch: by x, and then by lane.
 const batch_line = 8 * lanes
@@ -85,11 +102,18 @@ pub type Canvas {
   sampling: sampler.Scratch,
 }
 
+// Whether the canvas has room for what the painter does.
+pub fn Canvas.suits(self, painter: Painter) -> Bool {
+  @lines.size >= painter.row_size() and @levels.size == painter.blocks_in_a_unit()
+}
+
 pub fn Canvas.new(painter: Painter) -> Canvas {
+  claim result.suits(painter)
+
   unit_height = 8 * painter.down
-  kept_lines = (painter.sampler.most_lines_in_a_band() + unit_height - 1).round_up(unit_height)
+  kept_rows = (painter.sampler.most_lines_in_a_band() + unit_height - 1).ceil_div(unit_height)
   Canvas {
-    lines: List.filled(kept_lines * painter.line_size(), 0),
+    lines: List.filled(kept_rows * painter.row_size(), 0),
     levels: List.filled(painter.blocks_in_a_unit(), [[0; batch_line]; 8]),
     tints: [[[0; lanes]; 32]; 3],
     sampling: sampler.Scratch.new(),
@@ -99,12 +123,15 @@ pub fn Canvas.new(painter: Painter) -> Canvas {
 // Once a row of units has been painted, adds the patches of those of the bands that end in it.
 pub fn Painter.sample_bands(
   self,
-  row: Int,
-  next_band: Int,
-  end_band: Int,
+  row: Size,
+  next_band: Size,
+  end_band: Size,
   edit canvas: Canvas,
   edit made: List<List<Patch>>,
 ) {
+  require canvas.suits(self), end_band <= @sampler.grid.band_count()
+  claim canvas.suits(self)
+
   for band in next_band..end_band {
     if @rows_of(band, band + 1).1 > row + 1 { return }
     lines = Lines { bytes: canvas.lines, line_size: @line_size() }
@@ -114,7 +141,16 @@ pub fn Painter.sample_bands(
 
 // Paints a group of a row of units, given a batch for each block of a unit. Leaves the batches
 // zero.
-pub simd fn Painter.paint(self, edit batches: [Batch], row: Int, group: Int, edit canvas: Canvas) {
+pub simd fn Painter.paint(
+  self,
+  edit batches: [Batch],
+  row: Size,
+  group: Size,
+  edit canvas: Canvas,
+) {
+  require canvas.suits(self), batches.size == @blocks_in_a_unit(), group < @groups
+  claim canvas.suits(self)
+
   simd512.enable()
   for block, edit batch in batches {
     transform(batch, @steps[@component_of(block)], edit canvas.levels[block])
@@ -122,19 +158,22 @@ pub simd fn Painter.paint(self, edit batches: [Batch], row: Int, group: Int, edi
   }
 
   (line_size, light_blocks) = (@line_size(), @across * @down)
-  corner = row * 8 * @down * line_size % canvas.lines.size + group * 3 * @across * batch_line
+  edit lines = canvas.lines.chunk(row % (canvas.lines.size / @row_size()), @row_size())
+  corner = group * (3 * @across * batch_line)
+  prove corner + 3 * @across * batch_line <= line_size
   for color_y in 0..8 {
     if canvas.levels[light_blocks..] is [blues, reds] {
       spread_tints(blues[color_y], reds[color_y], @across, edit canvas.tints)
     }
 
     for y in color_y * @down..(color_y + 1) * @down {
+      prove y < 8 * @down and y * line_size + line_size <= lines.size
       for x in 0..@across {
         light = canvas.levels[y / 8 * @across + x][y % 8]
         for channel in 0..3 {
           start = corner + y * line_size + (channel * @across + x) * batch_line
           for half in 0..2 {
-            canvas.lines.prefetch(start + 3 * @across * batch_line + half * batch_line / 2)
+            lines.prefetch(start + 3 * @across * batch_line + half * batch_line / 2)
             var sums = [u8(0); batch_line / 2]
             for k in 0..batch_line / 2 {
               at = half * batch_line / 2 + k
@@ -143,7 +182,7 @@ pub simd fn Painter.paint(self, edit batches: [Batch], row: Int, group: Int, edi
               )
             }
 
-            edit samples = canvas.lines[start + half * batch_line / 2..][..batch_line / 2]
+            edit samples = lines[start + half * batch_line / 2..][..batch_line / 2]
             for k in 0..batch_line / 2 { samples[k] = sums[k] }
           }
         }

@@ -45,7 +45,7 @@ pub spec fn Scan.suits(self, frame: Frame, file_size: Int) -> Bool {
     and every member in @members { @covers(frame, member) }
 }
 
-spec fn are_bounds(bounds: [Size], end: Int) -> Bool {
+pub spec fn are_bounds(bounds: [Size], end: Int) -> Bool {
   bounds.size >= 2 and every at in 1..bounds.size { bounds[at - 1] <= bounds[at] <= end }
 }
 

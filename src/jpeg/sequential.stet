@@ -6,28 +6,55 @@
 // skimmed again from there.
 //
 // A failure here only means that the file is left to the plain reader, which says what's wrong.
+must only panic explicitly
+
 import parallel
 import ../crew { Crew }
 import ../patch { Patch }
-import ../picture { Unreadable }
+import ../picture { Length, Unreadable }
 import ./huffman { Reader, Table }
 import ./painter { Batch, Canvas, Painter, lanes }
-import ./scan { Scan }
+import ./scan { Channel, Scan, are_bounds }
 import ./strides { Strides }
 
 // The position is in bits from the start of the file. Each DC is the last that its component had.
-type Mark { unit: Size = 0, position: Size, dcs: [Int; 3] = [0; 3] }
+type Mark { unit: Unit = 0, position: Size, dcs: [i32; 3] = [0; 3] }
+type Unit = Int where 0 <= it <= 8192 * 8192
+
+// Skimming may begin in the middle of a code, or go on past the frame's end, so these can fail.
+inline fn Mark.add_dc(edit self, component: Channel, change: i32) fails Unreadable {
+  @dcs[component] = @dcs[component].checked_add(change) else fail :damaged("coefficient")
+}
+
+inline fn Mark.move(edit self, units: Unit, position: Size) fails Unreadable {
+  (@unit, @position) = (Unit.of(@unit + units) else fail :damaged("scan"), position)
+}
+
+// Goes on to where a mark got to, that began here at zero.
+fn Mark.follow(edit self, moved: Mark) fails Unreadable {
+  @move(moved.unit, moved.position)
+  for component, change in moved.dcs { @add_dc(component, change) }
+}
 
 type AcCodes { codes: Table, reading: Strides, skipping: Strides }
 
-type Component = Int where 0 <= it < 3
-
 // How to read one of a unit's blocks.
-type Place { component: Component, dc_codes: Table, ac_codes: Size }
+type Place { component: Channel, dc_codes: Table, ac_codes: Size }
 
-type Stream { file: [u8], scan: read Scan, places: List<Place>, ac_codes: List<AcCodes> }
+type Stream {
+  file: [u8],
+  scan: read Scan,
+  painter: read Painter,
+  places: List<Place>,
+  ac_codes: List<AcCodes>,
+}
+  claim are_bounds(@scan.bounds, @file.size)
+    and every place in @places { place.ac_codes < @ac_codes.size }
+  claim @places.size == @painter.blocks_in_a_unit()
 
 fn Stream.new(file: [u8], scan: Scan, painter: Painter) -> Stream fails Unreadable {
+  proved require are_bounds(scan.bounds, file.size)
+
   var places = List<Place>(), ac_codes = List<AcCodes>()
   for block in 0..painter.blocks_in_a_unit() {
     component = painter.component_of(block)
@@ -48,7 +75,7 @@ fn Stream.new(file: [u8], scan: Scan, painter: Painter) -> Stream fails Unreadab
     places.push(Place { component, dc_codes, ac_codes: ac_codes.size - 1 })
   }
 
-  Stream { file, scan, places, ac_codes }
+  Stream { file, scan, painter, places, ac_codes }
 }
 
 // Only a progressive scan should end several blocks at once.
@@ -63,12 +90,12 @@ inline fn read_ac(edit reader: Reader, codes: Table, table: Strides, put: fn(Int
 inline fn Stream.skim_unit(self, edit mark: Mark) fails Unreadable {
   var reader = Reader.new(@file, mark.position)
   for place in @places {
-    mark.dcs[place.component] += reader.difference(place.dc_codes)
+    mark.add_dc(place.component, i32(reader.difference(place.dc_codes)))
     ac = @ac_codes[place.ac_codes]
     read_ac(edit reader, ac.codes, ac.skipping, (_, _) => {})
   }
 
-  (mark.unit, mark.position) = (mark.unit + 1, reader.position)
+  mark.move(1, reader.position)
 }
 
 // Moves a mark to the first unit that's at or after both the position and the unit.
@@ -84,31 +111,34 @@ simd fn Stream.read_units(self, edit mark: Mark, count: Int, edit batches: [Batc
   for lane in 0..count {
     interval = mark.unit / @scan.per_interval
     end = @scan.bounds.get(interval + 1) else fail :truncated
-    if mark.unit % @scan.per_interval == 0 { mark = @start_of(interval) }
+    if mark.unit % @scan.per_interval == 0 { mark = @start_of(mark.unit) }
     var reader = Reader.new(@file, mark.position)
     for block, place in @places {
       edit batch = batches[block]
-      mark.dcs[place.component] += reader.difference(place.dc_codes)
+      mark.add_dc(place.component, i32(reader.difference(place.dc_codes)))
       batch[0][lane] = scan.coefficient(mark.dcs[place.component])
       ac = @ac_codes[place.ac_codes]
       read_ac(edit reader, ac.codes, ac.reading, (at, value) => { batch[at][lane] = value })
     }
 
     if reader.position > 8 * end { fail :truncated }
-    (mark.unit, mark.position) = (mark.unit + 1, reader.position)
+    mark.move(1, reader.position)
   }
 }
 
-fn Stream.start_of(self, interval: Int) -> Mark fails Unreadable {
-  start = @scan.bounds.get(interval) else fail :truncated
-  Mark { unit: interval * @scan.per_interval, position: 8 * start }
+// Returns the mark at the start of a unit's interval.
+fn Stream.start_of(self, unit: Unit) -> Mark fails Unreadable {
+  start = @scan.bounds.get(unit / @scan.per_interval) else fail :truncated
+  Mark { unit: unit.round_down(@scan.per_interval), position: 8 * start }
 }
 
 // Returns where a piece seems to begin, and how the mark moves from there to the end of it.
-fn Stream.guess(self, start: Int, end: Int, run_up: Int) -> (Size, Mark)? {
+fn Stream.guess(self, start: Size, end: Int, run_up: Size) -> (Size, Mark)? {
   var mark = Mark { position: max(start - run_up, 8 * @scan.bounds[0]) }
   while mark.position < start {
-    @skim_to(edit mark, start, 0) catch _ { mark.position += 1 }
+    @skim_to(edit mark, start, 0) catch _ {
+      mark = Mark { position: min(mark.position + 1, start) }
+    }
   }
 
   entry = mark.position
@@ -118,7 +148,7 @@ fn Stream.guess(self, start: Int, end: Int, run_up: Int) -> (Size, Mark)? {
 }
 
 // Returns marks about a piece apart, in a scan with no restarts. They stop short at a damaged part.
-fn Stream.marks(self, piece_size: Int) -> List<Mark> {
+fn Stream.marks(self, piece_size: Length) -> List<Mark> {
   (first, piece_bits) = (8 * @scan.bounds[0], 8 * piece_size)
   guesses = parallel.filled_by((@scan.bounds[1] - @scan.bounds[0]) / piece_size, piece => {
     @guess(first + piece * piece_bits, first + (piece + 1) * piece_bits, piece_bits / 16)
@@ -127,8 +157,7 @@ fn Stream.marks(self, piece_size: Int) -> List<Mark> {
   var mark = Mark { position: first }, marks: List<Mark> = [mark]
   for piece, guess in guesses {
     if guess is some((entry, moved)) and entry == mark.position {
-      (mark.unit, mark.position) = (mark.unit + moved.unit, moved.position)
-      for component, change in moved.dcs { mark.dcs[component] += change }
+      mark.follow(moved) catch _ { break }
     } else {
       @skim_to(edit mark, first + (piece + 1) * piece_bits, 0) catch _ { break }
     }
@@ -139,8 +168,8 @@ fn Stream.marks(self, piece_size: Int) -> List<Mark> {
   marks
 }
 
-fn Stream.seek(self, unit: Int, marks: [Mark]) -> Mark fails Unreadable {
-  var mark = @start_of(unit / @scan.per_interval)
+fn Stream.seek(self, unit: Unit, marks: [Mark]) -> Mark fails Unreadable {
+  var mark = @start_of(unit)
   if marks.last_where(known => known.unit <= unit) is some(nearer) { mark = nearer }
   @skim_to(edit mark, 0, unit)
   mark
@@ -152,8 +181,10 @@ pub fn bands(
   scan: Scan,
   painter: Painter,
   jobs: Int,
-  piece_size: Int = 16 * 1024,
+  piece_size: Length = 16 * 1024,
 ) -> List<List<Patch>>? {
+  proved require are_bounds(scan.bounds, file.size)
+
   stream = Stream.new(file, scan, painter) catch _ { return none }
   band_count = painter.sampler.grid.band_count()
   has_restarts = scan.per_interval < scan.across * scan.down
@@ -167,28 +198,40 @@ pub fn bands(
   crew.map_ranges(band_count, jobs, (first_band, end_band, edit kept) => {
     if kept is none { kept = Canvas.new(painter) }
     edit canvas = try kept
-    stream.bands(marks, painter, first_band, end_band, edit canvas) catch _ { none }
+
+    // The prover can't follow these through a Crew.
+    if not (0 <= first_band < end_band <= stream.painter.sampler.grid.band_count()) {
+      panic("a crew shares out the bands")
+    }
+
+    if not canvas.suits(stream.painter) { panic("a crew leaves a canvas as its last job did") }
+    stream.bands(marks, first_band, end_band, edit canvas) catch _ { none }
   })
 }
 
 fn Stream.bands(
   self,
   marks: [Mark],
-  painter: Painter,
-  first_band: Int,
-  end_band: Int,
+  first_band: Size,
+  end_band: Size,
   edit canvas: Canvas,
 ) -> List<List<Patch>>? fails Unreadable {
-  (first_row, end_row) = painter.rows_of(first_band, end_band)
-  var mark = @seek(first_row * painter.units_across, marks), made = List<List<Patch>>()
+  require first_band < end_band <= @painter.sampler.grid.band_count(), canvas.suits(@painter)
+
+  (first_row, end_row) = @painter.rows_of(first_band, end_band)
+  var mark = @seek(first_row * @painter.units_across, marks), made = List<List<Patch>>()
   var batches = List.filled(@places.size, [[i16(0); lanes]; 64])
   for row in first_row..end_row {
-    for group in 0..painter.groups {
-      @read_units(edit mark, min(painter.units_across - group * lanes, lanes), edit batches)
-      painter.paint(edit batches, row, group, edit canvas)
+    invariant canvas.suits(@painter)
+
+    for group in 0..@painter.groups {
+      invariant canvas.suits(@painter)
+
+      @read_units(edit mark, min(@painter.units_across - group * lanes, lanes), edit batches)
+      @painter.paint(edit batches, row, group, edit canvas)
     }
 
-    painter.sample_bands(row, first_band + made.size, end_band, edit canvas, edit made)
+    @painter.sample_bands(row, first_band + made.size, end_band, edit canvas, edit made)
   }
 
   made

@@ -1,4 +1,6 @@
 // Tables that take several of a scan's AC symbols in one lookup.
+must only panic explicitly
+
 import ../picture { Unreadable }
 import ./huffman { Reader, Table }
 import ./scan { Band, Bit }
@@ -21,7 +23,7 @@ pub data Stride {
   ends_block: Bool = false,
   first: i16 = 0,
   last: i16 = 0,
-}
+} where first_skip <= last_skip
 
 // No block has room for this, so it sends the reader to its code for one symbol at a time.
 const too_far = 64
@@ -42,9 +44,19 @@ pub fn for_skipping(codes: Table) -> Strides {
   )
 }
 
-fn stride_of(codes: Table, bits: Int, max_values: Int, max_length: Int, lowest_bit: Bit) -> Stride {
+fn stride_of(
+  codes: Table,
+  bits: Int,
+  max_values: Int,
+  max_length: StrideLength,
+  lowest_bit: Bit,
+) -> Stride {
+  require 0 <= bits < 1 << stride_bits
+
   var stride = Stride {}, values = 0, length = 0, skip = 0
   while length < stride_bits {
+    invariant 0 <= values <= skip < too_far and stride.first_skip <= max(skip, 1)
+
     rest = (u64(bits) << (64 - stride_bits)) <<% length
     (symbol, code_length) = codes.lookup(rest) else break
     (zeros, size) = (Int(symbol >> 4), Int(symbol & 15))

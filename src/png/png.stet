@@ -114,6 +114,8 @@ fn read_chunks(bytes: [u8]) -> Png fails Unreadable {
 
 // Returns a chunk's name and its body.
 fn read_chunk(bytes: [u8], edit at: Int) -> ([u8], [u8]) fails Unreadable {
+  claim if succeeds { result.0.size == 4 }
+
   size = bytes.be32(at) else fail :truncated
   end = at + 8 + size
   checksum = bytes.be32(end) else fail :truncated
