@@ -1,4 +1,6 @@
 // Tells a picture's format from its first bytes, and reads it as a patch for each cell.
+must only panic explicitly
+
 import cores
 import ./coder { ImpossibleBudget, Request, is_impossible }
 import ./crew

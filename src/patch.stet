@@ -4,6 +4,8 @@
 // color c, that's |dots|² + n|c|² - 2c·s. So once the dots under each block's mask are added up,
 // any block can be tried in any colors without looking at the dots again. The largest error is
 // 64 × 9 × 255², so all of these fit an i32 easily.
+must only panic explicitly
+
 import masks
 import cpu/simd512
 import ./blocks { Block, block_count, dot_count, side }

@@ -69,6 +69,10 @@ pub fn run<S: Owned, P: Owned + Copy>(
   )
 }
 
+// The prover can't follow a stage from one step to the next. A step that relies on how the last one
+// left its stage checks that, and calls this if it's wrong.
+pub fn changed_a_stage() -> never { panic("the relay leaves a stage as its last step did") }
+
 // The oldest part goes first, since it's the likeliest to be in a cache.
 fn Agenda.take_job<S: Owned, P: Owned>(edit self) -> Job<S, P>? {
   for edit trip in @trips {

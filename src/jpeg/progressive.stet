@@ -2,6 +2,8 @@
 // by side: each row of units is passed from one scan to the next, and is then painted.
 //
 // A failure here only means that the file is left to the plain reader, which says what's wrong.
+must only panic explicitly
+
 import cpu/simd
 import cpu/simd512
 import ../patch { Patch }
@@ -18,13 +20,26 @@ type Masks = [u64; lanes]
 // A row of units, with a batch for each block of a unit in each group.
 type UnitRow { batches: List<Batch> = [], nonzero: List<Masks> = [] }
 
+fn UnitRow.make_room(edit self, painter: Painter) {
+  claim @suits(painter)
+
+  @batches.grow_to(batch_count(painter), [[0; lanes]; 64])
+  @nonzero.grow_to(batch_count(painter), [0; lanes])
+}
+
+spec fn UnitRow.suits(self, painter: Painter) -> Bool {
+  @batches.size >= batch_count(painter) and @nonzero.size >= batch_count(painter)
+}
+
+fn batch_count(painter: Painter) -> Size { painter.groups * painter.blocks_in_a_unit() }
+
 // How far a scan has been read.
 type Progress {
   scan: Size,
   position: Size = 0,
   intervals: Size = 0,   // How many have been begun.
   units_left: Size = 0,  // In this interval.
-  dcs: [Int; 3] = [0; 3],
+  dcs: [i16; 3] = [0; 3],
   ended_blocks: Size = 0,  // How many blocks from this one on have no more new AC coefficients.
   table: Strides? = none,
   corrections: List<Masks> = [],  // The coefficients in this row that are to grow by a bit.
@@ -35,8 +50,21 @@ type Stage = reading(Progress) | painting(Box<Canvas>, List<List<Patch>>)
 // Enough to keep the cores busy when some scans are much slower than others.
 const most_rows = 8
 
+// Whether a row of units has a place for each of the scan's blocks.
+fn has_room_for(painter: Painter, scan: Scan) -> Bool {
+  [first, ..] = scan.members else return false
+  across = if scan.members.size == 1 { painter.blocks_of(first.component).1 } else { 1 }
+  scan.across <= painter.units_across * across
+    and scan.members.all(member => member.component < painter.component_count())
+}
+
+type Plan { file: [u8], scans: [Scan], painter: read Painter }
+  claim every scan in @scans { has_room_for(@painter, scan) }
+
 // Returns every band's patches.
 pub fn bands(file: [u8], scans: [Scan], painter: Painter) -> List<List<Patch>>? {
+  if not scans.all(scan => has_room_for(painter, scan)) { return none }
+  plan = Plan { file, scans, painter }
   var stages = List.filled_by(scans.size, scan => Stage.reading(Progress { scan }))
   stages.push(:painting(Box.of(Canvas.new(painter)), []))
   rows = painter.rows_of(0, painter.sampler.grid.band_count()).1
@@ -46,19 +74,7 @@ pub fn bands(file: [u8], scans: [Scan], painter: Painter) -> List<List<Patch>>? 
     UnitRow {},
     most_rows,
     (row, edit stage, edit units) => {
-      match edit stage {
-        :reading(progress) => progress.read_row(
-          file,
-          scans[progress.scan],
-          painter,
-          row,
-          edit units,
-        ) catch _ {
-          return false
-        }
-        :painting(canvas, made) => paint_row(painter, row, edit units, edit canvas, edit made)
-      }
-
+      plan.advance(row, edit stage, edit units) catch _ { return false }
       true
     },
   )
@@ -67,14 +83,35 @@ pub fn bands(file: [u8], scans: [Scan], painter: Painter) -> List<List<Patch>>? 
   made
 }
 
+// Takes a row of units through one stage. The prover can't follow a stage through the relay.
+fn Plan.advance(self, row: Size, edit stage: Stage, edit units: UnitRow) fails Unreadable {
+  units.make_room(@painter)
+  match edit stage {
+    :reading(progress) => {
+      scan = @scans.get(progress.scan) else relay.changed_a_stage()
+      if progress.intervals >= scan.bounds.size { relay.changed_a_stage() }
+      progress.read_row(@file, scan, @painter, row, edit units)
+    }
+    :painting(canvas, made) => {
+      if not canvas.suits(@painter) { relay.changed_a_stage() }
+      paint_row(@painter, row, edit units, edit canvas, edit made)
+    }
+  }
+}
+
 fn paint_row(
   painter: Painter,
-  row: Int,
+  row: Size,
   edit units: UnitRow,
   edit canvas: Canvas,
   edit made: List<List<Patch>>,
 ) {
+  require canvas.suits(painter)
+  proved require units.suits(painter)
+
   for group in 0..painter.groups {
+    invariant canvas.suits(painter)
+
     painter.paint(
       edit units.batches.chunk(group, painter.blocks_in_a_unit()),
       row,
@@ -92,16 +129,17 @@ fn Progress.read_row(
   file: [u8],
   scan: Scan,
   painter: Painter,
-  row: Int,
+  row: Size,
   edit units: UnitRow,
 ) fails Unreadable {
-  count = painter.groups * painter.blocks_in_a_unit()
-  units.batches.grow_to(count, [[0; lanes]; 64])
-  units.nonzero.grow_to(count, [0; lanes])
+  require @intervals < scan.bounds.size
+  proved require has_room_for(painter, scan) and units.suits(painter)
+
   if scan.band.first == 0 {
     @read_dcs(file, scan, painter, row, edit units)
   } else {
-    codes = scan.members[0].ac_codes else fail :damaged("Huffman table")
+    [only] = scan.members else fail :damaged("scan")
+    codes = only.ac_codes else fail :damaged("Huffman table")
     if scan.band.is_refinement {
       @refine_acs(file, scan, codes, painter, row, edit units)
     } else {
@@ -113,15 +151,24 @@ fn Progress.read_row(
 }
 
 fn Progress.check_position(self, scan: Scan) fails Unreadable {
+  require @intervals < scan.bounds.size
+
   if @position > 8 * scan.bounds[@intervals] { fail :truncated }
 }
 
 inline fn Progress.begin_unit(edit self, scan: Scan) fails Unreadable {
+  require @intervals < scan.bounds.size
+  claim @intervals < scan.bounds.size
+
   if @units_left == 0 { @restart(scan) }
   @units_left -= 1
 }
 
 fn Progress.restart(edit self, scan: Scan) fails Unreadable {
+  require @intervals < scan.bounds.size
+  claim @intervals < scan.bounds.size
+  claim if succeeds { @units_left > 0 }
+
   @check_position(scan)
   if @intervals + 1 == scan.bounds.size { fail :truncated }
   (@position, @units_left) = (8 * scan.bounds[@intervals], scan.per_interval)
@@ -129,13 +176,19 @@ fn Progress.restart(edit self, scan: Scan) fails Unreadable {
 }
 
 // Calls `visit` with the batch and the lane of each block in the row, for a scan of one component.
-inline fn each_block(scan: Scan, painter: Painter, row: Int, visit: fn(Int, Int) fails Unreadable)
+inline fn each_block(scan: Scan, painter: Painter, row: Size, visit: fn(Int, Int) fails Unreadable)
     fails Unreadable {
+  proved require has_room_for(painter, scan) and scan.members.size == 1
+
   (first, across, down) = painter.blocks_of(scan.members[0].component)
   blocks = painter.blocks_in_a_unit()
   for y in 0..min(down, scan.down - row * down) {
     var unit: Size = 0, x = 0
-    for _ in 0..scan.across {
+    for column in 0..scan.across {
+      invariant 0 <= x < across and unit * across + x == column
+
+      prove unit / lanes < painter.groups and first + y * across + x < blocks
+      prove unit / lanes * blocks + blocks <= batch_count(painter)
       visit(unit / lanes * blocks + first + y * across + x, unit % lanes)
       x += 1
       if x == across { (unit, x) = (unit + 1, 0) }
@@ -148,9 +201,13 @@ simd fn Progress.read_dcs(
   file: [u8],
   scan: Scan,
   painter: Painter,
-  row: Int,
+  row: Size,
   edit units: UnitRow,
 ) fails Unreadable {
+  require @intervals < scan.bounds.size
+  proved require has_room_for(painter, scan) and units.suits(painter)
+  claim @intervals < scan.bounds.size
+
   if scan.members is [only] {
     return each_block(scan, painter, row, (batch, lane) => {
       @begin_unit(scan)
@@ -176,8 +233,10 @@ inline fn Progress.read_dc(edit self, file: [u8], member: Member, band: Band, ed
   if band.is_refinement {
     dc = coefficient(dc + (reader.unsigned(1) << band.lowest_bit))
   } else {
-    @dcs[member.component] += reader.difference(member.dc_codes else fail :damaged("Huffman table"))
-    dc = coefficient(@dcs[member.component] * (1 << band.lowest_bit))
+    edit last = @dcs[member.component]
+    last =
+      coefficient(last + reader.difference(member.dc_codes else fail :damaged("Huffman table")))
+    dc = coefficient(last * (1 << band.lowest_bit))
   }
 
   @position = reader.position
@@ -189,9 +248,14 @@ simd fn Progress.read_acs(
   scan: Scan,
   codes: Table,
   painter: Painter,
-  row: Int,
+  row: Size,
   edit units: UnitRow,
 ) fails Unreadable {
+  require @intervals < scan.bounds.size
+  proved require has_room_for(painter, scan) and units.suits(painter)
+  proved require scan.members.size == 1
+  claim @intervals < scan.bounds.size
+
   band = scan.band
   table = @table.take() else strides.for_reading(codes, band.lowest_bit)
   each_block(scan, painter, row, (batch, lane) => {
@@ -221,12 +285,17 @@ simd fn Progress.refine_acs(
   scan: Scan,
   codes: Table,
   painter: Painter,
-  row: Int,
+  row: Size,
   edit units: UnitRow,
 ) fails Unreadable {
+  require @intervals < scan.bounds.size
+  proved require has_room_for(painter, scan) and units.suits(painter)
+  proved require scan.members.size == 1
+  claim @intervals < scan.bounds.size
+
   simd512.enable()
   band = scan.band
-  @corrections.grow_to(units.batches.size, [0; lanes])
+  @corrections.grow_to(batch_count(painter), [0; lanes])
   each_block(scan, painter, row, (batch, lane) => {
     @begin_unit(scan)
     @corrections[batch][lane] = @refine_block(
@@ -240,7 +309,8 @@ simd fn Progress.refine_acs(
   })
 
   bit = i16(1 << band.lowest_bit)
-  for at, edit masks in @corrections {
+  var flipped = [i16(0); lanes]
+  for at, edit masks in @corrections[..batch_count(painter)] {
     var places: u64 = 0
     for mask in masks { places |= mask }
     while places != 0 {
@@ -252,7 +322,14 @@ simd fn Progress.refine_acs(
       }
 
       for lane in 0..lanes {
-        values[lane] += if values[lane] < 0 { -changes[lane] } else { changes[lane] }
+        grown = if values[lane] < 0 {
+          values[lane] -% changes[lane]
+        } else {
+          values[lane] +% changes[lane]
+        }
+
+        flipped[lane] |= grown ^ values[lane]
+        values[lane] = grown
       }
 
       places &= places - 1
@@ -260,6 +337,9 @@ simd fn Progress.refine_acs(
 
     masks = [0; lanes]
   }
+
+  // A coefficient only changes its sign by overflowing.
+  if flipped.any(bits => bits < 0) { fail :damaged("coefficient") }
 }
 
 // Runs count only the coefficients that are still zero, and each other one passed gets one more
@@ -300,6 +380,7 @@ inline fn Progress.refine_block(
       nonzero |= target * u64(size)
 
       passed = known_left - (band.last - place - zeros_left)
+      if not (0 <= passed <= known_left) { fail :damaged("run of zeros") }
       known_left -= passed
       length = code_length + size
       if passed <= most_passed {

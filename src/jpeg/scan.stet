@@ -27,6 +27,7 @@ pub type Bit = Int where 0 <= it <= 13
 pub const whole_band = Band { first: 0, last: 63, lowest_bit: 0, is_refinement: false }
 
 pub type UnitCount = Int where 1 <= it <= 8192 * 8192
+pub type Offset = Int where 0 <= it <= 1 << 48  // No list is longer.
 
 pub data Scan {
   members: List<Member>,
@@ -35,7 +36,7 @@ pub data Scan {
   down: Count,
   per_interval: UnitCount,
   // Where in the file each interval's bytes begin, and then where the last's end.
-  bounds: List<Size>,
+  bounds: List<Offset>,
 }
 
 // Whether its bytes are in the file, and its blocks are in the frame.
@@ -45,7 +46,7 @@ pub spec fn Scan.suits(self, frame: Frame, file_size: Int) -> Bool {
     and every member in @members { @covers(frame, member) }
 }
 
-pub spec fn are_bounds(bounds: [Size], end: Int) -> Bool {
+pub spec fn are_bounds(bounds: [Offset], end: Int) -> Bool {
   bounds.size >= 2 and every at in 1..bounds.size { bounds[at - 1] <= bounds[at] <= end }
 }
 
@@ -153,11 +154,11 @@ fn read_band(fields: [u8], members: Int, is_progressive: Bool) -> Band fails Unr
 }
 
 // Closes up a scan's bytes in place, as far as the marker that ends it, and returns its bounds.
-fn remove_markers(edit file: [u8], edit at: Size) -> List<Size> fails Unreadable {
+fn remove_markers(edit file: [u8], edit at: Size) -> List<Offset> fails Unreadable {
   require at <= file.size
   claim if succeeds { are_bounds(result, file.size) }
 
-  var end = at, bounds: List<Size> = [at]
+  var end = at, bounds: List<Offset> = [at]
   loop {
     invariant bounds.size > 0 and bounds[bounds.size - 1] <= end <= at <= file.size
     invariant every later in 1..bounds.size { bounds[later - 1] <= bounds[later] <= end }

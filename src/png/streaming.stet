@@ -82,7 +82,7 @@ pub fn Png.quick_mosaic(
   for stage in take finished {
     :sampling(window) = take stage else continue
     for (band, patches) in take window.bands {
-      if band >= bands.size { panic("the relay leaves a window as its last step did") }
+      if band >= bands.size { relay.changed_a_stage() }
       bands[band] = patches
     }
   }
@@ -130,7 +130,7 @@ fn Plan.advance(self, number: Size, edit stage: Stage, edit part: Part) {
       edit part.stored,
     )
     :unfiltering(last_line) => {
-      if last_line.size != step { panic("the relay leaves a stage as its last step did") }
+      if last_line.size != step { relay.changed_a_stage() }
       if part.stored.size < inflate.history + count * (1 + line_size) + filters.margin {
         panic("the relay has a part inflated first")
       }
