@@ -114,6 +114,18 @@ test "a color that's no closer isn't given a longer code" {
     == "\u{1b}[48;5;70m \u{1b}[48;5;21m \u{1b}[m\n".bytes
 }
 
+// The claims about wasted bytes take each draft's error on trust.
+test "a draft's error is the one on the screen" (palette: Palette, spare: Spare) {
+  set_time_limit(120s)
+  request = Request { width: 4, budget: 18 + spare, palette }
+  patches = sampler.mosaic_of(sunset(), 4).rows[0]
+  row_offers = offers.offers_for(patches, palette)
+  strip = Strip { patches, offers: row_offers }
+  for draft in [strip.plainest(request), best_drafts([strip], request)[0]] {
+    expect draft.error == error_on_screen(sunset(), 4, [draft.row])
+  }
+}
+
 fn error_of_cells(row_dots: [grid.Dots], cells: [row.Cell]) -> Int {
   var error = 0
   for at, cell in cells { error += plain.error(row_dots[at], plain.shown(cell)) }

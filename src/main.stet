@@ -80,11 +80,15 @@ fn report(exit_code: u8, message: Str) -> u8 {
 
 fn main() -> u8 {
   claim print_picture.calls.size <= 1
+  claim before print_picture(source, request) {
+    formats.open returned source and Options.request returned request
+  }
+
   claim (result == 1) == (print_picture failed ImpossibleBudget(_))
   claim if result is 1 | 2 { io.write_stdout never called }
 
-  // Once a picture has been opened, success means that all of it was printed.
-  claim if result == 0 { not formats.open called or print_picture returned _ }
+  // Unless it only gave help, success means that the whole picture was printed.
+  claim if result == 0 { cli.read failed _ or print_picture returned _ }
 
   options = cli.read<Options>("blockpic") catch e { return cli.report(e) }
   request = options.request() catch e { return cli.report(e) }
