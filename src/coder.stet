@@ -95,7 +95,6 @@ fn cheapest_on_every_core(strips: [Strip], byte_price: F64, width: Width) -> Lis
     cheapest_drafts(strips[bounds[job]..bounds[job + 1]], byte_price)
   })
 
-  prove every job in 0..jobs { has_shape(shares[job], width, bounds[job + 1] - bounds[job]) }
   var drafts = List<Draft>()
   for job, share in take shares {
     invariant has_shape(drafts, width, bounds[job])

@@ -1,5 +1,5 @@
 // Runs jobs on every core, and lends each a scratch space that an earlier job has finished with.
-// std's parallel loops would make a new one for each job, which costs a tenth of a row's search.
+// std's parallel loops would make a new one for each job, and a JPEG's canvas may be megabytes.
 import cores
 import parallel
 

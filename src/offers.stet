@@ -39,7 +39,7 @@ fn Survey.of(patches: [Patch]) -> Survey {
   size = patches.size + padding
   var before = [List.filled(size, Total(0)); 4], sides = [[List.filled(size, SideAmount(0)); 4]; 2]
   for at, patch in patches {
-    invariant every sums in before { sums.size == size }
+    // The count of dots grows with each cell, so no run that begins in the row is empty.
     invariant every done in 0..=at { before[counts][done] == done * dot_count }
 
     inside = best_split(patch)
@@ -72,20 +72,12 @@ pub simd fn offers_for(patches: [Patch], palette: Palette) -> Offers {
       candidates.add(survey.run(first, first + length, false), length is 1 | 4 | 16)
     }
 
-    for side in 0..2 {
-      invariant candidates.fills(filled)
-
-      candidates.add(survey.side(side, first), true)
-    }
+    for side in 0..2 { candidates.add(survey.side(side, first), true) }
 
     for length in split_runs {
       invariant candidates.fills(filled)
 
-      for tone in survey.dark_and_light(first, length) {
-        invariant candidates.fills(filled)
-
-        candidates.add(tone, length == 4)
-      }
+      for tone in survey.dark_and_light(first, length) { candidates.add(tone, length == 4) }
     }
 
     for lane in 0..min(patches.size - first, lanes) {

@@ -96,7 +96,6 @@ pub fn Row.blank(paper: Color, width: Size) -> Row {
 
   var text = control(Colors { paper })
   text.grow_by(width, ' ')
-  prove text == control_of(Colors { paper }) + repeated_byte(' ', width)
   proof reads_spaces(paper, width)
   proof reads_end(text, Colors { paper }, width)
   text.extend(row_end)

@@ -35,8 +35,6 @@ fn Layout.place(self, x: Int, width: Length) -> Size {
   require 0 <= x < width
   claim result + 2 * @channel_step < @line_size(width)
 
-  prove x / (@lanes * @run) <= (width - 1) / (@lanes * @run)
-  prove x % @run * @lanes + x / @run % @lanes < @lanes * @run
   x / (@lanes * @run) * @group_step + x % @run * @lanes + x / @run % @lanes
 }
 
@@ -92,8 +90,6 @@ fn Axis.new(dots: DotCount, pixels: Length) -> Axis {
   var shares = List<F64>()
   shares.reserve_exact(dots * taps)
   for dot, first in firsts {
-    invariant shares.size == dot * taps
-
     for tap in 0..taps { shares.push(share_of(first + tap, dot, dots, pixels)) }
   }
 
@@ -190,14 +186,10 @@ fn Sampler.sample(self, band: Size, lines: Lines, edit scratch: Scratch) {
   edit mixed = scratch.mixed[..mixed_size]
   scratch.cells.grow_to(@grid.band_size(), [[0; dot_count]; 3])
   for y, edit taps in scratch.taps {
-    invariant every done in 0..y { lines.has(scratch.taps[done]) }
-
     dot = side * band + y
     (first, end) = span_of(dot, dots, height)
     taps.clear()
     for line in first..end {
-      invariant lines.has(taps)
-
       taps.push(Tap { start: lines.start_of(line), share: share_of(line, dot, dots, height) })
     }
 
@@ -294,7 +286,6 @@ simd fn Sampler.mix_across(
   for cell, edit dots in cells {
     for x in 0..side {
       dot = side * cell + x
-      prove dot * count + count <= @rough_shares.size
       places = @places[@across.firsts[dot]..][..count]
       var sums = [[F32(0); side]; 3]
       for tap, share in @rough_shares[dot * count..][..count] {
@@ -337,7 +328,6 @@ fn Sampler.exact_level(self, dot: Size, taps: [Tap], channel: Int, lines: Lines)
   require dot < @across.firsts.size, 0 <= channel < 3
   proved require @line_size() <= lines.line_size and lines.has(taps)
 
-  prove dot * @across.taps + @across.taps <= @across.shares.size
   (turn, count) = (@grid.turn, @across.taps)
   (places, shares) =
     (@places[@across.firsts[dot]..][..count], @across.shares[dot * count..][..count])

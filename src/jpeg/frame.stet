@@ -91,7 +91,6 @@ pub fn Frame.read(header: [u8], file_size: Size) -> Frame fails Unreadable {
 
   var frame = Frame { width, height, unit_width: 8, unit_height: 8, components: [] }
   for at in 0..Int(count) {
-    invariant frame.components.size == at
     invariant every component in frame.components { frame.holds(component) }
 
     fields = header[6 + 3 * at..][..3]

@@ -43,7 +43,6 @@ pub fn Table.new(counts: [u8], symbols: [u8]) -> Table fails Unreadable {
   var ends = [0; max_code_length + 1], offsets = [0; max_code_length + 1], index = 0
   for length in 1..max_code_length + 1 {
     invariant index == counts[..length - 1].sum(count => Int(count))
-    invariant 0 <= ends[length - 1] <= 1 << (length - 1)
     invariant every done in 1..length { has_symbols(ends, offsets, done, symbols.size) }
     invariant every start in 0..1 << quick_bits {
       quick[start].length > 0
@@ -91,6 +90,7 @@ fn Table.long_lookup(self, next_bits: u64) -> (u8, CodeLength)? {
   proved require next_bits >> (64 - quick_bits) >= @ends[quick_bits]
 
   for length in quick_bits + 1..=max_code_length {
+    // No shorter code matched, so these bits are at least the first code of this length.
     invariant next_bits >> (65 - length) >= @ends[length - 1]
 
     code = Int(next_bits >> (64 - length))

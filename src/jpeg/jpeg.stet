@@ -99,11 +99,7 @@ fn with_blocks(take frame: Frame, scans: [Scan], file: [u8]) -> Frame fails Unre
   claim if succeeds { result.is_shaped_like(old frame) and result.has_blocks() }
 
   frame.make_blocks()
-  for each_scan in scans {
-    invariant frame.is_shaped_like(old frame) and frame.has_blocks()
-
-    each_scan.read(file, edit frame)
-  }
+  for each_scan in scans { each_scan.read(file, edit frame) }
 
   frame
 }

@@ -40,9 +40,6 @@ pub fn Painter.new(frame: Frame, grid: Grid) -> Painter? {
   units_across = frame.width.ceil_div(8 * across)
   channel_step = across * batch_line
   layout = Layout { channel_step, group_step: 3 * channel_step, lanes, run: 8 * across }
-  prove layout.line_size(frame.width) <= units_across.ceil_div(lanes) * 3 * channel_step by {
-    cases across
-  }
 
   Painter {
     across,
@@ -160,14 +157,12 @@ pub simd fn Painter.paint(
   (line_size, light_blocks) = (@line_size(), @across * @down)
   edit lines = canvas.lines.chunk(row % (canvas.lines.size / @row_size()), @row_size())
   corner = group * (3 * @across * batch_line)
-  prove corner + 3 * @across * batch_line <= line_size
   for color_y in 0..8 {
     if canvas.levels[light_blocks..] is [blues, reds] {
       spread_tints(blues[color_y], reds[color_y], @across, edit canvas.tints)
     }
 
     for y in color_y * @down..(color_y + 1) * @down {
-      prove y < 8 * @down and y * line_size + line_size <= lines.size
       for x in 0..@across {
         light = canvas.levels[y / 8 * @across + x][y % 8]
         for channel in 0..3 {

@@ -110,8 +110,6 @@ fn paint_row(
   proved require units.suits(painter)
 
   for group in 0..painter.groups {
-    invariant canvas.suits(painter)
-
     painter.paint(
       edit units.batches.chunk(group, painter.blocks_in_a_unit()),
       row,
@@ -188,7 +186,6 @@ inline fn each_block(scan: Scan, painter: Painter, row: Size, visit: fn(Int, Int
       invariant 0 <= x < across and unit * across + x == column
 
       prove unit / lanes < painter.groups and first + y * across + x < blocks
-      prove unit / lanes * blocks + blocks <= batch_count(painter)
       visit(unit / lanes * blocks + first + y * across + x, unit % lanes)
       x += 1
       if x == across { (unit, x) = (unit + 1, 0) }

@@ -90,14 +90,10 @@ pub fn Scan.read(self, file: [u8], edit frame: Frame) fails Unreadable {
 
   units = @across * @down
   for first in 0..units by @per_interval {
-    invariant frame.is_shaped_like(old frame) and frame.has_blocks()
-
     interval = first / @per_interval
     end = @bounds.get(interval + 1) else fail :truncated
     var decoder = Decoder { reader: Reader.new(file[@bounds[interval]..end]) }
     for unit in first..min(first + @per_interval, units) {
-      invariant frame.is_shaped_like(old frame) and frame.has_blocks()
-
       decoder.read_unit(self, unit % @across, unit / @across, edit frame)
       if decoder.reader.has_overrun() { fail :truncated }
     }
@@ -118,8 +114,6 @@ fn read_header(header: [u8], tables: Tables, edit frame: Frame) -> (List<Member>
   band = read_band(header[header.size - 3..], count, frame.is_progressive)
   var members = List<Member>()
   for number in 0..Int(count) {
-    invariant frame.is_shaped_like(old frame) and members.size == number
-
     fields = header[1 + 2 * number..][..2]
     at = frame.components.find_where(known => known.id == fields[0]) else fail :damaged("scan")
     edit component = frame.components[at]
@@ -161,7 +155,6 @@ fn remove_markers(edit file: [u8], edit at: Size) -> List<Offset> fails Unreadab
   var end = at, bounds: List<Offset> = [at]
   loop {
     invariant bounds.size > 0 and bounds[bounds.size - 1] <= end <= at <= file.size
-    invariant every later in 1..bounds.size { bounds[later - 1] <= bounds[later] <= end }
 
     size = file[at..].find_or_end(0xFF)
     marker = file.get(at + size + 1) else fail :truncated

@@ -222,11 +222,7 @@ fn Stream.bands(
   var mark = @seek(first_row * @painter.units_across, marks), made = List<List<Patch>>()
   var batches = List.filled(@places.size, [[i16(0); lanes]; 64])
   for row in first_row..end_row {
-    invariant canvas.suits(@painter)
-
     for group in 0..@painter.groups {
-      invariant canvas.suits(@painter)
-
       @read_units(edit mark, min(@painter.units_across - group * lanes, lanes), edit batches)
       @painter.paint(edit batches, row, group, edit canvas)
     }

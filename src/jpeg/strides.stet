@@ -55,8 +55,6 @@ fn stride_of(
 
   var stride = Stride {}, values = 0, length = 0, skip = 0
   while length < stride_bits {
-    invariant 0 <= values <= skip < too_far and stride.first_skip <= max(skip, 1)
-
     rest = (u64(bits) << (64 - stride_bits)) <<% length
     (symbol, code_length) = codes.lookup(rest) else break
     (zeros, size) = (Int(symbol >> 4), Int(symbol & 15))

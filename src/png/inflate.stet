@@ -92,10 +92,6 @@ fn Codes.of(lengths: [u8], meanings: [Entry]) -> Codes fails Doubt {
 
     code *= 2
     for symbol, symbol_length in lengths {
-      invariant if are_short {
-        (every entry in quick { entry.is_short() }) and every entry in entries { entry.is_short() }
-      }
-
       if symbol_length != length { continue }
       if code == 1 << length { fail Doubt {} }
       entry = Entry { ..meanings[symbol], length: symbol_length }
@@ -126,8 +122,6 @@ fn Codes.long_lookup(self, bits: u64) -> Entry {
 
   var rank = 0
   for length in 1..=max_code_length {
-    invariant 0 <= rank < 1 << (length - 1)
-
     rank = 2 * rank + Int((bits >> (length - 1)) & 1)
     count = @ends[length] - @ends[length - 1]
     if rank < count { return @entries[@ends[length - 1] + rank] }
@@ -264,8 +258,6 @@ fn Inflater.read_lengths(edit self, stream: [u8]) -> (List<u8>, Int) fails Doubt
 
   var lengths = List<u8>()
   while lengths.size < literal_count + distance_count {
-    invariant @position <= 8 * stream.size + 1000 + 32 * lengths.size
-
     entry = codes.lookup(low_bits.peek_at(stream, @position))
     @position += entry.length
     (count, length) = match entry.base {

@@ -58,6 +58,7 @@ pub fn Png.picture(self) -> Picture fails Unreadable {
   // The pixels are only given memory once the file has turned out to hold them.
   var expected: i128 = 0
   for done, pass in passes {
+    // This counts the very bytes that the loop below goes through.
     invariant expected == header.size_of(passes[..done]) and 0 <= expected <= done << 66
 
     expected += i128(pass.height) * (1 + header.line_size(pass.width))
@@ -74,10 +75,13 @@ pub fn Png.picture(self) -> Picture fails Unreadable {
   if header.width * header.height > 8 * size { fail :truncated }
   var samples = List.filled(3 * header.width * header.height, u8(0)), at = 0
   for done, pass in passes {
+    // The passes so far, this one and the rest share out those bytes.
     invariant at == header.size_of(passes[..done])
 
     line_size = header.line_size(pass.width)
     spec start = at
+
+    // So this pass ends within them.
     prove start + pass.height * (1 + line_size) + header.size_of(passes[done + 1..]) == size
     var above = List.filled(line_size, u8(0))
     for number in 0..pass.height {

@@ -51,45 +51,24 @@ spec fn screen_with(set: Colors, change: Colors, columns: Int) -> Screen {
   }
 }
 
-proof fn reads_byte(before: Screen, byte: u8) { claim before.after([byte]) == before.step(byte) }
-
 proof fn reads_two(before: Screen, first: u8, second: u8) {
   claim before.after([first, second]) == before.step(first).step(second)
-
-  screen.in_two_parts(before, [first], [second])
-  reads_byte(before, first)
-  reads_byte(before.step(first), second)
 }
 
 proof fn reads_three(before: Screen, first: u8, second: u8, third: u8) {
   claim before.after([first, second, third]) == before.step(first).step(second).step(third)
-
-  screen.in_two_parts(before, [first, second], [third])
-  reads_two(before, first, second)
-  reads_byte(before.step(first).step(second), third)
 }
 
 proof fn reads_number(before: Screen, awaited: Awaited, number: u8) {
   require before.mode == :separated(awaited) or (before.mode is :opened and awaited is :start)
   claim before.after(digits_of(number)) == before.in_mode(:number(awaited, number))
-
-  (hundreds, tens, ones) = ('0' + number / 100, '0' + number / 10 % 10, '0' + number % 10)
-  if number >= 100 {
-    reads_three(before, hundreds, tens, ones)
-  } else if number >= 10 {
-    reads_two(before, tens, ones)
-  } else {
-    reads_byte(before, ones)
-  }
 }
 
 proof fn reads_field(before: Screen, text: [u8], awaited: Awaited, number: u8) {
   require before.after(text).step(';') == before.in_mode(:separated(awaited))
   claim before.after(text + field(number)) == before.in_mode(:number(awaited, number))
 
-  screen.in_two_parts(before, text, field(number))
   screen.in_two_parts(before.after(text), [';'], digits_of(number))
-  reads_byte(before.after(text), ';')
   reads_number(before.in_mode(:separated(awaited)), awaited, number)
 }
 
@@ -114,7 +93,6 @@ proof fn reads_code(before: Screen, layer: Layer, color: Color) {
     }
     :exact(rgb) => {
       reads_number(before, :start, layer.extended)
-      reads_field(before, start, :form(is_ink), 2)
       reads_field(before, start + field(2), :red(is_ink), rgb[0])
       reads_field(before, start + field(2) + field(rgb[0]), :green(is_ink, rgb[0]), rgb[1])
       reads_field(
@@ -127,10 +105,6 @@ proof fn reads_code(before: Screen, layer: Layer, color: Color) {
   }
 }
 
-proof fn shades_differ(a: Color, b: Color) {
-  claim if shade_of(a) == shade_of(b) { a == b }
-}
-
 proof fn reads_control(set: Colors, change: Colors, columns: Int) {
   require change.ink is none or change.ink != set.ink
   require change.paper is none or change.paper != set.paper
@@ -140,8 +114,6 @@ proof fn reads_control(set: Colors, change: Colors, columns: Int) {
   before = screen_with(set, Colors {}, columns)
   opened = before.in_mode(:opened)
   reads_two(before, 0x1B, '[')
-  if set.ink is some(a) and change.ink is some(b) { shades_differ(a, b) }
-  if set.paper is some(a) and change.paper is some(b) { shades_differ(a, b) }
   match (change.ink, change.paper) {
     (none, none) => {}
     (some(ink), none) => reads_last_code(before, [0x1B, '['], :ink, ink)
@@ -149,14 +121,9 @@ proof fn reads_control(set: Colors, change: Colors, columns: Int) {
     (some(ink), some(paper)) => {
       screen.in_two_parts(before, [0x1B, '['], code_of(:ink, ink))
       reads_code(opened, :ink, ink)
-      reads_more(before, [0x1B, '['] + code_of(:ink, ink), ';')
       reads_last_code(before, [0x1B, '['] + code_of(:ink, ink) + [';'], :paper, paper)
     }
   }
-}
-
-proof fn reads_more(before: Screen, text: [u8], byte: u8) {
-  claim before.after(text + [byte]) == before.after(text).step(byte)
 }
 
 proof fn reads_last_code(before: Screen, text: [u8], layer: Layer, color: Color) {
@@ -168,7 +135,6 @@ proof fn reads_last_code(before: Screen, text: [u8], layer: Layer, color: Color)
 
   screen.in_two_parts(before, text, code_of(layer, color))
   reads_code(before.after(text), layer, color)
-  reads_more(before, text + code_of(layer, color), 'm')
 }
 
 spec fn is_character_of(bytes: [u8], cell: Cell) -> Bool {
@@ -196,12 +162,7 @@ proof fn reads_cell(
   screen.in_two_parts(screen.blank(), text + control_of(change), character)
   reads_control(set, change, columns)
   changed = screen_with(set, change, columns)
-  if cell is :space(_) {
-    reads_byte(changed, ' ')
-  } else {
-    prove character == [0xE2, 0x96, character[2]]
-    reads_three(changed, 0xE2, 0x96, character[2])
-  }
+  if cell is not :space(_) { reads_three(changed, 0xE2, 0x96, character[2]) }
 }
 
 proof fn reads_spaces(paper: Color, count: Int) {
@@ -211,11 +172,8 @@ proof fn reads_spaces(paper: Color, count: Int) {
 
   if count == 1 {
     reads_cell([], Colors {}, Colors { paper }, 0, :space(paper), [' '])
-    prove repeated_byte(' ', 1) == [' ']
   } else {
     reads_spaces(paper, count - 1)
-    prove repeated_byte(' ', count) == repeated_byte(' ', count - 1) + [' ']
-    reads_more(screen.blank(), control_of(Colors { paper }) + repeated_byte(' ', count - 1), ' ')
   }
 }
 
@@ -223,8 +181,5 @@ proof fn reads_end(text: [u8], set: Colors, columns: Int) {
   require screen.blank().after(text) == screen_with(set, Colors {}, columns)
   claim screen.is_faultless(text + row_end, columns)
 
-  before = screen_with(set, Colors {}, columns)
   screen.in_two_parts(screen.blank(), text, row_end)
-  reads_three(before, 0x1B, '[', 'm')
-  reads_more(before, [0x1B, '[', 'm'], '\n')
 }
