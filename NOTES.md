@@ -4,6 +4,9 @@
 - **Which budget is impossible?** Bare spaces would fill the width but show nothing, so here a picture needs at least one color in each row. A budget too small for that is refused. The picture is never cropped or squashed to make it fit.
 - **Is a reset at the end of every row redundant?** Here it isn't. A terminal that scrolls paints the new line in the current background, so a color left on would smear across the screen. The reset also lets a pager show any row by itself.
 - **Does the budget count the carriage returns that a terminal driver adds?** Here it counts the bytes that the command writes. A driver may send one more for each row.
+- **How hard must it look for a shorter way to draw a row?** No search can try every row in every color. Here bytes count as not making the picture closer if a shorter row that's as close is among those that it tries.
+- **What if damage can't be seen?** JPEG and PPM have no checksum, so a changed byte may only change the pixels. Such a file is drawn, whole.
+- **Is a budget possible if the cells don't fit in memory?** Here nothing limits them but the budget. Each takes a few hundred bytes, so a budget of gigabytes for a very wide or thin picture can run out of memory.
 
 ## Rules that must always hold
 1. I'm never sent more bytes than my budget, counting every character, color control and newline.

@@ -20,7 +20,7 @@ The least budget is `width + 14` bytes for each row, or `width + 9` with 16 colo
 It exits with 1 for an impossible budget, and says what the least is. It exits with 2 for a wrong option or a picture that it can't read, and with 3 if output was lost.
 
 ## How it works
-Each cell is resampled to 8 × 8 dots, and each block character is a 64-bit mask over them (`grid`, `sampler`, `blocks`, `patch`). A row is a shortest path through pairs of foreground and background colors, where a step costs its error plus a price for each byte (`offers`, `swatch`, `search`, `costs`). Bisection finds the price at which the picture fits, and the remaining bytes go to the rows that gain most (`coder`, `budget`). `row` writes the bytes.
+Each cell is resampled to 8 × 8 dots, and each block character is a 64-bit mask over them (`grid`, `sampler`, `blocks`, `patch`). A row is a shortest path through pairs of foreground and background colors, where a step costs its error plus a price for each byte (`offers`, `swatch`, `search`, `costs`). Bisection finds the price at which the picture fits, and the remaining bytes go to the rows that gain most (`coder`, `budget`). `row` writes the bytes, and `screen` is the terminal that the claims read them with.
 
 PNG and JPEG each have two readers (`formats`). The quick one resamples lines as it decodes them, on several cores (`crew`, `relay`), and so needn't hold the whole picture. The plain one does hold it, and words every complaint about the picture's data. It takes over for a damaged file, an impossible budget, or a rare form: an interlaced PNG, one over 65,536 pixels wide, or a JPEG in RGB, with unusual sampling, or in several sequential scans.
 
@@ -35,21 +35,42 @@ On four cores with AVX-512, a 24-megapixel photograph at 80 columns takes 35 to 
 | 7 progressive JPEGs | 0.4 s | 22 MB |
 | 30 PNGs | 0.8 s | 17 MB or less |
 
-About half of that time is the search. Without AVX-512, it all takes a fifth longer.
+About half of that time is the search. Without AVX-512, it all takes a fifth longer. Since those figures were taken, sharing out the search in a way that can be proved has added about 3%, and 50% for two rows of 65,535 columns.
 
 ## What's proved
-- The picture that's printed is never larger than the budget, counting every byte.
-- For a given number of rows, a budget is refused exactly when it's less than the least one above.
-- Every row is one line, with exactly the requested number of spaces and block characters, and ends by resetting the colors. Two steps of that are checked on every run, and not proved: that resampling gives each row that many cells, and that a row comes back from another core as wide as it was made.
-- The color changes chosen for a row's cells are never redundant: each sets a color that isn't set already and that the next character shows, and none that's needed is left out. Spelling them as control codes is only tested, on a strict simulated terminal.
+These are about runs that finish, and take the options and the picture's size as they were read.
 
-These are about runs that finish, and don't rule out a crash.
+- The picture that's printed is never larger than the budget, counting every byte.
+- It has the number of rows that's nearest the picture's proportions, and at least one.
+- Every row is one line, with exactly the requested number of spaces and block characters, and ends by resetting the colors.
+- No color change is redundant, in the very bytes that are printed: each sets a color that isn't set already, and that the next character shows. Here a numbered color and an exact one always count as different. That a picture never has both for one shade is only tested.
+- If the picture can be read, the command exits with 1 exactly when the budget is less than the least one above. With any other budget, it writes the picture. The figure in the message is only tested.
+- It prints nothing to standard output when it exits with 1 or 2. Apart from giving help, it exits with 0 only after writing the whole picture.
+- No row is printed if a shorter one was found that's as close, counting the row of spaces that the least budget would give. That goes by the errors that the coder works out, which are only tested.
+- The search is offered between 1 and 24 colors for every cell.
+
+**Damaged pictures.** No file can make an index, a sum, a shift or a conversion fail in this program's readers, quick or plain, or in the resampling. That proof stops short of:
+- the code that passes work between cores (`crew`, `relay`), and the libraries, such as the `gzip` that the plain PNG reader calls
+- the offers, the search and the rest of the coder, which only see a picture once it has been read
+- running out of memory, or never finishing
+- a scan of more than 2^56 bits.
+
+## What's checked on every run
+The prover can't follow a value through `crew` or `relay`, which only the quick readers use.
+- A quick reader's rows and cells are counted. If any were lost, the plain reader takes over, and that's proved to give them all.
+- Each job and stage checks that its numbers and buffers are as the last one left them. A failure there would be a crash.
 
 ## What's only tested
-- Reading the options and the picture, and refusing a damaged picture without a crash.
+- Reading the options, and that the readers give a file's true size and pixels, and accept a sound file.
 - That the quick readers give just what the plain ones do, on generated and on damaged files.
-- The number of rows, the resampling and the error of a cell, against hand-worked cases and plain versions.
+- The resampling and the error of a cell, against hand-worked cases and plain versions.
 - That the fast resampling, offers and search give exactly the answers of the plain versions in `src/model`.
+- That the codes spell the colors that were chosen, on a strict simulated terminal.
 - That the search finds the cheapest row in the colors it's offered, against a plain search on short rows. Which colors it's offered, and how the budget is shared, are heuristics, so the picture isn't always the best possible.
-- The rules about size, width and colors, on the built program's output, up to 24 megapixels and 65,535 columns.
-- That the built program prints the same bytes on one core as on all, and the same as before it was tuned, for seven pictures.
+- That no row would be as close in fewer bytes with one cell made a space or like the one before, and that of two fixed colors that are equally near, the one with the shorter code is used.
+
+The scripts in test/ run the built program, with its vector code and threads:
+- `large.py` checks the rules about size, width and colors, up to 24 megapixels and 65,535 columns.
+- `same.py` checks that seven pictures give the bytes that the untuned program does, on one core and on all.
+- `forms.py` checks indexed PNGs, and JPEGs in all 8 orientations, against the same pixels in a PPM.
+- `damaged.py` checks that each of 2,000 damaged files gets one message and no drawing, or else a whole drawing that keeps the rules.
