@@ -44,8 +44,8 @@ These are about runs that finish, and take the options and the picture's size as
 - It has the number of rows that's nearest the picture's proportions, and at least one.
 - Every row is one line, with exactly the requested number of spaces and block characters, and ends by resetting the colors.
 - No color change is redundant, in the very bytes that are printed: each sets a color that isn't set already, and that the next character shows. Here a numbered color and an exact one always count as different. That a picture never has both for one shade is only tested.
-- If the picture can be read, the command exits with 1 exactly when the budget is less than the least one above. With any other budget, it writes the picture. The figure in the message is only tested.
-- It prints nothing to standard output when it exits with 1 or 2. Apart from giving help, it exits with 0 only after writing the whole picture.
+- If the picture can be read, the command exits with 1 exactly when the budget is less than the least one above. With any other budget, it goes on to write the picture. The figure in the message is only tested.
+- It prints none of the picture when it exits with 1 or 2. Apart from giving help, it exits with 0 only after writing the whole picture.
 - No row is printed if a shorter one was found that's as close, counting the row of spaces that the least budget would give. That goes by the errors that the coder works out, which are only tested.
 - The search is offered between 1 and 24 colors for every cell.
 

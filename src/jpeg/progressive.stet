@@ -173,20 +173,25 @@ fn Progress.restart(edit self, scan: Scan) fails Unreadable {
   (@intervals, @dcs, @ended_blocks) = (@intervals + 1, [0; 3], 0)
 }
 
+inline fn batch_of(painter: Painter, unit: Size, block: Size) -> Size {
+  proved require unit < painter.units_across and block < painter.blocks_in_a_unit()
+  claim result < batch_count(painter)
+
+  unit / lanes * painter.blocks_in_a_unit() + block
+}
+
 // Calls `visit` with the batch and the lane of each block in the row, for a scan of one component.
 inline fn each_block(scan: Scan, painter: Painter, row: Size, visit: fn(Int, Int) fails Unreadable)
     fails Unreadable {
   proved require has_room_for(painter, scan) and scan.members.size == 1
 
   (first, across, down) = painter.blocks_of(scan.members[0].component)
-  blocks = painter.blocks_in_a_unit()
   for y in 0..min(down, scan.down - row * down) {
     var unit: Size = 0, x = 0
     for column in 0..scan.across {
       invariant 0 <= x < across and unit * across + x == column
 
-      prove unit / lanes < painter.groups and first + y * across + x < blocks
-      visit(unit / lanes * blocks + first + y * across + x, unit % lanes)
+      visit(batch_of(painter, unit, first + y * across + x), unit % lanes)
       x += 1
       if x == across { (unit, x) = (unit + 1, 0) }
     }
