@@ -76,6 +76,13 @@ test "the least budget draws each row in one color" {
     == [copy "\u{1b}[48;5;21m    \u{1b}[m\n".bytes, copy "\u{1b}[48;5;46m    \u{1b}[m\n".bytes]
 }
 
+// The mean of black and white has a long code, and color 66 is the nearest that has a short one.
+test "a row that can only afford a short code has the nearest one" {
+  source = Picture.painted(2, 4, (x, y) => if x == 0 and y < 2 { [0; 3] } else { [255; 3] })
+  rows = draw_picture(source, Request { width: 2, budget: each(32, 33), palette: :fixed })
+  expect rows[0].text == "\u{1b}[48;5;66m  \u{1b}[m\n".bytes
+}
+
 test "a larger budget is spent, and gives a closer picture" {
   palette = each(Palette.fixed, Palette.full)
   most_useful =
