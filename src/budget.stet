@@ -52,9 +52,10 @@ fn gain_per_byte(current: Draft, other: Draft) -> F64 {
   if extra <= 0 { F64.infinity() } else { F64(current.error - other.error) / F64(extra) }
 }
 
-// Whether a draft spends bytes that don't make it any closer than another.
+// Whether another draft is as close in fewer bytes, or is closer in no more.
 pub spec fn is_wasteful(draft: Draft, other: Draft) -> Bool {
-  draft.row.text.size > other.row.text.size and draft.error >= other.error
+  (other.error <= draft.error and other.row.text.size < draft.row.text.size)
+    or (other.error < draft.error and other.row.text.size <= draft.row.text.size)
 }
 
 // Swaps each row for any draft of it that's as close in fewer bytes. Each of `tried` has every row.

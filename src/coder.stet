@@ -113,7 +113,7 @@ fn best_drafts(strips: [Strip], request: Request) -> List<Draft> {
   proved require strips.size * least_row_size(request) <= request.budget
   claim size_of(result) <= request.budget and has_shape(result, request.width, strips.size)
 
-  // No row spends bytes that leave it no closer than its plainest draft, or any that was found.
+  // No row is a worse buy than its plainest draft, or than any that was found.
   claim every at in 0..strips.size { not is_wasteful(result[at], strips[at].plainest(request)) }
   claim every cheapest_on_every_core returned drafts {
     every at in 0..strips.size { not is_wasteful(result[at], drafts[at]) }
