@@ -46,7 +46,7 @@ These are about runs that finish, and take the options and the picture's size as
 - No color change is redundant, in the very bytes that are printed: each sets a color that isn't set already, and that the next character shows. Here a numbered color and an exact one always count as different. That a picture never has both for one shade is only tested.
 - If the picture can be read, the command exits with 1 exactly when the budget is less than the least one above. With any other budget, it goes on to write the picture. The figure in the message is only tested.
 - It prints none of the picture when it exits with 1 or 2. Apart from giving help, it exits with 0 only after writing the whole picture.
-- No row is printed if a shorter one was found that's as close, counting the row of spaces that the least budget would give. That goes by the errors that the coder works out, which are only tested.
+- No row is printed if one was found that's as close in fewer bytes, or closer in as many, counting the row of spaces that the least budget would give. That goes by the errors that the coder works out, which are only tested.
 - The search is offered between 1 and 24 colors for every cell.
 
 **Damaged pictures.** No file can make an index, a sum, a shift or a conversion fail in this program's readers, quick or plain, or in the resampling. That proof stops short of:

@@ -58,7 +58,7 @@ pub spec fn is_wasteful(draft: Draft, other: Draft) -> Bool {
     or (other.error < draft.error and other.row.text.size <= draft.row.text.size)
 }
 
-// Swaps each row for any draft of it that's as close in fewer bytes. Each of `tried` has every row.
+// Swaps each row for any draft of it that's a better buy. Each of `tried` has every row.
 pub fn trim(edit chosen: List<Draft>, tried: [List<Draft>], width: Int) {
   proved require has_shape(chosen, width, chosen.size)
   proved require every drafts in tried { has_shape(drafts, width, chosen.size) }
@@ -70,7 +70,8 @@ pub fn trim(edit chosen: List<Draft>, tried: [List<Draft>], width: Int) {
 
   for drafts in tried {
     for at, other in drafts {
-      if other.size() < chosen[at].size() and other.error <= chosen[at].error { chosen[at] = other }
+      if other.size() > chosen[at].size() or other.error > chosen[at].error { continue }
+      if other.size() < chosen[at].size() or other.error < chosen[at].error { chosen[at] = other }
     }
   }
 }

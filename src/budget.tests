@@ -38,3 +38,9 @@ test "a row is swapped for one that's as close and shorter, but not for one that
   trim(edit chosen, [[draft(2, 500), draft(4, 500)], [draft(1, 501), draft(1, 501)]], 8)
   expect chosen == [draft(2, 500), draft(3, 500)]
 }
+
+test "a row is swapped for a closer one of the same size, but not for a longer one" {
+  var chosen: List<Draft> = [draft(3, 500), draft(3, 500)]
+  trim(edit chosen, [[draft(3, 499), draft(4, 0)]], 8)
+  expect chosen == [draft(3, 499), draft(3, 500)]
+}
