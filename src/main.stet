@@ -45,6 +45,7 @@ claim never uses Stdout except [print_picture, cli.read, cli.report]
 
 fn print_picture(take source: Source, request: Request) {
   spec row_count = (old source).grid(request.width).rows
+  claim never uses Stdout except [io.write_stdout]
   claim io.write_stdout.calls.size <= 1
   claim before io.write_stdout(text) {
     text.size <= request.budget and any coder.draw(drawn, asked) returned rows {
@@ -86,6 +87,17 @@ fn main() -> u8 {
 
   claim (result == 1) == (print_picture failed ImpossibleBudget(_))
   claim if result is 1 | 2 { io.write_stdout never called }
+
+  // It only blames an option or the picture if one of them couldn't be read.
+  claim if result == 2 {
+    cli.read failed _
+      or Options.request failed _
+      or read_whole failed _
+      or formats.open failed _
+      or print_picture failed Unreadable(_)
+  }
+
+  claim not formats.open returned _ or print_picture called
 
   // Unless it only gave help, success means that the whole picture was printed.
   claim if result == 0 { cli.read failed _ or print_picture returned _ }
