@@ -115,6 +115,18 @@ test "a file that's cut short anywhere is refused" {
   expect decode(concat([gradient[..gradient.size - 12], [u8(0xFF), 0xD9]])) fails :truncated
 }
 
+// Changes the size that a file's frame says it has.
+fn resized(take file: List<u8>, width: u16, height: u16) -> List<u8> {
+  at = file.find_bytes([0xFF, 0xC0]) else file.find_bytes([0xFF, 0xC2]) else panic("no frame")
+  file[at + 5..at + 9].copy_from(concat([height.be_bytes(), width.be_bytes()]))
+  file
+}
+
+test "a picture whose height has lost a bit isn't drawn as its top half" {
+  file = writer.file_of(random_frame([0x11], 10, 64, 96), [Pass { components: [0] }], 0)
+  expect decode(resized(file, 64, 32)) fails :damaged("length of a scan")
+}
+
 test "other codings are named as unsupported" {
   expect decode(concat([gradient[..2], segment(0xC9, [])])) fails :unsupported(_)
 }
