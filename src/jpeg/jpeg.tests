@@ -207,3 +207,51 @@ test "the quick reader gives the plain one's patches for a progressive file" (se
   frame.components[0].blocks[0][1 + rng.below(63)] = 1
   expect_same_patches(open(progressive_file(frame, u16(rng.below(2) * rng.below(30)))), edit rng)
 }
+
+// It's sequential or progressive, in any layout, with restarts or without.
+fn any_file(width: u8, height: u8, edit rng: random.Rng) -> List<u8> {
+  layout = Layout.all[rng.below(Layout.all.size)]
+  frame = random_frame(layout.samplings, rng.below(1000), width, height)
+  restart_interval = u16(rng.below(2) * rng.below(9))
+  if rng.below(2) == 0 { return progressive_file(frame, restart_interval) }
+  writer.file_of(frame, [Pass { components: all_of(frame) }], restart_interval)
+}
+
+fn expect_refused(take file: List<u8>, jobs: Int) {
+  opened = open(file)
+  expect opened.picture() fails _
+  expect opened.quick_mosaic(opened.grid(3), jobs) is none
+}
+
+test "neither reader draws a picture that's much smaller than its scans" (seed: u16) {
+  set_time_limit(120s)
+  var rng = random.new(seed)
+  (width, height) = if rng.below(2) == 0 {
+    (1 + rng.below(24), 64)
+  } else {
+    (72, 1 + rng.below(24))
+  }
+
+  expect_refused(resized(any_file(72, 64, edit rng), u16(width), u16(height)), 1 + rng.below(4))
+}
+
+test "any interval may end in a few stray bytes and then zeros, but in nothing more" (seed: u16) {
+  set_time_limit(120s)
+  var rng = random.new(seed)
+  file = any_file(u8(8 + rng.below(30)), u8(8 + rng.below(30)), edit rng)
+  first_scan = file.find_bytes([0xFF, 0xDA]) else panic("no scan")
+  ends = List
+    .filled_by(file.size - 1, at => at)
+    .filter(
+      at => at > first_scan and file[at] == 0xFF and file[at - 1] != 0xFF and file[at + 1] != 0
+    )
+
+  end = ends[rng.below(ends.size)]
+  strays = List.filled_by(33, _ => u8(1 + rng.below(254)))
+  zeros = List.filled(rng.below(99), u8(0))
+  expect_refused(concat([file[..end], strays, zeros, file[end..]]), 1 + rng.below(4))
+
+  (sound, padded) = (open(file), open(concat([file[..end], strays[1..], zeros, file[end..]])))
+  expect padded.picture() == sound.picture()
+  expect padded.quick_mosaic(padded.grid(3), 2) == sound.quick_mosaic(sound.grid(3), 2)
+}
