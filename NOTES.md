@@ -6,6 +6,7 @@
 - **Does the budget count the carriage returns that a terminal driver adds?** Here it counts the bytes that the command writes. A driver may send one more for each row.
 - **How hard must it look for a shorter way to draw a row?** No search can try every row in every color. Here bytes count as not making the picture closer if a shorter row that's as close is among those that it tries.
 - **What if damage can't be seen?** JPEG and PPM have no checksum, so a changed byte may only change the pixels. Such a file is drawn, whole.
+- **How much may a JPEG's scan have left over?** The standard allows nothing, but some cameras leave a few bytes or pad with zeros. Here 32 bytes and then any zeros are let through. More means that the size or the codes are damaged, so the file is refused, though most viewers would show what they could.
 - **Is a budget possible if the cells don't fit in memory?** Here nothing limits them but the budget. Each takes a few hundred bytes, so a budget of gigabytes for a very wide or thin picture can run out of memory.
 
 ## Rules that must always hold

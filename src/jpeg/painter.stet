@@ -75,6 +75,8 @@ pub fn Painter.rows_of(self, first_band: Size, end_band: Size) -> (Size, Size) {
   (first / (8 * @down), end.ceil_div(8 * @down))
 }
 
+pub fn Painter.row_count(self) -> Size { @rows_of(0, @sampler.grid.band_count()).1 }
+
 fn Painter.line_size(self) -> LineSize { @groups * (3 * @across * batch_line) }
 
 // The samples in a row of units.

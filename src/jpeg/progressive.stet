@@ -67,10 +67,9 @@ pub fn bands(file: [u8], scans: [Scan], painter: Painter) -> List<List<Patch>>? 
   plan = Plan { file, scans, painter }
   var stages = List.filled_by(scans.size, scan => Stage.reading(Progress { scan }))
   stages.push(:painting(Box.of(Canvas.new(painter)), []))
-  rows = painter.rows_of(0, painter.sampler.grid.band_count()).1
   var finished = try relay.run(
     stages,
-    rows,
+    painter.row_count(),
     UnitRow {},
     most_rows,
     (row, edit stage, edit units) => {
@@ -146,6 +145,7 @@ fn Progress.read_row(
   }
 
   @check_position(scan)
+  if row + 1 == painter.row_count() { @check_end(file, scan) }
 }
 
 fn Progress.check_position(self, scan: Scan) fails Unreadable {
@@ -154,20 +154,28 @@ fn Progress.check_position(self, scan: Scan) fails Unreadable {
   if @position > 8 * scan.bounds[@intervals] { fail :truncated }
 }
 
-inline fn Progress.begin_unit(edit self, scan: Scan) fails Unreadable {
+// Checks the interval whose last unit has just been read.
+fn Progress.check_end(self, file: [u8], scan: Scan) fails Unreadable {
+  require @intervals < scan.bounds.size
+
+  @check_position(scan)
+  if @intervals > 0 { scan.check_end(file, @intervals - 1, @position) }
+}
+
+inline fn Progress.begin_unit(edit self, file: [u8], scan: Scan) fails Unreadable {
   require @intervals < scan.bounds.size
   claim @intervals < scan.bounds.size
 
-  if @units_left == 0 { @restart(scan) }
+  if @units_left == 0 { @restart(file, scan) }
   @units_left -= 1
 }
 
-fn Progress.restart(edit self, scan: Scan) fails Unreadable {
+fn Progress.restart(edit self, file: [u8], scan: Scan) fails Unreadable {
   require @intervals < scan.bounds.size
   claim @intervals < scan.bounds.size
   claim if succeeds { @units_left > 0 }
 
-  @check_position(scan)
+  @check_end(file, scan)
   if @intervals + 1 == scan.bounds.size { fail :truncated }
   (@position, @units_left) = (8 * scan.bounds[@intervals], scan.per_interval)
   (@intervals, @dcs, @ended_blocks) = (@intervals + 1, [0; 3], 0)
@@ -212,13 +220,13 @@ simd fn Progress.read_dcs(
 
   if scan.members is [only] {
     return each_block(scan, painter, row, (batch, lane) => {
-      @begin_unit(scan)
+      @begin_unit(file, scan)
       @read_dc(file, only, scan.band, edit units.batches[batch][0][lane])
     })
   }
 
   for unit in 0..scan.across {
-    @begin_unit(scan)
+    @begin_unit(file, scan)
     edit batches = units.batches.chunk(unit / lanes, painter.blocks_in_a_unit())
     for member in scan.members {
       (first, across, down) = painter.blocks_of(member.component)
@@ -261,7 +269,7 @@ simd fn Progress.read_acs(
   band = scan.band
   table = @table.take() else strides.for_reading(codes, band.lowest_bit)
   each_block(scan, painter, row, (batch, lane) => {
-    @begin_unit(scan)
+    @begin_unit(file, scan)
     if @ended_blocks > 0 {
       @ended_blocks -= 1
       return
@@ -299,7 +307,7 @@ simd fn Progress.refine_acs(
   band = scan.band
   @corrections.grow_to(batch_count(painter), [0; lanes])
   each_block(scan, painter, row, (batch, lane) => {
-    @begin_unit(scan)
+    @begin_unit(file, scan)
     @corrections[batch][lane] = @refine_block(
       file,
       codes,

@@ -97,6 +97,24 @@ pub fn Scan.read(self, file: [u8], edit frame: Frame) fails Unreadable {
       decoder.read_unit(self, unit % @across, unit / @across, edit frame)
       if decoder.reader.has_overrun() { fail :truncated }
     }
+
+    @check_end(file, interval, 8 * @bounds[interval] + decoder.reader.position)
+  }
+}
+
+// Some cameras leave a few bytes after an interval's last unit, or pad it with zeros.
+const most_stray_bytes = 32
+
+// Fails if data is left over from an interval whose last unit ends at `position`, in bits from the
+// start of the file. The last interval that the frame needs also answers for any after it.
+pub fn Scan.check_end(self, file: [u8], interval: Size, position: Int) fails Unreadable {
+  require position >= 0
+
+  is_last = interval == (@across * @down - 1) / @per_interval
+  end = @bounds.get(if is_last { @bounds.size - 1 } else { interval + 1 }) else fail :truncated
+  unread = file.slice(position.ceil_div(8), end) else fail :truncated
+  if unread.find_last_where(byte => byte != 0) is some(last) and last >= most_stray_bytes {
+    fail :damaged("length of a scan")
   }
 }
 

@@ -122,6 +122,10 @@ simd fn Stream.read_units(self, edit mark: Mark, count: Int, edit batches: [Batc
     }
 
     if reader.position > 8 * end { fail :truncated }
+    if mark.unit + 1 == min((interval + 1) * @scan.per_interval, @scan.across * @scan.down) {
+      @scan.check_end(@file, interval, reader.position)
+    }
+
     mark.move(1, reader.position)
   }
 }
