@@ -15,6 +15,14 @@ test "a file that's cut short anywhere is refused" {
   for size in 2..file.size { expect decode(file[..size]) fails :truncated }
 }
 
+test "a red picture whose header's lines end in CR LF isn't drawn green" {
+  expect decode(concat(["P6\r\n1 1\r\n255\r\n", [u8(255), 0, 0]])) fails :damaged("length")
+}
+
+test "a picture whose height is damaged isn't drawn as its top half" {
+  expect decode("P5 2 1 255 abcd") fails :damaged("length")
+}
+
 test "impossible numbers are refused" {
   expect decode("P2 0 1 255 ") fails :damaged("width")
   expect decode("P2 1 2147483648 255 ") fails :damaged("height")
