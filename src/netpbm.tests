@@ -37,3 +37,42 @@ test "no text after the signature makes it panic" (rest: List<u8>) {
   file = concat([each("P2", "P3 1 ", "P5 1 1 ", "P6 2 1 300"), rest])
   _ = decode(file) catch _ { return }
 }
+
+// Returns a file with this header's size, and these samples.
+fn file_of(form: Str, width: Int, height: Int, samples: [u8], line_end: Str = "\n") -> List<u8> {
+  header = "{form}{line_end}{width} {height}{line_end}255{line_end}"
+  if form is "P5" | "P6" { return concat([header, samples]) }
+  concat([header, samples.map(sample => "{sample}").join(" ")])
+}
+
+type Small = Int where 1 <= it <= 3
+type Extra = Int where 0 <= it <= 4
+
+test "a file is read if its header counts its samples, and refused if it has more" (
+  width: Small,
+  height: Small,
+  extra: Extra,
+  sample: u8,
+) {
+  (form, channels) = each(("P2", 1), ("P3", 3), ("P5", 1), ("P6", 3))
+
+  // The last sample isn't a space, which may follow any picture.
+  samples = List.filled(channels * width * height + extra - 1, sample) + [u8(200)]
+  file = concat([file_of(form, width, height, samples), each("", "\n", "\r\n", "\nP5 1 1 255 a")])
+  if extra == 0 {
+    expect decode(file).samples.last() == 200
+  } else {
+    expect decode(file) fails :damaged("length")
+  }
+}
+
+test "no binary picture is read with the LF of a CR LF as its first sample" (samples: [u8; 3]) {
+  (form, width) = each(("P5", 3), ("P6", 1))
+  expect decode(file_of(form, width, 1, samples, "\r\n")) fails :damaged("length")
+  expect decode(file_of("P3", 1, 1, samples, "\r\n")).samples == samples[..]
+}
+
+test "a text picture may end in a comment, but not in the middle of a number" {
+  expect decode("P2 1 1 255 7 # The end\n# of it").samples == [7, 7, 7]
+  expect decode("P2 1 1 255 2x5") fails :damaged("length")
+}
