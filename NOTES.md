@@ -26,5 +26,6 @@
 - `--colors 16` assumes xterm's colors, which a theme may change. The other choices never use those 16.
 - Whatever is transparent is drawn on white.
 - A JPEG is turned upright by its Exif orientation. Color profiles and gamma are ignored.
+- Of several pictures in one PPM or PGM file, the first is drawn. A file with anything else after its samples, apart from blanks, is refused as damaged. So is a binary one whose header ends in CR LF.
 - CMYK, 12-bit, lossless and arithmetic-coded JPEGs are refused as unsupported.
 - At the very least budget, only the colors with the shortest codes fit, so the stripes can be the wrong hue. One more byte for each row allows any of the 16 or the 256.
