@@ -96,6 +96,19 @@ test "an Adobe segment can say that the components are red, green and blue" {
   expect decode(concat([file[..2], adobe, file[2..]])) == frame.picture(true)
 }
 
+fn jfif() -> List<u8> {
+  segment(0xE0, concat(["JFIF", [u8(0), 1, 1, 0, 0, 1, 0, 1, 0, 0]]))
+}
+
+fn adobe_segment(transform: u8) -> List<u8> {
+  segment(0xEE, concat(["Adobe", [u8(0), 100, 0, 0, 0, 0, transform]]))
+}
+
+test "a JFIF file keeps its colors if an Adobe segment is left in it" {
+  file = concat([gradient[..2], jfif(), adobe_segment(0), gradient[2..]])
+  expect decode(file).pixel(0, 0) == decode(gradient).pixel(0, 0)
+}
+
 test "a photograph that was taken sideways is turned upright" {
   tiff = concat(["II", [u8(42), 0, 8, 0, 0, 0, 1, 0, 0x12, 1, 3, 0, 1, 0, 0, 0, 6, 0, 0, 0]])
   segments = segment(0xE1, concat(["Exif", [u8(0), 0], tiff])) + segment(0xE1, "other metadata")
