@@ -109,6 +109,32 @@ test "a JFIF file keeps its colors if an Adobe segment is left in it" {
   expect decode(file).pixel(0, 0) == decode(gradient).pixel(0, 0)
 }
 
+// Each row is what libjpeg makes of those signs.
+table is_shown_as_rgb(has_jfif: Bool, transform: u8?, is_named_rgb: Bool) -> Bool {
+  false | some(0) | _    => true
+  false | none    | true => true
+  _     | _       | _    => false
+}
+
+test "every mix of signs gives the colors that other programs show, in both readers" {
+  (has_jfif, is_named_rgb) = (each(false, true), each(false, true))
+  transform: u8? = each(none, some(u8(0)), some(u8(1)))
+  var frame = random_frame(Layout.full_color.samplings, 2, 8, 8), signs = List<List<u8>>()
+  if is_named_rgb {
+    for at, edit component in frame.components { component.id = "RGB"[at] }
+  }
+
+  if has_jfif { signs.push(jfif()) }
+  if transform is some(code) { signs.push(adobe_segment(code)) }
+  if each(false, true) { signs.reverse() }
+  file = writer.file_of(frame, [Pass { components: all_of(frame) }], 0)
+  opened = open(concat([file[..2], signs.join([]), file[2..]]))
+  expected = frame.picture(is_shown_as_rgb(has_jfif, transform, is_named_rgb))
+  expect opened.picture() == expected
+  quick = opened.quick_mosaic(opened.grid(1), 1)
+  expect quick is none or quick == sampler.mosaic_of(expected, 1)
+}
+
 test "a photograph that was taken sideways is turned upright" {
   tiff = concat(["II", [u8(42), 0, 8, 0, 0, 0, 1, 0, 0x12, 1, 3, 0, 1, 0, 0, 0, 6, 0, 0, 0]])
   segments = segment(0xE1, concat(["Exif", [u8(0), 0], tiff])) + segment(0xE1, "other metadata")
