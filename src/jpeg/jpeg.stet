@@ -22,6 +22,7 @@ table Marker        | code: u8 {
   scan              | 0xDA
   step_tables       | 0xDB
   restart_interval  | 0xDD
+  jfif              | 0xE0
   exif              | 0xE1
   adobe             | 0xEE
 }
@@ -43,7 +44,8 @@ spec fn are_sound(frame: Frame, scans: [Scan], file_size: Int) -> Bool {
 type Headers {
   frame: Frame? = none,
   scans: List<Scan> = [],
-  adobe_says_rgb: Bool = false,
+  is_jfif: Bool = false,
+  adobe_transform: u8? = none,  // 0 stands for red, green and blue.
   orientation: exif.Orientation = exif.upright,
 }
 
@@ -61,10 +63,13 @@ pub fn open(take file: List<u8>) -> Jpeg fails Unreadable {
     fail problem
   }
 
-  Headers { frame, scans, adobe_says_rgb, orientation } = take headers
+  Headers { frame, scans, is_jfif, adobe_transform, orientation } = take headers
   finished = frame else fail :truncated
+
+  // JFIF never has RGB. The components' names only count if neither segment says what they are.
   is_named_rgb = finished.components.map(component => component.id) == "RGB".bytes
-  Jpeg { file, frame: finished, scans, is_rgb: adobe_says_rgb or is_named_rgb, orientation }
+  is_rgb = not is_jfif and if adobe_transform is some(code) { code == 0 } else { is_named_rgb }
+  Jpeg { file, frame: finished, scans, is_rgb, orientation }
 }
 
 pub fn Jpeg.grid(self, width: Width) -> Grid {
@@ -125,8 +130,9 @@ fn Headers.read(edit self, edit file: [u8]) fails Unreadable {
       :step_tables => read_step_tables(body, edit tables)
       :restart_interval =>
         tables.restart_interval = body.be16(0) else fail :damaged("restart interval")
+      :jfif => if body.starts_with("JFIF\u{0}") { @is_jfif = true }
       :exif => @orientation = exif.orientation(body) else @orientation
-      :adobe => if body.starts_with("Adobe") { @adobe_says_rgb = body.get(11) == 0 }
+      :adobe => if body.starts_with("Adobe") { @adobe_transform = body.get(11) }
       :scan => {
         edit current = @frame else fail :damaged("scan")
         header = copy body

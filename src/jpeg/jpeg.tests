@@ -92,8 +92,7 @@ test "a progressive scan that skips a bit or leaves the block is refused" {
 test "an Adobe segment can say that the components are red, green and blue" {
   frame = random_frame(Layout.full_color.samplings, 2)
   file = writer.file_of(frame, [Pass { components: all_of(frame) }], 0)
-  adobe = segment(0xEE, concat(["Adobe", [u8(0); 7]]))
-  expect decode(concat([file[..2], adobe, file[2..]])) == frame.picture(true)
+  expect decode(concat([file[..2], adobe_segment(0), file[2..]])) == frame.picture(true)
 }
 
 fn jfif() -> List<u8> {
