@@ -59,6 +59,11 @@ test "every color type, with what's clear shown as white" {
   }.samples() == [255, 255, 255, 1, 2, 4]
 }
 
+test "a clear color's bits above the depth are ignored" {
+  key = chunk("tRNS", [0xFF, 5])
+  expect Sample { width: 2, extra_chunks: key, lines: [0, 5, 6] }.grays() == [255, 6]
+}
+
 test "every filter, worked by hand" {
   for (filter, expected) in [
     (0, [5, 250]),
