@@ -59,6 +59,21 @@ test "every color type, with what's clear shown as white" {
   }.samples() == [255, 255, 255, 1, 2, 4]
 }
 
+test "at every depth, a pixel is clear just if it has the clear color's low bits" (key: u16) {
+  (depth, channels) = each((1, 1), (2, 1), (4, 1), (8, 1), (16, 1), (8, 3), (16, 3))
+  (value, flipped) = (Int(key) % (1 << depth), each(0, 1))
+  stored = copy u16((value ^ flipped) << (16 - depth)).be_bytes()[..depth.ceil_div(8)]
+  shown = Sample {
+    width: 1,
+    depth: u8(depth),
+    color_type: u8(channels - 1),
+    extra_chunks: chunk("tRNS", List.filled(channels, copy key.be_bytes()[..]).join([])),
+    lines: [u8(0)] + List.filled(channels, stored).join([]),
+  }.grays()
+
+  expect shown == [if flipped == 0 { 255 } else { picture.to_byte(value ^ 1, (1 << depth) - 1) }]
+}
+
 test "a clear color's bits above the depth are ignored" {
   key = chunk("tRNS", [0xFF, 5])
   expect Sample { width: 2, extra_chunks: key, lines: [0, 5, 6] }.grays() == [255, 6]
