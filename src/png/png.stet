@@ -257,14 +257,15 @@ fn Png.paint(self, line: [u8], pass: Pass, edit samples: [u8]) fails Unreadable 
 
 inline fn Png.pixel(self, line: [u8], x: Int) -> Rgb fails Unreadable {
   (depth, channels) = (@header.depth, @header.kind.channels)
+  full = (1 << depth) - 1
   var bytes = [u8(0); 4]
 
-  // Without an alpha channel, the file may name one color that's clear.
+  // Without an alpha channel, the file may name one color that's clear. Only its low bits count.
   var is_clear = @transparency.size == 2 * channels
   for channel in 0..channels {
     value = sample(line, x * channels + channel, depth)
-    bytes[channel] = if depth == 8 { u8(value) } else { picture.to_byte(value, (1 << depth) - 1) }
-    is_clear = is_clear and @transparency.load_be16(2 * channel) == value
+    bytes[channel] = if depth == 8 { u8(value) } else { picture.to_byte(value, full) }
+    is_clear = is_clear and Int(@transparency.load_be16(2 * channel)) & full == value
   }
 
   match @header.kind {
