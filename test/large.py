@@ -43,3 +43,10 @@ for colors in ["16", "256", "true"]:
 check(photograph, 400, 133, "true", 2)
 check(png(20000, 1), 65535, 2, "256", 0.01)
 check(png(2, 20000), 2, 10000, "true", 2)
+
+# The header is enough to refuse a budget. This map's pixels would take 10 GB, and they're left out
+# so that any attempt to read them shows.
+huge_map = formats.png(60000, 60000, 1, 0, b"")
+refused = subprocess.run([os.environ["PROGRAM"], "-b", "2k"], input=huge_map, capture_output=True)
+assert (refused.returncode, refused.stdout) == (1, b""), refused.stderr
+assert b"at least 3760 bytes" in refused.stderr
