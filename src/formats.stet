@@ -37,7 +37,10 @@ pub fn Source.grid(self, width: Width) -> Grid {
 pub fn Source.mosaic(take self, request: Request) -> Mosaic fails Unreadable | ImpossibleBudget {
   spec rows = (old self).grid(request.width).rows
   claim if succeeds { result.width == request.width and result.rows.size == rows }
-  claim if not fails Unreadable(_) { fails == is_impossible(rows, request) }
+  claim (fails ImpossibleBudget(_)) == is_impossible(rows, request)
+  claim if is_impossible(rows, request) {
+    Source.quick_mosaic never called and Source.picture never called
+  }
 
   grid = @grid(request.width)
   if can_afford(grid, request) and @quick_mosaic(grid) is some(mosaic) { return mosaic }

@@ -58,10 +58,10 @@ fn print_picture(take source: Source, request: Request) {
   }
 
   claim if succeeds { io.write_stdout returned _ }
-  claim if fails Unreadable(_) {
-    io.write_stdout never called
-  } else if is_impossible(row_count, request) {
+  claim if is_impossible(row_count, request) {
     fails ImpossibleBudget(_) and io.write_stdout never called
+  } else if fails Unreadable(_) {
+    io.write_stdout never called
   } else {
     io.write_stdout called and not fails ImpossibleBudget(_)
   }
