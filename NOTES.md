@@ -22,6 +22,7 @@
 - The width can be up to 65,535, which is the most that a terminal can report. It isn't compared with your terminal's.
 - The output is UTF-8, and a block character is taken to be one column wide. Some East Asian terminal settings draw it two wide.
 - The output is the same in a file or a pipe as on a terminal, and no environment variable changes it.
+- An impossible budget is refused before a PNG's or a JPEG's pixels are decoded, so damage in them is only reported once the budget is possible.
 - A budget is a ceiling. Bytes that wouldn't make the picture closer aren't spent.
 - `--colors 16` assumes xterm's colors, which a theme may change. The other choices never use those 16.
 - Whatever is transparent is drawn on white.

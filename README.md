@@ -22,7 +22,7 @@ It exits with 1 for an impossible budget, and says what the least is. It exits w
 ## How it works
 Each cell is resampled to 8 × 8 dots, and each block character is a 64-bit mask over them (`grid`, `sampler`, `blocks`, `patch`). A row is a shortest path through pairs of foreground and background colors, where a step costs its error plus a price for each byte (`offers`, `swatch`, `search`, `costs`). Bisection finds the price at which the picture fits, and the remaining bytes go to the rows that gain most (`coder`, `budget`). `row` writes the bytes, and `screen` is the terminal that the claims read them with.
 
-PNG and JPEG each have two readers (`formats`). The quick one resamples lines as it decodes them, on several cores (`crew`, `relay`), and so needn't hold the whole picture. The plain one does hold it, and words every complaint about the picture's data. It takes over for a damaged file, an impossible budget, or a rare form: an interlaced PNG, one over 65,536 pixels wide, or a JPEG in RGB, with unusual sampling, or in several sequential scans.
+PNG and JPEG each have two readers (`formats`). The quick one resamples lines as it decodes them, on several cores (`crew`, `relay`), and so needn't hold the whole picture. The plain one does hold it, and words every complaint about the picture's data. It takes over for a damaged file or a rare form: an interlaced PNG, one over 65,536 pixels wide, or a JPEG in RGB, with unusual sampling, or in several sequential scans.
 
 ## Speed
 On four cores with AVX-512, a 24-megapixel photograph at 80 columns takes 35 to 70 ms, and a tiny picture 1 ms. Memory is mostly the file and the cells.
@@ -44,7 +44,7 @@ These are about runs that finish, and take the options and the picture's size as
 - It has the number of rows that's nearest the picture's proportions, and at least one.
 - Every row is one line, with exactly the requested number of spaces and block characters, and ends by resetting the colors.
 - No color change is redundant, in the very bytes that are printed: each sets a color that isn't set already, and that the next character shows. Here a numbered color and an exact one always count as different. That a picture never has both for one shade is only tested.
-- If the picture can be read, the command exits with 1 exactly when the budget is less than the least one above. With any other budget, it goes on to write the picture. The figure in the message is only tested.
+- Once a file has been opened and its size is known, the command exits with 1 exactly when the budget is less than the least one above, and does so before it decodes a PNG's or a JPEG's pixels. With any other budget, it goes on to write the picture, unless a reader finds fault with it. The figure in the message is only tested.
 - It prints none of the picture when it exits with 1 or 2. Apart from giving help, it exits with 0 only after writing the whole picture.
 - No row is printed if one was found that's as close in fewer bytes, or closer in as many, counting the row of spaces that the least budget would give. That goes by the errors that the coder works out, which are only tested.
 - The search is offered between 1 and 24 colors for every cell.

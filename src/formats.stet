@@ -31,9 +31,8 @@ pub fn Source.grid(self, width: Width) -> Grid {
   }
 }
 
-// The budget is checked before the cells are given memory, since a thin picture may have billions.
-// A quick reader leaves anything wrong to the plain one, so that a damaged picture is reported
-// before an impossible budget is.
+// The budget is checked before the pixels or the cells are given memory, since there may be
+// billions. A quick reader leaves anything wrong to the plain one, which says what it is.
 pub fn Source.mosaic(take self, request: Request) -> Mosaic fails Unreadable | ImpossibleBudget {
   spec rows = (old self).grid(request.width).rows
   claim if succeeds { result.width == request.width and result.rows.size == rows }
@@ -43,15 +42,9 @@ pub fn Source.mosaic(take self, request: Request) -> Mosaic fails Unreadable | I
   }
 
   grid = @grid(request.width)
-  if can_afford(grid, request) and @quick_mosaic(grid) is some(mosaic) { return mosaic }
-  picture = @picture()
   coder.check_budget(grid.rows, request)
-  sampler.mosaic_of(picture, request.width)
-}
-
-fn can_afford(grid: Grid, request: Request) -> Bool {
-  coder.check_budget(grid.rows, request) catch _ { return false }
-  true
+  if @quick_mosaic(grid) is some(mosaic) { return mosaic }
+  sampler.mosaic_of(@picture(), request.width)
 }
 
 fn Source.quick_mosaic(self, grid: Grid) -> Mosaic? {

@@ -109,8 +109,8 @@ def damaged_netpbm():
     return damaged(rng.choice([text, b"P6 9 7 255\n" + bytes(189), b"P5 9 7 300\n" + bytes(126)]))
 
 
-# Damage that's found only after most of the picture has been sampled still stops the drawing, and
-# is reported before an impossible budget is.
+# Damage that's found only after most of the picture has been sampled still stops the drawing. With
+# an impossible budget, it isn't looked for.
 lines = png_lines(700, 700, 8)
 last = len(lines) - 701
 stream = zlib.compress(lines)
@@ -133,10 +133,14 @@ for file, message in [
     # Zeros are read past a scan's end, and in the second file they run off the end of a block.
     (JPEGS[0][:-40] + b"\xff\xd9", "the picture is cut short"),
     (JPEGS[1][:-40] + b"\xff\xd9", "the picture is damaged: bad run of zeros"),
-    *((file[:-40], "the picture is cut short") for file in JPEGS[:2]),
 ]:
+    assert run(file) == (2, message), (message, run(file))
+    assert run(file, budget=1)[0] == 1, message
+
+# A file with no end is found out while its size is being read, so before the budget is checked.
+for file in JPEGS[:2]:
     for budget in [2000, 1]:
-        assert run(file, budget=budget) == (2, message), (message, run(file, budget=budget))
+        assert run(file[:-40], budget=budget) == (2, "the picture is cut short")
 
 exits = Counter()
 for number in range(count):
