@@ -5,9 +5,11 @@
 - **Is a reset at the end of every row redundant?** Here it isn't. A terminal that scrolls paints the new line in the current background, so a color left on would smear across the screen. The reset also lets a pager show any row by itself.
 - **Does the budget count the carriage returns that a terminal driver adds?** Here it counts the bytes that the command writes. A driver may send one more for each row.
 - **How hard must it look for a shorter way to draw a row?** No search can try every row in every color. Here bytes count as not making the picture closer if a shorter row that's as close is among those that it tries.
-- **What if damage can't be seen?** JPEG and PPM have no checksum, so a changed byte may only change the pixels. Such a file is drawn, whole.
-- **How much may a JPEG's scan have left over?** The standard allows nothing, but some cameras leave a few bytes or pad with zeros. Here 32 bytes and then any zeros are let through. More means that the size or the codes are damaged, so the file is refused, though most viewers would show what they could.
-- **Is a budget possible if the cells don't fit in memory?** Here nothing limits them but the budget. Each takes a few hundred bytes, so a budget of gigabytes for a very wide or thin picture can run out of memory.
+- **Must a larger budget always give a closer picture?** Here it nearly always does, but sharing out the bytes is a heuristic. In a very small picture, one more byte has been seen to add 9% to the error. Ruling that out would take a much slower search.
+- **Should the colors be reset if the drawing is interrupted?** Here they aren't. After Ctrl-C in the middle of a row, that row's colors stay on. The command could finish the row first, but that wouldn't help once the bytes are waiting in the connection.
+- **What if damage can't be seen?** JPEG and PPM have no checksum, so a changed byte may only change the pixels, and a text PPM that's cut in its last number looks complete. Such a file is drawn, whole.
+- **How much may a JPEG's scan have left over?** The standard allows nothing, but some cameras leave a few bytes or pad with zeros. Here 32 bytes and then any zeros are let through. More means that the size or the codes are damaged, so the file is refused, though most viewers would show what they could. Damage that leaves less over isn't seen.
+- **Is a budget possible if the cells don't fit in memory?** Here nothing limits them but the budget. Each takes a few hundred bytes, so a budget of gigabytes for a very wide or thin picture can run out of memory. Nothing is drawn then, and the command exits with 102 or is killed.
 
 ## Rules that must always hold
 1. I'm never sent more bytes than my budget, counting every character, color control and newline.
@@ -28,5 +30,6 @@
 - Whatever is transparent is drawn on white.
 - A JPEG is turned upright by its Exif orientation. Color profiles and gamma are ignored.
 - Of several pictures in one PPM or PGM file, the first is drawn. A file with anything else after its samples, apart from blanks, is refused as damaged. So is a binary one whose header ends in CR LF.
-- CMYK, 12-bit, lossless and arithmetic-coded JPEGs are refused as unsupported.
+- CMYK, 12-bit, lossless and arithmetic-coded JPEGs are refused as unsupported. One that leaves out its Huffman tables, as a webcam's frame may, or gives its height only after its first scan, is refused as damaged.
+- A JPEG's components are taken for red, green and blue only if it has no JFIF segment, and its Adobe segment says so or, failing one, they're named R, G and B.
 - At the very least budget, only the colors with the shortest codes fit, so the stripes can be the wrong hue. One more byte for each row allows any of the 16 or the 256.

@@ -25,7 +25,7 @@ Each cell is resampled to 8 × 8 dots, and each block character is a 64-bit mask
 PNG and JPEG each have two readers (`formats`). The quick one resamples lines as it decodes them, on several cores (`crew`, `relay`), and so needn't hold the whole picture. The plain one does hold it, and words every complaint about the picture's data. It takes over for a damaged file or a rare form: an interlaced PNG, one over 65,536 pixels wide, or a JPEG in RGB, with unusual sampling, or in several sequential scans.
 
 ## Speed
-On four cores with AVX-512, a 24-megapixel photograph at 80 columns takes 35 to 70 ms, and a tiny picture 1 ms. Memory is mostly the file and the cells.
+On four cores with AVX-512, a 24-megapixel photograph at 80 columns takes 35 to 70 ms, and a tiny picture 1 ms. Memory is mostly the file and the cells. But a core also holds the pixels of a whole row of cells, which at just a few columns is most of the picture, and takes 5 kB for each column that it searches.
 
 `bench/make_load.c` writes a folder of 60 made-up photographs, maps and scans, with options for 80 to 240 columns. `bench/time_load.py` times builds on it, and checks that they print the same.
 
@@ -40,12 +40,12 @@ About half of that time is the search. Without AVX-512, it all takes a fifth lon
 ## What's proved
 These are about runs that finish, and take the options and the picture's size as they were read.
 
-- The picture that's printed is never larger than the budget, counting every byte.
+- The picture that's printed is never larger than the budget, counting every byte. Apart from help, nothing else goes to standard output.
 - It has the number of rows that's nearest the picture's proportions, and at least one.
 - Every row is one line, with exactly the requested number of spaces and block characters, and ends by resetting the colors.
 - No color change is redundant, in the very bytes that are printed: each sets a color that isn't set already, and that the next character shows. Here a numbered color and an exact one always count as different. That a picture never has both for one shade is only tested.
 - Once a file has been opened and its size is known, the command exits with 1 exactly when the budget is less than the least one above, and does so before it decodes a PNG's or a JPEG's pixels. With any other budget, it goes on to write the picture, unless a reader finds fault with it. The figure in the message is only tested.
-- It prints none of the picture when it exits with 1 or 2. Apart from giving help, it exits with 0 only after writing the whole picture.
+- It exits with 2 only if the options or the picture couldn't be read, and prints none of the picture when it exits with 1 or 2. Apart from giving help, it exits with 0 only after writing the whole picture.
 - No row is printed if one was found that's as close in fewer bytes, or closer in as many, counting the row of spaces that the least budget would give. That goes by the errors that the coder works out, which are only tested.
 - The search is offered between 1 and 24 colors for every cell.
 
@@ -62,6 +62,7 @@ The prover can't follow a value through `crew` or `relay`, which only the quick 
 
 ## What's only tested
 - Reading the options, and that the readers give a file's true size and pixels, and accept a sound file.
+- That a JPEG, PPM or PGM with data left over is refused.
 - That the quick readers give just what the plain ones do, on generated and on damaged files.
 - The resampling and the error of a cell, against hand-worked cases and plain versions.
 - That the fast resampling, offers and search give exactly the answers of the plain versions in `src/model`.
