@@ -50,6 +50,40 @@ test "an impossible budget is refused, with the least that would do" with scenar
   })
 }
 
+fn too_large(width: Int, cells: Int) -> CommandResult {
+  refused(
+    2,
+    "the drawing is too large: at width {width} it has {cells} cells, and the most is 1000000",
+  )
+}
+
+// These have half as many rows as columns, and as many.
+const square = "P2 1 1 255 9"
+const tall = "P2 1 2 255 9 9"
+
+test "a drawing of over a million cells is refused, whatever its budget" with scenarios {
+  with_tool(() => {
+    expect run_command("-w 1001 -b 8k", input: tall) == too_large(1001, 1_002_001)
+    expect run_command("-w 1001 -b 2M", input: tall) == too_large(1001, 1_002_001)
+    expect run_command("-w 1415 -b 1M -c 16", input: square) == too_large(1415, 1_001_820)
+    expect run_command("-w 65535 -b 10G", input: square) == too_large(65535, 2_147_450_880)
+  })
+}
+
+test "a wrong option or a picture that's cut short is reported before the size" with scenarios {
+  with_tool(() => {
+    expect run_command("-w 65535 -b 10G -c 8", input: square).stderr.contains("--colors must be")
+    expect run_command("-w 65535 -b 10G", input: "P2 1 2 255 9")
+      == refused(2, "the picture is cut short")
+  })
+}
+
+test "there's no limit on the budget" with scenarios {
+  with_tool(() => {
+    expect run_command("-w 2 -b 10G", input: "P2 1 1 255 0") == printed("^[48;5;16m  ^[m\n")
+  })
+}
+
 test "a picture that can't be read is refused" with scenarios {
   with_tool(() => {
     expect run_command("map.png -b 9k") == refused(2, "\"map.png\": no such file or folder")
