@@ -4,7 +4,7 @@ must only panic explicitly
 import cores
 import ./coder { ImpossibleBudget, Request, is_impossible }
 import ./crew
-import ./grid { Grid, Mosaic, Width }
+import ./grid { Grid, Mosaic, TooLarge, Width, is_too_large }
 import ./jpeg/jpeg { Jpeg }
 import ./netpbm
 import ./picture { Picture, Unreadable }
@@ -33,12 +33,19 @@ pub fn Source.grid(self, width: Width) -> Grid {
 
 // The budget is checked before the pixels or the cells are given memory, since there may be
 // billions. A quick reader leaves anything wrong to the plain one, which says what it is.
-pub fn Source.mosaic(take self, request: Request) -> Mosaic fails Unreadable | ImpossibleBudget {
+pub fn Source.mosaic(take self, request: Request) -> Mosaic
+    fails Unreadable | TooLarge | ImpossibleBudget {
   spec rows = (old self).grid(request.width).rows
   claim if succeeds { result.width == request.width and result.rows.size == rows }
-  claim (fails ImpossibleBudget(_)) == is_impossible(rows, request)
-  claim if is_impossible(rows, request) {
-    Source.quick_mosaic never called and Source.picture never called
+  claim (fails TooLarge(_)) == is_too_large(rows, request.width)
+  claim if fails TooLarge(e) { e.cells == rows * request.width }
+  claim (fails ImpossibleBudget(_))
+    == (is_impossible(rows, request) and not is_too_large(rows, request.width))
+
+  claim if is_too_large(rows, request.width) or is_impossible(rows, request) {
+    Source.quick_mosaic never called
+      and Source.picture never called
+      and sampler.mosaic_of never called
   }
 
   grid = @grid(request.width)

@@ -52,6 +52,10 @@ pub fn Grid.band_size(self) -> RowCount {
   if @turn.is_transposed { @rows } else { @width }
 }
 
+pub data TooLarge { cells: Int }
+
+pub spec fn is_too_large(rows: Int, width: Int) -> Bool { rows * width > 1_000_000 }
+
 // All that the coder needs of a picture: a patch for each cell. Its size is in pixels, upright.
 pub type Mosaic {
   pub readonly size: (Length, Length),

@@ -6,7 +6,7 @@ import system
 import ./coder { ImpossibleBudget, Request, is_impossible }
 import ./color { Palette }
 import ./formats { Source }
-import ./grid { Width }
+import ./grid { TooLarge, Width, is_too_large }
 import ./picture { Unreadable }
 import ./row
 
@@ -58,12 +58,14 @@ fn print_picture(take source: Source, request: Request) {
   }
 
   claim if succeeds { io.write_stdout returned _ }
-  claim if is_impossible(row_count, request) {
+  claim if is_too_large(row_count, request.width) {
+    fails TooLarge(e) and e.cells == row_count * request.width and io.write_stdout never called
+  } else if is_impossible(row_count, request) {
     fails ImpossibleBudget(_) and io.write_stdout never called
   } else if fails Unreadable(_) {
     io.write_stdout never called
   } else {
-    io.write_stdout called and not fails ImpossibleBudget(_)
+    io.write_stdout called and not fails ImpossibleBudget(_) and not fails TooLarge(_)
   }
 
   rows = coder.draw(source.mosaic(request), request)
@@ -88,13 +90,16 @@ fn main() -> u8 {
   claim (result == 1) == (print_picture failed ImpossibleBudget(_))
   claim if result is 1 | 2 { io.write_stdout never called }
 
-  // It only blames an option or the picture if one of them couldn't be read.
+  claim if print_picture failed TooLarge(_) { result == 2 }
+
+  // Short of that, it only blames an option or the picture if one of them couldn't be read.
   claim if result == 2 {
     cli.read failed _
       or Options.request failed _
       or read_whole failed _
       or formats.open failed _
       or print_picture failed Unreadable(_)
+      or print_picture failed TooLarge(_)
   }
 
   claim not formats.open returned _ or print_picture called
@@ -108,6 +113,10 @@ fn main() -> u8 {
   print_picture(formats.open(file), request) catch failure {
     return match failure {
       Unreadable(e) => report(2, e.message())
+      TooLarge(e) => report(
+        2,
+        "the drawing is too large: at width {request.width} it has {e.cells} cells, and the most is 1000000",
+      )
       ImpossibleBudget(e) => report(
         1,
         "the budget is impossible: at width {request.width}, this picture needs at least {e.least} bytes",
