@@ -9,22 +9,22 @@
 - **Should the colors be reset if the drawing is interrupted?** Here they aren't. After Ctrl-C in the middle of a row, that row's colors stay on. The command could finish the row first, but that wouldn't help once the bytes are waiting in the connection.
 - **What if damage can't be seen?** JPEG and PPM have no checksum, so a changed byte may only change the pixels, and a text PPM that's cut in its last number looks complete. Such a file is drawn, whole.
 - **How much may a JPEG's scan have left over?** The standard allows nothing, but some cameras leave a few bytes or pad with zeros. Here 32 bytes and then any zeros are let through. More means that the size or the codes are damaged, so the file is refused, though most viewers would show what they could. Damage that leaves less over isn't seen.
-- **Is a budget possible if the cells don't fit in memory?** Here nothing limits them but the budget. Each takes a few hundred bytes, so a budget of gigabytes for a very wide or thin picture can run out of memory. Nothing is drawn then, and the command exits with 102 or is killed.
 
 ## Rules that must always hold
 1. I'm never sent more bytes than my budget, counting every character, color control and newline.
-2. If my budget is impossible, I'm told so and nothing is drawn. Any other budget gets a picture.
+2. Within the limit of a million cells, if my budget is impossible, I'm told so and nothing is drawn. Any other budget gets a picture.
 3. Every row is exactly as wide as I asked.
 4. My terminal's colors are reset at the end of every row, and so at the end of the picture.
 5. I never pay for a redundant color change: each one sets a color that isn't set already, and that the next character shows.
 6. A damaged picture gets a message, and never a crash or half a drawing.
+7. A drawing of more than a million cells gets a message and nothing else, without first using memory for its cells.
 
 ## Other rules
 - A cell is taken to be twice as tall as it's wide. The number of rows is rounded to the nearest, and is at least 1.
 - The width can be up to 65,535, which is the most that a terminal can report. It isn't compared with your terminal's.
 - The output is UTF-8, and a block character is taken to be one column wide. Some East Asian terminal settings draw it two wide.
 - The output is the same in a file or a pipe as on a terminal, and no environment variable changes it.
-- An impossible budget is refused before a PNG's or a JPEG's pixels are decoded, so damage in them is only reported once the budget is possible.
+- Of several faults, the first of these is reported: a wrong option, whatever is found while the picture's size is being read, a drawing that's too large, an impossible budget, and damage in a PNG's or a JPEG's pixels. Reading the size takes in all of a PPM or PGM, a PNG's chunks and a JPEG's headers.
 - A budget is a ceiling. Bytes that wouldn't make the picture closer aren't spent.
 - `--colors 16` assumes xterm's colors, which a theme may change. The other choices never use those 16.
 - Whatever is transparent is drawn on white.

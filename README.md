@@ -17,7 +17,9 @@ It reads PNG, JPEG, PPM and PGM, from a file or from standard input.
 
 The least budget is `width + 14` bytes for each row, or `width + 9` with 16 colors, and gives only stripes. Twice that is easy to recognize, and four times is close to the best that blocks can do. For a 4:3 picture at 80 columns, those are about 3, 6 and 12 kB.
 
-It exits with 1 for an impossible budget, and says what the least is. It exits with 2 for a wrong option or a picture that it can't read, and with 3 if output was lost.
+A drawing can have at most 1,000,000 cells, which is its width times its rows. A picture's pixels have no limit, so a huge one can still use up memory. Nothing is drawn then, and the command exits with 102 or is killed.
+
+It exits with 1 for an impossible budget, and says what the least is. It exits with 2 for a wrong option, a picture that it can't read or a drawing that's too large, and with 3 if output was lost.
 
 ## How it works
 Each cell is resampled to 8 × 8 dots, and each block character is a 64-bit mask over them (`grid`, `sampler`, `blocks`, `patch`). A row is a shortest path through pairs of foreground and background colors, where a step costs its error plus a price for each byte (`offers`, `swatch`, `search`, `costs`). Bisection finds the price at which the picture fits, and the remaining bytes go to the rows that gain most (`coder`, `budget`). `row` writes the bytes, and `screen` is the terminal that the claims read them with.
@@ -44,8 +46,9 @@ These are about runs that finish, and take the options and the picture's size as
 - It has the number of rows that's nearest the picture's proportions, and at least one.
 - Every row is one line, with exactly the requested number of spaces and block characters, and ends by resetting the colors.
 - No color change is redundant, in the very bytes that are printed: each sets a color that isn't set already, and that the next character shows. Here a numbered color and an exact one always count as different. That a picture never has both for one shade is only tested.
-- Once a file has been opened and its size is known, the command exits with 1 exactly when the budget is less than the least one above, and does so before it decodes a PNG's or a JPEG's pixels. With any other budget, it goes on to write the picture, unless a reader finds fault with it. The figure in the message is only tested.
-- It exits with 2 only if the options or the picture couldn't be read, and prints none of the picture when it exits with 1 or 2. Apart from giving help, it exits with 0 only after writing the whole picture.
+- Once a file has been opened and its size is known, the drawing is refused as too large exactly when it has more than 1,000,000 cells. That exits with 2 whatever the budget, before it decodes a PNG's or a JPEG's pixels or makes any cell.
+- Within that limit, the command exits with 1 exactly when the budget is less than the least one above, and does so before it decodes a PNG's or a JPEG's pixels. With any other budget, it goes on to write the picture, unless a reader finds fault with it. The figure in the message is only tested.
+- It exits with 2 only if the drawing is too large, or the options or the picture couldn't be read, and prints none of the picture when it exits with 1 or 2. Apart from giving help, it exits with 0 only after writing the whole picture.
 - No row is printed if one was found that's as close in fewer bytes, or closer in as many, counting the row of spaces that the least budget would give. That goes by the errors that the coder works out, which are only tested.
 - The search is offered between 1 and 24 colors for every cell.
 

@@ -31,8 +31,8 @@ pub fn Source.grid(self, width: Width) -> Grid {
   }
 }
 
-// The budget is checked before the pixels or the cells are given memory, since there may be
-// billions. A quick reader leaves anything wrong to the plain one, which says what it is.
+// The size and the budget are checked before the pixels or the cells are given memory, since there
+// may be billions. A quick reader leaves anything wrong to the plain one, which says what it is.
 pub fn Source.mosaic(take self, request: Request) -> Mosaic
     fails Unreadable | TooLarge | ImpossibleBudget {
   spec rows = (old self).grid(request.width).rows
@@ -49,6 +49,7 @@ pub fn Source.mosaic(take self, request: Request) -> Mosaic
   }
 
   grid = @grid(request.width)
+  grid.check_size()
   coder.check_budget(grid.rows, request)
   if @quick_mosaic(grid) is some(mosaic) { return mosaic }
   sampler.mosaic_of(@picture(), request.width)

@@ -52,9 +52,17 @@ pub fn Grid.band_size(self) -> RowCount {
   if @turn.is_transposed { @rows } else { @width }
 }
 
+pub const max_cells = 1_000_000
+
 pub data TooLarge { cells: Int }
 
+// The figure is written out, so that the claims check `max_cells` too.
 pub spec fn is_too_large(rows: Int, width: Int) -> Bool { rows * width > 1_000_000 }
+
+pub fn Grid.check_size(self) fails TooLarge {
+  cells = @rows * @width
+  if cells > max_cells { fail TooLarge { cells } }
+}
 
 // All that the coder needs of a picture: a patch for each cell. Its size is in pixels, upright.
 pub type Mosaic {

@@ -6,7 +6,7 @@ import system
 import ./coder { ImpossibleBudget, Request, is_impossible }
 import ./color { Palette }
 import ./formats { Source }
-import ./grid { TooLarge, Width, is_too_large }
+import ./grid { TooLarge, Width, is_too_large, max_cells }
 import ./picture { Unreadable }
 import ./row
 
@@ -115,7 +115,7 @@ fn main() -> u8 {
       Unreadable(e) => report(2, e.message())
       TooLarge(e) => report(
         2,
-        "the drawing is too large: at width {request.width} it has {e.cells} cells, and the most is 1000000",
+        "the drawing is too large: at width {request.width} it has {e.cells} cells, and the most is {max_cells}",
       )
       ImpossibleBudget(e) => report(
         1,

@@ -70,6 +70,14 @@ test "a drawing of over a million cells is refused, whatever its budget" with sc
   })
 }
 
+test "a million cells are allowed, and one more isn't" with scenarios {
+  with_tool(() => {
+    expect run_command("-w 1000 -b 1M", input: tall).exit_code == 1
+    expect run_command("-w 9901 -b 1M", input: "P2 49 1 1 {"0 ".repeat(49)}")
+      == too_large(9901, 1_000_001)
+  })
+}
+
 test "a wrong option or a picture that's cut short is reported before the size" with scenarios {
   with_tool(() => {
     expect run_command("-w 65535 -b 10G -c 8", input: square).stderr.contains("--colors must be")

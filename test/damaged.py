@@ -18,6 +18,11 @@ from rules import check_row
 seed, count = map(int, sys.argv[1:] or [0, 2000])
 rng = random.Random(seed)
 
+TOO_LARGE = (
+    r"blockpic: the drawing is too large: at width (?P<width>\d+) it has (?P<cells>\d+) cells, "
+    r"and the most is 1000000\n"
+)
+
 
 def run(file, width=8, budget=2000):
     """Returns the exit code and the message."""
@@ -29,6 +34,9 @@ def run(file, width=8, budget=2000):
         assert lines and (after, message) == ("", "") and len(done.stdout) <= budget
         for line in lines:
             check_row(line, width)
+    elif too_large := re.fullmatch(TOO_LARGE, message):  # A damaged size can ask for any rows.
+        assert (done.returncode, done.stdout) == (2, b"")
+        assert int(too_large["width"]) == width and int(too_large["cells"]) > 1_000_000, message
     else:
         assert done.returncode in (1, 2) and done.stdout == b"", (done.returncode, message)
         start = "the budget is impossible" if done.returncode == 1 else "the picture|this isn't"

@@ -43,6 +43,7 @@ for colors in ["16", "256", "true"]:
 check(photograph, 400, 133, "true", 2)
 check(png(20000, 1), 65535, 2, "256", 0.01)
 check(png(2, 20000), 2, 10000, "true", 2)
+check(b"P2 1 2 255 0 0", 1000, 1000, "256", 0)  # The most cells. Being flat, they take one search.
 
 # The header is enough to refuse a budget. This map's pixels would take 10 GB, and they're left out
 # so that any attempt to read them shows.
@@ -50,3 +51,17 @@ huge_map = formats.png(60000, 60000, 1, 0, b"")
 refused = subprocess.run([os.environ["PROGRAM"], "-b", "2k"], input=huge_map, capture_output=True)
 assert (refused.returncode, refused.stdout) == (1, b""), refused.stderr
 assert b"at least 3760 bytes" in refused.stderr
+
+# It's enough to refuse a drawing, too. The second has the most cells that can be asked for, and the
+# JPEG, whose scan is cut short, is only tall once it's upright.
+sideways = formats.jpeg(40, 1, (1, 1), formats.SEQUENTIAL)[:-40] + b"\xff\xd9"
+for picture, width, rows in [
+    (formats.png(1, 60000, 8, 0, b""), 80, 2_400_000),
+    (formats.png(1, 2**31 - 1, 8, 0, b""), 65535, (65535 * (2**31 - 1) + 1) // 2),
+    (formats.oriented(sideways, 6), 200, 6300),
+]:
+    for budget in ["0", "1G", str(2**63 - 1)]:
+        command = [os.environ["PROGRAM"], "-w", str(width), "-b", budget]
+        refused = subprocess.run(command, input=picture, capture_output=True)
+        assert (refused.returncode, refused.stdout) == (2, b""), refused.stderr
+        assert b"too large: at width %d it has %d cells" % (width, width * rows) in refused.stderr
