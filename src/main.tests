@@ -136,3 +136,33 @@ test "a format is told by its contents" with scenarios {
     expect run_command("gradient -w 1 -b 15") == printed("^[48;5;72m ^[m\n")
   })
 }
+
+fn unsupported_jpeg(form: Str) -> CommandResult {
+  refused(2, "the picture uses a form of JPEG that {form}, which isn't supported")
+}
+
+test "a JPEG that leaves out its Huffman tables is named as unsupported" with scenarios {
+  with_tool(() => {
+    tables = gradient_jpeg.find_bytes([0xFF, 0xC4]) else panic("no tables")
+    scan = gradient_jpeg.find_bytes([0xFF, 0xDA]) else panic("no scan")
+    write_file("webcam.jpg", concat([gradient_jpeg[..tables], gradient_jpeg[scan..]]))
+    for budget in [9000, 0] {
+      expect run_command("webcam.jpg -b {budget}")
+        == unsupported_jpeg("leaves out its Huffman tables")
+    }
+  })
+}
+
+test "a JPEG that gives its height after its first scan is named as unsupported" with scenarios {
+  with_tool(() => {
+    var file = copy gradient_jpeg
+    frame = file.find_bytes([0xFF, 0xC0]) else panic("no frame")
+    file[frame + 5..frame + 7].copy_from([0, 0])
+    late_height = [u8(0xFF), 0xDC, 0, 4, 0, 18]
+    write_file("fax.jpg", concat([file[..file.size - 2], late_height, file[file.size - 2..]]))
+    for budget in [9000, 0] {
+      expect run_command("fax.jpg -b {budget}")
+        == unsupported_jpeg("gives its height after its first scan")
+    }
+  })
+}
