@@ -293,3 +293,46 @@ test "any interval may end in a few stray bytes and then zeros, but in nothing m
   expect padded.picture() == sound.picture()
   expect padded.quick_mosaic(padded.grid(3), 2) == sound.quick_mosaic(sound.grid(3), 2)
 }
+
+// Returns what comes before the segment that has a file's Huffman tables, its body, and the rest.
+fn cut_at_tables(file: [u8]) -> ([u8], [u8], [u8]) {
+  start = file.find_bytes([0xFF, 0xC4]) else panic("no tables")
+  end = start + 2 + file.load_be16(start + 2)
+  (file[..start], file[start + 4..end], file[end..])
+}
+
+test "any file with no Huffman table before its first scan is unsupported" (seed: u16) {
+  set_time_limit(120s)
+  var rng = random.new(seed)
+  file = any_file(u8(1 + rng.below(20)), u8(1 + rng.below(20)), edit rng)
+  (before, tables, after) = cut_at_tables(file)
+  (scans, end) = (after[..after.size - 2], after[after.size - 2..])
+  for changed in [
+    concat([before, after]),
+    concat([before, segment(0xC4, []), after]),
+    concat([before, scans, segment(0xC4, tables), end]),
+  ] {
+    expect decode(changed) fails :unsupported(form) and form.contains("Huffman tables")
+  }
+}
+
+test "any file whose header has a height of 0 is unsupported" (seed: u16, width: u16) {
+  set_time_limit(120s)
+  var rng = random.new(seed)
+  file = any_file(u8(1 + rng.below(20)), u8(1 + rng.below(20)), edit rng)
+  expect decode(resized(file, width, 0)) fails :unsupported(form) and form.contains("height")
+}
+
+test "other trouble with any file's tables or size is damage" (seed: u16) {
+  set_time_limit(120s)
+  var rng = random.new(seed)
+  file = any_file(u8(1 + rng.below(20)), u8(1 + rng.below(20)), edit rng)
+  (before, tables, after) = cut_at_tables(file)
+  (dc, ac) = (tables[..tables.size / 2], tables[tables.size / 2..])
+  unused = concat([[u8(1)], dc[1..]])
+  for body in [copy dc, copy ac, unused, copy dc[..1 + rng.below(dc.size - 1)]] {
+    expect decode(concat([before, segment(0xC4, body), after])) fails :damaged("Huffman table")
+  }
+
+  expect decode(resized(file, 0, 8)) fails :damaged("width")
+}
