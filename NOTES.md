@@ -30,6 +30,6 @@
 - Whatever is transparent is drawn on white.
 - A JPEG is turned upright by its Exif orientation. Color profiles and gamma are ignored.
 - Of several pictures in one PPM or PGM file, the first is drawn. A file with anything else after its samples, apart from blanks, is refused as damaged. So is a binary one whose header ends in CR LF.
-- CMYK, 12-bit, lossless and arithmetic-coded JPEGs are refused as unsupported. One that leaves out its Huffman tables, as a webcam's frame may, or gives its height only after its first scan, is refused as damaged.
+- CMYK, 12-bit, lossless and arithmetic-coded JPEGs are refused as unsupported. So is one with no Huffman table at all before its first scan, as a webcam's frame may be, or with a height of 0 in its header, which means that the height comes later. All those are found in the headers, so they're refused whatever the budget. Any other trouble with tables or sizes is damage.
 - A JPEG's components are taken for red, green and blue only if it has no JFIF segment, and its Adobe segment says so or, failing one, they're named R, G and B.
 - At the very least budget, only the colors with the shortest codes fit, so the stripes can be the wrong hue. One more byte for each row allows any of the 16 or the 256.

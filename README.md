@@ -66,6 +66,7 @@ The prover can't follow a value through `crew` or `relay`, which only the quick 
 ## What's only tested
 - Reading the options, and that the readers give a file's true size and pixels, and accept a sound file.
 - That a JPEG, PPM or PGM with data left over is refused.
+- That a JPEG with no Huffman tables, or with a height of 0, is called unsupported and not damaged.
 - That the quick readers give just what the plain ones do, on generated and on damaged files.
 - The resampling and the error of a cell, against hand-worked cases and plain versions.
 - That the fast resampling, offers and search give exactly the answers of the plain versions in `src/model`.

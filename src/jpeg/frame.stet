@@ -86,7 +86,8 @@ pub fn Frame.read(header: [u8], file_size: Size) -> Frame fails Unreadable {
   if precision != 8 { fail :unsupported("more than 8 bits in a sample") }
   if count == 4 { fail :unsupported("CMYK colors") }
   if count is not 1 | 3 or header.size != 6 + 3 * count { fail :damaged("frame") }
-  height = Side.of(header.load_be16(1)) else fail :damaged("height")
+  height = Side.of(header.load_be16(1))
+    else fail :unsupported("a form of JPEG that gives its height after its first scan")
   width = Side.of(header.load_be16(3)) else fail :damaged("width")
 
   var frame = Frame { width, height, unit_width: 8, unit_height: 8, components: [] }

@@ -36,7 +36,7 @@ test "a color component with half the samples covers twice the pixels" {
 test "a frame that can't be drawn is refused" {
   expect Frame.read([12, 0, 8, 0, 8, 1, 1, 0x11, 0], 100) fails :unsupported(_)
   expect Frame.read([8, 0, 8, 0, 8, 4], 100) fails :unsupported("CMYK colors")
-  expect Frame.read([8, 0, 0, 0, 8, 1, 1, 0x11, 0], 100) fails :damaged("height")
+  expect Frame.read([8, 0, 0, 0, 8, 1, 1, 0x11, 0], 100) fails :unsupported(_)
   expect Frame.read([8, 0, 8, 0, 8, 1, 1, 0x01, 0], 100) fails :damaged("sampling")
   expect Frame.read([8, 255, 255, 255, 255, 1, 1, 0x11, 0], 100) fails :truncated
 }

@@ -135,6 +135,10 @@ fn Headers.read(edit self, edit file: [u8]) fails Unreadable {
       :adobe => if body.starts_with("Adobe") { @adobe_transform = body.get(11) }
       :scan => {
         edit current = @frame else fail :damaged("scan")
+        if tables.codes.is_empty() {
+          fail :unsupported("a form of JPEG that leaves out its Huffman tables")
+        }
+
         header = copy body
         @scans.push(scan.find(header, edit file, edit at, tables, edit current))
       }
