@@ -4,6 +4,10 @@ import server/scenarios { CommandResult, run_command, start_command, write_file 
 // Red above white, beside blue. At a width of 2, it's one row.
 const flag = "P3 2 2 255  255 0 0  0 0 255  255 255 255  0 0 255"
 
+// These are drawn in half as many rows as columns, and in as many.
+const square = "P2 1 1 255 9"
+const tall = "P2 1 2 255 9 9"
+
 fn with_tool(scene: fn()) {
   scenarios.run(main, autostart: false, files: [("flag.ppm", flag), ("novel.txt", "It was")], scene)
 }
@@ -39,14 +43,27 @@ test "the width is 80 unless it's given" with scenarios {
   })
 }
 
+fn impossible(width: Int, least: Int) -> CommandResult {
+  refused(
+    1,
+    "the budget is impossible: at width {width}, this picture needs at least {least} bytes",
+  )
+}
+
 test "an impossible budget is refused, with the least that would do" with scenarios {
   with_tool(() => {
     for budget in [0, 15] {
-      expect run_command("flag.ppm -w 2 -b {budget}")
-        == refused(1, "the budget is impossible: at width 2, this picture needs at least 16 bytes")
+      expect run_command("flag.ppm -w 2 -b {budget}") == impossible(2, 16)
     }
 
     expect run_command("flag.ppm -w 2 -b 16").stdout.size == 16
+  })
+}
+
+test "the least budget is given in full for the largest drawings" with scenarios {
+  with_tool(() => {
+    expect run_command("-w 1000 -b 1M", input: tall) == impossible(1000, 1_014_000)
+    expect run_command("-w 1414 -b 1M -c 16", input: square) == impossible(1414, 1_006_061)
   })
 }
 
@@ -56,10 +73,6 @@ fn too_large(width: Int, cells: Int) -> CommandResult {
     "the drawing is too large: at width {width} it has {cells} cells, and the most is 1000000",
   )
 }
-
-// These have half as many rows as columns, and as many.
-const square = "P2 1 1 255 9"
-const tall = "P2 1 2 255 9 9"
 
 test "a drawing of over a million cells is refused, whatever its budget" with scenarios {
   with_tool(() => {

@@ -27,6 +27,7 @@ def check(picture, width, rows, colors, spare_per_cell):
 
     refused = subprocess.run(command + [str(least - 1)], input=picture, capture_output=True)
     assert (refused.returncode, refused.stdout) == (1, b"")
+    assert refused.stderr.endswith(b"needs at least %d bytes\n" % least), refused.stderr
 
     output = subprocess.check_output(command + [str(budget)], input=picture)
     assert 0.95 * budget <= len(output) <= budget, (width, colors, len(output), budget)
