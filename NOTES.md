@@ -18,6 +18,7 @@
 5. I never pay for a redundant color change: each one sets a color that isn't set already, and that the next character shows.
 6. A damaged picture gets a message, and never a crash or half a drawing.
 7. A drawing of more than a million cells gets a message and nothing else, without first using memory for its cells.
+8. When I'm told the least budget, that budget is accepted and one byte less is refused.
 
 ## Other rules
 - A cell is taken to be twice as tall as it's wide. The number of rows is rounded to the nearest, and is at least 1.

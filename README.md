@@ -47,7 +47,8 @@ These are about runs that finish, and take the options and the picture's size as
 - Every row is one line, with exactly the requested number of spaces and block characters, and ends by resetting the colors.
 - No color change is redundant, in the very bytes that are printed: each sets a color that isn't set already, and that the next character shows. Here a numbered color and an exact one always count as different. That a picture never has both for one shade is only tested.
 - Once a file has been opened and its size is known, the drawing is refused as too large exactly when it has more than 1,000,000 cells. That exits with 2 whatever the budget, before it decodes a PNG's or a JPEG's pixels or makes any cell.
-- Within that limit, the command exits with 1 exactly when the budget is less than the least one above, and does so before it decodes a PNG's or a JPEG's pixels. With any other budget, it goes on to write the picture, unless a reader finds fault with it. The figure in the message is only tested.
+- Within that limit, the command exits with 1 exactly when the budget is less than the least one above, and does so before it decodes a PNG's or a JPEG's pixels. With any other budget, it goes on to write the picture, unless a reader finds fault with it.
+- The figure in the message for an impossible budget is the true least, so that budget is accepted and one byte less is refused. The message for too large a drawing has its true number of cells. Writing a message to standard error, once it's worded, is only tested.
 - It exits with 2 only if the drawing is too large, or the options or the picture couldn't be read, and prints none of the picture when it exits with 1 or 2. Apart from giving help, it exits with 0 only after writing the whole picture.
 - No row is printed if one was found that's as close in fewer bytes, or closer in as many, counting the row of spaces that the least budget would give. That goes by the errors that the coder works out, which are only tested.
 - The search is offered between 1 and 24 colors for every cell.

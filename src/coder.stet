@@ -20,12 +20,17 @@ pub data Request { width: Width, budget: Int, palette: Palette }
 pub data ImpossibleBudget { least: Int }
 
 // A row can't be less than ESC[40m or ESC[48;5;16m, its spaces, ESC[m and a newline.
+pub spec fn least_budget(rows: Int, request: Request) -> Int {
+  rows * ((if request.palette is :basic { 5 } else { 10 }) + request.width + 4)
+}
+
 pub spec fn is_impossible(rows: Int, request: Request) -> Bool {
-  request.budget < rows * ((if request.palette is :basic { 5 } else { 10 }) + request.width + 4)
+  request.budget < least_budget(rows, request)
 }
 
 pub fn check_budget(rows: RowCount, request: Request) fails ImpossibleBudget {
   claim fails == is_impossible(rows, request)
+  claim if fails ImpossibleBudget(e) { e.least == least_budget(rows, request) }
   claim if succeeds { rows * least_row_size(request) <= request.budget }
 
   least = rows * least_row_size(request)

@@ -2,7 +2,7 @@
 must only panic explicitly
 
 import cores
-import ./coder { ImpossibleBudget, Request, is_impossible }
+import ./coder { ImpossibleBudget, Request, is_impossible, least_budget }
 import ./crew
 import ./grid { Grid, Mosaic, TooLarge, Width, is_too_large }
 import ./jpeg/jpeg { Jpeg }
@@ -41,6 +41,7 @@ pub fn Source.mosaic(take self, request: Request) -> Mosaic
   claim if fails TooLarge(e) { e.cells == rows * request.width }
   claim (fails ImpossibleBudget(_))
     == (is_impossible(rows, request) and not is_too_large(rows, request.width))
+  claim if fails ImpossibleBudget(e) { e.least == least_budget(rows, request) }
 
   claim if is_too_large(rows, request.width) or is_impossible(rows, request) {
     Source.quick_mosaic never called

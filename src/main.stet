@@ -3,7 +3,7 @@ import cli
 import io
 import settings
 import system
-import ./coder { ImpossibleBudget, Request, is_impossible }
+import ./coder { ImpossibleBudget, Request, is_impossible, least_budget }
 import ./color { Palette }
 import ./formats { Source }
 import ./grid { TooLarge, Width, is_too_large, max_cells }
@@ -61,7 +61,9 @@ fn print_picture(take source: Source, request: Request) {
   claim if is_too_large(row_count, request.width) {
     fails TooLarge(e) and e.cells == row_count * request.width and io.write_stdout never called
   } else if is_impossible(row_count, request) {
-    fails ImpossibleBudget(_) and io.write_stdout never called
+    fails ImpossibleBudget(e)
+      and e.least == least_budget(row_count, request)
+      and io.write_stdout never called
   } else if fails Unreadable(_) {
     io.write_stdout never called
   } else {
@@ -88,11 +90,24 @@ fn main() -> u8 {
   }
 
   claim (result == 1) == (print_picture failed ImpossibleBudget(_))
+  claim if print_picture failed TooLarge(_) { result == 2 }
   claim if result is 1 | 2 { io.write_stdout never called }
 
-  claim if print_picture failed TooLarge(_) { result == 2 }
+  // A refusal gets a message, which has the very figure that was worked out.
+  claim not print_picture failed _ or report called
+  claim before report(_, message) {
+    every print_picture(_, request) failed failure {
+      match failure {
+        TooLarge(e) => message
+          == "the drawing is too large: at width {request.width} it has {e.cells} cells, and the most is 1000000"
+        ImpossibleBudget(e) => message
+          == "the budget is impossible: at width {request.width}, this picture needs at least {e.least} bytes"
+        else => true
+      }
+    }
+  }
 
-  // Short of that, it only blames an option or the picture if one of them couldn't be read.
+  // It only blames an option or the picture if one couldn't be read, or they make too many cells.
   claim if result == 2 {
     cli.read failed _
       or Options.request failed _
