@@ -1,15 +1,5 @@
 # Notes
 
-## Open questions about the spec
-- **Which budget is impossible?** Bare spaces would fill the width but show nothing, so here a picture needs at least one color in each row. A budget too small for that is refused. The picture is never cropped or squashed to make it fit.
-- **Is a reset at the end of every row redundant?** Here it isn't. A terminal that scrolls paints the new line in the current background, so a color left on would smear across the screen. The reset also lets a pager show any row by itself.
-- **Does the budget count the carriage returns that a terminal driver adds?** Here it counts the bytes that the command writes. A driver may send one more for each row.
-- **How hard must it look for a shorter way to draw a row?** No search can try every row in every color. Here bytes count as not making the picture closer if a shorter row that's as close is among those that it tries.
-- **Must a larger budget always give a closer picture?** Here it nearly always does, but sharing out the bytes is a heuristic. In a very small picture, one more byte has been seen to add 9% to the error. Ruling that out would take a much slower search.
-- **Should the colors be reset if the drawing is interrupted?** Here they aren't. After Ctrl-C in the middle of a row, that row's colors stay on. The command could finish the row first, but that wouldn't help once the bytes are waiting in the connection.
-- **What if damage can't be seen?** JPEG and PPM have no checksum, so a changed byte may only change the pixels, and a text PPM that's cut in its last number looks complete. Such a file is drawn, whole.
-- **How much may a JPEG's scan have left over?** The standard allows nothing, but some cameras leave a few bytes or pad with zeros. Here 32 bytes and then any zeros are let through. More means that the size or the codes are damaged, so the file is refused, though most viewers would show what they could. Damage that leaves less over isn't seen.
-
 ## Rules that must always hold
 1. I'm never sent more bytes than my budget, counting every character, color control and newline.
 2. Within the limit of a million cells, if my budget is impossible, I'm told so and nothing is drawn. Any other budget gets a picture.
@@ -26,10 +16,17 @@
 - The output is UTF-8, and a block character is taken to be one column wide. Some East Asian terminal settings draw it two wide.
 - The output is the same in a file or a pipe as on a terminal, and no environment variable changes it.
 - Of several faults, the first of these is reported: a wrong option, whatever is found while the picture's size is being read, a drawing that's too large, an impossible budget, and damage in a PNG's or a JPEG's pixels. Reading the size takes in all of a PPM or PGM, a PNG's chunks and a JPEG's headers.
-- A budget is a ceiling. Bytes that wouldn't make the picture closer aren't spent.
+- A budget is impossible if it can't give each row at least one color, since bare spaces would show nothing. The picture is never cropped or squashed to make it fit.
+- The budget counts the bytes that the command writes, and not the carriage return that a terminal driver may add to each row.
+- A budget is a ceiling. Bytes that wouldn't make the picture closer aren't spent. No search can try every row in every color, so that goes by whether a shorter row that's as close is among those that it tries.
+- A larger budget nearly always gives a closer picture, but needn't, since sharing out the bytes is a heuristic. In a very small picture, one more byte has been seen to add 9% to the error.
+- The reset at the end of every row doesn't count as redundant. A terminal that scrolls paints the new line in the current background, so a color left on would smear across the screen. The reset also lets a pager show any row by itself.
+- The colors aren't reset if the drawing is interrupted. After Ctrl-C in the middle of a row, that row's colors stay on.
 - `--colors 16` assumes xterm's colors, which a theme may change. The other choices never use those 16.
 - Whatever is transparent is drawn on white.
 - A JPEG is turned upright by its Exif orientation. Color profiles and gamma are ignored.
+- A file whose damage can't be seen is drawn, whole. JPEG and PPM have no checksum, so a changed byte may only change the pixels, and a text PPM that's cut in its last number looks complete.
+- A JPEG's scan may have 32 bytes left over and then any zeros, as some cameras leave. With more, the file is refused as damaged, though most viewers would show what they could. Damage that leaves less over isn't seen.
 - Of several pictures in one PPM or PGM file, the first is drawn. A file with anything else after its samples, apart from blanks, is refused as damaged. So is a binary one whose header ends in CR LF.
 - CMYK, 12-bit, lossless and arithmetic-coded JPEGs are refused as unsupported. So is one with no Huffman table at all before its first scan, as a webcam's frame may be, or with a height of 0 in its header, which means that the height comes later. All those are found in the headers, so they're refused whatever the budget. Any other trouble with tables or sizes is damage.
 - A JPEG's components are taken for red, green and blue only if it has no JFIF segment, and its Adobe segment says so or, failing one, they're named R, G and B.

@@ -21,6 +21,8 @@ A drawing can have at most 1,000,000 cells, which is its width times its rows. A
 
 It exits with 1 for an impossible budget, and says what the least is. It exits with 2 for a wrong option, a picture that it can't read or a drawing that's too large, and with 3 if output was lost.
 
+If you interrupt a drawing, as with Ctrl-C, the colors of the row that it was in stay on. To reset them, run `printf '\033[m\n'` or `tput sgr0`.
+
 ## How it works
 Each cell is resampled to 8 × 8 dots, and each block character is a 64-bit mask over them (`grid`, `sampler`, `blocks`, `patch`). A row is a shortest path through pairs of foreground and background colors, where a step costs its error plus a price for each byte (`offers`, `swatch`, `search`, `costs`). Bisection finds the price at which the picture fits, and the remaining bytes go to the rows that gain most (`coder`, `budget`). `row` writes the bytes, and `screen` is the terminal that the claims read them with.
 
