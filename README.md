@@ -29,7 +29,7 @@ Each cell is resampled to 8 × 8 dots, and each block character is a 64-bit mask
 PNG and JPEG each have two readers (`formats`). The quick one resamples lines as it decodes them, on several cores (`crew`, `relay`), and so needn't hold the whole picture. The plain one does hold it, and words every complaint about the picture's data. It takes over for a damaged file or a rare form: an interlaced PNG, one over 65,536 pixels wide, or a JPEG in RGB, with unusual sampling, or in several sequential scans.
 
 ## Speed
-On four cores with AVX-512, a 24-megapixel photograph at 80 columns takes 35 to 70 ms, and a tiny picture 1 ms. Memory is mostly the file and the cells. But a core also holds the pixels of a whole row of cells, which at just a few columns is most of the picture, and takes 5 kB for each column that it searches.
+On four cores with AVX-512, a 24-megapixel photograph at 80 columns takes 35 to 70 ms, and a tiny picture 1 ms. Memory is mostly the file and the cells. But a core also holds the pixels of a whole row of cells, which at just a few columns is most of the picture, and takes 5 kB for each column that it searches. A million cells take under 10 s. They need 350 MB in 1,000 columns, 1.3 GB in 62,500, and 2 GB in just one.
 
 `bench/make_load.c` writes a folder of 60 made-up photographs, maps and scans, with options for 80 to 240 columns. `bench/time_load.py` times builds on it, and checks that they print the same.
 
