@@ -1,29 +1,36 @@
-// The command: reads a picture, and prints it as colored block characters.
+// The command: reads a picture, and prints it as colored block characters, with any text beside it.
 import cli
 import io
 import settings
 import system
-import ./coder { ImpossibleBudget, Request, is_impossible, least_budget }
+import ./coder { ImpossibleBudget, Request, least_budget }
 import ./color { Palette }
 import ./formats { Source }
-import ./grid { TooLarge, Width, is_too_large, max_cells }
+import ./grid { RowCount, TooLarge, Width, is_too_large, max_cells }
+import ./layout { Frame, least_margin }
+import ./page
 import ./picture { Unreadable }
-import ./row
+import ./words { Word }
 
 // Draws a picture in colored block characters, within a budget of bytes.
 data Options {
   file: cli.FileOrDash?,  // the picture; standard input if it's left out
   budget: Text,           // the most bytes to print, such as 6000 or 8k
-  width: Width = 80,      // the columns in every row
+  width: Width?,          // the picture's columns: 80 by default, or half the page with --text
   colors: Text = "256",   // 16, 256 or true
+  text: cli.FileOrDash?,  // a UTF-8 text to set beside the picture
+  page: Width?,           // the page's columns with --text: 80 by default
 }
 
 Options is cli.Cli {
   file as "FILE",
   budget as "-b --budget BYTES",
   width as "-w --width",
-  colors as "-c --colors COLORS"
+  colors as "-c --colors COLORS",
+  text as "-t --text FILE"
 }
+
+const default_columns = 80
 
 table palette_named(name: Str) -> Palette? {
   "16"   => :basic
@@ -33,25 +40,52 @@ table palette_named(name: Str) -> Palette? {
 }
 
 fn Options.request(self) -> Request fails cli.Error {
+  if @text is some(text) and text.path() is none and @file?.path() is none {
+    fail cli.invalid("blockpic", "--text and the picture can't both be on standard input")
+  }
+
   budget = settings.SizeBase.decimal.parse_size(@budget)
     else fail cli.invalid("blockpic", "--budget must be a number of bytes, such as 6000 or 8k")
   palette =
     palette_named(@colors) else fail cli.invalid("blockpic", "--colors must be 16, 256 or true")
-  Request { width: @width, budget, palette }
+  Request { width: @picture_width(), budget, palette }
 }
 
-// Apart from --help, only print_picture writes to standard output.
-claim never uses Stdout except [print_picture, cli.read, cli.report]
+fn Options.page_width(self) -> Width { @page else default_columns }
 
-fn print_picture(take source: Source, request: Request) {
+fn Options.picture_width(self) -> Width fails cli.Error {
+  if @text is none {
+    if @page is not none { fail cli.invalid("blockpic", "--page needs --text") }
+    return @width else default_columns
+  }
+
+  width = @width else @page_width() / 2
+  if @page_width() < width + least_margin {
+    fail cli.invalid(
+      "blockpic",
+      "--page must be at least 4 columns wider than the picture's --width",
+    )
+  }
+
+  width
+}
+
+type Manuscript { words: List<Word>, page_width: Width }
+
+// Apart from --help, only print_page writes to standard output.
+claim never uses Stdout except [print_page, cli.read, cli.report]
+
+fn print_page(take source: Source, request: Request, manuscript: Manuscript?) {
   spec row_count = (old source).grid(request.width).rows
+  spec lines = lines_around(row_count, request.width, manuscript)
+  spec cost = page.text_cost(lines, row_count)
   claim never uses Stdout except [io.write_stdout]
   claim io.write_stdout.calls.size <= 1
   claim before io.write_stdout(text) {
     text.size <= request.budget and any coder.draw(drawn, asked) returned rows {
-      asked == request
-        and Source.mosaic(old source, request) returned drawn
-        and text == rows.flat_map(each_row => each_row.text)
+      asked == Request { ..request, budget: request.budget - cost }
+        and Source.mosaic(old source, asked) returned drawn
+        and text == page.joined(rows, lines)
         and rows.size == row_count
         and every each_row in rows { each_row.width == request.width }
     }
@@ -60,9 +94,9 @@ fn print_picture(take source: Source, request: Request) {
   claim if succeeds { io.write_stdout returned _ }
   claim if is_too_large(row_count, request.width) {
     fails TooLarge(e) and e.cells == row_count * request.width and io.write_stdout never called
-  } else if is_impossible(row_count, request) {
+  } else if request.budget < least_budget(row_count, request) + cost {
     fails ImpossibleBudget(e)
-      and e.least == least_budget(row_count, request)
+      and e.least == least_budget(row_count, request) + cost
       and io.write_stdout never called
   } else if fails Unreadable(_) {
     io.write_stdout never called
@@ -70,8 +104,32 @@ fn print_picture(take source: Source, request: Request) {
     io.write_stdout called and not fails ImpossibleBudget(_) and not fails TooLarge(_)
   }
 
-  rows = coder.draw(source.mosaic(request), request)
-  io.write_stdout(row.joined(rows))
+  grid = source.grid(request.width)
+  text_lines = lines_around(grid.rows, request.width, manuscript)
+  text_cost = page.text_cost(text_lines, grid.rows)
+  alone = Request { ..request, budget: request.budget - text_cost }
+  rows = coder.draw(source.mosaic(alone), alone) catch ImpossibleBudget(e) {
+    fail ImpossibleBudget { least: e.least + text_cost }
+  }
+
+  io.write_stdout(page.joined(rows, text_lines))
+}
+
+fn lines_around(rows: RowCount, picture_width: Width, manuscript: Manuscript?) -> List<Text> {
+  given = manuscript else return []
+  layout.lines_of(given.words, Frame { page_width: given.page_width, picture_width, rows })
+}
+
+fn Options.manuscript(self) -> Manuscript? {
+  source = try @text
+  path = source.path()
+  bytes = read_whole(path)
+  text = bytes.utf8() else fail io.Error {
+    path: if path is none { "standard input" } else { source.text() },
+    reason: :not_utf8,
+  }
+
+  Manuscript { words: words.words_of(text), page_width: @page_width() }
 }
 
 // `io.read` is quicker than a Reader, since it makes room for the file just once.
@@ -84,19 +142,21 @@ fn report(exit_code: u8, message: Str) -> u8 {
 }
 
 fn main() -> u8 {
-  claim print_picture.calls.size <= 1
-  claim before print_picture(source, request) {
-    formats.open returned source and Options.request returned request
+  claim print_page.calls.size <= 1
+  claim before print_page(source, request, manuscript) {
+    formats.open returned source
+      and Options.request returned request
+      and Options.manuscript returned manuscript
   }
 
-  claim (result == 1) == (print_picture failed ImpossibleBudget(_))
-  claim if print_picture failed TooLarge(_) { result == 2 }
+  claim (result == 1) == (print_page failed ImpossibleBudget(_))
+  claim if print_page failed TooLarge(_) { result == 2 }
   claim if result is 1 | 2 { io.write_stdout never called }
 
   // A refusal gets a message, which has the very figure that was worked out.
-  claim not print_picture failed _ or report called
+  claim not print_page failed _ or report called
   claim before report(_, message) {
-    every print_picture(_, request) failed failure {
+    every print_page(_, request, _) failed failure {
       match failure {
         TooLarge(e) => message
           == "the drawing is too large: at width {request.width} it has {e.cells} cells, and the most is 1000000"
@@ -107,25 +167,28 @@ fn main() -> u8 {
     }
   }
 
-  // It only blames an option or the picture if one couldn't be read, or they make too many cells.
+  // It only blames an option, the text or the picture if one couldn't be read, or for too many
+  // cells.
   claim if result == 2 {
     cli.read failed _
       or Options.request failed _
+      or Options.manuscript failed _
       or read_whole failed _
       or formats.open failed _
-      or print_picture failed Unreadable(_)
-      or print_picture failed TooLarge(_)
+      or print_page failed Unreadable(_)
+      or print_page failed TooLarge(_)
   }
 
-  claim not formats.open returned _ or print_picture called
+  claim not formats.open returned _ or print_page called
 
-  // Unless it only gave help, success means that the whole picture was printed.
-  claim if result == 0 { cli.read failed _ or print_picture returned _ }
+  // Unless it only gave help, success means that the whole page was printed.
+  claim if result == 0 { cli.read failed _ or print_page returned _ }
 
   options = cli.read<Options>("blockpic") catch e { return cli.report(e) }
   request = options.request() catch e { return cli.report(e) }
+  manuscript = options.manuscript() catch e { return report(2, "{e}") }
   file = read_whole(options.file?.path()) catch e { return report(2, "{e}") }
-  print_picture(formats.open(file), request) catch failure {
+  print_page(formats.open(file), request, manuscript) catch failure {
     return match failure {
       Unreadable(e) => report(2, e.message())
       TooLarge(e) => report(

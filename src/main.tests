@@ -179,3 +179,146 @@ test "a JPEG that gives its height after its first scan is named as unsupported"
     }
   })
 }
+
+const black = "P2 1 1 255 0"
+const chapter = "We cross at the ford\nby night, she said.\n\nNobody answered her.\n"
+
+fn black_row(width: Int) -> Text { "^[48;5;16m{" ".repeat(width)}^[m" }
+
+test "text goes beside the picture and then below it, within one budget" with scenarios {
+  with_tool(() => {
+    write_file("ch.txt", chapter)
+    row = black_row(4)
+    expect run_command("-t ch.txt -w 4 --page 14 -b 101", input: black) == printed(
+      "{row}  We cross\n{row}  at the\nford by night,\nshe said.\n\nNobody\nanswered her.\n"
+    )
+
+    for budget in [100, 36, 0] {
+      expect run_command("-t ch.txt -w 4 --page 14 -b {budget}", input: black) == impossible(4, 101)
+    }
+  })
+}
+
+test "text may be on standard input, and the picture takes half the page" with scenarios {
+  with_tool(() => {
+    write_file("map.pgm", black)
+    row = black_row(10)
+    text = "\u{feff}\r\nOne.\r\n\tTwo\t too.\r\n \r\n\r\n"
+    expect run_command("map.pgm --text - --page 21 -b 1k", input: text)
+      == printed("{row}  One.\n{row}\n{row}  Two too.\n{row}\n{row}\n")
+  })
+}
+
+test "the page is 80 columns unless it's given" with scenarios {
+  with_tool(() => {
+    write_file("ch.txt", "x".repeat(38 + 80 + 1))
+    expect run_command("-t ch.txt -b 1k", input: "P2 40 1 1 {"0 ".repeat(40)}")
+      == printed("{black_row(40)}  {"x".repeat(38)}\n{"x".repeat(80)}\nx\n")
+  })
+}
+
+test "words are cut by their columns" with scenarios {
+  with_tool(() => {
+    write_file("ch.txt", "a cafe\u{301}s 地図地図地図地 “x”")
+    row = black_row(4)
+    expect run_command("-t ch.txt -w 4 --page 10 -b 1k", input: black)
+      == printed("{row}  a\n{row}  cafe\u{301}\ns\n地図地図地\n図地 “x”\n")
+  })
+}
+
+test "controls in the text never reach the terminal" with scenarios {
+  with_tool(() => {
+    write_file("ch.txt", "a\u{1b}[2Jb\u{9b} c\u{7}")
+    expect run_command("-t ch.txt -w 2 -b 56", input: flag)
+      == printed("^[38;5;196;48;5;231m▀^[48;5;21m ^[m  a\u{fffd}[2Jb\u{fffd} c\u{fffd}\n")
+  })
+}
+
+test "the picture is the one that it gets alone, with the budget less the text's cost"
+    with scenarios {
+  with_tool(() => {
+    for budget in 16..=39 {
+      alone = run_command("flag.ppm -w 2 -b {budget}").stdout
+      expect run_command("flag.ppm -t novel.txt -w 2 --page 6 -b {budget + 8}")
+        == printed(alone.replace("\n", "  It\nwas\n"))
+    }
+  })
+}
+
+test "a text with no words gives the picture alone" with scenarios {
+  with_tool(() => {
+    for text in ["", "\u{feff} \r\n\t\n"] {
+      expect run_command("flag.ppm -t - -w 2 -b 38", input: text)
+        == run_command("flag.ppm -w 2 -b 38")
+      expect run_command("flag.ppm -t - -b 0", input: text) == impossible(40, 1080)
+    }
+  })
+}
+
+test "a wrong option about the text is named, before any file is read" with scenarios {
+  with_tool(() => {
+    for (options, name) in [
+      ("gone.png --page 80", "--page"),
+      ("-t -", "--text"),
+      ("- --text -", "--text"),
+      ("gone.png -t gone.txt -w 77", "--page"),
+      ("gone.png -t gone.txt -w 65535 --page 65535", "--page"),
+      ("gone.png -t gone.txt --page 6", "--page"),
+      ("gone.png -t gone.txt --page 1", "--page"),
+      ("gone.png -t gone.txt --page 0", "--page"),
+      ("gone.png -t gone.txt --page 65536", "--page"),
+      ("gone.png -t gone.txt -c 8", "--colors"),
+    ] {
+      run = run_command("-b 8k {options}", input: black)
+      expect run.exit_code == 2 and run.stdout == "" and run.stderr.lines()[0].contains(name)
+    }
+  })
+}
+
+test "a page may be just 4 columns wider than the picture, and up to 65,535" with scenarios {
+  with_tool(() => {
+    for options in ["-w 76", "--page 7", "-w 1 --page 5", "-w 1 --page 65535"] {
+      expect run_command("-t novel.txt -b 8k {options}", input: black).exit_code == 0
+    }
+  })
+}
+
+test "a text that can't be read is named, before any trouble with the picture" with scenarios {
+  with_tool(() => {
+    write_file("latin.txt", [u8('c'), 'a', 'f', 0xE9])
+    for picture in ["-", "gone.png", "flag.ppm", "flag.ppm -w 2000 --page 3000"] {
+      expect run_command("{picture} -t gone.txt -b 0", input: "P2 1 2 255 9")
+        == refused(2, "\"gone.txt\": no such file or folder")
+      expect run_command("{picture} -t latin.txt -b 0", input: "P2 1 2 255 9")
+        == refused(2, "\"latin.txt\": it isn't UTF-8 text")
+    }
+  })
+}
+
+test "a picture that's refused prints none of the text" with scenarios {
+  with_tool(() => {
+    expect run_command("-t novel.txt -b 8k", input: "P2 1 2 255 9")
+      == refused(2, "the picture is cut short")
+    expect run_command("-t novel.txt -w 1001 --page 2000 -b 0", input: tall)
+      == too_large(1001, 1_002_001)
+
+    // This damage is only found in the pixels, after the text has been set.
+    write_file("torn.jpg", concat([gradient_jpeg[..gradient_jpeg.size - 40], [0xFF, 0xD9]]))
+    expect run_command("torn.jpg -t novel.txt -b 0").exit_code == 1
+    expect run_command("torn.jpg -t novel.txt -b 8k") == refused(2, "the picture is cut short")
+  })
+}
+
+test "the limit of a million cells counts only the picture" with scenarios {
+  with_tool(() => {
+    expect run_command("-t novel.txt -w 1000 --page 65535 -b 1M", input: tall)
+      == impossible(1000, 1_014_008)
+  })
+}
+
+test "the help gives the options for text" with scenarios {
+  with_tool(() => {
+    help = run_command("--help").stdout
+    expect help.contains("-t, --text FILE") and help.contains("--page N")
+  })
+}

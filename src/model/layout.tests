@@ -18,7 +18,9 @@ fn paragraphs_of(text: Str) -> List<List<Text>> {
   for line in text.trim_prefix("\u{feff}").split('\n') {
     words = line.split_in(ascii_set(" \t\r")).filter(word => not word.is_empty())
     if words.is_empty() or line.starts_with(" ") or line.starts_with("\t") { paragraphs.push([]) }
-    for word in words { paragraphs[paragraphs.size - 1].push(word.replace("\u{1b}", "\u{fffd}")) }
+    for word in words {
+      paragraphs[paragraphs.size - 1].push(word.replace("\u{1b}", "\u{fffd}"))
+    }
   }
 
   paragraphs.filter(words => not words.is_empty())
