@@ -1,7 +1,7 @@
 // Sets words in lines, first beside the picture and then below it.
 import unicode
 import ./grid { RowCount, Width }
-import ./words { Word }
+import ./words { Word, is_control, letters_in }
 
 // This goes between a row of the picture and the line beside it.
 pub const gutter = "  "
@@ -18,12 +18,42 @@ fn Frame.room(self, at: Size) -> Int {
   if at < @rows { @page_width - @picture_width - gutter.size } else { @page_width }
 }
 
+// Whether every line ends within the page, counting any row and two spaces before it.
+pub spec fn fits(lines: [Text], page_width: Int, picture_width: Int, rows: Int) -> Bool {
+  every at, line in lines {
+    (if at < rows { picture_width + 2 } else { 0 }) + columns_in(line.chars.remaining())
+      <= page_width
+  }
+}
+
+pub spec fn columns_in(chars: [Char]) -> Int { chars.sum(char => unicode.char_width(char)) }
+
+// All that the lines show, apart from spaces.
+pub spec fn letters_on(lines: [Text]) -> [Char] {
+  lines.flat_map(line => without_spaces(line.chars.remaining()))
+}
+
+pub spec fn without_spaces(chars: [Char]) -> [Char] { chars.filter(char => char != ' ') }
+
 // Returns the lines without their newlines.
 pub fn lines_of(words: [Word], frame: Frame) -> List<Text> {
+  claim letters_on(result) == letters_in(words)
+  claim fits(result, frame.page_width, frame.picture_width, frame.rows)
+  claim every line in result { not line.has_controls() }
+  claim if words.is_empty() { result.is_empty() }
+
   var setter = Setter { frame }
-  for word in words {
+  for at, word in words {
+    invariant setter.frame == frame and setter.letters() == letters_in(words[..at])
+    invariant if at == 0 { setter.lines.is_empty() and setter.line.is_empty() }
+
     if not setter.line.is_empty() { setter.add_gap_before(word) }
-    for char in word.chars { setter.add(char) }
+    for index, char in word.chars {
+      invariant setter.frame == frame
+        and setter.letters() == letters_in(words[..at]) + word.chars[..index]
+
+      setter.add(char)
+    }
   }
 
   if not setter.line.is_empty() { setter.end_line() }
@@ -32,8 +62,16 @@ pub fn lines_of(words: [Word], frame: Frame) -> List<Text> {
 
 // The lines that are finished, and the one that's being filled.
 type Setter { frame: Frame, lines: List<Text> = [], line: List<Char> = [], columns: Int = 0 }
+  claim fits(@lines, @frame.page_width, @frame.picture_width, @frame.rows)
+  claim @columns == columns_in(@line) and @columns <= @frame.room(@lines.size)
+  claim every line in @lines { not line.has_controls() }
+  claim every char in @line { not is_control(char) }
+
+spec fn Setter.letters(self) -> [Char] { letters_on(@lines) + without_spaces(@line) }
 
 fn Setter.add_gap_before(edit self, word: Word) {
+  claim @frame == old @frame and @letters() == (old self).letters()
+
   if word.starts_paragraph {
     @end_line()
     @end_line()
@@ -46,6 +84,9 @@ fn Setter.add_gap_before(edit self, word: Word) {
 
 // This is where a word is cut. An accent takes no columns, so it always stays with its letter.
 fn Setter.add(edit self, char: Char) {
+  proved require not is_control(char)
+  claim @frame == old @frame and @letters() == (old self).letters() + without_spaces([char])
+
   columns = unicode.char_width(char)
   if not @has_room(columns) { @end_line() }
   @line.push(char)
@@ -55,7 +96,16 @@ fn Setter.add(edit self, char: Char) {
 fn Setter.has_room(self, columns: Int) -> Bool { @columns + columns <= @frame.room(@lines.size) }
 
 fn Setter.end_line(edit self) {
-  @lines.push(Text.from_chars(@line))
+  claim @frame == old @frame and @letters() == (old self).letters() and @line.is_empty()
+
+  text = Text.from_chars(@line)
+  proof same_codes_are_same_chars(text.chars.remaining(), @line)
+  @lines.push(text)
   @line.clear()
   @columns = 0
+}
+
+proof fn same_codes_are_same_chars(first: [Char], second: [Char]) {
+  require first.map(char => Int(u32(char))) == second.map(char => Int(u32(char)))
+  claim first == second
 }

@@ -78,14 +78,15 @@ claim never uses Stdout except [print_page, cli.read, cli.report]
 fn print_page(take source: Source, request: Request, manuscript: Manuscript?) {
   spec row_count = (old source).grid(request.width).rows
   spec lines = lines_around(row_count, request.width, manuscript)
-  spec cost = page.text_cost(lines, row_count)
+  spec cost = page.cost_of(lines, row_count)
   claim never uses Stdout except [io.write_stdout]
   claim io.write_stdout.calls.size <= 1
   claim before io.write_stdout(text) {
     text.size <= request.budget and any coder.draw(drawn, asked) returned rows {
       asked == Request { ..request, budget: request.budget - cost }
         and Source.mosaic(old source, asked) returned drawn
-        and text == page.joined(rows, lines)
+        and text == page.page_of(rows, lines)
+        and (manuscript is not none or text == rows.flat_map(each_row => each_row.text))
         and rows.size == row_count
         and every each_row in rows { each_row.width == request.width }
     }
@@ -116,11 +117,26 @@ fn print_page(take source: Source, request: Request, manuscript: Manuscript?) {
 }
 
 fn lines_around(rows: RowCount, picture_width: Width, manuscript: Manuscript?) -> List<Text> {
+  claim if manuscript is some(given) {
+    layout.letters_on(result) == words.letters_in(given.words)
+      and layout.fits(result, given.page_width, picture_width, rows)
+      and every line in result { not line.has_controls() }
+  } else {
+    result.is_empty()
+  }
+
   given = manuscript else return []
   layout.lines_of(given.words, Frame { page_width: given.page_width, picture_width, rows })
 }
 
 fn Options.manuscript(self) -> Manuscript? {
+  claim if succeeds { (result is none) == (@text is none) }
+  claim if succeeds and result is some(given) {
+    given.page_width == (@page else 80) and any read_whole(_) returned bytes {
+      bytes.utf8() is some(text) and words.letters_in(given.words) == words.letters_of(text)
+    }
+  }
+
   source = try @text
   path = source.path()
   bytes = read_whole(path)
@@ -151,6 +167,7 @@ fn main() -> u8 {
 
   claim (result == 1) == (print_page failed ImpossibleBudget(_))
   claim if print_page failed TooLarge(_) { result == 2 }
+  claim if Options.manuscript failed _ { result == 2 and formats.open never called }
   claim if result is 1 | 2 { io.write_stdout never called }
 
   // A refusal gets a message, which has the very figure that was worked out.
