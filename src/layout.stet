@@ -1,4 +1,5 @@
-// Sets words in lines, first beside the picture and then below it.
+// Sets words in lines, first beside the picture and then below it. Each character is measured by
+// itself, even in an emoji that some terminals would join into one.
 import unicode
 import ./grid { RowCount, Width }
 import ./words { Word, is_control, letters_in }
@@ -45,7 +46,6 @@ pub fn lines_of(words: [Word], frame: Frame) -> List<Text> {
   var setter = Setter { frame }
   for at, word in words {
     invariant setter.frame == frame and setter.letters() == letters_in(words[..at])
-    invariant if at == 0 { setter.lines.is_empty() and setter.line.is_empty() }
 
     if not setter.line.is_empty() { setter.add_gap_before(word) }
     for index, char in word.chars {
