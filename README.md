@@ -1,35 +1,49 @@
 # blockpic
 
-Draws a picture in colored block characters, in no more bytes than you allow, so that it appears quickly over a slow connection.
+Draws a picture in colored block characters, in no more bytes than you allow, so that it appears quickly over a slow connection. It can set a manuscript beside the picture.
 
     stet build -o tmp/blockpic
     tmp/blockpic test/pictures/gradient.jpg --width 40 --budget 2k
     tmp/blockpic -w 40 -b 6k --colors true < test/pictures/gradient.png > picture.txt
     cat picture.txt
+    tmp/blockpic test/pictures/gradient.jpg --text SPEC.md --page 100 -b 6k
 
 It reads PNG, JPEG, PPM and PGM, from a file or from standard input.
 
 | Option | Meaning |
 |-|-|
 | `-b`, `--budget` | The most bytes to print, such as `6000`, `8k` (8,000) or `8KiB`. It's required. |
-| `-w`, `--width` | The columns in every row, 80 by default. The number of rows follows from the picture's proportions. |
+| `-w`, `--width` | The columns in every row of the picture: 80 by default, or with `--text` half the page, rounded down. The number of rows follows from the picture's proportions. |
 | `-c`, `--colors` | `256` by default. `true` looks much better if your terminal has 24-bit color. `16` has the shortest codes. |
+| `-t`, `--text` | A UTF-8 text to set beside the picture. `-` is standard input, if the picture is in a file. |
+| `--page` | The page's columns with `--text`, 80 by default and up to 65,535. It must be at least 4 more than the picture's. |
 
 The least budget is `width + 14` bytes for each row, or `width + 9` with 16 colors, and gives only stripes. Twice that is easy to recognize, and four times is close to the best that blocks can do. For a 4:3 picture at 80 columns, those are about 3, 6 and 12 kB.
 
 A drawing can have at most 1,000,000 cells, which is its width times its rows. A picture's pixels have no limit, so a huge one can still use up memory. Nothing is drawn then, and the command exits with 102 or is killed.
 
-It exits with 1 for an impossible budget, and says what the least is. It exits with 2 for a wrong option, a picture that it can't read or a drawing that's too large, and with 3 if output was lost.
+It exits with 1 for an impossible budget, and says what the least is. It exits with 2 for a wrong option, a text or a picture that it can't read, or a drawing that's too large, and with 3 if output was lost.
 
 If you interrupt a drawing, as with Ctrl-C, the colors of the row that it was in stay on. To reset them, run `printf '\033[m\n'` or `tput sgr0`.
 
+## Text beside the picture
+The text starts two spaces to the right of the picture, and has the whole page below it. Each line takes as many words as fit, and a word that's too wide for the line that it starts is cut. A paragraph starts after a line with no words, or at a line that begins with a space or a tab, and one empty line separates paragraphs. Control characters are shown as U+FFFD, apart from the tabs, carriage returns and newlines that separate words.
+
+The budget covers the whole page, and the text is never shortened. Its cost is every byte that it adds, so the least budget is the one above plus that cost, and the picture gets what's left.
+
+**Columns.** Each Unicode character is counted by itself, by Unicode 17. It takes two columns if it's East Asian wide or fullwidth, as Chinese and most emoji are. It takes none if it's a combining accent, an invisible format character other than the soft hyphen, or a joining Hangul vowel or final consonant. Any other takes one. So an emoji made of several characters counts as their sum, and may be cut between them: 👍 with a skin tone is 4, a flag is 2, and ❤ is 1 even with U+FE0F after it. A terminal that draws one of those wider may wrap that line.
+
 ## How it works
 Each cell is resampled to 8 × 8 dots, and each block character is a 64-bit mask over them (`grid`, `sampler`, `blocks`, `patch`). A row is a shortest path through pairs of foreground and background colors, where a step costs its error plus a price for each byte (`offers`, `swatch`, `search`, `costs`). Bisection finds the price at which the picture fits, and the remaining bytes go to the rows that gain most (`coder`, `budget`). `row` writes the bytes, and `screen` is the terminal that the claims read them with.
+
+The text is split into words (`words`) and set in lines (`layout`) as soon as the picture's size is known. The picture is drawn with what's left of the budget, and `page` joins the two.
 
 PNG and JPEG each have two readers (`formats`). The quick one resamples lines as it decodes them, on several cores (`crew`, `relay`), and so needn't hold the whole picture. The plain one does hold it, and words every complaint about the picture's data. It takes over for a damaged file or a rare form: an interlaced PNG, one over 65,536 pixels wide, or a JPEG in RGB, with unusual sampling, or in several sequential scans.
 
 ## Speed
 On four cores with AVX-512, a 24-megapixel photograph at 80 columns takes 35 to 70 ms, and a tiny picture 1 ms. Memory is mostly the file and the cells. But a core also holds the pixels of a whole row of cells, which at just a few columns is most of the picture, and takes 5 kB for each column that it searches. A million cells take under 10 s. They need 350 MB in 1,000 columns, 1.3 GB in 62,500, and 2 GB in just one.
+
+A text of 2 MB adds 20 to 120 ms and under 100 MB, whether it's one word or a million.
 
 `bench/make_load.c` writes a folder of 60 made-up photographs, maps and scans, with options for 80 to 240 columns. `bench/time_load.py` times builds on it, and checks that they print the same.
 
@@ -42,16 +56,20 @@ On four cores with AVX-512, a 24-megapixel photograph at 80 columns takes 35 to 
 About half of that time is the search. Without AVX-512, it all takes a fifth longer. Since those figures were taken, sharing out the search in a way that can be proved has added about 3%, and 50% for two rows of 65,535 columns.
 
 ## What's proved
-These are about runs that finish, and take the options and the picture's size as they were read.
+These are about runs that finish, and take the options, the text's bytes and the picture's size as they were read.
 
-- The picture that's printed is never larger than the budget, counting every byte. Apart from help, nothing else goes to standard output.
-- It has the number of rows that's nearest the picture's proportions, and at least one.
-- Every row is one line, with exactly the requested number of spaces and block characters, and ends by resetting the colors.
+- The page that's printed is never larger than the budget, counting every byte of the picture and the text. Apart from help, nothing else goes to standard output.
+- The picture has the number of rows that's nearest its proportions, and at least one.
+- Every row is one line, with exactly the requested number of spaces and block characters, and ends by resetting the colors. Any text beside it comes after that reset and two spaces.
 - No color change is redundant, in the very bytes that are printed: each sets a color that isn't set already, and that the next character shows. Here a numbered color and an exact one always count as different. That a picture never has both for one shade is only tested.
+- Apart from spaces, the lines of text have just the characters of the words, once each and in order, with U+FFFD for each control character. Where the spaces and the line breaks go is only tested.
+- No line of text has a control character in it, from U+0000 to U+001F or U+007F to U+009F.
+- No line is wider than the page, counting the row and the two spaces before it. That goes by the `unicode` library's width for each character, which is only tested.
+- The picture is drawn as it is alone, with the budget less the bytes that the text adds. Without `--text`, the page is just the picture's rows.
 - Once a file has been opened and its size is known, the drawing is refused as too large exactly when it has more than 1,000,000 cells. That exits with 2 whatever the budget, before it decodes a PNG's or a JPEG's pixels or makes any cell.
-- Within that limit, the command exits with 1 exactly when the budget is less than the least one above, and does so before it decodes a PNG's or a JPEG's pixels. With any other budget, it goes on to write the picture, unless a reader finds fault with it.
+- Within that limit, the command exits with 1 exactly when the budget is less than the least one above, with the text's cost, and does so before it decodes a PNG's or a JPEG's pixels. With any other budget, it goes on to write the page, unless a reader finds fault with it.
 - The figure in the message for an impossible budget is the true least, so that budget is accepted and one byte less is refused. The message for too large a drawing has its true number of cells. Writing a message to standard error, once it's worded, is only tested.
-- It exits with 2 only if the drawing is too large, or the options or the picture couldn't be read, and prints none of the picture when it exits with 1 or 2. Apart from giving help, it exits with 0 only after writing the whole picture.
+- It exits with 2 only if the drawing is too large, or the options, the text or the picture couldn't be read, and prints none of the picture or the text when it exits with 1 or 2. A text that can't be read exits with 2 before the picture is looked at. Apart from giving help, it exits with 0 only after writing the whole page.
 - No row is printed if one was found that's as close in fewer bytes, or closer in as many, counting the row of spaces that the least budget would give. That goes by the errors that the coder works out, which are only tested.
 - The search is offered between 1 and 24 colors for every cell.
 
@@ -68,6 +86,7 @@ The prover can't follow a value through `crew` or `relay`, which only the quick 
 
 ## What's only tested
 - Reading the options, and that the readers give a file's true size and pixels, and accept a sound file.
+- Where words, lines and paragraphs start and where a word is cut, by hand-worked cases and against the plain version in `src/model`.
 - That a JPEG, PPM or PGM with data left over is refused.
 - That a JPEG with no Huffman tables, or with a height of 0, is called unsupported and not damaged.
 - That the quick readers give just what the plain ones do, on generated and on damaged files.
@@ -81,4 +100,5 @@ The scripts in test/ run the built program, with its vector code and threads:
 - `large.py` checks the rules about size, width and colors, up to 24 megapixels and 65,535 columns.
 - `same.py` checks that seven pictures give the bytes that the untuned program does, on one core and on all.
 - `forms.py` checks indexed PNGs, and JPEGs in all 8 orientations, against the same pixels in a PPM.
+- `text.py` checks the rules about text, and the time that it adds, on texts of 2 MB and pages of 5 to 65,535 columns.
 - `damaged.py` checks that each of 2,000 damaged files gets one message and no drawing, or else a whole drawing that keeps the rules.
