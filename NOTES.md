@@ -1,13 +1,12 @@
 # Notes
 
 ## Open questions
-- Should the marks that change the direction of text, such as U+202E, be shown as U+FFFD too? They aren't among the ticket's control characters, and Hebrew or Arabic may need them, so they're passed on, as are U+2028 and U+2029. A terminal that obeys them may show a line's characters in another order.
-- Should a carriage return by itself end a line, as in a file from a classic Mac? It's taken only to separate words, so such a file is one paragraph.
+- Should `--height` also narrow a picture whose `--width` is given? SPEC.md says that every row has exactly the requested width, but the ticket for `--height` draws any taller picture in fewer columns, and makes no exception. So it does, and with `--height` the width is the most that a row may have.
 
 ## Rules that must always hold
 1. I'm never sent more bytes than my budget, counting every character, color control and newline, of the picture and of my text.
-2. Within the limit of a million cells, if my budget is impossible, I'm told so and nothing is drawn. Any other budget gets a picture.
-3. Every row of the picture is exactly as wide as I asked.
+2. If the picture can fit my `--height` and is within the limit of a million cells, and my budget is impossible, I'm told so and nothing is drawn. Any other budget gets a picture.
+3. Every row of the picture is exactly as wide as I asked, unless that would take more rows than my `--height`. Then every row has the most columns that keep the picture within it.
 4. My terminal's colors are reset at the end of every row, and so at the end of the picture.
 5. I never pay for a redundant color change: each one sets a color that isn't set already, and that the next character shows.
 6. A damaged picture gets a message, and never a crash, half a drawing or any of my text.
@@ -16,13 +15,15 @@
 9. Every character of my words is shown once, in order, and no line is wider than the page. My text is never shortened to fit the budget.
 10. Nothing in my text can send a control to my terminal.
 11. No refusal prints any of my text.
+12. The picture never has more rows than my `--height`, and is never cropped, squashed or made larger for it. One that's too tall even in one column gets a message and nothing else.
 
 ## Other rules
 - A cell is taken to be twice as tall as it's wide. The number of rows is rounded to the nearest, and is at least 1.
 - The width can be up to 65,535, which is the most that a terminal can report. It isn't compared with your terminal's.
 - The output is UTF-8, and a block character is taken to be one column wide. Some East Asian terminal settings draw it two wide.
 - The output is the same in a file or a pipe as on a terminal, and no environment variable changes it.
-- Of several faults, the first of these is reported: a wrong option, a text that can't be read or isn't UTF-8, whatever is found while the picture's size is being read, a drawing that's too large, an impossible budget, and damage in a PNG's or a JPEG's pixels. Reading the size takes in all of a PPM or PGM, a PNG's chunks and a JPEG's headers.
+- Of several faults, the first of these is reported: a wrong option, a text that can't be read or isn't UTF-8, whatever is found while the picture's size is being read, a picture that's too tall for `--height`, a drawing that's too large, an impossible budget, and damage in a PNG's or a JPEG's pixels. Reading the size takes in all of a PPM or PGM, a PNG's chunks and a JPEG's headers.
+- The least budget, the limit on cells and the figures in their messages, the width among them, go by the drawing that would be printed, after `--height` has narrowed it.
 - A budget is impossible if it can't give each row at least one color once the text is paid for, since bare spaces would show nothing. The picture is never cropped or squashed to make it fit.
 - The budget counts the bytes that the command writes, and not the carriage return that a terminal driver may add to each row.
 - A budget is a ceiling. Bytes that wouldn't make the picture closer aren't spent. No search can try every row in every color, so that goes by whether a shorter row that's as close is among those that it tries.
@@ -38,10 +39,12 @@
 - CMYK, 12-bit, lossless and arithmetic-coded JPEGs are refused as unsupported. So is one with no Huffman table at all before its first scan, as a webcam's frame may be, or with a height of 0 in its header, which means that the height comes later. All those are found in the headers, so they're refused whatever the budget. Any other trouble with tables or sizes is damage.
 - A JPEG's components are taken for red, green and blue only if it has no JFIF segment, and its Adobe segment says so or, failing one, they're named R, G and B.
 - At the very least budget, only the colors with the shortest codes fit, so the stripes can be the wrong hue. One more byte for each row allows any of the 16 or the 256.
-- Only spaces, tabs, carriage returns and newlines separate words, so a no-break space or a form feed is part of one. Only a newline ends a line of the manuscript.
+- Only spaces, tabs, carriage returns and newlines separate words, so a no-break space or a form feed is part of one. Only a newline ends a line of the manuscript. A carriage return by itself doesn't, so a file from a classic Mac is one paragraph.
+- The marks that change the direction of text, such as U+202E, are passed on, as are U+2028 and U+2029. A terminal that obeys them may show a line's characters in another order.
 - Only a byte order mark at the very start is dropped. Any other is a character of no width.
 - A word is cut if it's too wide for the line that it starts, even where it would fit whole below the picture. No hyphen is added.
 - A combining accent is any character of no width, so no word is cut before one of those. A word may be cut before a mark that takes a column, as some vowel signs in Indian scripts do.
 - The empty line between paragraphs is kept even where it's the first line below the picture.
 - A text with no words gives the picture alone, but still at half the page unless `--width` is given, and the page must still be 4 columns wider.
+- The page must be 4 columns wider than the width that's asked for, even if `--height` would narrow the picture, since the options are checked before the picture is read.
 - The limit of a million cells counts only the picture. A text has no limit.
