@@ -5,8 +5,9 @@ import ./blocks { dot_count }
 import ./patch { Patch }
 import ./picture { Length, Picture, Turn }
 
-// A terminal reports its size in 16 bits, so none is wider than this.
+// A terminal reports its size in 16 bits, so none is wider or taller than this.
 pub type Width = Int where 1 <= it <= 65535
+pub type Height = Int where 1 <= it <= 65535
 pub type RowCount = Int where 1 <= it <= 1 << 46
 
 // One cell's dots in each channel, numbered as the bits of a mask are.
@@ -50,6 +51,20 @@ pub fn Grid.band_count(self) -> RowCount {
 
 pub fn Grid.band_size(self) -> RowCount {
   if @turn.is_transposed { @rows } else { @width }
+}
+
+// The picture has `least` rows in one column, and that's more than `height`.
+pub data TooTall { least: RowCount, height: Height }
+
+// Returns the most columns, up to the grid's own, in which the picture has at most `height` rows.
+pub fn Grid.width_within(self, height: Height) -> Width fails TooTall {
+  if @rows <= height { return @width }
+
+  // The rows are rounded to the nearest, so the picture must be under `height` and a half.
+  (across, down) = @size()
+  widest = (across * (2 * height + 1) - 1) / down
+  if widest == 0 { fail TooTall { least: row_count(across, down, 1), height } }
+  widest
 }
 
 pub const max_cells = 1_000_000
