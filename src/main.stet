@@ -6,7 +6,7 @@ import system
 import ./coder { ImpossibleBudget, Request, least_budget }
 import ./color { Palette }
 import ./formats { Source }
-import ./grid { RowCount, TooLarge, Width, is_too_large, max_cells }
+import ./grid { Height, RowCount, TooLarge, TooTall, Width, is_too_large, max_cells }
 import ./layout { Frame, least_margin }
 import ./page
 import ./picture { Unreadable }
@@ -17,6 +17,7 @@ data Options {
   file: cli.FileOrDash?,  // the picture; standard input if it's left out
   budget: Text,           // the most bytes to print, such as 6000 or 8k
   width: Width?,          // the picture's columns: 80 by default, or half the page with --text
+  height: Height?,        // the picture's most rows: a taller one is drawn in fewer columns
   colors: Text = "256",   // 16, 256 or true
   text: cli.FileOrDash?,  // a UTF-8 text to set beside the picture
   page: Width?,           // the page's columns with --text: 80 by default
@@ -68,6 +69,12 @@ fn Options.picture_width(self) -> Width fails cli.Error {
   }
 
   width
+}
+
+// The limit on cells, the least budget and the text's room all go by the width that this returns.
+fn narrowed(asked: Request, source: Source, height: Height?) -> Request fails TooTall {
+  most_rows = height else return asked
+  Request { ..asked, width: source.grid(asked.width).width_within(most_rows) }
 }
 
 type Manuscript { words: List<Word>, page_width: Width }
@@ -202,10 +209,18 @@ fn main() -> u8 {
   claim if result == 0 { cli.read failed _ or print_page returned _ }
 
   options = cli.read<Options>("blockpic") catch e { return cli.report(e) }
-  request = options.request() catch e { return cli.report(e) }
+  asked = options.request() catch e { return cli.report(e) }
   manuscript = options.manuscript() catch e { return report(2, "{e}") }
   file = read_whole(options.file?.path()) catch e { return report(2, "{e}") }
-  print_page(formats.open(file), request, manuscript) catch failure {
+  source = formats.open(file) catch e { return report(2, e.message()) }
+  request = narrowed(asked, source, options.height) catch e {
+    return report(
+      2,
+      "the picture is too tall: even at width 1 it has {e.least} rows, and --height is {e.height}",
+    )
+  }
+
+  print_page(source, request, manuscript) catch failure {
     return match failure {
       Unreadable(e) => report(2, e.message())
       TooLarge(e) => report(

@@ -123,6 +123,11 @@ test "a wrong option is refused, and named" with scenarios {
       ("-b 9k -w 0", "width"),
       ("-b 9k -w 65536", "width"),
       ("-b 9k -c 8", "--colors"),
+      ("-b 1k --height 0", "--height"),
+      ("-b 9k --height -1", "--height"),
+      ("-b 9k --height 65536", "--height"),
+      ("-b 9k --height 1.5", "--height"),
+      ("-b 9k --height", "--height"),
     ] {
       run = run_command("flag.ppm {options}")
       expect run.exit_code == 2 and run.stdout == "" and run.stderr.lines()[0].contains(name)
@@ -321,4 +326,104 @@ test "the help gives the options for text" with scenarios {
     help = run_command("--help").stdout
     expect help.contains("-t, --text FILE") and help.contains("--page N")
   })
+}
+
+fn black_picture(across: Int, down: Int) -> Text {
+  "P2 {across} {down} 255 {"0 ".repeat(across * down)}"
+}
+
+fn black_rows(width: Int, rows: Int) -> CommandResult {
+  printed("{black_row(width)}\n".repeat(rows))
+}
+
+test "a picture that's taller than --height is drawn in fewer columns" with scenarios {
+  with_tool(() => {
+    expect run_command("--height 1 -b 18", input: black_picture(3, 2)) == black_rows(4, 1)
+    expect run_command("--height 200 -b 3000", input: black_picture(1, 400)) == black_rows(1, 200)
+    for width in ["", "-w 33", "-w 65535"] {
+      expect run_command("--height 24 -b 8k {width}", input: black_picture(6, 9))
+        == black_rows(32, 24)
+    }
+  })
+}
+
+test "a picture that's within --height is drawn as it is without it" with scenarios {
+  with_tool(() => {
+    expect run_command("--height 1 -b 1k", input: black_picture(40, 1)) == black_rows(80, 1)
+    for height in [1, 5, 65535] {
+      expect run_command("-w 2 --height {height} -b 38", input: flag)
+        == printed("^[38;5;196;48;5;231m▀^[48;5;21m ^[m\n")
+    }
+  })
+}
+
+test "a narrowed picture is the one that its width gives" with scenarios {
+  with_tool(() => {
+    write_file("gradient", each(gradient_png, gradient_jpeg))
+
+    // It's 20 by 18 pixels, so 7 columns take 3.15 rows, and 8 take 3.6.
+    drawn = run_command("gradient --height 3 -b 300")
+    expect drawn.stdout.lines().size == 3
+    expect drawn == run_command("gradient -w 7 -b 300")
+  })
+}
+
+test "the least budget and the limit on cells go by the narrowed picture" with scenarios {
+  with_tool(() => {
+    expect run_command("--height 2 -b 35", input: black) == impossible(4, 36)
+    expect run_command("--height 2 -b 36", input: black) == black_rows(4, 2)
+    expect run_command("-w 65535 --height 1000 -b 1M", input: tall) == impossible(1000, 1_014_000)
+    expect run_command("-w 65535 --height 1001 -b 1M", input: tall) == too_large(1001, 1_002_001)
+  })
+}
+
+fn too_tall(rows: Int, height: Int) -> CommandResult {
+  refused(
+    2,
+    "the picture is too tall: even at width 1 it has {rows} rows, and --height is {height}",
+  )
+}
+
+test "a picture that's too tall in one column is refused, before its cells or its budget"
+    with scenarios {
+  with_tool(() => {
+    for options in ["-b 0", "-b 1G", "-b 0 -w 1", "-b 0 -w 65535", "-b 8k -t novel.txt"] {
+      expect run_command("--height 1 {options}", input: black_picture(1, 3)) == too_tall(2, 1)
+    }
+
+    expect run_command("--height 199 -b 8k", input: black_picture(1, 400)) == too_tall(200, 199)
+  })
+}
+
+test "a bad text or a picture that's cut short is reported before the height" with scenarios {
+  with_tool(() => {
+    expect run_command("--height 1 -t gone.txt -b 0", input: black_picture(1, 3))
+      == refused(2, "\"gone.txt\": no such file or folder")
+    expect run_command("--height 1 -b 0", input: "P2 1 3 255 0 0")
+      == refused(2, "the picture is cut short")
+  })
+}
+
+test "text has the rest of the page beside a narrowed picture, and goes on below the height"
+    with scenarios {
+  with_tool(() => {
+    write_file("ch.txt", chapter)
+    row = black_row(4)
+    expect run_command("-t ch.txt --page 14 --height 2 -b 101", input: black) == printed(
+      "{row}  We cross\n{row}  at the\nford by night,\nshe said.\n\nNobody\nanswered her.\n"
+    )
+
+    expect run_command("-t ch.txt --page 14 --height 2 -b 100", input: black) == impossible(4, 101)
+  })
+}
+
+test "the page must have room for the width that's asked for, whatever the height" with scenarios {
+  with_tool(() => {
+    run = run_command("-t novel.txt -w 77 --height 2 -b 8k", input: black)
+    expect run.exit_code == 2 and run.stdout == "" and run.stderr.contains("--page must be")
+  })
+}
+
+test "the help gives --height, and -h still asks for help" with scenarios {
+  with_tool(() => { expect run_command("-h").stdout.contains("\n  --height N ") })
 }
