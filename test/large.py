@@ -20,10 +20,10 @@ def png(width, height):
     return formats.png(width, height, 8, 2, zlib.compress(lines, 1))
 
 
-def check(picture, width, rows, colors, spare_per_cell):
+def check(picture, width, rows, colors, spare_per_cell, size_options=None):
     least = rows * (width + (9 if colors == "16" else 14))
     budget = least + int(spare_per_cell * rows * width)
-    command = [os.environ["PROGRAM"], "-w", str(width), "-c", colors, "-b"]
+    command = [os.environ["PROGRAM"], *(size_options or f"-w {width}").split(), "-c", colors, "-b"]
 
     refused = subprocess.run(command + [str(least - 1)], input=picture, capture_output=True)
     assert (refused.returncode, refused.stdout) == (1, b"")
@@ -46,6 +46,11 @@ check(png(20000, 1), 65535, 2, "256", 0.01)
 check(png(2, 20000), 2, 10000, "true", 2)
 check(b"P2 1 2 255 0 0", 1000, 1000, "256", 0)  # The most cells. Being flat, they take one search.
 
+check(png(600, 900), 32, 24, "256", 2, "--height 24")
+check(photograph, 73, 24, "true", 2, "-w 65535 --height 24")
+check(png(20, 40000), 2, 2000, "true", 2, "--height 2999")
+check(b"P5 1 131070 255 " + bytes(131070), 1, 65535, "256", 0, "--height 65535")
+
 # The header is enough to refuse a budget. This map's pixels would take 10 GB, and they're left out
 # so that any attempt to read them shows.
 huge_map = formats.png(60000, 60000, 1, 0, b"")
@@ -66,3 +71,14 @@ for picture, width, rows in [
         refused = subprocess.run(command, input=picture, capture_output=True)
         assert (refused.returncode, refused.stdout) == (2, b""), refused.stderr
         assert b"too large: at width %d it has %d cells" % (width, width * rows) in refused.stderr
+
+# And to refuse a height, which comes first. Upright, the JPEG is 5 by 315 pixels.
+for picture, height, rows in [
+    (formats.png(1, 131071, 8, 0, b""), 65535, 65536),
+    (formats.png(1, 2**31 - 1, 8, 0, b""), 65535, 2**30),
+    (formats.oriented(sideways, 6), 31, 32),
+]:
+    command = [os.environ["PROGRAM"], "-w", "65535", "--height", str(height), "-b", "0"]
+    refused = subprocess.run(command, input=picture, capture_output=True)
+    assert (refused.returncode, refused.stdout) == (2, b""), refused.stderr
+    assert refused.stderr.endswith(b"it has %d rows, and --height is %d\n" % (rows, height))
