@@ -53,11 +53,22 @@ pub fn Grid.band_size(self) -> RowCount {
   if @turn.is_transposed { @rows } else { @width }
 }
 
+pub spec fn Grid.rows_at(self, width: Width) -> Int { row_count(@size().0, @size().1, width) }
+
 // The picture has `least` rows in one column, and that's more than `height`.
 pub data TooTall { least: RowCount, height: Height }
 
 // Returns the most columns, up to the grid's own, in which the picture has at most `height` rows.
 pub fn Grid.width_within(self, height: Height) -> Width fails TooTall {
+  claim fails == (@rows_at(1) > height)
+  claim if fails TooTall(e) { e.least == @rows_at(1) and e.height == height }
+  claim if succeeds { result <= @width and @rows_at(result) <= height }
+  claim if succeeds {
+    every wider: Width {
+      if result < wider <= @width { @rows_at(wider) > height }
+    }
+  }
+
   if @rows <= height { return @width }
 
   // The rows are rounded to the nearest, so the picture must be under `height` and a half.

@@ -73,6 +73,19 @@ fn Options.picture_width(self) -> Width fails cli.Error {
 
 // The limit on cells, the least budget and the text's room all go by the width that this returns.
 fn narrowed(asked: Request, source: Source, height: Height?) -> Request fails TooTall {
+  claim fails == (height is some(most) and source.grid(1).rows > most)
+  claim if fails TooTall(e) { e.least == source.grid(1).rows and e.height == height }
+  claim if succeeds { result == Request { ..asked, width: result.width } }
+  claim if succeeds {
+    if height is some(most) and source.grid(asked.width).rows > most {
+      result.width < asked.width and source.grid(result.width).rows <= most and every wider: Width {
+        if wider > result.width { source.grid(wider).rows > most }
+      }
+    } else {
+      result.width == asked.width
+    }
+  }
+
   most_rows = height else return asked
   Request { ..asked, width: source.grid(asked.width).width_within(most_rows) }
 }
@@ -168,17 +181,31 @@ fn main() -> u8 {
   claim print_page.calls.size <= 1
   claim before print_page(source, request, manuscript) {
     formats.open returned source
-      and Options.request returned request
+      and narrowed returned request
       and Options.manuscript returned manuscript
+  }
+
+  claim before narrowed(asked, source, height) {
+    formats.open returned source
+      and Options.request returned asked
+      and any cli.read<Options> returned options { height == options.height }
+  }
+
+  // However the width is chosen, the picture never runs past the pane.
+  claim before print_page(source, request, _) {
+    every cli.read<Options> returned options {
+      if options.height is some(most) { source.grid(request.width).rows <= most }
+    }
   }
 
   claim (result == 1) == (print_page failed ImpossibleBudget(_))
   claim if print_page failed TooLarge(_) { result == 2 }
   claim if Options.manuscript failed _ { result == 2 and formats.open never called }
+  claim if narrowed failed _ { result == 2 and print_page never called }
   claim if result is 1 | 2 { io.write_stdout never called }
 
   // A refusal gets a message, which has the very figure that was worked out.
-  claim not print_page failed _ or report called
+  claim not (narrowed failed _ or print_page failed _) or report called
   claim before report(_, message) {
     every print_page(_, request, _) failed failure {
       match failure {
@@ -191,19 +218,27 @@ fn main() -> u8 {
     }
   }
 
-  // It only blames an option, the text or the picture if one couldn't be read, or for too many
-  // cells.
+  claim before report(_, message) {
+    every narrowed failed e {
+      message
+        == "the picture is too tall: even at width 1 it has {e.least} rows, and --height is {e.height}"
+    }
+  }
+
+  // It only blames an option, the text or the picture if one couldn't be read, or for too many rows
+  // or cells.
   claim if result == 2 {
     cli.read failed _
       or Options.request failed _
       or Options.manuscript failed _
       or read_whole failed _
       or formats.open failed _
+      or narrowed failed _
       or print_page failed Unreadable(_)
       or print_page failed TooLarge(_)
   }
 
-  claim not formats.open returned _ or print_page called
+  claim not formats.open returned _ or narrowed failed _ or print_page called
 
   // Unless it only gave help, success means that the whole page was printed.
   claim if result == 0 { cli.read failed _ or print_page returned _ }
@@ -220,6 +255,7 @@ fn main() -> u8 {
     )
   }
 
+  prove "{max_cells}" == "1000000"  // The claim on its message has the figure written out.
   print_page(source, request, manuscript) catch failure {
     return match failure {
       Unreadable(e) => report(2, e.message())
