@@ -45,6 +45,7 @@ pub fn lines_of(words: [Word], frame: Frame) -> List<Text> {
 
   var setter = Setter { frame }
   for at, word in words {
+    // All of the earlier words have been set, and nothing else.
     invariant setter.frame == frame and setter.letters() == letters_in(words[..at])
 
     if not setter.line.is_empty() { setter.add_gap_before(word) }

@@ -88,7 +88,7 @@ proof fn reads_code(before: Screen, layer: Layer, color: Color) {
     )
     :fixed(index) => {
       reads_number(before, :start, layer.extended)
-      reads_field(before, start, :form(is_ink), 5)
+      reads_field(before, start, :form(is_ink), 5)  // The 5 says that a number follows.
       reads_field(before, start + field(5), :index(is_ink), index)
     }
     :exact(rgb) => {
