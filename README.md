@@ -7,6 +7,7 @@ Draws a picture in colored block characters, in no more bytes than you allow, so
     tmp/blockpic -w 40 -b 6k --colors true < test/pictures/gradient.png > picture.txt
     cat picture.txt
     tmp/blockpic test/pictures/gradient.jpg --text SPEC.md --page 100 -b 6k
+    tmp/blockpic test/pictures/gradient.jpg --height 24 -b 6k
 
 It reads PNG, JPEG, PPM and PGM, from a file or from standard input.
 
@@ -14,20 +15,23 @@ It reads PNG, JPEG, PPM and PGM, from a file or from standard input.
 |-|-|
 | `-b`, `--budget` | The most bytes to print, such as `6000`, `8k` (8,000) or `8KiB`. It's required. |
 | `-w`, `--width` | The columns in every row of the picture: 80 by default, or with `--text` half the page, rounded down. The number of rows follows from the picture's proportions. |
+| `--height` | The most rows that the picture may have, from 1 to 65,535. A taller one is drawn in fewer columns than `--width`. |
 | `-c`, `--colors` | `256` by default. `true` looks much better if your terminal has 24-bit color. `16` has the shortest codes. |
 | `-t`, `--text` | A UTF-8 text to set beside the picture. `-` is standard input, if the picture is in a file. |
-| `--page` | The page's columns with `--text`, 80 by default and up to 65,535. It must be at least 4 more than the picture's. |
+| `--page` | The page's columns with `--text`, 80 by default and up to 65,535. It must be at least 4 more than the picture's, before `--height` narrows it. |
+
+A picture that's taller than `--height` keeps its proportions, and is drawn in the most columns that give no more rows. So with `--height 24`, a map of 600 by 900 pixels takes 32 columns and 24 rows, in place of 80 and 60. A picture is never made larger, and one that's too tall even in one column is refused. The least budget and the limit on cells go by the narrowed picture.
 
 The least budget is `width + 14` bytes for each row, or `width + 9` with 16 colors, and gives only stripes. Twice that is easy to recognize, and four times is close to the best that blocks can do. For a 4:3 picture at 80 columns, those are about 3, 6 and 12 kB.
 
 A drawing can have at most 1,000,000 cells, which is its width times its rows. A picture's pixels have no limit, so a huge one can still use up memory. Nothing is drawn then, and the command exits with 102 or is killed.
 
-It exits with 1 for an impossible budget, and says what the least is. It exits with 2 for a wrong option, a text or a picture that it can't read, or a drawing that's too large, and with 3 if output was lost.
+It exits with 1 for an impossible budget, and says what the least is. It exits with 2 for a wrong option, a text or a picture that it can't read, a picture that can't fit `--height`, or a drawing that's too large, and with 3 if output was lost.
 
 If you interrupt a drawing, as with Ctrl-C, the colors of the row that it was in stay on. To reset them, run `printf '\033[m\n'` or `tput sgr0`.
 
 ## Text beside the picture
-The text starts two spaces to the right of the picture, and has the whole page below it. Each line takes as many words as fit, and a word that's too wide for the line that it starts is cut. A paragraph starts after a line with no words, or at a line that begins with a space or a tab, and one empty line separates paragraphs. Control characters are shown as U+FFFD, apart from the tabs, carriage returns and newlines that separate words.
+The text starts two spaces to the right of the picture, and has the whole page below it. `--height` counts only the picture's rows, and the text gets the columns that the picture gives up. Each line takes as many words as fit, and a word that's too wide for the line that it starts is cut. A paragraph starts after a line with no words, or at a line that begins with a space or a tab, and one empty line separates paragraphs. Control characters are shown as U+FFFD, apart from the tabs, carriage returns and newlines that separate words.
 
 The budget covers the whole page, and the text is never shortened. Its cost is every byte that it adds, so the least budget is the one above plus that cost, and the picture gets what's left.
 
@@ -60,16 +64,18 @@ These are about runs that finish, and take the options, the text's bytes and the
 
 - The page that's printed is never larger than the budget, counting every byte of the picture and the text. Apart from help, nothing else goes to standard output.
 - The picture has the number of rows that's nearest its proportions, and at least one.
-- Every row is one line, with exactly the requested number of spaces and block characters, and ends by resetting the colors. Any text beside it comes after that reset and two spaces.
+- The picture never has more rows than `--height`. Its width is the requested one, unless that gives too many rows, and then it's the greatest that doesn't.
+- Once a file has been opened and its size is known, the picture is refused as too tall exactly when it has more rows than `--height` in one column. That exits with 2, before the limit on cells and the budget are looked at.
+- Every row is one line, with exactly that width in spaces and block characters, and ends by resetting the colors. Any text beside it comes after that reset and two spaces.
 - No color change is redundant, in the very bytes that are printed: each sets a color that isn't set already, and that the next character shows. Here a numbered color and an exact one always count as different. That a picture never has both for one shade is only tested.
 - Apart from spaces, the lines of text have just the characters of the words, once each and in order, with U+FFFD for each control character. Where the spaces and the line breaks go is only tested.
 - No line of text has a control character in it, from U+0000 to U+001F or U+007F to U+009F.
 - No line is wider than the page, counting the row and the two spaces before it. That goes by the `unicode` library's width for each character, which is only tested.
 - The picture is drawn as it is alone, with the budget less the bytes that the text adds. Without `--text`, the page is just the picture's rows.
-- Once a file has been opened and its size is known, the drawing is refused as too large exactly when it has more than 1,000,000 cells. That exits with 2 whatever the budget, before it decodes a PNG's or a JPEG's pixels or makes any cell.
+- Unless the picture is too tall, the drawing is refused as too large exactly when it would be printed with more than 1,000,000 cells. That exits with 2 whatever the budget, before it decodes a PNG's or a JPEG's pixels or makes any cell.
 - Within that limit, the command exits with 1 exactly when the budget is less than the least one above, with the text's cost, and does so before it decodes a PNG's or a JPEG's pixels. With any other budget, it goes on to write the page, unless a reader finds fault with it.
-- The figure in the message for an impossible budget is the true least, so that budget is accepted and one byte less is refused. The message for too large a drawing has its true number of cells. Writing a message to standard error, once it's worded, is only tested.
-- It exits with 2 only if the drawing is too large, or the options, the text or the picture couldn't be read, and prints none of the picture or the text when it exits with 1 or 2. A text that can't be read exits with 2 before the picture is looked at. Apart from giving help, it exits with 0 only after writing the whole page.
+- The figure in the message for an impossible budget is the true least, so that budget is accepted and one byte less is refused. The message for too large a drawing has its true number of cells, and the one for too tall a picture has its rows in one column. Writing a message to standard error, once it's worded, is only tested.
+- It exits with 2 only if the picture is too tall, the drawing is too large, or the options, the text or the picture couldn't be read, and prints none of the picture or the text when it exits with 1 or 2. A text that can't be read exits with 2 before the picture is looked at. Apart from giving help, it exits with 0 only after writing the whole page.
 - No row is printed if one was found that's as close in fewer bytes, or closer in as many, counting the row of spaces that the least budget would give. That goes by the errors that the coder works out, which are only tested.
 - The search is offered between 1 and 24 colors for every cell.
 
@@ -97,7 +103,7 @@ The prover can't follow a value through `crew` or `relay`, which only the quick 
 - That no row would be as close in fewer bytes with one cell made a space or like the one before, and that of two fixed colors that are equally near, the one with the shorter code is used.
 
 The scripts in test/ run the built program, with its vector code and threads:
-- `large.py` checks the rules about size, width and colors, up to 24 megapixels and 65,535 columns.
+- `large.py` checks the rules about size, width, height and colors, up to 24 megapixels, 65,535 columns and 65,535 rows.
 - `same.py` checks that seven pictures give the bytes that the untuned program does, on one core and on all.
 - `forms.py` checks indexed PNGs, and JPEGs in all 8 orientations, against the same pixels in a PPM.
 - `text.py` checks the rules about text, and the time that it adds, on texts of 2 MB and pages of 5 to 65,535 columns.
