@@ -60,30 +60,39 @@ A text of 2 MB adds 20 to 120 ms and under 100 MB, whether it's one word or a mi
 About half of that time is the search. Without AVX-512, it all takes a fifth longer. Since those figures were taken, sharing out the search in a way that can be proved has added about 3%, and 50% for two rows of 65,535 columns.
 
 ## What's proved
-These are about runs that finish, and take the options, the text's bytes and the picture's size as they were read.
+The proofs are about runs that finish, so they don't cover one that crashes or runs out of memory. They start from the options, the text's bytes and the picture's size as they were read. Reading those, with the options' defaults, is only tested, and so is that the drawing looks like the picture.
 
+**The budget**
 - The page that's printed is never larger than the budget, counting every byte of the picture and the text. Apart from help, nothing else goes to standard output.
-- The picture has the number of rows that's nearest its proportions, and at least one.
-- The picture never has more rows than `--height`. Its width is the requested one, unless that gives too many rows, and then it's the greatest that doesn't.
-- Once a file has been opened and its size is known, the picture is refused as too tall exactly when it has more rows than `--height` in one column. That exits with 2, before the limit on cells and the budget are looked at.
-- Every row is one line, with exactly that width in spaces and block characters, and ends by resetting the colors. Any text beside it comes after that reset and two spaces.
-- No color change is redundant, in the very bytes that are printed: each sets a color that isn't set already, and that the next character shows. Here a numbered color and an exact one always count as different. That a picture never has both for one shade is only tested.
-- Apart from spaces, the lines of text have just the characters of the words, once each and in order, with U+FFFD for each control character. Where the spaces and the line breaks go is only tested.
-- No line of text has a control character in it, from U+0000 to U+001F or U+007F to U+009F.
-- No line is wider than the page, counting the row and the two spaces before it. That goes by the `unicode` library's width for each character, which is only tested.
-- The picture is drawn as it is alone, with the budget less the bytes that the text adds. Without `--text`, the page is just the picture's rows.
-- Unless the picture is too tall, the drawing is refused as too large exactly when it would be printed with more than 1,000,000 cells. That exits with 2 whatever the budget, before it decodes a PNG's or a JPEG's pixels or makes any cell.
-- Within that limit, the command exits with 1 exactly when the budget is less than the least one above, with the text's cost, and does so before it decodes a PNG's or a JPEG's pixels. With any other budget, it goes on to write the page, unless a reader finds fault with it.
-- The figure in the message for an impossible budget is the true least, so that budget is accepted and one byte less is refused. The message for too large a drawing has its true number of cells, and the one for too tall a picture has its rows in one column. Writing a message to standard error, once it's worded, is only tested.
-- It exits with 2 only if the picture is too tall, the drawing is too large, or the options, the text or the picture couldn't be read, and prints none of the picture or the text when it exits with 1 or 2. A text that can't be read exits with 2 before the picture is looked at. Apart from giving help, it exits with 0 only after writing the whole page.
-- No row is printed if one was found that's as close in fewer bytes, or closer in as many, counting the row of spaces that the least budget would give. That goes by the errors that the coder works out, which are only tested.
-- The search is offered between 1 and 24 colors for every cell.
+- The picture is drawn as it would be alone, with the budget less the bytes that the text adds. Without `--text`, the page is just the picture's rows.
+- Of the ways to draw a row that it has found, the coder never chooses one if another is as close in fewer bytes, or closer in as many. The row of spaces that the least budget gives is always among them, and the search has from 1 to 24 colors offered for each cell. Measuring how close a row is, and passing the chosen rows on to be printed, are only tested.
 
-**Damaged pictures.** No file can make an index, a sum, a shift or a conversion fail in this program's readers, quick or plain, or in the resampling. That proof stops short of:
+**The picture**
+- It has the number of rows that's nearest its proportions, and at least one.
+- It never has more rows than `--height`. Its width is the requested one, unless that gives too many rows, and then it's the greatest that doesn't.
+- Every row is one line, with exactly that width in spaces and block characters, and ends by resetting the colors. Any text beside it comes after that reset and two spaces.
+- No color change that's printed is redundant: each sets a color that isn't set already, and that the next character shows. That goes by the colors' codes. That one shade never gets both a numbered code and a 24-bit one is only tested.
+
+**The text**
+- Apart from spaces, its lines have just the characters of the words, once each and in order, with U+FFFD for each control character. Where the spaces and the line breaks go is only tested.
+- No line has a control character in it, from U+0000 to U+001F or U+007F to U+009F.
+- No line is wider than the page, counting the row and the two spaces before it. That goes by the `unicode` library's width for each character, which is only tested, and which a terminal may not share.
+
+**Refusals**
+- A text that can't be read exits with 2, before the picture is looked at.
+- Once the picture's size is known, the first of these that applies is reported, before a PNG's or a JPEG's pixels are decoded or any cell is made:
+  1. It has more rows than `--height` even in one column. That exits with 2, and the message has those rows.
+  2. The drawing would have more than 1,000,000 cells. That exits with 2, and the message has their number.
+  3. The budget is less than the least one above, with the text's cost. That exits with 1, and the message has the true least: that budget is accepted, and one byte less is refused.
+- If none applies, it goes on to write the page, unless it finds fault with the picture's data.
+- Nothing else exits with 1. Nothing else exits with 2, apart from options or a picture that couldn't be read. With either code, none of the picture or the text is printed.
+- Once the options are accepted, it exits with 0 only after writing the whole page.
+
+**Damaged pictures.** No file can crash this program's readers, quick or plain, or the resampling, by an index out of range or a number that doesn't fit. That proof stops short of:
 - the code that passes work between cores (`crew`, `relay`), and the libraries, such as the `gzip` that the plain PNG reader calls
 - the offers, the search and the rest of the coder, which only see a picture once it has been read
 - running out of memory, or never finishing
-- a scan of more than 2^56 bits.
+- a JPEG's scan of more than 2^56 bits.
 
 ## What's checked on every run
 The prover can't follow a value through `crew` or `relay`, which only the quick readers use.
@@ -91,7 +100,9 @@ The prover can't follow a value through `crew` or `relay`, which only the quick 
 - Each job and stage checks that its numbers and buffers are as the last one left them. A failure there would be a crash.
 
 ## What's only tested
-- Reading the options, and that the readers give a file's true size and pixels, and accept a sound file.
+- Reading the options, and that the readers give a file's true size and pixels, accept a sound file and notice damage.
+- That a wrong option or a damaged picture exits with 2, and lost output with 3.
+- That a refusal's message reaches standard error.
 - Where words, lines and paragraphs start and where a word is cut, by hand-worked cases and against the plain version in `src/model`.
 - That a JPEG, PPM or PGM with data left over is refused.
 - That a JPEG with no Huffman tables, or with a height of 0, is called unsupported and not damaged.
