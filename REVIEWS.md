@@ -20,3 +20,29 @@ README.md or NOTES.md names the first four. Each was seen.
    - a PNG with one spare byte after its compressed data
    - a JPEG with two zeros between its header's segments.
 6. **A PNG's Exif orientation is ignored,** so such a picture is drawn, and fitted to `--height`, on its side. Of two Exif segments in a JPEG, the last counts.
+
+## 2027-01-09, at be53b5c: one small bug
+
+### The bug: 13 visible characters are counted as no columns, so a line can be wider than the page
+    printf 'abcdefgh۝' | blockpic test/pictures/gradient.jpg -w 4 --page 14 -b 1k -t -
+
+- **The right answer** has `abcdefgh` beside the first row and `۝` (U+06DD, the Arabic end of a verse) beside the second. There's room for 8 columns. README.md gives no width to an *invisible* format character, and one column to "any other", and this one is visible. Rule 9 in NOTES.md says that no line is wider than the page.
+- **The program** puts all nine beside the first row, and exits with 0. That line has 15 columns by `wc -L`. In tmux, such a line wrapped and split the picture's rows.
+- The same goes for U+0600 to U+0605, U+070F, U+0890, U+0891, U+08E2, U+110BD and U+110CD. glibc gives each of them one column. Only some Arabic, Syriac and Kaithi texts have them.
+
+### What was tried, on the built program
+This review looked where the last one didn't.
+- **Likeness,** by a separate renderer and measure of error. 3,900 drawings of 16 pictures, from the least budget to 50 times that, never lost over 5% to a smaller budget. 48 drawings, rendered and fed back in, came out exactly in no more bytes. So did random blocks in random colors, given room, and each of the 16 and the 240 colors at one more byte a row than the least.
+- **Real files.** 4,300 pictures from other programs, such as icons, screenshots and photographs, were drawn as closely as Go's pixels for them are. The only ones refused were CMYK, damaged or not what they were named.
+- **Other machines.** 500 JPEGs gave the same answer with 1 to 64 cores, and 120 pictures the same without AVX-512, under valgrind. 800 PNGs with every zlib strategy, window and flush, and with animation chunks, matched the same pixels in a PPM.
+- **Terminals.** 60 pages in a dozen scripts in tmux, where only the bug above and ㉈ (2 columns in glibc) wrapped a line. A slow terminal, pipe or socket, blocking or not, lost nothing when the program was resized, or stopped and continued. Also closed streams, a limit on file size, and a picture replaced or rewritten while it's read.
+- **Past 32 bits.** A JPEG of 1.3 GB from a file and a pipe, one of 900 megapixels, a PNG of 1 GB, and PNGs with 4.6 GB of lines were drawn rightly. The slowest was interlaced, and took 19 s and 6 GB. A text of 100 MB took 1.5 s and 1.4 GB.
+
+### For the owner to decide
+README.md or NOTES.md names the first four. Each was seen.
+1. **Ctrl-C leaves the colors on.** It did in 20 of 20 drawings to a stalled terminal, and the output can end in the middle of a control. SPEC.md says that the colors are reset at the end, and a slow connection makes an interruption likely.
+2. **A white map on a transparent ground is drawn blank,** with no warning, even if the PNG names a black background.
+3. **Some manuscripts lose their paragraphs.** Chinese or Japanese ones that are indented with U+3000 run together. So do those separated by U+2029, or by a line with only a form feed, which is shown as U+FFFD.
+4. **Damage to a JPEG can be drawn with no warning.** Of 400 flipped bits in two photographs, 318 were drawn, and one of those more than doubled the error. Of 800 runs of 512 bytes that were lost or zeroed, all but 15 were refused.
+5. **`-c true` can be worse than `256` on a tight budget,** though it has all of those colors. At 80 columns and 3,186 bytes, a gray gradient of 640 by 480 had 23% more error, and at 12 columns an icon had 51% more.
+6. **Pixels are always taken to be square.** A PNG that says it has 200 by 100 dots to the inch, as a fax may, is drawn at half its height.
