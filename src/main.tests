@@ -427,3 +427,38 @@ test "the page must have room for the width that's asked for, whatever the heigh
 test "the help gives --height, and -h still asks for help" with scenarios {
   with_tool(() => { expect run_command("-h").stdout.contains("\n  --height N ") })
 }
+
+fn filled_row(picture_width: Int, width: Int) -> Text {
+  black_row(picture_width) + " ".repeat(width - picture_width)
+}
+
+test "a narrowed picture's rows are filled to --width, and the spaces count in the budget"
+    with scenarios {
+  with_tool(() => {
+    picture = black_picture(1, 2)
+    expect run_command("-w 4 --height 2 -b 36", input: picture)
+      == printed("{filled_row(2, 4)}\n".repeat(2))
+    expect run_command("-w 4 --height 2 -b 35", input: picture) == impossible(4, 36)
+  })
+}
+
+test "text starts two spaces after a filled row" with scenarios {
+  with_tool(() => {
+    write_file("ch.txt", chapter)
+    (row, picture) = (filled_row(2, 4), black_picture(1, 2))
+    expect run_command("-t ch.txt -w 4 --page 14 --height 2 -b 101", input: picture) == printed(
+      "{row}  We cross\n{row}  at the\nford by night,\nshe said.\n\nNobody\nanswered her.\n"
+    )
+
+    expect run_command("-t ch.txt -w 4 --page 14 --height 2 -b 100", input: picture)
+      == impossible(4, 101)
+  })
+}
+
+test "the limit on cells counts the spaces that fill the rows" with scenarios {
+  with_tool(() => {
+    expect run_command("-w 65535 --height 16 -b 10G", input: black) == too_large(65535, 1_048_560)
+    expect run_command("-w 62501 --height 16 -b 0", input: black) == too_large(62501, 1_000_016)
+    expect run_command("-w 62500 --height 16 -b 0", input: black) == impossible(62500, 1_000_224)
+  })
+}
