@@ -198,6 +198,13 @@ fn main() -> u8 {
     }
   }
 
+  // However the picture is drawn, its rows have the width that was given.
+  claim before print_page(_, request, _) {
+    every cli.read<Options> returned options {
+      if options.width is some(given) { request.width == given }
+    }
+  }
+
   claim (result == 1) == (print_page failed ImpossibleBudget(_))
   claim if print_page failed TooLarge(_) { result == 2 }
   claim if Options.manuscript failed _ { result == 2 and formats.open never called }
