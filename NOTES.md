@@ -1,21 +1,21 @@
 # Notes
 
 ## Open questions
-- Should `--height` also narrow a picture whose `--width` is given? SPEC.md says that every row has exactly the requested width, but the ticket for `--height` draws any taller picture in fewer columns, and makes no exception. So it does, and with `--height` the width is the most that a row may have.
+None.
 
 ## Rules that must always hold
-1. I'm never sent more bytes than my budget, counting every character, color control and newline, of the picture and of my text.
+1. I'm never sent more bytes than my budget, counting every character, filling space, color control and newline, of the picture and of my text.
 2. If the picture can fit my `--height` and is within the limit of a million cells, and my budget is impossible, I'm told so and nothing is drawn. Any other budget gets a picture.
-3. Every row of the picture is exactly as wide as I asked, unless that would take more rows than my `--height`. Then every row has the most columns that keep the picture within it.
-4. My terminal's colors are reset at the end of every row, and so at the end of the picture.
+3. When I give `--width`, every row has exactly that many columns, even if `--height` narrows the picture.
+4. My terminal's colors are reset at the end of every row, before any spaces that fill it, and so at the end of the picture.
 5. I never pay for a redundant color change: each one sets a color that isn't set already, and that the next character shows.
 6. A damaged picture gets a message, and never a crash, half a drawing or any of my text.
 7. A drawing of more than a million cells gets a message and nothing else, without first using memory for its cells.
-8. When I'm told the least budget, that budget is accepted and one byte less is refused. It includes my text's cost.
+8. When I'm told the least budget, that budget is accepted and one byte less is refused. It includes my text's cost, and the spaces that fill the rows.
 9. Every character of my words is shown once, in order, and no line is wider than the page. My text is never shortened to fit the budget.
 10. Nothing in my text can send a control to my terminal.
 11. No refusal prints any of my text.
-12. The picture never has more rows than my `--height`, and is never cropped, squashed or made larger for it. One that's too tall even in one column gets a message and nothing else.
+12. The picture never has more rows than my `--height`, and is never cropped, squashed or made larger for it. It's drawn in the most columns that keep it within that height. One that's too tall even in one column gets a message and nothing else.
 
 ## Other rules
 - A cell is taken to be twice as tall as it's wide. The number of rows is rounded to the nearest, and is at least 1.
@@ -23,8 +23,8 @@
 - The output is UTF-8, and a block character is taken to be one column wide. Some East Asian terminal settings draw it two wide.
 - The output is the same in a file or a pipe as on a terminal, and no environment variable changes it.
 - Of several faults, the first of these is reported: a wrong option, a text that can't be read or isn't UTF-8, whatever is found while the picture's size is being read, a picture that's too tall for `--height`, a drawing that's too large, an impossible budget, and damage in a PNG's or a JPEG's pixels. Reading the size takes in all of a PPM or PGM, a PNG's chunks and a JPEG's headers.
-- The least budget, the limit on cells and the figures in their messages, the width among them, go by the drawing that would be printed, after `--height` has narrowed it.
-- A budget is impossible if it can't give each row at least one color once the text is paid for, since bare spaces would show nothing. The picture is never cropped or squashed to make it fit.
+- The least budget, the limit on cells and the figures in their messages, the width among them, go by the rows that would be printed. With `--width` those are that wide, filling spaces and all. Without it, they're as wide as the narrowed picture.
+- A budget is impossible if it can't give each row at least one color once the text and any filling spaces are paid for, since bare spaces would show nothing. The picture is never cropped or squashed to make it fit.
 - The budget counts the bytes that the command writes, and not the carriage return that a terminal driver may add to each row.
 - A budget is a ceiling. Bytes that wouldn't make the picture closer aren't spent. No search can try every row in every color, so that goes by whether a shorter row that's as close is among those that it tries.
 - A larger budget nearly always gives a closer picture, but needn't, since sharing out the bytes is a heuristic. In a very small picture, one more byte has been seen to add 9% to the error.
@@ -47,4 +47,4 @@
 - The empty line between paragraphs is kept even where it's the first line below the picture.
 - A text with no words gives the picture alone, but still at half the page unless `--width` is given, and the page must still be 4 columns wider.
 - The page must be 4 columns wider than the width that's asked for, even if `--height` would narrow the picture, since the options are checked before the picture is read.
-- The limit of a million cells counts only the picture. A text has no limit.
+- The limit of a million cells counts only the picture's rows. A text has no limit.

@@ -15,12 +15,14 @@ It reads PNG, JPEG, PPM and PGM, from a file or from standard input.
 |-|-|
 | `-b`, `--budget` | The most bytes to print, such as `6000`, `8k` (8,000) or `8KiB`. It's required. |
 | `-w`, `--width` | The columns in every row of the picture: 80 by default, or with `--text` half the page, rounded down. The number of rows follows from the picture's proportions. |
-| `--height` | The most rows that the picture may have, from 1 to 65,535. A taller one is drawn in fewer columns than `--width`. |
+| `--height` | The most rows that the picture may have, from 1 to 65,535. A taller one is drawn in fewer columns. |
 | `-c`, `--colors` | `256` by default. `true` looks much better if your terminal has 24-bit color. `16` has the shortest codes. |
 | `-t`, `--text` | A UTF-8 text to set beside the picture. `-` is standard input, if the picture is in a file. |
 | `--page` | The page's columns with `--text`, 80 by default and up to 65,535. It must be at least 4 more than the picture's, before `--height` narrows it. |
 
-A picture that's taller than `--height` keeps its proportions, and is drawn in the most columns that give no more rows. So with `--height 24`, a map of 600 by 900 pixels takes 32 columns and 24 rows, in place of 80 and 60. A picture is never made larger, and one that's too tall even in one column is refused. The least budget and the limit on cells go by the narrowed picture.
+A picture that's taller than `--height` keeps its proportions, and is drawn in the most columns that give no more rows. So with `--height 24`, a map of 600 by 900 pixels takes 32 columns and 24 rows, in place of 80 and 60. A picture is never made larger, and one that's too tall even in one column is refused.
+
+If you give `--width`, each row of a narrowed picture is filled to that width with plain spaces, after its reset. Those count in the budget, and the least budget and the limit on cells go by your width and the narrowed picture's rows. Without `--width` no row is filled, and they go by the narrowed picture.
 
 The least budget is `width + 14` bytes for each row, or `width + 9` with 16 colors, and gives only stripes. Twice that is easy to recognize, and four times is close to the best that blocks can do. For a 4:3 picture at 80 columns, those are about 3, 6 and 12 kB.
 
@@ -31,7 +33,7 @@ It exits with 1 for an impossible budget, and says what the least is. It exits w
 If you interrupt a drawing, as with Ctrl-C, the colors of the row that it was in stay on. To reset them, run `printf '\033[m\n'` or `tput sgr0`.
 
 ## Text beside the picture
-The text starts two spaces to the right of the picture, and has the whole page below it. `--height` counts only the picture's rows, and the text gets the columns that the picture gives up. Each line takes as many words as fit, and a word that's too wide for the line that it starts is cut. A paragraph starts after a line with no words, or at a line that begins with a space or a tab, and one empty line separates paragraphs. Control characters are shown as U+FFFD, apart from the tabs, carriage returns and newlines that separate words.
+The text starts two spaces to the right of the picture's rows, and has the whole page below it. `--height` counts only the picture's rows, and unless you give `--width`, the text gets the columns that the picture gives up. Each line takes as many words as fit, and a word that's too wide for the line that it starts is cut. A paragraph starts after a line with no words, or at a line that begins with a space or a tab, and one empty line separates paragraphs. Control characters are shown as U+FFFD, apart from the tabs, carriage returns and newlines that separate words.
 
 The budget covers the whole page, and the text is never shortened. Its cost is every byte that it adds, so the least budget is the one above plus that cost, and the picture gets what's left.
 
@@ -40,7 +42,7 @@ The budget covers the whole page, and the text is never shortened. Its cost is e
 ## How it works
 Each cell is resampled to 8 × 8 dots, and each block character is a 64-bit mask over them (`grid`, `sampler`, `blocks`, `patch`). A row is a shortest path through pairs of foreground and background colors, where a step costs its error plus a price for each byte (`offers`, `swatch`, `search`, `costs`). Bisection finds the price at which the picture fits, and the remaining bytes go to the rows that gain most (`coder`, `budget`). `row` writes the bytes, and `screen` is the terminal that the claims read them with.
 
-The text is split into words (`words`) and set in lines (`layout`) as soon as the picture's size is known. The picture is drawn with what's left of the budget, and `page` joins the two.
+The text is split into words (`words`) and set in lines (`layout`) as soon as the picture's size is known. The picture is drawn with what's left of the budget, and `page` fills its rows and joins the two.
 
 PNG and JPEG each have two readers (`formats`). The quick one resamples lines as it decodes them, on several cores (`crew`, `relay`), and so needn't hold the whole picture. The plain one does hold it, and words every complaint about the picture's data. It takes over for a damaged file or a rare form: an interlaced PNG, one over 65,536 pixels wide, or a JPEG in RGB, with unusual sampling, or in several sequential scans.
 
@@ -64,13 +66,14 @@ The proofs are about runs that finish, so they don't cover one that crashes or r
 
 **The budget**
 - The page that's printed is never larger than the budget, counting every byte of the picture and the text. Apart from help, nothing else goes to standard output.
-- The picture is drawn as it would be alone, with the budget less the bytes that the text adds. Without `--text`, the page is just the picture's rows.
+- The picture is drawn as it would be alone, with the budget less the bytes that the text and any filling spaces add. Without those, the page is just the picture's rows.
 - Of the ways to draw a row that it has found, the coder never chooses one if another is as close in fewer bytes, or closer in as many. The row of spaces that the least budget gives is always among them, and the search has from 1 to 24 colors offered for each cell. Measuring how close a row is, and passing the chosen rows on to be printed, are only tested.
 
 **The picture**
 - It has the number of rows that's nearest its proportions, and at least one.
-- It never has more rows than `--height`. Its width is the requested one, unless that gives too many rows, and then it's the greatest that doesn't.
-- Every row is one line, with exactly that width in spaces and block characters, and ends by resetting the colors. Any text beside it comes after that reset and two spaces.
+- It never has more rows than `--height`. It's drawn in the requested width, unless that gives too many rows, and then in the greatest that doesn't.
+- When you give `--width`, every row has exactly that many columns, whatever the height. When you don't, no row is filled.
+- Every row is one line: the picture's spaces and block characters, a reset of the colors, and any plain spaces that fill it. Any text beside it comes after those and two more spaces.
 - No color change that's printed is redundant: each sets a color that isn't set already, and that the next character shows. That goes by the colors' codes. That one shade never gets both a numbered code and a 24-bit one is only tested.
 
 **The text**

@@ -4,7 +4,7 @@ must only panic explicitly
 import cores
 import ./coder { ImpossibleBudget, Request, is_impossible, least_budget }
 import ./crew
-import ./grid { Grid, Mosaic, TooLarge, Width, is_too_large }
+import ./grid { Grid, Mosaic, Width, is_too_large }
 import ./jpeg/jpeg { Jpeg }
 import ./netpbm
 import ./picture { Picture, Unreadable }
@@ -33,24 +33,20 @@ pub fn Source.grid(self, width: Width) -> Grid {
 
 // The size and the budget are checked before the pixels or the cells are given memory, since there
 // may be billions. A quick reader leaves anything wrong to the plain one, which says what it is.
-pub fn Source.mosaic(take self, request: Request) -> Mosaic
-    fails Unreadable | TooLarge | ImpossibleBudget {
+pub fn Source.mosaic(take self, request: Request) -> Mosaic fails Unreadable | ImpossibleBudget {
+  proved require not is_too_large(@grid(request.width).rows, request.width)
   spec rows = (old self).grid(request.width).rows
   claim if succeeds { result.width == request.width and result.rows.size == rows }
-  claim (fails TooLarge(_)) == is_too_large(rows, request.width)
-  claim if fails TooLarge(e) { e.cells == rows * request.width }
-  claim (fails ImpossibleBudget(_))
-    == (is_impossible(rows, request) and not is_too_large(rows, request.width))
+  claim (fails ImpossibleBudget(_)) == is_impossible(rows, request)
   claim if fails ImpossibleBudget(e) { e.least == least_budget(rows, request) }
 
-  claim if is_too_large(rows, request.width) or is_impossible(rows, request) {
+  claim if is_impossible(rows, request) {
     Source.quick_mosaic never called
       and Source.picture never called
       and sampler.mosaic_of never called
   }
 
   grid = @grid(request.width)
-  grid.check_size()
   coder.check_budget(grid.rows, request)
   if @quick_mosaic(grid) is some(mosaic) { return mosaic }
   sampler.mosaic_of(@picture(), request.width)

@@ -63,9 +63,9 @@ pub fn Grid.width_within(self, height: Height) -> Width fails TooTall {
   claim fails == (@rows_at(1) > height)
   claim if fails TooTall(e) { e.least == @rows_at(1) and e.height == height }
   claim if succeeds { result <= @width and @rows_at(result) <= height }
-  claim if succeeds {
+  claim if succeeds and result < @width {
     every wider: Width {
-      if result < wider <= @width { @rows_at(wider) > height }
+      if wider > result { @rows_at(wider) > height }
     }
   }
 
@@ -85,8 +85,8 @@ pub data TooLarge { cells: Int }
 // The figure is written out, so that the claims check `max_cells` too.
 pub spec fn is_too_large(rows: Int, width: Int) -> Bool { rows * width > 1_000_000 }
 
-pub fn Grid.check_size(self) fails TooLarge {
-  cells = @rows * @width
+pub fn check_size(rows: RowCount, width: Width) fails TooLarge {
+  cells = rows * width
   if cells > max_cells { fail TooLarge { cells } }
 }
 

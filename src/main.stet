@@ -10,6 +10,7 @@ import ./grid { Height, RowCount, TooLarge, TooTall, Width, is_too_large, max_ce
 import ./layout { Frame, least_margin }
 import ./page
 import ./picture { Unreadable }
+import ./row { column_count }
 import ./words { Word }
 
 // Draws a picture in colored block characters, within a budget of bytes.
@@ -71,23 +72,22 @@ fn Options.picture_width(self) -> Width fails cli.Error {
   width
 }
 
-// The limit on cells, the least budget and the text's room all go by the width that this returns.
-fn narrowed(asked: Request, source: Source, height: Height?) -> Request fails TooTall {
+// Returns the columns that the picture itself is drawn in.
+fn narrowed(asked: Width, source: Source, height: Height?) -> Width fails TooTall {
   claim fails == (height is some(most) and source.grid(1).rows > most)
   claim if fails TooTall(e) { e.least == source.grid(1).rows and e.height == height }
-  claim if succeeds { result == Request { ..asked, width: result.width } }
   claim if succeeds {
-    if height is some(most) and source.grid(asked.width).rows > most {
-      result.width < asked.width and source.grid(result.width).rows <= most and every wider: Width {
-        if wider > result.width { source.grid(wider).rows > most }
+    if height is some(most) and source.grid(asked).rows > most {
+      result < asked and source.grid(result).rows <= most and every wider: Width {
+        if wider > result { source.grid(wider).rows > most }
       }
     } else {
-      result.width == asked.width
+      result == asked
     }
   }
 
   most_rows = height else return asked
-  Request { ..asked, width: source.grid(asked.width).width_within(most_rows) }
+  source.grid(asked).width_within(most_rows)
 }
 
 type Manuscript { words: List<Word>, page_width: Width }
@@ -95,26 +95,42 @@ type Manuscript { words: List<Word>, page_width: Width }
 // Apart from --help, only print_page writes to standard output.
 claim never uses Stdout except [print_page, cli.read, cli.report]
 
-fn print_page(take source: Source, request: Request, manuscript: Manuscript?) {
-  spec row_count = (old source).grid(request.width).rows
+// The picture is drawn in `drawn_width` columns, and spaces fill its rows to the request's width.
+// The limit on cells, the least budget and the text's room all go by those whole rows.
+fn print_page(take source: Source, request: Request, drawn_width: Width, manuscript: Manuscript?) {
+  proved require drawn_width <= request.width
+  spec row_count = (old source).grid(drawn_width).rows
+  spec spaces = request.width - drawn_width
   spec lines = lines_around(row_count, request.width, manuscript)
   spec cost = page.cost_of(lines, row_count)
   claim never uses Stdout except [io.write_stdout]
   claim io.write_stdout.calls.size <= 1
   claim before io.write_stdout(text) {
     text.size <= request.budget and any coder.draw(drawn, asked) returned rows {
-      asked == Request { ..request, budget: request.budget - cost }
+      asked == Request {
+        ..request,
+        width: drawn_width,
+        budget: request.budget - row_count * spaces - cost,
+      }
         and Source.mosaic(old source, asked) returned drawn
-        and text == page.page_of(rows, lines)
-        and (manuscript is not none or text == rows.flat_map(each_row => each_row.text))
+        and text == page.page_of(rows, spaces, lines)
+        and (manuscript is not none
+          or spaces > 0
+          or text == rows.flat_map(each_row => each_row.text))
         and rows.size == row_count
-        and every each_row in rows { each_row.width == request.width }
+        and every each_row in rows {
+          each_row.width == drawn_width
+            and column_count(page.filled(each_row, spaces)) == request.width
+        }
     }
   }
 
   claim if succeeds { io.write_stdout returned _ }
   claim if is_too_large(row_count, request.width) {
-    fails TooLarge(e) and e.cells == row_count * request.width and io.write_stdout never called
+    fails TooLarge(e)
+      and e.cells == row_count * request.width
+      and Source.mosaic never called
+      and io.write_stdout never called
   } else if request.budget < least_budget(row_count, request) + cost {
     fails ImpossibleBudget(e)
       and e.least == least_budget(row_count, request) + cost
@@ -125,15 +141,16 @@ fn print_page(take source: Source, request: Request, manuscript: Manuscript?) {
     io.write_stdout called and not fails ImpossibleBudget(_) and not fails TooLarge(_)
   }
 
-  grid = source.grid(request.width)
-  text_lines = lines_around(grid.rows, request.width, manuscript)
-  text_cost = page.text_cost(text_lines, grid.rows)
-  alone = Request { ..request, budget: request.budget - text_cost }
+  (height, fill) = (source.grid(drawn_width).rows, request.width - drawn_width)
+  grid.check_size(height, request.width)
+  text_lines = lines_around(height, request.width, manuscript)
+  added = height * fill + page.text_cost(text_lines, height)
+  alone = Request { ..request, width: drawn_width, budget: request.budget - added }
   rows = coder.draw(source.mosaic(alone), alone) catch ImpossibleBudget(e) {
-    fail ImpossibleBudget { least: e.least + text_cost }
+    fail ImpossibleBudget { least: e.least + added }
   }
 
-  io.write_stdout(page.joined(rows, text_lines))
+  io.write_stdout(page.joined(rows, fill, text_lines))
 }
 
 fn lines_around(rows: RowCount, picture_width: Width, manuscript: Manuscript?) -> List<Text> {
@@ -179,29 +196,37 @@ fn report(exit_code: u8, message: Str) -> u8 {
 
 fn main() -> u8 {
   claim print_page.calls.size <= 1
-  claim before print_page(source, request, manuscript) {
+  claim before print_page(source, request, drawn_width, manuscript) {
     formats.open returned source
-      and narrowed returned request
+      and any Options.request returned asked {
+        request == Request { ..asked, width: request.width }
+      }
+      and narrowed returned drawn_width
       and Options.manuscript returned manuscript
   }
 
-  claim before narrowed(asked, source, height) {
+  claim before narrowed(width, source, height) {
     formats.open returned source
-      and Options.request returned asked
+      and any Options.request returned asked { width == asked.width }
       and any cli.read<Options> returned options { height == options.height }
   }
 
   // However the width is chosen, the picture never runs past the pane.
-  claim before print_page(source, request, _) {
+  claim before print_page(source, _, drawn_width, _) {
     every cli.read<Options> returned options {
-      if options.height is some(most) { source.grid(request.width).rows <= most }
+      if options.height is some(most) { source.grid(drawn_width).rows <= most }
     }
   }
 
-  // However the picture is drawn, its rows have the width that was given.
-  claim before print_page(_, request, _) {
+  // However the picture is drawn, its rows have the width that was given. If none was, they aren't
+  // filled.
+  claim before print_page(_, request, drawn_width, _) {
     every cli.read<Options> returned options {
-      if options.width is some(given) { request.width == given }
+      if options.width is some(given) {
+        request.width == given
+      } else {
+        request.width == drawn_width
+      }
     }
   }
 
@@ -214,7 +239,7 @@ fn main() -> u8 {
   // A refusal gets a message, which has the very figure that was worked out.
   claim not (narrowed failed _ or print_page failed _) or report called
   claim before report(_, message) {
-    every print_page(_, request, _) failed failure {
+    every print_page(_, request, _, _) failed failure {
       match failure {
         TooLarge(e) => message
           == "the drawing is too large: at width {request.width} it has {e.cells} cells, and the most is 1000000"
@@ -255,15 +280,16 @@ fn main() -> u8 {
   manuscript = options.manuscript() catch e { return report(2, "{e}") }
   file = read_whole(options.file?.path()) catch e { return report(2, "{e}") }
   source = formats.open(file) catch e { return report(2, e.message()) }
-  request = narrowed(asked, source, options.height) catch e {
+  drawn_width = narrowed(asked.width, source, options.height) catch e {
     return report(
       2,
       "the picture is too tall: even at width 1 it has {e.least} rows, and --height is {e.height}",
     )
   }
 
+  request = Request { ..asked, width: options.width else drawn_width }
   prove "{max_cells}" == "1000000"  // The claim on its message has the figure written out.
-  print_page(source, request, manuscript) catch failure {
+  print_page(source, request, drawn_width, manuscript) catch failure {
     return match failure {
       Unreadable(e) => report(2, e.message())
       TooLarge(e) => report(

@@ -340,9 +340,10 @@ test "a picture that's taller than --height is drawn in fewer columns" with scen
   with_tool(() => {
     expect run_command("--height 1 -b 18", input: black_picture(3, 2)) == black_rows(4, 1)
     expect run_command("--height 200 -b 3000", input: black_picture(1, 400)) == black_rows(1, 200)
-    for width in ["", "-w 33", "-w 65535"] {
-      expect run_command("--height 24 -b 8k {width}", input: black_picture(6, 9))
-        == black_rows(32, 24)
+    expect run_command("--height 24 -b 8k", input: black_picture(6, 9)) == black_rows(32, 24)
+    for width in [32, 33, 41666] {
+      expect run_command("--height 24 -b 2M -w {width}", input: black_picture(6, 9))
+        == printed("{filled_row(32, width)}\n".repeat(24))
     }
   })
 }
@@ -368,12 +369,17 @@ test "a narrowed picture is the one that its width gives" with scenarios {
   })
 }
 
-test "the least budget and the limit on cells go by the narrowed picture" with scenarios {
+test "without --width, the least budget and the limit on cells go by the narrowed picture"
+    with scenarios {
   with_tool(() => {
     expect run_command("--height 2 -b 35", input: black) == impossible(4, 36)
     expect run_command("--height 2 -b 36", input: black) == black_rows(4, 2)
-    expect run_command("-w 65535 --height 1000 -b 1M", input: tall) == impossible(1000, 1_014_000)
-    expect run_command("-w 65535 --height 1001 -b 1M", input: tall) == too_large(1001, 1_002_001)
+
+    // Half of this page is 32,767 columns.
+    options = "-t empty.txt --page 65535 -b 1M"
+    write_file("empty.txt", "")
+    expect run_command("{options} --height 1000", input: tall) == impossible(1000, 1_014_000)
+    expect run_command("{options} --height 1001", input: tall) == too_large(1001, 1_002_001)
   })
 }
 
@@ -455,10 +461,27 @@ test "text starts two spaces after a filled row" with scenarios {
   })
 }
 
+test "a filled picture is the one that it gets alone, with the budget less the spaces"
+    with scenarios {
+  with_tool(() => {
+    write_file("gradient", gradient_png)
+    for budget in [63, 64, 100, 200] {
+      alone = run_command("gradient -w 7 -b {budget}").stdout
+      expect alone.lines().size == 3
+      expect run_command("gradient -w 12 --height 3 -b {budget + 3 * 5}")
+        == printed(alone.replace("\n", "     \n"))
+    }
+  })
+}
+
 test "the limit on cells counts the spaces that fill the rows" with scenarios {
   with_tool(() => {
     expect run_command("-w 65535 --height 16 -b 10G", input: black) == too_large(65535, 1_048_560)
     expect run_command("-w 62501 --height 16 -b 0", input: black) == too_large(62501, 1_000_016)
     expect run_command("-w 62500 --height 16 -b 0", input: black) == impossible(62500, 1_000_224)
+
+    // It has only 10 rows in one column, and too many in two.
+    expect run_command("-w 65535 --height 19 -b 0", input: black_picture(1, 20))
+      == impossible(65535, 655_490)
   })
 }

@@ -102,15 +102,6 @@ pub fn Row.blank(paper: Color, width: Size) -> Row {
   Row { width, text }
 }
 
-pub fn joined(rows: [Row]) -> List<u8> {
-  claim result == rows.flat_map(row => row.text)
-  claim result.size == rows.sum(row => row.text.size)
-
-  var text = List<u8>()
-  for row in rows { text.extend(row.text) }
-  text
-}
-
 // Returns the colors to change before each cell.
 fn changes_for(cells: [Cell]) -> List<Colors> {
   claim result.size == cells.size

@@ -20,9 +20,10 @@ def png(width, height):
     return formats.png(width, height, 8, 2, zlib.compress(lines, 1))
 
 
-def check(picture, width, rows, colors, spare_per_cell, size_options=None):
+def check(picture, width, rows, colors, spare_per_cell, size_options=None, fill=0):
+    """Each row has `width` columns, of which the last `fill` are spaces after its reset."""
     least = rows * (width + (9 if colors == "16" else 14))
-    budget = least + int(spare_per_cell * rows * width)
+    budget = least + int(spare_per_cell * rows * (width - fill))
     command = [os.environ["PROGRAM"], *(size_options or f"-w {width}").split(), "-c", colors, "-b"]
 
     refused = subprocess.run(command + [str(least - 1)], input=picture, capture_output=True)
@@ -34,7 +35,8 @@ def check(picture, width, rows, colors, spare_per_cell, size_options=None):
     *lines, after = output.decode().split("\n")
     assert (len(lines), after) == (rows, "")
     for line in lines:
-        check_row(line, width)
+        assert line.endswith("m" + " " * fill)
+        check_row(line[: len(line) - fill], width - fill)
 
 
 photograph = png(6000, 4000)
@@ -47,9 +49,12 @@ check(png(2, 20000), 2, 10000, "true", 2)
 check(b"P2 1 2 255 0 0", 1000, 1000, "256", 0)  # The most cells. Being flat, they take one search.
 
 check(png(600, 900), 32, 24, "256", 2, "--height 24")
-check(photograph, 73, 24, "true", 2, "-w 65535 --height 24")
+check(photograph, 73, 24, "true", 2, "--height 24")
+check(photograph, 80, 24, "true", 2, "-w 80 --height 24", fill=7)
+check(photograph, 62500, 16, "true", 2, "-w 62500 --height 16", fill=62451)
 check(png(20, 40000), 2, 2000, "true", 2, "--height 2999")
 check(b"P5 1 131070 255 " + bytes(131070), 1, 65535, "256", 0, "--height 65535")
+check(b"P5 1 131070 255 " + bytes(131070), 15, 65535, "256", 0, "-w 15 --height 65535", fill=14)
 
 # The header is enough to refuse a budget. This map's pixels would take 10 GB, and they're left out
 # so that any attempt to read them shows.
