@@ -231,6 +231,15 @@ test "words are cut by their columns" with scenarios {
   })
 }
 
+test "the sign for the end of a verse takes a column" with scenarios {
+  with_tool(() => {
+    write_file("ch.txt", "abcdefgh\u{6dd}")
+    row = black_row(2)
+    expect run_command("-t ch.txt -w 2 --page 12 -b 1k", input: black_picture(1, 2))
+      == printed("{row}  abcdefgh\n{row}  \u{6dd}\n")
+  })
+}
+
 test "controls in the text never reach the terminal" with scenarios {
   with_tool(() => {
     write_file("ch.txt", "a\u{1b}[2Jb\u{9b} c\u{7}")
