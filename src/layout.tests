@@ -53,6 +53,20 @@ test "columns are counted as a terminal counts them" {
   }
 }
 
+fn chars_with(property: Str) -> List<Char> {
+  ranges = unicode.property_ranges(property) else panic("no such property")
+  ranges.chunks(2).list().flat_map(ends => {
+    List.filled_by(ends[1] + 1 - ends[0], at => Char.of(u32(ends[0] + at)) else panic("not a Char"))
+  })
+}
+
+test "a format character takes a column just if it's visible" {
+  visible = chars_with("Prepended_Concatenation_Mark") + ['\u{ad}']
+  for char in chars_with("Format") {
+    expect set("x{char}xxx", 4, 1).size == if visible.has(char) { 2 } else { 1 }
+  }
+}
+
 table Piece | text: Str {
   letter    | "a"
   syllable  | "bcd"

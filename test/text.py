@@ -1,6 +1,8 @@
 #!/usr/bin/env python3
 # Sets texts of 2 MB beside a picture with the built program, and checks the rules on the bytes that
-# it prints. Columns are counted with Python's Unicode tables, and not the program's.
+# it prints. Columns are counted with Python's and the C library's tables, and not the program's.
+import ctypes
+import locale
 import os
 import random
 import re
@@ -70,6 +72,19 @@ check("controls", "\x00" * SIZE, 1, 5)
 check("the most words", "a " * (SIZE // 2), 40, 65535)
 check("the most paragraphs", "a\n\n" * (SIZE // 3), 1, 5)
 check("the most lines", "\n" * SIZE + "a", 1, 5)
+
+# Terminals commonly go by wcwidth. Every character that it gives a column gets a paragraph that's
+# too wide for one line. glibc widens eight that Unicode doesn't, and README.md goes by Unicode.
+locale.setlocale(locale.LC_CTYPE, "C.UTF-8")
+wcwidth = ctypes.CDLL(None).wcwidth
+visible = [code for code in range(0x110000) if wcwidth(code) > 0 and not 0x3248 <= code <= 0x324F]
+assert len(visible) > 100_000
+text = "x" + "".join("\n\n" + chr(code) * 6 for code in visible)
+done, _ = run(text.encode(), "-t", "-", "-w", 1, "--page", 5, "-b", "1G")
+assert done.returncode == 0
+lines = done.stdout.decode().split("\n")[1:]
+too_wide = [f"U+{ord(line[0]):04X}" for line in lines if sum(wcwidth(ord(c)) for c in line) > 5]
+assert not too_wide, too_wide
 
 # One bad byte at the very end is enough to refuse it all.
 refused, _ = run(novel.encode() + b"\xe5", "-t", "-", "-b", "1G")
