@@ -37,7 +37,7 @@ The text starts two spaces to the right of the picture's rows, and has the whole
 
 The budget covers the whole page, and the text is never shortened. Its cost is every byte that it adds, so the least budget is the one above plus that cost, and the picture gets what's left.
 
-**Columns.** Each Unicode character is counted by itself, by Unicode 17. It takes two columns if it's East Asian wide or fullwidth, as Chinese and most emoji are. It takes none if it's a combining accent, an invisible format character other than the soft hyphen, or a joining Hangul vowel or final consonant. Any other takes one. So an emoji made of several characters counts as their sum, and may be cut between them: 👍 with a skin tone is 4, a flag is 2, and ❤ is 1 even with U+FE0F after it. A terminal that draws one of those wider may wrap that line.
+**Columns.** Each Unicode character is counted by itself, by Unicode 17. It takes two columns if it's East Asian wide or fullwidth, as Chinese and most emoji are. It takes none if it's a combining accent, an invisible format character other than the soft hyphen, or a joining Hangul vowel or final consonant. Any other takes one, and that includes the 13 visible format characters, such as U+06DD. So an emoji made of several characters counts as their sum, and may be cut between them: 👍 with a skin tone is 4, a flag is 2, and ❤ is 1 even with U+FE0F after it. A terminal that draws one of those wider may wrap that line.
 
 ## How it works
 Each cell is resampled to 8 × 8 dots, and each block character is a 64-bit mask over them (`grid`, `sampler`, `blocks`, `patch`). A row is a shortest path through pairs of foreground and background colors, where a step costs its error plus a price for each byte (`offers`, `swatch`, `search`, `costs`). Bisection finds the price at which the picture fits, and the remaining bytes go to the rows that gain most (`coder`, `budget`). `row` writes the bytes, and `screen` is the terminal that the claims read them with.
@@ -79,7 +79,7 @@ The proofs are about runs that finish, so they don't cover one that crashes or r
 **The text**
 - Apart from spaces, its lines have just the characters of the words, once each and in order, with U+FFFD for each control character. Where the spaces and the line breaks go is only tested.
 - No line has a control character in it, from U+0000 to U+001F or U+007F to U+009F.
-- No line is wider than the page, counting the row and the two spaces before it. That goes by the `unicode` library's width for each character, which is only tested, and which a terminal may not share.
+- No line is wider than the page, counting the row and the two spaces before it. That goes by the program's count of each character's columns, which is only tested, and which a terminal may not share.
 
 **Refusals**
 - A text that can't be read exits with 2, before the picture is looked at.
@@ -120,5 +120,5 @@ The scripts in test/ run the built program, with its vector code and threads:
 - `large.py` checks the rules about size, width, height and colors, up to 24 megapixels, 65,535 columns and 65,535 rows.
 - `same.py` checks that seven pictures give the bytes that the untuned program does, on one core and on all.
 - `forms.py` checks indexed PNGs, and JPEGs in all 8 orientations, against the same pixels in a PPM.
-- `text.py` checks the rules about text, and the time that it adds, on texts of 2 MB and pages of 5 to 65,535 columns.
+- `text.py` checks the rules about text, and the time that it adds, on texts of 2 MB and pages of 5 to 65,535 columns. It also checks that no character makes a line too wide by the C library's `wcwidth`, apart from U+3248 to U+324F, which glibc widens.
 - `damaged.py` checks that each of 2,000 damaged files gets one message and no drawing, or else a whole drawing that keeps the rules.

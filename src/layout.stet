@@ -19,6 +19,17 @@ fn Frame.room(self, at: Size) -> Int {
   if at < @rows { @page_width - @picture_width - gutter.size } else { @page_width }
 }
 
+// The library gives no column to a format character. But those that Unicode calls prepended
+// concatenation marks are visible, and a terminal gives them one.
+fn columns_of(char: Char) -> Int {
+  claim 0 <= result <= 2
+
+  match Int(char) {
+    0x600..=0x605 | 0x6DD | 0x70F | 0x890 | 0x891 | 0x8E2 | 0x110BD | 0x110CD => 1
+    else => unicode.char_width(char)
+  }
+}
+
 // Whether every line ends within the page, counting any row and two spaces before it.
 pub spec fn fits(lines: [Text], page_width: Int, picture_width: Int, rows: Int) -> Bool {
   every at, line in lines {
@@ -27,7 +38,7 @@ pub spec fn fits(lines: [Text], page_width: Int, picture_width: Int, rows: Int) 
   }
 }
 
-pub spec fn columns_in(chars: [Char]) -> Int { chars.sum(char => unicode.char_width(char)) }
+pub spec fn columns_in(chars: [Char]) -> Int { chars.sum(char => columns_of(char)) }
 
 // All that the lines show, apart from spaces.
 pub spec fn letters_on(lines: [Text]) -> [Char] {
@@ -76,7 +87,7 @@ fn Setter.add_gap_before(edit self, word: Word) {
   if word.starts_paragraph {
     @end_line()
     @end_line()
-  } else if @has_room(1 + word.chars.sum(unicode.char_width)) {
+  } else if @has_room(1 + word.chars.sum(columns_of)) {
     @add(' ')
   } else {
     @end_line()
@@ -88,7 +99,7 @@ fn Setter.add(edit self, char: Char) {
   proved require not is_control(char)
   claim @frame == old @frame and @letters() == (old self).letters() + without_spaces([char])
 
-  columns = unicode.char_width(char)
+  columns = columns_of(char)
   if not @has_room(columns) { @end_line() }
   @line.push(char)
   @columns += columns
