@@ -240,6 +240,22 @@ test "the sign for the end of a verse takes a column" with scenarios {
   })
 }
 
+test "paragraphs may be indented with U+3000" with scenarios {
+  with_tool(() => {
+    write_file("ch.txt", "\u{3000}\u{3000}山高。\n\u{3000}\u{3000}水长！\u{3000}月明。\n")
+    expect run_command("-t ch.txt -w 2 -b 1k", input: black)
+      == printed("{black_row(2)}  山高。\n\n水长！ 月明。\n")
+  })
+}
+
+test "a form feed separates words, and a line with only one separates paragraphs" with scenarios {
+  with_tool(() => {
+    write_file("ch.txt", "One.\n\u{c}\nTwo\n\u{c}and\u{c}three.\n")
+    expect run_command("-t ch.txt -w 2 -b 1k", input: black)
+      == printed("{black_row(2)}  One.\n\nTwo and three.\n")
+  })
+}
+
 test "controls in the text never reach the terminal" with scenarios {
   with_tool(() => {
     write_file("ch.txt", "a\u{1b}[2Jb\u{9b} c\u{7}")
