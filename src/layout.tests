@@ -77,7 +77,9 @@ table Piece | text: Str {
   space     | " "
   word      | " ef"
   tab       | "\t"
+  indent    | "\u{3000}"
   carriage  | "\r"
+  form_feed | "\u{c}"
   newline   | "\n"
 }
 

@@ -13,7 +13,7 @@ pub spec fn letters_of(text: Str) -> [Char] {
 
 pub spec fn shown(chars: [Char]) -> [Char] {
   chars
-    .filter(char => Int(char) is not 9 | 10 | 13 | 32)
+    .filter(char => Int(char) is not 9 | 10 | 12 | 13 | 32 | 0x3000)
     .map(char => if is_control(char) { '\u{fffd}' } else { char })
 }
 

@@ -56,13 +56,14 @@ def check(name, text, width, page):
         lines[at] = " " * width + lines[at][len(row) :]
     for line in set(lines):
         assert columns(line) <= page and not CONTROL.search(line), (name, line)
-    wanted = CONTROL.sub("\ufffd", re.sub("[ \t\r\n]", "", text))
+    wanted = CONTROL.sub("\ufffd", re.sub("[ \u3000\t\r\f\n]", "", text))
     assert "".join(lines).replace(" ", "") == wanted, name
 
 
 rng = random.Random(1)
 WORDS = ["the", "ford", "“night,”", "cafe\u0301", "—", "地図地図", "\x1b[2J", "\x9b", "\n", "\n\n", "x" * 90]
-novel = " ".join(rng.choices(WORDS, [30, 30, 5, 5, 2, 2, 1, 1, 5, 1, 0.1], k=SIZE // 5))
+WORDS += ["\n\u3000\u3000", "\f"]
+novel = " ".join(rng.choices(WORDS, [30, 30, 5, 5, 2, 2, 1, 1, 5, 1, 0.1, 1, 1], k=SIZE // 5))
 for width, page in [(1, 5), (40, 80), (40, 65535)]:
     check("a novel", novel, width, page)
     check("one word", "x" * SIZE, width, page)

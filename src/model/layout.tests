@@ -15,7 +15,8 @@ pub fn lines_of(text: Str, beside: Int, rows: Int, below: Int) -> List<Text> {
 
 fn paragraphs_of(text: Str) -> List<List<Text>> {
   var paragraphs: List<List<Text>> = [[]]
-  for line in text.trim_prefix("\u{feff}").split('\n') {
+  plain = text.replace("\u{3000}", " ").replace("\u{c}", "\r")
+  for line in plain.trim_prefix("\u{feff}").split('\n') {
     words = line.split_in(ascii_set(" \t\r")).filter(word => not word.is_empty())
     if words.is_empty() or line.starts_with(" ") or line.starts_with("\t") { paragraphs.push([]) }
     for word in words {
