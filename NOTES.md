@@ -39,7 +39,7 @@ None.
 - CMYK, 12-bit, lossless and arithmetic-coded JPEGs are refused as unsupported. So is one with no Huffman table at all before its first scan, as a webcam's frame may be, or with a height of 0 in its header, which means that the height comes later. All those are found in the headers, so they're refused whatever the budget. Any other trouble with tables or sizes is damage.
 - A JPEG's components are taken for red, green and blue only if it has no JFIF segment, and its Adobe segment says so or, failing one, they're named R, G and B.
 - At the very least budget, only the colors with the shortest codes fit, so the stripes can be the wrong hue. One more byte for each row allows any of the 16 or the 256.
-- Only spaces, tabs, carriage returns and newlines separate words, so a no-break space or a form feed is part of one. Only a newline ends a line of the manuscript. A carriage return by itself doesn't, so a file from a classic Mac is one paragraph.
+- Only spaces, U+3000, tabs, carriage returns, form feeds and newlines separate words, so a no-break space is part of one. Only a newline ends a line of the manuscript. A form feed or a carriage return by itself doesn't, so a file from a classic Mac is one paragraph.
 - The marks that change the direction of text, such as U+202E, are passed on, as are U+2028 and U+2029. A terminal that obeys them may show a line's characters in another order.
 - Only a byte order mark at the very start is dropped. Any other is a character of no width.
 - A word is cut if it's too wide for the line that it starts, even where it would fit whole below the picture. No hyphen is added.

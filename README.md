@@ -33,7 +33,7 @@ It exits with 1 for an impossible budget, and says what the least is. It exits w
 If you interrupt a drawing, as with Ctrl-C, the colors of the row that it was in stay on. To reset them, run `printf '\033[m\n'` or `tput sgr0`.
 
 ## Text beside the picture
-The text starts two spaces to the right of the picture's rows, and has the whole page below it. `--height` counts only the picture's rows, and unless you give `--width`, the text gets the columns that the picture gives up. Each line takes as many words as fit, and a word that's too wide for the line that it starts is cut. A paragraph starts after a line with no words, or at a line that begins with a space or a tab, and one empty line separates paragraphs. Control characters are shown as U+FFFD, apart from the tabs, carriage returns and newlines that separate words.
+The text starts two spaces to the right of the picture's rows, and has the whole page below it. `--height` counts only the picture's rows, and unless you give `--width`, the text gets the columns that the picture gives up. Each line takes as many words as fit, and a word that's too wide for the line that it starts is cut. A paragraph starts after a line with no words, or at a line that begins with a space or a tab, and one empty line separates paragraphs. The ideographic space, U+3000, counts as a space. Control characters are shown as U+FFFD, apart from the tabs, carriage returns, form feeds and newlines that separate words.
 
 The budget covers the whole page, and the text is never shortened. Its cost is every byte that it adds, so the least budget is the one above plus that cost, and the picture gets what's left.
 

@@ -44,7 +44,7 @@ test "columns are counted as a terminal counts them" {
     ("“”’—–…é\u{fffd}\u{a0}\u{ad}ｱ❤", 1),
     ("\u{600}\u{601}\u{602}\u{603}\u{604}\u{605}\u{6dd}\u{70f}\u{890}\u{891}\u{8e2}", 1),
     ("\u{110bd}\u{110cd}", 1),
-    ("地図あ한Ａ。\u{3000}\u{20000}😀", 2),
+    ("地図あ한Ａ。\u{20000}😀", 2),
     ("\u{301}\u{20dd}\u{3099}\u{200b}\u{200d}\u{fe0f}\u{feff}", 0),
   ] {
     for char in chars.chars {

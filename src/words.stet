@@ -30,7 +30,7 @@ pub fn words_of(text: Str) -> List<Word> {
   for at, line in lines {
     invariant letters_in(words) == lines[..at].flat_map(done => shown(done))
 
-    if line.all(is_separator) or line[0] is ' ' | '\t' { starts_paragraph = true }
+    if line.all(is_separator) or line[0] is ' ' | '\u{3000}' | '\t' { starts_paragraph = true }
     parts = line.split_where(is_separator)
     spec earlier = letters_in(words)
     proof splitting_loses_nothing(line, is_separator)
@@ -47,7 +47,7 @@ pub fn words_of(text: Str) -> List<Word> {
   words
 }
 
-fn is_separator(char: Char) -> Bool { char is ' ' | '\t' | '\r' | '\n' }
+fn is_separator(char: Char) -> Bool { char is ' ' | '\u{3000}' | '\t' | '\r' | '\u{c}' | '\n' }
 
 fn harmless(char: Char) -> Char {
   if char is '\u{0}'..='\u{1f}' | '\u{7f}'..='\u{9f}' { '\u{fffd}' } else { char }
@@ -55,7 +55,7 @@ fn harmless(char: Char) -> Char {
 
 proof fn splitting_loses_nothing(chars: [Char], is_gap: fn(Char) -> Bool) {
   require every char in chars {
-    if is_gap(char) { Int(char) is 9 | 10 | 13 | 32 }
+    if is_gap(char) { Int(char) is 9 | 10 | 12 | 13 | 32 | 0x3000 }
   }
 
   decreases chars.size
