@@ -1,6 +1,6 @@
 import random
+import ./exif
 import ./grid { Width }
-import ./jpeg/exif
 import ./model/sampler as model
 
 type Small = Int where 1 <= it <= 40

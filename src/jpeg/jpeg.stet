@@ -1,9 +1,9 @@
 // Reads JPEG pictures, gray or in color, sequential or progressive.
 must only panic explicitly
 
+import ../exif
 import ../grid { Grid, Mosaic, Width }
 import ../picture { Picture, Unreadable }
-import ./exif
 import ./frame { Frame }
 import ./huffman { Table, max_code_length }
 import ./painter { Painter }
@@ -131,7 +131,9 @@ fn Headers.read(edit self, edit file: [u8]) fails Unreadable {
       :restart_interval =>
         tables.restart_interval = body.be16(0) else fail :damaged("restart interval")
       :jfif => if body.starts_with("JFIF\u{0}") { @is_jfif = true }
-      :exif => @orientation = exif.orientation(body) else @orientation
+      :exif => if body.strip_prefix("Exif\u{0}\u{0}") is some(tiff) {
+        @orientation = exif.orientation(tiff) else @orientation
+      }
       :adobe => if body.starts_with("Adobe") { @adobe_transform = body.get(11) }
       :scan => {
         edit current = @frame else fail :damaged("scan")

@@ -1,8 +1,8 @@
-// A camera stores its pixels as its sensor lay, and says in an Exif segment which way is up.
+// A camera stores its pixels as its sensor lay, and says in its Exif data which way is up.
 must only panic explicitly
 
 import cursor
-import ../picture { Picture, Turn }
+import ./picture { Picture, Turn }
 
 pub type Orientation = Int where 1 <= it <= 8
 
@@ -10,9 +10,8 @@ pub const upright: Orientation = 1
 
 const orientation_tag = 0x0112
 
-// The pixels don't depend on this segment, so a damaged one counts as saying nothing.
-pub fn orientation(segment: [u8]) -> Orientation? {
-  tiff = try segment.strip_prefix("Exif\u{0}\u{0}")
+// The pixels don't depend on this data, so if it's damaged, it counts as saying nothing.
+pub fn orientation(tiff: [u8]) -> Orientation? {
   find_orientation(tiff) catch cursor.Error(_) { none }
 }
 

@@ -1,20 +1,16 @@
-fn segment_of(tiff: [u8]) -> List<u8> { concat(["Exif", [u8(0), 0], tiff]) }
-
-test "the orientation is read in either byte order, and not from a segment that's cut short" {
-  segment = segment_of(
-    each(
-      concat([
-        "MM",
-        [u8(0), 42, 0, 0, 0, 8, 0, 2],
-        [u8(9); 12],
-        [u8(1), 0x12, 0, 3, 0, 0, 0, 1, 0, 6, 0, 0],
-      ]),
-      concat(["II", [u8(42), 0, 8, 0, 0, 0, 1, 0], [u8(0x12), 1, 3, 0, 1, 0, 0, 0, 6, 0, 0, 0]]),
-    )
+test "the orientation is read in either byte order, and not from data that's cut short" {
+  tiff = each(
+    concat([
+      "MM",
+      [u8(0), 42, 0, 0, 0, 8, 0, 2],
+      [u8(9); 12],
+      [u8(1), 0x12, 0, 3, 0, 0, 0, 1, 0, 6, 0, 0],
+    ]),
+    concat(["II", [u8(42), 0, 8, 0, 0, 0, 1, 0], [u8(0x12), 1, 3, 0, 1, 0, 0, 0, 6, 0, 0, 0]]),
   )
 
-  expect orientation(segment) == 6
-  for size in 0..segment.size { expect orientation(segment[..size]) is none }
+  expect orientation(tiff) == 6
+  for size in 0..tiff.size { expect orientation(tiff[..size]) is none }
 }
 
 // The standard says where the stored first row and first column belong, as noted here.
