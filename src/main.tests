@@ -1,4 +1,5 @@
 // These tests run the real main on a simulated machine.
+import codec
 import server/scenarios { CommandResult, run_command, start_command, write_file }
 
 // Red above white, beside blue. At a width of 2, it's one row.
@@ -152,6 +153,25 @@ test "a format is told by its contents" with scenarios {
 
     // The mean is (97, 158, 126), and color 72 is (95, 175, 135).
     expect run_command("gradient -w 1 -b 15") == printed("^[48;5;72m ^[m\n")
+  })
+}
+
+fn write_base64(name: Str, text: Str) {
+  write_file(name, codec.from_base64(text) else panic("not base64"))
+}
+
+test "a PNG that's stored on its side is drawn upright" with scenarios {
+  with_tool(() => {
+    // A black pixel left of a white one, in orientation 6.
+    write_base64(
+      "sideways.png",
+      "iVBORw0KGgoAAAANSUhEUgAAAAIAAAABCAAAAADRSSBWAAAAGmVYSWZNTQAqAAAACAABARIAAwAAAAEABgAAAAAAANZnS2kAAAALSURBVHicY2D4DwABAgEAQr68aAAAAABJRU5ErkJggg==",
+    )
+
+    expect run_command("sideways.png -w 2 -b 1k") == printed("^[48;5;16m  ^[m\n^[48;5;231m  ^[m\n")
+
+    // It's fitted to a height upright, too.
+    expect run_command("sideways.png --height 2 -b 0") == impossible(2, 32)
   })
 }
 
