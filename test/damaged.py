@@ -80,13 +80,16 @@ def damaged_png():
     lines = png_lines(width, height, depth * CHANNELS[color_type])
     parts = {"width": width, "height": height, "depth": depth, "color_type": color_type}
     chunks = [b"PLTE" + rng.randbytes(768), b"tRNS" + rng.randbytes(rng.choice([0, 2, 6, 99]))]
-    where = rng.choice(["header", "palette", "lines", "codes", "stream"])
+    chunks.append(b"eXIf" + formats.tiff(rng.randint(1, 8)))
+    where = rng.choice(["header", "palette", "exif", "lines", "codes", "stream"])
     if where == "header":
         name = rng.choice([*parts, "interlace"])
         bit = rng.randrange(32 if name in ("width", "height") else 5)
         parts[name] = parts.get(name, 0) ^ 1 << bit
     elif where == "palette":
         chunks[0] = chunks[0][: rng.randrange(4, 772)]
+    elif where == "exif":
+        chunks[2] = b"eXIf" + damaged(chunks[2][4:])
     elif where == "lines":
         lines = damaged(lines)
 

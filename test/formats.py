@@ -4,14 +4,14 @@ import struct
 import zlib
 
 
-def png(width, height, depth, color_type, compressed, chunks=(), interlace=0):
+def png(width, height, depth, color_type, compressed, chunks=(), interlace=0, late_chunks=()):
     """Each of the other chunks is its name and then its body."""
 
     def chunk(named):
         return struct.pack(">I", len(named) - 4) + named + struct.pack(">I", zlib.crc32(named))
 
     header = b"IHDR" + struct.pack(">IIBBBBB", width, height, depth, color_type, 0, 0, interlace)
-    named = [header, *chunks, b"IDAT" + compressed, b"IEND"]
+    named = [header, *chunks, b"IDAT" + compressed, *late_chunks, b"IEND"]
     return b"\x89PNG\r\n\x1a\n" + b"".join(map(chunk, named))
 
 
@@ -134,7 +134,10 @@ PROGRESSIVE = (
 )
 
 
+def tiff(orientation):
+    return b"MM" + struct.pack(">HIHHHIHHI", 42, 8, 1, 0x112, 3, 1, orientation, 0, 0)
+
+
 def oriented(file, orientation):
     """Gives a JPEG an Exif orientation."""
-    tiff = b"MM" + struct.pack(">HIHHHIHHI", 42, 8, 1, 0x112, 3, 1, orientation, 0, 0)
-    return file[:2] + segment(0xE1, b"Exif\0\0" + tiff) + file[2:]
+    return file[:2] + segment(0xE1, b"Exif\0\0" + tiff(orientation)) + file[2:]

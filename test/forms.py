@@ -1,6 +1,6 @@
 #!/usr/bin/env python3
-# Checks that the built program draws indexed PNGs and turned JPEGs just as it does the same pixels
-# in a PPM, which has no quick reader. The pixels are worked out here, from the standards.
+# Checks that the built program draws indexed PNGs, and turned JPEGs and PNGs, just as it does the
+# same pixels in a PPM, which has no quick reader. The pixels are worked out here, from the standards.
 import os
 import random
 import subprocess
@@ -85,3 +85,19 @@ for orientation in range(1, 9):
     files = [oriented(file, orientation) for file in flat] + [ppm(upright(grays, orientation))]
     check_same(("flat", orientation), files, 30)
     check_same(("detailed", orientation), [oriented(file, orientation) for file in detailed], 21)
+
+# A PNG's Exif data may come before its pixels or after them.
+for width, height, columns in [(701, 450, 30), (450, 701, 1), (3, 2, 21)]:
+    stripes = []
+    while len(stripes) < width + 2 * height:
+        stripes += [rng.randbytes(3)] * rng.randint(1, 1 + width // 20)
+    pixels = [stripes[2 * y : 2 * y + width] for y in range(height)]
+    compressed = zlib.compress(b"".join(b"\0" + b"".join(line) for line in pixels))
+    for orientation in range(1, 9):
+        said = [b"eXIf" + formats.tiff(orientation)]
+        files = [
+            formats.png(width, height, 8, 2, compressed, chunks=said),
+            formats.png(width, height, 8, 2, compressed, late_chunks=said),
+            ppm(upright(pixels, orientation)),
+        ]
+        check_same(("PNG", width, orientation), files, columns)

@@ -1,4 +1,5 @@
 import random
+import ../exif
 
 fn decode(file: [u8]) -> Picture { open(file).picture() }
 
@@ -15,6 +16,7 @@ data Sample {
   interlace: u8 = 0,
   extra_chunks: List<u8> = [],
   lines: List<u8>,  // Each begins with its filter.
+  late_chunks: List<u8> = [],
 }
 
 fn Sample.file(self) -> List<u8> {
@@ -26,6 +28,7 @@ fn Sample.file(self) -> List<u8> {
     @extra_chunks,
     chunk("IDAT", compressed[..3]),
     chunk("IDAT", compressed[3..]),
+    @late_chunks,
     chunk("IEND", []),
   ])
 }
@@ -97,6 +100,38 @@ test "every filter, worked by hand" {
 test "an interlaced picture's passes go to their places" {
   lines: List<u8> = [0, 1, 0, 3, 0, 7, 9, 0, 2, 0, 8, 0, 4, 5, 6]
   expect Sample { width: 3, height: 3, interlace: 1, lines }.grays() == [1, 2, 3, 4, 5, 6, 7, 8, 9]
+}
+
+fn tiff_of(orientation: Int) -> List<u8> {
+  concat(["II", [u8(42), 0, 8, 0, 0, 0, 1, 0, 0x12, 1, 3, 0, 1, 0, 0, 0, u8(orientation), 0, 0, 0]])
+}
+
+test "any picture is turned upright by Exif data that's before or after its pixels" {
+  stored = each(
+    Sample { width: 3, height: 2, lines: [0, 1, 2, 3, 0, 4, 5, 6] },
+    Sample { width: 3, height: 2, interlace: 1, lines: [0, 1, 0, 3, 0, 2, 0, 4, 5, 6] },
+  )
+
+  for orientation in 1..=8 {
+    said = chunk("eXIf", tiff_of(orientation))
+    for turned in [
+      Sample { ..stored, extra_chunks: said },
+      Sample { ..stored, late_chunks: said },
+    ] {
+      (opened, upright) =
+        (open(turned.file()), exif.turn_upright(decode(stored.file()), orientation))
+      expect opened.picture() == upright
+      expect opened.grid(1).size() == (upright.width, upright.height)
+    }
+  }
+}
+
+test "as in a JPEG, the last orientation counts, and damaged Exif data says nothing" {
+  mirrored = Sample { width: 2, extra_chunks: chunk("eXIf", tiff_of(2)), lines: [0, 1, 2] }
+  expect Sample { ..mirrored, late_chunks: chunk("eXIf", tiff_of(1)) }.grays() == [1, 2]
+  for damaged in [tiff_of(0), tiff_of(9), copy tiff_of(1)[..18], []] {
+    expect Sample { ..mirrored, late_chunks: chunk("eXIf", damaged) }.grays() == [2, 1]
+  }
 }
 
 test "a file that's cut short or has a changed byte is refused" {
@@ -195,6 +230,7 @@ test "the quick reader gives the plain one's patches, or neither reads the file"
       largest,
       edit rng,
     ),
+    late_chunks: chunk("eXIf", tiff_of(1 + rng.below(8))),
   }.file()
 
   expect_agreement(open(file), 1 + rng.below(min(width, 12)), 1 + rng.below(3), 1 << rng.below(12))
