@@ -32,7 +32,7 @@ None.
 - The colors aren't reset if the drawing is interrupted. After Ctrl-C in the middle of a row, that row's colors stay on.
 - `--colors 16` assumes xterm's colors, which a theme may change. The other choices never use those 16.
 - Whatever is transparent is drawn on white.
-- A JPEG is turned upright by its Exif orientation. Color profiles and gamma are ignored.
+- A JPEG or a PNG is turned upright by its Exif orientation. If it gives several, the last counts, and Exif data that's damaged says nothing, though a PNG's checksum of it must be right. Color profiles and gamma are ignored.
 - A file whose damage can't be seen is drawn, whole. JPEG and PPM have no checksum, so a changed byte may only change the pixels, and a text PPM that's cut in its last number looks complete.
 - A JPEG's scan may have 32 bytes left over and then any zeros, as some cameras leave. With more, the file is refused as damaged, though most viewers would show what they could. Damage that leaves less over isn't seen.
 - Of several pictures in one PPM or PGM file, the first is drawn. A file with anything else after its samples, apart from blanks, is refused as damaged. So is a binary one whose header ends in CR LF.

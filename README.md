@@ -119,6 +119,6 @@ The prover can't follow a value through `crew` or `relay`, which only the quick 
 The scripts in test/ run the built program, with its vector code and threads:
 - `large.py` checks the rules about size, width, height and colors, up to 24 megapixels, 65,535 columns and 65,535 rows.
 - `same.py` checks that seven pictures give the bytes that the untuned program does, on one core and on all.
-- `forms.py` checks indexed PNGs, and JPEGs in all 8 orientations, against the same pixels in a PPM.
+- `forms.py` checks indexed PNGs, and JPEGs and PNGs in all 8 orientations, against the same pixels in a PPM.
 - `text.py` checks the rules about text, and the time that it adds, on texts of 2 MB and pages of 5 to 65,535 columns. It also checks that no character makes a line too wide by the C library's `wcwidth`, apart from U+3248 to U+324F, which glibc widens.
 - `damaged.py` checks that each of 2,000 damaged files gets one message and no drawing, or else a whole drawing that keeps the rules.

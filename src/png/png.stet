@@ -8,9 +8,10 @@ import gzip
 import masks
 import cpu/simd512
 import ../color { Rgb }
+import ../exif
 import ../grid { Grid, Mosaic, Width }
 import ../patch { Patch }
-import ../picture { Length, Picture, Turn, Unreadable }
+import ../picture { Length, Picture, Unreadable }
 import ../relay
 import ../sampler { Layout, LineSize, Lines, Sampler }
 import ./filters { PixelSize }
@@ -35,7 +36,13 @@ type Header { width: Length, height: Length, depth: Depth, kind: Kind, is_interl
   where kind.min_depth <= depth <= kind.max_depth
 
 // The chunks that matter here.
-pub type Png { header: Header, palette: List<u8>, transparency: List<u8>, compressed: List<u8> }
+pub type Png {
+  header: Header,
+  palette: List<u8>,
+  transparency: List<u8>,
+  compressed: List<u8>,
+  orientation: exif.Orientation = exif.upright,
+}
 
 pub fn open(file: [u8]) -> Png fails Unreadable {
   require is_png(file)
@@ -44,10 +51,19 @@ pub fn open(file: [u8]) -> Png fails Unreadable {
 }
 
 pub fn Png.grid(self, width: Width) -> Grid {
-  Grid.new(@header.width, @header.height, Turn {}, width)
+  Grid.new(@header.width, @header.height, exif.turn_of(@orientation), width)
 }
 
 pub fn Png.picture(self) -> Picture fails Unreadable {
+  claim if succeeds {
+    (result.width, result.height)
+      == exif.turn_of(@orientation).swapped(@header.width, @header.height)
+  }
+
+  exif.turn_upright(@stored_picture(), @orientation)
+}
+
+fn Png.stored_picture(self) -> Picture fails Unreadable {
   claim if succeeds {
     result.width == @header.width and result.height == @header.height
   }
@@ -109,6 +125,7 @@ fn read_chunks(bytes: [u8]) -> Png fails Unreadable {
       "PLTE" => chunks.palette = body
       "tRNS" => chunks.transparency = body
       "IDAT" => chunks.compressed.extend(body)
+      "eXIf" => chunks.orientation = exif.orientation(body) else chunks.orientation
       "IEND" => return chunks
       // A capital says that the picture can't be understood without the chunk.
       else => if name[0] is 'A'..='Z' { fail :unsupported("an unknown kind of chunk") }

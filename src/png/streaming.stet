@@ -78,7 +78,7 @@ pub fn Png.quick_mosaic(
     },
   )
 
-  var bands = List.filled(grid.rows, List<Patch>())
+  var bands = List.filled(grid.band_count(), List<Patch>())
   for stage in take finished {
     :sampling(window) = take stage else continue
     for (band, patches) in take window.bands {
