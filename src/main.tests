@@ -175,6 +175,12 @@ test "a PNG that's stored on its side is drawn upright" with scenarios {
   })
 }
 
+test "a comment may come straight after a binary picture's maximum" with scenarios {
+  with_tool(() => {
+    expect run_command("-w 2 -b 16", input: "P5 1 1 255#c\n\n\u{0}") == black_rows(2, 1)
+  })
+}
+
 fn unsupported_jpeg(form: Str) -> CommandResult {
   refused(2, "the picture uses a form of JPEG that {form}, which isn't supported")
 }
