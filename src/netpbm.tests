@@ -76,3 +76,36 @@ test "a text picture may end in a comment, but not in the middle of a number" {
   expect decode("P2 1 1 255 7 # The end\n# of it").samples == [7, 7, 7]
   expect decode("P2 1 1 255 2x5") fails :damaged("length")
 }
+
+table Comment | text: Str {
+  empty       | "#\n"
+  words       | "# made by 9 #\n"
+  classic_mac | "#c\r"
+}
+
+test "comments may follow any number of a binary header, and are never read as samples" (
+  comments: [List<Comment>; 3],
+  last: u8,
+) {
+  (form, width, full) = each(("P5", 6, 255), ("P6", 2, 255), ("P6", 1, 65535))
+  [first, second, third] = comments.map(some_of => some_of.map(comment => comment.text).join(""))
+    else panic("there are three")
+
+  // The samples look like more of the header.
+  samples = concat([each("#a\nb ", "\t #\r\n"), [last]])
+  header = "{form} {width}{first} 1{second} {full}{third}{each(" ", "\t", "\r", "\n")}"
+  expect decode(concat([header, samples, each("", "\n")]))
+    == decode(concat(["{form} {width} 1 {full} ", samples]))
+}
+
+test "a comment's line end isn't the blank before the samples" {
+  expect decode("P5 1 1 255#c\nab") fails :damaged("header")
+  expect decode("P5 1 1 255#c\r\na").samples == [97, 97, 97]
+  expect decode("P5 1 1 255#c\n\r\na") fails :damaged("length")
+  expect decode("P5 1 1 255 #c\n\na") fails :damaged("length")
+}
+
+test "a file that's cut short in or after those comments is refused" {
+  file = "P5 1 1 255#c\n#d\n\na".bytes
+  for size in 2..file.size { expect decode(file[..size]) fails :truncated }
+}
