@@ -25,7 +25,13 @@ pub fn decode(file: [u8]) -> Picture fails Unreadable {
     for _ in 0..count { samples.push(scaled(read_number(file, edit at), full)) }
     check_end(file[after_blanks(file, at)..])
   } else {
-    if not file[at].is_space() { fail :damaged("header") }
+    // Comments may come before the one blank that ends the header. Each includes its line end.
+    while file.get(at) == '#' {
+      at += 1 + (file[at..].find_in(line_ends) else fail :truncated)
+    }
+
+    blank = file.get(at) else fail :truncated
+    if not blank.is_space() { fail :damaged("header") }
     samples = binary_samples(file[at + 1..], count, full)
     rest = file[at + 1 + count * sample_size(full)..]
     check_end(rest.trim_start())
