@@ -181,6 +181,17 @@ test "a comment may come straight after a binary picture's maximum" with scenari
   })
 }
 
+test "a PNG may have a spare byte after its compressed stream" with scenarios {
+  with_tool(() => {
+    write_base64(
+      "spare.png",
+      "iVBORw0KGgoAAAANSUhEUgAAAAEAAAABCAAAAAA6fptVAAAAC0lEQVR4nGNgAAAAAgABAPVIAYMAAAAASUVORK5CYII=",
+    )
+
+    expect run_command("spare.png -w 2 -b 1k") == black_rows(2, 1)
+  })
+}
+
 fn unsupported_jpeg(form: Str) -> CommandResult {
   refused(2, "the picture uses a form of JPEG that {form}, which isn't supported")
 }
