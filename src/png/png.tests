@@ -19,9 +19,10 @@ data Sample {
   late_chunks: List<u8> = [],
 }
 
-fn Sample.file(self) -> List<u8> {
+fn Sample.file(self) -> List<u8> { @file_with(gzip.compress(@lines, format: :zlib)) }
+
+fn Sample.file_with(self, compressed: [u8]) -> List<u8> {
   header = concat([@width.be_bytes(), @height.be_bytes(), [@depth, @color_type, 0, 0, @interlace]])
-  compressed = gzip.compress(@lines, format: :zlib)
   concat([
     signature,
     chunk("IHDR", header),
@@ -240,4 +241,38 @@ test "the quick reader leaves a bad filter, and too few or too many bytes, to th
   lines: List<u8> = each([u8(5), 0][..], [u8(0)][..], [u8(0), 0, 0][..])
   file = Sample { width: 1, lines }.file()
   expect open(file).quick_mosaic(open(file).grid(1), 1) is none
+}
+
+test "both readers ignore what follows the compressed stream, but not its checksum" (
+  grays: [u8; 5],
+  spare: List<u8>,
+  flipped: u8,
+) {
+  sound = Sample { width: 5, lines: concat([[u8(0)], grays]) }
+  stream = gzip.compress(sound.lines, format: :zlib, level: each(gzip.Level.all))
+
+  // What follows may even be another stream, or the checksum that a damaged one should have had.
+  after = each(spare, stream, copy stream[stream.size - 4..])
+  opened = open(sound.file_with(stream + after))
+  expect opened.picture() == decode(sound.file())
+  expect_agreement(opened, 2, 1, 64)
+
+  var changed = copy stream
+  changed[stream.size - 1 - flipped / 8 % 4] ^= u8(1) << (flipped % 8)
+  damaged = open(sound.file_with(changed + after))
+  expect damaged.picture() fails :damaged("compressed data")
+  expect_agreement(damaged, 2, 1, 64)
+}
+
+test "spare bytes don't make up for missing pixels, and their chunk needs its checksum" {
+  half = Sample { width: 1, height: 2, lines: [0, 7] }
+  stream = gzip.compress(half.lines, format: :zlib)
+  opened = open(half.file_with(stream + stream))
+  expect opened.picture() fails :truncated
+  expect_agreement(opened, 1, 1, 64)
+
+  var spare = chunk("IDAT", [0])
+  expect Sample { ..half, height: 1, late_chunks: spare }.grays() == [7]
+  spare[8] = 1
+  expect Sample { ..half, height: 1, late_chunks: spare }.grays() fails :damaged("checksum")
 }
