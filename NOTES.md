@@ -34,6 +34,7 @@ None.
 - Whatever is transparent is drawn on white.
 - A JPEG or a PNG is turned upright by its Exif orientation. If it gives several, the last counts, and Exif data that's damaged says nothing, though a PNG's checksum of it must be right. Color profiles and gamma are ignored.
 - A file whose damage can't be seen is drawn, whole. JPEG and PPM have no checksum, so a changed byte may only change the pixels, and a text PPM that's cut in its last number looks complete.
+- Spare bytes in a PNG's image data are ignored once its compressed stream has ended. Every checksum must still be right, and the stream must hold just the picture's lines.
 - A JPEG's scan may have 32 bytes left over and then any zeros, as some cameras leave. With more, the file is refused as damaged, though most viewers would show what they could. Damage that leaves less over isn't seen.
 - Of several pictures in one PPM or PGM file, the first is drawn. A file with anything else after its samples, apart from blanks, is refused as damaged. So is a binary one whose header ends in CR LF, unless that CR ends a comment.
 - In a binary PPM or PGM, comments may come straight after the maximum, and one blank must follow them. As the format says, a comment ends with its first CR or LF, so the LF of a CR LF is that blank.

@@ -161,7 +161,8 @@ pub fn Inflater.new(stream: [u8]) -> Inflater fails Doubt {
   Inflater { window: 256 << (header >> 12), recent: List.filled(history, 0) }
 }
 
-// Puts the next `size` bytes in the buffer, after `history`. The stream has to end with the last.
+// Puts the next `size` bytes in the buffer, after `history`. The stream has to end with the last,
+// and anything after its checksum is ignored.
 pub fn Inflater.next(edit self, stream: [u8], size: PartSize, is_last: Bool, edit buffer: List<u8>)
     fails Doubt {
   claim if succeeds { buffer.size >= history + size + overshoot }
@@ -195,9 +196,7 @@ pub fn Inflater.next(edit self, stream: [u8], size: PartSize, is_last: Bool, edi
   @filled = min(@filled + size, history)
   @recent.clear()
   @recent.extend(buffer[size..at])
-  if is_last and (at > end or stream[@position.ceil_div(8)..] != @checksum.be_bytes()) {
-    fail Doubt {}
-  }
+  if is_last and (at > end or stream.be32(@position.ceil_div(8)) != @checksum) { fail Doubt {} }
 }
 
 fn Inflater.read_bits(edit self, stream: [u8], count: Int) -> Int {

@@ -44,13 +44,18 @@ test "it accepts no stream that gzip refuses" {
   var rng = random.new(each(0..4))
   bytes = random_bytes(300, edit rng)
   stream = gzip.compress(bytes, format: :zlib)
-  expect inflated(concat([stream, [u8(0)]]), bytes.size, 1000) fails Doubt {}
+  expect inflated(concat([stream, [u8(0)]]), bytes.size, 1000) == bytes
   for at in 0..stream.size {
     expect inflated(stream[..at], bytes.size, 1000) fails Doubt {}
     var changed = copy stream
     changed[at] ^= u8(1 << rng.below(8))
     quick = inflated(changed, bytes.size, 1000) catch _ { continue }
-    expect gzip.decompress(changed, max_output: bytes.size, format: :zlib) == quick
+    expect gzip.decompress(
+      changed,
+      max_output: bytes.size,
+      format: :zlib,
+      allow_trailing_data: true,
+    ) == quick
   }
 }
 

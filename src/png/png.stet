@@ -81,7 +81,12 @@ fn Png.stored_picture(self) -> Picture fails Unreadable {
   }
 
   size = Size.of(expected) else fail :truncated
-  var lines = gzip.decompress(@compressed, max_output: size, format: :zlib) catch e {
+  var lines = gzip.decompress(
+    @compressed,
+    max_output: size,
+    format: :zlib,
+    allow_trailing_data: true,
+  ) catch e {
     fail if e is :truncated { Unreadable.truncated } else { Unreadable.damaged("compressed data") }
   }
 
