@@ -1,6 +1,8 @@
 // These tests run the real main on a simulated machine.
 import codec
 import server/scenarios { CommandResult, run_command, start_command, write_file }
+import ./jpeg/frame as jpeg_frame
+import ./jpeg/writer
 
 // Red above white, beside blue. At a width of 2, it's one row.
 const flag = "P3 2 2 255  255 0 0  0 0 255  255 255 255  0 0 255"
@@ -218,6 +220,18 @@ test "a JPEG that gives its height after its first scan is named as unsupported"
     for budget in [9000, 0] {
       expect run_command("fax.jpg -b {budget}")
         == unsupported_jpeg("gives its height after its first scan")
+    }
+  })
+}
+
+test "a JPEG with two components is named as unsupported" with scenarios {
+  with_tool(() => {
+    var two = jpeg_frame.Frame.read([8, 0, 8, 0, 8, 1, 1, 0x11, 0], 100)
+    two.components.push(jpeg_frame.Component { ..two.components[0], id: 2 })
+    two.make_blocks()
+    write_file("duotone.jpg", writer.file_of(two, [writer.Pass { components: [0, 1] }], 0))
+    for budget in [9000, 0] {
+      expect run_command("duotone.jpg -b {budget}") == unsupported_jpeg("has 2 color components")
     }
   })
 }
