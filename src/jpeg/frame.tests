@@ -40,3 +40,24 @@ test "a frame that can't be drawn is refused" {
   expect Frame.read([8, 0, 8, 0, 8, 1, 1, 0x01, 0], 100) fails :damaged("sampling")
   expect Frame.read([8, 255, 255, 255, 255, 1, 1, 0x11, 0], 100) fails :truncated
 }
+
+fn header_with(count: Int, described: Int) -> List<u8> {
+  var header: List<u8> = [8, 0, 8, 0, 8, u8(count)]
+  for id in 0..described { header.extend([u8(id), 0x11, 0]) }
+  header
+}
+
+// The standard allows from 1 to 255.
+test "no number of components is damage, if the header describes just that many" {
+  for count in 1..=255 {
+    if count is 1 | 3 {
+      expect Frame.read(header_with(count, count), 100).components.size == count
+    } else {
+      expect Frame.read(header_with(count, count), 100) fails :unsupported(_)
+    }
+  }
+
+  for (count, described) in [(0, 0), (2, 1), (2, 3), (5, 1), (7, 3)] {
+    expect Frame.read(header_with(count, described), 100) fails :damaged("frame")
+  }
+}
