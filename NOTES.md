@@ -38,7 +38,7 @@ None.
 - A JPEG's scan may have 32 bytes left over and then any zeros, as some cameras leave. With more, the file is refused as damaged, though most viewers would show what they could. Damage that leaves less over isn't seen.
 - Of several pictures in one PPM or PGM file, the first is drawn. A file with anything else after its samples, apart from blanks, is refused as damaged. So is a binary one whose header ends in CR LF, unless that CR ends a comment.
 - In a binary PPM or PGM, comments may come straight after the maximum, and one blank must follow them. As the format says, a comment ends with its first CR or LF, so the LF of a CR LF is that blank.
-- CMYK, 12-bit, lossless and arithmetic-coded JPEGs are refused as unsupported. So is one with no Huffman table at all before its first scan, as a webcam's frame may be, or with a height of 0 in its header, which means that the height comes later. All those are found in the headers, so they're refused whatever the budget. Any other trouble with tables or sizes is damage.
+- CMYK, 12-bit, lossless and arithmetic-coded JPEGs are refused as unsupported. So is one with two components or more than four, with no Huffman table at all before its first scan, as a webcam's frame may be, or with a height of 0 in its header, which means that the height comes later. All those are found in the headers, so they're refused whatever the budget. Any other trouble with tables or sizes is damage.
 - A JPEG's components are taken for red, green and blue only if it has no JFIF segment, and its Adobe segment says so or, failing one, they're named R, G and B.
 - At the very least budget, only the colors with the shortest codes fit, so the stripes can be the wrong hue. One more byte for each row allows any of the 16 or the 256.
 - Only spaces, U+3000, tabs, carriage returns, form feeds and newlines separate words, so a no-break space is part of one. Only a newline ends a line of the manuscript. A form feed or a carriage return by itself doesn't, so a file from a classic Mac is one paragraph.

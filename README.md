@@ -108,7 +108,7 @@ The prover can't follow a value through `crew` or `relay`, which only the quick 
 - That a refusal's message reaches standard error.
 - Where words, lines and paragraphs start and where a word is cut, by hand-worked cases and against the plain version in `src/model`.
 - That a JPEG, PPM or PGM with data left over is refused.
-- That a JPEG with no Huffman tables, or with a height of 0, is called unsupported and not damaged.
+- That a JPEG with no Huffman tables, a height of 0 or an unusual number of components is called unsupported and not damaged.
 - That the quick readers give just what the plain ones do, on generated and on damaged files.
 - The resampling and the error of a cell, against hand-worked cases and plain versions.
 - That the fast resampling, offers and search give exactly the answers of the plain versions in `src/model`.

@@ -85,7 +85,11 @@ pub fn Frame.read(header: [u8], file_size: Size) -> Frame fails Unreadable {
   [precision, _, _, _, _, count, ..] = header else fail :damaged("frame")
   if precision != 8 { fail :unsupported("more than 8 bits in a sample") }
   if count == 4 { fail :unsupported("CMYK colors") }
-  if count is not 1 | 3 or header.size != 6 + 3 * count { fail :damaged("frame") }
+  if count == 0 or header.size != 6 + 3 * Int(count) { fail :damaged("frame") }
+  if count is not 1 | 3 {
+    fail :unsupported("a form of JPEG that has {count} color components")
+  }
+
   height = Side.of(header.load_be16(1))
     else fail :unsupported("a form of JPEG that gives its height after its first scan")
   width = Side.of(header.load_be16(3)) else fail :damaged("width")
