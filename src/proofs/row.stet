@@ -87,7 +87,7 @@ proof fn reads_code(before: Screen, layer: Layer, color: Color) {
       if index < 8 { layer.dim + index } else { layer.bright + (index - 8) },
     )
     :fixed(index) => {
-      reads_number(before, :start, layer.extended)
+      reads_number(before, :start, layer.extended)  // The 38 or 48 comes first.
       reads_field(before, start, :form(is_ink), 5)  // The 5 says that a number follows.
       reads_field(before, start + field(5), :index(is_ink), index)
     }
