@@ -24,10 +24,9 @@ fn Frame.room(self, at: Size) -> Int {
 fn columns_of(char: Char) -> Int {
   claim 0 <= result <= 2
 
-  match Int(char) {
-    0x600..=0x605 | 0x6DD | 0x70F | 0x890 | 0x891 | 0x8E2 | 0x110BD | 0x110CD => 1
-    else => unicode.char_width(char)
-  }
+  columns = unicode.char_width(char)
+  if columns > 0 { return columns }
+  Int(Int(char) is 0x600..=0x605 | 0x6DD | 0x70F | 0x890 | 0x891 | 0x8E2 | 0x110BD | 0x110CD)
 }
 
 // Whether every line ends within the page, counting any row and two spaces before it.
