@@ -39,6 +39,20 @@ test "each palette has its own codes" with scenarios {
   })
 }
 
+test "an exact color's code has its red, green and blue in that order" with scenarios {
+  with_tool(() => {
+    expect run_command("-w 2 -c true -b 1k", input: "P3 1 1 255 10 20 200")
+      == printed("^[48;2;10;20;200m  ^[m\n")
+  })
+}
+
+test "a KiB is 1,024 bytes, and a k is 1,000" with scenarios {
+  with_tool(() => {
+    expect run_command("-w 71 -b 1KiB", input: black_picture(3, 1)) == black_rows(71, 12)
+    expect run_command("-w 71 -b 1k", input: black_picture(3, 1)) == impossible(71, 1020)
+  })
+}
+
 test "the width is 80 unless it's given" with scenarios {
   with_tool(() => {
     expect run_command("-b 94", input: "P2 80 1 1 {"0 ".repeat(80)}")
@@ -180,6 +194,20 @@ test "a PNG that's stored on its side is drawn upright" with scenarios {
 test "a comment may come straight after a binary picture's maximum" with scenarios {
   with_tool(() => {
     expect run_command("-w 2 -b 16", input: "P5 1 1 255#c\n\n\u{0}") == black_rows(2, 1)
+  })
+}
+
+test "of several pictures in a PGM, the first is drawn" with scenarios {
+  with_tool(() => {
+    expect run_command("-w 2 -b 1k", input: "P2 1 2 1000 0 1000\nP2 1 1 255 99\n")
+      == printed("^[48;5;16m  ^[m\n^[48;5;231m  ^[m\n")
+  })
+}
+
+test "a binary PGM whose header ends in CR LF is refused" with scenarios {
+  with_tool(() => {
+    expect run_command("-w 2 -b 1k", input: "P5\r\n1 1\r\n255\r\nA")
+      == refused(2, "the picture is damaged: bad length")
   })
 }
 
@@ -333,6 +361,9 @@ test "a text with no words gives the picture alone" with scenarios {
         == run_command("flag.ppm -w 2 -b 38")
       expect run_command("flag.ppm -t - -b 0", input: text) == impossible(40, 1080)
     }
+
+    write_file("ch.txt", " \t\r\n\n")
+    expect run_command("-t ch.txt --page 9 -b 36", input: black) == black_rows(4, 2)
   })
 }
 
@@ -521,6 +552,15 @@ test "a narrowed picture's rows are filled to --width, and the spaces count in t
     expect run_command("-w 4 --height 2 -b 36", input: picture)
       == printed("{filled_row(2, 4)}\n".repeat(2))
     expect run_command("-w 4 --height 2 -b 35", input: picture) == impossible(4, 36)
+  })
+}
+
+test "the spaces come after the reset, whatever the palette and the blocks" with scenarios {
+  with_tool(() => {
+    expect run_command("-w 4 --height 2 -c 16 -b 28", input: "P2 1 2 255 120 120")
+      == printed("^[100m  ^[m  \n".repeat(2))
+    expect run_command("-w 6 --height 1 -b 42", input: flag)
+      == printed("^[38;5;196;48;5;231m▀^[48;5;21m ^[m    \n")
   })
 }
 
