@@ -1,0 +1,88 @@
+// Draws the picture with what the text leaves of the budget, and prints them as one page.
+import io
+import ./coder { ImpossibleBudget, Request, least_budget }
+import ./formats { Source }
+import ./grid { RowCount, TooLarge, Width, is_too_large }
+import ./layout { Frame }
+import ./page
+import ./picture { Unreadable }
+import ./row { column_count }
+import ./words { Word }
+
+pub data Manuscript { words: List<Word>, page_width: Width }
+
+// The picture is drawn in `drawn_width` columns, and spaces fill its rows to the request's width.
+// The limit on cells, the least budget and the text's room all go by those whole rows.
+pub fn print_page(
+  take source: Source,
+  request: Request,
+  drawn_width: Width,
+  manuscript: Manuscript?,
+) {
+  proved require drawn_width <= request.width
+  spec row_count = (old source).grid(drawn_width).rows
+  spec spaces = request.width - drawn_width
+  spec lines = lines_around(row_count, request.width, manuscript)
+  spec cost = page.cost_of(lines, row_count)
+  claim never uses Stdout except [io.write_stdout]
+  claim io.write_stdout.calls.size <= 1
+  claim before io.write_stdout(text) {
+    text.size <= request.budget and any coder.draw(drawn, asked) returned rows {
+      asked == Request {
+        ..request,
+        width: drawn_width,
+        budget: request.budget - row_count * spaces - cost,
+      }
+        and Source.mosaic(old source, asked) returned drawn
+        and text == page.page_of(rows, spaces, lines)
+        and (manuscript is not none
+          or spaces > 0
+          or text == rows.flat_map(each_row => each_row.text))
+        and rows.size == row_count
+        and every each_row in rows {
+          each_row.width == drawn_width
+            and column_count(page.filled(each_row, spaces)) == request.width
+        }
+    }
+  }
+
+  claim if succeeds { io.write_stdout returned _ }
+  claim if is_too_large(row_count, request.width) {
+    fails TooLarge(e)
+      and e.cells == row_count * request.width
+      and Source.mosaic never called
+      and io.write_stdout never called
+  } else if request.budget < least_budget(row_count, request) + cost {
+    fails ImpossibleBudget(e)
+      and e.least == least_budget(row_count, request) + cost
+      and io.write_stdout never called
+  } else if fails Unreadable(_) {
+    io.write_stdout never called
+  } else {
+    io.write_stdout called and not fails ImpossibleBudget(_) and not fails TooLarge(_)
+  }
+
+  (height, fill) = (source.grid(drawn_width).rows, request.width - drawn_width)
+  grid.check_size(height, request.width)
+  text_lines = lines_around(height, request.width, manuscript)
+  added = height * fill + page.text_cost(text_lines, height)
+  alone = Request { ..request, width: drawn_width, budget: request.budget - added }
+  rows = coder.draw(source.mosaic(alone), alone) catch ImpossibleBudget(e) {
+    fail ImpossibleBudget { least: e.least + added }
+  }
+
+  io.write_stdout(page.joined(rows, fill, text_lines))
+}
+
+fn lines_around(rows: RowCount, picture_width: Width, manuscript: Manuscript?) -> List<Text> {
+  claim if manuscript is some(given) {
+    layout.letters_on(result) == words.letters_in(given.words)
+      and layout.fits(result, given.page_width, picture_width, rows)
+      and every line in result { not line.has_controls() }
+  } else {
+    result.is_empty()
+  }
+
+  given = manuscript else return []
+  layout.lines_of(given.words, Frame { page_width: given.page_width, picture_width, rows })
+}
