@@ -6,7 +6,7 @@
 import cores
 import parallel
 import ./blocks { dot_count }
-import ./budget { Alternative, Draft, has_shape, is_wasteful, size_of, total_size }
+import ./budget { Alternative, Draft, has_shape, improve, is_wasteful, size_of, total_size, trim }
 import ./color { Palette }
 import ./crew
 import ./grid { Mosaic, RowCount, Width }
@@ -15,48 +15,34 @@ import ./patch { Patch }
 import ./row { Row }
 import ./search { Offers, Scratch }
 
-pub data Request { width: Width, budget: Int, palette: Palette }
-
-pub data ImpossibleBudget { least: Int }
-
 // A row can't be less than ESC[40m or ESC[48;5;16m, its spaces, ESC[m and a newline.
-pub spec fn least_budget(rows: Int, request: Request) -> Int {
-  rows * ((if request.palette is :basic { 5 } else { 10 }) + request.width + 4)
+pub spec fn least_budget(rows: Int, width: Int, palette: Palette) -> Int {
+  rows * ((if palette is :basic { 5 } else { 10 }) + width + 4)
 }
 
-pub spec fn is_impossible(rows: Int, request: Request) -> Bool {
-  request.budget < least_budget(rows, request)
+// Returns the fewest bytes that a picture of this size can be drawn in.
+pub fn least_size(rows: RowCount, width: Width, palette: Palette) -> Int {
+  claim result == least_budget(rows, width, palette)
+
+  rows * least_row_size(width, palette)
 }
 
-pub fn check_budget(rows: RowCount, request: Request) fails ImpossibleBudget {
-  claim fails == is_impossible(rows, request)
-  claim if fails ImpossibleBudget(e) { e.least == least_budget(rows, request) }
-  claim if succeeds { rows * least_row_size(request) <= request.budget }
-
-  least = rows * least_row_size(request)
-  if request.budget < least { fail ImpossibleBudget { least } }
+fn least_row_size(width: Width, palette: Palette) -> Int {
+  cheap_color = palette.nearest_cheap([0, 0, 0])
+  row.control_overhead + row.code_size(:paper, cheap_color) + width + row.row_end_size
 }
 
-pub fn draw(source: Mosaic, request: Request) -> List<Row> fails ImpossibleBudget {
-  proved require source.width == request.width
-  claim fails == is_impossible(source.rows.size, request)
-  claim if succeeds { result.sum(row => row.text.size) <= request.budget }
-  claim if succeeds {
-    result.size == source.rows.size and every row in result { row.width == request.width }
-  }
+pub fn draw(source: Mosaic, palette: Palette, budget: Int) -> List<Row> {
+  proved require least_budget(source.rows.size, source.width, palette) <= budget
+  claim result.sum(row => row.text.size) <= budget
+  claim result.size == source.rows.size and every row in result { row.width == source.width }
 
-  check_budget(source.rows.size, request)
-  row_offers = parallel.map(source.rows, patches => offers.offers_for(patches, request.palette))
+  row_offers = parallel.map(source.rows, patches => offers.offers_for(patches, palette))
   strips = List.filled_by(source.rows.size, at => {
     Strip { patches: source.rows[at], offers: row_offers[at] }
   })
 
-  best_drafts(strips, request).map(draft => draft.row)
-}
-
-fn least_row_size(request: Request) -> Int {
-  cheap_color = request.palette.nearest_cheap([0, 0, 0])
-  row.control_overhead + row.code_size(:paper, cheap_color) + request.width + row.row_end_size
+  best_drafts(strips, source.width, palette, budget).map(draft => draft.row)
 }
 
 // What's known of one row of the picture before any price is chosen.
@@ -64,13 +50,13 @@ type Strip { patches: [Patch], offers: read Offers }
   claim @offers.size() == @patches.size
 
 // The shortest that the row can be: spaces, in one color.
-fn Strip.plainest(self, request: Request) -> Draft {
-  proved require @patches.size == request.width
-  claim result.row.width == request.width and result.size() == least_row_size(request)
+fn Strip.plainest(self, width: Width, palette: Palette) -> Draft {
+  proved require @patches.size == width
+  claim result.row.width == width and result.size() == least_row_size(width, palette)
 
-  paper = request.palette.nearest_cheap(offers.mean_color(@patches))
+  paper = palette.nearest_cheap(offers.mean_color(@patches))
   Draft {
-    row: Row.blank(paper, request.width),
+    row: Row.blank(paper, width),
     error: @patches.sum(patch => Int(patch.flat_error(paper.rgb()))),
   }
 }
@@ -113,33 +99,36 @@ fn cheapest_on_every_core(strips: [Strip], byte_price: F64, width: Width) -> Lis
 // After this many halvings, the prices that are left differ by a few percent.
 const bisections = 10
 
-fn best_drafts(strips: [Strip], request: Request) -> List<Draft> {
-  proved require every strip in strips { strip.patches.size == request.width }
-  proved require strips.size * least_row_size(request) <= request.budget
-  claim size_of(result) <= request.budget and has_shape(result, request.width, strips.size)
+fn best_drafts(strips: [Strip], width: Width, palette: Palette, budget: Int) -> List<Draft> {
+  proved require every strip in strips { strip.patches.size == width }
+  proved require strips.size * least_row_size(width, palette) <= budget
+  claim size_of(result) <= budget and has_shape(result, width, strips.size)
 
   // No row is a worse buy than its plainest draft, or than any that was found.
-  claim every at in 0..strips.size { not is_wasteful(result[at], strips[at].plainest(request)) }
+  claim every at in 0..strips.size {
+    not is_wasteful(result[at], strips[at].plainest(width, palette))
+  }
+
   claim every cheapest_on_every_core returned drafts {
     every at in 0..strips.size { not is_wasteful(result[at], drafts[at]) }
   }
 
-  var chosen = strips.map(strip => strip.plainest(request))
+  var chosen = strips.map(strip => strip.plainest(width, palette))
   var alternatives = List<Alternative>(), tried: List<List<Draft>> = [chosen]
   spec plainest = chosen
 
   // At the high price, a byte costs more than all the error that a row can have.
-  var low = 1.0, high = F64(request.width * dot_count * color.distance([0; 3], [255; 3]))
+  var low = 1.0, high = F64(width * dot_count * color.distance([0; 3], [255; 3]))
   for round in 0..=bisections {
-    invariant size_of(chosen) <= request.budget and has_shape(chosen, request.width, strips.size)
+    invariant size_of(chosen) <= budget and has_shape(chosen, width, strips.size)
     invariant tried.has(plainest)
-      and every drafts in tried { has_shape(drafts, request.width, strips.size) }
+      and every drafts in tried { has_shape(drafts, width, strips.size) }
     invariant every cheapest_on_every_core returned drafts { tried.has(drafts) }
 
     price = if round == 0 { low } else { (low * high).sqrt() }
-    drafts = cheapest_on_every_core(strips, price, request.width)
+    drafts = cheapest_on_every_core(strips, price, width)
     tried.push(drafts)
-    if total_size(drafts) <= request.budget {
+    if total_size(drafts) <= budget {
       (chosen, high) = (drafts, price)
       if round == 0 { break }
     } else {
@@ -148,7 +137,7 @@ fn best_drafts(strips: [Strip], request: Request) -> List<Draft> {
     }
   }
 
-  budget.improve(edit chosen, alternatives, request.budget)
-  budget.trim(edit chosen, tried, request.width)
+  improve(edit chosen, alternatives, budget)
+  trim(edit chosen, tried, width)
   chosen
 }

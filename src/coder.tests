@@ -6,8 +6,8 @@ import ./plain
 import ./sampler
 import ./terminal { Shown }
 
-fn draw_picture(source: Picture, request: Request) -> List<Row> {
-  draw(sampler.mosaic_of(source, request.width), request)
+fn draw_picture(source: Picture, width: Width, palette: Palette, budget: Int) -> List<Row> {
+  draw(sampler.mosaic_of(source, width), palette, budget)
 }
 
 fn screen_of(rows: [Row]) -> List<List<Shown>> { terminal.display(rows.flat_map(row => row.text)) }
@@ -48,13 +48,9 @@ test "any picture fits any possible budget, and keeps every rule" (
   source = Picture.painted(2 * across, down, (_, _) => colors[rng.below(colors.size)])
   rows = grid.row_count(source.width, source.height, width)
   least = rows * (width + if palette is :basic { 9 } else { 14 })
-  expect draw_picture(source, Request {
-    width,
-    budget: least - 1,
-    palette,
-  }) fails ImpossibleBudget { .. }
+  expect least_size(rows, width, palette) == least
 
-  drawn = draw_picture(source, Request { width, budget: least + spare, palette })
+  drawn = draw_picture(source, width, palette, least + spare)
   expect size_of_rows(drawn) <= least + spare
   screen = screen_of(drawn)
   expect screen.size == rows
@@ -71,25 +67,23 @@ test "any picture fits any possible budget, and keeps every rule" (
 
 test "the least budget draws each row in one color" {
   source = Picture.painted(4, 4, (_, y) => if y < 2 { [0, 0, 250] } else { [0, 250, 0] })
-  expect draw_picture(source, Request { width: 4, budget: 36, palette: :fixed })
-      .map(row => row.text)
+  expect draw_picture(source, 4, :fixed, 36).map(row => row.text)
     == [copy "\u{1b}[48;5;21m    \u{1b}[m\n".bytes, copy "\u{1b}[48;5;46m    \u{1b}[m\n".bytes]
 }
 
 // The mean of black and white has a long code, and color 66 is the nearest that has a short one.
 test "a row that can only afford a short code has the nearest one" {
   source = Picture.painted(2, 4, (x, y) => if x == 0 and y < 2 { [0; 3] } else { [255; 3] })
-  rows = draw_picture(source, Request { width: 2, budget: each(32, 33), palette: :fixed })
+  rows = draw_picture(source, 2, :fixed, each(32, 33))
   expect rows[0].text == "\u{1b}[48;5;66m  \u{1b}[m\n".bytes
 }
 
 test "a larger budget is spent, and gives a closer picture" {
   palette = each(Palette.fixed, Palette.full)
-  most_useful =
-    size_of_rows(draw_picture(sunset(), Request { width: 12, budget: 1_000_000, palette }))
+  most_useful = size_of_rows(draw_picture(sunset(), 12, palette, 1_000_000))
   var last_error = Int.max_value()
   for budget in [78, 150, 250, 400] {
-    rows = draw_picture(sunset(), Request { width: 12, budget, palette })
+    rows = draw_picture(sunset(), 12, palette, budget)
     expect size_of_rows(rows) >= min(budget * 9 / 10, most_useful)
     error = error_on_screen(sunset(), 12, rows)
     expect error < last_error
@@ -106,29 +100,28 @@ test "with bytes to spare, a picture made of blocks is drawn exactly" {
   })
 
   source = Picture.painted(48, 32, (x, y) => cells[y / 16 * 6 + x / 8].dot(x % 8, y % 16 / 2))
-  rows = draw_picture(source, Request { width: 6, budget: Int.max_value(), palette: :full })
+  rows = draw_picture(source, 6, :full, Int.max_value())
   expect error_on_screen(source, 6, rows) == 0
 }
 
 // 115 is as near to 95 as to 135, and the code with 95 is a byte shorter.
 test "a color that's no closer isn't given a longer code" {
   source = Picture.painted(2, 2, (_, _) => [115, 175, 0])
-  rows = draw_picture(source, Request { width: 2, budget: 1000, palette: :fixed })
+  rows = draw_picture(source, 2, :fixed, 1000)
   expect rows.map(row => row.text) == [copy "\u{1b}[48;5;70m  \u{1b}[m\n".bytes]
 
   beside_blue = Picture.painted(2, 2, (x, _) => if x == 0 { [115, 175, 0] } else { [0, 0, 255] })
-  expect draw_picture(beside_blue, Request { width: 2, budget: 1000, palette: :fixed })[0].text
+  expect draw_picture(beside_blue, 2, :fixed, 1000)[0].text
     == "\u{1b}[48;5;70m \u{1b}[48;5;21m \u{1b}[m\n".bytes
 }
 
 // The claims about wasted bytes take each draft's error on trust.
 test "a draft's error is the one on the screen" (palette: Palette, spare: Spare) {
   set_time_limit(120s)
-  request = Request { width: 4, budget: 18 + spare, palette }
   patches = sampler.mosaic_of(sunset(), 4).rows[0]
   row_offers = offers.offers_for(patches, palette)
   strip = Strip { patches, offers: row_offers }
-  for draft in [strip.plainest(request), best_drafts([strip], request)[0]] {
+  for draft in [strip.plainest(4, palette), best_drafts([strip], 4, palette, 18 + spare)[0]] {
     expect draft.error == error_on_screen(sunset(), 4, [draft.row])
   }
 }
@@ -165,7 +158,7 @@ test "no row would be as close in fewer bytes, with a cell made a space or like 
   })
 
   budget = grid.row_count(source.width, source.height, width) * (width + 14) + spare
-  rows = draw_picture(source, Request { width, budget, palette })
+  rows = draw_picture(source, width, palette, budget)
   for y, line in screen_of(rows) {
     (row_dots, cells) = (model.sample_row(source, width, y), line.map(shown => cell_of(shown)))
     error = error_of_cells(row_dots, cells)

@@ -2,7 +2,6 @@
 must only panic explicitly
 
 import cores
-import ./coder { ImpossibleBudget, Request, is_impossible, least_budget }
 import ./crew
 import ./grid { Grid, Mosaic, Width, is_too_large }
 import ./jpeg/jpeg { Jpeg }
@@ -31,25 +30,16 @@ pub fn Source.grid(self, width: Width) -> Grid {
   }
 }
 
-// The size and the budget are checked before the pixels or the cells are given memory, since there
-// may be billions. A quick reader leaves anything wrong to the plain one, which says what it is.
-pub fn Source.mosaic(take self, request: Request) -> Mosaic fails Unreadable | ImpossibleBudget {
-  proved require not is_too_large(@grid(request.width).rows, request.width)
-  spec rows = (old self).grid(request.width).rows
-  claim if succeeds { result.width == request.width and result.rows.size == rows }
-  claim (fails ImpossibleBudget(_)) == is_impossible(rows, request)
-  claim if fails ImpossibleBudget(e) { e.least == least_budget(rows, request) }
-
-  claim if is_impossible(rows, request) {
-    Source.quick_mosaic never called
-      and Source.picture never called
-      and sampler.mosaic_of never called
+// This is where the pixels and the cells are given memory, so a caller makes its refusals first. A
+// quick reader leaves anything wrong to the plain one, which says what it is.
+pub fn Source.mosaic(take self, width: Width) -> Mosaic fails Unreadable {
+  proved require not is_too_large(@grid(width).rows, width)
+  claim if succeeds {
+    result.width == width and result.rows.size == (old self).grid(width).rows
   }
 
-  grid = @grid(request.width)
-  coder.check_budget(grid.rows, request)
-  if @quick_mosaic(grid) is some(mosaic) { return mosaic }
-  sampler.mosaic_of(@picture(), request.width)
+  if @quick_mosaic(@grid(width)) is some(mosaic) { return mosaic }
+  sampler.mosaic_of(@picture(), width)
 }
 
 fn Source.quick_mosaic(self, grid: Grid) -> Mosaic? {

@@ -2,12 +2,11 @@
 import cli
 import io
 import system
-import ./coder { ImpossibleBudget, Request }
 import ./formats { Source }
 import ./grid { Height, TooLarge, TooTall, Width, max_cells }
-import ./options { Options }
+import ./options { Options, Request }
 import ./picture { Unreadable }
-import ./printing { Manuscript, print_page }
+import ./printing { ImpossibleBudget, Manuscript, print_page }
 import ./words
 
 // Returns the columns that the picture itself is drawn in.

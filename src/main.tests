@@ -77,6 +77,23 @@ test "an impossible budget is refused, with the least that would do" with scenar
   })
 }
 
+type Small = Int where 1 <= it <= 6
+
+test "any picture is drawn in its least budget, and refused in a byte less" (
+  across: Small,
+  down: Small,
+  width: Small,
+) with scenarios {
+  set_time_limit(120s)
+  (colors, row_overhead) = each(("16", 9), ("256", 14), ("true", 14))
+  least = grid.row_count(across, down, width) * (width + row_overhead)
+  with_tool(() => {
+    (options, picture) = ("-w {width} -c {colors}", black_picture(across, down))
+    expect run_command("{options} -b {least - 1}", input: picture) == impossible(width, least)
+    expect run_command("{options} -b {least}", input: picture).stdout.size == least
+  })
+}
+
 test "the least budget is given in full for the largest drawings" with scenarios {
   with_tool(() => {
     expect run_command("-w 1000 -b 1M", input: tall) == impossible(1000, 1_014_000)

@@ -1,7 +1,6 @@
 // The command line, its defaults, and the rules about which options go together.
 import cli
 import settings
-import ./coder { Request }
 import ./color { Palette }
 import ./grid { Height, Width }
 import ./layout { least_margin }
@@ -24,6 +23,8 @@ pub Options is cli.Cli {
   colors as "-c --colors COLORS",
   text as "-t --text FILE"
 }
+
+pub data Request { width: Width, budget: Int, palette: Palette }
 
 const default_columns = 80
 

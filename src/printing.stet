@@ -1,15 +1,18 @@
 // Draws the picture with what the text leaves of the budget, and prints them as one page.
 import io
-import ./coder { ImpossibleBudget, Request, least_budget }
+import ./coder { least_budget }
 import ./formats { Source }
 import ./grid { RowCount, TooLarge, Width, is_too_large }
 import ./layout { Frame }
+import ./options { Request }
 import ./page
 import ./picture { Unreadable }
 import ./row { column_count }
 import ./words { Word }
 
 pub data Manuscript { words: List<Word>, page_width: Width }
+
+pub data ImpossibleBudget { least: Int }
 
 // The picture is drawn in `drawn_width` columns, and spaces fill its rows to the request's width.
 // The limit on cells, the least budget and the text's room all go by those whole rows.
@@ -27,13 +30,10 @@ pub fn print_page(
   claim never uses Stdout except [io.write_stdout]
   claim io.write_stdout.calls.size <= 1
   claim before io.write_stdout(text) {
-    text.size <= request.budget and any coder.draw(drawn, asked) returned rows {
-      asked == Request {
-        ..request,
-        width: drawn_width,
-        budget: request.budget - row_count * spaces - cost,
-      }
-        and Source.mosaic(old source, asked) returned drawn
+    text.size <= request.budget and any coder.draw(drawn, palette, budget) returned rows {
+      palette == request.palette
+        and budget == request.budget - row_count * spaces - cost
+        and Source.mosaic(old source, drawn_width) returned drawn
         and text == page.page_of(rows, spaces, lines)
         and (manuscript is not none
           or spaces > 0
@@ -52,9 +52,10 @@ pub fn print_page(
       and e.cells == row_count * request.width
       and Source.mosaic never called
       and io.write_stdout never called
-  } else if request.budget < least_budget(row_count, request) + cost {
+  } else if request.budget < least_budget(row_count, request.width, request.palette) + cost {
     fails ImpossibleBudget(e)
-      and e.least == least_budget(row_count, request) + cost
+      and e.least == least_budget(row_count, request.width, request.palette) + cost
+      and Source.mosaic never called
       and io.write_stdout never called
   } else if fails Unreadable(_) {
     io.write_stdout never called
@@ -62,16 +63,15 @@ pub fn print_page(
     io.write_stdout called and not fails ImpossibleBudget(_) and not fails TooLarge(_)
   }
 
-  (height, fill) = (source.grid(drawn_width).rows, request.width - drawn_width)
-  grid.check_size(height, request.width)
-  text_lines = lines_around(height, request.width, manuscript)
-  added = height * fill + page.text_cost(text_lines, height)
-  alone = Request { ..request, width: drawn_width, budget: request.budget - added }
-  rows = coder.draw(source.mosaic(alone), alone) catch ImpossibleBudget(e) {
-    fail ImpossibleBudget { least: e.least + added }
-  }
+  (rows, fill) = (source.grid(drawn_width).rows, request.width - drawn_width)
+  grid.check_size(rows, request.width)
+  text_lines = lines_around(rows, request.width, manuscript)
+  added = rows * fill + page.text_cost(text_lines, rows)
+  least = coder.least_size(rows, drawn_width, request.palette) + added
+  if request.budget < least { fail ImpossibleBudget { least } }
 
-  io.write_stdout(page.joined(rows, fill, text_lines))
+  drawing = coder.draw(source.mosaic(drawn_width), request.palette, request.budget - added)
+  io.write_stdout(page.joined(drawing, fill, text_lines))
 }
 
 fn lines_around(rows: RowCount, picture_width: Width, manuscript: Manuscript?) -> List<Text> {
