@@ -2,30 +2,13 @@
 import cli
 import io
 import system
-import ./formats { Source }
-import ./grid { Height, TooLarge, TooTall, Width, max_cells }
-import ./options { Options, Request }
+import ./footprint { Footprint }
+import ./formats
+import ./grid { TooLarge, max_cells }
+import ./options { Options }
 import ./picture { Unreadable }
 import ./printing { ImpossibleBudget, Manuscript, print_page }
 import ./words
-
-// Returns the columns that the picture itself is drawn in.
-fn narrowed(asked: Width, source: Source, height: Height?) -> Width fails TooTall {
-  claim fails == (height is some(most) and source.grid(1).rows > most)
-  claim if fails TooTall(e) { e.least == source.grid(1).rows and e.height == height }
-  claim if succeeds {
-    if height is some(most) and source.grid(asked).rows > most {
-      result < asked and source.grid(result).rows <= most and every wider: Width {
-        if wider > result { source.grid(wider).rows > most }
-      }
-    } else {
-      result == asked
-    }
-  }
-
-  most_rows = height else return asked
-  source.grid(asked).width_within(most_rows)
-}
 
 // Apart from --help, only print_page writes to standard output.
 claim never uses Stdout except [print_page, cli.read, cli.report]
@@ -60,62 +43,56 @@ fn report(exit_code: u8, message: Str) -> u8 {
 
 fn main() -> u8 {
   claim print_page.calls.size <= 1
-  claim before print_page(source, request, drawn_width, manuscript) {
+  claim before print_page(source, footprint, request, manuscript) {
     formats.open returned source
-      and any Options.request returned asked {
-        request == Request { ..asked, width: request.width }
-      }
-      and narrowed returned drawn_width
+      and Footprint.of returned footprint
+      and Options.request returned request
       and read_manuscript returned manuscript
   }
 
-  claim before narrowed(width, source, height) {
+  claim before Footprint.of(source, request) {
     formats.open returned source
-      and any Options.request returned asked { width == asked.width }
-      and any cli.read<Options> returned options { height == options.height }
+      and Options.request returned request
+      and any cli.read<Options> returned options { request.most_rows == options.height }
   }
 
   // However the width is chosen, the picture never runs past the pane.
-  claim before print_page(source, _, drawn_width, _) {
+  claim before print_page(source, footprint, _, _) {
     every cli.read<Options> returned options {
-      if options.height is some(most) { source.grid(drawn_width).rows <= most }
+      if options.height is some(most) { source.grid(footprint.drawn_width).rows <= most }
     }
   }
 
   // However the picture is drawn, its rows have the width that was given. If none was, they aren't
   // filled.
-  claim before print_page(_, request, drawn_width, _) {
+  claim before print_page(_, footprint, _, _) {
     every cli.read<Options> returned options {
-      if options.width is some(given) {
-        request.width == given
-      } else {
-        request.width == drawn_width
-      }
+      footprint.printed_width == (options.width else footprint.drawn_width)
     }
   }
 
   claim (result == 1) == (print_page failed ImpossibleBudget(_))
   claim if print_page failed TooLarge(_) { result == 2 }
   claim if read_manuscript failed _ { result == 2 and formats.open never called }
-  claim if narrowed failed _ { result == 2 and print_page never called }
+  claim if Footprint.of failed _ { result == 2 and print_page never called }
   claim if result is 1 | 2 { io.write_stdout never called }
 
   // A refusal gets a message, which has the very figure that was worked out.
-  claim not (narrowed failed _ or print_page failed _) or report called
+  claim not (Footprint.of failed _ or print_page failed _) or report called
   claim before report(_, message) {
-    every print_page(_, request, _, _) failed failure {
+    every print_page(_, footprint, _, _) failed failure {
       match failure {
         TooLarge(e) => message
-          == "the drawing is too large: at width {request.width} it has {e.cells} cells, and the most is 1000000"
+          == "the drawing is too large: at width {footprint.printed_width} it has {e.cells} cells, and the most is 1000000"
         ImpossibleBudget(e) => message
-          == "the budget is impossible: at width {request.width}, this picture needs at least {e.least} bytes"
+          == "the budget is impossible: at width {footprint.printed_width}, this picture needs at least {e.least} bytes"
         else => true
       }
     }
   }
 
   claim before report(_, message) {
-    every narrowed failed e {
+    every Footprint.of failed e {
       message
         == "the picture is too tall: even at width 1 it has {e.least} rows, and --height is {e.height}"
     }
@@ -129,40 +106,39 @@ fn main() -> u8 {
       or read_manuscript failed _
       or read_whole failed _
       or formats.open failed _
-      or narrowed failed _
+      or Footprint.of failed _
       or print_page failed Unreadable(_)
       or print_page failed TooLarge(_)
   }
 
-  claim not formats.open returned _ or narrowed failed _ or print_page called
+  claim not formats.open returned _ or Footprint.of failed _ or print_page called
 
   // Unless it only gave help, success means that the whole page was printed.
   claim if result == 0 { cli.read failed _ or print_page returned _ }
 
   options = cli.read<Options>("blockpic") catch e { return cli.report(e) }
-  asked = options.request() catch e { return cli.report(e) }
+  request = options.request() catch e { return cli.report(e) }
   manuscript = read_manuscript(options) catch e { return report(2, "{e}") }
   file = read_whole(options.file?.path()) catch e { return report(2, "{e}") }
   source = formats.open(file) catch e { return report(2, e.message()) }
-  drawn_width = narrowed(asked.width, source, options.height) catch e {
+  footprint = Footprint.of(source, request) catch e {
     return report(
       2,
       "the picture is too tall: even at width 1 it has {e.least} rows, and --height is {e.height}",
     )
   }
 
-  request = Request { ..asked, width: options.width else drawn_width }
   prove "{max_cells}" == "1000000"  // The claim on its message has the figure written out.
-  print_page(source, request, drawn_width, manuscript) catch failure {
+  print_page(source, footprint, request, manuscript) catch failure {
     return match failure {
       Unreadable(e) => report(2, e.message())
       TooLarge(e) => report(
         2,
-        "the drawing is too large: at width {request.width} it has {e.cells} cells, and the most is {max_cells}",
+        "the drawing is too large: at width {footprint.printed_width} it has {e.cells} cells, and the most is {max_cells}",
       )
       ImpossibleBudget(e) => report(
         1,
-        "the budget is impossible: at width {request.width}, this picture needs at least {e.least} bytes",
+        "the budget is impossible: at width {footprint.printed_width}, this picture needs at least {e.least} bytes",
       )
       io.Error(e) => report(3, "the output is incomplete: {e.text()}")
     }

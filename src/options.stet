@@ -24,7 +24,14 @@ pub Options is cli.Cli {
   text as "-t --text FILE"
 }
 
-pub data Request { width: Width, budget: Int, palette: Palette }
+// What the options ask of the picture, once they've been checked and given their defaults.
+pub data Request {
+  asked_width: Width,
+  is_width_given: Bool,
+  most_rows: Height?,
+  budget: Int,
+  palette: Palette,
+}
 
 const default_columns = 80
 
@@ -44,12 +51,18 @@ pub fn Options.request(self) -> Request fails cli.Error {
     else fail cli.invalid("blockpic", "--budget must be a number of bytes, such as 6000 or 8k")
   palette =
     palette_named(@colors) else fail cli.invalid("blockpic", "--colors must be 16, 256 or true")
-  Request { width: @picture_width(), budget, palette }
+  Request {
+    asked_width: @asked_width(),
+    is_width_given: @width is not none,
+    most_rows: @height,
+    budget,
+    palette,
+  }
 }
 
 pub fn Options.page_width(self) -> Width { @page else default_columns }
 
-fn Options.picture_width(self) -> Width fails cli.Error {
+fn Options.asked_width(self) -> Width fails cli.Error {
   if @text is none {
     if @page is not none { fail cli.invalid("blockpic", "--page needs --text") }
     return @width else default_columns
