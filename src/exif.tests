@@ -1,3 +1,8 @@
+// Exif data that has only an orientation, in little-endian order.
+pub fn tiff_of(orientation: Int) -> List<u8> {
+  concat(["II", [u8(42), 0, 8, 0, 0, 0, 1, 0, 0x12, 1, 3, 0, 1, 0, 0, 0, u8(orientation), 0, 0, 0]])
+}
+
 test "the orientation is read in either byte order, and not from data that's cut short" {
   tiff = each(
     concat([
@@ -6,7 +11,7 @@ test "the orientation is read in either byte order, and not from data that's cut
       [u8(9); 12],
       [u8(1), 0x12, 0, 3, 0, 0, 0, 1, 0, 6, 0, 0],
     ]),
-    concat(["II", [u8(42), 0, 8, 0, 0, 0, 1, 0], [u8(0x12), 1, 3, 0, 1, 0, 0, 0, 6, 0, 0, 0]]),
+    tiff_of(6),
   )
 
   expect orientation(tiff) == 6

@@ -1,6 +1,7 @@
 // These tests run the real main on a simulated machine.
 import codec
 import server/scenarios { CommandResult, run_command, start_command, write_file }
+import ./jpeg/edits
 import ./jpeg/frame as jpeg_frame
 import ./jpeg/writer
 
@@ -245,9 +246,8 @@ fn unsupported_jpeg(form: Str) -> CommandResult {
 
 test "a JPEG that leaves out its Huffman tables is named as unsupported" with scenarios {
   with_tool(() => {
-    tables = gradient_jpeg.find_bytes([0xFF, 0xC4]) else panic("no tables")
-    scan = gradient_jpeg.find_bytes([0xFF, 0xDA]) else panic("no scan")
-    write_file("webcam.jpg", concat([gradient_jpeg[..tables], gradient_jpeg[scan..]]))
+    (before, _, after) = edits.cut_at_tables(gradient_jpeg)
+    write_file("webcam.jpg", concat([before, after]))
     for budget in [9000, 0] {
       expect run_command("webcam.jpg -b {budget}")
         == unsupported_jpeg("leaves out its Huffman tables")
@@ -257,11 +257,8 @@ test "a JPEG that leaves out its Huffman tables is named as unsupported" with sc
 
 test "a JPEG that gives its height after its first scan is named as unsupported" with scenarios {
   with_tool(() => {
-    var file = copy gradient_jpeg
-    frame = file.find_bytes([0xFF, 0xC0]) else panic("no frame")
-    file[frame + 5..frame + 7].copy_from([0, 0])
-    late_height = [u8(0xFF), 0xDC, 0, 4, 0, 18]
-    write_file("fax.jpg", concat([file[..file.size - 2], late_height, file[file.size - 2..]]))
+    late_height = writer.segment(0xDC, [0, 18])
+    write_file("fax.jpg", edits.ending_with(edits.resized(copy gradient_jpeg, 20, 0), late_height))
     for budget in [9000, 0] {
       expect run_command("fax.jpg -b {budget}")
         == unsupported_jpeg("gives its height after its first scan")
@@ -432,7 +429,7 @@ test "a picture that's refused prints none of the text" with scenarios {
       == too_large(1001, 1_002_001)
 
     // This damage is only found in the pixels, after the text has been set.
-    write_file("torn.jpg", concat([gradient_jpeg[..gradient_jpeg.size - 40], [0xFF, 0xD9]]))
+    write_file("torn.jpg", edits.torn(gradient_jpeg, 38))
     expect run_command("torn.jpg -t novel.txt -b 0").exit_code == 1
     expect run_command("torn.jpg -t novel.txt -b 8k") == refused(2, "the picture is cut short")
   })

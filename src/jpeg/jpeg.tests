@@ -1,6 +1,7 @@
 import random
 import ../picture { Picture }
 import ../sampler
+import ./edits { cut_at_tables, ending_with, resized, starting_with, torn }
 import ./writer { Pass, segment }
 
 fn decode(file: [u8]) -> Picture { open(copy file).picture() }
@@ -84,7 +85,7 @@ test "a progressive scan that skips a bit or leaves the block is refused" {
   ) fails :damaged("order of scans")
 
   var file = writer.file_of(frame, [start], 0)
-  header = file.find_bytes([0xFF, 0xDA]) else panic("no scan")
+  header = edits.first_scan(file)
   file[header + 7..header + 9].copy_from([1, 64])
   expect decode(file) fails :damaged("scan")
 }
@@ -92,7 +93,7 @@ test "a progressive scan that skips a bit or leaves the block is refused" {
 test "an Adobe segment can say that the components are red, green and blue" {
   frame = random_frame(Layout.full_color.samplings, 2)
   file = writer.file_of(frame, [Pass { components: all_of(frame) }], 0)
-  expect decode(concat([file[..2], adobe_segment(0), file[2..]])) == frame.picture(true)
+  expect decode(starting_with(file, adobe_segment(0))) == frame.picture(true)
 }
 
 fn jfif() -> List<u8> {
@@ -104,7 +105,7 @@ fn adobe_segment(transform: u8) -> List<u8> {
 }
 
 test "a JFIF file keeps its colors if an Adobe segment is left in it" {
-  file = concat([gradient[..2], jfif(), adobe_segment(0), gradient[2..]])
+  file = starting_with(gradient, jfif() + adobe_segment(0))
   expect decode(file).pixel(0, 0) == decode(gradient).pixel(0, 0)
 }
 
@@ -127,7 +128,7 @@ test "every mix of signs gives the colors that other programs show, in both read
   if transform is some(code) { signs.push(adobe_segment(code)) }
   if each(false, true) { signs.reverse() }
   file = writer.file_of(frame, [Pass { components: all_of(frame) }], 0)
-  opened = open(concat([file[..2], signs.join([]), file[2..]]))
+  opened = open(starting_with(file, signs.join([])))
   expected = frame.picture(is_shown_as_rgb(has_jfif, transform, is_named_rgb))
   expect opened.picture() == expected
   quick = opened.quick_mosaic(opened.grid(1), 1)
@@ -135,9 +136,9 @@ test "every mix of signs gives the colors that other programs show, in both read
 }
 
 test "a photograph that was taken sideways is turned upright" {
-  tiff = concat(["II", [u8(42), 0, 8, 0, 0, 0, 1, 0, 0x12, 1, 3, 0, 1, 0, 0, 0, 6, 0, 0, 0]])
-  segments = segment(0xE1, concat(["Exif", [u8(0), 0], tiff])) + segment(0xE1, "other metadata")
-  turned = decode(concat([gradient[..2], segments, gradient[2..]]))
+  said = segment(0xE1, concat(["Exif", [u8(0), 0], exif.tiff_of(6)]))
+  segments = said + segment(0xE1, "other metadata")
+  turned = decode(starting_with(gradient, segments))
   expect turned.width == 18 and turned.pixel(17, 0) == decode(gradient).pixel(0, 0)
 }
 
@@ -150,14 +151,7 @@ test "a component that's missing or is sent twice is refused" {
 
 test "a file that's cut short anywhere is refused" {
   for size in 2..gradient.size { expect decode(gradient[..size]) fails :truncated }
-  expect decode(concat([gradient[..gradient.size - 12], [u8(0xFF), 0xD9]])) fails :truncated
-}
-
-// Changes the size that a file's frame says it has.
-fn resized(take file: List<u8>, width: u16, height: u16) -> List<u8> {
-  at = file.find_bytes([0xFF, 0xC0]) else file.find_bytes([0xFF, 0xC2]) else panic("no frame")
-  file[at + 5..at + 9].copy_from(concat([height.be_bytes(), width.be_bytes()]))
-  file
+  expect decode(torn(gradient, 10)) fails :truncated
 }
 
 test "a picture whose height has lost a bit isn't drawn as its top half" {
@@ -194,7 +188,7 @@ test "no changed byte makes it panic, or makes the readers disagree" (
 test "of two faults, the one that comes first in the file is reported" {
   frame = random_frame(Layout.gray.samplings, 8)
   var file = writer.file_of(frame, [Pass { components: [0] }], 0)
-  header = file.find_bytes([0xFF, 0xDA]) else panic("no scan")
+  header = edits.first_scan(file)
   file[header + 10] = 0xF0
   file.replace_range(file.size - 3, file.size, segment(0xC9, []))
   expect decode(file) fails :damaged("Huffman code")
@@ -277,7 +271,7 @@ test "any interval may end in a few stray bytes and then zeros, but in nothing m
   set_time_limit(120s)
   var rng = random.new(seed)
   file = any_file(u8(8 + rng.below(30)), u8(8 + rng.below(30)), edit rng)
-  first_scan = file.find_bytes([0xFF, 0xDA]) else panic("no scan")
+  first_scan = edits.first_scan(file)
   ends = List
     .filled_by(file.size - 1, at => at)
     .filter(
@@ -294,23 +288,15 @@ test "any interval may end in a few stray bytes and then zeros, but in nothing m
   expect padded.quick_mosaic(padded.grid(3), 2) == sound.quick_mosaic(sound.grid(3), 2)
 }
 
-// Returns what comes before the segment that has a file's Huffman tables, its body, and the rest.
-fn cut_at_tables(file: [u8]) -> ([u8], [u8], [u8]) {
-  start = file.find_bytes([0xFF, 0xC4]) else panic("no tables")
-  end = start + 2 + file.load_be16(start + 2)
-  (file[..start], file[start + 4..end], file[end..])
-}
-
 test "any file with no Huffman table before its first scan is unsupported" (seed: u16) {
   set_time_limit(120s)
   var rng = random.new(seed)
   file = any_file(u8(1 + rng.below(20)), u8(1 + rng.below(20)), edit rng)
   (before, tables, after) = cut_at_tables(file)
-  (scans, end) = (after[..after.size - 2], after[after.size - 2..])
   for changed in [
     concat([before, after]),
     concat([before, segment(0xC4, []), after]),
-    concat([before, scans, segment(0xC4, tables), end]),
+    ending_with(concat([before, after]), segment(0xC4, tables)),
   ] {
     expect decode(changed) fails :unsupported(form) and form.contains("Huffman tables")
   }

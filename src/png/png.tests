@@ -1,5 +1,5 @@
 import random
-import ../exif
+import ../exif { tiff_of }
 
 fn decode(file: [u8]) -> Picture { open(file).picture() }
 
@@ -101,10 +101,6 @@ test "every filter, worked by hand" {
 test "an interlaced picture's passes go to their places" {
   lines: List<u8> = [0, 1, 0, 3, 0, 7, 9, 0, 2, 0, 8, 0, 4, 5, 6]
   expect Sample { width: 3, height: 3, interlace: 1, lines }.grays() == [1, 2, 3, 4, 5, 6, 7, 8, 9]
-}
-
-fn tiff_of(orientation: Int) -> List<u8> {
-  concat(["II", [u8(42), 0, 8, 0, 0, 0, 1, 0, 0x12, 1, 3, 0, 1, 0, 0, 0, u8(orientation), 0, 0, 0]])
 }
 
 test "any picture is turned upright by Exif data that's before or after its pixels" {
