@@ -5,26 +5,69 @@ import ./jpeg/edits
 import ./jpeg/frame as jpeg_frame
 import ./jpeg/writer
 
-// Red above white, beside blue. At a width of 2, it's one row.
-const flag = "P3 2 2 255  255 0 0  0 0 255  255 255 255  0 0 255"
-
-// These are drawn in half as many rows as columns, and in as many.
-const square = "P2 1 1 255 9"
-const tall = "P2 1 2 255 9 9"
-
 fn with_tool(scene: fn()) {
   scenarios.run(main, autostart: false, files: [("flag.ppm", flag), ("novel.txt", "It was")], scene)
 }
 
+// Red above white, beside blue. At a width of 2, it's one row.
+const flag = "P3 2 2 255  255 0 0  0 0 255  255 255 255  0 0 255"
+const flag_row = "^[38;5;196;48;5;231m▀^[48;5;21m ^[m"
+
+const cut_short = "P2 1 2 255 9"
+const gradient_png: [u8] = embed "../test/pictures/gradient.png"
+const gradient_jpeg: [u8] = embed "../test/pictures/gradient.jpg"
+
+// A square one is drawn in half as many rows as columns.
+fn black(across: Int, down: Int) -> Text { "P2 {across} {down} 255 {"0 ".repeat(across * down)}" }
+
+fn black_row(width: Int) -> Text { "^[48;5;16m{" ".repeat(width)}^[m" }
+
+fn filled_row(drawn_width: Int, printed_width: Int) -> Text {
+  black_row(drawn_width) + " ".repeat(printed_width - drawn_width)
+}
+
+// In what's printed, ^ stands for ESC.
 fn printed(text: Str) -> CommandResult { CommandResult { stdout: text.replace("^", "\u{1b}") } }
+
+fn black_rows(width: Int, rows: Int) -> CommandResult {
+  printed("{black_row(width)}\n".repeat(rows))
+}
+
+const chapter = "We cross at the ford\nby night, she said.\n\nNobody answered her.\n"
+
+// The chapter on a page of 14 columns, with a picture of two such rows in 4 of them.
+fn chapter_beside(row: Str) -> CommandResult {
+  printed("{row}  We cross\n{row}  at the\nford by night,\nshe said.\n\nNobody\nanswered her.\n")
+}
 
 fn refused(exit_code: u8, message: Str) -> CommandResult {
   CommandResult { exit_code, stderr: "blockpic: {message}\n" }
 }
 
+fn too_tall(rows: Int, height: Int) -> CommandResult {
+  refused(
+    2,
+    "the picture is too tall: even at width 1 it has {rows} rows, and --height is {height}",
+  )
+}
+
+fn too_large(width: Int, cells: Int) -> CommandResult {
+  refused(
+    2,
+    "the drawing is too large: at width {width} it has {cells} cells, and the most is 1000000",
+  )
+}
+
+fn impossible(width: Int, least: Int) -> CommandResult {
+  refused(
+    1,
+    "the budget is impossible: at width {width}, this picture needs at least {least} bytes",
+  )
+}
+
 test "a picture is read from a file or from standard input" with scenarios {
   with_tool(() => {
-    expected = printed("^[38;5;196;48;5;231m▀^[48;5;21m ^[m\n")
+    expected = printed("{flag_row}\n")
     expect run_command("flag.ppm -w 2 -b 1k") == expected
     expect run_command("--width 2 --budget 38", input: flag) == expected
     expect run_command("- -w 2 -b 38 --colors 256", input: flag) == expected
@@ -49,23 +92,15 @@ test "an exact color's code has its red, green and blue in that order" with scen
 
 test "a KiB is 1,024 bytes, and a k is 1,000" with scenarios {
   with_tool(() => {
-    expect run_command("-w 71 -b 1KiB", input: black_picture(3, 1)) == black_rows(71, 12)
-    expect run_command("-w 71 -b 1k", input: black_picture(3, 1)) == impossible(71, 1020)
+    expect run_command("-w 71 -b 1KiB", input: black(3, 1)) == black_rows(71, 12)
+    expect run_command("-w 71 -b 1k", input: black(3, 1)) == impossible(71, 1020)
   })
 }
 
 test "the width is 80 unless it's given" with scenarios {
   with_tool(() => {
-    expect run_command("-b 94", input: "P2 80 1 1 {"0 ".repeat(80)}")
-      == printed("^[48;5;16m{" ".repeat(80)}^[m\n")
+    expect run_command("-b 94", input: black(80, 1)) == black_rows(80, 1)
   })
-}
-
-fn impossible(width: Int, least: Int) -> CommandResult {
-  refused(
-    1,
-    "the budget is impossible: at width {width}, this picture needs at least {least} bytes",
-  )
 }
 
 test "an impossible budget is refused, with the least that would do" with scenarios {
@@ -89,7 +124,7 @@ test "any picture is drawn in its least budget, and refused in a byte less" (
   (colors, row_overhead) = each(("16", 9), ("256", 14), ("true", 14))
   least = grid.row_count(across, down, width) * (width + row_overhead)
   with_tool(() => {
-    (options, picture) = ("-w {width} -c {colors}", black_picture(across, down))
+    (options, picture) = ("-w {width} -c {colors}", black(across, down))
     expect run_command("{options} -b {least - 1}", input: picture) == impossible(width, least)
     expect run_command("{options} -b {least}", input: picture).stdout.size == least
   })
@@ -97,46 +132,39 @@ test "any picture is drawn in its least budget, and refused in a byte less" (
 
 test "the least budget is given in full for the largest drawings" with scenarios {
   with_tool(() => {
-    expect run_command("-w 1000 -b 1M", input: tall) == impossible(1000, 1_014_000)
-    expect run_command("-w 1414 -b 1M -c 16", input: square) == impossible(1414, 1_006_061)
+    expect run_command("-w 1000 -b 1M", input: black(1, 2)) == impossible(1000, 1_014_000)
+    expect run_command("-w 1414 -b 1M -c 16", input: black(1, 1)) == impossible(1414, 1_006_061)
   })
-}
-
-fn too_large(width: Int, cells: Int) -> CommandResult {
-  refused(
-    2,
-    "the drawing is too large: at width {width} it has {cells} cells, and the most is 1000000",
-  )
 }
 
 test "a drawing of over a million cells is refused, whatever its budget" with scenarios {
   with_tool(() => {
-    expect run_command("-w 1001 -b 8k", input: tall) == too_large(1001, 1_002_001)
-    expect run_command("-w 1001 -b 2M", input: tall) == too_large(1001, 1_002_001)
-    expect run_command("-w 1415 -b 1M -c 16", input: square) == too_large(1415, 1_001_820)
-    expect run_command("-w 65535 -b 10G", input: square) == too_large(65535, 2_147_450_880)
+    expect run_command("-w 1001 -b 8k", input: black(1, 2)) == too_large(1001, 1_002_001)
+    expect run_command("-w 1001 -b 2M", input: black(1, 2)) == too_large(1001, 1_002_001)
+    expect run_command("-w 1415 -b 1M -c 16", input: black(1, 1)) == too_large(1415, 1_001_820)
+    expect run_command("-w 65535 -b 10G", input: black(1, 1)) == too_large(65535, 2_147_450_880)
   })
 }
 
 test "a million cells are allowed, and one more isn't" with scenarios {
   with_tool(() => {
-    expect run_command("-w 1000 -b 1M", input: tall).exit_code == 1
-    expect run_command("-w 9901 -b 1M", input: "P2 49 1 1 {"0 ".repeat(49)}")
-      == too_large(9901, 1_000_001)
+    expect run_command("-w 1000 -b 1M", input: black(1, 2)).exit_code == 1
+    expect run_command("-w 9901 -b 1M", input: black(49, 1)) == too_large(9901, 1_000_001)
   })
 }
 
 test "a wrong option or a picture that's cut short is reported before the size" with scenarios {
   with_tool(() => {
-    expect run_command("-w 65535 -b 10G -c 8", input: square).stderr.contains("--colors must be")
-    expect run_command("-w 65535 -b 10G", input: "P2 1 2 255 9")
+    expect run_command("-w 65535 -b 10G -c 8", input: black(1, 1)).stderr
+      .contains("--colors must be")
+    expect run_command("-w 65535 -b 10G", input: cut_short)
       == refused(2, "the picture is cut short")
   })
 }
 
 test "there's no limit on the budget" with scenarios {
   with_tool(() => {
-    expect run_command("-w 2 -b 10G", input: "P2 1 1 255 0") == printed("^[48;5;16m  ^[m\n")
+    expect run_command("-w 2 -b 10G", input: black(1, 1)) == black_rows(2, 1)
   })
 }
 
@@ -149,22 +177,32 @@ test "a picture that can't be read is refused" with scenarios {
   })
 }
 
-test "a wrong option is refused, and named" with scenarios {
+test "a wrong option is refused and named, before any file is read" with scenarios {
   with_tool(() => {
     for (options, name) in [
-      ("", "--budget"),
-      ("-b lots", "--budget"),
-      ("-b -1", "--budget"),
-      ("-b 9k -w 0", "width"),
-      ("-b 9k -w 65536", "width"),
-      ("-b 9k -c 8", "--colors"),
-      ("-b 1k --height 0", "--height"),
-      ("-b 9k --height -1", "--height"),
-      ("-b 9k --height 65536", "--height"),
-      ("-b 9k --height 1.5", "--height"),
-      ("-b 9k --height", "--height"),
+      ("flag.ppm", "--budget"),
+      ("flag.ppm -b lots", "--budget"),
+      ("flag.ppm -b -1", "--budget"),
+      ("flag.ppm -b 9k -w 0", "width"),
+      ("flag.ppm -b 9k -w 65536", "width"),
+      ("flag.ppm -b 9k -c 8", "--colors"),
+      ("flag.ppm -b 1k --height 0", "--height"),
+      ("flag.ppm -b 9k --height -1", "--height"),
+      ("flag.ppm -b 9k --height 65536", "--height"),
+      ("flag.ppm -b 9k --height 1.5", "--height"),
+      ("flag.ppm -b 9k --height", "--height"),
+      ("-b 8k -t -", "--text"),
+      ("-b 8k - --text -", "--text"),
+      ("-b 8k gone.png --page 80", "--page"),
+      ("-b 8k gone.png -t gone.txt -w 77", "--page"),
+      ("-b 8k gone.png -t gone.txt -w 65535 --page 65535", "--page"),
+      ("-b 8k gone.png -t gone.txt --page 6", "--page"),
+      ("-b 8k gone.png -t gone.txt --page 1", "--page"),
+      ("-b 8k gone.png -t gone.txt --page 0", "--page"),
+      ("-b 8k gone.png -t gone.txt --page 65536", "--page"),
+      ("-b 8k gone.png -t gone.txt -c 8", "--colors"),
     ] {
-      run = run_command("flag.ppm {options}")
+      run = run_command(options, input: black(1, 1))
       expect run.exit_code == 2 and run.stdout == "" and run.stderr.lines()[0].contains(name)
     }
   })
@@ -177,9 +215,6 @@ test "lost output is reported" with scenarios {
     expect process.wait_for_exit(1m) == 3
   })
 }
-
-const gradient_png: [u8] = embed "../test/pictures/gradient.png"
-const gradient_jpeg: [u8] = embed "../test/pictures/gradient.jpg"
 
 test "a format is told by its contents" with scenarios {
   with_tool(() => {
@@ -278,28 +313,22 @@ test "a JPEG with two components is named as unsupported" with scenarios {
   })
 }
 
-const black = "P2 1 1 255 0"
-const chapter = "We cross at the ford\nby night, she said.\n\nNobody answered her.\n"
-
-fn black_row(width: Int) -> Text { "^[48;5;16m{" ".repeat(width)}^[m" }
-
 test "text goes beside the picture and then below it, within one budget" with scenarios {
   with_tool(() => {
     write_file("ch.txt", chapter)
-    row = black_row(4)
-    expect run_command("-t ch.txt -w 4 --page 14 -b 101", input: black) == printed(
-      "{row}  We cross\n{row}  at the\nford by night,\nshe said.\n\nNobody\nanswered her.\n"
-    )
+    expect run_command("-t ch.txt -w 4 --page 14 -b 101", input: black(1, 1))
+      == chapter_beside(black_row(4))
 
     for budget in [100, 36, 0] {
-      expect run_command("-t ch.txt -w 4 --page 14 -b {budget}", input: black) == impossible(4, 101)
+      expect run_command("-t ch.txt -w 4 --page 14 -b {budget}", input: black(1, 1))
+        == impossible(4, 101)
     }
   })
 }
 
 test "text may be on standard input, and the picture takes half the page" with scenarios {
   with_tool(() => {
-    write_file("map.pgm", black)
+    write_file("map.pgm", black(1, 1))
     row = black_row(10)
     text = "\u{feff}\r\nOne.\r\n\tTwo\t too.\r\n \r\n\r\n"
     expect run_command("map.pgm --text - --page 21 -b 1k", input: text)
@@ -310,7 +339,7 @@ test "text may be on standard input, and the picture takes half the page" with s
 test "the page is 80 columns unless it's given" with scenarios {
   with_tool(() => {
     write_file("ch.txt", "x".repeat(38 + 80 + 1))
-    expect run_command("-t ch.txt -b 1k", input: "P2 40 1 1 {"0 ".repeat(40)}")
+    expect run_command("-t ch.txt -b 1k", input: black(40, 1))
       == printed("{black_row(40)}  {"x".repeat(38)}\n{"x".repeat(80)}\nx\n")
   })
 }
@@ -319,7 +348,7 @@ test "words are cut by their columns" with scenarios {
   with_tool(() => {
     write_file("ch.txt", "a cafe\u{301}s 地図地図地図地 “x”")
     row = black_row(4)
-    expect run_command("-t ch.txt -w 4 --page 10 -b 1k", input: black)
+    expect run_command("-t ch.txt -w 4 --page 10 -b 1k", input: black(1, 1))
       == printed("{row}  a\n{row}  cafe\u{301}\ns\n地図地図地\n図地 “x”\n")
   })
 }
@@ -328,7 +357,7 @@ test "the sign for the end of a verse takes a column" with scenarios {
   with_tool(() => {
     write_file("ch.txt", "abcdefgh\u{6dd}")
     row = black_row(2)
-    expect run_command("-t ch.txt -w 2 --page 12 -b 1k", input: black_picture(1, 2))
+    expect run_command("-t ch.txt -w 2 --page 12 -b 1k", input: black(1, 2))
       == printed("{row}  abcdefgh\n{row}  \u{6dd}\n")
   })
 }
@@ -336,7 +365,7 @@ test "the sign for the end of a verse takes a column" with scenarios {
 test "paragraphs may be indented with U+3000" with scenarios {
   with_tool(() => {
     write_file("ch.txt", "\u{3000}\u{3000}山高。\n\u{3000}\u{3000}水长！\u{3000}月明。\n")
-    expect run_command("-t ch.txt -w 2 -b 1k", input: black)
+    expect run_command("-t ch.txt -w 2 -b 1k", input: black(1, 1))
       == printed("{black_row(2)}  山高。\n\n水长！ 月明。\n")
   })
 }
@@ -344,7 +373,7 @@ test "paragraphs may be indented with U+3000" with scenarios {
 test "a form feed separates words, and a line with only one separates paragraphs" with scenarios {
   with_tool(() => {
     write_file("ch.txt", "One.\n\u{c}\nTwo\n\u{c}and\u{c}three.\n")
-    expect run_command("-t ch.txt -w 2 -b 1k", input: black)
+    expect run_command("-t ch.txt -w 2 -b 1k", input: black(1, 1))
       == printed("{black_row(2)}  One.\n\nTwo and three.\n")
   })
 }
@@ -353,7 +382,7 @@ test "controls in the text never reach the terminal" with scenarios {
   with_tool(() => {
     write_file("ch.txt", "a\u{1b}[2Jb\u{9b} c\u{7}")
     expect run_command("-t ch.txt -w 2 -b 56", input: flag)
-      == printed("^[38;5;196;48;5;231m▀^[48;5;21m ^[m  a\u{fffd}[2Jb\u{fffd} c\u{fffd}\n")
+      == printed("{flag_row}  a\u{fffd}[2Jb\u{fffd} c\u{fffd}\n")
   })
 }
 
@@ -377,34 +406,14 @@ test "a text with no words gives the picture alone" with scenarios {
     }
 
     write_file("ch.txt", " \t\r\n\n")
-    expect run_command("-t ch.txt --page 9 -b 36", input: black) == black_rows(4, 2)
-  })
-}
-
-test "a wrong option about the text is named, before any file is read" with scenarios {
-  with_tool(() => {
-    for (options, name) in [
-      ("gone.png --page 80", "--page"),
-      ("-t -", "--text"),
-      ("- --text -", "--text"),
-      ("gone.png -t gone.txt -w 77", "--page"),
-      ("gone.png -t gone.txt -w 65535 --page 65535", "--page"),
-      ("gone.png -t gone.txt --page 6", "--page"),
-      ("gone.png -t gone.txt --page 1", "--page"),
-      ("gone.png -t gone.txt --page 0", "--page"),
-      ("gone.png -t gone.txt --page 65536", "--page"),
-      ("gone.png -t gone.txt -c 8", "--colors"),
-    ] {
-      run = run_command("-b 8k {options}", input: black)
-      expect run.exit_code == 2 and run.stdout == "" and run.stderr.lines()[0].contains(name)
-    }
+    expect run_command("-t ch.txt --page 9 -b 36", input: black(1, 1)) == black_rows(4, 2)
   })
 }
 
 test "a page may be just 4 columns wider than the picture, and up to 65,535" with scenarios {
   with_tool(() => {
     for options in ["-w 76", "--page 7", "-w 1 --page 5", "-w 1 --page 65535"] {
-      expect run_command("-t novel.txt -b 8k {options}", input: black).exit_code == 0
+      expect run_command("-t novel.txt -b 8k {options}", input: black(1, 1)).exit_code == 0
     }
   })
 }
@@ -413,9 +422,9 @@ test "a text that can't be read is named, before any trouble with the picture" w
   with_tool(() => {
     write_file("latin.txt", [u8('c'), 'a', 'f', 0xE9])
     for picture in ["-", "gone.png", "flag.ppm", "flag.ppm -w 2000 --page 3000"] {
-      expect run_command("{picture} -t gone.txt -b 0", input: "P2 1 2 255 9")
+      expect run_command("{picture} -t gone.txt -b 0", input: cut_short)
         == refused(2, "\"gone.txt\": no such file or folder")
-      expect run_command("{picture} -t latin.txt -b 0", input: "P2 1 2 255 9")
+      expect run_command("{picture} -t latin.txt -b 0", input: cut_short)
         == refused(2, "\"latin.txt\": it isn't UTF-8 text")
     }
   })
@@ -423,9 +432,9 @@ test "a text that can't be read is named, before any trouble with the picture" w
 
 test "a picture that's refused prints none of the text" with scenarios {
   with_tool(() => {
-    expect run_command("-t novel.txt -b 8k", input: "P2 1 2 255 9")
+    expect run_command("-t novel.txt -b 8k", input: cut_short)
       == refused(2, "the picture is cut short")
-    expect run_command("-t novel.txt -w 1001 --page 2000 -b 0", input: tall)
+    expect run_command("-t novel.txt -w 1001 --page 2000 -b 0", input: black(1, 2))
       == too_large(1001, 1_002_001)
 
     // This damage is only found in the pixels, after the text has been set.
@@ -437,7 +446,7 @@ test "a picture that's refused prints none of the text" with scenarios {
 
 test "the limit of a million cells counts only the picture" with scenarios {
   with_tool(() => {
-    expect run_command("-t novel.txt -w 1000 --page 65535 -b 1M", input: tall)
+    expect run_command("-t novel.txt -w 1000 --page 65535 -b 1M", input: black(1, 2))
       == impossible(1000, 1_014_008)
   })
 }
@@ -449,21 +458,13 @@ test "the help gives the options for text" with scenarios {
   })
 }
 
-fn black_picture(across: Int, down: Int) -> Text {
-  "P2 {across} {down} 255 {"0 ".repeat(across * down)}"
-}
-
-fn black_rows(width: Int, rows: Int) -> CommandResult {
-  printed("{black_row(width)}\n".repeat(rows))
-}
-
 test "a picture that's taller than --height is drawn in fewer columns" with scenarios {
   with_tool(() => {
-    expect run_command("--height 1 -b 18", input: black_picture(3, 2)) == black_rows(4, 1)
-    expect run_command("--height 200 -b 3000", input: black_picture(1, 400)) == black_rows(1, 200)
-    expect run_command("--height 24 -b 8k", input: black_picture(6, 9)) == black_rows(32, 24)
+    expect run_command("--height 1 -b 18", input: black(3, 2)) == black_rows(4, 1)
+    expect run_command("--height 200 -b 3000", input: black(1, 400)) == black_rows(1, 200)
+    expect run_command("--height 24 -b 8k", input: black(6, 9)) == black_rows(32, 24)
     for width in [32, 33, 41666] {
-      expect run_command("--height 24 -b 2M -w {width}", input: black_picture(6, 9))
+      expect run_command("--height 24 -b 2M -w {width}", input: black(6, 9))
         == printed("{filled_row(32, width)}\n".repeat(24))
     }
   })
@@ -471,10 +472,9 @@ test "a picture that's taller than --height is drawn in fewer columns" with scen
 
 test "a picture that's within --height is drawn as it is without it" with scenarios {
   with_tool(() => {
-    expect run_command("--height 1 -b 1k", input: black_picture(40, 1)) == black_rows(80, 1)
+    expect run_command("--height 1 -b 1k", input: black(40, 1)) == black_rows(80, 1)
     for height in [1, 5, 65535] {
-      expect run_command("-w 2 --height {height} -b 38", input: flag)
-        == printed("^[38;5;196;48;5;231m▀^[48;5;21m ^[m\n")
+      expect run_command("-w 2 --height {height} -b 38", input: flag) == printed("{flag_row}\n")
     }
   })
 }
@@ -493,38 +493,31 @@ test "a narrowed picture is the one that its width gives" with scenarios {
 test "without --width, the least budget and the limit on cells go by the narrowed picture"
     with scenarios {
   with_tool(() => {
-    expect run_command("--height 2 -b 35", input: black) == impossible(4, 36)
-    expect run_command("--height 2 -b 36", input: black) == black_rows(4, 2)
+    expect run_command("--height 2 -b 35", input: black(1, 1)) == impossible(4, 36)
+    expect run_command("--height 2 -b 36", input: black(1, 1)) == black_rows(4, 2)
 
     // Half of this page is 32,767 columns.
     options = "-t empty.txt --page 65535 -b 1M"
     write_file("empty.txt", "")
-    expect run_command("{options} --height 1000", input: tall) == impossible(1000, 1_014_000)
-    expect run_command("{options} --height 1001", input: tall) == too_large(1001, 1_002_001)
+    expect run_command("{options} --height 1000", input: black(1, 2)) == impossible(1000, 1_014_000)
+    expect run_command("{options} --height 1001", input: black(1, 2)) == too_large(1001, 1_002_001)
   })
-}
-
-fn too_tall(rows: Int, height: Int) -> CommandResult {
-  refused(
-    2,
-    "the picture is too tall: even at width 1 it has {rows} rows, and --height is {height}",
-  )
 }
 
 test "a picture that's too tall in one column is refused, before its cells or its budget"
     with scenarios {
   with_tool(() => {
     for options in ["-b 0", "-b 1G", "-b 0 -w 1", "-b 0 -w 65535", "-b 8k -t novel.txt"] {
-      expect run_command("--height 1 {options}", input: black_picture(1, 3)) == too_tall(2, 1)
+      expect run_command("--height 1 {options}", input: black(1, 3)) == too_tall(2, 1)
     }
 
-    expect run_command("--height 199 -b 8k", input: black_picture(1, 400)) == too_tall(200, 199)
+    expect run_command("--height 199 -b 8k", input: black(1, 400)) == too_tall(200, 199)
   })
 }
 
 test "a bad text or a picture that's cut short is reported before the height" with scenarios {
   with_tool(() => {
-    expect run_command("--height 1 -t gone.txt -b 0", input: black_picture(1, 3))
+    expect run_command("--height 1 -t gone.txt -b 0", input: black(1, 3))
       == refused(2, "\"gone.txt\": no such file or folder")
     expect run_command("--height 1 -b 0", input: "P2 1 3 255 0 0")
       == refused(2, "the picture is cut short")
@@ -535,18 +528,17 @@ test "text has the rest of the page beside a narrowed picture, and goes on below
     with scenarios {
   with_tool(() => {
     write_file("ch.txt", chapter)
-    row = black_row(4)
-    expect run_command("-t ch.txt --page 14 --height 2 -b 101", input: black) == printed(
-      "{row}  We cross\n{row}  at the\nford by night,\nshe said.\n\nNobody\nanswered her.\n"
-    )
+    expect run_command("-t ch.txt --page 14 --height 2 -b 101", input: black(1, 1))
+      == chapter_beside(black_row(4))
 
-    expect run_command("-t ch.txt --page 14 --height 2 -b 100", input: black) == impossible(4, 101)
+    expect run_command("-t ch.txt --page 14 --height 2 -b 100", input: black(1, 1))
+      == impossible(4, 101)
   })
 }
 
 test "the page must have room for the width that's asked for, whatever the height" with scenarios {
   with_tool(() => {
-    run = run_command("-t novel.txt -w 77 --height 2 -b 8k", input: black)
+    run = run_command("-t novel.txt -w 77 --height 2 -b 8k", input: black(1, 1))
     expect run.exit_code == 2 and run.stdout == "" and run.stderr.contains("--page must be")
   })
 }
@@ -555,14 +547,10 @@ test "the help gives --height, and -h still asks for help" with scenarios {
   with_tool(() => { expect run_command("-h").stdout.contains("\n  --height N ") })
 }
 
-fn filled_row(picture_width: Int, width: Int) -> Text {
-  black_row(picture_width) + " ".repeat(width - picture_width)
-}
-
 test "a narrowed picture's rows are filled to --width, and the spaces count in the budget"
     with scenarios {
   with_tool(() => {
-    picture = black_picture(1, 2)
+    picture = black(1, 2)
     expect run_command("-w 4 --height 2 -b 36", input: picture)
       == printed("{filled_row(2, 4)}\n".repeat(2))
     expect run_command("-w 4 --height 2 -b 35", input: picture) == impossible(4, 36)
@@ -573,18 +561,16 @@ test "the spaces come after the reset, whatever the palette and the blocks" with
   with_tool(() => {
     expect run_command("-w 4 --height 2 -c 16 -b 28", input: "P2 1 2 255 120 120")
       == printed("^[100m  ^[m  \n".repeat(2))
-    expect run_command("-w 6 --height 1 -b 42", input: flag)
-      == printed("^[38;5;196;48;5;231m▀^[48;5;21m ^[m    \n")
+    expect run_command("-w 6 --height 1 -b 42", input: flag) == printed("{flag_row}    \n")
   })
 }
 
 test "text starts two spaces after a filled row" with scenarios {
   with_tool(() => {
     write_file("ch.txt", chapter)
-    (row, picture) = (filled_row(2, 4), black_picture(1, 2))
-    expect run_command("-t ch.txt -w 4 --page 14 --height 2 -b 101", input: picture) == printed(
-      "{row}  We cross\n{row}  at the\nford by night,\nshe said.\n\nNobody\nanswered her.\n"
-    )
+    (row, picture) = (filled_row(2, 4), black(1, 2))
+    expect run_command("-t ch.txt -w 4 --page 14 --height 2 -b 101", input: picture)
+      == chapter_beside(row)
 
     expect run_command("-t ch.txt -w 4 --page 14 --height 2 -b 100", input: picture)
       == impossible(4, 101)
@@ -606,12 +592,15 @@ test "a filled picture is the one that it gets alone, with the budget less the s
 
 test "the limit on cells counts the spaces that fill the rows" with scenarios {
   with_tool(() => {
-    expect run_command("-w 65535 --height 16 -b 10G", input: black) == too_large(65535, 1_048_560)
-    expect run_command("-w 62501 --height 16 -b 0", input: black) == too_large(62501, 1_000_016)
-    expect run_command("-w 62500 --height 16 -b 0", input: black) == impossible(62500, 1_000_224)
+    expect run_command("-w 65535 --height 16 -b 10G", input: black(1, 1))
+      == too_large(65535, 1_048_560)
+    expect run_command("-w 62501 --height 16 -b 0", input: black(1, 1))
+      == too_large(62501, 1_000_016)
+    expect run_command("-w 62500 --height 16 -b 0", input: black(1, 1))
+      == impossible(62500, 1_000_224)
 
     // It has only 10 rows in one column, and too many in two.
-    expect run_command("-w 65535 --height 19 -b 0", input: black_picture(1, 20))
+    expect run_command("-w 65535 --height 19 -b 0", input: black(1, 20))
       == impossible(65535, 655_490)
   })
 }
