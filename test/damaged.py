@@ -11,9 +11,9 @@ import sys
 import zlib
 from collections import Counter
 
-import formats
-from formats import ONE_BY_ONE, PROGRESSIVE, SEQUENTIAL, jpeg, oriented
-from rules import check_row
+from helpers import writers
+from helpers.writers import ONE_BY_ONE, PROGRESSIVE, SEQUENTIAL, jpeg, oriented
+from helpers.rules import check_row
 
 seed, count = map(int, sys.argv[1:] or [0, 2000])
 rng = random.Random(seed)
@@ -80,7 +80,7 @@ def damaged_png():
     lines = png_lines(width, height, depth * CHANNELS[color_type])
     parts = {"width": width, "height": height, "depth": depth, "color_type": color_type}
     chunks = [b"PLTE" + rng.randbytes(768), b"tRNS" + rng.randbytes(rng.choice([0, 2, 6, 99]))]
-    chunks.append(b"eXIf" + formats.tiff(rng.randint(1, 8)))
+    chunks.append(b"eXIf" + writers.tiff(rng.randint(1, 8)))
     where = rng.choice(["header", "palette", "exif", "lines", "codes", "stream"])
     if where == "header":
         name = rng.choice([*parts, "interlace"])
@@ -98,7 +98,7 @@ def damaged_png():
     compressed = packer.compress(lines) + packer.flush()
     if where in ("codes", "stream"):
         compressed = damaged(compressed, [0, 20] if where == "codes" else None)
-    return formats.png(**parts, compressed=compressed, chunks=chunks)
+    return writers.png(**parts, compressed=compressed, chunks=chunks)
 
 
 # The first is long enough to be skimmed in pieces.
@@ -126,19 +126,19 @@ lines = png_lines(700, 700, 8)
 last = len(lines) - 701
 stream = zlib.compress(lines)
 for file, message in [
-    (formats.png(700, 700, 8, 0, stream[:-9]), "the picture is cut short"),
-    (formats.png(700, 701, 8, 0, stream), "the picture is cut short"),
-    (formats.png(700, 699, 8, 0, stream), "the picture is damaged: bad compressed data"),
+    (writers.png(700, 700, 8, 0, stream[:-9]), "the picture is cut short"),
+    (writers.png(700, 701, 8, 0, stream), "the picture is cut short"),
+    (writers.png(700, 699, 8, 0, stream), "the picture is damaged: bad compressed data"),
     (
-        formats.png(700, 700, 8, 0, stream[:-4] + b"sums"),
+        writers.png(700, 700, 8, 0, stream[:-4] + b"sums"),
         "the picture is damaged: bad compressed data",
     ),
     (
-        formats.png(700, 700, 8, 0, zlib.compress(lines[:last] + b"\5" + lines[last + 1 :])),
+        writers.png(700, 700, 8, 0, zlib.compress(lines[:last] + b"\5" + lines[last + 1 :])),
         "the picture is damaged: bad filter",
     ),
     (
-        formats.png(700, 700, 8, 3, zlib.compress(bytes(701 * 700 - 1) + b"\1"), [b"PLTErgb"]),
+        writers.png(700, 700, 8, 3, zlib.compress(bytes(701 * 700 - 1) + b"\1"), [b"PLTErgb"]),
         "the picture is damaged: bad palette",
     ),
     # Zeros are read past a scan's end, and in the second file they run off the end of a block.

@@ -6,8 +6,8 @@ import random
 import subprocess
 import zlib
 
-import formats
-from rules import check_row
+from helpers import writers
+from helpers.rules import check_row
 
 
 def png(width, height):
@@ -17,7 +17,7 @@ def png(width, height):
     while len(stripes) < 3 * (width + height):
         stripes += rng.randbytes(3) * rng.randint(1, 1 + width // 40)
     lines = b"".join(b"\0" + stripes[3 * y : 3 * (y + width)] for y in range(height))
-    return formats.png(width, height, 8, 2, zlib.compress(lines, 1))
+    return writers.png(width, height, 8, 2, zlib.compress(lines, 1))
 
 
 def check(picture, width, rows, colors, spare_per_cell, size_options=None, fill=0):
@@ -58,18 +58,18 @@ check(b"P5 1 131070 255 " + bytes(131070), 15, 65535, "256", 0, "-w 15 --height 
 
 # The header is enough to refuse a budget. This map's pixels would take 10 GB, and they're left out
 # so that any attempt to read them shows.
-huge_map = formats.png(60000, 60000, 1, 0, b"")
+huge_map = writers.png(60000, 60000, 1, 0, b"")
 refused = subprocess.run([os.environ["PROGRAM"], "-b", "2k"], input=huge_map, capture_output=True)
 assert (refused.returncode, refused.stdout) == (1, b""), refused.stderr
 assert b"at least 3760 bytes" in refused.stderr
 
 # It's enough to refuse a drawing, too. The second has the most cells that can be asked for, and the
 # JPEG, whose scan is cut short, is only tall once it's upright.
-sideways = formats.jpeg(40, 1, (1, 1), formats.SEQUENTIAL)[:-40] + b"\xff\xd9"
+sideways = writers.jpeg(40, 1, (1, 1), writers.SEQUENTIAL)[:-40] + b"\xff\xd9"
 for picture, width, rows in [
-    (formats.png(1, 60000, 8, 0, b""), 80, 2_400_000),
-    (formats.png(1, 2**31 - 1, 8, 0, b""), 65535, (65535 * (2**31 - 1) + 1) // 2),
-    (formats.oriented(sideways, 6), 200, 6300),
+    (writers.png(1, 60000, 8, 0, b""), 80, 2_400_000),
+    (writers.png(1, 2**31 - 1, 8, 0, b""), 65535, (65535 * (2**31 - 1) + 1) // 2),
+    (writers.oriented(sideways, 6), 200, 6300),
 ]:
     for budget in ["0", "1G", str(2**63 - 1)]:
         command = [os.environ["PROGRAM"], "-w", str(width), "-b", budget]
@@ -79,9 +79,9 @@ for picture, width, rows in [
 
 # And to refuse a height, which comes first. Upright, the JPEG is 5 by 315 pixels.
 for picture, height, rows in [
-    (formats.png(1, 131071, 8, 0, b""), 65535, 65536),
-    (formats.png(1, 2**31 - 1, 8, 0, b""), 65535, 2**30),
-    (formats.oriented(sideways, 6), 31, 32),
+    (writers.png(1, 131071, 8, 0, b""), 65535, 65536),
+    (writers.png(1, 2**31 - 1, 8, 0, b""), 65535, 2**30),
+    (writers.oriented(sideways, 6), 31, 32),
 ]:
     command = [os.environ["PROGRAM"], "-w", "65535", "--height", str(height), "-b", "0"]
     refused = subprocess.run(command, input=picture, capture_output=True)

@@ -8,8 +8,8 @@ import random
 import subprocess
 import zlib
 
-import formats
-from formats import PROGRESSIVE, SEQUENTIAL, jpeg
+from helpers import writers
+from helpers.writers import PROGRESSIVE, SEQUENTIAL, jpeg
 
 
 def png(width, height, color_type, channels):
@@ -22,7 +22,7 @@ def png(width, height, color_type, channels):
         + steps[rng.randrange(50000) :][:size]
         for y in range(height)
     )
-    return formats.png(width, height, 8, color_type, zlib.compress(lines))
+    return writers.png(width, height, 8, color_type, zlib.compress(lines))
 
 
 for name, picture, options, expected in [

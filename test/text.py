@@ -10,7 +10,7 @@ import resource
 import subprocess
 import unicodedata
 
-from rules import check_row
+from helpers.rules import check_row
 
 SIZE = 2_000_000
 CONTROL = re.compile("[\x00-\x1f\x7f-\x9f]")

@@ -6,8 +6,8 @@ import random
 import subprocess
 import zlib
 
-import formats
-from formats import ONE_BY_ONE, PROGRESSIVE, SEQUENTIAL, jpeg, oriented, ppm
+from helpers import writers
+from helpers.writers import ONE_BY_ONE, PROGRESSIVE, SEQUENTIAL, jpeg, oriented, ppm
 
 rng = random.Random(3)
 
@@ -42,7 +42,7 @@ def check_indexed(depth, count, width, height):
     lines = b"".join(b"\0" + int(line, 2).to_bytes(size, "big") for line in padded)
 
     chunks = [b"PLTE" + b"".join(colors), b"tRNS" + alphas]
-    indexed = formats.png(width, height, depth, 3, zlib.compress(lines), chunks)
+    indexed = writers.png(width, height, depth, 3, zlib.compress(lines), chunks)
     pixels = [shown[index] for index in stripes]
     plain = ppm([pixels[y : y + width] for y in range(height)])
     check_same(("indexed", depth, count), [indexed, plain], 50)
@@ -94,10 +94,10 @@ for width, height, columns in [(701, 450, 30), (450, 701, 1), (3, 2, 21)]:
     pixels = [stripes[2 * y : 2 * y + width] for y in range(height)]
     compressed = zlib.compress(b"".join(b"\0" + b"".join(line) for line in pixels))
     for orientation in range(1, 9):
-        said = [b"eXIf" + formats.tiff(orientation)]
+        said = [b"eXIf" + writers.tiff(orientation)]
         files = [
-            formats.png(width, height, 8, 2, compressed, chunks=said),
-            formats.png(width, height, 8, 2, compressed, late_chunks=said),
+            writers.png(width, height, 8, 2, compressed, chunks=said),
+            writers.png(width, height, 8, 2, compressed, late_chunks=said),
             ppm(upright(pixels, orientation)),
         ]
         check_same(("PNG", width, orientation), files, columns)
