@@ -1,24 +1,18 @@
 #!/usr/bin/env python3
 # Checks that the built program draws indexed PNGs, and turned JPEGs and PNGs, just as it does the
 # same pixels in a PPM, which has no quick reader. The pixels are worked out here, from the standards.
-import os
 import random
-import subprocess
 import zlib
 
 from helpers import writers
+from helpers.program import drawing_on_any_cores
 from helpers.writers import ONE_BY_ONE, PROGRESSIVE, SEQUENTIAL, jpeg, oriented, ppm
 
 rng = random.Random(3)
 
 
 def check_same(name, files, width):
-    command = [os.environ["PROGRAM"], "-w", str(width), "-b", "1M", "-c", "true"]
-    outputs = {
-        subprocess.check_output(command, input=file, env=os.environ | cores)
-        for file in files
-        for cores in [{}, {"STET_CORES": "1"}]
-    }
+    outputs = {drawing_on_any_cores(f"-w {width} -c true", 1_000_000, file) for file in files}
     assert len(outputs) == 1, name
 
 

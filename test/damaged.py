@@ -2,46 +2,41 @@
 # Gives damaged pictures to the built program, with its vector code and threads. Each has to get
 # either one message and no drawing, or a whole drawing that keeps the rules.
 #
-# For a longer search, run it by hand: PROGRAM=tmp/main damaged.py SEED COUNT
-import os
+# For a longer search, run it by hand: PROGRAM=tmp/main test/damaged.py SEED COUNT
 import random
 import re
-import subprocess
 import sys
 import zlib
 from collections import Counter
 
 from helpers import writers
-from helpers.writers import ONE_BY_ONE, PROGRESSIVE, SEQUENTIAL, jpeg, oriented
+from helpers.program import run
 from helpers.rules import check_row
+from helpers.writers import ONE_BY_ONE, PROGRESSIVE, SEQUENTIAL, jpeg, oriented
 
 seed, count = map(int, sys.argv[1:] or [0, 2000])
 rng = random.Random(seed)
 
-TOO_LARGE = (
-    r"blockpic: the drawing is too large: at width (?P<width>\d+) it has (?P<cells>\d+) cells, "
-    r"and the most is 1000000\n"
-)
+TOO_LARGE = r"the drawing is too large: at width (\d+) it has (\d+) cells, and the most is 1000000"
 
 
-def run(file, width=8, budget=2000):
+def outcome(file, width=8, budget=2000):
     """Returns the exit code and the message."""
-    command = [os.environ["PROGRAM"], "-w", str(width), "-b", str(budget)]
-    done = subprocess.run(command, input=file, capture_output=True, timeout=60)
-    message = done.stderr.decode()
-    if done.returncode == 0:
-        *lines, after = done.stdout.decode().split("\n")
-        assert lines and (after, message) == ("", "") and len(done.stdout) <= budget
-        for line in lines:
+    done = run(f"-w {width} -b {budget}", file, timeout=60)
+    if done.exit_code == 0:
+        for line in done.page(budget):
             check_row(line, width)
-    elif too_large := re.fullmatch(TOO_LARGE, message):  # A damaged size can ask for any rows.
-        assert (done.returncode, done.stdout) == (2, b"")
-        assert int(too_large["width"]) == width and int(too_large["cells"]) > 1_000_000, message
+        return 0, ""
+    if done.exit_code == 1:
+        assert done.least_budget() > budget
+        return 1, done.refusal(1)
+
+    message = done.refusal(2)
+    if too_large := re.fullmatch(TOO_LARGE, message):  # A damaged size can ask for any rows.
+        assert int(too_large[1]) == width and int(too_large[2]) > 1_000_000, message
     else:
-        assert done.returncode in (1, 2) and done.stdout == b"", (done.returncode, message)
-        start = "the budget is impossible" if done.returncode == 1 else "the picture|this isn't"
-        assert re.fullmatch(f"blockpic: ({start}).*\n", message), message
-    return done.returncode, message.removeprefix("blockpic: ").strip()
+        assert message.startswith(("the picture", "this isn't")), message
+    return 2, message
 
 
 def damaged(original, near=None):
@@ -145,19 +140,19 @@ for file, message in [
     (JPEGS[0][:-40] + b"\xff\xd9", "the picture is cut short"),
     (JPEGS[1][:-40] + b"\xff\xd9", "the picture is damaged: bad run of zeros"),
 ]:
-    assert run(file) == (2, message), (message, run(file))
-    assert run(file, budget=1)[0] == 1, message
+    assert outcome(file) == (2, message), (message, outcome(file))
+    assert outcome(file, budget=1)[0] == 1, message
 
 # A file with no end is found out while its size is being read, so before the budget is checked.
 for file in JPEGS[:2]:
     for budget in [2000, 1]:
-        assert run(file[:-40], budget=budget) == (2, "the picture is cut short")
+        assert outcome(file[:-40], budget=budget) == (2, "the picture is cut short")
 
 exits = Counter()
 for number in range(count):
     make = rng.choice([damaged_png] * 4 + [damaged_jpeg] * 5 + [damaged_netpbm])
     try:
-        exits[make, run(make(), rng.choice([1, 8, 23]))[0]] += 1
+        exits[make, outcome(make(), rng.choice([1, 8, 23]))[0]] += 1
     except Exception as problem:
         raise AssertionError(f"file {number} of seed {seed}, from {make.__name__}") from problem
 

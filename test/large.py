@@ -1,12 +1,11 @@
 #!/usr/bin/env python3
 # Runs pictures of real and of extreme sizes through the built program, whose vector code and
 # threads the other tests don't run, and checks every rule on the bytes that it prints.
-import os
 import random
-import subprocess
 import zlib
 
 from helpers import writers
+from helpers.program import run
 from helpers.rules import check_row
 
 
@@ -24,16 +23,12 @@ def check(picture, width, rows, colors, spare_per_cell, size_options=None, fill=
     """Each row has `width` columns, of which the last `fill` are spaces after its reset."""
     least = rows * (width + (9 if colors == "16" else 14))
     budget = least + int(spare_per_cell * rows * (width - fill))
-    command = [os.environ["PROGRAM"], *(size_options or f"-w {width}").split(), "-c", colors, "-b"]
+    options = f"{size_options or f'-w {width}'} -c {colors}"
+    assert run(f"{options} -b {least - 1}", picture).least_budget() == least
 
-    refused = subprocess.run(command + [str(least - 1)], input=picture, capture_output=True)
-    assert (refused.returncode, refused.stdout) == (1, b"")
-    assert refused.stderr.endswith(b"needs at least %d bytes\n" % least), refused.stderr
-
-    output = subprocess.check_output(command + [str(budget)], input=picture)
-    assert 0.95 * budget <= len(output) <= budget, (width, colors, len(output), budget)
-    *lines, after = output.decode().split("\n")
-    assert (len(lines), after) == (rows, "")
+    done = run(f"{options} -b {budget}", picture)
+    lines = done.page(budget)
+    assert len(lines) == rows and len(done.output) >= 0.95 * budget, (options, len(done.output))
     for line in lines:
         assert line.endswith("m" + " " * fill)
         check_row(line[: len(line) - fill], width - fill)
@@ -59,9 +54,7 @@ check(b"P5 1 131070 255 " + bytes(131070), 15, 65535, "256", 0, "-w 15 --height 
 # The header is enough to refuse a budget. This map's pixels would take 10 GB, and they're left out
 # so that any attempt to read them shows.
 huge_map = writers.png(60000, 60000, 1, 0, b"")
-refused = subprocess.run([os.environ["PROGRAM"], "-b", "2k"], input=huge_map, capture_output=True)
-assert (refused.returncode, refused.stdout) == (1, b""), refused.stderr
-assert b"at least 3760 bytes" in refused.stderr
+assert run("-b 2k", huge_map).least_budget() == 3760
 
 # It's enough to refuse a drawing, too. The second has the most cells that can be asked for, and the
 # JPEG, whose scan is cut short, is only tall once it's upright.
@@ -72,10 +65,8 @@ for picture, width, rows in [
     (writers.oriented(sideways, 6), 200, 6300),
 ]:
     for budget in ["0", "1G", str(2**63 - 1)]:
-        command = [os.environ["PROGRAM"], "-w", str(width), "-b", budget]
-        refused = subprocess.run(command, input=picture, capture_output=True)
-        assert (refused.returncode, refused.stdout) == (2, b""), refused.stderr
-        assert b"too large: at width %d it has %d cells" % (width, width * rows) in refused.stderr
+        message = run(f"-w {width} -b {budget}", picture).refusal(2)
+        assert f"too large: at width {width} it has {width * rows} cells" in message, message
 
 # And to refuse a height, which comes first. Upright, the JPEG is 5 by 315 pixels.
 for picture, height, rows in [
@@ -83,7 +74,5 @@ for picture, height, rows in [
     (writers.png(1, 2**31 - 1, 8, 0, b""), 65535, 2**30),
     (writers.oriented(sideways, 6), 31, 32),
 ]:
-    command = [os.environ["PROGRAM"], "-w", "65535", "--height", str(height), "-b", "0"]
-    refused = subprocess.run(command, input=picture, capture_output=True)
-    assert (refused.returncode, refused.stdout) == (2, b""), refused.stderr
-    assert refused.stderr.endswith(b"it has %d rows, and --height is %d\n" % (rows, height))
+    message = run(f"-w 65535 --height {height} -b 0", picture).refusal(2)
+    assert message.endswith(f"it has {rows} rows, and --height is {height}"), message

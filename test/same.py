@@ -3,12 +3,11 @@
 # plain program from before the tuning does, once it's given the same mends to what's drawn. The
 # pictures are big enough to be shared among the cores.
 import hashlib
-import os
 import random
-import subprocess
 import zlib
 
 from helpers import writers
+from helpers.program import drawing_on_any_cores
 from helpers.writers import PROGRESSIVE, SEQUENTIAL, jpeg
 
 
@@ -25,17 +24,14 @@ def png(width, height, color_type, channels):
     return writers.png(width, height, 8, color_type, zlib.compress(lines))
 
 
-for name, picture, options, expected in [
-    ("gray PNG", png(1501, 1000, 0, 1), "-w 31 -b 1500 -c 16", "59f4329a4c8aa34c"),
-    ("color PNG", png(1501, 1000, 2, 3), "-w 200 -b 60k -c true", "48fd6f5f19ba2b5f"),
-    ("transparent PNG", png(1501, 1000, 6, 4), "-w 80 -b 8k", "b5dece1dd9913923"),
-    ("sequential JPEG", jpeg(101, 60, (2, 2), SEQUENTIAL), "-w 80 -b 8k", "938e4f0ebde5ab14"),
-    ("restarts", jpeg(101, 60, (2, 2), SEQUENTIAL, 37), "-w 80 -b 8k", "938e4f0ebde5ab14"),
-    ("progressive JPEG", jpeg(101, 60, (2, 2), PROGRESSIVE), "-w 80 -b 8k", "938e4f0ebde5ab14"),
-    ("full color", jpeg(131, 90, (1, 1), SEQUENTIAL), "-w 60 -b 9k -c true", "b3f817958c932ca5"),
+for name, picture, options, budget, expected in [
+    ("gray PNG", png(1501, 1000, 0, 1), "-w 31 -c 16", 1500, "59f4329a4c8aa34c"),
+    ("color PNG", png(1501, 1000, 2, 3), "-w 200 -c true", 60000, "48fd6f5f19ba2b5f"),
+    ("transparent PNG", png(1501, 1000, 6, 4), "-w 80", 8000, "b5dece1dd9913923"),
+    ("sequential JPEG", jpeg(101, 60, (2, 2), SEQUENTIAL), "-w 80", 8000, "938e4f0ebde5ab14"),
+    ("restarts", jpeg(101, 60, (2, 2), SEQUENTIAL, 37), "-w 80", 8000, "938e4f0ebde5ab14"),
+    ("progressive JPEG", jpeg(101, 60, (2, 2), PROGRESSIVE), "-w 80", 8000, "938e4f0ebde5ab14"),
+    ("full color", jpeg(131, 90, (1, 1), SEQUENTIAL), "-w 60 -c true", 9000, "b3f817958c932ca5"),
 ]:
-    command = [os.environ["PROGRAM"]] + options.split()
-    for cores in [{}, {"STET_CORES": "1"}]:
-        output = subprocess.check_output(command, input=picture, env=os.environ | cores)
-        found = hashlib.sha256(output).hexdigest()[:16]
-        assert found == expected, (name, cores, found)
+    found = hashlib.sha256(drawing_on_any_cores(options, budget, picture)).hexdigest()[:16]
+    assert found == expected, (name, found)

@@ -3,13 +3,11 @@
 # it prints. Columns are counted with Python's and the C library's tables, and not the program's.
 import ctypes
 import locale
-import os
 import random
 import re
-import resource
-import subprocess
 import unicodedata
 
+from helpers.program import run
 from helpers.rules import check_row
 
 SIZE = 2_000_000
@@ -19,38 +17,27 @@ with open("map.ppm", "wb") as file:
     file.write(b"P6 32 32 255 " + random.Random(1).randbytes(3 * 32 * 32))
 
 
-def run(text, *options):
-    """Also returns the processor time, which the other scripts don't disturb."""
-    before = resource.getrusage(resource.RUSAGE_CHILDREN)
-    command = [os.environ["PROGRAM"], "map.ppm", *map(str, options)]
-    done = subprocess.run(command, input=text, capture_output=True)
-    after = resource.getrusage(resource.RUSAGE_CHILDREN)
-    return done, after.ru_utime + after.ru_stime - before.ru_utime - before.ru_stime
-
-
 def columns(line):
     spacing = [char for char in line if unicodedata.category(char) != "Mn"]
     return len(spacing) + sum(unicodedata.east_asian_width(char) == "W" for char in spacing)
 
 
 def check(name, text, width, page):
-    options = ["-t", "-", "-w", width, "--page", page, "-b"]
+    def run_with(budget):
+        return run(f"map.ppm -t - -w {width} --page {page} -b {budget}", text.encode())
+
+    least = run_with(0).least_budget()
+    assert run_with(least - 1).least_budget() == least, name
+    assert len(run_with(least).output) == least, name
+
     rows = (width + 1) // 2
-    refused, _ = run(text.encode(), *options, 0)
-    least = int(re.search(rb"at least (\d+) bytes", refused.stderr)[1])
-    refused, _ = run(text.encode(), *options, least - 1)
-    assert (refused.returncode, refused.stdout) == (1, b""), name
-    assert len(run(text.encode(), *options, least)[0].stdout) == least, name
-
     spare = 2 * width * rows
-    done, seconds = run(text.encode(), *options, least + spare)
-    assert done.returncode == 0 and len(done.stdout) <= least + spare, name
-    alone, seconds_alone = run(b"", "-w", width, "-b", rows * (width + 14) + spare)
-    assert seconds - seconds_alone < 1, (name, seconds)
+    budget_alone = rows * (width + 14) + spare
+    done, alone = run_with(least + spare), run(f"map.ppm -w {width} -b {budget_alone}", b"")
+    assert done.seconds - alone.seconds < 1, (name, done.seconds)
 
-    *lines, after = done.stdout.decode().split("\n")
-    assert after == "", name
-    for at, row in enumerate(alone.stdout.decode().split("\n")[:-1]):
+    lines = done.page(least + spare)
+    for at, row in enumerate(alone.page(budget_alone)):
         check_row(row, width)
         assert lines[at].startswith(row), (name, at)
         lines[at] = " " * width + lines[at][len(row) :]
@@ -81,13 +68,10 @@ wcwidth = ctypes.CDLL(None).wcwidth
 visible = [code for code in range(0x110000) if wcwidth(code) > 0 and not 0x3248 <= code <= 0x324F]
 assert len(visible) > 100_000
 text = "x" + "".join("\n\n" + chr(code) * 6 for code in visible)
-done, _ = run(text.encode(), "-t", "-", "-w", 1, "--page", 5, "-b", "1G")
-assert done.returncode == 0
-lines = done.stdout.decode().split("\n")[1:]
+lines = run("map.ppm -t - -w 1 --page 5 -b 1G", text.encode()).page(10**9)[1:]
 too_wide = [f"U+{ord(line[0]):04X}" for line in lines if sum(wcwidth(ord(c)) for c in line) > 5]
 assert not too_wide, too_wide
 
 # One bad byte at the very end is enough to refuse it all.
-refused, _ = run(novel.encode() + b"\xe5", "-t", "-", "-b", "1G")
-assert (refused.returncode, refused.stdout) == (2, b"")
-assert refused.stderr == b"blockpic: \"standard input\": it isn't UTF-8 text\n", refused.stderr
+message = run("map.ppm -t - -b 1G", novel.encode() + b"\xe5").refusal(2)
+assert message == "\"standard input\": it isn't UTF-8 text", message
