@@ -1,6 +1,7 @@
 #!/usr/bin/env python3
 # Checks that the built program draws indexed PNGs, and turned JPEGs and PNGs, just as it does the
-# same pixels in a PPM, which has no quick reader. The pixels are worked out here, from the standards.
+# same pixels in a PPM, which has no quick reader. The pixels are worked out here, from the
+# standards.
 import random
 import zlib
 
@@ -25,20 +26,17 @@ def check_indexed(depth, count, width, height):
         for color, alpha in zip(colors, alphas.ljust(count, b"\xff"))
     ]
 
-    stripes = []
-    while len(stripes) < width + height:
-        stripes += [rng.randrange(count)] * rng.randint(1, 9)
-    bits = "".join(f"{index:0{depth}b}" for index in stripes)
+    indexes = writers.stripes(rng, width, height, lambda: rng.randrange(count), 9)
+    bits = [f"{index:0{depth}b}" for index in range(count)]
     size = (width * depth + 7) // 8
 
     # What pads a line means nothing, even if it's not in the palette.
-    padded = (bits[y * depth :][: width * depth].ljust(8 * size, "1") for y in range(height))
+    padded = ("".join([bits[index] for index in line]).ljust(8 * size, "1") for line in indexes)
     lines = b"".join(b"\0" + int(line, 2).to_bytes(size, "big") for line in padded)
 
     chunks = [b"PLTE" + b"".join(colors), b"tRNS" + alphas]
     indexed = writers.png(width, height, depth, 3, zlib.compress(lines), chunks)
-    pixels = [shown[index] for index in stripes]
-    plain = ppm([pixels[y : y + width] for y in range(height)])
+    plain = ppm([[shown[index] for index in line] for line in indexes])
     check_same(("indexed", depth, count), [indexed, plain], 50)
 
 
@@ -82,16 +80,12 @@ for orientation in range(1, 9):
 
 # A PNG's Exif data may come before its pixels or after them.
 for width, height, columns in [(701, 450, 30), (450, 701, 1), (3, 2, 21)]:
-    stripes = []
-    while len(stripes) < width + 2 * height:
-        stripes += [rng.randbytes(3)] * rng.randint(1, 1 + width // 20)
-    pixels = [stripes[2 * y : 2 * y + width] for y in range(height)]
-    compressed = zlib.compress(b"".join(b"\0" + b"".join(line) for line in pixels))
+    pixels = writers.stripes(rng, width, height, lambda: rng.randbytes(3), 1 + width // 20, slant=2)
     for orientation in range(1, 9):
         said = [b"eXIf" + writers.tiff(orientation)]
         files = [
-            writers.png(width, height, 8, 2, compressed, chunks=said),
-            writers.png(width, height, 8, 2, compressed, late_chunks=said),
+            writers.rgb_png(pixels, chunks=said),
+            writers.rgb_png(pixels, late_chunks=said),
             ppm(upright(pixels, orientation)),
         ]
         check_same(("PNG", width, orientation), files, columns)

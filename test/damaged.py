@@ -55,13 +55,9 @@ def damaged(original, near=None):
     return bytes(data)
 
 
-def png_lines(width, height, bits):
-    """Every filter, over small differences that repeat."""
+def lines_in_every_filter(width, height, bits):
     size = (width * bits + 7) // 8
-    steps = bytes(rng.choices([0, 1, 255, 9], [60, 8, 8, 1], k=5000 + size))
-    return b"".join(
-        bytes([rng.randrange(5)]) + steps[rng.randrange(5000) :][:size] for _ in range(height)
-    )
+    return writers.filtered_lines(rng, size, height, lambda y: rng.randrange(5), variety=5000)
 
 
 CHANNELS = {0: 1, 2: 3, 3: 1, 4: 2, 6: 4}
@@ -72,7 +68,7 @@ def damaged_png():
     """Its chunks' checksums are right, so that the damage gets past them."""
     depth, color_type = rng.choice(FORMS)
     width, height = (rng.randint(1, rng.choice([9, 70, 700])) for _ in range(2))
-    lines = png_lines(width, height, depth * CHANNELS[color_type])
+    lines = lines_in_every_filter(width, height, depth * CHANNELS[color_type])
     parts = {"width": width, "height": height, "depth": depth, "color_type": color_type}
     chunks = [b"PLTE" + rng.randbytes(768), b"tRNS" + rng.randbytes(rng.choice([0, 2, 6, 99]))]
     chunks.append(b"eXIf" + writers.tiff(rng.randint(1, 8)))
@@ -117,7 +113,7 @@ def damaged_netpbm():
 
 # Damage that's found only after most of the picture has been sampled still stops the drawing. With
 # an impossible budget, it isn't looked for.
-lines = png_lines(700, 700, 8)
+lines = lines_in_every_filter(700, 700, 8)
 last = len(lines) - 701
 stream = zlib.compress(lines)
 for file, message in [

@@ -2,7 +2,6 @@
 # Runs pictures of real and of extreme sizes through the built program, whose vector code and
 # threads the other tests don't run, and checks every rule on the bytes that it prints.
 import random
-import zlib
 
 from helpers import writers
 from helpers.program import run
@@ -12,11 +11,8 @@ from helpers.rules import check_row
 def png(width, height):
     """Slanting stripes of many lengths and colors."""
     rng = random.Random(1)
-    stripes = bytearray()
-    while len(stripes) < 3 * (width + height):
-        stripes += rng.randbytes(3) * rng.randint(1, 1 + width // 40)
-    lines = b"".join(b"\0" + stripes[3 * y : 3 * (y + width)] for y in range(height))
-    return writers.png(width, height, 8, 2, zlib.compress(lines, 1))
+    lines = writers.stripes(rng, width, height, lambda: rng.randbytes(3), 1 + width // 40)
+    return writers.rgb_png(lines, level=1)
 
 
 def check(picture, width, rows, colors, spare_per_cell, size_options=None, fill=0):

@@ -12,15 +12,12 @@ from helpers.writers import PROGRESSIVE, SEQUENTIAL, jpeg
 
 
 def png(width, height, color_type, channels):
-    """Every filter, over small differences that repeat."""
     rng = random.Random(1)
-    size = width * channels
-    steps = bytes(rng.choices([0, 1, 255, 9], [60, 8, 8, 1], k=50000 + size))
-    lines = b"".join(
-        bytes([rng.choice([1, 2, 3, 4, 4, 4]) if y % 200 else 0])
-        + steps[rng.randrange(50000) :][:size]
-        for y in range(height)
-    )
+
+    def pick_filter(y):
+        return rng.choice([1, 2, 3, 4, 4, 4]) if y % 200 else 0
+
+    lines = writers.filtered_lines(rng, width * channels, height, pick_filter, variety=50000)
     return writers.png(width, height, 8, color_type, zlib.compress(lines))
 
 

@@ -51,6 +51,6 @@ def seconds_used():
 
 def drawing_on_any_cores(options, budget, picture):
     """Checks that one core prints the same bytes as all of them, and returns those."""
-    on_all, on_one = (run(f"{options} -b {budget}", picture, one_core) for one_core in [False, True])
+    on_all, on_one = (run(f"{options} -b {budget}", picture, alone) for alone in [False, True])
     assert on_all.page(budget) == on_one.page(budget), options
     return on_all.output

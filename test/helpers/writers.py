@@ -20,6 +20,28 @@ def ppm(lines):
     return b"P6 %d %d 255\n" % (len(lines[0]), len(lines)) + b"".join(map(b"".join, lines))
 
 
+def rgb_png(lines, level=-1, **chunks):
+    """The lines are as for `ppm`, and none is filtered."""
+    stored = b"".join(b"\0" + b"".join(line) for line in lines)
+    return png(len(lines[0]), len(lines), 8, 2, zlib.compress(stored, level), **chunks)
+
+
+def stripes(rng, width, height, pick_pixel, longest, slant=1):
+    """Lines of stripes up to `longest` pixels wide, each `slant` pixels on from the one above."""
+    pixels = []
+    while len(pixels) < width + slant * height:
+        pixels += [pick_pixel()] * rng.randint(1, longest)
+    return [pixels[slant * y : slant * y + width] for y in range(height)]
+
+
+def filtered_lines(rng, line_size, height, pick_filter, variety):
+    """A PNG's stored lines, of small differences. They repeat, since only `variety` are made."""
+    steps = bytes(rng.choices([0, 1, 255, 9], [60, 8, 8, 1], k=variety + line_size))
+    return b"".join(
+        bytes([pick_filter(y)]) + steps[rng.randrange(variety) :][:line_size] for y in range(height)
+    )
+
+
 # One Huffman table serves for DC and AC. Its codes have from 2 to 16 bits.
 SYMBOLS = sorted(
     [0, 0xF0] + [16 * zeros + size for zeros in range(16) for size in range(1, 10)],
