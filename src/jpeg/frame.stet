@@ -6,6 +6,8 @@ import ../picture { Picture, Unreadable }
 
 // A block's coefficients, in the zigzag order that the file has them in.
 pub type Block = [i16; 64]
+
+// Where a coefficient is in that order.
 pub type Place = Int where 0 <= it < 64
 
 pub type Side = Int where 1 <= it <= 65535
@@ -133,17 +135,17 @@ pub fn Frame.picture(self, is_rgb: Bool) -> Picture {
 
   line_size = 3 * @width
   var samples = List.filled(line_size * @height, u8(0))
-  samples.parallel_chunks(line_size * @unit_height, (start, edit band) => {
-    @paint_band(start / (line_size * @unit_height), is_rgb, edit band)
+  samples.parallel_chunks(line_size * @unit_height, (start, edit lines) => {
+    @paint_unit_row(start / (line_size * @unit_height), is_rgb, edit lines)
   })
 
   Picture { width: @width, height: @height, samples }
 }
 
 // Paints one row of units. A component with fewer samples than pixels repeats them.
-fn Frame.paint_band(self, unit_row: Size, is_rgb: Bool, edit band: [u8]) {
+fn Frame.paint_unit_row(self, unit_row: Size, is_rgb: Bool, edit lines: [u8]) {
   proved require @is_sound() and @has_blocks()
-  require unit_row < @units_down(), band.size <= 3 * @width * @unit_height
+  require unit_row < @units_down(), lines.size <= 3 * @width * @unit_height
 
   for channel in 0..3 {
     component = @components[if @components.size == 1 { 0 } else { channel }]
@@ -157,13 +159,13 @@ fn Frame.paint_band(self, unit_row: Size, is_rgb: Bool, edit band: [u8]) {
     )
     sources =
       List.filled_by(@width, x => sample_at(x, component.across, @unit_width, @units_across()))
-    for y in 0..band.size / (3 * @width) {
+    for y in 0..lines.size / (3 * @width) {
       line = plane.chunk(sample_at(y, component.down, @unit_height, 1), 8 * columns)
-      for x, source in sources { band[3 * (y * @width + x) + channel] = line[source] }
+      for x, source in sources { lines[3 * (y * @width + x) + channel] = line[source] }
     }
   }
 
-  if @components.size == 3 and not is_rgb { convert_to_rgb(edit band) }
+  if @components.size == 3 and not is_rgb { convert_to_rgb(edit lines) }
 }
 
 // Returns which of a component's samples a pixel has, along a line of units.

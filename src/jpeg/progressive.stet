@@ -11,7 +11,7 @@ import ../picture { Unreadable }
 import ../relay
 import ./huffman { Reader, Table, unsigned_at }
 import ./painter { Batch, Canvas, Painter, lanes }
-import ./scan { Band, Member, Scan, coefficient }
+import ./scan { Selection, Member, Scan, coefficient }
 import ./strides { Strides }
 
 // For each block of a batch, a bit for each coefficient. The first coefficient has the top bit.
@@ -132,12 +132,12 @@ fn Progress.read_row(
   require @intervals < scan.bounds.size
   proved require has_room_for(painter, scan) and units.suits(painter)
 
-  if scan.band.first == 0 {
+  if scan.selection.first == 0 {
     @read_dcs(file, scan, painter, row, edit units)
   } else {
     [only] = scan.members else fail :damaged("scan")
     codes = only.ac_codes else fail :damaged("Huffman table")
-    if scan.band.is_refinement {
+    if scan.selection.is_refinement {
       @refine_acs(file, scan, codes, painter, row, edit units)
     } else {
       @read_acs(file, scan, codes, painter, row, edit units)
@@ -221,7 +221,7 @@ simd fn Progress.read_dcs(
   if scan.members is [only] {
     return each_block(scan, painter, row, (batch, lane) => {
       @begin_unit(file, scan)
-      @read_dc(file, only, scan.band, edit units.batches[batch][0][lane])
+      @read_dc(file, only, scan.selection, edit units.batches[batch][0][lane])
     })
   }
 
@@ -231,22 +231,27 @@ simd fn Progress.read_dcs(
     for member in scan.members {
       (first, across, down) = painter.blocks_of(member.component)
       for edit batch in batches[first..first + across * down] {
-        @read_dc(file, member, scan.band, edit batch[0][unit % lanes])
+        @read_dc(file, member, scan.selection, edit batch[0][unit % lanes])
       }
     }
   }
 }
 
-inline fn Progress.read_dc(edit self, file: [u8], member: Member, band: Band, edit dc: i16)
-    fails Unreadable {
+inline fn Progress.read_dc(
+  edit self,
+  file: [u8],
+  member: Member,
+  selection: Selection,
+  edit dc: i16,
+) fails Unreadable {
   var reader = Reader.new(file, @position)
-  if band.is_refinement {
-    dc = coefficient(dc + (reader.unsigned(1) << band.lowest_bit))
+  if selection.is_refinement {
+    dc = coefficient(dc + (reader.unsigned(1) << selection.lowest_bit))
   } else {
     edit last = @dcs[member.component]
     last =
       coefficient(last + reader.difference(member.dc_codes else fail :damaged("Huffman table")))
-    dc = coefficient(last * (1 << band.lowest_bit))
+    dc = coefficient(last * (1 << selection.lowest_bit))
   }
 
   @position = reader.position
@@ -266,8 +271,8 @@ simd fn Progress.read_acs(
   proved require scan.members.size == 1
   claim @intervals < scan.bounds.size
 
-  band = scan.band
-  table = @table.take() else strides.for_reading(codes, band.lowest_bit)
+  selection = scan.selection
+  table = @table.take() else strides.for_reading(codes, selection.lowest_bit)
   each_block(scan, painter, row, (batch, lane) => {
     @begin_unit(file, scan)
     if @ended_blocks > 0 {
@@ -277,7 +282,7 @@ simd fn Progress.read_acs(
 
     edit coefficients = units.batches[batch]
     var reader = Reader.new(file, @position), nonzero: u64 = 0
-    @ended_blocks = strides.read_ac(edit reader, codes, table, band, (place, value) => {
+    @ended_blocks = strides.read_ac(edit reader, codes, table, selection, (place, value) => {
       coefficients[place][lane] = value
       nonzero |= (u64(Int(value != 0)) << 63) >> place
     })
@@ -304,21 +309,21 @@ simd fn Progress.refine_acs(
   claim @intervals < scan.bounds.size
 
   simd512.enable()
-  band = scan.band
+  selection = scan.selection
   @corrections.grow_to(batch_count(painter), [0; lanes])
   each_block(scan, painter, row, (batch, lane) => {
     @begin_unit(file, scan)
     @corrections[batch][lane] = @refine_block(
       file,
       codes,
-      band,
+      selection,
       lane,
       edit units.batches[batch],
       edit units.nonzero[batch][lane],
     )
   })
 
-  bit = i16(1 << band.lowest_bit)
+  bit = i16(1 << selection.lowest_bit)
   var flipped = [i16(0); lanes]
   for at, edit masks in @corrections[..batch_count(painter)] {
     var places: u64 = 0
@@ -358,13 +363,13 @@ inline fn Progress.refine_block(
   edit self,
   file: [u8],
   codes: Table,
-  band: Band,
+  selection: Selection,
   lane: Int,
   edit batch: Batch,
   edit nonzero: u64,
 ) -> u64 fails Unreadable {
-  in_band = (u64.max_value() >> band.first) & (u64.max_value() <<% (63 - band.last))
-  (known, zeros) = (nonzero & in_band, ~nonzero & in_band)
+  selected = (u64.max_value() >> selection.first) & (u64.max_value() <<% (63 - selection.last))
+  (known, zeros) = (nonzero & selected, ~nonzero & selected)
   var zeros_left = zeros.count_ones(), known_left = known.count_ones(), collected: u64 = 0
   var reader = Reader.new(file, @position)
   if @ended_blocks == 0 {
@@ -386,10 +391,10 @@ inline fn Progress.refine_block(
       target = simd.deposit_bits(u64(1) << zeros_left, zeros)
       place = 63 - target.trailing_zeros()
       sign = 2 * Int((bits <<% code_length) >> 63) - 1
-      batch[place][lane] = i16(sign * (size << band.lowest_bit))
+      batch[place][lane] = i16(sign * (size << selection.lowest_bit))
       nonzero |= target * u64(size)
 
-      passed = known_left - (band.last - place - zeros_left)
+      passed = known_left - (selection.last - place - zeros_left)
       if not (0 <= passed <= known_left) { fail :damaged("run of zeros") }
       known_left -= passed
       length = code_length + size
@@ -403,7 +408,7 @@ inline fn Progress.refine_block(
         head = reader.next_bits()
       }
 
-      if place == band.last { break }
+      if place == selection.last { break }
     }
   }
 

@@ -1,7 +1,8 @@
 // Reads a JPEG's scans, which fill in the coefficients of a frame's blocks.
 //
-// A sequential scan has all of each coefficient. A progressive one has a band of them, and either
-// their high bits or one more bit. The first coefficient is called DC, and the other 63 are AC.
+// A sequential scan has all of each coefficient. A progressive one has a *selection* of them, and
+// either their high bits or one more bit. The first coefficient is called DC, and the other 63 are
+// AC.
 must only panic explicitly
 
 import ../picture { Unreadable }
@@ -21,17 +22,17 @@ pub type Channel = Int where 0 <= it < 3
 pub data Member { component: Channel, dc_codes: Table?, ac_codes: Table? }
 
 // A scan has the coefficients from `first` to `last`, down to `lowest_bit`.
-pub data Band { first: Place, last: Place, lowest_bit: Bit, is_refinement: Bool }
+pub data Selection { first: Place, last: Place, lowest_bit: Bit, is_refinement: Bool }
 pub type Bit = Int where 0 <= it <= 13
 
-pub const whole_band = Band { first: 0, last: 63, lowest_bit: 0, is_refinement: false }
+pub const whole_selection = Selection { first: 0, last: 63, lowest_bit: 0, is_refinement: false }
 
 pub type UnitCount = Int where 1 <= it <= 8192 * 8192
 pub type Offset = Int where 0 <= it <= 1 << 48  // No list is longer.
 
 pub data Scan {
   members: List<Member>,
-  band: Band,
+  selection: Selection,
   across: Count,  // How many units it has each way.
   down: Count,
   per_interval: UnitCount,
@@ -64,7 +65,7 @@ pub fn find(header: [u8], edit file: [u8], edit at: Size, tables: Tables, edit f
   claim frame.is_shaped_like(old frame)
   claim if succeeds { result.suits(frame, file.size) }
 
-  (members, band) = read_header(header, tables, edit frame)
+  (members, selection) = read_header(header, tables, edit frame)
   bounds = remove_markers(edit file, edit at)
 
   // A scan of one component takes its blocks one by one, without those that pad its units.
@@ -80,7 +81,7 @@ pub fn find(header: [u8], edit file: [u8], edit at: Size, tables: Tables, edit f
     Int(tables.restart_interval)
   }
 
-  Scan { members, band, across, down, per_interval, bounds }
+  Scan { members, selection, across, down, per_interval, bounds }
 }
 
 // Fills in the coefficients that the scan has.
@@ -118,7 +119,7 @@ pub fn Scan.check_end(self, file: [u8], interval: Size, position: Int) fails Unr
   }
 }
 
-fn read_header(header: [u8], tables: Tables, edit frame: Frame) -> (List<Member>, Band)
+fn read_header(header: [u8], tables: Tables, edit frame: Frame) -> (List<Member>, Selection)
     fails Unreadable {
   proved require frame.components.size <= 3
   claim frame.is_shaped_like(old frame)
@@ -129,7 +130,7 @@ fn read_header(header: [u8], tables: Tables, edit frame: Frame) -> (List<Member>
   [count, ..] = header else fail :damaged("scan")
   if not (1 <= count <= 3) or header.size != 4 + 2 * count { fail :damaged("scan") }
 
-  band = read_band(header[header.size - 3..], count, frame.is_progressive)
+  selection = read_selection(header[header.size - 3..], count, frame.is_progressive)
   var members = List<Member>()
   for number in 0..Int(count) {
     fields = header[1 + 2 * number..][..2]
@@ -137,10 +138,10 @@ fn read_header(header: [u8], tables: Tables, edit frame: Frame) -> (List<Member>
     edit component = frame.components[at]
 
     // No bit may be sent twice, which also limits the work that a small file can ask for.
-    expected: Int? = if band.is_refinement { band.lowest_bit + 1 } else { none }
-    for edit lowest in component.lowest_bits[band.first..band.last + 1] {
+    expected: Int? = if selection.is_refinement { selection.lowest_bit + 1 } else { none }
+    for edit lowest in component.lowest_bits[selection.first..selection.last + 1] {
       if lowest != expected { fail :damaged("order of scans") }
-      lowest = band.lowest_bit
+      lowest = selection.lowest_bit
     }
 
     component.steps = tables.steps.get(component.steps_id) else fail :damaged("quantization table")
@@ -151,18 +152,18 @@ fn read_header(header: [u8], tables: Tables, edit frame: Frame) -> (List<Member>
     })
   }
 
-  (members, band)
+  (members, selection)
 }
 
-fn read_band(fields: [u8], members: Int, is_progressive: Bool) -> Band fails Unreadable {
+fn read_selection(fields: [u8], members: Int, is_progressive: Bool) -> Selection fails Unreadable {
   require fields.size == 3
 
-  if not is_progressive { return whole_band }
+  if not is_progressive { return whole_selection }
   (first, last) = (Int(fields[0]), Int(fields[1]))
   (previous_bit, lowest_bit) = (Int(fields[2] >> 4), Int(fields[2] & 15))
   is_valid = if first == 0 { last == 0 } else { first <= last <= 63 and members == 1 }
   if not is_valid or lowest_bit > 13 { fail :damaged("scan") }
-  Band { first, last, lowest_bit, is_refinement: previous_bit != 0 }
+  Selection { first, last, lowest_bit, is_refinement: previous_bit != 0 }
 }
 
 // Closes up a scan's bytes in place, as far as the marker that ends it, and returns its bounds.
@@ -227,20 +228,21 @@ fn Decoder.read_unit(edit self, scan: Scan, x: Size, y: Size, edit frame: Frame)
     for row in y * down..(y + 1) * down {
       for column in x * across..(x + 1) * across {
         prove row * stride + column < stride * rows
-        @read_block(member, scan.band, edit component.blocks[row * stride + column])
+        @read_block(member, scan.selection, edit component.blocks[row * stride + column])
       }
     }
   }
 }
 
-fn Decoder.read_block(edit self, member: Member, band: Band, edit block: Block) fails Unreadable {
-  if band.first == 0 { @read_dc(member, band, edit block) }
-  if band.last == 0 { return }
+fn Decoder.read_block(edit self, member: Member, selection: Selection, edit block: Block)
+    fails Unreadable {
+  if selection.first == 0 { @read_dc(member, selection, edit block) }
+  if selection.last == 0 { return }
   codes = member.ac_codes else fail :damaged("Huffman table")
-  if band.is_refinement {
-    @refine_ac(codes, band, edit block)
+  if selection.is_refinement {
+    @refine_ac(codes, selection, edit block)
   } else {
-    @read_ac(codes, band, edit block)
+    @read_ac(codes, selection, edit block)
   }
 
   if @ended_blocks > 0 { @ended_blocks -= 1 }
@@ -251,9 +253,10 @@ pub inline fn coefficient(value: Int) -> i16 fails Unreadable {
 }
 
 // The first coefficient is stored as its difference from that of the block before.
-fn Decoder.read_dc(edit self, member: Member, band: Band, edit block: Block) fails Unreadable {
-  bit = 1 << band.lowest_bit
-  if band.is_refinement {
+fn Decoder.read_dc(edit self, member: Member, selection: Selection, edit block: Block)
+    fails Unreadable {
+  bit = 1 << selection.lowest_bit
+  if selection.is_refinement {
     block[0] = coefficient(block[0] + @reader.unsigned(1) * bit)
     return
   }
@@ -277,25 +280,27 @@ inline fn Decoder.next_run(edit self, codes: Table) -> (Int, Int)? fails Unreada
   (zeros, @reader.signed(size))
 }
 
-fn Decoder.read_ac(edit self, codes: Table, band: Band, edit block: Block) fails Unreadable {
-  var at = max(band.first, 1)
-  while at <= band.last {
+fn Decoder.read_ac(edit self, codes: Table, selection: Selection, edit block: Block)
+    fails Unreadable {
+  var at = max(selection.first, 1)
+  while at <= selection.last {
     (zeros, value) = @next_run(codes) else return
     at += zeros
-    if at > band.last { fail :damaged("run of zeros") }
-    block[at] = coefficient(value * (1 << band.lowest_bit))
+    if at > selection.last { fail :damaged("run of zeros") }
+    block[at] = coefficient(value * (1 << selection.lowest_bit))
     at += 1
   }
 }
 
 // Runs count only the coefficients that are still zero. Each other one passed gets one more bit.
-fn Decoder.refine_ac(edit self, codes: Table, band: Band, edit block: Block) fails Unreadable {
-  bit = 1 << band.lowest_bit
-  var at = band.first
-  while at <= band.last {
+fn Decoder.refine_ac(edit self, codes: Table, selection: Selection, edit block: Block)
+    fails Unreadable {
+  bit = 1 << selection.lowest_bit
+  var at = selection.first
+  while at <= selection.last {
     run = @next_run(codes)
     var zeros_left = if run is some((zeros, _)) { zeros } else { block.size }
-    while at <= band.last and (block[at] != 0 or zeros_left > 0) {
+    while at <= selection.last and (block[at] != 0 or zeros_left > 0) {
       if block[at] == 0 {
         zeros_left -= 1
       } else {
@@ -306,7 +311,7 @@ fn Decoder.refine_ac(edit self, codes: Table, band: Band, edit block: Block) fai
     }
 
     (_, value) = run else return
-    if at > band.last or value.abs() > 1 { fail :damaged("run of zeros") }
+    if at > selection.last or value.abs() > 1 { fail :damaged("run of zeros") }
     block[at] = coefficient(value * bit)
     at += 1
   }

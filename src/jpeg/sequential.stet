@@ -39,23 +39,23 @@ fn Mark.follow(edit self, moved: Mark) fails Unreadable {
 type AcCodes { codes: Table, reading: Strides, skipping: Strides }
 
 // How to read one of a unit's blocks.
-type Place { component: Channel, dc_codes: Table, ac_codes: Size }
+type BlockCodes { component: Channel, dc_codes: Table, ac_codes: Size }
 
 type Stream {
   file: [u8],
   scan: read Scan,
   painter: read Painter,
-  places: List<Place>,
+  block_codes: List<BlockCodes>,
   ac_codes: List<AcCodes>,
 }
   claim are_bounds(@scan.bounds, @file.size)
-    and every place in @places { place.ac_codes < @ac_codes.size }
-  claim @places.size == @painter.blocks_in_a_unit()
+    and every codes in @block_codes { codes.ac_codes < @ac_codes.size }
+  claim @block_codes.size == @painter.blocks_in_a_unit()
 
 fn Stream.new(file: [u8], scan: Scan, painter: Painter) -> Stream fails Unreadable {
   proved require are_bounds(scan.bounds, file.size)
 
-  var places = List<Place>(), ac_codes = List<AcCodes>()
+  var block_codes = List<BlockCodes>(), ac_codes = List<AcCodes>()
   for block in 0..painter.blocks_in_a_unit() {
     component = painter.component_of(block)
     member = scan.members.get(component) else fail :unsupported("several scans")
@@ -72,16 +72,16 @@ fn Stream.new(file: [u8], scan: Scan, painter: Painter) -> Stream fails Unreadab
       })
     }
 
-    places.push(Place { component, dc_codes, ac_codes: ac_codes.size - 1 })
+    block_codes.push(BlockCodes { component, dc_codes, ac_codes: ac_codes.size - 1 })
   }
 
-  Stream { file, scan, painter, places, ac_codes }
+  Stream { file, scan, painter, block_codes, ac_codes }
 }
 
 // Only a progressive scan should end several blocks at once.
 inline fn read_ac(edit reader: Reader, codes: Table, table: Strides, put: fn(Int, i16))
     fails Unreadable {
-  if strides.read_ac(edit reader, codes, table, scan.whole_band, put) > 0 {
+  if strides.read_ac(edit reader, codes, table, scan.whole_selection, put) > 0 {
     fail :unsupported("runs of blocks")
   }
 }
@@ -89,9 +89,9 @@ inline fn read_ac(edit reader: Reader, codes: Table, table: Strides, put: fn(Int
 // Moves a mark past one unit.
 inline fn Stream.skim_unit(self, edit mark: Mark) fails Unreadable {
   var reader = Reader.new(@file, mark.position)
-  for place in @places {
-    mark.add_dc(place.component, i32(reader.difference(place.dc_codes)))
-    ac = @ac_codes[place.ac_codes]
+  for codes in @block_codes {
+    mark.add_dc(codes.component, i32(reader.difference(codes.dc_codes)))
+    ac = @ac_codes[codes.ac_codes]
     read_ac(edit reader, ac.codes, ac.skipping, (_, _) => {})
   }
 
@@ -106,18 +106,18 @@ simd fn Stream.skim_to(self, edit mark: Mark, position: Int, unit: Int) fails Un
 // Reads some units into the first lanes of the batches, which have to be zero.
 simd fn Stream.read_units(self, edit mark: Mark, count: Int, edit batches: [Batch])
     fails Unreadable {
-  require count <= lanes, batches.size == @places.size
+  require count <= lanes, batches.size == @block_codes.size
 
   for lane in 0..count {
     interval = mark.unit / @scan.per_interval
     end = @scan.bounds.get(interval + 1) else fail :truncated
     if mark.unit % @scan.per_interval == 0 { mark = @start_of(mark.unit) }
     var reader = Reader.new(@file, mark.position)
-    for block, place in @places {
+    for block, codes in @block_codes {
       edit batch = batches[block]
-      mark.add_dc(place.component, i32(reader.difference(place.dc_codes)))
-      batch[0][lane] = scan.coefficient(mark.dcs[place.component])
-      ac = @ac_codes[place.ac_codes]
+      mark.add_dc(codes.component, i32(reader.difference(codes.dc_codes)))
+      batch[0][lane] = scan.coefficient(mark.dcs[codes.component])
+      ac = @ac_codes[codes.ac_codes]
       read_ac(edit reader, ac.codes, ac.reading, (at, value) => { batch[at][lane] = value })
     }
 
@@ -224,7 +224,7 @@ fn Stream.bands(
 
   (first_row, end_row) = @painter.rows_of(first_band, end_band)
   var mark = @seek(first_row * @painter.units_across, marks), made = List<List<Patch>>()
-  var batches = List.filled(@places.size, [[i16(0); lanes]; 64])
+  var batches = List.filled(@block_codes.size, [[i16(0); lanes]; 64])
   for row in first_row..end_row {
     for group in 0..@painter.groups {
       @read_units(edit mark, min(@painter.units_across - group * lanes, lanes), edit batches)

@@ -3,7 +3,7 @@ must only panic explicitly
 
 import ../picture { Unreadable }
 import ./huffman { Reader, Table }
-import ./scan { Band, Bit }
+import ./scan { Selection, Bit }
 
 const stride_bits = 11
 
@@ -85,27 +85,27 @@ inline fn scaled(value: Int, lowest_bit: Bit) -> i16? {
   if coefficient.abs() <= i16.max_value() { i16(coefficient) } else { none }
 }
 
-// Calls `put` with the places and values of a block's AC coefficients in the band, and perhaps of
-// some zeros. Returns how many of the blocks after it have none.
+// Calls `put` with the places and values of a block's AC coefficients in the selection, and perhaps
+// of some zeros. Returns how many of the blocks after it have none.
 pub inline fn read_ac(
   edit reader: Reader,
   codes: Table,
   table: Strides,
-  band: Band,
+  selection: Selection,
   put: fn(Int, i16),
 ) -> Size fails Unreadable {
-  var at = max(band.first - 1, 0)
-  while at < band.last {
+  var at = max(selection.first - 1, 0)
+  while at < selection.last {
     var bits = reader.next_bits()
     for _ in 0..strides_per_peek {
       stride = table[Int(bits >> (64 - stride_bits))]
-      if at + stride.last_skip >= band.last {
+      if at + stride.last_skip >= selection.last {
         symbol = reader.symbol(codes)
         (zeros, size) = (symbol >> 4, symbol & 15)
         if size == 0 and zeros < 15 { return (1 << zeros) - 1 + reader.unsigned(zeros) }
         at += zeros + 1
-        if at > band.last { fail :damaged("run of zeros") }
-        put(at, scaled(reader.signed(size), band.lowest_bit) else fail :damaged("coefficient"))
+        if at > selection.last { fail :damaged("run of zeros") }
+        put(at, scaled(reader.signed(size), selection.lowest_bit) else fail :damaged("coefficient"))
         break
       }
 

@@ -66,8 +66,8 @@ fn units_of(frame: Frame, pass: Pass) -> List<List<(Int, Block)>> {
 
 fn scan_of(frame: Frame, pass: Pass, restart_interval: u16) -> List<u8> {
   members = pass.components.flat_map(at => [frame.components[at].id, 0])
-  band = [pass.first, pass.last, 16 * pass.previous_bit + pass.lowest_bit]
-  var out = segment(0xDA, concat([[u8(pass.components.size)], members, band]))
+  selection = [pass.first, pass.last, 16 * pass.previous_bit + pass.lowest_bit]
+  var out = segment(0xDA, concat([[u8(pass.components.size)], members, selection]))
   units = units_of(frame, pass)
   intervals = units.chunks(if restart_interval == 0 { units.size } else { restart_interval }).list()
   for number, interval in intervals {
