@@ -11,11 +11,11 @@ pub const gutter = "  "
 pub const least_margin = 4
 
 // The columns of the page, and the cells at its top left that the picture takes.
-pub data Frame { page_width: Width, picture_width: Width, rows: RowCount }
+pub data TextArea { page_width: Width, picture_width: Width, rows: RowCount }
   where picture_width + least_margin <= page_width
 
 // Returns the columns that the line at `at` may take.
-fn Frame.room(self, at: Size) -> Int {
+fn TextArea.room(self, at: Size) -> Int {
   if at < @rows { @page_width - @picture_width - gutter.size } else { @page_width }
 }
 
@@ -47,20 +47,20 @@ pub spec fn letters_on(lines: [Text]) -> [Char] {
 pub spec fn without_spaces(chars: [Char]) -> [Char] { chars.filter(char => char != ' ') }
 
 // Returns the lines without their newlines.
-pub fn lines_of(words: [Word], frame: Frame) -> List<Text> {
+pub fn lines_of(words: [Word], area: TextArea) -> List<Text> {
   claim letters_on(result) == letters_in(words)
-  claim fits(result, frame.page_width, frame.picture_width, frame.rows)
+  claim fits(result, area.page_width, area.picture_width, area.rows)
   claim every line in result { not line.has_controls() }
   claim if words.is_empty() { result.is_empty() }
 
-  var setter = Setter { frame }
+  var setter = Setter { area }
   for at, word in words {
     // All of the earlier words have been set, and nothing else.
-    invariant setter.frame == frame and setter.letters() == letters_in(words[..at])
+    invariant setter.area == area and setter.letters() == letters_in(words[..at])
 
     if not setter.line.is_empty() { setter.add_gap_before(word) }
     for index, char in word.chars {
-      invariant setter.frame == frame
+      invariant setter.area == area
         and setter.letters() == letters_in(words[..at]) + word.chars[..index]
 
       setter.add(char)
@@ -72,16 +72,16 @@ pub fn lines_of(words: [Word], frame: Frame) -> List<Text> {
 }
 
 // The lines that are finished, and the one that's being filled.
-type Setter { frame: Frame, lines: List<Text> = [], line: List<Char> = [], columns: Int = 0 }
-  claim fits(@lines, @frame.page_width, @frame.picture_width, @frame.rows)
-  claim @columns == columns_in(@line) and @columns <= @frame.room(@lines.size)
+type Setter { area: TextArea, lines: List<Text> = [], line: List<Char> = [], columns: Int = 0 }
+  claim fits(@lines, @area.page_width, @area.picture_width, @area.rows)
+  claim @columns == columns_in(@line) and @columns <= @area.room(@lines.size)
   claim every line in @lines { not line.has_controls() }
   claim every char in @line { not is_control(char) }
 
 spec fn Setter.letters(self) -> [Char] { letters_on(@lines) + without_spaces(@line) }
 
 fn Setter.add_gap_before(edit self, word: Word) {
-  claim @frame == old @frame and @letters() == (old self).letters()
+  claim @area == old @area and @letters() == (old self).letters()
 
   if word.starts_paragraph {
     @end_line()
@@ -96,7 +96,7 @@ fn Setter.add_gap_before(edit self, word: Word) {
 // This is where a word is cut. An accent takes no columns, so it always stays with its letter.
 fn Setter.add(edit self, char: Char) {
   proved require not is_control(char)
-  claim @frame == old @frame and @letters() == (old self).letters() + without_spaces([char])
+  claim @area == old @area and @letters() == (old self).letters() + without_spaces([char])
 
   columns = columns_of(char)
   if not @has_room(columns) { @end_line() }
@@ -104,10 +104,10 @@ fn Setter.add(edit self, char: Char) {
   @columns += columns
 }
 
-fn Setter.has_room(self, columns: Int) -> Bool { @columns + columns <= @frame.room(@lines.size) }
+fn Setter.has_room(self, columns: Int) -> Bool { @columns + columns <= @area.room(@lines.size) }
 
 fn Setter.end_line(edit self) {
-  claim @frame == old @frame and @letters() == (old self).letters() and @line.is_empty()
+  claim @area == old @area and @letters() == (old self).letters() and @line.is_empty()
 
   text = Text.from_chars(@line)
   proof same_codes_are_same_chars(text.chars.remaining(), @line)

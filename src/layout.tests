@@ -2,7 +2,7 @@ import ./model/layout as model
 
 // Sets the text with `beside` columns for each of `rows` lines, and then with 3 more.
 fn set(text: Str, beside: Int, rows: RowCount) -> List<Text> {
-  lines_of(words.words_of(text), Frame { page_width: beside + 3, picture_width: 1, rows })
+  lines_of(words.words_of(text), TextArea { page_width: beside + 3, picture_width: 1, rows })
 }
 
 test "a line takes as many words as fit, and has the whole page below the picture" {

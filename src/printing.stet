@@ -4,7 +4,7 @@ import ./coder { least_budget }
 import ./footprint { Footprint }
 import ./formats { Source }
 import ./grid { TooLarge, Width, is_too_large }
-import ./layout { Frame }
+import ./layout { TextArea }
 import ./options { Request }
 import ./page
 import ./picture { Unreadable }
@@ -94,7 +94,7 @@ fn lines_around(footprint: Footprint, manuscript: Manuscript?) -> List<Text> {
   }
 
   given = manuscript else return []
-  layout.lines_of(given.words, Frame {
+  layout.lines_of(given.words, TextArea {
     page_width: given.page_width,
     picture_width: footprint.printed_width,
     rows: footprint.rows,

@@ -1,15 +1,15 @@
-// Passes the parts of a picture through a series of stages, which work on different parts at once.
+// Passes a picture in parcels through a series of stages, which work on different parcels at once.
 import cores
 import parallel
 
-// A part that's on its way, unless a stage has it.
-type Trip<P: Owned> { number: Size, stage: Size, part: P? }
+// A parcel that's on its way, unless a stage has it.
+type Trip<P: Owned> { number: Size, stage: Size, parcel: P? }
 
 type Agenda<S: Owned, P: Owned> {
   stages: List<S?>,
-  turns: List<Size>,  // For each stage, the number of the part that it needs next.
+  turns: List<Size>,  // For each stage, the number of the parcel that it needs next.
   trips: List<Trip<P>>,
-  spare_parts: List<P>,
+  spare_parcels: List<P>,
   has_failed: Bool = false,
 }
 
@@ -17,27 +17,27 @@ type Job<S: Owned, P: Owned> {
   number: Size,
   stage: Size,
   state: S,
-  part: P,
+  parcel: P,
   succeeded: Bool = true,
 }
 
-// Each stage is given parts 0 up to `count` in order, after the stage before it has had them. The
-// first stage gets a copy of `blank`, or a part that has been through them all, and no more than
-// `most_parts` are made. Returns the stages, or none if a step returned false.
+// Each stage is given parcels 0 up to `count` in order, after the stage before it has had them. The
+// first stage gets a copy of `blank`, or a parcel that has been through them all, and no more than
+// `most_parcels` are made. Returns the stages, or none if a step returned false.
 pub fn run<S: Owned, P: Owned + Copy>(
   take stages: List<S>,
   count: Size,
   blank: P,
-  most_parts: Int,
+  most_parcels: Int,
   step: pure fn(Size, edit S, edit P) -> Bool,
 ) -> List<S>? {
-  require stages.size > 0, most_parts > 0
+  require stages.size > 0, most_parcels > 0
 
   var start = Agenda<S, P> {
     stages: [],
     turns: List.filled(stages.size, 0),
     trips: [],
-    spare_parts: [],
+    spare_parcels: [],
   }
 
   for stage in take stages { start.stages.push(stage) }
@@ -48,15 +48,20 @@ pub fn run<S: Owned, P: Owned + Copy>(
       if agenda.has_failed { return none }
       if agenda.take_job() is some(job) { return job }
       number = agenda.turns[0]
-      if number == count or agenda.trips.size == most_parts or agenda.stages[0] is none {
+      if number == count or agenda.trips.size == most_parcels or agenda.stages[0] is none {
         return none
       }
 
-      agenda.trips.push(Trip { number, stage: 0, part: agenda.spare_parts.pop() else copy blank })
+      agenda.trips.push(Trip {
+        number,
+        stage: 0,
+        parcel: agenda.spare_parcels.pop() else copy blank,
+      })
+
       agenda.take_job()
     },
     run: (take job) => {
-      job.succeeded = step(job.number, edit job.state, edit job.part)
+      job.succeeded = step(job.number, edit job.state, edit job.parcel)
       job
     },
     finish: (edit agenda, take job) => agenda.finish(job),
@@ -73,27 +78,27 @@ pub fn run<S: Owned, P: Owned + Copy>(
 // left its stage checks that, and calls this if it's wrong.
 pub fn changed_a_stage() -> never { panic("the relay leaves a stage as its last step did") }
 
-// The oldest part goes first, since it's the likeliest to be in a cache.
+// The oldest parcel goes first, since it's the likeliest to be in a cache.
 fn Agenda.take_job<S: Owned, P: Owned>(edit self) -> Job<S, P>? {
   for edit trip in @trips {
-    if trip.part is none or @turns[trip.stage] != trip.number { continue }
-    state = @stages[trip.stage].take() else panic("only the part whose turn it is takes a stage")
-    return Job { number: trip.number, stage: trip.stage, state, part: try trip.part.take() }
+    if trip.parcel is none or @turns[trip.stage] != trip.number { continue }
+    state = @stages[trip.stage].take() else panic("only the parcel whose turn it is takes a stage")
+    return Job { number: trip.number, stage: trip.stage, state, parcel: try trip.parcel.take() }
   }
 
   none
 }
 
 fn Agenda.finish<S: Owned, P: Owned>(edit self, take job: Job<S, P>) {
-  Job { number, stage, state, part, succeeded } = take job
+  Job { number, stage, state, parcel, succeeded } = take job
   @has_failed = @has_failed or not succeeded
   @stages[stage] = state
   @turns[stage] += 1
   at = number - @trips[0].number
   if stage + 1 < @stages.size {
-    @trips[at] = Trip { number, stage: stage + 1, part }
+    @trips[at] = Trip { number, stage: stage + 1, parcel }
   } else {
     _ = @trips.remove(at)
-    @spare_parts.push(part)
+    @spare_parcels.push(parcel)
   }
 }

@@ -1,4 +1,4 @@
-// Decompresses a zlib stream a part at a time, which std's gzip doesn't do.
+// Decompresses a zlib stream a parcel at a time, which std's gzip doesn't do.
 //
 // It only says whether a stream is faultless, and leaves the rest to gzip, which says what's wrong.
 must only panic explicitly
@@ -9,10 +9,10 @@ import ./vectors
 
 pub data Doubt {}
 
-// A part's bytes come after this many earlier ones, which its matches may copy.
+// A parcel's bytes come after this many earlier ones, which its matches may copy.
 pub const history = 32 * 1024
 
-// The last match may run past a part's end, and is written in whole vectors.
+// The last match may run past a parcel's end, and is written in whole vectors.
 const max_match = 258
 const overshoot = max_match + vectors.width
 
@@ -30,7 +30,7 @@ type Entry {
   base: u32 = 0,
 } where if kind is :range { base > 0 } else { base < 256 }
 
-// Whether it asks for no more bytes than there's room for after a part's end.
+// Whether it asks for no more bytes than there's room for after a parcel's end.
 fn Entry.is_short(self) -> Bool { Int(@base) + (1 << @extra_bits) - 1 <= max_match }
 
 // What each alphabet's symbols mean.
@@ -144,15 +144,15 @@ pub type Inflater {
   is_last_block: Bool = false,
   literals: Codes = Codes {},
   distances: Codes = Codes {},
-  recent: List<u8>,  // The history for the next part, and then any of that part's own bytes.
-  filled: Size = 0,  // How much of that history the parts so far have written.
+  recent: List<u8>,  // The history for the next parcel, and then any of that parcel's own bytes.
+  filled: Size = 0,  // How much of that history the parcels so far have written.
   checksum: u32 = 1,
 }
   claim history <= @recent.size <= history + max_match and @filled <= history
   claim @literals.are_short()
 
-// Far more than a part should be, but little enough that its bits can be counted.
-pub type PartSize = Int where 0 <= it <= 1 << 40
+// Far more than a parcel should be, but little enough that its bits can be counted.
+pub type OutputSize = Int where 0 <= it <= 1 << 40
 
 pub fn Inflater.new(stream: [u8]) -> Inflater fails Doubt {
   header = stream.be16(0) else fail Doubt {}
@@ -163,8 +163,13 @@ pub fn Inflater.new(stream: [u8]) -> Inflater fails Doubt {
 
 // Puts the next `size` bytes in the buffer, after `history`. The stream has to end with the last,
 // and anything after its checksum is ignored.
-pub fn Inflater.next(edit self, stream: [u8], size: PartSize, is_last: Bool, edit buffer: List<u8>)
-    fails Doubt {
+pub fn Inflater.next(
+  edit self,
+  stream: [u8],
+  size: OutputSize,
+  is_last: Bool,
+  edit buffer: List<u8>,
+) fails Doubt {
   claim if succeeds { buffer.size >= history + size + overshoot }
 
   end = history + size

@@ -1,9 +1,9 @@
 import random
 
-fn inflated(stream: [u8], size: Size, part_size: Int) -> List<u8> fails Doubt {
+fn inflated(stream: [u8], size: Size, parcel_size: Int) -> List<u8> fails Doubt {
   var inflater = Inflater.new(stream), buffer = List<u8>(), bytes = List<u8>()
-  for start in 0..size by part_size {
-    count = min(part_size, size - start)
+  for start in 0..size by parcel_size {
+    count = min(parcel_size, size - start)
     inflater.next(stream, count, start + count == size, edit buffer)
     bytes.extend(buffer[history..history + count])
   }
@@ -27,7 +27,7 @@ fn random_bytes(size: Int, edit rng: random.Rng) -> List<u8> {
   bytes
 }
 
-test "it gives back what was compressed, in parts of any size" (seed: u16) {
+test "it gives back what was compressed, in parcels of any size" (seed: u16) {
   set_time_limit(120s)
   var rng = random.new(seed)
   bytes = random_bytes(1 << rng.below(17), edit rng)

@@ -167,8 +167,8 @@ test "no file with good checksums makes it panic" (sample: Sample) {
   _ = sample.samples() catch _ { return }
 }
 
-fn expect_agreement(opened: Png, width: Width, windows: Int, part_size: Int) {
-  quick = opened.quick_mosaic(opened.grid(width), windows, part_size)
+fn expect_agreement(opened: Png, width: Width, windows: Int, parcel_size: Int) {
+  quick = opened.quick_mosaic(opened.grid(width), windows, parcel_size)
   expected = opened.picture() catch _ {
     expect quick is none
     return

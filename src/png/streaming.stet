@@ -3,7 +3,7 @@
 part of png
 
 // Some lines on their way. Those that are unfiltered each have a margin, and follow the one above.
-type Part { stored: List<u8> = [], lines: List<u8> = [] }
+type Parcel { stored: List<u8> = [], lines: List<u8> = [] }
 
 type Stage = inflating(Box<Inflater>) | unfiltering(last_line: List<u8>) | sampling(Window)
 
@@ -33,7 +33,10 @@ const page_size = 64
 const max_quick_width = 1 << 16
 
 pub type Windows = Int where 1 <= it <= 3
-pub type PartSize = Int where 1 <= it <= 1 << 20
+
+// The bytes that a parcel should hold, and the whole lines that it's given for those.
+pub type ParcelSize = Int where 1 <= it <= 1 << 20
+type LineCount = Int where 1 <= it <= 1 << 20
 
 // Returns the patches that `picture` would give, or none if the file is damaged or unusual.
 // Sampling is about half of the work, so the bands can be dealt out to several windows.
@@ -41,7 +44,7 @@ pub fn Png.quick_mosaic(
   self,
   grid: Grid,
   windows: Windows,
-  part_size: PartSize = 192 * 1024,
+  parcel_size: ParcelSize = 192 * 1024,
 ) -> Mosaic? {
   proved require grid == @grid(grid.width)
   claim if result is some(mosaic) { mosaic.size == grid.size() and mosaic.width == grid.width }
@@ -50,14 +53,14 @@ pub fn Png.quick_mosaic(
   line_size = @header.line_size(@header.width)
   conversion = @conversion()
   (layout, converted_size) = @layout(conversion)
-  per_part = part_size.ceil_div(line_size + filters.margin)
+  lines_per_parcel = parcel_size.ceil_div(line_size + filters.margin)
   plan = Plan {
     png: self,
     conversion,
     converted_size,
     sampler: Sampler.new(grid, layout),
     windows,
-    per_part,
+    lines_per_parcel,
   }
 
   var stages: List<Stage> = [
@@ -66,14 +69,14 @@ pub fn Png.quick_mosaic(
   ]
 
   for next_band in 0..windows { stages.push(:sampling(Window { next_band })) }
-  count = @header.height.ceil_div(per_part)
+  count = @header.height.ceil_div(lines_per_parcel)
   finished = try relay.run(
     stages,
     count,
-    Part {},
+    Parcel {},
     2 + 2 * windows,
-    (number, edit stage, edit part) => {
-      plan.advance(number, edit stage, edit part) catch _ { return false }
+    (number, edit stage, edit parcel) => {
+      plan.advance(number, edit stage, edit parcel) catch _ { return false }
       true
     },
   )
@@ -96,7 +99,7 @@ type Plan {
   converted_size: LineSize,
   sampler: Sampler,
   windows: Windows,
-  per_part: PartSize,  // In lines.
+  lines_per_parcel: LineCount,
 }
   claim @png.header.width <= max_quick_width and @png.header.suits(@conversion, @converted_size)
   claim @sampler.line_size() <= @converted_size
@@ -116,41 +119,41 @@ spec fn Lookup.suits(self, depth: Int) -> Bool {
   depth == 8 or (depth < 8 and @unpacked.size == 256)
 }
 
-// Takes a part's lines through one stage. The prover can't follow a part through the relay.
-fn Plan.advance(self, number: Size, edit stage: Stage, edit part: Part) {
+// Takes a parcel's lines through one stage. The prover can't follow a parcel through the relay.
+fn Plan.advance(self, number: Size, edit stage: Stage, edit parcel: Parcel) {
   header = @png.header
-  if number >= header.height.ceil_div(@per_part) { panic("the relay numbers the parts") }
-  (first, line_size) = (number * @per_part, header.line_size(header.width))
-  (count, step) = (min(@per_part, header.height - first), line_size + filters.margin)
+  if number >= header.height.ceil_div(@lines_per_parcel) { panic("the relay numbers the parcels") }
+  (first, line_size) = (number * @lines_per_parcel, header.line_size(header.width))
+  (count, step) = (min(@lines_per_parcel, header.height - first), line_size + filters.margin)
   match edit stage {
     :inflating(inflater) => inflater.next(
       @png.compressed,
       count * (1 + line_size),
       first + count == header.height,
-      edit part.stored,
+      edit parcel.stored,
     )
     :unfiltering(last_line) => {
       if last_line.size != step { relay.changed_a_stage() }
-      if part.stored.size < inflate.history + count * (1 + line_size) + filters.margin {
-        panic("the relay has a part inflated first")
+      if parcel.stored.size < inflate.history + count * (1 + line_size) + filters.margin {
+        panic("the relay has a parcel inflated first")
       }
 
-      part.unfilter(count, line_size, header.pixel_size(), edit last_line)
+      parcel.unfilter(count, line_size, header.pixel_size(), edit last_line)
     }
     :sampling(window) => {
-      if part.lines.size < (count + 1) * step { panic("the relay has a part unfiltered first") }
+      if parcel.lines.size < (count + 1) * step { panic("the relay has a parcel unfiltered first") }
       for y in first..first + count {
         if not window.needs(y, @sampler) { continue }
-        window.add_line(y, part.lines.chunk(1 + y - first, step)[..line_size], self)
+        window.add_line(y, parcel.lines.chunk(1 + y - first, step)[..line_size], self)
         window.sample_bands(y, self)
       }
     }
   }
 }
 
-fn Part.unfilter(
+fn Parcel.unfilter(
   edit self,
-  count: PartSize,
+  count: LineCount,
   size: LineSize,
   pixel_size: PixelSize,
   edit last_line: [u8],
