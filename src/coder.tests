@@ -1,5 +1,6 @@
 import random
 import ./color { Rgb }
+import ./generate
 import ./model/sampler as model
 import ./picture { Picture }
 import ./plain
@@ -44,7 +45,7 @@ test "any picture fits any possible budget, and keeps every rule" (
 ) {
   set_time_limit(120s)
   var rng = random.new(seed)
-  colors = List.filled_by(1 + rng.below(8), _ => plain.random_rgb(edit rng))
+  colors = List.filled_by(1 + rng.below(8), _ => generate.random_rgb(edit rng))
   source = Picture.painted(2 * across, down, (_, _) => colors[rng.below(colors.size)])
   rows = grid.row_count(source.width, source.height, width)
   least = rows * (width + if palette is :basic { 9 } else { 14 })
@@ -95,7 +96,7 @@ test "with bytes to spare, a picture made of blocks is drawn exactly" {
   var rng = random.new(each(0..5))
   cells = List.filled_by(12, _ => {
     shape = rng.choice(blocks.Block.all) else panic("no blocks")
-    (ink, paper) = (plain.random_rgb(edit rng), plain.random_rgb(edit rng))
+    (ink, paper) = (generate.random_rgb(edit rng), generate.random_rgb(edit rng))
     plain.shown(:block(shape, :exact(ink), :exact(paper)))
   })
 

@@ -1,13 +1,13 @@
 import random
+import ./generate
 import ./model/offers as model
 import ./model/patch as model_patch
-import ./plain
 
-fn flat(rgb: Rgb) -> Patch { Patch.of(plain.dots_of((_, _) => rgb)) }
+fn flat(rgb: Rgb) -> Patch { Patch.of(generate.dots_of((_, _) => rgb)) }
 
 test "a cell is offered its own two colors, even if they're equally light" {
   (red, blue): (Rgb, Rgb) = ([100, 0, 0], [0, 0, 150])
-  patch = Patch.of(plain.dots_of((x, _) => if x < 3 { red } else { blue }))
+  patch = Patch.of(generate.dots_of((x, _) => if x < 3 { red } else { blue }))
   offers = offers_for([patch], :full)
   offer = offers.at(0)
   expect offer.has(swatch.of(:exact(red))) and offer.has(swatch.of(:exact(blue)))
@@ -22,8 +22,8 @@ test "a cell is offered the mean of the run ahead, and the run's dark and light"
 test "every color offered is in the palette, and is offered once" (seed: u16, palette: Palette) {
   var rng = random.new(seed)
   patches = List.filled_by(40, _ => {
-    sides = [plain.random_rgb(edit rng), plain.random_rgb(edit rng)]
-    Patch.of(plain.dots_of((x, _) => sides[x / 4]))
+    sides = [generate.random_rgb(edit rng), generate.random_rgb(edit rng)]
+    Patch.of(generate.dots_of((x, _) => sides[x / 4]))
   })
 
   offers = offers_for(patches, palette)
@@ -39,7 +39,7 @@ test "every color offered is in the palette, and is offered once" (seed: u16, pa
 test "the offers are the plain version's, in the same order" (seed: u16, palette: Palette) {
   set_time_limit(120s)
   var rng = random.new(seed)
-  row_dots = plain.random_row(edit rng)
+  row_dots = generate.random_row(edit rng)
   (patches, plain_patches) =
     (row_dots.map(dots => Patch.of(dots)), row_dots.map(dots => model_patch.Patch.of(dots)))
   offers = offers_for(patches, palette)

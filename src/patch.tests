@@ -1,11 +1,12 @@
 import random
 import ./color { Color }
+import ./generate
 import ./model/patch as model
 import ./plain
 
 test "an error is what comparing each dot gives" (seed: u16, ink: Color, paper: Color) {
   var rng = random.new(seed)
-  dots = plain.dots_of((_, _) => plain.random_rgb(edit rng))
+  dots = generate.dots_of((_, _) => generate.random_rgb(edit rng))
   errors = Patch.of(dots).errors(ink.rgb(), paper.rgb())
   expect errors.solid == plain.error(dots, plain.shown(:solid(ink)))
   expect errors.space == plain.error(dots, plain.shown(:space(paper)))
@@ -16,7 +17,7 @@ test "an error is what comparing each dot gives" (seed: u16, ink: Color, paper: 
 
 test "the parts add up to what's under each block's mask" (seed: u16) {
   var rng = random.new(seed)
-  dots = plain.dots_of((_, _) => plain.random_rgb(edit rng))
+  dots = generate.dots_of((_, _) => generate.random_rgb(edit rng))
   patch = Patch.of(dots)
   for at, area in model.Patch.of(dots).inked {
     var parts = [Amount(0); part_count]
@@ -40,11 +41,11 @@ test "each block is recognized from its own picture" {
   (ink, paper): (Rgb, Rgb) = ([200, 30, 0], [0, 30, 90])
   for block in Block.all {
     drawn = plain.shown(:block(block, :exact(ink), :exact(paper)))
-    patch = Patch.of(plain.dots_of((x, y) => drawn.dot(x, y)))
+    patch = Patch.of(generate.dots_of((x, y) => drawn.dot(x, y)))
     expect patch.errors(ink, paper).shape == block and not patch.is_even
   }
 }
 
 test "a patch of one color is even" (rgb: Rgb) {
-  expect Patch.of(plain.dots_of((_, _) => rgb)).is_even
+  expect Patch.of(generate.dots_of((_, _) => rgb)).is_even
 }

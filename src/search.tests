@@ -1,6 +1,7 @@
 import random
 import ./blocks { Block }
 import ./color { Palette }
+import ./generate
 import ./grid { Dots }
 import ./model/offers as model_offers
 import ./model/patch as model_patch
@@ -15,7 +16,7 @@ const near_white = Color.fixed(255)
 
 fn drawn(cell: Cell) -> Dots {
   on_screen = plain.shown(cell)
-  plain.dots_of((x, y) => on_screen.dot(x, y))
+  generate.dots_of((x, y) => on_screen.dot(x, y))
 }
 
 fn packed(offers: [List<Color>]) -> Offers {
@@ -125,7 +126,8 @@ test "with a slot for every color, no row is cheaper than the one that's found" 
 test "a color in use keeps its slot, however many others are offered" {
   var rng = random.new(1)
   offers = List.filled_by(20, at => {
-    var offer = List.filled_by(max_offered, _ => Palette.full.nearest(plain.random_rgb(edit rng)))
+    var offer =
+      List.filled_by(max_offered, _ => Palette.full.nearest(generate.random_rgb(edit rng)))
     if at == 0 { offer[0] = white }
     offer
   })
@@ -138,7 +140,7 @@ test "a color in use keeps its slot, however many others are offered" {
 test "it finds the very cells that the plain search does" (seed: u16, palette: Palette) {
   set_time_limit(120s)
   var rng = random.new(seed)
-  row_dots = plain.random_row(edit rng)
+  row_dots = generate.random_row(edit rng)
   patches = row_dots.map(dots => model_patch.Patch.of(dots))
   offers = model_offers.offers_for(patches, palette)
   byte_price = F32((F64(rng.below(3) * rng.below(100)) / 8.0).exp2())
