@@ -1,5 +1,5 @@
-// The plain version of ../words.stet and ../layout.stet, written from the ticket. It measures each
-// line afresh, and only knows the widths of the characters that the tests use.
+// The plain version of ../words.stet and ../layout.stet, whose rules are in README.md. It measures
+// each line afresh, and only knows the widths of the characters that the tests use.
 pub fn lines_of(text: Str, beside: Int, rows: Int, below: Int) -> List<Text> {
   var lines = List<Text>()
   for paragraph in paragraphs_of(text) {

@@ -1,4 +1,7 @@
 // The plain version of ../search.stet, which tries every block on every pair of slots.
+//
+// The two have to find the very same cells. So costs are F32s that are added in the same order, and
+// a tie goes to the first slot.
 import ../blocks { block_count }
 import ../color { Color, channel_weights }
 import ./patch { Area, Patch }
@@ -10,7 +13,7 @@ const slot_count = 32
 pub const max_offered = 24
 pub type Offer = List<Color> where 1 <= it.size <= max_offered
 
-// These have an item for each slot, and loops over them become vector instructions.
+// These have an item for each slot.
 type Costs = [F32; slot_count]
 type Errors = [i32; slot_count]
 
@@ -52,10 +55,9 @@ fn Column.start() -> Column {
   Column { colors: [none; slot_count], costs, least_by_ink: free, least_by_paper: free }
 }
 
-// The colors being tried, and what the inner loop needs to know of each.
+// The colors being tried, and what `advance` needs to know of each.
 type Slots {
   colors: [Color?; slot_count] = [none; slot_count],
-  keys: [u32; slot_count] = [0; slot_count],
   squared: Errors = [0; slot_count],             // |c|², as patch.stet has it.
   doubled: [Errors; 3] = [[0; slot_count]; 3],   // 2c, with its weights.
   ink_price: Costs = [unreachable; slot_count],  // The cost of a control that sets only this.
@@ -72,45 +74,25 @@ fn Slots.admit(edit self, offer: Offer, before: Column, byte_price: F32) {
     merit[slot] = -lesser(before.least_by_ink[slot], before.least_by_paper[slot])
   }
 
-  var missing: u32 = 0
-  for at, color in offer {
-    if @find(key_of(color)) is some(slot) {
+  var missing = List<Color>()
+  for color in offer {
+    if @colors.find(color) is some(slot) {
       merit[slot] = F32.infinity()
     } else {
-      missing |= u32(1) << at
+      missing.push(color)
     }
   }
 
   @if_new = [0.0; slot_count]
-  for at, color in offer {
-    if (missing >> at) & 1 == 0 { continue }
+  for color in missing {
     slot = cheapest_slot(merit)
     merit[slot] = F32.infinity()
     @put(slot, color, byte_price)
   }
 }
 
-fn Slots.find(self, key: u32) -> Int? {
-  var found: u32 = 0
-  for slot in 0..slot_count {
-    found |= if @keys[slot] == key { u32(1) << slot } else { 0 }
-  }
-
-  if found == 0 { none } else { found.trailing_zeros() }
-}
-
-// A number for each color, which is never 0.
-fn key_of(color: Color) -> u32 {
-  match color {
-    :basic(index) => 0x100 | u32(index)
-    :fixed(index) => 0x100 | u32(index)
-    :exact([red, green, blue]) => [u8(1), red, green, blue].load_be32(0)
-  }
-}
-
 fn Slots.put(edit self, slot: Int, color: Color, byte_price: F32) {
   @colors[slot] = color
-  @keys[slot] = key_of(color)
   @squared[slot] = 0
   for channel, value in color.rgb() {
     @squared[slot] += i32(channel_weights[channel] * value * value)
@@ -123,15 +105,14 @@ fn Slots.put(edit self, slot: Int, color: Color, byte_price: F32) {
   @if_new[slot] = unreachable
 }
 
-// How much the area's error changes from black, in each slot's color. Errors fit an i32, so nothing
-// wraps here or in `advance`, and the wrapping operators only spare the vector code its guards.
+// How much the area's error changes from black, in each slot's color.
 fn Slots.error_changes(self, area: Area) -> Errors {
   var changes = [i32(0); slot_count]
   for slot in 0..slot_count {
-    changes[slot] = i32(area.count) *% @squared[slot]
-      -% i32(area.sums[0]) *% @doubled[0][slot]
-      -% i32(area.sums[1]) *% @doubled[1][slot]
-      -% i32(area.sums[2]) *% @doubled[2][slot]
+    changes[slot] = i32(area.count) * @squared[slot]
+      - i32(area.sums[0]) * @doubled[0][slot]
+      - i32(area.sums[1]) * @doubled[1][slot]
+      - i32(area.sums[2]) * @doubled[2][slot]
   }
 
   changes
@@ -141,33 +122,17 @@ fn lesser(a: F32, b: F32) -> F32 {
   if a < b { a } else { b }
 }
 
-fn least(costs: Costs) -> F32 {
-  var lanes = [unreachable; 8]
-  for start in 0..slot_count by 8 {
-    for lane in 0..8 { lanes[lane] = lesser(lanes[lane], costs[start + lane]) }
-  }
-
-  lesser(
-    lesser(lesser(lanes[0], lanes[1]), lesser(lanes[2], lanes[3])),
-    lesser(lesser(lanes[4], lanes[5]), lesser(lanes[6], lanes[7])),
-  )
-}
+fn least(costs: Costs) -> F32 { costs[cheapest_slot(costs)] }
 
 // Returns the first of the slots that cost least.
 fn cheapest_slot(costs: Costs) -> Int {
-  lowest = least(costs)
-  var found: u32 = 0
-  for slot in 0..slot_count {
-    found |= if costs[slot] == lowest { u32(1) << slot } else { 0 }
-  }
-
-  found.trailing_zeros()
+  costs.find_min_by(cost => cost) else panic("there are no slots")
 }
 
 // Extends the cheapest paths by one cell. A color only changes for a character that shows it.
 fn advance(before: Column, slots: Slots, patch: Patch, byte_price: F32, edit after: Column) {
   var flat = slots.error_changes(patch.whole)
-  for slot in 0..slot_count { flat[slot] = flat[slot] +% patch.error_in_black }
+  for slot in 0..slot_count { flat[slot] += patch.error_in_black }
   var inked = [[i32(0); slot_count]; block_count]
   for block in 0..block_count { inked[block] = slots.error_changes(patch.inked[block]) }
 
@@ -183,7 +148,7 @@ fn advance(before: Column, slots: Slots, patch: Patch, byte_price: F32, edit aft
     var inking = [i32.max_value(); slot_count]
     for block in 0..block_count {
       for paper in 0..slot_count {
-        inking[paper] = min(inking[paper], inked[block][ink] -% inked[block][paper])
+        inking[paper] = min(inking[paper], inked[block][ink] - inked[block][paper])
       }
     }
 
@@ -200,7 +165,7 @@ fn advance(before: Column, slots: Slots, patch: Patch, byte_price: F32, edit aft
       space = keep_ink + F32(flat[paper]) + space_price + slots.if_empty[paper]
       solid = keep_paper + solid_cost
       block = lesser(lesser(keep_ink, keep_paper), keep_neither)
-        + F32(flat[paper] +% inking[paper])
+        + F32(flat[paper] + inking[paper])
         + block_price
         + slots.if_empty[ink]
         + slots.if_empty[paper]
@@ -236,8 +201,8 @@ fn Column.colors_of(self, pair: Pair) -> Colors {
 
 type Step { from: Pair, cell: Cell }
 
-// Works out how the cheapest path reached a pair. Doing that again for the one pair that's on the
-// winning path is much quicker than having `advance` record it for them all.
+// Works out how the cheapest path reached a pair. `advance` keeps only the costs, so this tries
+// each kind of cell after each pair that it could have come from.
 fn last_step(before: Column, after: Column, pair: Pair, patch: Patch, byte_price: F32) -> Step {
   target = after.colors_of(pair)
   sources = [
