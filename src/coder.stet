@@ -3,7 +3,6 @@
 // Every row is searched with the same price for a byte, so that bytes go where they do most good.
 // Bisection finds the lowest price at which the rows fit, and what's left over buys some of the
 // better rows that were found at lower prices.
-import cores
 import parallel
 import ./blocks { dot_count }
 import ./budget { Alternative, Draft, has_shape, improve, is_wasteful, size_of, total_size, trim }
@@ -14,6 +13,7 @@ import ./offers
 import ./patch { Patch }
 import ./row { Row }
 import ./search { Offers, Scratch }
+import ./workload
 
 // A row can't be less than ESC[40m or ESC[48;5;16m, its spaces, ESC[m and a newline.
 pub spec fn least_budget(rows: Int, width: Int, palette: Palette) -> Int {
@@ -74,13 +74,13 @@ fn cheapest_drafts(strips: [Strip], byte_price: F64) -> List<Draft> {
   drafts
 }
 
-// A job has several rows, since its scratch space costs a tenth of a row's search. A Crew would
+// A job has several rows, since its scratch space costs a tenth of a row's search. A crew would
 // save that, but the prover can't follow a row through one.
 fn cheapest_on_every_core(strips: [Strip], byte_price: F64, width: Width) -> List<Draft> {
   proved require every strip in strips { strip.patches.size == width }
   claim has_shape(result, width, strips.size)
 
-  jobs = if cores.count() == 1 { 1 } else { 4 * cores.count() }
+  jobs = workload.search_jobs()
   bounds = List.filled_by(jobs + 1, job => crew.job_start(job, jobs, strips.size))
   shares = parallel.filled_by(jobs, job => {
     cheapest_drafts(strips[bounds[job]..bounds[job + 1]], byte_price)

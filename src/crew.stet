@@ -3,27 +3,24 @@
 import cores
 import parallel
 
-pub type Crew<S: Owned + Copy> { blank: S, idle: List<S> }
-
-pub fn Crew.new<S: Owned + Copy>(take blank: S) -> Crew<S> { Crew { blank, idle: [] } }
-
 type Agenda<S: Owned, U: Owned> { started: Int, idle: List<S>, results: List<U?> }
 
-// Returns what each job from 0 up to `count` returns, in order.
-pub fn Crew.map<S: Owned + Copy, U: Owned>(
-  edit self,
+// Returns what each job from 0 up to `count` returns, in order. A job that finds no scratch space
+// free gets a copy of `blank`.
+fn map<S: Owned + Copy, U: Owned>(
   count: Size,
+  blank: S,
   job: pure fn(Int, edit S) -> U,
 ) -> List<U> {
   claim result.size == count
 
   var finished = parallel.work_through(
-    Agenda<S, U> { started: 0, idle: @idle.take(), results: List.filled_by(count, _ => none) },
+    Agenda<S, U> { started: 0, idle: [], results: List.filled_by(count, _ => none) },
     at_once: cores.count(),
     next: (edit agenda) => {
       if agenda.started == count { return none }
       agenda.started += 1
-      (agenda.started - 1, agenda.idle.pop() else copy @blank)
+      (agenda.started - 1, agenda.idle.pop() else copy blank)
     },
     run: (take started) => {
       var (number, scratch) = started
@@ -37,22 +34,21 @@ pub fn Crew.map<S: Owned + Copy, U: Owned>(
     },
   )
 
-  @idle = finished.idle.take()
   List.filled_by(count, at => finished.results[at].take() else panic("every job has run"))
 }
 
 // Shares the numbers below `count` among some jobs, each of which is given its first and the one
 // after its last. Returns all of their items in order, or none if any job does.
-pub fn Crew.map_ranges<S: Owned + Copy, U: Owned>(
-  edit self,
+pub fn map_ranges<S: Owned + Copy, U: Owned>(
   count: Size,
   most_jobs: Int,
+  blank: S,
   job: pure fn(Int, Int, edit S) -> List<U>?,
 ) -> List<U>? {
   var bounds = List.filled_by(most_jobs + 1, at => job_start(at, most_jobs, count))
   bounds.dedup()
   results =
-    @map(bounds.size - 1, (at, edit scratch) => job(bounds[at], bounds[at + 1], edit scratch))
+    map(bounds.size - 1, blank, (at, edit scratch) => job(bounds[at], bounds[at + 1], edit scratch))
   var items = List<U>()
   for result in take results { items.append(try result) }
   items
@@ -66,9 +62,4 @@ pub fn job_start(job: Int, jobs: Int, count: Size) -> Int {
   claim if job == jobs { result == count }
 
   count - count * ((jobs - job) * (jobs - job)) / (jobs * jobs)
-}
-
-// Enough jobs that a core which is held up doesn't keep the others waiting long.
-pub fn job_count() -> Int {
-  if cores.count() == 1 { 1 } else { 3 * cores.count() }
 }

@@ -1,14 +1,13 @@
 // Tells a picture's format from its first bytes, and reads it as a patch for each cell.
 must only panic explicitly
 
-import cores
-import ./crew
 import ./grid { Grid, Mosaic, Width, is_too_large }
 import ./jpeg/jpeg { Jpeg }
 import ./netpbm
 import ./picture { Picture, Unreadable }
 import ./png/png { Png }
 import ./sampler
+import ./workload
 
 // A picture whose size is known, though its pixels may turn out to be damaged.
 pub type Source = png(Png) | jpeg(Jpeg) | decoded(Picture)
@@ -47,8 +46,8 @@ fn Source.quick_mosaic(self, grid: Grid) -> Mosaic? {
   claim if result is some(mosaic) { mosaic.size == grid.size() and mosaic.width == grid.width }
 
   match self {
-    :png(opened) => opened.quick_mosaic(grid, min(cores.count().ceil_div(2), 3))
-    :jpeg(opened) => opened.quick_mosaic(grid, crew.job_count())
+    :png(opened) => opened.quick_mosaic(grid, workload.png_windows())
+    :jpeg(opened) => opened.quick_mosaic(grid, workload.jpeg_jobs())
     :decoded(_) => none
   }
 }

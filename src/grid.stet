@@ -120,7 +120,7 @@ pub fn Grid.mosaic(self, take bands: List<List<Patch>>) -> Mosaic {
   Mosaic { size: @size(), width: @width, rows }
 }
 
-// The prover can't follow a quick reader's bands through a Crew or a relay. So they're counted, and
+// The prover can't follow a quick reader's bands through a crew or a relay. So they're counted, and
 // if one was lost, the picture is left to the plain reader, which is proved to lose none.
 pub fn Grid.checked_mosaic(self, take bands: List<List<Patch>>) -> Mosaic? {
   claim (result is not none) == @fits(bands)

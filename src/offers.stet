@@ -64,20 +64,22 @@ pub simd fn offers_for(patches: [Patch], palette: Palette) -> Offers {
     invariant offers.size() == min(first, patches.size)
 
     candidates.count = 0
-    candidates.add(survey.run(first, patches.size, true), true)
+    candidates.add(survey.rest_of_row(first, patches.size), also_fixed: true)
     spec filled = min(patches.size - first, lanes)
     for length in flat_runs {
       invariant candidates.fills(filled)
 
-      candidates.add(survey.run(first, first + length, false), length is 1 | 4 | 16)
+      candidates.add(survey.run(first, length), also_fixed: length is 1 | 4 | 16)
     }
 
-    for side in 0..2 { candidates.add(survey.side(side, first), true) }
+    for side in 0..2 { candidates.add(survey.side(side, first), also_fixed: true) }
 
     for length in split_runs {
       invariant candidates.fills(filled)
 
-      for tone in survey.dark_and_light(first, length) { candidates.add(tone, length == 4) }
+      for tone in survey.dark_and_light(first, length) {
+        candidates.add(tone, also_fixed: length == 4)
+      }
     }
 
     for lane in 0..min(patches.size - first, lanes) {
@@ -113,8 +115,9 @@ spec fn Candidates.fills(self, lane_count: Int) -> Bool {
   }
 }
 
-// Adds the color that's nearest each lane's mean, if it has any dots. A fixed color's code is about
-// half as long as an exact one's, so it may be the better buy.
+// Adds the color that's nearest each lane's mean, if it has any dots. In the full palette,
+// `also_fixed` adds the nearest fixed color too. Its code is about half as long, so it may be the
+// better buy, but an offer hasn't room for one beside every exact color.
 simd fn Candidates.add(edit self, dots: Tallies, also_fixed: Bool) {
   claim @count > old @count
   claim if old @count > 0 { @colors[0] == old @colors[0] }
@@ -179,14 +182,23 @@ pub fn mean_color(patches: [Patch]) -> Rgb {
   mean
 }
 
-// The runs from each lane's cell up to `end`, which moves along with the lanes unless it's fixed.
-inline fn Survey.run(self, first: Int, end: Int, is_fixed: Bool) -> Tallies {
+// The runs of `length` cells that begin at each lane's cell.
+inline fn Survey.run(self, first: Int, length: Int) -> Tallies {
   var tallies = [[i32(0); lanes]; 4]
   for item in 0..4 {
-    (starts, ends) = (@before[item][first..][..lanes], @before[item][end..][..lanes])
-    for lane in 0..lanes {
-      tallies[item][lane] = (if is_fixed { ends[0] } else { ends[lane] }) - starts[lane]
-    }
+    (starts, ends) = (@before[item][first..][..lanes], @before[item][first + length..][..lanes])
+    for lane in 0..lanes { tallies[item][lane] = ends[lane] - starts[lane] }
+  }
+
+  tallies
+}
+
+// The runs from each lane's cell to the end of the row.
+inline fn Survey.rest_of_row(self, first: Int, width: Int) -> Tallies {
+  var tallies = [[i32(0); lanes]; 4]
+  for item in 0..4 {
+    (starts, total) = (@before[item][first..][..lanes], @before[item][width])
+    for lane in 0..lanes { tallies[item][lane] = total - starts[lane] }
   }
 
   tallies
@@ -205,7 +217,7 @@ inline fn Survey.side(self, side: Int, first: Int) -> Tallies {
 // Sorts the sides of each run's cells into those that are darker than its mean, and the rest.
 simd fn Survey.dark_and_light(self, first: Int, length: Int) -> [Tallies; 2] {
   simd512.enable()
-  whole = @run(first, first + length, false)
+  whole = @run(first, length)
   var dark = [[i32(0); lanes]; 4], light = [[i32(0); lanes]; 4]
   for at in first..first + length {
     for which in 0..2 {

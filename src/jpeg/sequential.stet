@@ -9,7 +9,7 @@
 must only panic explicitly
 
 import parallel
-import ../crew { Crew }
+import ../crew
 import ../patch { Patch }
 import ../picture { Length, Unreadable }
 import ./huffman { Reader, Table }
@@ -198,12 +198,13 @@ pub fn bands(
     stream.marks(piece_size)
   }
 
-  var crew = Crew<Canvas?>.new(none)
-  crew.map_ranges(band_count, jobs, (first_band, end_band, edit kept) => {
+  // A canvas is made by the first job that needs it, so that the cores make theirs at once.
+  no_canvas: Canvas? = none
+  crew.map_ranges(band_count, jobs, no_canvas, (first_band, end_band, edit kept) => {
     if kept is none { kept = Canvas.new(painter) }
     edit canvas = try kept
 
-    // The prover can't follow these through a Crew.
+    // The prover can't follow these through a crew.
     if not (0 <= first_band < end_band <= stream.painter.sampler.grid.band_count()) {
       panic("a crew shares out the bands")
     }
