@@ -8,41 +8,79 @@ const line_ends = ascii_set("\r\n")
 
 pub fn is_netpbm(file: [u8]) -> Bool { file is ['P', '2' | '3' | '5' | '6', ..] }
 
+// `end` is where the digits of its last number, the maximum, end.
+type Header { width: Length, height: Length, channels: Channels, full: Full, end: Size }
+type Channels = Int where it is 1 | 3
+
 pub fn decode(file: [u8]) -> Picture fails Unreadable {
   require is_netpbm(file)
 
-  channels = if file[1] is '3' | '6' { 3 } else { 1 }
-  var at = 2
-  width = Length.of(read_number(file, edit at)) else fail :damaged("width")
-  height = Length.of(read_number(file, edit at)) else fail :damaged("height")
-  full = Full.of(read_number(file, edit at)) else fail :damaged("maximum sample")
+  Header { width, height, channels, full, end } = read_header(file)
+  body = file[end..]
 
   // Every sample takes at least a byte, so a false header can't ask for much memory.
-  if width * height > (file.size - at) / channels { fail :truncated }
+  if width * height > body.size / channels { fail :truncated }
   count = width * height * channels
-  var samples = List<u8>()
-  if file[1] is '2' | '3' {
-    for _ in 0..count { samples.push(scaled(read_number(file, edit at), full)) }
-    check_end(file[after_blanks(file, at)..])
+  samples = if file[1] is '2' | '3' {
+    text_samples(body, count, full)
   } else {
-    // Comments may come before the one blank that ends the header. Each includes its line end.
-    while file.get(at) == '#' {
-      at += 1 + (file[at..].find_in(line_ends) else fail :truncated)
-    }
-
-    blank = file.get(at) else fail :truncated
-    if not blank.is_space() { fail :damaged("header") }
-    samples = binary_samples(file[at + 1..], count, full)
-    rest = file[at + 1 + count * sample_size(full)..]
-    check_end(rest.trim_start())
-
-    // That LF was read as the first sample, so the last is left over, even if it looks like a
-    // blank.
-    if file[at..].starts_with("\r\n") and not rest.is_empty() { fail :damaged("length") }
+    binary_samples(body, count, full)
   }
 
   if channels == 3 { return Picture { width, height, samples } }
   Picture.painted(width, height, (x, y) => [samples[y * width + x]; 3])
+}
+
+fn read_header(file: [u8]) -> Header fails Unreadable {
+  require is_netpbm(file)
+  claim if succeeds { result.end <= file.size }
+
+  var at = 2
+  width = Length.of(read_number(file, edit at)) else fail :damaged("width")
+  height = Length.of(read_number(file, edit at)) else fail :damaged("height")
+  full = Full.of(read_number(file, edit at)) else fail :damaged("maximum sample")
+  Header { width, height, channels: if file[1] is '3' | '6' { 3 } else { 1 }, full, end: at }
+}
+
+fn text_samples(body: [u8], count: Size, full: Full) -> List<u8> fails Unreadable {
+  claim if succeeds { result.size == count }
+
+  var samples = List<u8>(), at = 0
+  for _ in 0..count { samples.push(scaled(read_number(body, edit at), full)) }
+  check_end(body[after_blanks(body, at)..])
+  samples
+}
+
+fn binary_samples(body: [u8], count: Size, full: Full) -> List<u8> fails Unreadable {
+  claim if succeeds { result.size == count }
+
+  blank = blank_before_samples(body)
+  end = blank + 1 + count * sample_size(full)
+  samples = unpacked(body.slice(blank + 1, end) else fail :truncated, count, full)
+  check_binary_end(body[end..], follows_cr_lf: body[blank..].starts_with("\r\n"))
+  samples
+}
+
+// Returns where the one blank is that ends a binary header. Comments may come before it, and each
+// includes its line end.
+fn blank_before_samples(body: [u8]) -> Size fails Unreadable {
+  claim if succeeds { result < body.size }
+
+  var at = 0
+  while body.get(at) == '#' {
+    at += 1 + (body[at..].find_in(line_ends) else fail :truncated)
+  }
+
+  blank = body.get(at) else fail :truncated
+  if not blank.is_space() { fail :damaged("header") }
+  at
+}
+
+// If the header ends in CR LF, the LF is read as the first sample, which shifts them all. The last
+// is then left over, so nothing may follow, even if it looks like a blank.
+fn check_binary_end(rest: [u8], follows_cr_lf: Bool) fails Unreadable {
+  if follows_cr_lf and not rest.is_empty() { fail :damaged("length") }
+  check_end(rest.trim_start())
 }
 
 // Only another picture may follow. Anything else means that the header's size isn't the samples'.
@@ -54,12 +92,10 @@ fn sample_size(full: Full) -> Int {
   if full > 255 { 2 } else { 1 }
 }
 
-fn binary_samples(raster: [u8], count: Size, full: Full) -> List<u8> fails Unreadable {
-  claim if succeeds {
-    result.size == count and count * sample_size(full) <= raster.size
-  }
+fn unpacked(bytes: [u8], count: Size, full: Full) -> List<u8> fails Unreadable {
+  require bytes.size == count * sample_size(full)
+  claim if succeeds { result.size == count }
 
-  bytes = raster.slice(0, count * sample_size(full)) else fail :truncated
   if full == 255 { return copy bytes }
   if sample_size(full) == 1 { return bytes.map(byte => scaled(byte, full)) }
   List.filled_by(count, at => scaled(bytes.load_be16(2 * at), full))
