@@ -86,12 +86,7 @@ pub fn Frame.read(header: [u8], file_size: Size) -> Frame fails Unreadable {
 
   [precision, _, _, _, _, count, ..] = header else fail :damaged("frame")
   if precision != 8 { fail :unsupported("more than 8 bits in a sample") }
-  if count == 4 { fail :unsupported("CMYK colors") }
-  if count == 0 or header.size != 6 + 3 * Int(count) { fail :damaged("frame") }
-  if count is not 1 | 3 {
-    fail :unsupported("a form of JPEG that has {count} color components")
-  }
-
+  check_component_count(count, is_described: header.size == 6 + 3 * Int(count))
   height = Side.of(header.load_be16(1))
     else fail :unsupported("a form of JPEG that gives its height after its first scan")
   width = Side.of(header.load_be16(3)) else fail :damaged("width")
@@ -115,6 +110,21 @@ pub fn Frame.read(header: [u8], file_size: Size) -> Frame fails Unreadable {
   }
 
   frame
+}
+
+// `is_described` says that the header has the fields of just that many components. The first case
+// that matches counts, so their order decides whether a file is called unsupported or damaged.
+fn check_component_count(count: u8, is_described: Bool) fails Unreadable {
+  claim succeeds == (count is 1 | 3 and is_described)
+
+  match (count, is_described) {
+    // Four is common enough to be believed, whatever the rest of the header is like.
+    (4, _) => fail :unsupported("CMYK colors")
+    // Any other is only believed if the header bears it out, since it may be a damaged byte.
+    (0, _) | (_, false) => fail :damaged("frame")
+    (1 | 3, true) => {}
+    else => fail :unsupported("a form of JPEG that has {count} color components")
+  }
 }
 
 // Gives each component its blocks, all zero.
