@@ -6,8 +6,12 @@ import ./formats { Source }
 import ./grid { Height, RowCount, TooTall, Width }
 import ./options { Request }
 
-pub data Footprint { drawn_width: Width, printed_width: Width, rows: RowCount }
-  where drawn_width <= printed_width
+pub type Footprint {
+  pub readonly drawn_width: Width,
+  pub readonly printed_width: Width,
+  pub readonly rows: RowCount,
+}
+  claim @drawn_width <= @printed_width
 
 pub fn Footprint.of(source: Source, request: Request) -> Footprint fails TooTall {
   spec asked = request.asked_width
