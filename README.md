@@ -1,68 +1,32 @@
 # blockpic
 
-Draws a picture in colored block characters, in no more bytes than you allow, so that it appears quickly over a slow connection. It can set a manuscript beside the picture.
+blockpic draws a picture in a terminal with colored block characters, in no more bytes than you allow, so that it appears quickly over a slow connection. It's for a writer who works in a remote terminal and wants a map or a photograph beside the manuscript. It reads PNG, JPEG, PPM and PGM pictures.
+
+## Drawing a picture
+From the top of this project, build the program and draw the sample picture, 40 columns wide and in at most 2,000 bytes:
 
     stet build -o tmp/blockpic
     tmp/blockpic test/pictures/gradient.jpg --width 40 --budget 2k
-    tmp/blockpic -w 40 -b 6k --colors true < test/pictures/gradient.png > picture.txt
-    cat picture.txt
-    tmp/blockpic test/pictures/gradient.jpg --text SPEC.md --page 100 -b 6k
-    tmp/blockpic test/pictures/gradient.jpg --height 24 -b 6k
 
-It reads PNG, JPEG, PPM and PGM, from a file or from standard input.
+That prints 18 rows of a color gradient. The next command sets a text beside the picture, on a page of 100 columns. The one after it reads a picture from standard input, keeps it within 24 rows, and saves it to be shown later.
+
+    tmp/blockpic test/pictures/gradient.jpg --text SPEC.md --page 100 --budget 6k
+    tmp/blockpic --height 24 --budget 6k < test/pictures/gradient.png > tmp/picture.txt
+    cat tmp/picture.txt
 
 | Option | Meaning |
 |-|-|
 | `-b`, `--budget` | The most bytes to print, such as `6000`, `8k` (8,000) or `8KiB`. It's required. |
-| `-w`, `--width` | The columns in every row of the picture: 80 by default, or with `--text` half the page, rounded down. The number of rows follows from the picture's proportions. |
+| `-w`, `--width` | The columns in every row of the picture, from 1 to 65,535. It's 80 by default, or with `--text` half the page, rounded down. The number of rows follows from the picture's proportions. |
 | `--height` | The most rows that the picture may have, from 1 to 65,535. A taller one is drawn in fewer columns. |
-| `-c`, `--colors` | `256` by default. `true` looks much better if your terminal has 24-bit color. `16` has the shortest codes. |
+| `-c`, `--colors` | It's `256` by default. `true` looks much better if your terminal has 24-bit color and the budget isn't tight. `16` has the shortest codes. |
 | `-t`, `--text` | A UTF-8 text to set beside the picture. `-` is standard input, if the picture is in a file. |
 | `--page` | The page's columns with `--text`, 80 by default and up to 65,535. It must be at least 4 more than the picture's, before `--height` narrows it. |
 
-A picture that's taller than `--height` keeps its proportions, and is drawn in the most columns that give no more rows. So with `--height 24`, a map of 600 by 900 pixels takes 32 columns and 24 rows, in place of 80 and 60. A picture is never made larger, and one that's too tall even in one column is refused.
-
-If you give `--width`, each row of a narrowed picture is filled to that width with plain spaces, after its reset. Those count in the budget, and the least budget and the limit on cells go by your width and the narrowed picture's rows. Without `--width` no row is filled, and they go by the narrowed picture.
-
-The least budget is `width + 14` bytes for each row, or `width + 9` with 16 colors, and gives only stripes. Twice that is easy to recognize, and four times is close to the best that blocks can do. For a 4:3 picture at 80 columns, those are about 3, 6 and 12 kB.
-
-A drawing can have at most 1,000,000 cells, which is its width times its rows. A picture's pixels have no limit, so a huge one can still use up memory. Nothing is drawn then, and the command exits with 102 or is killed.
-
-It exits with 1 for an impossible budget, and says what the least is. It exits with 2 for a wrong option, a text or a picture that it can't read, a picture that can't fit `--height`, or a drawing that's too large, and with 3 if output was lost.
-
-If you interrupt a drawing, as with Ctrl-C, the colors of the row that it was in stay on. To reset them, run `printf '\033[m\n'` or `tput sgr0`.
-
-## Text beside the picture
-The text starts two spaces to the right of the picture's rows, and has the whole page below it. `--height` counts only the picture's rows, and unless you give `--width`, the text gets the columns that the picture gives up. Each line takes as many words as fit, and a word that's too wide for the line that it starts is cut. A paragraph starts after a line with no words, or at a line that begins with a space or a tab, and one empty line separates paragraphs. The ideographic space, U+3000, counts as a space. Control characters are shown as U+FFFD, apart from the tabs, carriage returns, form feeds and newlines that separate words.
-
-The budget covers the whole page, and the text is never shortened. Its cost is every byte that it adds, so the least budget is the one above plus that cost, and the picture gets what's left.
-
-**Columns.** Each Unicode character is counted by itself, by Unicode 17. It takes two columns if it's East Asian wide or fullwidth, as Chinese and most emoji are. It takes none if it's a combining accent, an invisible format character other than the soft hyphen, or a joining Hangul vowel or final consonant. Any other takes one, and that includes the 13 visible format characters, such as U+06DD. So an emoji made of several characters counts as their sum, and may be cut between them: 👍 with a skin tone is 4, a flag is 2, and ❤ is 1 even with U+FE0F after it. A terminal that draws one of those wider may wrap that line.
-
-## How it works
-Each cell is resampled to 8 × 8 dots, and each block character is a 64-bit mask over them (`grid`, `sampler`, `blocks`, `patch`). A row is a shortest path through pairs of foreground and background colors, where a step costs its error plus a price for each byte (`offers`, `swatch`, `search`, `costs`). Bisection finds the price at which the picture fits, and the remaining bytes go to the rows that gain most (`coder`, `budget`). `row` writes the bytes, and `screen` is the terminal that the claims read them with.
-
-The text is split into words (`words`) and set in lines (`layout`) as soon as the picture's size is known. The picture is drawn with what's left of the budget, and `page` fills its rows and joins the two.
-
-PNG and JPEG each have two readers (`formats`). The quick one resamples lines as it decodes them, on several cores (`crew`, `relay`), and so needn't hold the whole picture. The plain one does hold it, and words every complaint about the picture's data. It takes over for a damaged file or a rare form: an interlaced PNG, one over 65,536 pixels wide, or a JPEG in RGB, with unusual sampling, or in several sequential scans.
-
-## Speed
-On four cores with AVX-512, a 24-megapixel photograph at 80 columns takes 35 to 70 ms, and a tiny picture 1 ms. Memory is mostly the file and the cells. But a core also holds the pixels of a whole row of cells, which at just a few columns is most of the picture, and takes 5 kB for each column that it searches. A million cells take under 10 s. They need 350 MB in 1,000 columns, 1.3 GB in 62,500, and 2 GB in just one.
-
-A text of 2 MB adds 20 to 120 ms and under 100 MB, whether it's one word or a million.
-
-`bench/make_load.c` writes a folder of 60 made-up photographs, maps and scans, with options for 80 to 240 columns. `bench/time_load.py` times builds on it, and checks that they print the same.
-
-| Pictures | Time for all | Most memory |
-|-|-|-|
-| 23 sequential JPEGs | 1.0 s | 23 MB |
-| 7 progressive JPEGs | 0.4 s | 22 MB |
-| 30 PNGs | 0.8 s | 17 MB or less |
-
-About half of that time is the search. Without AVX-512, it all takes a fifth longer. Since those figures were taken, sharing out the search in a way that can be proved has added about 3%, and 50% for two rows of 65,535 columns.
+The least budget is `width + 14` bytes for each row, or `width + 9` with 16 colors. That gives each row one color, so it draws only stripes. Twice that is easy to recognize, and four times is close to the best that blocks can do. For a 4:3 picture at 80 columns, those are about 3, 6 and 12 kB. If you allow too little, blockpic draws nothing and tells you the least that would do.
 
 ## What's proved
-The proofs are about runs that finish, so they don't cover one that crashes or runs out of memory. They start from the options, the text's bytes and the picture's size as they were read. Reading those, with the options' defaults, is only tested, and so is that the drawing looks like the picture.
+Stet's compiler proves the rules in this section for every input. The proofs are about runs that finish, so they don't cover one that crashes or runs out of memory. They start from the options, the text's bytes and the picture's size as they were read. Reading those, with the options' defaults, is only tested, and so is that the drawing looks like the picture.
 
 **The budget**
 - The page that's printed is never larger than the budget, counting every byte of the picture and the text. Apart from help, nothing else goes to standard output.
@@ -103,6 +67,7 @@ The prover can't follow a value through `crew` or `relay`, which only the quick 
 - Each job and stage checks that its numbers and buffers are as the last one left them. A failure there would be a crash.
 
 ## What's only tested
+These are tried on examples and on generated inputs, but not proved:
 - Reading the options, and that the readers give a file's true size and pixels, accept a sound file and notice damage.
 - That a wrong option or a damaged picture exits with 2, and lost output with 3.
 - That a refusal's message reaches standard error.
@@ -116,9 +81,71 @@ The prover can't follow a value through `crew` or `relay`, which only the quick 
 - That the search finds the cheapest row in the colors it's offered, against a plain search on short rows. Which colors it's offered, and how the budget is shared, are heuristics, so the picture isn't always the best possible.
 - That no row would be as close in fewer bytes with one cell made a space or like the one before, and that of two fixed colors that are equally near, the one with the shorter code is used.
 
-The scripts in test/ run the built program, with its vector code and threads:
+## Using it in detail
+### Fitting a height
+A picture that's taller than `--height` keeps its proportions, and is drawn in the most columns that give no more rows. So with `--height 24`, a map of 600 by 900 pixels takes 32 columns and 24 rows, in place of 80 and 60. A picture is never made larger, and one that's too tall even in one column is refused.
+
+If you give `--width`, each row of a narrowed picture is filled to that width with plain spaces, after its reset. Those count in the budget. The least budget, the limit on cells and the figures in their messages then go by your width and the narrowed picture's rows. Without `--width` no row is filled, and they go by the narrowed picture.
+
+### Text beside the picture
+The text starts two spaces to the right of the picture's rows, and has the whole page below it. `--height` counts only the picture's rows, and unless you give `--width`, the text gets the columns that the picture gives up. Each line takes as many words as fit, and a word that's too wide for the line that it starts is cut. A paragraph starts after a line with no words, or at a line that begins with a space or a tab, and one empty line separates paragraphs. The ideographic space, U+3000, counts as a space. Control characters are shown as U+FFFD, apart from the tabs, carriage returns, form feeds and newlines that separate words.
+
+The budget covers the whole page, and the text is never shortened. Its cost is every byte that it adds, so the least budget is the one above plus that cost, and the picture gets what's left.
+
+**Columns.** Each Unicode character is counted by itself, by Unicode 17. It takes two columns if it's East Asian wide or fullwidth, as Chinese and most emoji are. It takes none if it's a combining accent, an invisible format character other than the soft hyphen, or a joining Hangul vowel or final consonant. Any other takes one, and that includes the 13 visible format characters, such as U+06DD. So an emoji made of several characters counts as their sum, and may be cut between them: 👍 with a skin tone is 4, a flag is 2, and ❤ is 1 even with U+FE0F after it. A terminal that draws one of those wider may wrap that line.
+
+### Exit codes
+| Code | Meaning |
+|-|-|
+| 0 | The whole page was printed. |
+| 1 | The budget is impossible. |
+| 2 | An option is wrong, the text or the picture can't be read, the picture can't fit `--height`, or the drawing is too large. |
+| 3 | Some of the output was lost. |
+
+### Limits
+- A drawing can have at most 1,000,000 cells, which is its width times its rows. Only the picture counts, and a text has no limit.
+- A picture's pixels have no limit, so a huge one can still use up memory. Nothing is drawn then, and the command exits with 102 or is killed.
+- Pixels are taken to be square, whatever the file says. So a fax with 200 by 100 dots to the inch is drawn at half its height.
+- On a tight budget, `-c true` can look worse than `256`, though it has all of those colors.
+- If you interrupt a drawing, as with Ctrl-C, the colors of the row that it was in stay on. To reset them, run `printf '\033[m\n'` or `tput sgr0`.
+
+NOTES.md has the finer rules, such as which files count as damaged.
+
+### Speed and memory
+On four cores with AVX-512, a 24-megapixel photograph at 80 columns takes 35 to 70 ms, and a tiny picture takes 1 or 2 ms. Without AVX-512, a drawing takes about a fifth longer. A text of 2 MB adds 20 to 120 ms and under 100 MB, whether it's one word or a million.
+
+Most of the memory is for the file and the cells. But a core also holds the pixels of a whole row of cells, which at just a few columns is most of the picture, and it takes 5 kB for each column that it searches. A million cells take under 10 s. With `-c true`, which needs the most, they can take about 550 MB in 1,000 columns, 1.6 GB in 62,500, and 2 GB in just one.
+
+## Working on it
+The names in this section are those of the modules in src/.
+
+### How it works
+`main` reads the options (`options`) and the files, and works out the picture's columns and rows (`footprint`). `printing` then checks the size and the budget, and makes the page. `messages` words the refusals.
+
+The text is split into words (`words`) and set in lines (`layout`) as soon as the picture's size is known. The picture is drawn with what's left of the budget, and `page` fills its rows and joins the two.
+
+Each cell is resampled to 8 × 8 dots, and each block character is a 64-bit mask over them (`grid`, `sampler`, `blocks`, `patch`). A row is a shortest path through pairs of foreground and background colors, where a step costs its error plus a price for each byte (`offers`, `swatch`, `search`, `costs`). Bisection finds the price at which the picture fits, and the remaining bytes go to the rows that gain most (`coder`, `budget`). `row` writes the bytes, and `screen` is the terminal that the claims read them with.
+
+PNG and JPEG each have two readers (`formats`). The quick one resamples lines as it decodes them, on several cores (`crew`, `relay`, `workload`), and so needn't hold the whole picture. The plain one does hold it, and words every complaint about the picture's data. It takes over for a damaged file or a rare form: an interlaced PNG, one over 65,536 pixels wide, or a JPEG in RGB, with unusual sampling, or in several sequential scans.
+
+### Checking a change
+Run `stet prove --thorough`, and then `stet test --thorough --scripts`.
+
+Each module's tests are beside it, and those in src/command run the whole command on a simulated machine. src/model has slow, plain versions of the fast code. They're kept apart from it on purpose, so that one slip can't change both.
+
+The scripts in test/ run the built program, with its vector code and threads. What they share is in test/helpers.
 - `large.py` checks the rules about size, width, height and colors, up to 24 megapixels, 65,535 columns and 65,535 rows.
-- `same.py` checks that seven pictures give the bytes that the untuned program does, on one core and on all.
-- `forms.py` checks indexed PNGs, and JPEGs and PNGs in all 8 orientations, against the same pixels in a PPM.
+- `same.py` checks that seven pictures give the bytes that they always have, on one core and on all. Its opening comment says when and how to renew its digests.
+- `against_ppm.py` checks indexed PNGs, and JPEGs and PNGs in all 8 orientations, against the same pixels in a PPM.
 - `text.py` checks the rules about text, and the time that it adds, on texts of 2 MB and pages of 5 to 65,535 columns. It also checks that no character makes a line too wide by the C library's `wcwidth`, apart from U+3248 to U+324F, which glibc widens.
 - `damaged.py` checks that each of 2,000 damaged files gets one message and no drawing, or else a whole drawing that keeps the rules.
+- `run.sh` tries the program with a shell's files and pipes.
+
+### Timing a change
+`bench/make_load.c` writes a folder of 60 made-up photographs, maps and scans, with options for 80 to 240 columns. `bench/time_load.py` times builds on it, and checks that they print the same. These are its figures on four cores with AVX-512. A little over half of the time goes to the search.
+
+| Pictures | Time for all | Most memory |
+|-|-|-|
+| 23 sequential JPEGs | 1.2 s | 25 MB |
+| 7 progressive JPEGs | 0.5 s | 23 MB |
+| 30 PNGs | 1.0 s | 19 MB |
