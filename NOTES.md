@@ -19,7 +19,7 @@ None.
 - The width isn't compared with your terminal's.
 - The output is UTF-8, and a block character is taken to be one column wide. Some East Asian terminal settings draw it two wide.
 - The output is the same in a file or a pipe as on a terminal, and no environment variable changes it.
-- A wrong option is reported before any other fault. One that's found while the picture's size is being read comes after a text's, and before the three refusals that README.md numbers. Reading the size takes in all of a PPM or PGM, a PNG's chunks and a JPEG's headers. Damage in a PNG's or a JPEG's pixels comes last.
+- A wrong option is reported before any other fault. A fault that's found while the picture's size is being read comes after one in the text, and before the three refusals that README.md numbers. Reading the size takes in all of a PPM or PGM, a PNG's chunks and a JPEG's headers. Damage in a PNG's or a JPEG's pixels comes last.
 - The budget counts the bytes that the command writes, and not the carriage return that a terminal driver may add to each row.
 - A budget is a ceiling. Bytes that wouldn't make the picture closer aren't spent. No search can try every row in every color, so that goes by whether a shorter row that's as close is among those that it tries.
 - A larger budget nearly always gives a closer picture, but needn't, since sharing out the bytes is a heuristic. In a very small picture, one more byte has been seen to add 9% to the error.
